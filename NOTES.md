@@ -1,0 +1,16 @@
+# Notes
+
+## Open questions
+- **How does a price enter a ranking?** The spec doesn't say. Here each place in a ranking names an option and the range of prices at which it holds that place. An option may have several places, so any ranking of (option, price) pairs can be written.
+- **Is the limit a most or an exact number?** Here it's a most. A menu has fewer options when more would earn less, and it may be empty.
+- **What is "the total"?** Here it's margin, not revenue: each type's count times the margin of what it picks. To maximize revenue, give each price as its own margin.
+
+## Rules that must always hold
+1. Each customer type is credited to the highest-ranked option that's on offer, or to nothing.
+2. The total is exactly the sum of what the types bring in. Nothing is rounded, and nothing overflows.
+3. An option is on the menu at only one price, which is one that I listed, and the menu never has more options than my limit.
+4. No single addition or removal within the limits would improve the menu that I get.
+5. The effect reported for adding or dropping an option is what would really happen to the total.
+6. When I'm told that a menu is the best, no menu within the limits earns more.
+
+## Other rules
