@@ -4,6 +4,9 @@
 pub module
 
 import ./market as markets
+import ./picks
+import ./report as reports { is_credited, report_on }
+import ./rules { is_all_listed }
 
 pub type Price = markets.Price
 pub type Option = markets.Option
@@ -11,3 +14,41 @@ pub type Preference = markets.Preference
 pub type CustomerType = markets.CustomerType
 pub type Market = markets.Market
 pub type InvalidMarket = markets.InvalidMarket
+pub type Menu = picks.Menu
+pub type Offer = picks.Offer
+pub type Pick = picks.Pick
+pub type Report = reports.Report
+
+pub type InvalidMenu = not_listed(Text, Int) | offered_twice(Text)
+
+InvalidMenu is Shown {
+  fn text(self) -> Text {
+    match self {
+      :not_listed(option, amount) => "{option} isn't listed at the price {amount}"
+      :offered_twice(option) => "{option} is on the menu twice"
+    }
+  }
+}
+
+// Reports on a menu of your own, such as today's. Each offer is an option's name and its price.
+pub fn evaluate(market: Market, offers: [(Str, Int)]) -> Report fails InvalidMenu {
+  claim if succeeds { is_credited(result, market) }
+  claim if succeeds { is_all_listed(market.options, result.menu) }
+  claim if succeeds {
+    result.menu.size == offers.size
+      and every offer in offers { result.menu.get(offer.0)?.amount == offer.1 }
+  }
+
+  var menu = Menu()
+  for (name, amount) in offers {
+    price = listed_price(market, name, amount) else fail :not_listed(name, amount)
+    if menu.put(name, price) is not none { fail :offered_twice(name) }
+  }
+
+  report_on(market, menu)
+}
+
+fn listed_price(market: Market, name: Str, amount: Int) -> Price? {
+  option = try market.options.first_where(option => option.name == name)
+  try option.prices.first_where(price => price.amount == amount)
+}

@@ -1,0 +1,45 @@
+import assortment { InvalidMenu, Market, Offer, Pick, Preference, Price, Report, evaluate }
+import ./samples { cafe, option, ranks }
+
+fn picked(report: Report) -> List<Text> { report.picks.map(pick => pick.offer?.option else "-") }
+
+test "each type takes its highest-ranked offer, even when another would earn more" {
+  report = evaluate(cafe(), [("latte", 500), ("drip", 200)])
+  expect picked(report) == ["drip", "drip", "latte"]
+  expect report.total == 60 * 100 + 30 * 100 + 10 * 350
+
+  latte = Offer { option: "latte", price: Price { amount: 500, margin: 350 } }
+  expect report.picks[2] == Pick { customer: "readers", count: 10, offer: latte, earned: 3500 }
+}
+
+test "a price can move an option up or down a ranking, or out of it" {
+  expect picked(evaluate(cafe(), [("latte", 400), ("drip", 200)])) == ["latte", "drip", "latte"]
+  expect picked(evaluate(cafe(), [("latte", 500), ("tea", 250)])) == ["latte", "tea", "tea"]
+  expect picked(evaluate(cafe(), [("latte", 500), ("tea", 300)])) == ["latte", "-", "tea"]
+}
+
+test "some customers won't take an option that's too cheap" {
+  var snobs = ranks(2, [])
+  snobs.ranking.push(Preference { option: "wine", min_price: 30 })
+  market = Market([option("wine", [(29, 9), (30, 10)])], [snobs])
+  expect evaluate(market, [("wine", 29)]).total == 0
+  expect evaluate(market, [("wine", 30)]).total == 20
+}
+
+test "nobody buys from an empty menu" {
+  report = evaluate(cafe(), [])
+  expect picked(report) == ["-", "-", "-"] and report.total == 0
+}
+
+test "a sale at a loss counts against the total" {
+  market = Market([option("sample", [(0, -7)])], [ranks(3, ["sample"])])
+  expect evaluate(market, [("sample", 0)]).total == -21
+}
+
+test "a menu may have only listed prices, and one for each option" {
+  expect evaluate(cafe(), [("mocha", 400)]) fails :not_listed("mocha", 400)
+  expect evaluate(cafe(), [("latte", 450)]) fails :not_listed("latte", 450)
+  expect evaluate(cafe(), [("latte", 400), ("latte", 500)]) fails :offered_twice("latte")
+  expect "{InvalidMenu.not_listed("latte", 450)}" == "latte isn't listed at the price 450"
+  expect "{InvalidMenu.offered_twice("latte")}" == "latte is on the menu twice"
+}
