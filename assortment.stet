@@ -3,9 +3,10 @@
 
 pub module
 
+import ./effects
 import ./market as markets
 import ./picks
-import ./report as reports { is_credited, report_on }
+import ./report as reports { has_its_effects, is_credited, report_on }
 import ./rules { is_all_listed }
 
 pub type Price = markets.Price
@@ -17,6 +18,8 @@ pub type InvalidMarket = markets.InvalidMarket
 pub type Menu = picks.Menu
 pub type Offer = picks.Offer
 pub type Pick = picks.Pick
+pub type Change = effects.Change
+pub type Effect = effects.Effect
 pub type Report = reports.Report
 
 pub type InvalidMenu = not_listed(Text, Int) | offered_twice(Text)
@@ -32,7 +35,10 @@ InvalidMenu is Shown {
 
 // Reports on a menu of your own, such as today's. Each offer is an option's name and its price.
 pub fn evaluate(market: Market, offers: [(Str, Int)]) -> Report fails InvalidMenu {
-  claim if succeeds { is_credited(result, market) }
+  claim if succeeds {
+    is_credited(result, market) and has_its_effects(result, market)
+  }
+
   claim if succeeds { is_all_listed(market.options, result.menu) }
   claim if succeeds {
     result.menu.size == offers.size

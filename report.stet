@@ -1,10 +1,12 @@
 // All that the package says about one menu.
+import ./effects { Effect, covers, effects_of, is_true_effect }
 import ./market { Market }
 import ./picks { Menu, Pick, is_pick_of, picks_of }
 import ./rules { total_of }
 
-// The picks are in the order of the market's customer types.
-pub data Report { menu: Menu, total: Int, picks: List<Pick> }
+// There's a pick for each customer type, and an effect for each listed price of each option, both
+// in the market's order.
+pub data Report { menu: Menu, total: Int, picks: List<Pick>, effects: List<Effect> }
 
 // Each customer type has its right pick, and the total is their exact sum.
 pub spec fn is_credited(report: Report, market: Market) -> Bool {
@@ -14,10 +16,16 @@ pub spec fn is_credited(report: Report, market: Market) -> Bool {
     and report.total == total_of(market.customers, SpecMap.of(report.menu))
 }
 
+// Every effect is true, and none is left out.
+pub spec fn has_its_effects(report: Report, market: Market) -> Bool {
+  (every effect in report.effects { is_true_effect(effect, market, report.menu) })
+    and every option in market.options { covers(report.effects, option, report.menu) }
+}
+
 pub fn report_on(market: Market, menu: Menu) -> Report {
   claim identical(result.menu, menu)
-  claim is_credited(result, market)
+  claim is_credited(result, market) and has_its_effects(result, market)
 
   picks = picks_of(market.customers, menu)
-  Report { menu, total: picks.sum(pick => pick.earned), picks }
+  Report { menu, total: picks.sum(pick => pick.earned), picks, effects: effects_of(market, menu) }
 }

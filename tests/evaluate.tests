@@ -1,4 +1,4 @@
-import assortment { InvalidMenu, Market, Offer, Pick, Preference, Price, Report, evaluate }
+import assortment { Effect, InvalidMenu, Market, Offer, Pick, Preference, Price, Report, evaluate }
 import ./samples { cafe, option, ranks }
 
 fn picked(report: Report) -> List<Text> { report.picks.map(pick => pick.offer?.option else "-") }
@@ -42,4 +42,24 @@ test "a menu may have only listed prices, and one for each option" {
   expect evaluate(cafe(), [("latte", 400), ("latte", 500)]) fails :offered_twice("latte")
   expect "{InvalidMenu.not_listed("latte", 450)}" == "latte isn't listed at the price 450"
   expect "{InvalidMenu.offered_twice("latte")}" == "latte is on the menu twice"
+}
+
+test "each listed price has an effect, which counts what it steals from the others" {
+  report = evaluate(cafe(), [("latte", 500), ("tea", 250)])
+  expect report.total == 60 * 350 + 30 * 180 + 10 * 180
+  expect report.effects == [
+    Effect { option: "latte", change: :reprice(Price { amount: 400, margin: 250 }), gain: -6000 },
+    Effect { option: "latte", change: :drop, gain: -21_000 },
+    Effect { option: "drip", change: :add(Price { amount: 200, margin: 100 }), gain: -17_400 },
+    Effect { option: "tea", change: :drop, gain: -5400 + 1700 },
+    Effect { option: "tea", change: :reprice(Price { amount: 300, margin: 230 }), gain: -4900 },
+  ]
+}
+
+test "an effect is exact from the lowest total to the highest" {
+  most = (1 << 62) - 1
+  options = [option("gift", [(0, -most)]), option("gem", [(1, most)])]
+  market = Market(options, [ranks(1, ["gift", "gem"])])
+  report = evaluate(market, [("gift", 0), ("gem", 1)])
+  expect report.total == -most and report.effects[0].gain == 2 * most
 }

@@ -1,0 +1,112 @@
+// What would happen to a menu's total if one option were added, dropped or given another price.
+import ./market { CustomerType, Market, Option, Preference, Price }
+import ./picks { Menu, pick_of }
+import ./rules { is_available, is_listed, margin_of, total_of }
+
+pub type Change = add(Price) | reprice(Price) | drop
+
+// The gain is the new total minus the old one, once every customer has chosen again.
+pub data Effect { option: Text, change: Change, gain: Int }
+
+pub spec fn changed(menu: Menu, option: Text, change: Change) -> SpecMap<Text, Price> {
+  match change {
+    :add(price) | :reprice(price) => SpecMap.of(menu).with_entry(option, price)
+    :drop => SpecMap.of(menu).without(option)
+  }
+}
+
+// The change is one that could be made to this menu, and the gain is what it would really bring.
+pub spec fn is_true_effect(effect: Effect, market: Market, menu: Menu) -> Bool {
+  offered = menu.get(effect.option)
+  is_possible = match effect.change {
+    :add(price) => offered is none and is_listed(market.options, effect.option, price)
+    :reprice(price) =>
+      offered is not none and offered != price and is_listed(market.options, effect.option, price)
+    :drop => offered is not none
+  }
+
+  after = total_of(market.customers, changed(menu, effect.option, effect.change))
+  is_possible and effect.gain == after - total_of(market.customers, SpecMap.of(menu))
+}
+
+// Every listed price of this option has an effect. For the price on the menu, that's the drop.
+pub spec fn covers(effects: [Effect], option: Option, menu: Menu) -> Bool {
+  every price in option.prices {
+    any effect in effects {
+      effect.option == option.name and match effect.change {
+        :add(other) | :reprice(other) => other == price
+        :drop => menu.get(option.name) == price
+      }
+    }
+  }
+}
+
+// Returns one effect for each listed price of each option, in the market's order.
+pub fn effects_of(market: Market, menu: Menu) -> List<Effect> {
+  claim every effect in result { is_true_effect(effect, market, menu) }
+  claim every option in market.options { covers(result, option, menu) }
+
+  var effects = List<Effect>()
+  for option in market.options {
+    for price in option.prices {
+      change = change_for(menu, option.name, price)
+      gain = gain_of(market, menu, option.name, change)
+      effects.push(Effect { option: option.name, change, gain })
+    }
+  }
+
+  effects
+}
+
+fn change_for(menu: Menu, option: Text, price: Price) -> Change {
+  offered = menu.get(option) else return :add(price)
+  if offered == price { :drop } else { :reprice(price) }
+}
+
+fn gain_of(market: Market, menu: Menu, option: Text, change: Change) -> Int {
+  spec after = total_of(market.customers, changed(menu, option, change))
+
+  claim result == after - total_of(market.customers, SpecMap.of(menu))
+
+  var gain = 0
+  for customer in market.customers { gain += gain_from(customer, menu, option, change) }
+  gain
+}
+
+fn gain_from(customer: CustomerType, menu: Menu, option: Text, change: Change) -> Int {
+  spec after = customer.count * margin_of(customer.ranking, changed(menu, option, change))
+
+  claim result == after - customer.count * margin_of(customer.ranking, SpecMap.of(menu))
+
+  margin = margin_after(customer.ranking, menu, option, change)
+  customer.count * margin - pick_of(customer, menu).earned
+}
+
+// What one customer would bring in after a change, which is worked out without copying the menu.
+fn margin_after(ranking: [Preference], menu: Menu, option: Text, change: Change) -> Int {
+  spec after = changed(menu, option, change)
+
+  claim result == margin_of(ranking, after)
+
+  for place, preference in ranking {
+    invariant every earlier in 0..place { not is_available(ranking[earlier], after) }
+
+    offered = price_after(menu, option, change, preference.option)
+    if offered is some(price) and preference.accepts(price) {
+      prove ranking.find_where(each => is_available(each, after)) == place
+      return price.margin
+    }
+  }
+
+  0
+}
+
+fn price_after(menu: Menu, option: Text, change: Change, asked: Text) -> Price? {
+  claim result == changed(menu, option, change).get(asked)
+
+  if asked != option { return menu.get(asked) }
+  match change {
+    :add(price) | :reprice(price) => price
+    :drop => none
+  }
+}
