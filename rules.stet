@@ -1,6 +1,6 @@
 // The words that the package's claims are written in. None of this is compiled, and none of it
 // calls the code that it judges. Its arithmetic is exact.
-import ./market { CustomerType, Option, Preference, Price }
+import ./market { CustomerType, Market, Option, Preference, Price }
 
 pub spec fn is_available(preference: Preference, menu: SpecMap<Text, Price>) -> Bool {
   menu.get(preference.option) is some(price)
@@ -24,5 +24,36 @@ pub spec fn is_listed(options: [Option], name: Text, price: Price) -> Bool {
 pub spec fn is_all_listed(options: [Option], menu: Map<Text, Price>) -> Bool {
   every name: Text {
     if menu.get(name) is some(price) { is_listed(options, name, price) }
+  }
+}
+
+// No option could be added while there's room, or moved to another listed price, for a higher
+// total. Dropping any option would lower the total, so none is there for nothing.
+pub spec fn is_settled(market: Market, limit: Int, menu: Map<Text, Price>) -> Bool {
+  offered = SpecMap.of(menu)
+  total = total_of(market.customers, offered)
+  (every option in market.options {
+    every price in option.prices {
+      if menu.has(option.name) or menu.size < limit {
+        total_of(market.customers, offered.with_entry(option.name, price)) <= total
+      }
+    }
+  })
+    and every name: Text {
+      if menu.has(name) { total_of(market.customers, offered.without(name)) < total }
+    }
+}
+
+// The order of a menu's entries makes no difference to its total.
+pub proof fn same_total(
+  customers: [CustomerType],
+  a: SpecMap<Text, Price>,
+  b: SpecMap<Text, Price>,
+) {
+  require a == b
+  claim total_of(customers, a) == total_of(customers, b)
+
+  prove every customer in customers {
+    margin_of(customer.ranking, a) == margin_of(customer.ranking, b)
   }
 }

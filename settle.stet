@@ -1,0 +1,94 @@
+// Improves a menu by one change at a time. Every menu that the package recommends ends here, so
+// what's promised about it doesn't depend on how it was found.
+import ./effects { Effect, changed }
+import ./market { Market }
+import ./picks { Menu }
+import ./report { Report, has_its_effects, is_credited, report_on }
+import ./rules { is_all_listed, is_settled, same_total, total_of }
+
+// All that's promised about a recommended menu and its report.
+pub spec fn is_sound(report: Report, market: Market, limit: Int) -> Bool {
+  report.menu.size <= limit
+    and is_all_listed(market.options, report.menu)
+    and is_credited(report, market)
+    and has_its_effects(report, market)
+    and is_settled(market, limit, report.menu)
+}
+
+// Makes the best single change until none is worth making. It ends because each one raises the
+// total, or else keeps the total and shortens the menu.
+pub fn settle(market: Market, limit: Size, start: Menu) -> Report {
+  proved require start.size <= limit and is_all_listed(market.options, start)
+  claim terminates
+  claim is_sound(result, market, limit)
+  claim result.total >= total_of(market.customers, SpecMap.of(start))
+
+  var report = report_on(market, start)
+  loop {
+    invariant report.menu.size <= limit and is_all_listed(market.options, report.menu)
+    invariant is_credited(report, market) and has_its_effects(report, market)
+    invariant report.total >= total_of(market.customers, SpecMap.of(start))
+    decreases (Int.max_value() - report.total, report.menu.size)
+
+    best = best_change(report.effects, report.menu.size < limit) else {
+      proof is_settled_if_nothing_is_worthwhile(report, market, limit)
+      return report
+    }
+
+    next = with_change(report.menu, best)
+    proof same_total(
+      market.customers,
+      SpecMap.of(next),
+      changed(report.menu, best.option, best.change),
+    )
+    report = report_on(market, next)
+  }
+}
+
+fn best_change(effects: [Effect], has_room: Bool) -> Effect? {
+  claim if result is some(best) { effects.has(best) and is_worthwhile(best, has_room) }
+  claim if result is none {
+    every effect in effects { not is_worthwhile(effect, has_room) }
+  }
+
+  effects.filter(effect => is_worthwhile(effect, has_room)).max_by(effect => effect.gain)
+}
+
+fn is_worthwhile(effect: Effect, has_room: Bool) -> Bool {
+  match effect.change {
+    :add(_) => has_room and effect.gain > 0
+    :reprice(_) => effect.gain > 0
+    :drop => effect.gain >= 0
+  }
+}
+
+fn with_change(menu: Menu, effect: Effect) -> Menu {
+  claim SpecMap.of(result) == changed(menu, effect.option, effect.change)
+  claim result.size == changed(menu, effect.option, effect.change).size()
+
+  var next = copy menu
+  match effect.change {
+    :add(price) | :reprice(price) => next[effect.option] = price
+    :drop => next.retain((option, _) => option != effect.option)
+  }
+
+  next
+}
+
+proof fn is_settled_if_nothing_is_worthwhile(report: Report, market: Market, limit: Int) {
+  require is_all_listed(market.options, report.menu) and has_its_effects(report, market)
+  require every effect in report.effects { not is_worthwhile(effect, report.menu.size < limit) }
+  claim is_settled(market, limit, report.menu)
+
+  offered = SpecMap.of(report.menu)
+  prove every name: Text {
+    if report.menu.get(name) is some(price) {
+      total_of(market.customers, offered.with_entry(name, price))
+        == total_of(market.customers, offered)
+    }
+  } by {
+    if report.menu.get(name) is some(price) {
+      same_total(market.customers, offered.with_entry(name, price), offered)
+    }
+  }
+}

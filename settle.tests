@@ -1,0 +1,25 @@
+import ./market { Price }
+import ./tests/samples { cafe, option, ranks }
+
+fn amounts(report: Report) -> List<(Text, Int)> {
+  report.menu.map((name, price) => (name, price.amount))
+}
+
+test "options are added while they gain and there's room" {
+  expect amounts(settle(cafe(), 0, Menu())) == []
+  expect amounts(settle(cafe(), 1, Menu())) == [("latte", 500)]
+  expect amounts(settle(cafe(), each(2, 3), Menu())) == [("latte", 500), ("tea", 250)]
+}
+
+test "a full menu can still be repriced" {
+  start: Menu = Map.of_pairs([("latte", Price { amount: 400, margin: 250 })])
+  expect amounts(settle(cafe(), 1, start)) == [("latte", 500)]
+}
+
+test "an option is dropped if it steals, or if it makes no difference" {
+  price = Price { amount: 9, margin: each(1, 5) }
+  options = [option("plain", [(9, price.margin)]), option("fancy", [(9, 5)])]
+  market = Market(options, [ranks(4, ["plain", "fancy"]), ranks(1, ["fancy"])])
+  start: Menu = Map.of_pairs([("plain", price), ("fancy", Price { amount: 9, margin: 5 })])
+  expect amounts(settle(market, 2, start)) == [("fancy", 9)]
+}
