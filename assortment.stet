@@ -8,6 +8,8 @@ import ./market as markets
 import ./picks
 import ./report as reports { has_its_effects, is_credited, report_on }
 import ./rules { is_all_listed }
+import ./search { best_offers }
+import ./settle { is_sound, settle }
 
 pub type Price = markets.Price
 pub type Option = markets.Option
@@ -33,6 +35,25 @@ InvalidMenu is Shown {
   }
 }
 
+// Returns the menu with the highest total among those with at most `limit` options.
+pub fn best_menu(market: Market, limit: Size) -> Report {
+  claim is_sound(result, market, limit)
+
+  settle(market, limit, checked_menu(market, limit, best_offers(market, limit)))
+}
+
+// The search isn't proved, so its answer is checked on every call.
+fn checked_menu(market: Market, limit: Size, offers: [Offer]) -> Menu {
+  claim result.size <= limit and is_all_listed(market.options, result)
+
+  menu = menu_of(market, offers.map(offer => (offer.option[..], offer.price.amount))) catch e {
+    panic("the search made a bad menu: {e}")
+  }
+
+  if menu.size > limit { panic("the search went over the limit") }
+  menu
+}
+
 // Reports on a menu of your own, such as today's. Each offer is an option's name and its price.
 pub fn evaluate(market: Market, offers: [(Str, Int)]) -> Report fails InvalidMenu {
   claim if succeeds {
@@ -45,13 +66,17 @@ pub fn evaluate(market: Market, offers: [(Str, Int)]) -> Report fails InvalidMen
       and every offer in offers { result.menu.get(offer.0)?.amount == offer.1 }
   }
 
+  report_on(market, menu_of(market, offers))
+}
+
+fn menu_of(market: Market, offers: [(Str, Int)]) -> Menu fails InvalidMenu {
   var menu = Menu()
   for (name, amount) in offers {
     price = listed_price(market, name, amount) else fail :not_listed(name, amount)
     if menu.put(name, price) is not none { fail :offered_twice(name) }
   }
 
-  report_on(market, menu)
+  menu
 }
 
 fn listed_price(market: Market, name: Str, amount: Int) -> Price? {

@@ -1,5 +1,6 @@
 // Markets that several tests share.
 import assortment { CustomerType, Market, Option, Preference, Price }
+import random
 
 // Each price is an amount and a margin.
 pub fn option(name: Str, prices: [(Int, Int)]) -> Option {
@@ -33,4 +34,34 @@ pub fn cafe() -> Market {
   ]) catch e {
     panic("{e}")
   }
+}
+
+// A small, untidy market. It has losses, empty counts, options with no price, and rankings that
+// name an option twice. Each margin is a multiple of `unit`, plus less than `jitter`.
+pub fn random_market(edit rng: random.Rng, size: Size, unit: Int = 1, jitter: Int = 1) -> Market {
+  spread = rng.between(2, 40)
+  var options = List<Option>()
+  for at in 0..size {
+    var prices = List<Price>()
+    for amount in 0..rng.below(4) {
+      margin = rng.between(-spread / 4, spread) * unit + rng.below(jitter)
+      prices.push(Price { amount, margin })
+    }
+
+    options.push(Option { name: "{at}", prices })
+  }
+
+  var customers = List<CustomerType>()
+  for at in 0..rng.below(4 * size + 1) {
+    var ranking = List<Preference>()
+    for _ in 0..rng.below(size + 1) {
+      min_price = if rng.chance(0.2) { rng.below(3) } else { 0 }
+      max_price = if rng.chance(0.5) { rng.between(min_price, 2) } else { 2 }
+      ranking.push(Preference { option: "{rng.below(size)}", min_price, max_price })
+    }
+
+    customers.push(CustomerType { name: "{at}", count: rng.below(8), ranking })
+  }
+
+  Market(options, customers) catch e { panic("{e}") }
 }

@@ -1,0 +1,84 @@
+// A branch of the search: all the menus that have some offers, lack some, and are free in the rest.
+import ./market { CustomerType, Market }
+import ./picks { Offer }
+
+// An offer that's still open, at its place in one customer type's ranking. `offer` is a position in
+// the catalog, and `option` one in the market. The gain is what the type would bring in by picking
+// it, beyond what the type brings in already. It's negative if the offer would steal.
+pub data Place { offer: Size, option: Size, gain: Int }
+
+// Each ranking has just the open offers that its type prefers to all the included ones, and so
+// could still pick. A type that has none is left out. `total` is for the included offers alone.
+pub data Branch { included: List<Size>, total: Int, room: Size, rankings: List<List<Place>> }
+
+// The offers worth considering, in the market's order, and the position of each one's option.
+pub data Catalog { offers: List<Offer>, option_of: List<Size>, by_name: Map<Text, List<Size>> }
+
+// Leaves out every price without a positive margin. Taking all of those off a menu moves their
+// buyers to a positive margin or to nothing, and moves nobody else, so it never costs anything.
+pub fn Catalog.new(market: Market) -> Catalog {
+  var catalog = Catalog { offers: [], option_of: [], by_name: Map() }
+  for at, option in market.options {
+    catalog.by_name[option.name] = []
+    for price in option.prices {
+      if price.margin <= 0 { continue }
+      catalog.by_name[option.name].push(catalog.offers.size)
+      catalog.offers.push(Offer { option: option.name, price })
+      catalog.option_of.push(at)
+    }
+  }
+
+  catalog
+}
+
+// The branch that holds every menu.
+pub fn Branch.root(market: Market, catalog: Catalog, limit: Size) -> Branch {
+  var rankings = List<List<Place>>()
+  for customer in market.customers {
+    places = places_of(customer, catalog)
+    if customer.count > 0 and not places.is_empty() { rankings.push(places) }
+  }
+
+  Branch { included: [], total: 0, room: limit, rankings }
+}
+
+// An offer that a type ranks twice can only be picked at its first place.
+fn places_of(customer: CustomerType, catalog: Catalog) -> List<Place> {
+  var places = List<Place>(), seen = Set<Size>()
+  for preference in customer.ranking {
+    for offer in catalog.by_name[preference.option] {
+      price = catalog.offers[offer].price
+      if preference.accepts(price) and seen.add(offer) {
+        gain = customer.count * price.margin
+        places.push(Place { offer, option: catalog.option_of[offer], gain })
+      }
+    }
+  }
+
+  places
+}
+
+pub fn Branch.is_decided(self) -> Bool { @room == 0 or @rankings.is_empty() }
+
+// The menus of this branch that have an offer, which rules out its option's other prices.
+pub fn Branch.including(self, offer: Size, option: Size) -> Branch {
+  require @room > 0
+
+  var total = @total, rankings = List<List<Place>>()
+  for ranking in @rankings {
+    at = ranking.find_where(place => place.offer == offer) else ranking.size
+    taken = if at < ranking.size { ranking[at].gain } else { 0 }
+    var above = ranking[..at].filter(place => place.option != option)
+    for edit place in above { place.gain -= taken }
+    total += taken
+    if not above.is_empty() { rankings.push(above) }
+  }
+
+  Branch { included: @included + [offer], total, room: @room - 1, rankings }
+}
+
+// Narrows this branch to the menus that have none of some offers.
+pub fn Branch.exclude(edit self, is_excluded: fn(Size) -> Bool) {
+  for edit ranking in @rankings { ranking.retain(place => not is_excluded(place.offer)) }
+  @rankings.retain(ranking => not ranking.is_empty())
+}
