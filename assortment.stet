@@ -36,7 +36,7 @@ InvalidMenu is Shown {
 }
 
 // Returns the menu with the highest total among those with at most `limit` options.
-pub fn best_menu(market: Market, limit: Size) -> Report {
+pub fn best_menu(market: Market, limit: Size) -> Report uses Log {
   claim is_sound(result, market, limit)
 
   settle(market, limit, checked_menu(market, limit, best_offers(market, limit)))

@@ -5,7 +5,8 @@ import ./picks { Offer }
 // An offer that's still open, at its place in one customer type's ranking. `offer` is a position in
 // the catalog, and `option` one in the market. The gain is what the type would bring in by picking
 // it, beyond what the type brings in already. It's negative if the offer would steal.
-pub data Place { offer: Size, option: Size, gain: Int }
+// bound.stet explains the toll, and the drift is the direction in which it's being tuned.
+pub data Place { offer: Size, option: Size, gain: Int, toll: F64 = 0.0, drift: F64 = 0.0 }
 
 // Each ranking has just the open offers that its type prefers to all the included ones, and so
 // could still pick. A type that has none is left out. `total` is for the included offers alone.
@@ -30,6 +31,8 @@ pub fn Catalog.new(market: Market) -> Catalog {
 
   catalog
 }
+
+pub fn Catalog.option_count(self) -> Size { @by_name.size }
 
 // The branch that holds every menu.
 pub fn Branch.root(market: Market, catalog: Catalog, limit: Size) -> Branch {
@@ -75,6 +78,13 @@ pub fn Branch.including(self, offer: Size, option: Size) -> Branch {
   }
 
   Branch { included: @included + [offer], total, room: @room - 1, rankings }
+}
+
+// What a menu of this branch brings in, given the open offers that it has.
+pub fn Branch.total_with(self, offers: [Size]) -> Int {
+  offered = Set.of(offers)
+  @total
+    + @rankings.sum(ranking => ranking.first_where(place => offered.has(place.offer))?.gain else 0)
 }
 
 // Narrows this branch to the menus that have none of some offers.

@@ -1,0 +1,35 @@
+// These call the search itself, since settling its answer could hide a miss.
+import random
+import ./tests/model { plain_best_total, plain_total }
+import ./tests/samples { option, random_market, ranks }
+
+fn searched_total(market: Market, limit: Size) -> Int {
+  offers = best_offers(market, limit)
+  expect offers.size <= limit
+  plain_total(market, Map.of(offers, offer => (offer.option, offer.price)))
+}
+
+test "the search finds the best total" (seed: u64) {
+  var rng = random.new(seed)
+  market = random_market(edit rng, 8)
+  limit = Size(rng.between(1, 8))
+  expect searched_total(market, limit) == plain_best_total(market, limit)
+}
+
+test "it tells apart totals that floats can't" (seed: u64) {
+  var rng = random.new(seed)
+  market = random_market(edit rng, 6, unit: 600_000_000_000_000, jitter: 3)
+  limit = Size(rng.between(1, 6))
+  expect searched_total(market, limit) == plain_best_total(market, limit)
+}
+
+test "it doesn't try each of many menus that tie" {
+  margin = each(1, 999, 1_000_000_007)
+  names = List.filled_by(60, at => "{at}")
+  options = names.map(name => option(name, [(1, margin), (2, margin)]))
+  apart = Market(options, names.map(name => ranks(3, [name])))
+  expect searched_total(apart, 30) == 30 * 3 * margin
+
+  ring = Market(options, List.filled_by(60, at => ranks(3, [names[at], names[(at + 1) % 60]])))
+  expect searched_total(ring, 20) == 40 * 3 * margin
+}

@@ -1,0 +1,205 @@
+// Tunes a branch's tolls to lower its bound, by subgradient steps. Any tolls give a true bound, so
+// nothing here can make an answer wrong, and it's free to use floats.
+//
+// Each round compares the offers that the seller would choose with those that each type would like
+// to see. A toll rises where only the type wants the offer, and falls where only the seller does.
+import ./branch { Branch, Catalog, Place }
+
+// The share of a toll's last move that carries into its next, which damps zigzags.
+const momentum = 0.8
+
+// Progress is judged after each lap of rounds. A lap is slow if it leaves more than this share of
+// the gap between the bound and the goal.
+const rounds_per_lap = 20
+const slow_share = 0.7
+
+// Tunes until the branch seems unable to beat `total_to_beat`, or it has had `slow_laps`. Going on
+// while the gap closes quickly is what lets a branch be abandoned when it only ties with the best.
+// Returns the open offers of the best menu that the seller chose along the way.
+pub fn tune_tolls(
+  edit branch: Branch,
+  catalog: Catalog,
+  total_to_beat: Int,
+  slow_laps: Size,
+) -> List<Size> {
+  weights = branch.rankings.map(ranking => weight_of(ranking))
+  var lowest = choose_start(edit branch, catalog, weights)
+  var takings = takings_of(branch, catalog, place => place.toll)
+  var best = List<Size>(), best_gain = 0
+  var goal = 0.0, pace = 1.0, slow = 0
+  while slow < slow_laps {
+    before = lowest
+    for _ in 0..rounds_per_lap {
+      chosen = sellers_choice(takings, catalog, branch.room)
+      round = compare_choices(edit branch, weights, chosen, takings)
+      if round.gain > best_gain { (best, best_gain) = (chosen, round.gain) }
+
+      // Totals are whole numbers, so a bound that's less than 1 above the goal is low enough.
+      goal = F64(max(total_to_beat - branch.total, best_gain))
+      if round.bound < goal + 0.5 or round.disagreement == 0.0 { return best }
+
+      lowest = min(lowest, round.bound)
+      step = pace * (round.bound - goal) / round.disagreement
+      move_tolls(edit branch, weights, step, edit takings)
+    }
+
+    if not (0.0 <= lowest - goal < slow_share * (before - goal)) { slow += 1 }
+    if lowest == before { pace /= 2.0 }
+  }
+
+  best
+}
+
+// Starts from the inherited tolls, no tolls or full ones, and returns the lowest of their bounds.
+// No tolls are exact if there's room for every type's best offer, and full ones if none compete.
+fn choose_start(edit branch: Branch, catalog: Catalog, weights: [F64]) -> F64 {
+  takings = takings_of(branch, catalog, place => place.toll)
+  chosen = sellers_choice(takings, catalog, branch.room)
+  inherited = compare_choices(edit branch, weights, chosen, takings).bound
+
+  var free = 0.0
+  for ranking in branch.rankings {
+    var most = 0
+    for place in ranking { most = max(most, place.gain) }
+    free += F64(most)
+  }
+
+  var full = 0.0
+  full_takings = takings_of(branch, catalog, full_toll)
+  for offer in sellers_choice(full_takings, catalog, branch.room) { full += full_takings[offer] }
+
+  if inherited < min(free, full) { return inherited }
+  for edit ranking in branch.rankings {
+    for edit place in ranking {
+      place.toll = if full <= free { full_toll(place) } else { 0.0 }
+      place.drift = 0.0
+    }
+  }
+
+  min(free, full)
+}
+
+fn full_toll(place: Place) -> F64 { F64(max(place.gain, 0)) }
+
+// What each offer takes from all the types together.
+fn takings_of(branch: Branch, catalog: Catalog, toll_of: fn(Place) -> F64) -> List<F64> {
+  var takings = List.filled(catalog.offers.size, 0.0)
+  for ranking in branch.rankings {
+    for place in ranking { takings[place.offer] += toll_of(place) }
+  }
+
+  takings
+}
+
+// A type's tolls move in proportion to what it has at stake.
+fn weight_of(ranking: [Place]) -> F64 {
+  var most = 1
+  for place in ranking { most = max(most, place.gain.abs()) }
+  F64(most)
+}
+
+// Moves each toll along its drift, and adds up what each offer then takes.
+fn move_tolls(edit branch: Branch, weights: [F64], step: F64, edit takings: [F64]) {
+  takings.fill(0.0)
+  for at, edit ranking in branch.rankings {
+    stride = step * weights[at]
+    for edit place in ranking {
+      place.toll += stride * place.drift
+      takings[place.offer] += place.toll
+    }
+  }
+}
+
+// The offers that take the most in tolls, with one price for each option. The catalog keeps an
+// option's offers together.
+fn sellers_choice(takings: [F64], catalog: Catalog, room: Size) -> List<Size> {
+  var chosen = List<Size>()
+  for offer, taking in takings {
+    if taking <= 0.0 { continue }
+    if edit chosen.last() is some(rival) and catalog.option_of[rival] == catalog.option_of[offer] {
+      if taking > takings[rival] { rival = offer }
+    } else {
+      chosen.push(offer)
+    }
+  }
+
+  if chosen.size > room {
+    chosen.sort_by(offer => -takings[offer])
+    chosen.truncate(room)
+  }
+
+  chosen
+}
+
+// `bound` estimates the most that the branch can still gain, and `gain` is what the seller's choice
+// really does. `disagreement` is the weighted sum of the drifts' squares.
+data Round { bound: F64, gain: Int, disagreement: F64 }
+
+fn compare_choices(edit branch: Branch, weights: [F64], chosen: [Size], takings: [F64]) -> Round {
+  var round = Round { bound: 0.0, gain: 0, disagreement: 0.0 }
+  var is_chosen = List.filled(takings.size, false)
+  for offer in chosen {
+    is_chosen[offer] = true
+    round.bound += takings[offer]
+  }
+
+  for at, edit ranking in branch.rankings {
+    round.gain += drift_from_seller(edit ranking, is_chosen)
+    round.bound += drift_from_type(edit ranking)
+    var squares = 0.0
+    for place in ranking { squares += place.drift * place.drift }
+    round.disagreement += weights[at] * squares
+  }
+
+  round
+}
+
+// Pushes down the tolls of the seller's offers, and returns the gain from the first of them.
+fn drift_from_seller(edit ranking: [Place], is_chosen: [Bool]) -> Int {
+  var gain = 0
+  for edit place in reverse ranking {
+    is_offered = is_chosen[place.offer]
+    place.drift = momentum * place.drift - F64(Int(is_offered))
+    gain = if is_offered { place.gain } else { gain }
+  }
+
+  gain
+}
+
+// Pushes up the tolls of the offers that the type would like to see, and returns what it would
+// bring in after tolls. This is `most_from` in bound.stet, in floats.
+fn drift_from_type(edit ranking: [Place]) -> F64 {
+  var most = 0.0, pick = ranking.size
+  var rebates = 0.0, run_rebate = 0.0, run_option = -1
+  for at, place in reverse ranking {
+    if place.option != run_option {
+      (rebates, run_rebate, run_option) = (rebates + run_rebate, 0.0, place.option)
+    }
+
+    value = F64(place.gain) - place.toll + rebates
+    if value > most { (most, pick) = (value, at) }
+    if -place.toll > run_rebate { run_rebate = -place.toll }
+  }
+
+  if pick == ranking.size { return most }
+  ranking[pick].drift += 1.0
+  var start = run_end(ranking, pick)
+  while start < ranking.size {
+    end = run_end(ranking, start)
+    if edit ranking[start..end].min_by(place => place.toll) is some(cheapest)
+        and cheapest.toll < 0.0 {
+      cheapest.drift += 1.0
+    }
+
+    start = end
+  }
+
+  most
+}
+
+// Where the run of places that have the same option as the one at `start` ends.
+fn run_end(ranking: [Place], start: Size) -> Size {
+  var end = start + 1
+  while end < ranking.size and ranking[end].option == ranking[start].option { end += 1 }
+  end
+}
