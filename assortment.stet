@@ -8,7 +8,7 @@ import ./market as markets
 import ./picks
 import ./report as reports { has_its_effects, is_credited, report_on }
 import ./rules { is_all_listed }
-import ./search { best_offers }
+import ./search as searches { search }
 import ./settle { is_sound, settle }
 
 pub type Price = markets.Price
@@ -35,11 +35,29 @@ InvalidMenu is Shown {
   }
 }
 
-// Returns the menu with the highest total among those with at most `limit` options.
+// Returns the menu with the highest total among those with at most `limit` options. At worst, the
+// time that it takes grows exponentially with the number of options.
 pub fn best_menu(market: Market, limit: Size) -> Report uses Log {
   claim is_sound(result, market, limit)
 
-  settle(market, limit, checked_menu(market, limit, best_offers(market, limit)))
+  found = search(market, limit, none)
+  settle(market, limit, checked_menu(market, limit, found.offers))
+}
+
+// An unfinished search's menu may not be the best, though no single change improves it. The number
+// with it is a ceiling: no menu within the limits has a higher total.
+pub type Outcome = best(Report) | unfinished(Report, Int)
+
+// Like `best_menu`, but stops after visiting `max_branches`, for a market that would take too long.
+pub fn best_menu_within(market: Market, limit: Size, max_branches: Size) -> Outcome {
+  claim match result {
+    :best(report) => is_sound(report, market, limit)
+    :unfinished(report, ceiling) => is_sound(report, market, limit) and report.total < ceiling
+  }
+
+  found = search(market, limit, max_branches)
+  report = settle(market, limit, checked_menu(market, limit, found.offers))
+  if report.total < found.ceiling { :unfinished(report, found.ceiling) } else { :best(report) }
 }
 
 // The search isn't proved, so its answer is checked on every call.

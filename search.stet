@@ -10,23 +10,33 @@ import ./tolls { tune_tolls }
 const root_slow_laps = 10
 const later_slow_laps = 1
 
-// `open` has the branches that are still to be looked at, and the last is next.
-type Search { catalog: Catalog, open: List<Branch>, best: List<Size> = [], best_total: Int = 0 }
+// A branch that's still to be visited. None of its menus has a total above the ceiling.
+type Waiting { branch: Branch, ceiling: Int }
 
-// Returns the offers of a best menu, in the market's order.
-pub fn best_offers(market: Market, limit: Size) -> List<Offer> {
+// The last branch in `waiting` is next.
+type Search { catalog: Catalog, waiting: List<Waiting>, best: List<Size> = [], best_total: Int = 0 }
+
+// The best menu that was seen, with its offers in the market's order. No menu has a total above the
+// ceiling, which is this menu's own total if the search finished.
+pub data Found { offers: List<Offer>, ceiling: Int }
+
+pub fn search(market: Market, limit: Size, max_branches: Size?) -> Found {
   catalog = Catalog(market)
-  var search = Search { open: [Branch.root(market, catalog, limit)], catalog }
+  root = Branch.root(market, catalog, limit)
+  ceiling = if root.is_decided() { 0 } else { Int(bound_of(root, catalog).total) }
+  var state = Search { waiting: [Waiting { branch: root, ceiling }], catalog }
   var visited = 0
-  while search.open.pop() is some(branch) {
-    search.visit(branch, if visited == 0 { root_slow_laps } else { later_slow_laps })
+  while visited != max_branches and state.waiting.pop() is some(next) {
+    if next.ceiling <= state.best_total { continue }
+    state.visit(next, if visited == 0 { root_slow_laps } else { later_slow_laps })
     visited += 1
   }
 
-  search.best.sorted().map(offer => search.catalog.offers[offer])
+  state.found()
 }
 
-fn Search.visit(edit self, take branch: Branch, slow_laps: Size) {
+fn Search.visit(edit self, take next: Waiting, slow_laps: Size) {
+  var branch = take next.branch
   @consider(branch, [])
   if branch.is_decided() { return }
   proposed = tune_tolls(edit branch, @catalog, @best_total, slow_laps)
@@ -39,8 +49,17 @@ fn Search.visit(edit self, take branch: Branch, slow_laps: Size) {
   offer = most_promising(branch, @catalog) else return
   with_offer = branch.including(offer, @catalog.option_of[offer])
   branch.exclude(other => other == offer)
-  @open.push(branch)
-  @open.push(with_offer)
+  @waiting.push(Waiting { branch, ceiling: Int(min(bound.total, next.ceiling)) })
+  @waiting.push(Waiting {
+    branch: with_offer,
+    ceiling: Int(min(bound.with_offer[offer], next.ceiling)),
+  })
+}
+
+fn Search.found(self) -> Found {
+  var ceiling = @best_total
+  for next in @waiting { ceiling = max(ceiling, next.ceiling) }
+  Found { offers: @best.sorted().map(offer => @catalog.offers[offer]), ceiling }
 }
 
 // Keeps the menu that adds these open offers to a branch's own, if it's the best so far.

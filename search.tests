@@ -1,10 +1,10 @@
 // These call the search itself, since settling its answer could hide a miss.
 import random
 import ./tests/model { plain_best_total, plain_total }
-import ./tests/samples { option, random_market, ranks }
+import ./tests/samples { crowded_market, option, random_market, ranks }
 
 fn searched_total(market: Market, limit: Size) -> Int {
-  offers = best_offers(market, limit)
+  offers = search(market, limit, none).offers
   expect offers.size <= limit
   plain_total(market, Map.of(offers, offer => (offer.option, offer.price)))
 }
@@ -32,4 +32,36 @@ test "it doesn't try each of many menus that tie" {
 
   ring = Market(options, List.filled_by(60, at => ranks(3, [names[at], names[(at + 1) % 60]])))
   expect searched_total(ring, 20) == 40 * 3 * margin
+}
+
+test "wherever it stops, the best total is between its menu's and its ceiling" (seed: u64) {
+  var rng = random.new(seed)
+  market = crowded_market(edit rng)
+  limit = Size(rng.between(2, 5))
+  best = plain_best_total(market, limit)
+  var branches: Size = 0
+  loop {
+    found = search(market, limit, branches)
+    total = plain_total(market, Map.of(found.offers, offer => (offer.option, offer.price)))
+    expect total <= best <= found.ceiling
+    if total == found.ceiling { break }
+    branches += 1
+  }
+}
+
+// Tuning usually stumbles on the best menu at once, which would hide a branch that's wrongly lost.
+test "branching alone finds the best total, with no tuning to propose it" (seed: u64) {
+  var rng = random.new(seed)
+  market = random_market(edit rng, 6)
+  limit = Size(rng.between(1, 6))
+  catalog = Catalog(market)
+  root = Waiting { branch: Branch.root(market, catalog, limit), ceiling: Int.max_value() }
+  var state = Search { catalog, waiting: [root] }
+  best = plain_best_total(market, limit)
+  while state.waiting.pop() is some(next) {
+    state.visit(next, 0)
+    expect state.found().ceiling >= best
+  }
+
+  expect state.best_total == best
 }

@@ -1,6 +1,6 @@
 // Times the search on a made-up market. Rankings are drawn at random, which is a hard case, since
 // few options are plainly better than others.
-import assortment { CustomerType, Market, Option, Preference, Price, best_menu }
+import assortment { CustomerType, Market, Option, Preference, Price, best_menu_within }
 import random
 
 data Shape { options: Size, prices: Size, types: Size, ranked: Size }
@@ -32,15 +32,20 @@ fn made_up_option(edit rng: random.Rng, name: Str, shape: Shape) -> Option {
 
 fn main() -> u8 {
   numbers = Env.args().map(arg => Size.of(arg.to_int() else 0) else 0)
-  if numbers.size != 5 or numbers.has(0) {
-    Log.line("usage: bench OPTIONS PRICES TYPES RANKED LIMIT, each of them 1 or more")
+  if numbers.size != 6 or numbers.has(0) {
+    Log.line("usage: bench OPTIONS PRICES TYPES RANKED LIMIT BRANCHES, each of them 1 or more")
     return 2
   }
 
   shape = Shape { options: numbers[0], prices: numbers[1], types: numbers[2], ranked: numbers[3] }
   market = made_up_market(shape)
   start = Clock.monotonic()
-  report = best_menu(market, numbers[4])
-  Console.print("{report.menu.size} options earn {report.total}, in {Clock.monotonic() - start}")
+  answer = match best_menu_within(market, numbers[4], numbers[5]) {
+    :best(report) => "{report.menu.size} options earn {report.total}, which is the best"
+    :unfinished(report, ceiling) =>
+      "{report.menu.size} options earn {report.total} of at most {ceiling}"
+  }
+
+  Console.print("{answer}, in {Clock.monotonic() - start}")
   0
 }

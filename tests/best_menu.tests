@@ -1,7 +1,7 @@
-import assortment { Market, Report, best_menu, evaluate }
+import assortment { Market, Report, best_menu, best_menu_within, evaluate }
 import random
 import ./model { plain_best_total, plain_pick, plain_total }
-import ./samples { cafe, option, random_market, ranks }
+import ./samples { cafe, crowded_market, option, random_market, ranks }
 
 fn amounts(report: Report) -> List<(Text, Int)> {
   report.menu.map((name, price) => (name, price.amount))
@@ -18,15 +18,19 @@ test "the limit is kept, and may be any size" {
   expect amounts(best_menu(cafe(), 1 << 56)) == [("latte", 500), ("tea", 250)]
 }
 
-test "the best pair needn't have the best single option" {
+// The middle option earns the most alone, and no single change leads from it to the best pair.
+fn tempting_middle() -> Market {
   options = ["left", "middle", "right"].map(name => option(name, [(1, 1)]))
-  market = Market(options, [
+  Market(options, [
     ranks(4, ["middle", "left"]),
     ranks(4, ["middle", "right"]),
     ranks(3, ["left"]),
     ranks(3, ["right"]),
   ])
+}
 
+test "the best pair needn't have the best single option" {
+  market = tempting_middle()
   expect amounts(best_menu(market, 1)) == [("middle", 1)]
   expect amounts(best_menu(market, 2)) == [("left", 1), ("right", 1)]
 }
@@ -63,4 +67,34 @@ test "one cent decides between menus whose totals are nearly the largest allowed
   var rng = random.new(seed)
   market = random_market(edit rng, 6, unit: 600_000_000_000_000, jitter: 3)
   expect_best(market, Size(rng.between(1, 6)))
+}
+
+test "a search that's cut short says so, and how much more there might be" {
+  market = tempting_middle()
+  :unfinished(report, ceiling) = best_menu_within(market, 2, 0) else panic("it can't have finished")
+  expect report.total == 11 and ceiling == 14
+  expect best_menu_within(market, 2, 100) == :best(best_menu(market, 2))
+}
+
+test "a menu is called the best only if it is, and no single change improves any" (seed: u64) {
+  var rng = random.new(seed)
+  market = crowded_market(edit rng)
+  limit = Size(rng.between(0, 4))
+  best = plain_best_total(market, limit)
+  (report, ceiling) = match best_menu_within(market, limit, Size(rng.below(4))) {
+    :best(report) => (report, report.total)
+    :unfinished(report, ceiling) => (report, ceiling)
+  }
+
+  expect report.menu.size <= limit and report.total <= best <= ceiling
+  for effect in report.effects {
+    var next = copy report.menu
+    match effect.change {
+      :add(price) | :reprice(price) => next[effect.option] = price
+      :drop => next.swap_remove(effect.option)
+    }
+
+    expect plain_total(market, next) == report.total + effect.gain
+    expect effect.gain <= 0 or next.size > limit
+  }
 }

@@ -65,3 +65,20 @@ pub fn random_market(edit rng: random.Rng, size: Size, unit: Int = 1, jitter: In
 
   Market(options, customers) catch e { panic("{e}") }
 }
+
+// A market with few enough menus to try them all, where the options compete so closely that the
+// search has to branch.
+pub fn crowded_market(edit rng: random.Rng) -> Market {
+  options = List.filled_by(7, at => {
+    margin = rng.between(5, 10)
+    option("{at}", [(0, margin), (1, margin + rng.between(2, 8))])
+  })
+
+  customers = List.filled_by(30, at => {
+    ranking =
+      rng.sample(options, 4).map(each => Preference { option: each.name, max_price: rng.below(2) })
+    CustomerType { name: "{at}", count: rng.between(1, 3), ranking }
+  })
+
+  Market(options, customers) catch e { panic("{e}") }
+}
