@@ -1,6 +1,7 @@
 // What would happen to a menu's total if one option were added, dropped or given another price.
 import ./market { CustomerType, Market, Option, Preference, Price }
 import ./picks { Menu, pick_of }
+import ./rankers { gain_among, only_rankers_move, rankers_among, rankers_by_option }
 import ./rules { is_available, is_listed, margin_of, total_of }
 
 pub type Change = add(Price) | reprice(Price) | drop
@@ -46,11 +47,13 @@ pub fn effects_of(market: Market, menu: Menu) -> List<Effect> {
   claim every effect in result { is_true_effect(effect, market, menu) }
   claim every option in market.options { covers(result, option, menu) }
 
+  by_option = rankers_by_option(market.customers)
   var effects = List<Effect>()
   for option in market.options {
+    rankers = by_option.get(option.name) else []
     for price in option.prices {
       change = change_for(menu, option.name, price)
-      gain = gain_of(market, menu, option.name, change)
+      gain = gain_of(market.customers, rankers, menu, option.name, change)
       effects.push(Effect { option: option.name, change, gain })
     }
   }
@@ -63,13 +66,26 @@ fn change_for(menu: Menu, option: Text, price: Price) -> Change {
   if offered == price { :drop } else { :reprice(price) }
 }
 
-fn gain_of(market: Market, menu: Menu, option: Text, change: Change) -> Int {
-  spec after = total_of(market.customers, changed(menu, option, change))
+fn gain_of(
+  customers: [CustomerType],
+  rankers: [Int],
+  menu: Menu,
+  option: Text,
+  change: Change,
+) -> Int {
+  spec after = changed(menu, option, change)
 
-  claim result == after - total_of(market.customers, SpecMap.of(menu))
+  proved require rankers == rankers_among(customers, customers.size, option)
+  claim result == total_of(customers, after) - total_of(customers, SpecMap.of(menu))
 
   var gain = 0
-  for customer in market.customers { gain += gain_from(customer, menu, option, change) }
+  for done, at in rankers {
+    invariant gain == gain_among(customers, rankers[..done], SpecMap.of(menu), after)
+
+    gain += gain_from(customers[at], menu, option, change)
+  }
+
+  proof only_rankers_move(customers, customers.size, option, SpecMap.of(menu), after)
   gain
 }
 
