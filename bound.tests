@@ -64,6 +64,15 @@ test "whatever the tolls, no menu of a branch beats its bounds" (seed: u64, toll
   }
 }
 
+test "a branch is the same after it's packed and unpacked" (seed: u64) {
+  var rng = random.new(seed)
+  market = random_market(edit rng, 6)
+  catalog = Catalog(market)
+  (branch, _) = random_branch(edit rng, market, catalog)
+  root = Branch.root(market, catalog, branch.room + branch.included.size)
+  expect branch.pack(catalog).unpack(root, catalog) == branch
+}
+
 // The root's bound before its tolls are tuned, and after.
 fn root_bounds(market: Market, limit: Size) -> (i128, i128) {
   catalog = Catalog(market)

@@ -92,3 +92,23 @@ pub fn Branch.exclude(edit self, is_excluded: fn(Size) -> Bool) {
   for edit ranking in @rankings { ranking.retain(place => not is_excluded(place.offer)) }
   @rankings.retain(ranking => not ranking.is_empty())
 }
+
+// A branch without its rankings, which take nearly all of its memory, and so without its tolls.
+pub type Packed { included: List<Size>, is_kept: List<Bool> }
+
+pub fn Branch.pack(self, catalog: Catalog) -> Packed {
+  var is_kept = List.filled(catalog.offers.size, false)
+  for offer in @included { is_kept[offer] = true }
+  for ranking in @rankings {
+    for place in ranking { is_kept[place.offer] = true }
+  }
+
+  Packed { included: @included, is_kept }
+}
+
+pub fn Packed.unpack(self, root: Branch, catalog: Catalog) -> Branch {
+  var branch = copy root
+  branch.exclude(offer => not @is_kept[offer])
+  for offer in @included { branch = branch.including(offer, catalog.option_of[offer]) }
+  branch
+}

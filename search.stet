@@ -1,7 +1,7 @@
 // Finds the best menu by branch and bound. Each branch is split on whether it includes one offer,
 // and is abandoned once its customer types can't bring in more than the best menu so far.
 import ./bound { bound_of }
-import ./branch { Branch, Catalog }
+import ./branch { Branch, Catalog, Packed }
 import ./market { Market }
 import ./picks { Offer }
 import ./tolls { tune_tolls }
@@ -11,20 +11,26 @@ const root_slow_laps = 10
 const later_slow_laps = 1
 
 // A branch that's still to be visited. None of its menus has a total above the ceiling.
-type Waiting { branch: Branch, ceiling: Int }
+type Waiting { stored: Stored, ceiling: Int }
+type Stored = whole(Branch) | packed(Packed)
 
-// The last branch in `waiting` is next.
-type Search { catalog: Catalog, waiting: List<Waiting>, best: List<Size> = [], best_total: Int = 0 }
+// The last branch in `waiting` is next. There may be one for each option on a menu, so only the
+// last `kept_whole` keep their copies of the rankings. The others are seldom reached.
+type Search {
+  catalog: Catalog,
+  root: Branch,
+  waiting: List<Waiting>,
+  kept_whole: Size = 16,
+  best: List<Size> = [],
+  best_total: Int = 0,
+}
 
 // The best menu that was seen, with its offers in the market's order. No menu has a total above the
 // ceiling, which is this menu's own total if the search finished.
 pub data Found { offers: List<Offer>, ceiling: Int }
 
 pub fn search(market: Market, limit: Size, max_branches: Size?) -> Found {
-  catalog = Catalog(market)
-  root = Branch.root(market, catalog, limit)
-  ceiling = if root.is_decided() { 0 } else { Int(bound_of(root, catalog).total) }
-  var state = Search { waiting: [Waiting { branch: root, ceiling }], catalog }
+  var state = Search(market, limit)
   var visited = 0
   while visited != max_branches and state.waiting.pop() is some(next) {
     if next.ceiling <= state.best_total { continue }
@@ -35,8 +41,19 @@ pub fn search(market: Market, limit: Size, max_branches: Size?) -> Found {
   state.found()
 }
 
+fn Search.new(market: Market, limit: Size) -> Search {
+  catalog = Catalog(market)
+  root = Branch.root(market, catalog, limit)
+  ceiling = if root.is_decided() { 0 } else { Int(bound_of(root, catalog).total) }
+  Search { catalog, root, waiting: [Waiting { stored: :whole(root), ceiling }] }
+}
+
 fn Search.visit(edit self, take next: Waiting, slow_laps: Size) {
-  var branch = take next.branch
+  var branch = match take next.stored {
+    :whole(whole) => whole
+    :packed(packed) => packed.unpack(@root, @catalog)
+  }
+
   @consider(branch, [])
   if branch.is_decided() { return }
   proposed = tune_tolls(edit branch, @catalog, @best_total, slow_laps)
@@ -49,11 +66,14 @@ fn Search.visit(edit self, take next: Waiting, slow_laps: Size) {
   offer = most_promising(branch, @catalog) else return
   with_offer = branch.including(offer, @catalog.option_of[offer])
   branch.exclude(other => other == offer)
-  @waiting.push(Waiting { branch, ceiling: Int(min(bound.total, next.ceiling)) })
-  @waiting.push(Waiting {
-    branch: with_offer,
-    ceiling: Int(min(bound.with_offer[offer], next.ceiling)),
-  })
+  @postpone(branch, Int(min(bound.total, next.ceiling)))
+  @postpone(with_offer, Int(min(bound.with_offer[offer], next.ceiling)))
+}
+
+fn Search.postpone(edit self, take branch: Branch, ceiling: Int) {
+  @waiting.push(Waiting { stored: :whole(branch), ceiling })
+  edit older = @waiting.get(@waiting.size - 1 - @kept_whole) else return
+  if older.stored is :whole(whole) { older.stored = :packed(whole.pack(@catalog)) }
 }
 
 fn Search.found(self) -> Found {

@@ -54,9 +54,7 @@ test "branching alone finds the best total, with no tuning to propose it" (seed:
   var rng = random.new(seed)
   market = random_market(edit rng, 6)
   limit = Size(rng.between(1, 6))
-  catalog = Catalog(market)
-  root = Waiting { branch: Branch.root(market, catalog, limit), ceiling: Int.max_value() }
-  var state = Search { catalog, waiting: [root] }
+  var state = Search { ..Search(market, limit), kept_whole: Size(rng.below(4)) }
   best = plain_best_total(market, limit)
   while state.waiting.pop() is some(next) {
     state.visit(next, 0)
