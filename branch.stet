@@ -77,7 +77,7 @@ pub fn Branch.including(self, offer: Size, option: Size) -> Branch {
     if not above.is_empty() { rankings.push(above) }
   }
 
-  Branch { included: @included + [offer], total, room: @room - 1, rankings }
+  Branch { included: (copy @included) + [offer], total, room: @room - 1, rankings }
 }
 
 // What a menu of this branch brings in, given the open offers that it has.

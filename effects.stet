@@ -66,7 +66,8 @@ fn change_for(menu: Menu, option: Text, price: Price) -> Change {
   if offered == price { :drop } else { :reprice(price) }
 }
 
-fn gain_of(
+// The gain from one change, given the positions of the types that rank its option.
+pub fn gain_of(
   customers: [CustomerType],
   rankers: [Int],
   menu: Menu,

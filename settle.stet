@@ -1,8 +1,9 @@
 // Improves a menu by one change at a time. Every menu that the package recommends ends here, so
 // what's promised about it doesn't depend on how it was found.
-import ./effects { Effect, changed }
+import ./effects { Effect, changed, gain_of, is_true_effect }
 import ./market { Market }
 import ./picks { Menu }
+import ./rankers { rankers_by_option }
 import ./report { Report, has_its_effects, is_credited, report_on }
 import ./rules { is_all_listed, is_settled, same_total, total_of }
 
@@ -15,17 +16,17 @@ pub spec fn is_sound(report: Report, market: Market, limit: Int) -> Bool {
     and is_settled(market, limit, report.menu)
 }
 
-// Makes the best single change until none is worth making. It ends because each one raises the
+// Makes single changes until none is worth making. It ends because each one raises the
 // total, or else keeps the total and shortens the menu.
 pub fn settle(market: Market, limit: Size, start: Menu) -> Report {
-  proved require start.size <= limit and is_all_listed(market.options, start)
+  proved require is_allowed(start, market, limit)
   claim terminates
   claim is_sound(result, market, limit)
   claim result.total >= total_of(market.customers, SpecMap.of(start))
 
   var report = report_on(market, start)
   loop {
-    invariant report.menu.size <= limit and is_all_listed(market.options, report.menu)
+    invariant is_allowed(report.menu, market, limit)
     invariant is_credited(report, market) and has_its_effects(report, market)
     invariant report.total >= total_of(market.customers, SpecMap.of(start))
     decreases (Int.max_value() - report.total, report.menu.size)
@@ -35,14 +36,58 @@ pub fn settle(market: Market, limit: Size, start: Menu) -> Report {
       return report
     }
 
-    next = with_change(report.menu, best)
-    proof same_total(
-      market.customers,
-      SpecMap.of(next),
-      changed(report.menu, best.option, best.change),
-    )
-    report = report_on(market, next)
+    report = report_on(market, improved(market, limit, report, best))
   }
+}
+
+spec fn is_allowed(menu: Menu, market: Market, limit: Int) -> Bool {
+  menu.size <= limit and is_all_listed(market.options, menu)
+}
+
+spec fn is_better(menu: Menu, other: Menu, market: Market) -> Bool {
+  gain =
+    total_of(market.customers, SpecMap.of(menu)) - total_of(market.customers, SpecMap.of(other))
+  gain > 0 or (gain == 0 and menu.size < other.size)
+}
+
+// Makes the best change, and then each other one that's still nearly as good. A new report for
+// every change would take minutes on a menu of a thousand options.
+fn improved(market: Market, limit: Size, report: Report, best: Effect) -> Menu {
+  proved require is_allowed(report.menu, market, limit) and has_its_effects(report, market)
+  proved require report.effects.has(best) and is_worthwhile(best, report.menu.size < limit)
+  claim is_allowed(result, market, limit) and is_better(result, report.menu, market)
+
+  nearly_best = best.gain - best.gain / 8
+  by_option = rankers_by_option(market.customers)
+  var menu = with_effect(market, limit, report.menu, best)
+  for effect in report.effects {
+    invariant is_allowed(menu, market, limit) and is_better(menu, report.menu, market)
+
+    is_untouched = menu.get(effect.option) == report.menu.get(effect.option)
+    if effect.gain < nearly_best or not is_untouched { continue }
+
+    rankers = by_option.get(effect.option) else []
+    now = Effect {
+      ..effect,
+      gain: gain_of(market.customers, rankers, menu, effect.option, effect.change),
+    }
+
+    if now.gain >= nearly_best and is_worthwhile(now, menu.size < limit) {
+      menu = with_effect(market, limit, menu, now)
+    }
+  }
+
+  menu
+}
+
+fn with_effect(market: Market, limit: Size, menu: Menu, effect: Effect) -> Menu {
+  proved require is_allowed(menu, market, limit) and is_true_effect(effect, market, menu)
+  proved require is_worthwhile(effect, menu.size < limit)
+  claim is_allowed(result, market, limit) and is_better(result, menu, market)
+
+  next = with_change(menu, effect)
+  proof same_total(market.customers, SpecMap.of(next), changed(menu, effect.option, effect.change))
+  next
 }
 
 fn best_change(effects: [Effect], has_room: Bool) -> Effect? {

@@ -23,3 +23,10 @@ test "an option is dropped if it steals, or if it makes no difference" {
   start: Menu = Map.of_pairs([("plain", price), ("fancy", Price { amount: 9, margin: 5 })])
   expect amounts(settle(market, 2, start)) == [("fancy", 9)]
 }
+
+test "of several changes that look as good as each other, only those that still gain are made" {
+  options = ["a", "twin", "b", "c"].map(name => option(name, [(1, 5), (2, 5)]))
+  market = Market(options, [ranks(1, ["a", "twin"]), ranks(1, ["b"]), ranks(1, ["c"])])
+  expect amounts(settle(market, 4, Menu())) == [("a", 1), ("b", 1), ("c", 1)]
+  expect amounts(settle(market, 2, Menu())) == [("a", 1), ("b", 1)]
+}
