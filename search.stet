@@ -31,13 +31,7 @@ pub data Found { offers: List<Offer>, ceiling: Int }
 
 pub fn search(market: Market, limit: Size, max_branches: Size?) -> Found {
   var state = Search(market, limit)
-  var visited = 0
-  while visited != max_branches and state.waiting.pop() is some(next) {
-    if next.ceiling <= state.best_total { continue }
-    state.visit(next, if visited == 0 { root_slow_laps } else { later_slow_laps })
-    visited += 1
-  }
-
+  state.run(max_branches)
   state.found()
 }
 
@@ -46,6 +40,15 @@ fn Search.new(market: Market, limit: Size) -> Search {
   root = Branch.root(market, catalog, limit)
   ceiling = if root.is_decided() { 0 } else { Int(bound_of(root, catalog).total) }
   Search { catalog, root, waiting: [Waiting { stored: :whole(root), ceiling }] }
+}
+
+fn Search.run(edit self, max_branches: Size?) {
+  var visited = 0
+  while visited != max_branches and @waiting.pop() is some(next) {
+    if next.ceiling <= @best_total { continue }
+    @visit(next, if visited == 0 { root_slow_laps } else { later_slow_laps })
+    visited += 1
+  }
 }
 
 fn Search.visit(edit self, take next: Waiting, slow_laps: Size) {

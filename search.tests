@@ -63,3 +63,18 @@ test "branching alone finds the best total, with no tuning to propose it" (seed:
 
   expect state.best_total == best
 }
+
+test "no branch is abandoned that could beat the best so far by just one" (seed: u64) {
+  var rng = random.new(seed)
+  market = random_market(edit rng, Size(rng.between(1, 5)))
+  limit = Size(rng.between(1, 5))
+  best = plain_best_total(market, limit)
+  var state = Search { ..Search(market, limit), best_total: max(best - 1, 0) }
+  if rng.chance(0.5) {
+    state.run(none)
+  } else {
+    while state.waiting.pop() is some(next) { state.visit(next, 0) }
+  }
+
+  expect state.best_total == best
+}
