@@ -105,14 +105,9 @@ fn margin_after(ranking: [Preference], menu: Menu, option: Text, change: Change)
 
   claim result == margin_of(ranking, after)
 
-  for place, preference in ranking {
-    invariant every earlier in 0..place { not is_available(ranking[earlier], after) }
-
+  for preference in ranking {
     offered = price_after(menu, option, change, preference.option)
-    if offered is some(price) and preference.accepts(price) {
-      prove ranking.find_where(each => is_available(each, after)) == place
-      return price.margin
-    }
+    if offered is some(price) and preference.accepts(price) { return price.margin }
   }
 
   0

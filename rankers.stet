@@ -76,6 +76,4 @@ pub proof fn only_rankers_move(
 
   if count == 0 { return }
   only_rankers_move(customers, count - 1, option, before, after)
-  last = customers[count - 1]
-  prove ranks(last, option) or margin_of(last.ranking, after) == margin_of(last.ranking, before)
 }

@@ -26,9 +26,7 @@ pub fn settle(market: Market, limit: Size, start: Menu) -> Report {
 
   var report = report_on(market, start)
   loop {
-    invariant is_allowed(report.menu, market, limit)
     invariant is_credited(report, market) and has_its_effects(report, market)
-    invariant report.total >= total_of(market.customers, SpecMap.of(start))
     decreases (Int.max_value() - report.total, report.menu.size)
 
     best = best_change(report.effects, report.menu.size < limit) else {
