@@ -37,7 +37,7 @@ InvalidMenu is Shown {
 
 // Returns the menu with the highest total among those with at most `limit` options. At worst, the
 // time that it takes grows exponentially with the number of options.
-pub fn best_menu(market: Market, limit: Size) -> Report uses Log {
+pub fn best_menu(market: Market, limit: Size) -> Report uses nothing {
   claim is_sound(result, market, limit)
 
   found = search(market, limit, none)
@@ -49,7 +49,7 @@ pub fn best_menu(market: Market, limit: Size) -> Report uses Log {
 pub type Outcome = best(Report) | unfinished(Report, Int)
 
 // Like `best_menu`, but stops after visiting `max_branches`, for a market that would take too long.
-pub fn best_menu_within(market: Market, limit: Size, max_branches: Size) -> Outcome {
+pub fn best_menu_within(market: Market, limit: Size, max_branches: Size) -> Outcome uses nothing {
   claim match result {
     :best(report) => is_sound(report, market, limit)
     :unfinished(report, ceiling) => is_sound(report, market, limit) and report.total < ceiling
