@@ -1,3 +1,85 @@
 # assortment
 
-Chooses which options to offer, and at which listed prices, when each customer takes their favorite available option and adding one can steal from another.
+Chooses which options to offer, and at which listed prices, when each customer takes their favorite available option and adding one can steal from another. It returns the menu, who picks what, and the effect of adding, dropping or repricing each option.
+
+## Using it
+Add this folder to your project with `stet add DIR shop/assortment`.
+
+```stet
+import shop/assortment { CustomerType, Market, Option, Preference, Price }
+
+fn main() {
+  options = [
+    Option { name: "latte", prices: [Price { amount: 500, margin: 350 }] },
+    Option { name: "drip", prices: [Price { amount: 200, margin: 100 }] },
+  ]
+
+  latte = Preference { option: "latte" }
+  drip = Preference { option: "drip" }
+  market = Market(options, [
+    CustomerType { name: "commuters", count: 60, ranking: [drip, latte] },
+    CustomerType { name: "students", count: 30, ranking: [drip] },
+  ])
+
+  report = assortment.best_menu(market, 2)
+  Console.print("{report.menu.keys().join(", ")} earns {report.total}")
+  for effect in report.effects { Console.print("{effect.option}: {effect.gain}") }
+}
+```
+There's room for both drinks, but drip would draw the commuters away from lattes. Dropping the latte would lose 21,000, and adding drip would lose 12,000:
+```text
+latte earns 21000
+latte: -21000
+drip: -12000
+```
+demo/main.stet is a fuller program, with several prices and customers who mind them.
+
+**Money** is a whole number of any one unit, such as cents. A margin is what one sale earns, and a total is a sum of margins.
+
+**A ranking** starts with the favorite, and its customers buy nothing that it leaves out. A `Preference` with a `min_price` or a `max_price` counts only while its option's price is in that range, ends included. An option may appear more than once, so "a latte up to 400, or else drip, or else a latte at any price" is three preferences.
+
+| Call | What it does |
+|-|-|
+| `Market(options, customers)` | Checks your data. It fails with an `InvalidMarket` for a repeated option or price, an unknown option, a backward price range, a negative count, or numbers too large to total. |
+| `best_menu(market, limit)` | Returns a `Report` on the menu with the highest total among those with at most `limit` options. |
+| `best_menu_within(market, limit, max_branches)` | The same, but it cuts the search short. It returns `:best(report)`, or `:unfinished(report, ceiling)` if a better menu may exist. None earns more than the ceiling. |
+| `evaluate(market, [("latte", 500)])` | Returns a `Report` on a menu of your own. It fails with an `InvalidMenu` for an unlisted price or a repeated option. |
+
+| A `Report` has | Which is |
+|-|-|
+| `menu` | A Map from each offered option's name to its `Price`. |
+| `total` | What the menu earns. |
+| `picks` | For each customer type, in order: its `offer`, or none, and what's `earned` from it. |
+| `effects` | For each listed price of each option, in order: a `change`, which is `:add(price)`, `:reprice(price)` or `:drop`, and its `gain` to the total. Additions are listed even when the menu is full, so a positive gain there is what one more slot would bring. |
+
+## Speed
+The search branches on including each option at each price, and bounds what every type could still bring in. The problem is NP-hard, so **`best_menu` can take exponential time.** Beyond about 50 competing options, or on data that you don't control, use `best_menu_within`.
+
+These times are from bench/main.stet, on one core. Each option has three prices, and each type ranks five or six options at random, which is a hard case.
+
+| Options | Types | Limit | Branches allowed | Time | Result |
+|-:|-:|-:|-:|-:|-|
+| 20 | 300 | 8 | any number | 0.1 s | the best |
+| 30 | 500 | 10 | any number | 0.5 s | the best |
+| 50 | 1,000 | 10 | any number | 14 s | the best |
+| 100 | 1,000 | 20 | 1,000 | 2 s | within 8% of its ceiling |
+| 1,000 | 10,000 | 50 | 100 | 1.3 s | within 3% of its ceiling |
+
+## What's proved
+For every report that's returned:
+- Each customer type is credited to its highest-ranked offered option, or to nothing, and the total is that exact sum.
+- An option appears at only one price, which is one that you listed.
+- Every listed price has an effect, and each effect's gain is exactly what its change would do to the total.
+
+For every menu from `best_menu` or `best_menu_within`, even an unfinished one:
+- No single addition within the limit, and no change of one price, would raise the total.
+- Dropping any one option would lower it.
+
+The claims are in assortment.stet, and rules.stet defines their basic terms.
+
+**Checked on every call:** that the search's own answer keeps to the limit and the listed prices. It would panic otherwise. That the later steps keep to them is proved.
+
+**Only tested:**
+- That no menu at all beats one that's called the best, or a ceiling. The search is compared with trying every menu of small random markets, and run on large ones whose answers are known.
+- Which markets and menus are refused, and that no accepted market overflows. An overflow would panic, and never give a wrong total.
+- The order of the effects.
