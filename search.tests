@@ -49,6 +49,23 @@ test "wherever it stops, the best total is between its menu's and its ceiling" (
   }
 }
 
+test "a search visits just as many branches as it's allowed" (seed: u64) {
+  var rng = random.new(seed)
+  market = crowded_market(edit rng)
+  var stepped = Search(market, 4)
+  for allowed in 0..6 {
+    var state = Search(market, 4)
+    state.run(allowed)
+    expect state.found() == stepped.found() and state.waiting.size == stepped.waiting.size
+
+    while stepped.waiting.pop() is some(next) {
+      if next.ceiling <= stepped.best_total { continue }
+      stepped.visit(next, if allowed == 0 { root_slow_laps } else { later_slow_laps })
+      break
+    }
+  }
+}
+
 // Tuning usually stumbles on the best menu at once, which would hide a branch that's wrongly lost.
 test "branching alone finds the best total, with no tuning to propose it" (seed: u64) {
   var rng = random.new(seed)

@@ -1,7 +1,7 @@
 import assortment { Market, Report, best_menu, best_menu_within, evaluate }
 import random
-import ./model { plain_best_total, plain_pick, plain_total }
-import ./samples { cafe, crowded_market, option, random_market, ranks }
+import ./model { plain_best_total, plain_pick, plain_shared_best_total, plain_total }
+import ./samples { cafe, crowded_market, option, random_market, ranks, side_by_side }
 
 fn amounts(report: Report) -> List<(Text, Int)> {
   report.menu.map((name, price) => (name, price.amount))
@@ -10,6 +10,13 @@ fn amounts(report: Report) -> List<(Text, Int)> {
 test "a cheap option is left off when it would steal, though there's room for it" {
   report = best_menu(cafe(), 3)
   expect amounts(report) == [("latte", 500), ("tea", 250)] and report.total == 28_200
+}
+
+test "the menu is in the market's order, whichever option earns the most" (seed: u64) {
+  var rng = random.new(seed)
+  market = crowded_market(edit rng)
+  menu = best_menu(market, Size(rng.between(2, 5))).menu
+  expect menu.keys() == market.options.map(each => each.name).filter(name => menu.has(name))
 }
 
 test "the limit is kept, and may be any size" {
@@ -67,6 +74,17 @@ test "one cent decides between menus whose totals are nearly the largest allowed
   var rng = random.new(seed)
   market = random_market(edit rng, 6, unit: 600_000_000_000_000, jitter: 3)
   expect_best(market, Size(rng.between(1, 6)))
+}
+
+test "the best menu of 49 options is found, though a thousand branches don't reach it" {
+  set_time_limit(120s)
+  var rng = random.new(4)
+  parts = List.filled_by(7, at => crowded_market(edit rng, "{at}."))
+  market = side_by_side(parts)
+  best = plain_shared_best_total(parts, 21)
+  expect best_menu(market, 21).total == best
+  expect best_menu_within(market, 21, 1000) is :unfinished(report, ceiling)
+    and report.total < best <= ceiling
 }
 
 test "a search that's cut short says so, and how much more there might be" {

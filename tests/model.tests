@@ -34,3 +34,18 @@ pub fn plain_best_total(market: Market, limit: Size, menu: Menu = Menu(), from: 
 
   best
 }
+
+// The best total of markets that share no options, but do share one limit.
+pub fn plain_shared_best_total(parts: [Market], limit: Size) -> Int {
+  var by_slots = List.filled(limit + 1, 0)
+  for part in parts {
+    own = List.filled_by(part.options.size + 1, slots => plain_best_total(part, slots))
+    for slots in reverse 0..=limit {
+      for given in 1..=min(slots, part.options.size) {
+        by_slots[slots] = max(by_slots[slots], by_slots[slots - given] + own[given])
+      }
+    }
+  }
+
+  by_slots[limit]
+}

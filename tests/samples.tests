@@ -67,11 +67,11 @@ pub fn random_market(edit rng: random.Rng, size: Size, unit: Int = 1, jitter: In
 }
 
 // A market with few enough menus to try them all, where the options compete so closely that the
-// search has to branch.
-pub fn crowded_market(edit rng: random.Rng) -> Market {
+// search has to branch. Each option's name starts with the prefix.
+pub fn crowded_market(edit rng: random.Rng, prefix: Str = "") -> Market {
   options = List.filled_by(7, at => {
     margin = rng.between(5, 10)
-    option("{at}", [(0, margin), (1, margin + rng.between(2, 8))])
+    option("{prefix}{at}", [(0, margin), (1, margin + rng.between(2, 8))])
   })
 
   customers = List.filled_by(30, at => {
@@ -81,4 +81,10 @@ pub fn crowded_market(edit rng: random.Rng) -> Market {
   })
 
   Market(options, customers) catch e { panic("{e}") }
+}
+
+// One market that has all the options and customers of several.
+pub fn side_by_side(parts: [Market]) -> Market {
+  options = parts.flat_map(part => part.options)
+  Market(options, parts.flat_map(part => part.customers)) catch e { panic("{e}") }
 }
