@@ -7,7 +7,7 @@ import ./effects
 import ./market as markets
 import ./picks
 import ./report as reports { has_its_effects, is_credited, report_on }
-import ./rules { is_all_listed }
+import ./rules { has_amount, is_all_listed, is_valid_menu }
 import ./search as searches { search }
 import ./settle { is_sound, settle }
 
@@ -74,6 +74,7 @@ fn checked_menu(market: Market, limit: Size, offers: [Offer]) -> Menu {
 
 // Reports on a menu of your own, such as today's. Each offer is an option's name and its price.
 pub fn evaluate(market: Market, offers: [(Str, Int)]) -> Report fails InvalidMenu {
+  claim succeeds == is_valid_menu(market.options, offers)
   claim if succeeds {
     is_credited(result, market) and has_its_effects(result, market)
   }
@@ -88,8 +89,15 @@ pub fn evaluate(market: Market, offers: [(Str, Int)]) -> Report fails InvalidMen
 }
 
 fn menu_of(market: Market, offers: [(Str, Int)]) -> Menu fails InvalidMenu {
+  claim succeeds == is_valid_menu(market.options, offers)
+
   var menu = Menu()
-  for (name, amount) in offers {
+  for at, (name, amount) in offers {
+    invariant is_valid_menu(market.options, offers[..at])
+    invariant every other: Text {
+      menu.has(other) == offers[..at].any(offer => offer.0 == other)
+    }
+
     price = listed_price(market, name, amount) else fail :not_listed(name, amount)
     if menu.put(name, price) is not none { fail :offered_twice(name) }
   }
@@ -98,6 +106,8 @@ fn menu_of(market: Market, offers: [(Str, Int)]) -> Menu fails InvalidMenu {
 }
 
 fn listed_price(market: Market, name: Str, amount: Int) -> Price? {
+  claim (result is not none) == has_amount(market.options, name, amount)
+
   option = try market.options.first_where(option => option.name == name)
   try option.prices.first_where(price => price.amount == amount)
 }

@@ -1,5 +1,6 @@
 // What a caller describes: the options that could be offered, and the customers who would choose.
 // Money is a whole number of any one unit, such as cents.
+import ./rules { head_count, is_small_enough, is_valid_customer, is_valid_market }
 
 // The margin is what one sale at this price earns. It may be zero or negative.
 pub data Price { amount: Int, margin: Int }
@@ -19,6 +20,7 @@ pub data CustomerType { name: Text, count: Int, ranking: List<Preference> }
 
 // Options and customers that have been checked against each other.
 pub type Market { pub readonly options: List<Option>, pub readonly customers: List<CustomerType> }
+  claim is_valid_market(@options, @customers)
 
 pub type InvalidMarket =
   | repeated_option(Text)
@@ -46,10 +48,18 @@ InvalidMarket is Shown {
 const max_total = (1 << 62) - 1
 
 pub fn Market.new(options: [Option], customers: [CustomerType]) -> Market fails InvalidMarket {
+  claim never panics
+  claim succeeds == is_valid_market(options, customers)
   claim if succeeds { result.options == options and result.customers == customers }
 
   var names = Set<Text>()
-  for option in options {
+  for at, option in options {
+    invariant every name: Text {
+      names.has(name) == options[..at].any(each => each.name == name)
+    }
+
+    invariant options[..at].all_distinct(each => each.name)
+
     if not names.add(option.name) { fail :repeated_option(option.name) }
     check_prices(option)
   }
@@ -62,8 +72,16 @@ pub fn Market.new(options: [Option], customers: [CustomerType]) -> Market fails 
 pub fn Preference.accepts(self, price: Price) -> Bool { @min_price <= price.amount <= @max_price }
 
 fn check_prices(option: Option) fails InvalidMarket {
+  claim succeeds == option.prices.all_distinct(price => price.amount)
+
   var amounts = Set<Int>()
-  for price in option.prices {
+  for at, price in option.prices {
+    invariant every amount: Int {
+      amounts.has(amount) == option.prices[..at].any(each => each.amount == amount)
+    }
+
+    invariant option.prices[..at].all_distinct(each => each.amount)
+
     if not amounts.add(price.amount) { fail :repeated_price(option.name, price.amount) }
   }
 }
@@ -81,6 +99,43 @@ fn check_customer(customer: CustomerType, names: Set<Text>) fails InvalidMarket 
 
 // Refuses a market unless every total would fit even if everyone paid the largest margin.
 fn check_size(options: [Option], customers: [CustomerType]) fails InvalidMarket {
+  proved require every customer in customers { customer.count >= 0 }
+  claim succeeds == every option in options {
+    every price in option.prices { is_small_enough(price.margin, head_count(customers)) }
+  }
+
+  largest_margin = largest_margin_in(options)
+  var room = max_total
+  for at, customer in customers {
+    invariant 0 <= room == max_total - head_count(customers[..at]) * largest_margin
+
+    prove head_count(customers[..at]) + customer.count <= head_count(customers)
+    prove (head_count(customers[..at]) + customer.count) * largest_margin
+      <= head_count(customers) * largest_margin
+    most = customer.count.checked_mul(largest_margin) else fail :too_large
+    if most > room { fail :too_large }
+    room -= most
+  }
+}
+
+// Ignores signs.
+fn largest_margin_in(options: [Option]) -> Int fails InvalidMarket {
+  claim succeeds == every option in options {
+    every price in option.prices { -max_total <= price.margin <= max_total }
+  }
+
+  claim if succeeds {
+    0 <= result <= max_total and every option in options {
+      every price in option.prices { -result <= price.margin <= result }
+    }
+  }
+
+  claim if succeeds {
+    result == 0 or any option in options {
+      any price in option.prices { max(price.margin, -price.margin) == result }
+    }
+  }
+
   var largest_margin = 0
   for option in options {
     for price in option.prices {
@@ -89,10 +144,5 @@ fn check_size(options: [Option], customers: [CustomerType]) fails InvalidMarket 
     }
   }
 
-  var room = max_total
-  for customer in customers {
-    most = customer.count.checked_mul(largest_margin) else fail :too_large
-    if most > room { fail :too_large }
-    room -= most
-  }
+  largest_margin
 }

@@ -2,6 +2,32 @@
 // calls the code that it judges. Its arithmetic is exact.
 import ./market { CustomerType, Market, Option, Preference, Price }
 
+// No name or price is ambiguous, no ranking has a mistake, and no total could be too large.
+pub spec fn is_valid_market(options: [Option], customers: [CustomerType]) -> Bool {
+  options.all_distinct(option => option.name)
+    and (every option in options { option.prices.all_distinct(price => price.amount) })
+    and (every customer in customers { is_valid_customer(customer, options) })
+    and every option in options {
+      every price in option.prices { is_small_enough(price.margin, head_count(customers)) }
+    }
+}
+
+pub spec fn is_valid_customer(customer: CustomerType, options: [Option]) -> Bool {
+  customer.count >= 0 and every preference in customer.ranking {
+    preference.min_price <= preference.max_price
+      and any option in options { option.name == preference.option }
+  }
+}
+
+pub spec fn head_count(customers: [CustomerType]) -> Int {
+  customers.sum(customer => customer.count)
+}
+
+pub spec fn is_small_enough(margin: Int, heads: Int) -> Bool {
+  size = max(margin, -margin)
+  size < 1 << 62 and heads * size < 1 << 62
+}
+
 pub spec fn is_available(preference: Preference, menu: SpecMap<Text, Price>) -> Bool {
   menu.get(preference.option) is some(price)
     and preference.min_price <= price.amount <= preference.max_price
@@ -24,6 +50,18 @@ pub spec fn is_listed(options: [Option], name: Text, price: Price) -> Bool {
 pub spec fn is_all_listed(options: [Option], menu: Map<Text, Price>) -> Bool {
   every name: Text {
     if menu.get(name) is some(price) { is_listed(options, name, price) }
+  }
+}
+
+// Each offer names a different option, and one of that option's listed prices.
+pub spec fn is_valid_menu(options: [Option], offers: [(Str, Int)]) -> Bool {
+  offers.all_distinct(offer => offer.0)
+    and every offer in offers { has_amount(options, offer.0, offer.1) }
+}
+
+pub spec fn has_amount(options: [Option], name: Str, amount: Int) -> Bool {
+  any option in options {
+    option.name == name and any price in option.prices { price.amount == amount }
   }
 }
 
