@@ -42,16 +42,38 @@ pub spec fn covers(effects: [Effect], option: Option, menu: Menu) -> Bool {
   }
 }
 
+// The effects go through the listed prices in the market's order, with just one for each.
+pub spec fn is_one_per_price(effects: [Effect], options: [Option], menu: Menu) -> Bool {
+  effects.map(effect => subject_of(effect, menu)) == options.flat_map(option => subjects_in(option))
+}
+
+spec fn subject_of(effect: Effect, menu: Menu) -> (Text, Price?) {
+  match effect.change {
+    :add(price) | :reprice(price) => (effect.option, price)
+    :drop => (effect.option, menu.get(effect.option))
+  }
+}
+
+spec fn subjects_in(option: Option) -> [(Text, Price?)] {
+  option.prices.map(price => (option.name, some(price)))
+}
+
 // Returns one effect for each listed price of each option, in the market's order.
 pub fn effects_of(market: Market, menu: Menu) -> List<Effect> {
   claim every effect in result { is_true_effect(effect, market, menu) }
   claim every option in market.options { covers(result, option, menu) }
+  claim is_one_per_price(result, market.options, menu)
 
   by_option = rankers_by_option(market.customers)
   var effects = List<Effect>()
-  for option in market.options {
+  for at, option in market.options {
+    invariant is_one_per_price(effects, market.options[..at], menu)
+
     rankers = by_option.get(option.name) else []
-    for price in option.prices {
+    for done, price in option.prices {
+      invariant effects.map(effect => subject_of(effect, menu))
+        == market.options[..at].flat_map(each => subjects_in(each)) + subjects_in(option)[..done]
+
       change = change_for(menu, option.name, price)
       gain = gain_of(market.customers, rankers, menu, option.name, change)
       effects.push(Effect { option: option.name, change, gain })

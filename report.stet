@@ -1,5 +1,5 @@
 // All that the package says about one menu.
-import ./effects { Effect, covers, effects_of, is_true_effect }
+import ./effects { Effect, covers, effects_of, is_one_per_price, is_true_effect }
 import ./market { Market }
 import ./picks { Menu, Pick, is_pick_of, picks_of }
 import ./rules { total_of }
@@ -16,10 +16,11 @@ pub spec fn is_credited(report: Report, market: Market) -> Bool {
     and report.total == total_of(market.customers, SpecMap.of(report.menu))
 }
 
-// Every effect is true, and none is left out.
+// Every effect is true, and none is left out, repeated or out of order.
 pub spec fn has_its_effects(report: Report, market: Market) -> Bool {
   (every effect in report.effects { is_true_effect(effect, market, report.menu) })
-    and every option in market.options { covers(report.effects, option, report.menu) }
+    and (every option in market.options { covers(report.effects, option, report.menu) })
+    and is_one_per_price(report.effects, market.options, report.menu)
 }
 
 pub fn report_on(market: Market, menu: Menu) -> Report {
