@@ -74,6 +74,7 @@ fn checked_menu(market: Market, limit: Size, offers: [Offer]) -> Menu {
 
 // Reports on a menu of your own, such as today's. Each offer is an option's name and its price.
 pub fn evaluate(market: Market, offers: [(Str, Int)]) -> Report fails InvalidMenu {
+  claim never panics
   claim succeeds == is_valid_menu(market.options, offers)
   claim if succeeds {
     is_credited(result, market) and has_its_effects(result, market)
@@ -90,6 +91,7 @@ pub fn evaluate(market: Market, offers: [(Str, Int)]) -> Report fails InvalidMen
 
 fn menu_of(market: Market, offers: [(Str, Int)]) -> Menu fails InvalidMenu {
   claim succeeds == is_valid_menu(market.options, offers)
+  claim if succeeds { is_all_listed(market.options, result) }
 
   var menu = Menu()
   for at, (name, amount) in offers {

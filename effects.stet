@@ -1,8 +1,11 @@
 // What would happen to a menu's total if one option were added, dropped or given another price.
-import ./market { CustomerType, Market, Option, Preference, Price }
+import ./market { CustomerType, Market, Option, Preference, Price, max_total }
+import ./overflow { stake_of, stakes_fit }
 import ./picks { Menu, pick_of }
-import ./rankers { gain_among, only_rankers_move, rankers_among, rankers_by_option }
-import ./rules { is_available, is_listed, margin_of, total_of }
+import ./rankers {
+  gain_among, gain_is_within_stakes, only_rankers_move, rankers_among, rankers_by_option,
+}
+import ./rules { is_all_listed, is_available, is_listed, margin_of, total_of }
 
 pub type Change = add(Price) | reprice(Price) | drop
 
@@ -60,6 +63,8 @@ spec fn subjects_in(option: Option) -> [(Text, Price?)] {
 
 // Returns one effect for each listed price of each option, in the market's order.
 pub fn effects_of(market: Market, menu: Menu) -> List<Effect> {
+  proved require is_all_listed(market.options, menu)
+  claim never panics
   claim every effect in result { is_true_effect(effect, market, menu) }
   claim every option in market.options { covers(result, option, menu) }
   claim is_one_per_price(result, market.options, menu)
@@ -75,7 +80,7 @@ pub fn effects_of(market: Market, menu: Menu) -> List<Effect> {
         == market.options[..at].flat_map(each => subjects_in(each)) + subjects_in(option)[..done]
 
       change = change_for(menu, option.name, price)
-      gain = gain_of(market.customers, rankers, menu, option.name, change)
+      gain = gain_of(market, rankers, menu, option.name, change)
       effects.push(Effect { option: option.name, change, gain })
     }
   }
@@ -89,22 +94,32 @@ fn change_for(menu: Menu, option: Text, price: Price) -> Change {
 }
 
 // The gain from one change, given the positions of the types that rank its option.
-pub fn gain_of(
-  customers: [CustomerType],
-  rankers: [Int],
-  menu: Menu,
-  option: Text,
-  change: Change,
-) -> Int {
+pub fn gain_of(market: Market, rankers: [Int], menu: Menu, option: Text, change: Change) -> Int {
   spec after = changed(menu, option, change)
 
-  proved require rankers == rankers_among(customers, customers.size, option)
-  claim result == total_of(customers, after) - total_of(customers, SpecMap.of(menu))
+  proved require rankers == rankers_among(market.customers, market.customers.size, option)
+  proved require is_all_listed(market.options, menu)
+  proved require if change is :add(price) | :reprice(price) {
+    is_listed(market.options, option, price)
+  }
+
+  claim never panics
+  claim result == total_of(market.customers, after) - total_of(market.customers, SpecMap.of(menu))
+
+  customers = market.customers
+  proof {
+    stakes_fit(market, SpecMap.of(menu))
+    stakes_fit(market, after)
+    gain_is_within_stakes(customers, customers.size, option, SpecMap.of(menu), after)
+  }
 
   var gain = 0
   for done, at in rankers {
     invariant gain == gain_among(customers, rankers[..done], SpecMap.of(menu), after)
 
+    prove -2 * max_total
+      <= gain_among(customers, rankers[..done + 1], SpecMap.of(menu), after)
+      <= 2 * max_total
     gain += gain_from(customers[at], menu, option, change)
   }
 
@@ -115,6 +130,9 @@ pub fn gain_of(
 fn gain_from(customer: CustomerType, menu: Menu, option: Text, change: Change) -> Int {
   spec after = customer.count * margin_of(customer.ranking, changed(menu, option, change))
 
+  proved require stake_of(customer, SpecMap.of(menu)) <= max_total
+  proved require stake_of(customer, changed(menu, option, change)) <= max_total
+  claim never panics
   claim result == after - customer.count * margin_of(customer.ranking, SpecMap.of(menu))
 
   margin = margin_after(customer.ranking, menu, option, change)

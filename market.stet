@@ -45,7 +45,7 @@ InvalidMarket is Shown {
 }
 
 // The difference between two totals has to fit in an Int too.
-const max_total = (1 << 62) - 1
+pub const max_total = (1 << 62) - 1
 
 pub fn Market.new(options: [Option], customers: [CustomerType]) -> Market fails InvalidMarket {
   claim never panics

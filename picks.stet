@@ -1,5 +1,6 @@
 // Who picks what from a menu, and what that brings in.
-import ./market { CustomerType, Price }
+import ./market { CustomerType, Price, max_total }
+import ./overflow { stake_of, stakes_of }
 import ./rules { is_available, margin_of, total_of }
 
 // The price of each option that's on offer, by the option's name.
@@ -25,6 +26,8 @@ pub spec fn is_pick_of(pick: Pick, customer: CustomerType, menu: Menu) -> Bool {
 }
 
 pub fn pick_of(customer: CustomerType, menu: Menu) -> Pick {
+  proved require stake_of(customer, SpecMap.of(menu)) <= max_total
+  claim never panics
   claim is_pick_of(result, customer, menu)
   claim result.earned == customer.count * margin_of(customer.ranking, SpecMap.of(menu))
 
@@ -43,11 +46,34 @@ pub fn pick_of(customer: CustomerType, menu: Menu) -> Pick {
 }
 
 pub fn picks_of(customers: [CustomerType], menu: Menu) -> List<Pick> {
+  proved require stakes_of(customers, SpecMap.of(menu)) <= max_total
+  claim never panics
   claim result.size == customers.size
   claim every at, pick in result { is_pick_of(pick, customers[at], menu) }
   claim result.sum(pick => pick.earned) == total_of(customers, SpecMap.of(menu))
+  claim stakes_in(result) <= max_total
 
   var picks = List<Pick>()
-  for customer in customers { picks.push(pick_of(customer, menu)) }
+  for at, customer in customers {
+    invariant stakes_in(picks) == stakes_of(customers[..at], SpecMap.of(menu))
+
+    picks.push(pick_of(customer, menu))
+  }
+
   picks
 }
+
+pub fn total_earned(picks: [Pick]) -> Int {
+  proved require stakes_in(picks) <= max_total
+  claim never panics
+  claim result == picks.sum(pick => pick.earned)
+
+  prove every done in 0..=picks.size {
+    -stakes_in(picks[..done]) <= picks[..done].sum(pick => pick.earned) <= stakes_in(picks[..done])
+  }
+
+  prove every done in 0..=picks.size { stakes_in(picks[..done]) <= max_total }
+  picks.sum(pick => pick.earned)
+}
+
+pub spec fn stakes_in(picks: [Pick]) -> Int { picks.sum(pick => max(pick.earned, -pick.earned)) }

@@ -1,6 +1,7 @@
 // Which customer types rank each option. A change to an option can move no others, so its effect
 // is worked out from these alone.
 import ./market { CustomerType, Price }
+import ./overflow { stakes_of }
 import ./rules { margin_of, total_of }
 
 spec fn ranks(customer: CustomerType, option: Text) -> Bool {
@@ -76,4 +77,25 @@ pub proof fn only_rankers_move(
 
   if count == 0 { return }
   only_rankers_move(customers, count - 1, option, before, after)
+}
+
+// The gain stays within the two menus' stakes all the while that it's being added up.
+pub proof fn gain_is_within_stakes(
+  customers: [CustomerType],
+  count: Int,
+  option: Text,
+  before: SpecMap<Text, Price>,
+  after: SpecMap<Text, Price>,
+) {
+  spec rankers = rankers_among(customers, count, option)
+  spec most = stakes_of(customers[..count], before) + stakes_of(customers[..count], after)
+
+  require 0 <= count <= customers.size
+
+  claim every done in 0..=rankers.size {
+    -most <= gain_among(customers, rankers[..done], before, after) <= most
+  }
+
+  if count == 0 { return }
+  gain_is_within_stakes(customers, count - 1, option, before, after)
 }

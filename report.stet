@@ -1,8 +1,9 @@
 // All that the package says about one menu.
 import ./effects { Effect, covers, effects_of, is_one_per_price, is_true_effect }
 import ./market { Market }
-import ./picks { Menu, Pick, is_pick_of, picks_of }
-import ./rules { total_of }
+import ./overflow { stakes_fit }
+import ./picks { Menu, Pick, is_pick_of, picks_of, total_earned }
+import ./rules { is_all_listed, total_of }
 
 // There's a pick for each customer type, and an effect for each listed price of each option, both
 // in the market's order.
@@ -24,9 +25,12 @@ pub spec fn has_its_effects(report: Report, market: Market) -> Bool {
 }
 
 pub fn report_on(market: Market, menu: Menu) -> Report {
+  proved require is_all_listed(market.options, menu)
+  claim never panics
   claim identical(result.menu, menu)
   claim is_credited(result, market) and has_its_effects(result, market)
 
+  proof stakes_fit(market, SpecMap.of(menu))
   picks = picks_of(market.customers, menu)
-  Report { menu, total: picks.sum(pick => pick.earned), picks, effects: effects_of(market, menu) }
+  Report { menu, total: total_earned(picks), picks, effects: effects_of(market, menu) }
 }

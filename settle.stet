@@ -20,6 +20,7 @@ pub spec fn is_sound(report: Report, market: Market, limit: Int) -> Bool {
 // total, or else keeps the total and shortens the menu.
 pub fn settle(market: Market, limit: Size, start: Menu) -> Report {
   proved require is_allowed(start, market, limit)
+  claim never panics
   claim terminates
   claim is_sound(result, market, limit)
   claim result.total >= total_of(market.customers, SpecMap.of(start))
@@ -65,10 +66,7 @@ fn improved(market: Market, limit: Size, report: Report, best: Effect) -> Menu {
     if effect.gain < nearly_best or not is_untouched { continue }
 
     rankers = by_option.get(effect.option) else []
-    now = Effect {
-      ..effect,
-      gain: gain_of(market.customers, rankers, menu, effect.option, effect.change),
-    }
+    now = Effect { ..effect, gain: gain_of(market, rankers, menu, effect.option, effect.change) }
 
     if now.gain >= nearly_best and is_worthwhile(now, menu.size < limit) {
       menu = with_effect(market, limit, menu, now)

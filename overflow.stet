@@ -1,0 +1,74 @@
+// Why no sum of money overflows: nobody brings in more than the market's largest allowed margin.
+import ./market { CustomerType, Market, Price, max_total }
+import ./rules { head_count, is_all_listed, is_listed, is_small_enough, margin_of }
+
+// The largest margin that these customers could all pay, with a total that still fits.
+pub spec fn margin_cap(customers: [CustomerType]) -> Int {
+  opaque
+
+  claim 0 <= result <= max_total and head_count(customers) * result <= max_total
+
+  max_total / max(head_count(customers), 1)
+}
+
+pub proof fn margins_are_capped(market: Market) {
+  claim every option in market.options {
+    every price in option.prices {
+      -margin_cap(market.customers) <= price.margin <= margin_cap(market.customers)
+    }
+  }
+
+  prove every option in market.options {
+    every price in option.prices {
+      -margin_cap(market.customers) <= price.margin <= margin_cap(market.customers)
+    }
+  } by {
+    small_is_capped(market.customers, price.margin)
+  }
+}
+
+proof fn small_is_capped(customers: [CustomerType], margin: Int) {
+  require is_small_enough(margin, head_count(customers))
+  claim -margin_cap(customers) <= margin <= margin_cap(customers)
+
+  unfold margin_cap(customers)
+}
+
+// What one type earns or loses, ignoring the sign.
+pub spec fn stake_of(customer: CustomerType, menu: SpecMap<Text, Price>) -> Int {
+  claim result >= 0
+
+  earned = customer.count * margin_of(customer.ranking, menu)
+  max(earned, -earned)
+}
+
+// If this fits, so does the sum of what any of the types bring in.
+pub spec fn stakes_of(customers: [CustomerType], menu: SpecMap<Text, Price>) -> Int {
+  customers.sum(customer => stake_of(customer, menu))
+}
+
+pub proof fn stakes_fit(market: Market, menu: SpecMap<Text, Price>) {
+  require every name: Text {
+    if menu.get(name) is some(price) { is_listed(market.options, name, price) }
+  }
+
+  claim stakes_of(market.customers, menu) <= max_total
+
+  margins_are_capped(market)
+  stakes_are_capped(market.customers, menu, margin_cap(market.customers))
+}
+
+proof fn stakes_are_capped(customers: [CustomerType], menu: SpecMap<Text, Price>, cap: Int) {
+  require cap >= 0, every customer in customers { customer.count >= 0 }
+  require every name: Text {
+    if menu.get(name) is some(price) { -cap <= price.margin <= cap }
+  }
+
+  claim stakes_of(customers, menu) <= head_count(customers) * cap
+
+  if customers.last() is some(last) {
+    stakes_are_capped(customers[..customers.size - 1], menu, cap)
+    prove -cap <= margin_of(last.ranking, menu) <= cap
+    prove stake_of(last, menu) <= last.count * cap
+  }
+}
