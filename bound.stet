@@ -6,7 +6,8 @@
 // they all have the same menu the tolls cancel out, so the sum of what each could get at best is a
 // bound, whatever the tolls are. This is a Lagrangian relaxation. tolls.stet looks for tolls that
 // make it low, and this file works it out exactly.
-import ./branch { Branch, Catalog, Place }
+import ./branch { Branch, Place }
+import ./catalog { Catalog }
 
 // Tolls need fractions of a unit of money, so sums here have this many binary places.
 const fraction_bits = 20

@@ -1,6 +1,6 @@
 // A branch of the search: all the menus that have some offers, lack some, and are free in the rest.
+import ./catalog { Catalog }
 import ./market { CustomerType, Market }
-import ./picks { Offer }
 
 // An offer that's still open, at its place in one customer type's ranking. `offer` is a position in
 // the catalog, and `option` one in the market. The gain is what the type would bring in by picking
@@ -11,28 +11,6 @@ pub data Place { offer: Size, option: Size, gain: Int, toll: F64 = 0.0, drift: F
 // Each ranking has just the open offers that its type prefers to all the included ones, and so
 // could still pick. A type that has none is left out. `total` is for the included offers alone.
 pub data Branch { included: List<Size>, total: Int, room: Size, rankings: List<List<Place>> }
-
-// The offers worth considering, in the market's order, and the position of each one's option.
-pub data Catalog { offers: List<Offer>, option_of: List<Size>, by_name: Map<Text, List<Size>> }
-
-// Leaves out every price without a positive margin. Taking all of those off a menu moves their
-// buyers to a positive margin or to nothing, and moves nobody else, so it never costs anything.
-pub fn Catalog.new(market: Market) -> Catalog {
-  var catalog = Catalog { offers: [], option_of: [], by_name: Map() }
-  for at, option in market.options {
-    catalog.by_name[option.name] = []
-    for price in option.prices {
-      if price.margin <= 0 { continue }
-      catalog.by_name[option.name].push(catalog.offers.size)
-      catalog.offers.push(Offer { option: option.name, price })
-      catalog.option_of.push(at)
-    }
-  }
-
-  catalog
-}
-
-pub fn Catalog.option_count(self) -> Size { @by_name.size }
 
 // The branch that holds every menu.
 pub fn Branch.root(market: Market, catalog: Catalog, limit: Size) -> Branch {

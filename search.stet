@@ -1,7 +1,8 @@
 // Finds the best menu by branch and bound. Each branch is split on whether it includes one offer,
 // and is abandoned once its customer types can't bring in more than the best menu so far.
 import ./bound { bound_of }
-import ./branch { Branch, Catalog, Packed }
+import ./branch { Branch, Packed }
+import ./catalog { Catalog }
 import ./market { Market }
 import ./picks { Offer }
 import ./tolls { tune_tolls }

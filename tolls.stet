@@ -3,7 +3,8 @@
 //
 // Each round compares the offers that the seller would choose with those that each type would like
 // to see. A toll rises where only the type wants the offer, and falls where only the seller does.
-import ./branch { Branch, Catalog, Place }
+import ./branch { Branch, Place }
+import ./catalog { Catalog }
 
 // The share of a toll's last move that carries into its next, which damps zigzags.
 const momentum = 0.8

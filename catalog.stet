@@ -1,0 +1,148 @@
+// Numbers the offers that the search considers. To the search, a menu is a *choice*: a list of
+// positions in this catalog.
+part proofs/catalog
+
+import ./market { CustomerType, Market, Option, Price }
+import ./picks { Menu, Offer }
+import ./rules { is_all_listed, is_listed, margin_of, same_total, total_of }
+
+// The offers worth considering, in the market's order, and the position of each one's option.
+pub data Catalog { offers: List<Offer>, option_of: List<Size>, by_name: Map<Text, List<Size>> }
+
+// Each offer has an option, and an option's offers are together.
+pub spec fn Catalog.is_valid(self) -> Bool {
+  @option_of.size == @offers.size
+    and (every option in @option_of { option < @by_name.size })
+    and every offer in 0..@offers.size {
+      every earlier in 0..offer { @option_of[earlier] <= @option_of[offer] }
+    }
+}
+
+// It has each of the market's prices that has a positive margin, and no others.
+pub spec fn Catalog.lists(self, options: [Option]) -> Bool {
+  @is_valid()
+    and @by_name.size == options.size
+    and (every at, offer in @offers { is_offer_of(offer, options[@option_of[at]]) })
+    and every option in options {
+      @by_name.get(option.name) is some(positions)
+        and are_positions_of(positions, @offers, option.name)
+        and has_offers_for(@offers, option.name, option.prices)
+    }
+}
+
+pub spec fn is_offer_of(offer: Offer, option: Option) -> Bool {
+  offer.option == option.name and option.prices.has(offer.price) and offer.price.margin > 0
+}
+
+pub spec fn are_positions_of(positions: [Size], offers: [Offer], name: Text) -> Bool {
+  (every at in positions { at < offers.size and offers[at].option == name })
+    and every at, offer in offers { offer.option != name or positions.has(at) }
+}
+
+spec fn has_offers_for(offers: [Offer], name: Text, prices: [Price]) -> Bool {
+  every price in prices {
+    price.margin <= 0 or any offer in offers { offer.option == name and offer.price == price }
+  }
+}
+
+// Leaves out every price without a positive margin. Taking all of those off a menu moves their
+// buyers to a positive margin or to nothing, and moves nobody else, so it never costs anything.
+pub fn Catalog.new(market: Market) -> Catalog {
+  claim result.lists(market.options)
+
+  var catalog = Catalog { offers: [], option_of: [], by_name: Map() }
+  for at, option in market.options {
+    invariant catalog.lists(market.options[..at])
+    invariant every name, _ in catalog.by_name {
+      market.options[..at].any(each => each.name == name)
+    }
+
+    catalog.add(option, proof_only(market.options[..at]))
+  }
+
+  catalog
+}
+
+fn Catalog.add(edit self, option: Option, earlier: ProofOnly<List<Option>>) {
+  proved require @lists(earlier) and not @by_name.has(option.name)
+  claim @lists(earlier + [option])
+  claim every name: Text {
+    @by_name.has(name) == (name == option.name or (old @by_name).has(name))
+  }
+
+  var positions = List<Size>()
+  for done, price in option.prices {
+    invariant @option_of.size == @offers.size == old @offers.size + positions.size
+    invariant @offers[..old @offers.size] == old @offers
+      and @option_of[..old @offers.size] == old @option_of
+    invariant every at in old @offers.size..@offers.size {
+      is_offer_of(@offers[at], option) and @option_of[at] == earlier.size
+    }
+
+    invariant are_positions_of(positions, @offers, option.name)
+    invariant has_offers_for(@offers, option.name, option.prices[..done])
+
+    if price.margin <= 0 { continue }
+    positions.push(@offers.size)
+    @offers.push(Offer { option: option.name, price })
+    @option_of.push(@option_count())
+  }
+
+  @by_name[option.name] = positions
+}
+
+pub fn Catalog.option_count(self) -> Size { @by_name.size }
+
+// A menu has no two offers of one option.
+pub spec fn Catalog.is_choice(self, choice: [Size]) -> Bool {
+  (every offer in choice { offer < @option_of.size })
+    and choice.all_distinct(offer => @option_of[offer])
+}
+
+// The menu has the chosen offers, and no others.
+pub spec fn Catalog.is_menu_of(self, menu: SpecMap<Text, Price>, choice: [Size]) -> Bool {
+  (every at in choice {
+    at < @offers.size and menu.get(@offers[at].option) == @offers[at].price
+  })
+    and every name: Text {
+      if menu.has(name) {
+        any at in choice { @offers[at].option == name }
+      }
+    }
+}
+
+pub spec fn Catalog.prices_of(self, choice: [Size]) -> SpecMap<Text, Price> {
+  at = choice.last() else return SpecMap<Text, Price>()
+  earlier = @prices_of(choice[..choice.size - 1])
+  offer = @offers.get(at) else return earlier
+  earlier.with_entry(offer.option, offer.price)
+}
+
+// What a choice brings in, by the rules.
+pub spec fn Catalog.worth(self, choice: [Size], market: Market) -> Int {
+  opaque
+  total_of(market.customers, @prices_of(choice))
+}
+
+// So a bound on every choice is a bound on every menu.
+pub proof fn some_choice_is_as_good(catalog: Catalog, market: Market, menu: Menu) {
+  require catalog.lists(market.options) and is_all_listed(market.options, menu)
+  claim any choice: List<Size> {
+    catalog.is_choice(choice)
+      and choice.size <= menu.size
+      and catalog.worth(choice, market) >= total_of(market.customers, SpecMap.of(menu))
+  }
+
+  choice = choice_among(catalog, menu.entry_list())
+  choice_has_the_gainful(catalog, market, menu.entry_list())
+  prices_are_chosen(catalog, market, choice)
+  gainful = catalog.prices_of(choice)
+  prove every name: Text {
+    gainful.get(name)
+      == if menu.get(name) is some(price) and price.margin > 0 { some(price) } else { none }
+  }
+
+  losses_add_nothing(market.customers, SpecMap.of(menu), gainful)
+  unfold catalog.worth(choice, market)
+  is_witness(catalog, market, menu, choice)
+}
