@@ -12,10 +12,10 @@ fn random_branch(edit rng: random.Rng, market: Market, catalog: Catalog) -> (Bra
   for _ in 0..rng.below(4) {
     offer = rng.choice(open) else break
     if branch.room > 1 and rng.chance(0.7) {
-      branch = branch.including(offer, catalog.option_of[offer])
+      branch = branch.including(offer, catalog)
       open.retain(other => catalog.option_of[other] != catalog.option_of[offer])
     } else {
-      branch.exclude(other => other == offer)
+      branch.exclude(proof_only(catalog), other => other == offer)
       open.retain(other => other != offer)
     }
   }
@@ -70,7 +70,7 @@ test "a branch is the same after it's packed and unpacked" (seed: u64) {
   catalog = Catalog(market)
   (branch, _) = random_branch(edit rng, market, catalog)
   root = Branch.root(market, catalog, branch.room + branch.included.size)
-  expect branch.pack(catalog).unpack(root, catalog) == branch
+  expect branch.pack().unpack(root, catalog) == branch
 }
 
 // The root's bound before its tolls are tuned, and after.

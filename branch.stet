@@ -1,6 +1,9 @@
 // A branch of the search: all the menus that have some offers, lack some, and are free in the rest.
-import ./catalog { Catalog }
-import ./market { CustomerType, Market }
+part proofs/branch
+
+import ./catalog { Catalog, are_positions_of, prices_are_chosen }
+import ./market { CustomerType, Market, Preference, Price }
+import ./rules { is_available, margin_of, total_of }
 
 // An offer that's still open, at its place in one customer type's ranking. `offer` is a position in
 // the catalog, and `option` one in the market. The gain is what the type would bring in by picking
@@ -10,29 +13,152 @@ pub data Place { offer: Size, option: Size, gain: Int, toll: F64 = 0.0, drift: F
 
 // Each ranking has just the open offers that its type prefers to all the included ones, and so
 // could still pick. A type that has none is left out. `total` is for the included offers alone.
-pub data Branch { included: List<Size>, total: Int, room: Size, rankings: List<List<Place>> }
+pub data Branch {
+  included: List<Size>,
+  is_open: List<Bool>,
+  total: Int,
+  room: Size,
+  rankings: List<List<Place>>,
+}
+
+pub spec fn Branch.is_valid(self, catalog: Catalog) -> Bool {
+  is_scope(@included, @is_open, catalog)
+    and every ranking in @rankings { is_ranking(ranking, @is_open, catalog) }
+}
+
+// No option has two included offers, or an included one and an open one.
+pub spec fn is_scope(included: [Size], is_open: [Bool], catalog: Catalog) -> Bool {
+  is_open.size == catalog.option_of.size
+    and catalog.is_choice(included)
+    and every offer in 0..is_open.size {
+      every other in included {
+        not is_open[offer] or catalog.option_of[other] != catalog.option_of[offer]
+      }
+    }
+}
+
+pub spec fn is_ranking(ranking: [Place], is_open: [Bool], catalog: Catalog) -> Bool {
+  ranking.all_distinct(place => place.offer) and every place in ranking {
+    is_open.get(place.offer) == true and catalog.option_of.get(place.offer) == place.option
+  }
+}
+
+// The choice has all of the included offers, and its others are open.
+pub spec fn is_within(choice: [Size], included: [Size], is_open: [Bool]) -> Bool {
+  (every offer in included { choice.has(offer) })
+    and every offer in choice { included.has(offer) or is_open.get(offer) == true }
+}
+
+pub spec fn Branch.holds(self, choice: [Size]) -> Bool { is_within(choice, @included, @is_open) }
+
+// What a type gains from the first of its places that's chosen.
+pub spec fn gain_in(ranking: [Place], choice: [Size]) -> Int {
+  at = ranking.find_where(place => choice.has(place.offer)) else return 0
+  ranking[at].gain
+}
+
+pub spec fn gains_in(rankings: [List<Place>], choice: [Size]) -> Int {
+  rankings.sum(ranking => gain_in(ranking, choice))
+}
+
+// What a choice brings in, by this branch's own figures.
+pub spec fn Branch.value(self, choice: [Size]) -> Int { @total + gains_in(@rankings, choice) }
+
+// Its figures are right for every choice that it holds, and its room is what the limit leaves.
+pub spec fn Branch.is_true(self, catalog: Catalog, market: Market, limit: Int) -> Bool {
+  @is_valid(catalog) and @included.size + @room == limit and every choice: List<Size> {
+    if catalog.is_choice(choice) and @holds(choice) {
+      @value(choice) == catalog.worth(choice, market)
+    }
+  }
+}
+
+pub spec fn Branch.is_root(self) -> Bool {
+  @included.is_empty() and every is_open in @is_open { is_open }
+}
 
 // The branch that holds every menu.
 pub fn Branch.root(market: Market, catalog: Catalog, limit: Size) -> Branch {
+  proved require catalog.lists(market.options)
+  claim result.is_root() and result.is_true(catalog, market, limit)
+
+  is_open = List.filled(catalog.offers.size, true)
   var rankings = List<List<Place>>()
-  for customer in market.customers {
-    places = places_of(customer, catalog)
+  for at, customer in market.customers {
+    invariant every ranking in rankings { is_ranking(ranking, is_open, catalog) }
+    invariant every choice: List<Size> {
+      if catalog.is_choice(choice) {
+        gains_in(rankings, choice) == total_of(market.customers[..at], catalog.prices_of(choice))
+      }
+    }
+
+    places = places_of(customer, catalog, proof_only(market))
     if customer.count > 0 and not places.is_empty() { rankings.push(places) }
   }
 
-  Branch { included: [], total: 0, room: limit, rankings }
+  prove every choice: List<Size> {
+    if catalog.is_choice(choice) { gains_in(rankings, choice) == catalog.worth(choice, market) }
+  } by {
+    unfold catalog.worth(choice, market)
+  }
+
+  Branch { included: [], is_open, total: 0, room: limit, rankings }
 }
 
 // An offer that a type ranks twice can only be picked at its first place.
-fn places_of(customer: CustomerType, catalog: Catalog) -> List<Place> {
+fn places_of(customer: CustomerType, catalog: Catalog, market: ProofOnly<Market>) -> List<Place> {
+  proved require catalog.lists(market.options) and market.customers.has(customer)
+  claim are_in_catalog(result, catalog)
+  claim every choice: List<Size> {
+    if catalog.is_choice(choice) {
+      gain_in(result, choice)
+        == customer.count * margin_of(customer.ranking, catalog.prices_of(choice))
+    }
+  }
+
   var places = List<Place>(), seen = Set<Size>()
-  for preference in customer.ranking {
-    for offer in catalog.by_name[preference.option] {
+  for at, preference in customer.ranking {
+    invariant are_in_catalog(places, catalog)
+    invariant every offer: Size { seen.has(offer) == places.any(place => place.offer == offer) }
+    invariant every choice: List<Size> {
+      if catalog.is_choice(choice) {
+        agree(places, choice, customer.count, customer.ranking[..at], catalog.prices_of(choice))
+      }
+    }
+
+    spec before = places
+    offers = catalog.by_name[preference.option]
+    prove are_positions_of(offers, catalog.offers, preference.option)
+    for done, offer in offers {
+      invariant are_in_catalog(places, catalog)
+      invariant every other: Size { seen.has(other) == places.any(place => place.offer == other) }
+      invariant adds_places(before, places, catalog, customer.count, preference, offers[..done])
+
       price = catalog.offers[offer].price
       if preference.accepts(price) and seen.add(offer) {
         gain = customer.count * price.margin
         places.push(Place { offer, option: catalog.option_of[offer], gain })
       }
+    }
+
+    prove every choice: List<Size> {
+      if catalog.is_choice(choice) {
+        agree(places, choice, customer.count, customer.ranking[..at + 1], catalog.prices_of(choice))
+      }
+    } by {
+      prices_are_chosen(catalog, market, choice)
+      still_agree(
+        before,
+        places,
+        catalog,
+        customer.count,
+        customer.ranking[..at],
+        preference,
+        offers,
+        choice,
+        catalog.prices_of(choice),
+      )
+      prove customer.ranking[..at + 1] == customer.ranking[..at] + [preference]
     }
   }
 
@@ -41,52 +167,171 @@ fn places_of(customer: CustomerType, catalog: Catalog) -> List<Place> {
 
 pub fn Branch.is_decided(self) -> Bool { @room == 0 or @rankings.is_empty() }
 
-// The menus of this branch that have an offer, which rules out its option's other prices.
-pub fn Branch.including(self, offer: Size, option: Size) -> Branch {
-  require @room > 0
+// It holds no more than the other branch does, and gives what it holds the same values.
+pub spec fn Branch.narrows(self, other: Branch, catalog: Catalog) -> Bool {
+  @is_valid(catalog)
+    and @included.size + @room == other.included.size + other.room
+    and every choice: List<Size> {
+      if catalog.is_choice(choice) and @holds(choice) {
+        other.holds(choice) and @value(choice) == other.value(choice)
+      }
+    }
+}
 
+// The menus of this branch that have an offer, which rules out its option's other prices.
+pub fn Branch.including(self, offer: Size, catalog: Catalog) -> Branch {
+  require @room > 0
+  proved require @is_valid(catalog) and @is_open.get(offer) == true
+  claim result.narrows(self, catalog) and result.included == @included + [offer]
+  claim every other, is_open in result.is_open {
+    is_open == (@is_open[other] and catalog.option_of[other] != catalog.option_of[offer])
+  }
+
+  option = catalog.option_of[offer]
+  is_open =
+    List.filled_by(@is_open.size, other => @is_open[other] and catalog.option_of[other] != option)
   var total = @total, rankings = List<List<Place>>()
-  for ranking in @rankings {
-    at = ranking.find_where(place => place.offer == offer) else ranking.size
-    taken = if at < ranking.size { ranking[at].gain } else { 0 }
-    var above = ranking[..at].filter(place => place.option != option)
-    for edit place in above { place.gain -= taken }
+  for done, ranking in @rankings {
+    invariant every each in rankings { is_ranking(each, is_open, catalog) }
+    invariant every choice: List<Size> {
+      if catalog.is_choice(choice) and choice.has(offer) {
+        total + gains_in(rankings, choice) == @total + gains_in(@rankings[..done], choice)
+      }
+    }
+
+    (taken, above) = split_at(ranking, offer, option)
+    prove every choice: List<Size> {
+      if catalog.is_choice(choice) and choice.has(offer) {
+        taken + gain_in(above, choice) == gain_in(ranking, choice)
+      }
+    } by {
+      prove has_no_rival(choice, ranking, offer, option)
+    }
+
     total += taken
     if not above.is_empty() { rankings.push(above) }
   }
 
-  Branch { included: (copy @included) + [offer], total, room: @room - 1, rankings }
+  Branch { included: (copy @included) + [offer], is_open, total, room: @room - 1, rankings }
+}
+
+// What a type gains from an offer that's included, and the places that could still displace it.
+inline fn split_at(ranking: [Place], offer: Size, option: Size) -> (Int, List<Place>) {
+  proved require ranking.all_distinct(place => place.offer)
+  claim result.1.all_distinct(place => place.offer)
+  claim every place in result.1 {
+    place.option != option and any was in ranking {
+      was.offer == place.offer and was.option == place.option and was.gain == place.gain + result.0
+    }
+  }
+
+  claim every choice: List<Size> {
+    if choice.has(offer) and has_no_rival(choice, ranking, offer, option) {
+      result.0 + gain_in(result.1, choice) == gain_in(ranking, choice)
+    }
+  }
+
+  at = ranking.find_where(place => place.offer == offer) else ranking.size
+  taken = if at < ranking.size { ranking[at].gain } else { 0 }
+  var above = ranking[..at].filter(place => place.option != option)
+  spec kept = above
+  for edit place in above { place.gain -= taken }
+  prove is_lowered(above, kept, taken)
+  prove every choice: List<Size> {
+    if choice.has(offer) and has_no_rival(choice, ranking, offer, option) {
+      taken + gain_in(above, choice) == gain_in(ranking, choice)
+    }
+  } by {
+    filter_keeps_pick(ranking[..at], choice, place => place.option != option)
+    lowered_gain(above, kept, taken, choice)
+    cut_gain(ranking, at, choice)
+  }
+
+  (taken, above)
 }
 
 // What a menu of this branch brings in, given the open offers that it has.
 pub fn Branch.total_with(self, offers: [Size]) -> Int {
+  claim result == @value(offers)
+
   offered = Set.of(offers)
   @total
     + @rankings.sum(ranking => ranking.first_where(place => offered.has(place.offer))?.gain else 0)
 }
 
-// Narrows this branch to the menus that have none of some offers.
-pub fn Branch.exclude(edit self, is_excluded: fn(Size) -> Bool) {
-  for edit ranking in @rankings { ranking.retain(place => not is_excluded(place.offer)) }
-  @rankings.retain(ranking => not ranking.is_empty())
+// Narrows this branch to the menus that have none of some offers, unless it includes them already.
+pub fn Branch.exclude(edit self, catalog: ProofOnly<Catalog>, is_excluded: pure fn(Size) -> Bool) {
+  proved require @is_valid(catalog)
+  claim @narrows(old self, catalog) and @included == old @included and @total == old @total
+  claim every offer, is_open in @is_open {
+    is_open == ((old @is_open)[offer] and not is_excluded(offer))
+  }
+
+  for offer, edit is_open in @is_open { is_open = is_open and not is_excluded(offer) }
+  drop_closed(edit @rankings, @is_open, proof_only(old @is_open), catalog)
+}
+
+fn drop_closed(
+  edit rankings: List<List<Place>>,
+  is_open: [Bool],
+  was_open: ProofOnly<List<Bool>>,
+  catalog: ProofOnly<Catalog>,
+) {
+  proved require is_open.size == was_open.size
+    and every ranking in rankings { is_ranking(ranking, was_open, catalog) }
+  claim every ranking in rankings { is_ranking(ranking, is_open, catalog) }
+  claim every choice: List<Size> {
+    if has_none_closed(choice, is_open, was_open) {
+      gains_in(rankings, choice) == gains_in(old rankings, choice)
+    }
+  }
+
+  for edit ranking in rankings { ranking.retain(place => is_open[place.offer]) }
+  spec thinned = rankings
+  prove thinned.size == (old rankings).size and every at, ranking in thinned {
+    identical(ranking, (old rankings)[at].filter(place => is_open.get(place.offer) == true))
+  }
+
+  rankings.retain(ranking => not ranking.is_empty())
+  prove every choice: List<Size> {
+    if has_none_closed(choice, is_open, was_open) {
+      gains_in(rankings, choice) == gains_in(old rankings, choice)
+    }
+  } by {
+    prove every at, ranking in thinned {
+      gain_in(ranking, choice) == gain_in((old rankings)[at], choice)
+    } by {
+      filter_keeps_pick((old rankings)[at], choice, place => is_open.get(place.offer) == true)
+    }
+
+    same_gains(thinned, old rankings, choice)
+    filter_sum(thinned, ranking => not ranking.is_empty(), ranking => gain_in(ranking, choice))
+  }
 }
 
 // A branch without its rankings, which take nearly all of its memory, and so without its tolls.
-pub type Packed { included: List<Size>, is_kept: List<Bool> }
+pub data Packed { included: List<Size>, is_open: List<Bool> }
 
-pub fn Branch.pack(self, catalog: Catalog) -> Packed {
-  var is_kept = List.filled(catalog.offers.size, false)
-  for offer in @included { is_kept[offer] = true }
-  for ranking in @rankings {
-    for place in ranking { is_kept[place.offer] = true }
-  }
-
-  Packed { included: @included, is_kept }
-}
+pub fn Branch.pack(self) -> Packed { Packed { included: @included, is_open: @is_open } }
 
 pub fn Packed.unpack(self, root: Branch, catalog: Catalog) -> Branch {
+  proved require root.is_root() and root.is_valid(catalog)
+  proved require is_scope(@included, @is_open, catalog) and @included.size <= root.room
+  claim result.narrows(root, catalog)
+    and result.included == @included
+    and result.is_open == @is_open
+
   var branch = copy root
-  branch.exclude(offer => not @is_kept[offer])
-  for offer in @included { branch = branch.including(offer, catalog.option_of[offer]) }
+  included = Set.of(@included)
+  branch.exclude(proof_only(catalog), offer => not (@is_open[offer] or included.has(offer)))
+  for done, offer in @included {
+    invariant branch.narrows(root, catalog) and branch.included == @included[..done]
+    invariant every other, is_open in branch.is_open {
+      is_open == (@is_open[other] or @included[done..].has(other))
+    }
+
+    branch = branch.including(offer, catalog)
+  }
+
   branch
 }

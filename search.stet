@@ -65,11 +65,11 @@ fn Search.visit(edit self, take next: Waiting, slow_laps: Size) {
 
   bound = bound_of(branch, @catalog)
   if bound.total <= @best_total { return }
-  branch.exclude(offer => bound.with_offer[offer] <= @best_total)
+  branch.exclude(proof_only(@catalog), offer => bound.with_offer[offer] <= @best_total)
 
   offer = most_promising(branch, @catalog) else return
-  with_offer = branch.including(offer, @catalog.option_of[offer])
-  branch.exclude(other => other == offer)
+  with_offer = branch.including(offer, @catalog)
+  branch.exclude(proof_only(@catalog), other => other == offer)
   @postpone(branch, Int(min(bound.total, next.ceiling)))
   @postpone(with_offer, Int(min(bound.with_offer[offer], next.ceiling)))
 }
@@ -77,7 +77,7 @@ fn Search.visit(edit self, take next: Waiting, slow_laps: Size) {
 fn Search.postpone(edit self, take branch: Branch, ceiling: Int) {
   @waiting.push(Waiting { stored: :whole(branch), ceiling })
   edit older = @waiting.get(@waiting.size - 1 - @kept_whole) else return
-  if older.stored is :whole(whole) { older.stored = :packed(whole.pack(@catalog)) }
+  if older.stored is :whole(whole) { older.stored = :packed(whole.pack()) }
 }
 
 fn Search.found(self) -> Found {

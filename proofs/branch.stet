@@ -1,0 +1,131 @@
+part of branch
+
+spec fn are_in_catalog(places: [Place], catalog: Catalog) -> Bool {
+  places.all_distinct(place => place.offer)
+    and every place in places { catalog.option_of.get(place.offer) == place.option }
+}
+
+// The places and the preferences give the same pick, or both give none.
+spec fn agree(
+  places: [Place],
+  choice: [Size],
+  count: Int,
+  ranking: [Preference],
+  menu: SpecMap<Text, Price>,
+) -> Bool {
+  places.any(place => choice.has(place.offer))
+      == ranking.any(preference => is_available(preference, menu))
+    and gain_in(places, choice) == count * margin_of(ranking, menu)
+}
+
+// `after` has a place for each of these offers that the preference accepts, and no other new ones.
+spec fn adds_places(
+  before: [Place],
+  after: [Place],
+  catalog: Catalog,
+  count: Int,
+  preference: Preference,
+  offers: [Size],
+) -> Bool {
+  before.size <= after.size
+    and (every at in 0..before.size { identical(after[at], before[at]) })
+    and (every at in before.size..after.size {
+      catalog.offers.get(after[at].offer) is some(offer)
+        and offer.option == preference.option
+        and preference.min_price <= offer.price.amount <= preference.max_price
+        and after[at].gain == count * offer.price.margin
+    })
+    and every at in offers {
+      if catalog.offers.get(at) is some(offer)
+          and preference.min_price <= offer.price.amount <= preference.max_price {
+        after.any(place => place.offer == at)
+      }
+    }
+}
+
+proof fn still_agree(
+  before: [Place],
+  after: [Place],
+  catalog: Catalog,
+  count: Int,
+  earlier: [Preference],
+  preference: Preference,
+  offers: [Size],
+  choice: [Size],
+  menu: SpecMap<Text, Price>,
+) {
+  require catalog.is_menu_of(menu, choice)
+    and are_positions_of(offers, catalog.offers, preference.option)
+  require agree(before, choice, count, earlier, menu)
+  require adds_places(before, after, catalog, count, preference, offers)
+  claim agree(after, choice, count, earlier + [preference], menu)
+
+  find_join(earlier, [preference], each => is_available(each, menu))
+  if before.find_where(place => choice.has(place.offer)) is some(at) {
+    find_at(after, place => choice.has(place.offer), at)
+    prove margin_of(earlier + [preference], menu) == margin_of(earlier, menu)
+  } else {
+    prove after.any(place => choice.has(place.offer)) == is_available(preference, menu)
+    if after.find_where(place => choice.has(place.offer)) is some(first) {
+      prove first >= before.size
+      prove menu.get(preference.option) is some(price)
+        and after[first].gain == count * price.margin
+        and margin_of(earlier + [preference], menu) == price.margin
+    }
+  }
+}
+
+// The choice has none of the ranking's other prices for this offer's option.
+spec fn has_no_rival(choice: [Size], ranking: [Place], offer: Size, option: Size) -> Bool {
+  every place in ranking {
+    place.offer == offer or place.option != option or not choice.has(place.offer)
+  }
+}
+
+spec fn has_none_closed(choice: [Size], is_open: [Bool], was_open: [Bool]) -> Bool {
+  every offer in choice { is_open.get(offer) == true or was_open.get(offer) != true }
+}
+
+spec fn is_lowered(after: [Place], before: [Place], by_gain: Int) -> Bool {
+  after.size == before.size and every at, place in after {
+    place.offer == before[at].offer
+      and place.option == before[at].option
+      and place.gain == before[at].gain - by_gain
+  }
+}
+
+spec fn has_pick(ranking: [Place], choice: [Size]) -> Bool {
+  ranking.any(place => choice.has(place.offer))
+}
+
+proof fn lowered_gain(after: [Place], before: [Place], by_gain: Int, choice: [Size]) {
+  require is_lowered(after, before, by_gain)
+  claim gain_in(after, choice)
+    == if has_pick(before, choice) { gain_in(before, choice) - by_gain } else { 0 }
+}
+
+proof fn cut_gain(ranking: [Place], at: Int, choice: [Size]) {
+  require 0 <= at <= ranking.size and (at == ranking.size or choice.has(ranking[at].offer))
+  claim gain_in(ranking, choice)
+    == if has_pick(ranking[..at], choice) {
+      gain_in(ranking[..at], choice)
+    } else {
+      ranking.get(at)?.gain else 0
+    }
+}
+
+proof fn filter_keeps_pick(ranking: [Place], choice: [Size], is_kept: fn(Place) -> Bool) {
+  require every place in ranking { is_kept(place) or not choice.has(place.offer) }
+  claim has_pick(ranking.filter(is_kept), choice) == has_pick(ranking, choice)
+  claim gain_in(ranking.filter(is_kept), choice) == gain_in(ranking, choice)
+
+  if ranking.size > 0 {
+    filter_keeps_pick(ranking[..ranking.size - 1], choice, is_kept)
+  }
+}
+
+pub proof fn same_gains(a: [List<Place>], b: [List<Place>], choice: [Size]) {
+  require a.size == b.size
+    and every at, ranking in a { gain_in(ranking, choice) == gain_in(b[at], choice) }
+  claim gains_in(a, choice) == gains_in(b, choice)
+}
