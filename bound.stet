@@ -6,7 +6,9 @@
 // they all have the same menu the tolls cancel out, so the sum of what each could get at best is a
 // bound, whatever the tolls are. This is a Lagrangian relaxation. tolls.stet looks for tolls that
 // make it low, and this file works it out exactly.
-import ./branch { Branch, Place }
+part proofs/bound
+
+import ./branch { Branch, Place, gain_in, gains_in }
 import ./catalog { Catalog }
 
 // Tolls need fractions of a unit of money, so sums here have this many binary places.
@@ -16,31 +18,87 @@ const fraction_bits = 20
 // that offer's `with_offer`.
 pub data Bound { total: i128, with_offer: List<i128> }
 
+// The bound is right for each way to add open offers to the branch's own.
+pub spec fn Bound.covers(self, branch: Branch, catalog: Catalog) -> Bool {
+  @with_offer.size == catalog.option_of.size and every added: List<Size> {
+    if catalog.is_choice(added) and added.size <= branch.room {
+      branch.value(added) <= @total
+        and every offer in added { branch.value(added) <= @with_offer[offer] }
+    }
+  }
+}
+
 pub fn bound_of(branch: Branch, catalog: Catalog) -> Bound {
   require branch.room > 0
+  proved require catalog.is_valid() and branch.is_valid(catalog)
+  claim result.covers(branch, catalog)
 
   var total = fixed(branch.total)
   var takings = List.filled(catalog.offers.size, i128(0))
-  for ranking in branch.rankings { total += most_from(ranking, edit takings) }
+  for done, ranking in branch.rankings {
+    invariant takings.size == catalog.offers.size
+    invariant every added: List<Size> {
+      if catalog.is_choice(added) {
+        in_fixed(branch.total + gains_in(branch.rankings[..done], added))
+          <= total + taken_by(added, takings)
+      }
+    }
+
+    total += most_from(ranking, edit takings, proof_only(catalog))
+  }
 
   // The seller takes each option at its best price, and then the best options that fit.
+  by_option = best_takings(takings, catalog)
+  (collected, weakest) = best_that_fit(by_option, branch.room)
+  spec from_types = total
+  total += collected
+
+  // An offer that the seller has to take displaces its option's best price, or the weakest option.
+  with_offer = List.filled_by(takings.size, offer => {
+    displaced = max(by_option[catalog.option_of[offer]], weakest)
+    (total - displaced + takings[offer]) >> fraction_bits
+  })
+
+  prove every added: List<Size> {
+    if catalog.is_choice(added) and added.size <= branch.room {
+      in_fixed(branch.value(added)) <= total and every offer in added {
+        in_fixed(branch.value(added))
+          <= total - max(by_option[catalog.option_of[offer]], weakest) + takings[offer]
+      }
+    }
+  } by {
+    seller_takes_no_more(catalog, added, takings, by_option, weakest, branch.room)
+  }
+
+  Bound { total: total >> fraction_bits, with_offer }
+}
+
+// What each option takes at its best price, or 0 if it's better left off.
+fn best_takings(takings: [i128], catalog: Catalog) -> List<i128> {
+  proved require catalog.is_valid() and takings.size == catalog.offers.size
+  claim result.size == catalog.by_name.size and every most in result { most >= 0 }
+  claim every offer, taking in takings { taking <= result[catalog.option_of[offer]] }
+
   var by_option = List.filled(catalog.option_count(), i128(0))
   for offer, taking in takings {
     edit most = by_option[catalog.option_of[offer]]
     most = max(most, taking)
   }
 
+  by_option
+}
+
+// Returns the sum of the largest `room` takings, and the least of those, or 0 if there's spare
+// room.
+fn best_that_fit(by_option: [i128], room: Size) -> (i128, i128) {
+  proved require room > 0 and every most in by_option { most >= 0 }
+  claim result.1 >= 0 and result.0 == room * result.1 + surplus(by_option, result.1)
+
   best_first = by_option.sorted().reversed()
-  total += best_first.first_items(branch.room).sum()
-
-  // An offer that the seller has to take displaces its option's best price, or the weakest option.
-  weakest = best_first.get(branch.room - 1) else 0
-  with_offer = List.filled_by(takings.size, offer => {
-    displaced = max(by_option[catalog.option_of[offer]], weakest)
-    (total - displaced + takings[offer]) >> fraction_bits
-  })
-
-  Bound { total: total >> fraction_bits, with_offer }
+  weakest = best_first.get(room - 1) else 0
+  prove surplus(best_first, weakest) == surplus(by_option, weakest)
+  proof first_ones_have_the_surplus(best_first, min(room, best_first.size), weakest)
+  (best_first.first_items(room).sum(), weakest)
 }
 
 // Returns the most that one type could bring in after tolls, and adds its tolls to the takings.
@@ -48,10 +106,38 @@ pub fn bound_of(branch: Branch, catalog: Catalog) -> Bound {
 // To pick an offer, the type needs a menu that has nothing above it. Whatever is below makes no
 // difference to the pick, so there the type collects each negative toll as a rebate, though only
 // one from a run of places that are prices of the same option.
-fn most_from(ranking: [Place], edit takings: [i128]) -> i128 {
+fn most_from(ranking: [Place], edit takings: [i128], catalog: ProofOnly<Catalog>) -> i128 {
+  proved require takings.size == catalog.option_of.size
+    and ranking.all_distinct(place => place.offer)
+  proved require every place in ranking { catalog.option_of.get(place.offer) == place.option }
+  claim every added: List<Size> {
+    if catalog.is_choice(added) {
+      in_fixed(gain_in(ranking, added))
+        <= result + taken_by(added, takings) - taken_by(added, old takings)
+    }
+  }
+
   var most: i128 = 0
   var rebates: i128 = 0, run_rebate: i128 = 0, run_option = -1
-  for place in reverse ranking {
+  for at, place in reverse ranking {
+    invariant most >= 0 and run_rebate >= 0
+    invariant every added: List<Size> {
+      if catalog.is_choice(added) {
+        is_allowed_for(
+          ranking[at..],
+          added,
+          catalog,
+          taken_by(added, takings) - taken_by(added, old takings),
+          most,
+          rebates,
+          run_rebate,
+          run_option,
+        )
+      }
+    }
+
+    spec (was_takings, was_most, was_rebates, was_run_rebate, was_run_option) =
+      (takings, most, rebates, run_rebate, run_option)
     if place.option != run_option {
       (rebates, run_rebate, run_option) = (rebates + run_rebate, 0, place.option)
     }
@@ -60,6 +146,24 @@ fn most_from(ranking: [Place], edit takings: [i128]) -> i128 {
     takings[place.offer] += toll
     most = max(most, fixed(place.gain) - toll + rebates)
     run_rebate = max(run_rebate, -toll)
+    prove every added: List<Size> {
+      if catalog.is_choice(added) {
+        is_allowed_for(
+          ranking[at..],
+          added,
+          catalog,
+          taken_by(added, takings) - taken_by(added, old takings),
+          most,
+          rebates,
+          run_rebate,
+          run_option,
+        )
+      }
+    } by {
+      toll_is_taken(added, was_takings, takings, place.offer, toll)
+      first_place_decides(ranking[at..], added)
+      prove ranking[at..][1..] == ranking[at + 1..]
+    }
   }
 
   most
