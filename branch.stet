@@ -178,6 +178,30 @@ pub spec fn Branch.narrows(self, other: Branch, catalog: Catalog) -> Bool {
     }
 }
 
+pub spec fn Branch.is_same_but_for_tolls(self, other: Branch) -> Bool {
+  @included == other.included
+    and @is_open == other.is_open
+    and @total == other.total
+    and @room == other.room
+    and @rankings.size == other.rankings.size
+    and every at, ranking in @rankings { has_same_places(ranking, other.rankings[at]) }
+}
+
+pub spec fn has_same_places(ranking: [Place], other: [Place]) -> Bool {
+  ranking.size == other.size and every at, place in ranking {
+    place.offer == other[at].offer
+      and place.option == other[at].option
+      and place.gain == other[at].gain
+  }
+}
+
+// Open offers that could all be added to the included ones.
+pub spec fn Branch.can_add(self, offers: [Size], catalog: Catalog) -> Bool {
+  catalog.is_choice(offers)
+    and offers.size <= @room
+    and every offer in offers { @is_open.get(offer) == true }
+}
+
 // The menus of this branch that have an offer, which rules out its option's other prices.
 pub fn Branch.including(self, offer: Size, catalog: Catalog) -> Branch {
   require @room > 0

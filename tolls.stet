@@ -3,7 +3,7 @@
 //
 // Each round compares the offers that the seller would choose with those that each type would like
 // to see. A toll rises where only the type wants the offer, and falls where only the seller does.
-import ./branch { Branch, Place }
+import ./branch { Branch, Place, has_same_places }
 import ./catalog { Catalog }
 
 // The share of a toll's last move that carries into its next, which damps zigzags.
@@ -23,15 +23,25 @@ pub fn tune_tolls(
   total_to_beat: Int,
   slow_laps: Size,
 ) -> List<Size> {
+  proved require catalog.is_valid() and branch.is_valid(catalog)
+  claim branch.is_same_but_for_tolls(old branch)
+  claim branch.can_add(result, catalog)
+
   weights = branch.rankings.map(ranking => weight_of(ranking))
   var lowest = choose_start(edit branch, catalog, weights)
   var takings = takings_of(branch, catalog, place => place.toll)
   var best = List<Size>(), best_gain = 0
   var goal = 0.0, pace = 1.0, slow = 0
   while slow < slow_laps {
+    invariant branch.is_same_but_for_tolls(old branch) and branch.can_add(best, catalog)
+    invariant takings.size == catalog.offers.size
+
     before = lowest
     for _ in 0..rounds_per_lap {
-      chosen = sellers_choice(takings, catalog, branch.room)
+      invariant branch.is_same_but_for_tolls(old branch) and branch.can_add(best, catalog)
+      invariant takings.size == catalog.offers.size
+
+      chosen = sellers_choice(takings, catalog, branch)
       round = compare_choices(edit branch, weights, chosen, takings)
       if round.gain > best_gain { (best, best_gain) = (chosen, round.gain) }
 
@@ -54,8 +64,11 @@ pub fn tune_tolls(
 // Starts from the inherited tolls, no tolls or full ones, and returns the lowest of their bounds.
 // No tolls are exact if there's room for every type's best offer, and full ones if none compete.
 fn choose_start(edit branch: Branch, catalog: Catalog, weights: [F64]) -> F64 {
+  proved require catalog.is_valid() and branch.is_valid(catalog)
+  claim branch.is_same_but_for_tolls(old branch)
+
   takings = takings_of(branch, catalog, place => place.toll)
-  chosen = sellers_choice(takings, catalog, branch.room)
+  chosen = sellers_choice(takings, catalog, branch)
   inherited = compare_choices(edit branch, weights, chosen, takings).bound
 
   var free = 0.0
@@ -67,7 +80,7 @@ fn choose_start(edit branch: Branch, catalog: Catalog, weights: [F64]) -> F64 {
 
   var full = 0.0
   full_takings = takings_of(branch, catalog, full_toll)
-  for offer in sellers_choice(full_takings, catalog, branch.room) { full += full_takings[offer] }
+  for offer in sellers_choice(full_takings, catalog, branch) { full += full_takings[offer] }
 
   if inherited < min(free, full) { return inherited }
   for edit ranking in branch.rankings {
@@ -101,6 +114,8 @@ fn weight_of(ranking: [Place]) -> F64 {
 
 // Moves each toll along its drift, and adds up what each offer then takes.
 fn move_tolls(edit branch: Branch, weights: [F64], step: F64, edit takings: [F64]) {
+  claim branch.is_same_but_for_tolls(old branch)
+
   takings.fill(0.0)
   for at, edit ranking in branch.rankings {
     stride = step * weights[at]
@@ -111,12 +126,22 @@ fn move_tolls(edit branch: Branch, weights: [F64], step: F64, edit takings: [F64
   }
 }
 
-// The offers that take the most in tolls, with one price for each option. The catalog keeps an
+// The open offers that take the most in tolls, with one price for each option. The catalog keeps an
 // option's offers together.
-fn sellers_choice(takings: [F64], catalog: Catalog, room: Size) -> List<Size> {
+fn sellers_choice(takings: [F64], catalog: Catalog, branch: Branch) -> List<Size> {
+  proved require catalog.is_valid() and takings.size == branch.is_open.size == catalog.offers.size
+  claim branch.can_add(result, catalog)
+
   var chosen = List<Size>()
   for offer, taking in takings {
-    if taking <= 0.0 { continue }
+    invariant every each in chosen { each < offer and branch.is_open[each] }
+    invariant every at in 0..chosen.size {
+      every earlier in 0..at {
+        catalog.option_of[chosen[earlier]] < catalog.option_of[chosen[at]]
+      }
+    }
+
+    if taking <= 0.0 or not branch.is_open[offer] { continue }
     if edit chosen.last() is some(rival) and catalog.option_of[rival] == catalog.option_of[offer] {
       if taking > takings[rival] { rival = offer }
     } else {
@@ -124,9 +149,9 @@ fn sellers_choice(takings: [F64], catalog: Catalog, room: Size) -> List<Size> {
     }
   }
 
-  if chosen.size > room {
+  if chosen.size > branch.room {
     chosen.sort_by(offer => -takings[offer])
-    chosen.truncate(room)
+    chosen.truncate(branch.room)
   }
 
   chosen
@@ -137,6 +162,8 @@ fn sellers_choice(takings: [F64], catalog: Catalog, room: Size) -> List<Size> {
 data Round { bound: F64, gain: Int, disagreement: F64 }
 
 fn compare_choices(edit branch: Branch, weights: [F64], chosen: [Size], takings: [F64]) -> Round {
+  claim branch.is_same_but_for_tolls(old branch)
+
   var round = Round { bound: 0.0, gain: 0, disagreement: 0.0 }
   var is_chosen = List.filled(takings.size, false)
   for offer in chosen {
@@ -157,6 +184,8 @@ fn compare_choices(edit branch: Branch, weights: [F64], chosen: [Size], takings:
 
 // Pushes down the tolls of the seller's offers, and returns the gain from the first of them.
 fn drift_from_seller(edit ranking: [Place], is_chosen: [Bool]) -> Int {
+  claim has_same_places(ranking, old ranking)
+
   var gain = 0
   for edit place in reverse ranking {
     is_offered = is_chosen[place.offer]
@@ -170,6 +199,8 @@ fn drift_from_seller(edit ranking: [Place], is_chosen: [Bool]) -> Int {
 // Pushes up the tolls of the offers that the type would like to see, and returns what it would
 // bring in after tolls. This is `most_from` in bound.stet, in floats.
 fn drift_from_type(edit ranking: [Place]) -> F64 {
+  claim has_same_places(ranking, old ranking)
+
   var most = 0.0, pick = ranking.size
   var rebates = 0.0, run_rebate = 0.0, run_option = -1
   for at, place in reverse ranking {

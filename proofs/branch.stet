@@ -129,3 +129,20 @@ pub proof fn same_gains(a: [List<Place>], b: [List<Place>], choice: [Size]) {
     and every at, ranking in a { gain_in(ranking, choice) == gain_in(b[at], choice) }
   claim gains_in(a, choice) == gains_in(b, choice)
 }
+
+pub proof fn tolls_change_no_value(after: Branch, before: Branch, catalog: Catalog) {
+  require before.is_valid(catalog) and after.is_same_but_for_tolls(before)
+  claim after.narrows(before, catalog)
+
+  prove every choice: List<Size> {
+    gains_in(after.rankings, choice) == gains_in(before.rankings, choice)
+  } by {
+    prove every at, ranking in after.rankings {
+      gain_in(ranking, choice) == gain_in(before.rankings[at], choice)
+    } by {
+      lowered_gain(ranking, before.rankings[at], 0, choice)
+    }
+
+    same_gains(after.rankings, before.rankings, choice)
+  }
+}
