@@ -7,7 +7,7 @@ import ./effects
 import ./market as markets
 import ./picks
 import ./report as reports { has_its_effects, is_credited, report_on }
-import ./rules { has_amount, is_all_listed, is_valid_menu }
+import ./rules { has_amount, is_all_listed, is_ceiling, is_valid_menu }
 import ./search as searches { search }
 import ./settle { is_sound, settle }
 
@@ -39,9 +39,10 @@ InvalidMenu is Shown {
 // time that it takes grows exponentially with the number of options.
 pub fn best_menu(market: Market, limit: Size) -> Report uses nothing {
   claim is_sound(result, market, limit)
+  claim is_ceiling(result.total, market, limit)
 
   found = search(market, limit, none)
-  settle(market, limit, checked_menu(market, limit, found.offers))
+  settle(market, limit, found.menu)
 }
 
 // An unfinished search's menu may not be the best, though no single change improves it. The number
@@ -55,21 +56,14 @@ pub fn best_menu_within(market: Market, limit: Size, max_branches: Size) -> Outc
     :unfinished(report, ceiling) => is_sound(report, market, limit) and report.total < ceiling
   }
 
-  found = search(market, limit, max_branches)
-  report = settle(market, limit, checked_menu(market, limit, found.offers))
-  if report.total < found.ceiling { :unfinished(report, found.ceiling) } else { :best(report) }
-}
-
-// The search isn't proved, so its answer is checked on every call.
-fn checked_menu(market: Market, limit: Size, offers: [Offer]) -> Menu {
-  claim result.size <= limit and is_all_listed(market.options, result)
-
-  menu = menu_of(market, offers.map(offer => (offer.option[..], offer.price.amount))) catch e {
-    panic("the search made a bad menu: {e}")
+  claim match result {
+    :best(report) => is_ceiling(report.total, market, limit)
+    :unfinished(_, ceiling) => is_ceiling(ceiling, market, limit)
   }
 
-  if menu.size > limit { panic("the search went over the limit") }
-  menu
+  found = search(market, limit, max_branches)
+  report = settle(market, limit, found.menu)
+  if report.total < found.ceiling { :unfinished(report, found.ceiling) } else { :best(report) }
 }
 
 // Reports on a menu of your own, such as today's. Each offer is an option's name and its price.

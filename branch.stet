@@ -165,6 +165,29 @@ fn places_of(customer: CustomerType, catalog: Catalog, market: ProofOnly<Market>
   places
 }
 
+// What the branch would bring in if each type had a menu of its own.
+pub fn Branch.plain_bound(self) -> Int {
+  claim every choice: List<Size> { @value(choice) <= result }
+
+  var total = @total
+  for done, ranking in @rankings {
+    invariant every choice: List<Size> { @total + gains_in(@rankings[..done], choice) <= total }
+
+    total += highest_gain(ranking)
+  }
+
+  total
+}
+
+// This is 0 if the type can only lose.
+pub fn highest_gain(ranking: [Place]) -> Int {
+  claim result >= 0 and every place in ranking { place.gain <= result }
+
+  var most = 0
+  for place in ranking { most = max(most, place.gain) }
+  most
+}
+
 pub fn Branch.is_decided(self) -> Bool { @room == 0 or @rankings.is_empty() }
 
 // It holds no more than the other branch does, and gives what it holds the same values.

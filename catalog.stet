@@ -124,6 +124,32 @@ pub spec fn Catalog.worth(self, choice: [Size], market: Market) -> Int {
   total_of(market.customers, @prices_of(choice))
 }
 
+// Lists a choice's offers in the market's order.
+pub fn Catalog.menu_of(self, choice: [Size], market: ProofOnly<Market>) -> Menu {
+  proved require @lists(market.options) and @is_choice(choice)
+  claim result.size == choice.size and is_all_listed(market.options, result)
+  claim total_of(market.customers, SpecMap.of(result)) == @worth(choice, market)
+
+  in_order = choice.sorted()
+  proof permutation_distinct(in_order, choice, offer => @option_of[offer])
+  prove @is_choice(in_order)
+  var menu = Menu()
+  for done, at in in_order {
+    invariant menu.size == done and @is_menu_of(SpecMap.of(menu), in_order[..done])
+
+    prove not menu.has(@offers[at].option)
+    menu[@offers[at].option] = @offers[at].price
+  }
+
+  proof {
+    permutation_has_same_items(in_order, choice)
+    prove @is_menu_of(SpecMap.of(menu), choice)
+    has_its_worth(self, market, SpecMap.of(menu), choice)
+  }
+
+  menu
+}
+
 // So a bound on every choice is a bound on every menu.
 pub proof fn some_choice_is_as_good(catalog: Catalog, market: Market, menu: Menu) {
   require catalog.lists(market.options) and is_all_listed(market.options, menu)

@@ -53,6 +53,17 @@ pub spec fn is_all_listed(options: [Option], menu: Map<Text, Price>) -> Bool {
   }
 }
 
+pub spec fn is_allowed(menu: Map<Text, Price>, market: Market, limit: Int) -> Bool {
+  menu.size <= limit and is_all_listed(market.options, menu)
+}
+
+// No menu at all, of listed prices and within the limit, has a higher total than this.
+pub spec fn is_ceiling(total: Int, market: Market, limit: Int) -> Bool {
+  every menu: Map<Text, Price> {
+    if is_allowed(menu, market, limit) { total_of(market.customers, SpecMap.of(menu)) <= total }
+  }
+}
+
 // Each offer names a different option, and one of that option's listed prices.
 pub spec fn is_valid_menu(options: [Option], offers: [(Str, Int)]) -> Bool {
   offers.all_distinct(offer => offer.0)

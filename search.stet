@@ -1,10 +1,13 @@
 // Finds the best menu by branch and bound. Each branch is split on whether it includes one offer,
 // and is abandoned once its customer types can't bring in more than the best menu so far.
-import ./bound { bound_of }
-import ./branch { Branch, Packed }
-import ./catalog { Catalog }
+part proofs/search
+
+import ./bound { Bound, bound_of }
+import ./branch { Branch, Packed, Place, gain_in, is_scope, is_within, tolls_change_no_value }
+import ./catalog { Catalog, some_choice_is_as_good }
 import ./market { Market }
-import ./picks { Offer }
+import ./picks { Menu }
+import ./rules { is_allowed, is_ceiling, margin_of, total_of }
 import ./tolls { tune_tolls }
 
 // A branch inherits its parent's tolls, so only the root needs patient tuning.
@@ -18,6 +21,7 @@ type Stored = whole(Branch) | packed(Packed)
 // The last branch in `waiting` is next. There may be one for each option on a menu, so only the
 // last `kept_whole` keep their copies of the rankings. The others are seldom reached.
 type Search {
+  market: ProofOnly<Market>,
   catalog: Catalog,
   root: Branch,
   waiting: List<Waiting>,
@@ -28,24 +32,45 @@ type Search {
 
 // The best menu that was seen, with its offers in the market's order. No menu has a total above the
 // ceiling, which is this menu's own total if the search finished.
-pub data Found { offers: List<Offer>, ceiling: Int }
+pub data Found { menu: Menu, ceiling: Int }
 
 pub fn search(market: Market, limit: Size, max_branches: Size?) -> Found {
+  claim is_allowed(result.menu, market, limit) and is_ceiling(result.ceiling, market, limit)
+  claim if max_branches is none {
+    result.ceiling == total_of(market.customers, SpecMap.of(result.menu))
+  }
+
   var state = Search(market, limit)
   state.run(max_branches)
   state.found()
 }
 
 fn Search.new(market: Market, limit: Size) -> Search {
+  claim result.is_valid() and result.has_lost_nothing()
+  claim identical(result.market, market) and result.root.room == limit
+
   catalog = Catalog(market)
   root = Branch.root(market, catalog, limit)
-  ceiling = if root.is_decided() { 0 } else { Int(bound_of(root, catalog).total) }
-  Search { catalog, root, waiting: [Waiting { stored: :whole(root), ceiling }] }
+  proof empty_choice_is_worth_nothing(catalog, market)
+  var state = Search { market: proof_only(market), catalog, root, waiting: [] }
+  ceiling = if limit == 0 { 0 } else { root.plain_bound() }
+  prove every choice: List<Size> {
+    if state.is_allowed(choice) { root.holds(choice) and state.worth(choice) <= ceiling }
+  }
+
+  state.postpone(root, ceiling)
+  state
 }
 
 fn Search.run(edit self, max_branches: Size?) {
+  proved require @is_valid() and @has_lost_nothing()
+  claim @is_valid() and @has_lost_nothing() and @has_same_task(old self)
+  claim if max_branches is none { @waiting.is_empty() }
+
   var visited = 0
   while visited != max_branches and @waiting.pop() is some(next) {
+    invariant @is_valid() and @has_lost_nothing() and @has_same_task(old self)
+
     if next.ceiling <= @best_total { continue }
     @visit(next, if visited == 0 { root_slow_laps } else { later_slow_laps })
     visited += 1
@@ -53,50 +78,151 @@ fn Search.run(edit self, max_branches: Size?) {
 }
 
 fn Search.visit(edit self, take next: Waiting, slow_laps: Size) {
-  var branch = match take next.stored {
+  proved require @is_valid() and @is_stored(next.stored)
+  claim @is_valid() and @keeps_all_of(old self)
+  claim every choice: List<Size> {
+    if @is_allowed(choice) and next.covers(choice, @worth(choice)) { @accounts_for(choice) }
+  }
+
+  ceiling = next.ceiling
+  var branch = @restored(next.stored)
+  @consider(branch, [])
+  if branch.is_decided() {
+    proof decided_is_considered(self, branch)
+    return
+  }
+
+  spec untuned = branch
+  proposed = tune_tolls(edit branch, @catalog, @best_total, slow_laps)
+  proof tolls_change_no_value(branch, untuned, @catalog)
+  @consider(branch, proposed)
+  @split(branch, ceiling)
+}
+
+fn Search.restored(self, take stored: Stored) -> Branch {
+  proved require @is_valid() and @is_stored(stored)
+  claim @is_branch(result)
+  claim every choice: List<Size> { result.holds(choice) == stored.holds(choice) }
+
+  match take stored {
     :whole(whole) => whole
     :packed(packed) => packed.unpack(@root, @catalog)
   }
+}
 
-  @consider(branch, [])
-  if branch.is_decided() { return }
-  proposed = tune_tolls(edit branch, @catalog, @best_total, slow_laps)
-  @consider(branch, proposed)
+// Postpones the parts of a branch that have and lack one offer, unless neither could be the best.
+fn Search.split(edit self, take whole: Branch, ceiling: Int) {
+  proved require @is_valid() and @is_branch(whole) and whole.room > 0 and whole.total <= @best_total
+  claim @is_valid() and @keeps_all_of(old self)
+  claim every choice: List<Size> {
+    if @is_allowed(choice) and whole.holds(choice) and @worth(choice) <= ceiling {
+      @accounts_for(choice)
+    }
+  }
 
+  spec start = whole
+  var branch = whole
   bound = bound_of(branch, @catalog)
+  proof bound_covers_branch(self, branch, bound)
   if bound.total <= @best_total { return }
   branch.exclude(proof_only(@catalog), offer => bound.with_offer[offer] <= @best_total)
+  spec narrowed = branch
+  prove @is_branch(branch)
+  prove every choice: List<Size> {
+    if @is_allowed(choice) and start.holds(choice) and @worth(choice) > @best_total {
+      narrowed.holds(choice)
+    }
+  }
 
-  offer = most_promising(branch, @catalog) else return
+  offer = most_promising(branch, @catalog) else {
+    proof nothing_gains(self, branch)
+    return
+  }
+
   with_offer = branch.including(offer, @catalog)
   branch.exclude(proof_only(@catalog), other => other == offer)
-  @postpone(branch, Int(min(bound.total, next.ceiling)))
-  @postpone(with_offer, Int(min(bound.with_offer[offer], next.ceiling)))
+  prove @is_branch(branch) and @is_branch(with_offer)
+  prove every choice: List<Size> {
+    if @is_allowed(choice) and narrowed.holds(choice) {
+      if choice.has(offer) {
+        with_offer.holds(choice) and @worth(choice) <= bound.with_offer[offer]
+      } else {
+        branch.holds(choice)
+      }
+    }
+  }
+
+  @postpone(branch, Int(min(bound.total, ceiling)))
+  @postpone(with_offer, Int(min(bound.with_offer[offer], ceiling)))
 }
 
 fn Search.postpone(edit self, take branch: Branch, ceiling: Int) {
+  proved require @is_valid() and @is_branch(branch)
+  claim @is_valid() and @keeps_all_of(old self)
+  claim every choice: List<Size> {
+    if branch.holds(choice) and @worth(choice) <= ceiling { @accounts_for(choice) }
+  }
+
   @waiting.push(Waiting { stored: :whole(branch), ceiling })
-  edit older = @waiting.get(@waiting.size - 1 - @kept_whole) else return
-  if older.stored is :whole(whole) { older.stored = :packed(whole.pack()) }
+  spec pushed = @waiting
+  if edit @waiting.get(@waiting.size - 1 - @kept_whole) is some(older)
+      and older.stored is :whole(whole) {
+    older.stored = :packed(whole.pack())
+  }
+
+  prove every at, next in pushed {
+    @waiting[at].ceiling == next.ceiling and every choice: List<Size> {
+      @waiting[at].stored.holds(choice) == next.stored.holds(choice)
+    }
+  }
 }
 
 fn Search.found(self) -> Found {
+  proved require @is_valid() and @has_lost_nothing()
+  claim is_allowed(result.menu, @market, @root.room)
+    and is_ceiling(result.ceiling, @market, @root.room)
+  claim if @waiting.is_empty() {
+    result.ceiling == total_of(@market.customers, SpecMap.of(result.menu))
+  }
+
   var ceiling = @best_total
   for next in @waiting { ceiling = max(ceiling, next.ceiling) }
-  Found { offers: @best.sorted().map(offer => @catalog.offers[offer]), ceiling }
+  proof highest_is_ceiling(self, ceiling)
+  Found { menu: @catalog.menu_of(@best, @market), ceiling }
 }
 
 // Keeps the menu that adds these open offers to a branch's own, if it's the best so far.
 fn Search.consider(edit self, branch: Branch, offers: [Size]) {
+  proved require @is_valid() and @is_branch(branch) and branch.can_add(offers, @catalog)
+  claim @is_valid() and @keeps_all_of(old self) and @best_total >= branch.value(offers)
+
   total = branch.total_with(offers)
+  proof completion_has_its_value(self, branch, offers)
   if total > @best_total { (@best, @best_total) = (branch.included + offers, total) }
 }
 
 // The open offer that could gain the most, or none if no offer could gain anything.
 fn most_promising(branch: Branch, catalog: Catalog) -> Size? {
+  proved require catalog.is_valid() and branch.is_valid(catalog)
+  claim match result {
+    some(offer) => branch.is_open.get(offer) == true
+    none => every ranking in branch.rankings {
+      every place in ranking { place.gain <= 0 }
+    }
+  }
+
   var gains = List.filled(catalog.offers.size, 0)
-  for ranking in branch.rankings {
-    for place in ranking { gains[place.offer] += max(place.gain, 0) }
+  for done, ranking in branch.rankings {
+    invariant are_tallied(gains, branch.rankings[..done], branch.is_open)
+
+    for at, place in ranking {
+      invariant are_tallied(gains, branch.rankings[..done], branch.is_open)
+      invariant every passed in ranking[..at] {
+        gains.get(passed.offer) is some(gain) and passed.gain <= gain
+      }
+
+      gains[place.offer] += max(place.gain, 0)
+    }
   }
 
   offer = try gains.find_max_by(gain => gain)

@@ -4,9 +4,9 @@ import ./tests/model { plain_best_total, plain_total }
 import ./tests/samples { crowded_market, option, random_market, ranks }
 
 fn searched_total(market: Market, limit: Size) -> Int {
-  offers = search(market, limit, none).offers
-  expect offers.size <= limit
-  plain_total(market, Map.of(offers, offer => (offer.option, offer.price)))
+  menu = search(market, limit, none).menu
+  expect menu.size <= limit
+  plain_total(market, menu)
 }
 
 test "the search finds the best total" (seed: u64) {
@@ -42,7 +42,7 @@ test "wherever it stops, the best total is between its menu's and its ceiling" (
   var branches: Size = 0
   loop {
     found = search(market, limit, branches)
-    total = plain_total(market, Map.of(found.offers, offer => (offer.option, offer.price)))
+    total = plain_total(market, found.menu)
     expect total <= best <= found.ceiling
     if total == found.ceiling { break }
     branches += 1

@@ -5,7 +5,7 @@ import ./market { Market }
 import ./picks { Menu }
 import ./rankers { rankers_by_option }
 import ./report { Report, has_its_effects, is_credited, report_on }
-import ./rules { is_all_listed, is_settled, same_total, total_of }
+import ./rules { is_all_listed, is_allowed, is_settled, same_total, total_of }
 
 // All that's promised about a recommended menu and its report.
 pub spec fn is_sound(report: Report, market: Market, limit: Int) -> Bool {
@@ -37,10 +37,6 @@ pub fn settle(market: Market, limit: Size, start: Menu) -> Report {
 
     report = report_on(market, improved(market, limit, report, best))
   }
-}
-
-spec fn is_allowed(menu: Menu, market: Market, limit: Int) -> Bool {
-  menu.size <= limit and is_all_listed(market.options, menu)
 }
 
 spec fn is_better(menu: Menu, other: Menu, market: Market) -> Bool {

@@ -3,7 +3,7 @@
 //
 // Each round compares the offers that the seller would choose with those that each type would like
 // to see. A toll rises where only the type wants the offer, and falls where only the seller does.
-import ./branch { Branch, Place, has_same_places }
+import ./branch { Branch, Place, has_same_places, highest_gain }
 import ./catalog { Catalog }
 
 // The share of a toll's last move that carries into its next, which damps zigzags.
@@ -72,11 +72,7 @@ fn choose_start(edit branch: Branch, catalog: Catalog, weights: [F64]) -> F64 {
   inherited = compare_choices(edit branch, weights, chosen, takings).bound
 
   var free = 0.0
-  for ranking in branch.rankings {
-    var most = 0
-    for place in ranking { most = max(most, place.gain) }
-    free += F64(most)
-  }
+  for ranking in branch.rankings { free += F64(highest_gain(ranking)) }
 
   var full = 0.0
   full_takings = takings_of(branch, catalog, full_toll)

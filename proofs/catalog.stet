@@ -19,6 +19,23 @@ pub proof fn prices_are_chosen(catalog: Catalog, market: Market, choice: [Size])
   }
 }
 
+proof fn has_its_worth(
+  catalog: Catalog,
+  market: Market,
+  menu: SpecMap<Text, Price>,
+  choice: [Size],
+) {
+  require catalog.lists(market.options)
+    and catalog.is_choice(choice)
+    and catalog.is_menu_of(menu, choice)
+  claim total_of(market.customers, menu) == catalog.worth(choice, market)
+
+  prices_are_chosen(catalog, market, choice)
+  prove every name: Text { menu.get(name) == catalog.prices_of(choice).get(name) }
+  same_total(market.customers, menu, catalog.prices_of(choice))
+  unfold catalog.worth(choice, market)
+}
+
 // The positions of those of a menu's entries that are in the catalog.
 spec fn choice_among(catalog: Catalog, entries: [MapEntry<Text, Price>]) -> [Size] {
   claim result.size <= entries.size

@@ -1,0 +1,174 @@
+part of search
+
+spec fn Search.worth(self, choice: [Size]) -> Int { @catalog.worth(choice, @market) }
+
+spec fn Search.is_allowed(self, choice: [Size]) -> Bool {
+  @catalog.is_choice(choice) and choice.size <= @root.room
+}
+
+spec fn Search.is_branch(self, branch: Branch) -> Bool {
+  branch.is_true(@catalog, @market, @root.room)
+}
+
+spec fn Search.is_stored(self, stored: Stored) -> Bool {
+  match stored {
+    :whole(branch) => @is_branch(branch)
+    :packed(packed) =>
+      is_scope(packed.included, packed.is_open, @catalog) and packed.included.size <= @root.room
+  }
+}
+
+// Every branch is true to the market, and the best so far is a real menu with its real total.
+spec fn Search.is_valid(self) -> Bool {
+  @catalog.lists(@market.options)
+    and @root.is_root()
+    and @is_branch(@root)
+    and @is_allowed(@best)
+    and @best_total == @worth(@best)
+    and every next in @waiting { @is_stored(next.stored) }
+}
+
+spec fn Stored.holds(self, choice: [Size]) -> Bool {
+  match self {
+    :whole(branch) => branch.holds(choice)
+    :packed(packed) => is_within(choice, packed.included, packed.is_open)
+  }
+}
+
+spec fn Waiting.covers(self, choice: [Size], worth: Int) -> Bool {
+  @stored.holds(choice) and worth <= @ceiling
+}
+
+// The choice is no better than the best so far, or else it's waiting under a true ceiling.
+spec fn Search.accounts_for(self, choice: [Size]) -> Bool {
+  @worth(choice) <= @best_total or any next in @waiting { next.covers(choice, @worth(choice)) }
+}
+
+// The search's main invariant.
+spec fn Search.has_lost_nothing(self) -> Bool {
+  every choice: List<Size> {
+    if @is_allowed(choice) { @accounts_for(choice) }
+  }
+}
+
+spec fn Search.has_same_task(self, earlier: Search) -> Bool {
+  identical(@market, earlier.market)
+    and identical(@catalog, earlier.catalog)
+    and identical(@root, earlier.root)
+}
+
+spec fn Search.keeps_all_of(self, earlier: Search) -> Bool {
+  @has_same_task(earlier) and every choice: List<Size> {
+    if earlier.accounts_for(choice) { @accounts_for(choice) }
+  }
+}
+
+// Only open offers have a tally, and none has less than any one of these places gains.
+spec fn are_tallied(gains: [Int], rankings: [List<Place>], is_open: [Bool]) -> Bool {
+  gains.size == is_open.size
+    and (every offer, gain in gains { gain == 0 or (gain > 0 and is_open[offer]) })
+    and every ranking in rankings {
+      every place in ranking { gains.get(place.offer) is some(gain) and place.gain <= gain }
+    }
+}
+
+proof fn empty_choice_is_worth_nothing(catalog: Catalog, market: Market) {
+  claim catalog.worth([], market) == 0
+
+  unfold catalog.worth([], market)
+  prove every customer in market.customers {
+    margin_of(customer.ranking, catalog.prices_of([])) == 0
+  }
+}
+
+// A choice's included offers are in no ranking.
+proof fn only_open_offers_gain(branch: Branch, catalog: Catalog, choice: [Size], other: [Size]) {
+  require branch.is_valid(catalog)
+  require every offer, is_open in branch.is_open {
+    not is_open or choice.has(offer) == other.has(offer)
+  }
+
+  claim branch.value(choice) == branch.value(other)
+
+  prove every ranking in branch.rankings { gain_in(ranking, choice) == gain_in(ranking, other) }
+}
+
+proof fn completion_has_its_value(state: Search, branch: Branch, offers: [Size]) {
+  spec choice = branch.included + offers
+
+  require state.catalog.is_valid()
+    and state.is_branch(branch)
+    and branch.can_add(offers, state.catalog)
+
+  claim state.is_allowed(choice) and state.worth(choice) == branch.value(offers)
+
+  prove state.catalog.is_choice(choice) and branch.holds(choice)
+  pigeonhole_in_range(choice, offer => offer, 0, state.catalog.option_of.size)
+  only_open_offers_gain(branch, state.catalog, choice, offers)
+}
+
+spec fn added_by(choice: [Size], branch: Branch) -> [Size] {
+  choice.filter(offer => branch.is_open.get(offer) == true)
+}
+
+proof fn held_is_a_completion(state: Search, branch: Branch, choice: [Size]) {
+  spec added = added_by(choice, branch)
+
+  require state.is_branch(branch) and state.is_allowed(choice) and branch.holds(choice)
+
+  claim branch.can_add(added, state.catalog) and state.worth(choice) == branch.value(added)
+  claim every offer in choice { branch.is_open.get(offer) != true or added.has(offer) }
+
+  prove state.catalog.is_choice(added)
+  pigeonhole(branch.included + added, offer => offer, choice)
+  only_open_offers_gain(branch, state.catalog, choice, added)
+}
+
+proof fn decided_is_considered(state: Search, branch: Branch) {
+  require state.is_branch(branch) and (branch.room == 0 or branch.rankings.is_empty())
+  claim every choice: List<Size> {
+    if state.is_allowed(choice) and branch.holds(choice) { state.worth(choice) == branch.value([]) }
+  } by {
+    held_is_a_completion(state, branch, choice)
+  }
+}
+
+proof fn nothing_gains(state: Search, branch: Branch) {
+  require state.is_branch(branch)
+  require every ranking in branch.rankings {
+    every place in ranking { place.gain <= 0 }
+  }
+
+  claim every choice: List<Size> {
+    if state.is_allowed(choice) and branch.holds(choice) { state.worth(choice) <= branch.total }
+  } by {
+    prove every ranking in branch.rankings { gain_in(ranking, choice) <= 0 }
+  }
+}
+
+proof fn bound_covers_branch(state: Search, branch: Branch, bound: Bound) {
+  require state.is_branch(branch) and bound.covers(branch, state.catalog)
+  claim every choice: List<Size> {
+    if state.is_allowed(choice) and branch.holds(choice) {
+      state.worth(choice) <= bound.total and every offer in choice {
+        not branch.is_open[offer] or state.worth(choice) <= bound.with_offer[offer]
+      }
+    }
+  } by {
+    held_is_a_completion(state, branch, choice)
+  }
+}
+
+proof fn highest_is_ceiling(state: Search, ceiling: Int) {
+  require state.catalog.lists(state.market.options) and state.has_lost_nothing()
+  require state.best_total <= ceiling and every next in state.waiting { next.ceiling <= ceiling }
+  claim is_ceiling(ceiling, state.market, state.root.room)
+
+  prove every menu: Menu {
+    if is_allowed(menu, state.market, state.root.room) {
+      total_of(state.market.customers, SpecMap.of(menu)) <= ceiling
+    }
+  } by {
+    some_choice_is_as_good(state.catalog, state.market, menu)
+  }
+}
