@@ -7,7 +7,7 @@ import ./effects
 import ./market as markets
 import ./picks
 import ./report as reports { has_its_effects, is_credited, report_on }
-import ./rules { has_amount, is_all_listed, is_ceiling, is_valid_menu }
+import ./rules { has_amount, is_all_listed, is_ceiling, is_in_order, is_valid_menu }
 import ./search as searches { search }
 import ./settle { is_sound, settle }
 
@@ -40,6 +40,7 @@ InvalidMenu is Shown {
 pub fn best_menu(market: Market, limit: Size) -> Report uses nothing {
   claim is_sound(result, market, limit)
   claim is_ceiling(result.total, market, limit)
+  claim is_in_order(result.menu, market.options)
 
   found = search(market, limit, none)
   settle(market, limit, found.menu)
@@ -60,6 +61,10 @@ pub fn best_menu_within(market: Market, limit: Size, max_branches: Size) -> Outc
     :best(report) => is_ceiling(report.total, market, limit)
     :unfinished(_, ceiling) => is_ceiling(ceiling, market, limit)
   }
+
+  // It keeps to its budget, and doesn't give up while any is left.
+  claim searches.Search.visit.calls.size <= max_branches
+  claim if result is :unfinished(_, _) { searches.Search.visit.calls.size == max_branches }
 
   found = search(market, limit, max_branches)
   report = settle(market, limit, found.menu)

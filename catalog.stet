@@ -4,7 +4,9 @@ part proofs/catalog
 
 import ./market { CustomerType, Market, Option, Price }
 import ./picks { Menu, Offer }
-import ./rules { is_all_listed, is_listed, margin_of, same_total, total_of }
+import ./rules {
+  is_all_listed, is_in_order, is_listed, margin_of, position_of, same_total, total_of,
+}
 
 // The offers worth considering, in the market's order, and the position of each one's option.
 pub data Catalog { offers: List<Offer>, option_of: List<Size>, by_name: Map<Text, List<Size>> }
@@ -128,6 +130,7 @@ pub spec fn Catalog.worth(self, choice: [Size], market: Market) -> Int {
 pub fn Catalog.menu_of(self, choice: [Size], market: ProofOnly<Market>) -> Menu {
   proved require @lists(market.options) and @is_choice(choice)
   claim result.size == choice.size and is_all_listed(market.options, result)
+  claim is_in_order(result, market.options)
   claim total_of(market.customers, SpecMap.of(result)) == @worth(choice, market)
 
   in_order = choice.sorted()
@@ -136,6 +139,9 @@ pub fn Catalog.menu_of(self, choice: [Size], market: ProofOnly<Market>) -> Menu 
   var menu = Menu()
   for done, at in in_order {
     invariant menu.size == done and @is_menu_of(SpecMap.of(menu), in_order[..done])
+    invariant every place, entry in menu.entry_list() {
+      entry.key == @offers[in_order[place]].option
+    }
 
     prove not menu.has(@offers[at].option)
     menu[@offers[at].option] = @offers[at].price
@@ -144,6 +150,7 @@ pub fn Catalog.menu_of(self, choice: [Size], market: ProofOnly<Market>) -> Menu 
   proof {
     permutation_has_same_items(in_order, choice)
     prove @is_menu_of(SpecMap.of(menu), choice)
+    prove every at, offer in @offers { position_of(offer.option, market.options) == @option_of[at] }
     has_its_worth(self, market, SpecMap.of(menu), choice)
   }
 

@@ -64,6 +64,20 @@ pub spec fn is_ceiling(total: Int, market: Market, limit: Int) -> Bool {
   }
 }
 
+// The menu's entries are in the same order as their options.
+pub spec fn is_in_order(menu: Map<Text, Price>, options: [Option]) -> Bool {
+  entries = menu.entry_list()
+  every at in 0..entries.size {
+    every earlier in 0..at {
+      position_of(entries[earlier].key, options) < position_of(entries[at].key, options)
+    }
+  }
+}
+
+pub spec fn position_of(name: Text, options: [Option]) -> Int {
+  options.find_where(option => option.name == name) else options.size
+}
+
 // Each offer names a different option, and one of that option's listed prices.
 pub spec fn is_valid_menu(options: [Option], offers: [(Str, Int)]) -> Bool {
   offers.all_distinct(offer => offer.0)

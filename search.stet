@@ -7,7 +7,7 @@ import ./branch { Branch, Packed, Place, gain_in, is_scope, is_within, tolls_cha
 import ./catalog { Catalog, some_choice_is_as_good }
 import ./market { Market }
 import ./picks { Menu }
-import ./rules { is_allowed, is_ceiling, margin_of, total_of }
+import ./rules { is_allowed, is_ceiling, is_in_order, margin_of, total_of }
 import ./tolls { tune_tolls }
 
 // A branch inherits its parent's tolls, so only the root needs patient tuning.
@@ -36,7 +36,9 @@ pub data Found { menu: Menu, ceiling: Int }
 
 pub fn search(market: Market, limit: Size, max_branches: Size?) -> Found {
   claim is_allowed(result.menu, market, limit) and is_ceiling(result.ceiling, market, limit)
-  claim if max_branches is none {
+  claim is_in_order(result.menu, market.options)
+  claim if max_branches is some(most) { Search.visit.calls.size <= most }
+  claim if Search.visit.calls.size != max_branches {
     result.ceiling == total_of(market.customers, SpecMap.of(result.menu))
   }
 
@@ -65,11 +67,13 @@ fn Search.new(market: Market, limit: Size) -> Search {
 fn Search.run(edit self, max_branches: Size?) {
   proved require @is_valid() and @has_lost_nothing()
   claim @is_valid() and @has_lost_nothing() and @has_same_task(old self)
-  claim if max_branches is none { @waiting.is_empty() }
+  claim if max_branches is some(most) { Search.visit.calls.size <= most }
+  claim @waiting.is_empty() or Search.visit.calls.size == max_branches
 
   var visited = 0
   while visited != max_branches and @waiting.pop() is some(next) {
     invariant @is_valid() and @has_lost_nothing() and @has_same_task(old self)
+    invariant visited == Search.visit.calls.size and visited <= (max_branches else visited)
 
     if next.ceiling <= @best_total { continue }
     @visit(next, if visited == 0 { root_slow_laps } else { later_slow_laps })
@@ -181,6 +185,7 @@ fn Search.found(self) -> Found {
   proved require @is_valid() and @has_lost_nothing()
   claim is_allowed(result.menu, @market, @root.room)
     and is_ceiling(result.ceiling, @market, @root.room)
+  claim is_in_order(result.menu, @market.options)
   claim if @waiting.is_empty() {
     result.ceiling == total_of(@market.customers, SpecMap.of(result.menu))
   }

@@ -5,7 +5,7 @@ import ./market { Market }
 import ./picks { Menu }
 import ./rankers { rankers_by_option }
 import ./report { Report, has_its_effects, is_credited, report_on }
-import ./rules { is_all_listed, is_allowed, is_settled, same_total, total_of }
+import ./rules { is_all_listed, is_allowed, is_in_order, is_settled, same_total, total_of }
 
 // All that's promised about a recommended menu and its report.
 pub spec fn is_sound(report: Report, market: Market, limit: Int) -> Bool {
@@ -24,10 +24,12 @@ pub fn settle(market: Market, limit: Size, start: Menu) -> Report {
   claim terminates
   claim is_sound(result, market, limit)
   claim result.total >= total_of(market.customers, SpecMap.of(start))
+  claim keeps_order_or_gains(result.menu, start, market)
 
   var report = report_on(market, start)
   loop {
     invariant is_credited(report, market) and has_its_effects(report, market)
+    invariant keeps_order_or_gains(report.menu, start, market)
     decreases (Int.max_value() - report.total, report.menu.size)
 
     best = best_change(report.effects, report.menu.size < limit) else {
@@ -45,18 +47,27 @@ spec fn is_better(menu: Menu, other: Menu, market: Market) -> Bool {
   gain > 0 or (gain == 0 and menu.size < other.size)
 }
 
+// Only a change that raises the total can put a menu out of order, so none can if it's the best.
+pub spec fn keeps_order_or_gains(menu: Menu, earlier: Menu, market: Market) -> Bool {
+  total_of(market.customers, SpecMap.of(menu)) > total_of(market.customers, SpecMap.of(earlier))
+    or not is_in_order(earlier, market.options)
+    or is_in_order(menu, market.options)
+}
+
 // Makes the best change, and then each other one that's still nearly as good. A new report for
 // every change would take minutes on a menu of a thousand options.
 fn improved(market: Market, limit: Size, report: Report, best: Effect) -> Menu {
   proved require is_allowed(report.menu, market, limit) and has_its_effects(report, market)
   proved require report.effects.has(best) and is_worthwhile(best, report.menu.size < limit)
   claim is_allowed(result, market, limit) and is_better(result, report.menu, market)
+  claim keeps_order_or_gains(result, report.menu, market)
 
   nearly_best = best.gain - best.gain / 8
   by_option = rankers_by_option(market.customers)
   var menu = with_effect(market, limit, report.menu, best)
   for effect in report.effects {
     invariant is_allowed(menu, market, limit) and is_better(menu, report.menu, market)
+    invariant keeps_order_or_gains(menu, report.menu, market)
 
     is_untouched = menu.get(effect.option) == report.menu.get(effect.option)
     if effect.gain < nearly_best or not is_untouched { continue }
@@ -76,6 +87,7 @@ fn with_effect(market: Market, limit: Size, menu: Menu, effect: Effect) -> Menu 
   proved require is_allowed(menu, market, limit) and is_true_effect(effect, market, menu)
   proved require is_worthwhile(effect, menu.size < limit)
   claim is_allowed(result, market, limit) and is_better(result, menu, market)
+  claim keeps_order_or_gains(result, menu, market)
 
   next = with_change(menu, effect)
   proof same_total(market.customers, SpecMap.of(next), changed(menu, effect.option, effect.change))
@@ -102,6 +114,9 @@ fn is_worthwhile(effect: Effect, has_room: Bool) -> Bool {
 fn with_change(menu: Menu, effect: Effect) -> Menu {
   claim SpecMap.of(result) == changed(menu, effect.option, effect.change)
   claim result.size == changed(menu, effect.option, effect.change).size()
+  claim if effect.change is :drop {
+    result.entry_list() == menu.entry_list().filter(entry => entry.key != effect.option)
+  }
 
   var next = copy menu
   match effect.change {
