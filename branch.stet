@@ -2,8 +2,9 @@
 part proofs/branch
 
 import ./catalog { Catalog, are_positions_of, prices_are_chosen }
-import ./market { CustomerType, Market, Preference, Price }
-import ./rules { is_available, margin_of, total_of }
+import ./market { CustomerType, Market, Preference, Price, max_total }
+import ./overflow { margin_cap, margins_are_capped }
+import ./rules { head_count, is_available, margin_of, total_of }
 
 // An offer that's still open, at its place in one customer type's ranking. `offer` is a position in
 // the catalog, and `option` one in the market. The gain is what the type would bring in by picking
@@ -23,8 +24,35 @@ pub data Branch {
 
 pub spec fn Branch.is_valid(self, catalog: Catalog) -> Bool {
   is_scope(@included, @is_open, catalog)
+    and @is_in_range()
     and every ranking in @rankings { is_ranking(ranking, @is_open, catalog) }
 }
+
+// Whatever each type picks, the total stays in the range that the market allows.
+pub spec fn Branch.is_in_range(self) -> Bool {
+  downsides(@rankings) <= @total and @total + upsides(@rankings) <= max_total
+}
+
+// The most that a type could gain.
+pub spec fn upside(ranking: [Place]) -> Int {
+  claim result >= 0 and every place in ranking { place.gain <= result }
+  claim result == 0 or any place in ranking { place.gain == result }
+
+  last = ranking.last() else return 0
+  max(upside(ranking[..ranking.size - 1]), last.gain)
+}
+
+// The most that a type could lose.
+pub spec fn downside(ranking: [Place]) -> Int {
+  claim result >= 0 and every place in ranking { -place.gain <= result }
+  claim result == 0 or any place in ranking { -place.gain == result }
+
+  last = ranking.last() else return 0
+  max(downside(ranking[..ranking.size - 1]), -last.gain)
+}
+
+pub spec fn upsides(rankings: [List<Place>]) -> Int { rankings.sum(ranking => upside(ranking)) }
+pub spec fn downsides(rankings: [List<Place>]) -> Int { rankings.sum(ranking => downside(ranking)) }
 
 // No option has two included offers, or an included one and an open one.
 pub spec fn is_scope(included: [Size], is_open: [Bool], catalog: Catalog) -> Bool {
@@ -80,12 +108,15 @@ pub spec fn Branch.is_root(self) -> Bool {
 // The branch that holds every menu.
 pub fn Branch.root(market: Market, catalog: Catalog, limit: Size) -> Branch {
   proved require catalog.lists(market.options)
+  claim never panics
   claim result.is_root() and result.is_true(catalog, market, limit)
 
   is_open = List.filled(catalog.offers.size, true)
   var rankings = List<List<Place>>()
   for at, customer in market.customers {
     invariant every ranking in rankings { is_ranking(ranking, is_open, catalog) }
+    invariant downsides(rankings) == 0
+      and upsides(rankings) <= head_count(market.customers[..at]) * margin_cap(market.customers)
     invariant every choice: List<Size> {
       if catalog.is_choice(choice) {
         gains_in(rankings, choice) == total_of(market.customers[..at], catalog.prices_of(choice))
@@ -108,7 +139,12 @@ pub fn Branch.root(market: Market, catalog: Catalog, limit: Size) -> Branch {
 // An offer that a type ranks twice can only be picked at its first place.
 fn places_of(customer: CustomerType, catalog: Catalog, market: ProofOnly<Market>) -> List<Place> {
   proved require catalog.lists(market.options) and market.customers.has(customer)
+  claim never panics
   claim are_in_catalog(result, catalog)
+  claim every place in result {
+    0 <= place.gain <= customer.count * margin_cap(market.customers)
+  }
+
   claim every choice: List<Size> {
     if catalog.is_choice(choice) {
       gain_in(result, choice)
@@ -116,9 +152,14 @@ fn places_of(customer: CustomerType, catalog: Catalog, market: ProofOnly<Market>
     }
   }
 
+  proof gains_are_capped(catalog, market, customer)
   var places = List<Place>(), seen = Set<Size>()
   for at, preference in customer.ranking {
     invariant are_in_catalog(places, catalog)
+    invariant every place in places {
+      0 <= place.gain <= customer.count * margin_cap(market.customers)
+    }
+
     invariant every offer: Size { seen.has(offer) == places.any(place => place.offer == offer) }
     invariant every choice: List<Size> {
       if catalog.is_choice(choice) {
@@ -167,12 +208,16 @@ fn places_of(customer: CustomerType, catalog: Catalog, market: ProofOnly<Market>
 
 // What the branch would bring in if each type had a menu of its own.
 pub fn Branch.plain_bound(self) -> Int {
+  proved require @is_in_range()
+  claim never panics
   claim every choice: List<Size> { @value(choice) <= result }
 
   var total = @total
   for done, ranking in @rankings {
     invariant every choice: List<Size> { @total + gains_in(@rankings[..done], choice) <= total }
+    invariant total == @total + upsides(@rankings[..done])
 
+    prove upsides(@rankings[..done + 1]) <= upsides(@rankings)
     total += highest_gain(ranking)
   }
 
@@ -181,7 +226,7 @@ pub fn Branch.plain_bound(self) -> Int {
 
 // This is 0 if the type can only lose.
 pub fn highest_gain(ranking: [Place]) -> Int {
-  claim result >= 0 and every place in ranking { place.gain <= result }
+  claim result == upside(ranking)
 
   var most = 0
   for place in ranking { most = max(most, place.gain) }
@@ -229,6 +274,7 @@ pub spec fn Branch.can_add(self, offers: [Size], catalog: Catalog) -> Bool {
 pub fn Branch.including(self, offer: Size, catalog: Catalog) -> Branch {
   require @room > 0
   proved require @is_valid(catalog) and @is_open.get(offer) == true
+  claim never panics
   claim result.narrows(self, catalog) and result.included == @included + [offer]
   claim every other, is_open in result.is_open {
     is_open == (@is_open[other] and catalog.option_of[other] != catalog.option_of[offer])
@@ -240,12 +286,15 @@ pub fn Branch.including(self, offer: Size, catalog: Catalog) -> Branch {
   var total = @total, rankings = List<List<Place>>()
   for done, ranking in @rankings {
     invariant every each in rankings { is_ranking(each, is_open, catalog) }
+    invariant total + upsides(rankings) <= @total + upsides(@rankings[..done])
+    invariant total - downsides(rankings) >= @total - downsides(@rankings[..done])
     invariant every choice: List<Size> {
       if catalog.is_choice(choice) and choice.has(offer) {
         total + gains_in(rankings, choice) == @total + gains_in(@rankings[..done], choice)
       }
     }
 
+    proof first_ones_are_in_range(self, done)
     (taken, above) = split_at(ranking, offer, option)
     prove every choice: List<Size> {
       if catalog.is_choice(choice) and choice.has(offer) {
@@ -263,8 +312,12 @@ pub fn Branch.including(self, offer: Size, catalog: Catalog) -> Branch {
 }
 
 // What a type gains from an offer that's included, and the places that could still displace it.
-inline fn split_at(ranking: [Place], offer: Size, option: Size) -> (Int, List<Place>) {
+fn split_at(ranking: [Place], offer: Size, option: Size) -> (Int, List<Place>) {
   proved require ranking.all_distinct(place => place.offer)
+  proved require upside(ranking) <= max_total and downside(ranking) <= max_total
+  claim never panics
+  claim result.0 + upside(result.1) <= upside(ranking)
+    and result.0 - downside(result.1) >= -downside(ranking)
   claim result.1.all_distinct(place => place.offer)
   claim every place in result.1 {
     place.option != option and any was in ranking {
@@ -299,11 +352,21 @@ inline fn split_at(ranking: [Place], offer: Size, option: Size) -> (Int, List<Pl
 
 // What a menu of this branch brings in, given the open offers that it has.
 pub fn Branch.total_with(self, offers: [Size]) -> Int {
+  proved require @is_in_range()
+  claim never panics
   claim result == @value(offers)
 
   offered = Set.of(offers)
-  @total
-    + @rankings.sum(ranking => ranking.first_where(place => offered.has(place.offer))?.gain else 0)
+  var total = @total
+  for done, ranking in @rankings {
+    invariant total == @total + gains_in(@rankings[..done], offers)
+    invariant -downsides(@rankings[..done]) <= total - @total <= upsides(@rankings[..done])
+
+    proof first_ones_are_in_range(self, done)
+    total += ranking.first_where(place => offered.has(place.offer))?.gain else 0
+  }
+
+  total
 }
 
 // Narrows this branch to the menus that have none of some offers, unless it includes them already.
@@ -326,7 +389,10 @@ fn drop_closed(
 ) {
   proved require is_open.size == was_open.size
     and every ranking in rankings { is_ranking(ranking, was_open, catalog) }
+  claim never panics
   claim every ranking in rankings { is_ranking(ranking, is_open, catalog) }
+  claim upsides(rankings) <= upsides(old rankings)
+    and downsides(rankings) <= downsides(old rankings)
   claim every choice: List<Size> {
     if has_none_closed(choice, is_open, was_open) {
       gains_in(rankings, choice) == gains_in(old rankings, choice)
@@ -339,6 +405,7 @@ fn drop_closed(
     identical(ranking, (old rankings)[at].filter(place => is_open.get(place.offer) == true))
   }
 
+  proof stakes_shrink(thinned, old rankings)
   rankings.retain(ranking => not ranking.is_empty())
   prove every choice: List<Size> {
     if has_none_closed(choice, is_open, was_open) {
@@ -364,6 +431,7 @@ pub fn Branch.pack(self) -> Packed { Packed { included: @included, is_open: @is_
 pub fn Packed.unpack(self, root: Branch, catalog: Catalog) -> Branch {
   proved require root.is_root() and root.is_valid(catalog)
   proved require is_scope(@included, @is_open, catalog) and @included.size <= root.room
+  claim never panics
   claim result.narrows(root, catalog)
     and result.included == @included
     and result.is_open == @is_open

@@ -50,6 +50,7 @@ spec fn has_offers_for(offers: [Offer], name: Text, prices: [Price]) -> Bool {
 // Leaves out every price without a positive margin. Taking all of those off a menu moves their
 // buyers to a positive margin or to nothing, and moves nobody else, so it never costs anything.
 pub fn Catalog.new(market: Market) -> Catalog {
+  claim never panics
   claim result.lists(market.options)
 
   var catalog = Catalog { offers: [], option_of: [], by_name: Map() }
@@ -67,6 +68,7 @@ pub fn Catalog.new(market: Market) -> Catalog {
 
 fn Catalog.add(edit self, option: Option, earlier: ProofOnly<List<Option>>) {
   proved require @lists(earlier) and not @by_name.has(option.name)
+  claim never panics
   claim @lists(earlier + [option])
   claim every name: Text {
     @by_name.has(name) == (name == option.name or (old @by_name).has(name))
@@ -129,6 +131,7 @@ pub spec fn Catalog.worth(self, choice: [Size], market: Market) -> Int {
 // Lists a choice's offers in the market's order.
 pub fn Catalog.menu_of(self, choice: [Size], market: ProofOnly<Market>) -> Menu {
   proved require @lists(market.options) and @is_choice(choice)
+  claim never panics
   claim result.size == choice.size and is_all_listed(market.options, result)
   claim is_in_order(result, market.options)
   claim total_of(market.customers, SpecMap.of(result)) == @worth(choice, market)

@@ -134,6 +134,7 @@ pub proof fn tolls_change_no_value(after: Branch, before: Branch, catalog: Catal
   require before.is_valid(catalog) and after.is_same_but_for_tolls(before)
   claim after.narrows(before, catalog)
 
+  tolls_keep_range(after, before)
   prove every choice: List<Size> {
     gains_in(after.rankings, choice) == gains_in(before.rankings, choice)
   } by {
@@ -145,4 +146,42 @@ pub proof fn tolls_change_no_value(after: Branch, before: Branch, catalog: Catal
 
     same_gains(after.rankings, before.rankings, choice)
   }
+}
+
+proof fn gains_are_capped(catalog: Catalog, market: Market, customer: CustomerType) {
+  spec most = customer.count * margin_cap(market.customers)
+
+  require catalog.lists(market.options) and market.customers.has(customer)
+
+  claim 0 <= most <= max_total
+    and every offer in catalog.offers { 0 <= customer.count * offer.price.margin <= most }
+
+  margins_are_capped(market)
+  prove 0 <= customer.count <= head_count(market.customers)
+  prove most <= head_count(market.customers) * margin_cap(market.customers)
+  prove every offer in catalog.offers { 0 < offer.price.margin <= margin_cap(market.customers) }
+}
+
+// What a loop needs to know as it adds in the ranking at `at`.
+pub proof fn first_ones_are_in_range(branch: Branch, at: Int) {
+  require branch.is_in_range() and 0 <= at < branch.rankings.size
+  claim 0 <= upsides(branch.rankings[..at]) and 0 <= downsides(branch.rankings[..at])
+  claim branch.total + upsides(branch.rankings[..at]) + upside(branch.rankings[at]) <= max_total
+  claim downsides(branch.rankings[..at]) + downside(branch.rankings[at]) <= branch.total
+}
+
+proof fn stakes_shrink(after: [List<Place>], before: [List<Place>]) {
+  require after.size == before.size
+  require every at, ranking in after {
+    upside(ranking) <= upside(before[at]) and downside(ranking) <= downside(before[at])
+  }
+
+  claim upsides(after) <= upsides(before) and downsides(after) <= downsides(before)
+}
+
+pub proof fn tolls_keep_range(after: Branch, before: Branch) {
+  require before.is_in_range() and after.is_same_but_for_tolls(before)
+  claim after.is_in_range()
+
+  stakes_shrink(after.rankings, before.rankings)
 }
