@@ -8,11 +8,16 @@
 // make it low, and this file works it out exactly.
 part proofs/bound
 
-import ./branch { Branch, Place, gain_in, gains_in }
+import ./branch { Branch, Place, first_ones_are_in_range, gain_in, gains_in, upside, upsides }
 import ./catalog { Catalog }
+import ./market { max_total }
 
 // Tolls need fractions of a unit of money, so sums here have this many binary places.
 const fraction_bits = 20
+
+// A branch's tolls may come to this much in all, ignoring signs, so that every sum fits in an i128.
+// Even shared among 2^40 places, it leaves each more than any gain could be.
+const max_tolls: i128 = 1 << 123
 
 // No menu of the branch has a total above `total`, and none that has an open offer has one above
 // that offer's `with_offer`.
@@ -31,11 +36,17 @@ pub spec fn Bound.covers(self, branch: Branch, catalog: Catalog) -> Bool {
 pub fn bound_of(branch: Branch, catalog: Catalog) -> Bound {
   require branch.room > 0
   proved require catalog.is_valid() and branch.is_valid(catalog)
+  claim never panics
   claim result.covers(branch, catalog)
 
   var total = fixed(branch.total)
   var takings = List.filled(catalog.offers.size, i128(0))
+  allowance = max_tolls / max(branch.rankings.size, 1)
   for done, ranking in branch.rankings {
+    invariant 0
+      <= total
+      <= in_fixed(branch.total + upsides(branch.rankings[..done])) + done * allowance
+    invariant turnover(takings) <= done * allowance
     invariant takings.size == catalog.offers.size
     invariant every added: List<Size> {
       if catalog.is_choice(added) {
@@ -44,20 +55,29 @@ pub fn bound_of(branch: Branch, catalog: Catalog) -> Bound {
       }
     }
 
-    total += most_from(ranking, edit takings, proof_only(catalog))
+    proof first_ones_are_in_range(branch, done)
+    prove (done + 1) * allowance <= branch.rankings.size * allowance <= max_tolls
+    total += most_from(ranking, allowance, edit takings, proof_only(catalog))
   }
 
   // The seller takes each option at its best price, and then the best options that fit.
   by_option = best_takings(takings, catalog)
   (collected, weakest) = best_that_fit(by_option, branch.room)
-  spec from_types = total
   total += collected
 
   // An offer that the seller has to take displaces its option's best price, or the weakest option.
-  with_offer = List.filled_by(takings.size, offer => {
+  prove every taking in takings { -max_tolls <= taking <= max_tolls }
+  prove every most in by_option { most <= max_tolls }
+  var with_offer = List<i128>()
+  for offer, taking in takings {
+    invariant with_offer.size == offer and every at, most in with_offer {
+      most
+        == (total - max(by_option[catalog.option_of[at]], weakest) + takings[at]) >> fraction_bits
+    }
+
     displaced = max(by_option[catalog.option_of[offer]], weakest)
-    (total - displaced + takings[offer]) >> fraction_bits
-  })
+    with_offer.push((total - displaced + taking) >> fraction_bits)
+  }
 
   prove every added: List<Size> {
     if catalog.is_choice(added) and added.size <= branch.room {
@@ -76,11 +96,15 @@ pub fn bound_of(branch: Branch, catalog: Catalog) -> Bound {
 // What each option takes at its best price, or 0 if it's better left off.
 fn best_takings(takings: [i128], catalog: Catalog) -> List<i128> {
   proved require catalog.is_valid() and takings.size == catalog.offers.size
+  claim never panics
+  claim result.sum() <= turnover(takings)
   claim result.size == catalog.by_name.size and every most in result { most >= 0 }
   claim every offer, taking in takings { taking <= result[catalog.option_of[offer]] }
 
   var by_option = List.filled(catalog.option_count(), i128(0))
   for offer, taking in takings {
+    invariant by_option.sum() <= turnover(takings[..offer])
+
     edit most = by_option[catalog.option_of[offer]]
     most = max(most, taking)
   }
@@ -92,12 +116,17 @@ fn best_takings(takings: [i128], catalog: Catalog) -> List<i128> {
 // room.
 fn best_that_fit(by_option: [i128], room: Size) -> (i128, i128) {
   proved require room > 0 and every most in by_option { most >= 0 }
+  proved require by_option.sum() <= max_tolls
+  claim never panics
+  claim 0 <= result.0 <= max_tolls and result.1 <= max_tolls
   claim result.1 >= 0 and result.0 == room * result.1 + surplus(by_option, result.1)
 
   best_first = by_option.sorted().reversed()
   weakest = best_first.get(room - 1) else 0
   prove surplus(best_first, weakest) == surplus(by_option, weakest)
   proof first_ones_have_the_surplus(best_first, min(room, best_first.size), weakest)
+  prove best_first.sum() <= max_tolls
+  prove every done in 0..=best_first.size { 0 <= best_first[..done].sum() <= max_tolls }
   (best_first.first_items(room).sum(), weakest)
 }
 
@@ -106,10 +135,21 @@ fn best_that_fit(by_option: [i128], room: Size) -> (i128, i128) {
 // To pick an offer, the type needs a menu that has nothing above it. Whatever is below makes no
 // difference to the pick, so there the type collects each negative toll as a rebate, though only
 // one from a run of places that are prices of the same option.
-fn most_from(ranking: [Place], edit takings: [i128], catalog: ProofOnly<Catalog>) -> i128 {
+fn most_from(
+  ranking: [Place],
+  allowance: i128,
+  edit takings: [i128],
+  catalog: ProofOnly<Catalog>,
+) -> i128 {
   proved require takings.size == catalog.option_of.size
     and ranking.all_distinct(place => place.offer)
   proved require every place in ranking { catalog.option_of.get(place.offer) == place.option }
+  proved require 0 <= allowance
+    and turnover(takings) + allowance <= max_tolls
+    and upside(ranking) <= max_total
+  claim never panics
+  claim 0 <= result <= in_fixed(upside(ranking)) + allowance
+  claim turnover(takings) <= turnover(old takings) + allowance
   claim every added: List<Size> {
     if catalog.is_choice(added) {
       in_fixed(gain_in(ranking, added))
@@ -117,10 +157,15 @@ fn most_from(ranking: [Place], edit takings: [i128], catalog: ProofOnly<Catalog>
     }
   }
 
+  largest_toll = allowance / max(ranking.size, 1)
   var most: i128 = 0
   var rebates: i128 = 0, run_rebate: i128 = 0, run_option = -1
   for at, place in reverse ranking {
-    invariant most >= 0 and run_rebate >= 0
+    invariant 0 <= most <= in_fixed(upside(ranking)) + (ranking.size - at) * largest_toll
+    invariant rebates >= 0
+      and run_rebate >= 0
+      and rebates + run_rebate <= (ranking.size - at) * largest_toll
+    invariant turnover(takings) <= turnover(old takings) + (ranking.size - at) * largest_toll
     invariant every added: List<Size> {
       if catalog.is_choice(added) {
         is_allowed_for(
@@ -136,14 +181,17 @@ fn most_from(ranking: [Place], edit takings: [i128], catalog: ProofOnly<Catalog>
       }
     }
 
-    spec (was_takings, was_most, was_rebates, was_run_rebate, was_run_option) =
-      (takings, most, rebates, run_rebate, run_option)
+    spec was_takings = takings
     if place.option != run_option {
       (rebates, run_rebate, run_option) = (rebates + run_rebate, 0, place.option)
     }
 
-    toll = fixed_toll(place.toll)
+    prove (ranking.size - at) * largest_toll <= ranking.size * largest_toll <= allowance
+    prove max(takings[place.offer], -takings[place.offer]) <= turnover(takings)
+    toll = fixed_toll(place.toll).clamp(-largest_toll, largest_toll)
     takings[place.offer] += toll
+    prove -max_tolls <= toll <= max_tolls and 0 <= rebates <= max_tolls
+    prove -(1 << 84) <= fixed(place.gain) <= 1 << 84
     most = max(most, fixed(place.gain) - toll + rebates)
     run_rebate = max(run_rebate, -toll)
     prove every added: List<Size> {
@@ -173,6 +221,8 @@ fn fixed(money: Int) -> i128 { i128(money) * (1 << fraction_bits) }
 
 // Clamping is safe, since any toll will do so long as the type pays just what the seller takes.
 fn fixed_toll(toll: F64) -> i128 {
+  claim never panics
+
   one = 1 << fraction_bits
   whole = toll.to_int_clamped(Int.min_value(), Int.max_value())
   fixed(whole) + ((toll - F64(whole)) * F64(one)).to_int_clamped(-one, one)

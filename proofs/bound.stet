@@ -7,6 +7,9 @@ spec fn taken_by(added: [Size], takings: [i128]) -> Int {
   added.sum(offer => takings.get(offer) else 0)
 }
 
+// All that the offers take or give back, ignoring signs.
+spec fn turnover(takings: [i128]) -> Int { takings.sum(taking => max(taking, -taking)) }
+
 // How much the options take beyond a floor.
 spec fn surplus(by_option: [i128], floor: Int) -> Int {
   by_option.sum(most => max(most - floor, 0))
