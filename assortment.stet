@@ -38,6 +38,7 @@ InvalidMenu is Shown {
 // Returns the menu with the highest total among those with at most `limit` options. At worst, the
 // time that it takes grows exponentially with the number of options.
 pub fn best_menu(market: Market, limit: Size) -> Report uses nothing {
+  claim never panics
   claim is_sound(result, market, limit)
   claim is_ceiling(result.total, market, limit)
   claim is_in_order(result.menu, market.options)
@@ -52,6 +53,7 @@ pub type Outcome = best(Report) | unfinished(Report, Int)
 
 // Like `best_menu`, but stops after visiting `max_branches`, for a market that would take too long.
 pub fn best_menu_within(market: Market, limit: Size, max_branches: Size) -> Outcome uses nothing {
+  claim never panics
   claim match result {
     :best(report) => is_sound(report, market, limit)
     :unfinished(report, ceiling) => is_sound(report, market, limit) and report.total < ceiling

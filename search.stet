@@ -3,7 +3,10 @@
 part proofs/search
 
 import ./bound { Bound, bound_of }
-import ./branch { Branch, Packed, Place, gain_in, is_scope, is_within, tolls_change_no_value }
+import ./branch {
+  Branch, Packed, Place, first_ones_are_in_range, upside, upsides, gain_in, is_scope, is_within,
+  tolls_change_no_value,
+}
 import ./catalog { Catalog, some_choice_is_as_good }
 import ./market { Market }
 import ./picks { Menu }
@@ -35,6 +38,7 @@ type Search {
 pub data Found { menu: Menu, ceiling: Int }
 
 pub fn search(market: Market, limit: Size, max_branches: Size?) -> Found {
+  claim never panics
   claim is_allowed(result.menu, market, limit) and is_ceiling(result.ceiling, market, limit)
   claim is_in_order(result.menu, market.options)
   claim if max_branches is some(most) { Search.visit.calls.size <= most }
@@ -48,6 +52,7 @@ pub fn search(market: Market, limit: Size, max_branches: Size?) -> Found {
 }
 
 fn Search.new(market: Market, limit: Size) -> Search {
+  claim never panics
   claim result.is_valid() and result.has_lost_nothing()
   claim identical(result.market, market) and result.root.room == limit
 
@@ -66,23 +71,29 @@ fn Search.new(market: Market, limit: Size) -> Search {
 
 fn Search.run(edit self, max_branches: Size?) {
   proved require @is_valid() and @has_lost_nothing()
+  claim never panics
   claim @is_valid() and @has_lost_nothing() and @has_same_task(old self)
   claim if max_branches is some(most) { Search.visit.calls.size <= most }
   claim @waiting.is_empty() or Search.visit.calls.size == max_branches
 
-  var visited = 0
-  while visited != max_branches and @waiting.pop() is some(next) {
+  var left = max_branches, slow_laps: Size = root_slow_laps
+  while left != 0 and @waiting.pop() is some(next) {
     invariant @is_valid() and @has_lost_nothing() and @has_same_task(old self)
-    invariant visited == Search.visit.calls.size and visited <= (max_branches else visited)
+    invariant match max_branches {
+      some(most) => left == most - Search.visit.calls.size
+      none => left is none
+    }
 
     if next.ceiling <= @best_total { continue }
-    @visit(next, if visited == 0 { root_slow_laps } else { later_slow_laps })
-    visited += 1
+    @visit(next, slow_laps)
+    slow_laps = later_slow_laps
+    if edit left is some(branches) { branches -= 1 }
   }
 }
 
 fn Search.visit(edit self, take next: Waiting, slow_laps: Size) {
   proved require @is_valid() and @is_stored(next.stored)
+  claim never panics
   claim @is_valid() and @keeps_all_of(old self)
   claim every choice: List<Size> {
     if @is_allowed(choice) and next.covers(choice, @worth(choice)) { @accounts_for(choice) }
@@ -105,6 +116,7 @@ fn Search.visit(edit self, take next: Waiting, slow_laps: Size) {
 
 fn Search.restored(self, take stored: Stored) -> Branch {
   proved require @is_valid() and @is_stored(stored)
+  claim never panics
   claim @is_branch(result)
   claim every choice: List<Size> { result.holds(choice) == stored.holds(choice) }
 
@@ -117,6 +129,7 @@ fn Search.restored(self, take stored: Stored) -> Branch {
 // Postpones the parts of a branch that have and lack one offer, unless neither could be the best.
 fn Search.split(edit self, take whole: Branch, ceiling: Int) {
   proved require @is_valid() and @is_branch(whole) and whole.room > 0 and whole.total <= @best_total
+  claim never panics
   claim @is_valid() and @keeps_all_of(old self)
   claim every choice: List<Size> {
     if @is_allowed(choice) and whole.holds(choice) and @worth(choice) <= ceiling {
@@ -162,6 +175,7 @@ fn Search.split(edit self, take whole: Branch, ceiling: Int) {
 
 fn Search.postpone(edit self, take branch: Branch, ceiling: Int) {
   proved require @is_valid() and @is_branch(branch)
+  claim never panics
   claim @is_valid() and @keeps_all_of(old self)
   claim every choice: List<Size> {
     if branch.holds(choice) and @worth(choice) <= ceiling { @accounts_for(choice) }
@@ -183,6 +197,7 @@ fn Search.postpone(edit self, take branch: Branch, ceiling: Int) {
 
 fn Search.found(self) -> Found {
   proved require @is_valid() and @has_lost_nothing()
+  claim never panics
   claim is_allowed(result.menu, @market, @root.room)
     and is_ceiling(result.ceiling, @market, @root.room)
   claim is_in_order(result.menu, @market.options)
@@ -199,6 +214,7 @@ fn Search.found(self) -> Found {
 // Keeps the menu that adds these open offers to a branch's own, if it's the best so far.
 fn Search.consider(edit self, branch: Branch, offers: [Size]) {
   proved require @is_valid() and @is_branch(branch) and branch.can_add(offers, @catalog)
+  claim never panics
   claim @is_valid() and @keeps_all_of(old self) and @best_total >= branch.value(offers)
 
   total = branch.total_with(offers)
@@ -209,6 +225,7 @@ fn Search.consider(edit self, branch: Branch, offers: [Size]) {
 // The open offer that could gain the most, or none if no offer could gain anything.
 fn most_promising(branch: Branch, catalog: Catalog) -> Size? {
   proved require catalog.is_valid() and branch.is_valid(catalog)
+  claim never panics
   claim match result {
     some(offer) => branch.is_open.get(offer) == true
     none => every ranking in branch.rankings {
@@ -219,9 +236,17 @@ fn most_promising(branch: Branch, catalog: Catalog) -> Size? {
   var gains = List.filled(catalog.offers.size, 0)
   for done, ranking in branch.rankings {
     invariant are_tallied(gains, branch.rankings[..done], branch.is_open)
+    invariant every gain in gains { gain <= upsides(branch.rankings[..done]) }
 
+    proof first_ones_are_in_range(branch, done)
     for at, place in ranking {
       invariant are_tallied(gains, branch.rankings[..done], branch.is_open)
+      invariant every offer, gain in gains {
+        gain
+          <= upsides(branch.rankings[..done])
+            + if ranking[..at].any(passed => passed.offer == offer) { upside(ranking) } else { 0 }
+      }
+
       invariant every passed in ranking[..at] {
         gains.get(passed.offer) is some(gain) and passed.gain <= gain
       }

@@ -3,7 +3,10 @@
 //
 // Each round compares the offers that the seller would choose with those that each type would like
 // to see. A toll rises where only the type wants the offer, and falls where only the seller does.
-import ./branch { Branch, Place, has_same_places, highest_gain }
+import ./branch {
+  Branch, Place, downside, downsides, first_ones_are_in_range, has_same_places, highest_gain,
+  tolls_keep_range, upside, upsides,
+}
 import ./catalog { Catalog }
 
 // The share of a toll's last move that carries into its next, which damps zigzags.
@@ -23,11 +26,12 @@ pub fn tune_tolls(
   total_to_beat: Int,
   slow_laps: Size,
 ) -> List<Size> {
-  proved require catalog.is_valid() and branch.is_valid(catalog)
+  proved require catalog.is_valid() and branch.is_valid(catalog) and total_to_beat >= 0
+  claim never panics
   claim branch.is_same_but_for_tolls(old branch)
   claim branch.can_add(result, catalog)
 
-  weights = branch.rankings.map(ranking => weight_of(ranking))
+  weights = weights_of(branch)
   var lowest = choose_start(edit branch, catalog, weights)
   var takings = takings_of(branch, catalog, place => place.toll)
   var best = List<Size>(), best_gain = 0
@@ -41,6 +45,7 @@ pub fn tune_tolls(
       invariant branch.is_same_but_for_tolls(old branch) and branch.can_add(best, catalog)
       invariant takings.size == catalog.offers.size
 
+      proof tolls_keep_range(branch, old branch)
       chosen = sellers_choice(takings, catalog, branch)
       round = compare_choices(edit branch, weights, chosen, takings)
       if round.gain > best_gain { (best, best_gain) = (chosen, round.gain) }
@@ -65,6 +70,8 @@ pub fn tune_tolls(
 // No tolls are exact if there's room for every type's best offer, and full ones if none compete.
 fn choose_start(edit branch: Branch, catalog: Catalog, weights: [F64]) -> F64 {
   proved require catalog.is_valid() and branch.is_valid(catalog)
+  proved require weights.size == branch.rankings.size
+  claim never panics
   claim branch.is_same_but_for_tolls(old branch)
 
   takings = takings_of(branch, catalog, place => place.toll)
@@ -91,8 +98,16 @@ fn choose_start(edit branch: Branch, catalog: Catalog, weights: [F64]) -> F64 {
 
 fn full_toll(place: Place) -> F64 { F64(max(place.gain, 0)) }
 
+spec fn has_offers_below(branch: Branch, count: Int) -> Bool {
+  every ranking in branch.rankings {
+    every place in ranking { place.offer < count }
+  }
+}
+
 // What each offer takes from all the types together.
 fn takings_of(branch: Branch, catalog: Catalog, toll_of: fn(Place) -> F64) -> List<F64> {
+  proved require has_offers_below(branch, catalog.offers.size)
+
   var takings = List.filled(catalog.offers.size, 0.0)
   for ranking in branch.rankings {
     for place in ranking { takings[place.offer] += toll_of(place) }
@@ -102,14 +117,21 @@ fn takings_of(branch: Branch, catalog: Catalog, toll_of: fn(Place) -> F64) -> Li
 }
 
 // A type's tolls move in proportion to what it has at stake.
-fn weight_of(ranking: [Place]) -> F64 {
-  var most = 1
-  for place in ranking { most = max(most, place.gain.abs()) }
-  F64(most)
+fn weights_of(branch: Branch) -> List<F64> {
+  claim never panics
+  claim result.size == branch.rankings.size
+
+  branch.rankings.map(ranking => {
+    var most = 1.0
+    for place in ranking { most = max(most, F64(place.gain).abs()) }
+    most
+  })
 }
 
 // Moves each toll along its drift, and adds up what each offer then takes.
 fn move_tolls(edit branch: Branch, weights: [F64], step: F64, edit takings: [F64]) {
+  proved require weights.size == branch.rankings.size and has_offers_below(branch, takings.size)
+  claim never panics
   claim branch.is_same_but_for_tolls(old branch)
 
   takings.fill(0.0)
@@ -126,6 +148,7 @@ fn move_tolls(edit branch: Branch, weights: [F64], step: F64, edit takings: [F64
 // option's offers together.
 fn sellers_choice(takings: [F64], catalog: Catalog, branch: Branch) -> List<Size> {
   proved require catalog.is_valid() and takings.size == branch.is_open.size == catalog.offers.size
+  claim never panics
   claim branch.can_add(result, catalog)
 
   var chosen = List<Size>()
@@ -158,6 +181,9 @@ fn sellers_choice(takings: [F64], catalog: Catalog, branch: Branch) -> List<Size
 data Round { bound: F64, gain: Int, disagreement: F64 }
 
 fn compare_choices(edit branch: Branch, weights: [F64], chosen: [Size], takings: [F64]) -> Round {
+  proved require weights.size == branch.rankings.size and has_offers_below(branch, takings.size)
+  proved require branch.is_in_range() and every offer in chosen { offer < takings.size }
+  claim never panics
   claim branch.is_same_but_for_tolls(old branch)
 
   var round = Round { bound: 0.0, gain: 0, disagreement: 0.0 }
@@ -168,6 +194,11 @@ fn compare_choices(edit branch: Branch, weights: [F64], chosen: [Size], takings:
   }
 
   for at, edit ranking in branch.rankings {
+    invariant -downsides((old branch).rankings[..at])
+      <= round.gain
+      <= upsides((old branch).rankings[..at])
+
+    proof first_ones_are_in_range(old branch, at)
     round.gain += drift_from_seller(edit ranking, is_chosen)
     round.bound += drift_from_type(edit ranking)
     var squares = 0.0
@@ -180,6 +211,9 @@ fn compare_choices(edit branch: Branch, weights: [F64], chosen: [Size], takings:
 
 // Pushes down the tolls of the seller's offers, and returns the gain from the first of them.
 fn drift_from_seller(edit ranking: [Place], is_chosen: [Bool]) -> Int {
+  proved require every place in ranking { place.offer < is_chosen.size }
+  claim never panics
+  claim -downside(old ranking) <= result <= upside(old ranking)
   claim has_same_places(ranking, old ranking)
 
   var gain = 0
@@ -195,6 +229,7 @@ fn drift_from_seller(edit ranking: [Place], is_chosen: [Bool]) -> Int {
 // Pushes up the tolls of the offers that the type would like to see, and returns what it would
 // bring in after tolls. This is `most_from` in bound.stet, in floats.
 fn drift_from_type(edit ranking: [Place]) -> F64 {
+  claim never panics
   claim has_same_places(ranking, old ranking)
 
   var most = 0.0, pick = ranking.size
