@@ -1,0 +1,66 @@
+// What must never happen to a caller, said with the package's own calls and not its rules' words.
+import ./assortment { Market, Menu, Outcome, best_menu, best_menu_within, evaluate }
+import ./rules { is_settled, margin_of, total_of }
+
+// You can't write a menu that fits and that earns more than you were told is possible.
+pub proof fn no_menu_of_your_own_does_better(
+  market: Market,
+  limit: Size,
+  max_branches: Size,
+  offers: [(Str, Int)],
+) {
+  require offers.size <= limit
+  claim if evaluate(market, offers) returns own { own.total <= best_menu(market, limit).total }
+  claim if evaluate(market, offers) returns own {
+    match best_menu_within(market, limit, max_branches) {
+      :best(report) => own.total <= report.total
+      :unfinished(_, ceiling) => own.total <= ceiling
+    }
+  }
+}
+
+pub proof fn more_room_never_earns_less(market: Market, limit: Size, higher: Size) {
+  require limit <= higher
+  claim best_menu(market, limit).total <= best_menu(market, higher).total
+}
+
+// Even a search that's cut short never has you sell for nothing, or at a loss.
+pub proof fn nothing_is_sold_at_a_loss(market: Market, limit: Size, max_branches: Size) {
+  claim every _, price in best_menu(market, limit).menu { price.margin > 0 } by {
+    settled_has_no_loss(market, limit, best_menu(market, limit).menu)
+  }
+
+  claim if best_menu_within(market, limit, max_branches) returns outcome {
+    every _, price in menu_in(outcome) { price.margin > 0 }
+  } by {
+    settled_has_no_loss(market, limit, menu_in(best_menu_within(market, limit, max_branches)))
+  }
+}
+
+spec fn menu_in(outcome: Outcome) -> Menu {
+  match outcome {
+    :best(report) | :unfinished(report, _) => report.menu
+  }
+}
+
+// Otherwise the offer with the lowest margin could be dropped for free.
+proof fn settled_has_no_loss(market: Market, limit: Size, menu: Menu) {
+  require is_settled(market, limit, menu)
+  claim every _, price in menu { price.margin > 0 }
+
+  if menu.entry_list().min_by(entry => entry.value.margin) is some(worst)
+      and worst.value.margin <= 0 {
+    offered = SpecMap.of(menu)
+    rest = offered.without(worst.key)
+    prove every customer in market.customers {
+      margin_of(customer.ranking, offered) <= margin_of(customer.ranking, rest)
+    }
+
+    prove every customer in market.customers {
+      customer.count * margin_of(customer.ranking, offered)
+        <= customer.count * margin_of(customer.ranking, rest)
+    }
+
+    prove total_of(market.customers, offered) <= total_of(market.customers, rest)
+  }
+}
