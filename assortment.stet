@@ -44,7 +44,9 @@ pub fn best_menu(market: Market, limit: Size) -> Report uses nothing {
   claim is_in_order(result.menu, market.options)
 
   found = search(market, limit, none)
-  settle(market, limit, found.menu)
+  report = settle(market, limit, found.menu)
+  prove report.total == found.ceiling
+  report
 }
 
 // An unfinished search's menu may not be the best, though no single change improves it. The number
@@ -93,6 +95,9 @@ pub fn evaluate(market: Market, offers: [(Str, Int)]) -> Report fails InvalidMen
 fn menu_of(market: Market, offers: [(Str, Int)]) -> Menu fails InvalidMenu {
   claim succeeds == is_valid_menu(market.options, offers)
   claim if succeeds { is_all_listed(market.options, result) }
+  claim if succeeds {
+    result.size == offers.size and every offer in offers { result.get(offer.0)?.amount == offer.1 }
+  }
 
   var menu = Menu()
   for at, (name, amount) in offers {

@@ -379,6 +379,12 @@ pub fn Branch.exclude(edit self, catalog: ProofOnly<Catalog>, is_excluded: pure 
 
   for offer, edit is_open in @is_open { is_open = is_open and not is_excluded(offer) }
   drop_closed(edit @rankings, @is_open, proof_only(old @is_open), catalog)
+  prove @is_valid(catalog)
+  prove every choice: List<Size> {
+    if @holds(choice) {
+      (old self).holds(choice) and has_none_closed(choice, @is_open, old @is_open)
+    }
+  }
 }
 
 fn drop_closed(

@@ -42,7 +42,7 @@ pub fn search(market: Market, limit: Size, max_branches: Size?) -> Found {
   claim is_allowed(result.menu, market, limit) and is_ceiling(result.ceiling, market, limit)
   claim is_in_order(result.menu, market.options)
   claim if max_branches is some(most) { Search.visit.calls.size <= most }
-  claim if Search.visit.calls.size != max_branches {
+  claim if max_branches is none or Search.visit.calls.size != max_branches {
     result.ceiling == total_of(market.customers, SpecMap.of(result.menu))
   }
 
@@ -127,18 +127,19 @@ fn Search.restored(self, take stored: Stored) -> Branch {
 }
 
 // Postpones the parts of a branch that have and lack one offer, unless neither could be the best.
-fn Search.split(edit self, take whole: Branch, ceiling: Int) {
-  proved require @is_valid() and @is_branch(whole) and whole.room > 0 and whole.total <= @best_total
+fn Search.split(edit self, take branch: Branch, ceiling: Int) {
+  proved require @is_valid()
+    and @is_branch(branch)
+    and branch.room > 0
+    and branch.total <= @best_total
   claim never panics
   claim @is_valid() and @keeps_all_of(old self)
   claim every choice: List<Size> {
-    if @is_allowed(choice) and whole.holds(choice) and @worth(choice) <= ceiling {
+    if @is_allowed(choice) and branch.holds(choice) and @worth(choice) <= ceiling {
       @accounts_for(choice)
     }
   }
 
-  spec start = whole
-  var branch = whole
   bound = bound_of(branch, @catalog)
   proof bound_covers_branch(self, branch, bound)
   if bound.total <= @best_total { return }
@@ -146,7 +147,7 @@ fn Search.split(edit self, take whole: Branch, ceiling: Int) {
   spec narrowed = branch
   prove @is_branch(branch)
   prove every choice: List<Size> {
-    if @is_allowed(choice) and start.holds(choice) and @worth(choice) > @best_total {
+    if @is_allowed(choice) and (old branch).holds(choice) and @worth(choice) > @best_total {
       narrowed.holds(choice)
     }
   }
@@ -215,10 +216,12 @@ fn Search.found(self) -> Found {
 fn Search.consider(edit self, branch: Branch, offers: [Size]) {
   proved require @is_valid() and @is_branch(branch) and branch.can_add(offers, @catalog)
   claim never panics
-  claim @is_valid() and @keeps_all_of(old self) and @best_total >= branch.value(offers)
+  claim @is_valid() and @keeps_all_of(old self) and @best_total >= old @best_total
+  claim if offers.is_empty() { @best_total >= branch.total }
 
   total = branch.total_with(offers)
   proof completion_has_its_value(self, branch, offers)
+  proof nothing_added(branch)
   if total > @best_total { (@best, @best_total) = (branch.included + offers, total) }
 }
 

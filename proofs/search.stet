@@ -81,6 +81,12 @@ proof fn empty_choice_is_worth_nothing(catalog: Catalog, market: Market) {
   }
 }
 
+proof fn nothing_added(branch: Branch) {
+  claim branch.value([]) == branch.total
+
+  prove every ranking in branch.rankings { gain_in(ranking, []) == 0 }
+}
+
 // A choice's included offers are in no ranking.
 proof fn only_open_offers_gain(branch: Branch, catalog: Catalog, choice: [Size], other: [Size]) {
   require branch.is_valid(catalog)
@@ -119,6 +125,9 @@ proof fn held_is_a_completion(state: Search, branch: Branch, choice: [Size]) {
   claim branch.can_add(added, state.catalog) and state.worth(choice) == branch.value(added)
   claim every offer in choice { branch.is_open.get(offer) != true or added.has(offer) }
 
+  pigeonhole_in_range(choice, offer => offer, 0, state.catalog.option_of.size)
+  prove choice.size <= state.catalog.option_of.size
+  prove state.worth(choice) == branch.value(choice)
   prove state.catalog.is_choice(added)
   pigeonhole(branch.included + added, offer => offer, choice)
   only_open_offers_gain(branch, state.catalog, choice, added)
@@ -127,8 +136,9 @@ proof fn held_is_a_completion(state: Search, branch: Branch, choice: [Size]) {
 proof fn decided_is_considered(state: Search, branch: Branch) {
   require state.is_branch(branch) and (branch.room == 0 or branch.rankings.is_empty())
   claim every choice: List<Size> {
-    if state.is_allowed(choice) and branch.holds(choice) { state.worth(choice) == branch.value([]) }
+    if state.is_allowed(choice) and branch.holds(choice) { state.worth(choice) == branch.total }
   } by {
+    nothing_added(branch)
     held_is_a_completion(state, branch, choice)
   }
 }
