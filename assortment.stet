@@ -7,7 +7,9 @@ import ./effects
 import ./market as markets
 import ./picks
 import ./report as reports { has_its_effects, is_credited, report_on }
-import ./rules { has_amount, is_all_listed, is_ceiling, is_in_order, is_valid_menu }
+import ./rules {
+  has_amount, is_all_listed, is_ceiling, is_in_order, is_valid_menu, nothing_passes_a_ceiling,
+}
 import ./search as searches { search }
 import ./settle { is_sound, settle }
 
@@ -45,6 +47,9 @@ pub fn best_menu(market: Market, limit: Size) -> Report uses nothing {
 
   found = search(market, limit, none)
   report = settle(market, limit, found.menu)
+
+  // A finished search has reached its own ceiling, so settling can only drop what earns nothing.
+  proof nothing_passes_a_ceiling(report.menu, found.ceiling, market, limit)
   prove report.total == found.ceiling
   report
 }

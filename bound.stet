@@ -47,7 +47,6 @@ pub fn bound_of(branch: Branch, catalog: Catalog) -> Bound {
       <= total
       <= in_fixed(branch.total + upsides(branch.rankings[..done])) + done * allowance
     invariant turnover(takings) <= done * allowance
-    invariant takings.size == catalog.offers.size
     invariant every added: List<Size> {
       if catalog.is_choice(added) {
         in_fixed(branch.total + gains_in(branch.rankings[..done], added))
@@ -103,8 +102,6 @@ fn best_takings(takings: [i128], catalog: Catalog) -> List<i128> {
 
   var by_option = List.filled(catalog.option_count(), i128(0))
   for offer, taking in takings {
-    invariant by_option.sum() <= turnover(takings[..offer])
-
     edit most = by_option[catalog.option_of[offer]]
     most = max(most, taking)
   }

@@ -155,11 +155,6 @@ fn places_of(customer: CustomerType, catalog: Catalog, market: ProofOnly<Market>
   proof gains_are_capped(catalog, market, customer)
   var places = List<Place>(), seen = Set<Size>()
   for at, preference in customer.ranking {
-    invariant are_in_catalog(places, catalog)
-    invariant every place in places {
-      0 <= place.gain <= customer.count * margin_cap(market.customers)
-    }
-
     invariant every offer: Size { seen.has(offer) == places.any(place => place.offer == offer) }
     invariant every choice: List<Size> {
       if catalog.is_choice(choice) {
@@ -343,8 +338,6 @@ fn split_at(ranking: [Place], offer: Size, option: Size) -> (Int, List<Place>) {
     }
   } by {
     filter_keeps_pick(ranking[..at], choice, place => place.option != option)
-    lowered_gain(above, kept, taken, choice)
-    cut_gain(ranking, at, choice)
   }
 
   (taken, above)
@@ -407,9 +400,6 @@ fn drop_closed(
 
   for edit ranking in rankings { ranking.retain(place => is_open[place.offer]) }
   spec thinned = rankings
-  prove thinned.size == (old rankings).size and every at, ranking in thinned {
-    identical(ranking, (old rankings)[at].filter(place => is_open.get(place.offer) == true))
-  }
 
   proof stakes_shrink(thinned, old rankings)
   rankings.retain(ranking => not ranking.is_empty())
@@ -423,9 +413,6 @@ fn drop_closed(
     } by {
       filter_keeps_pick((old rankings)[at], choice, place => is_open.get(place.offer) == true)
     }
-
-    same_gains(thinned, old rankings, choice)
-    filter_sum(thinned, ranking => not ranking.is_empty(), ranking => gain_in(ranking, choice))
   }
 }
 

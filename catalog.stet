@@ -173,12 +173,6 @@ pub proof fn some_choice_is_as_good(catalog: Catalog, market: Market, menu: Menu
   choice_has_the_gainful(catalog, market, menu.entry_list())
   prices_are_chosen(catalog, market, choice)
   gainful = catalog.prices_of(choice)
-  prove every name: Text {
-    gainful.get(name)
-      == if menu.get(name) is some(price) and price.margin > 0 { some(price) } else { none }
-  }
 
   losses_add_nothing(market.customers, SpecMap.of(menu), gainful)
-  unfold catalog.worth(choice, market)
-  is_witness(catalog, market, menu, choice)
 }

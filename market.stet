@@ -58,8 +58,6 @@ pub fn Market.new(options: [Option], customers: [CustomerType]) -> Market fails 
       names.has(name) == options[..at].any(each => each.name == name)
     }
 
-    invariant options[..at].all_distinct(each => each.name)
-
     if not names.add(option.name) { fail :repeated_option(option.name) }
     check_prices(option)
   }
@@ -79,8 +77,6 @@ fn check_prices(option: Option) fails InvalidMarket {
     invariant every amount: Int {
       amounts.has(amount) == option.prices[..at].any(each => each.amount == amount)
     }
-
-    invariant option.prices[..at].all_distinct(each => each.amount)
 
     if not amounts.add(price.amount) { fail :repeated_price(option.name, price.amount) }
   }
@@ -109,9 +105,6 @@ fn check_size(options: [Option], customers: [CustomerType]) fails InvalidMarket 
   for at, customer in customers {
     invariant 0 <= room == max_total - head_count(customers[..at]) * largest_margin
 
-    prove head_count(customers[..at]) + customer.count <= head_count(customers)
-    prove (head_count(customers[..at]) + customer.count) * largest_margin
-      <= head_count(customers) * largest_margin
     most = customer.count.checked_mul(largest_margin) else fail :too_large
     if most > room { fail :too_large }
     room -= most

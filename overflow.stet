@@ -17,21 +17,6 @@ pub proof fn margins_are_capped(market: Market) {
       -margin_cap(market.customers) <= price.margin <= margin_cap(market.customers)
     }
   }
-
-  prove every option in market.options {
-    every price in option.prices {
-      -margin_cap(market.customers) <= price.margin <= margin_cap(market.customers)
-    }
-  } by {
-    small_is_capped(market.customers, price.margin)
-  }
-}
-
-proof fn small_is_capped(customers: [CustomerType], margin: Int) {
-  require is_small_enough(margin, head_count(customers))
-  claim -margin_cap(customers) <= margin <= margin_cap(customers)
-
-  unfold margin_cap(customers)
 }
 
 // What one type earns or loses, ignoring the sign.
@@ -54,7 +39,6 @@ pub proof fn stakes_fit(market: Market, menu: SpecMap<Text, Price>) {
 
   claim stakes_of(market.customers, menu) <= max_total
 
-  margins_are_capped(market)
   stakes_are_capped(market.customers, menu, margin_cap(market.customers))
 }
 
@@ -68,7 +52,5 @@ proof fn stakes_are_capped(customers: [CustomerType], menu: SpecMap<Text, Price>
 
   if customers.last() is some(last) {
     stakes_are_capped(customers[..customers.size - 1], menu, cap)
-    prove -cap <= margin_of(last.ranking, menu) <= cap
-    prove stake_of(last, menu) <= last.count * cap
   }
 }

@@ -32,8 +32,6 @@ pub proof fn nothing_is_sold_at_a_loss(market: Market, limit: Size, max_branches
 
   claim if best_menu_within(market, limit, max_branches) returns outcome {
     every _, price in menu_in(outcome) { price.margin > 0 }
-  } by {
-    settled_has_no_loss(market, limit, menu_in(best_menu_within(market, limit, max_branches)))
   }
 }
 
@@ -52,15 +50,10 @@ proof fn settled_has_no_loss(market: Market, limit: Size, menu: Menu) {
       and worst.value.margin <= 0 {
     offered = SpecMap.of(menu)
     rest = offered.without(worst.key)
-    prove every customer in market.customers {
-      margin_of(customer.ranking, offered) <= margin_of(customer.ranking, rest)
-    }
 
     prove every customer in market.customers {
       customer.count * margin_of(customer.ranking, offered)
         <= customer.count * margin_of(customer.ranking, rest)
     }
-
-    prove total_of(market.customers, offered) <= total_of(market.customers, rest)
   }
 }

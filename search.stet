@@ -78,6 +78,7 @@ fn Search.run(edit self, max_branches: Size?) {
 
   var left = max_branches, slow_laps: Size = root_slow_laps
   while left != 0 and @waiting.pop() is some(next) {
+    // Every menu is either no better than the best so far, or in a branch that's still waiting.
     invariant @is_valid() and @has_lost_nothing() and @has_same_task(old self)
     invariant match max_branches {
       some(most) => left == most - Search.visit.calls.size
@@ -144,13 +145,7 @@ fn Search.split(edit self, take branch: Branch, ceiling: Int) {
   proof bound_covers_branch(self, branch, bound)
   if bound.total <= @best_total { return }
   branch.exclude(proof_only(@catalog), offer => bound.with_offer[offer] <= @best_total)
-  spec narrowed = branch
   prove @is_branch(branch)
-  prove every choice: List<Size> {
-    if @is_allowed(choice) and (old branch).holds(choice) and @worth(choice) > @best_total {
-      narrowed.holds(choice)
-    }
-  }
 
   offer = most_promising(branch, @catalog) else {
     proof nothing_gains(self, branch)
@@ -160,15 +155,6 @@ fn Search.split(edit self, take branch: Branch, ceiling: Int) {
   with_offer = branch.including(offer, @catalog)
   branch.exclude(proof_only(@catalog), other => other == offer)
   prove @is_branch(branch) and @is_branch(with_offer)
-  prove every choice: List<Size> {
-    if @is_allowed(choice) and narrowed.holds(choice) {
-      if choice.has(offer) {
-        with_offer.holds(choice) and @worth(choice) <= bound.with_offer[offer]
-      } else {
-        branch.holds(choice)
-      }
-    }
-  }
 
   @postpone(branch, Int(min(bound.total, ceiling)))
   @postpone(with_offer, Int(min(bound.with_offer[offer], ceiling)))
@@ -238,9 +224,6 @@ fn most_promising(branch: Branch, catalog: Catalog) -> Size? {
 
   var gains = List.filled(catalog.offers.size, 0)
   for done, ranking in branch.rankings {
-    invariant are_tallied(gains, branch.rankings[..done], branch.is_open)
-    invariant every gain in gains { gain <= upsides(branch.rankings[..done]) }
-
     proof first_ones_are_in_range(branch, done)
     for at, place in ranking {
       invariant are_tallied(gains, branch.rankings[..done], branch.is_open)

@@ -117,13 +117,10 @@ proof fn seller_takes_no_more(
       <= collected - max(by_option[catalog.option_of[offer]], floor) + takings[offer]
   }
 
-  takings_fit_in_surplus(catalog, added, takings, by_option, floor)
-  prove added.size * floor <= room * floor
   prove every at, offer in added {
     taken_by(added, takings)
       <= collected - max(by_option[catalog.option_of[offer]], floor) + takings[offer]
   } by {
-    distinct_without(added, at, each => catalog.option_of[each])
     takings_fit_in_surplus(
       catalog,
       added.without(at),

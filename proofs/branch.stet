@@ -59,20 +59,6 @@ proof fn still_agree(
   require agree(before, choice, count, earlier, menu)
   require adds_places(before, after, catalog, count, preference, offers)
   claim agree(after, choice, count, earlier + [preference], menu)
-
-  find_join(earlier, [preference], each => is_available(each, menu))
-  if before.find_where(place => choice.has(place.offer)) is some(at) {
-    find_at(after, place => choice.has(place.offer), at)
-    prove margin_of(earlier + [preference], menu) == margin_of(earlier, menu)
-  } else {
-    prove after.any(place => choice.has(place.offer)) == is_available(preference, menu)
-    if after.find_where(place => choice.has(place.offer)) is some(first) {
-      prove first >= before.size
-      prove menu.get(preference.option) is some(price)
-        and after[first].gain == count * price.margin
-        and margin_of(earlier + [preference], menu) == price.margin
-    }
-  }
 }
 
 // The choice has none of the ranking's other prices for this offer's option.
@@ -96,22 +82,6 @@ spec fn is_lowered(after: [Place], before: [Place], by_gain: Int) -> Bool {
 
 spec fn has_pick(ranking: [Place], choice: [Size]) -> Bool {
   ranking.any(place => choice.has(place.offer))
-}
-
-proof fn lowered_gain(after: [Place], before: [Place], by_gain: Int, choice: [Size]) {
-  require is_lowered(after, before, by_gain)
-  claim gain_in(after, choice)
-    == if has_pick(before, choice) { gain_in(before, choice) - by_gain } else { 0 }
-}
-
-proof fn cut_gain(ranking: [Place], at: Int, choice: [Size]) {
-  require 0 <= at <= ranking.size and (at == ranking.size or choice.has(ranking[at].offer))
-  claim gain_in(ranking, choice)
-    == if has_pick(ranking[..at], choice) {
-      gain_in(ranking[..at], choice)
-    } else {
-      ranking.get(at)?.gain else 0
-    }
 }
 
 proof fn filter_keeps_pick(ranking: [Place], choice: [Size], is_kept: fn(Place) -> Bool) {
@@ -140,11 +110,7 @@ pub proof fn tolls_change_no_value(after: Branch, before: Branch, catalog: Catal
   } by {
     prove every at, ranking in after.rankings {
       gain_in(ranking, choice) == gain_in(before.rankings[at], choice)
-    } by {
-      lowered_gain(ranking, before.rankings[at], 0, choice)
     }
-
-    same_gains(after.rankings, before.rankings, choice)
   }
 }
 
@@ -155,11 +121,6 @@ proof fn gains_are_capped(catalog: Catalog, market: Market, customer: CustomerTy
 
   claim 0 <= most <= max_total
     and every offer in catalog.offers { 0 <= customer.count * offer.price.margin <= most }
-
-  margins_are_capped(market)
-  prove 0 <= customer.count <= head_count(market.customers)
-  prove most <= head_count(market.customers) * margin_cap(market.customers)
-  prove every offer in catalog.offers { 0 < offer.price.margin <= margin_cap(market.customers) }
 }
 
 // What a loop needs to know as it adds in the ranking at `at`.

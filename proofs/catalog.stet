@@ -1,15 +1,5 @@
 part of catalog
 
-proof fn is_witness(catalog: Catalog, market: Market, menu: Menu, choice: [Size]) {
-  require catalog.is_choice(choice) and choice.size <= menu.size
-  require catalog.worth(choice, market) >= total_of(market.customers, SpecMap.of(menu))
-  claim any other: List<Size> {
-    catalog.is_choice(other)
-      and other.size <= menu.size
-      and catalog.worth(other, market) >= total_of(market.customers, SpecMap.of(menu))
-  }
-}
-
 pub proof fn prices_are_chosen(catalog: Catalog, market: Market, choice: [Size]) {
   require catalog.lists(market.options) and catalog.is_choice(choice)
   claim catalog.is_menu_of(catalog.prices_of(choice), choice)
@@ -31,9 +21,7 @@ proof fn has_its_worth(
   claim total_of(market.customers, menu) == catalog.worth(choice, market)
 
   prices_are_chosen(catalog, market, choice)
-  prove every name: Text { menu.get(name) == catalog.prices_of(choice).get(name) }
   same_total(market.customers, menu, catalog.prices_of(choice))
-  unfold catalog.worth(choice, market)
 }
 
 // The positions of those of a menu's entries that are in the catalog.
@@ -90,10 +78,5 @@ proof fn losses_add_nothing(
 
   prove every customer in customers {
     margin_of(customer.ranking, menu) <= margin_of(customer.ranking, gainful)
-  }
-
-  prove every customer in customers {
-    customer.count * margin_of(customer.ranking, menu)
-      <= customer.count * margin_of(customer.ranking, gainful)
   }
 }

@@ -74,18 +74,9 @@ spec fn are_tallied(gains: [Int], rankings: [List<Place>], is_open: [Bool]) -> B
 
 proof fn empty_choice_is_worth_nothing(catalog: Catalog, market: Market) {
   claim catalog.worth([], market) == 0
-
-  unfold catalog.worth([], market)
-  prove every customer in market.customers {
-    margin_of(customer.ranking, catalog.prices_of([])) == 0
-  }
 }
 
-proof fn nothing_added(branch: Branch) {
-  claim branch.value([]) == branch.total
-
-  prove every ranking in branch.rankings { gain_in(ranking, []) == 0 }
-}
+proof fn nothing_added(branch: Branch) { claim branch.value([]) == branch.total }
 
 // A choice's included offers are in no ranking.
 proof fn only_open_offers_gain(branch: Branch, catalog: Catalog, choice: [Size], other: [Size]) {
@@ -95,8 +86,6 @@ proof fn only_open_offers_gain(branch: Branch, catalog: Catalog, choice: [Size],
   }
 
   claim branch.value(choice) == branch.value(other)
-
-  prove every ranking in branch.rankings { gain_in(ranking, choice) == gain_in(ranking, other) }
 }
 
 proof fn completion_has_its_value(state: Search, branch: Branch, offers: [Size]) {
@@ -108,7 +97,6 @@ proof fn completion_has_its_value(state: Search, branch: Branch, offers: [Size])
 
   claim state.is_allowed(choice) and state.worth(choice) == branch.value(offers)
 
-  prove state.catalog.is_choice(choice) and branch.holds(choice)
   pigeonhole_in_range(choice, offer => offer, 0, state.catalog.option_of.size)
   only_open_offers_gain(branch, state.catalog, choice, offers)
 }
@@ -126,9 +114,6 @@ proof fn held_is_a_completion(state: Search, branch: Branch, choice: [Size]) {
   claim every offer in choice { branch.is_open.get(offer) != true or added.has(offer) }
 
   pigeonhole_in_range(choice, offer => offer, 0, state.catalog.option_of.size)
-  prove choice.size <= state.catalog.option_of.size
-  prove state.worth(choice) == branch.value(choice)
-  prove state.catalog.is_choice(added)
   pigeonhole(branch.included + added, offer => offer, choice)
   only_open_offers_gain(branch, state.catalog, choice, added)
 }
@@ -151,8 +136,6 @@ proof fn nothing_gains(state: Search, branch: Branch) {
 
   claim every choice: List<Size> {
     if state.is_allowed(choice) and branch.holds(choice) { state.worth(choice) <= branch.total }
-  } by {
-    prove every ranking in branch.rankings { gain_in(ranking, choice) <= 0 }
   }
 }
 
