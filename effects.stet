@@ -5,7 +5,7 @@ import ./picks { Menu, pick_of }
 import ./rankers {
   gain_among, gain_is_within_stakes, only_rankers_move, rankers_among, rankers_by_option,
 }
-import ./rules { is_all_listed, is_available, is_listed, margin_of, total_of }
+import ./rules { is_all_listed, is_listed, margin_of, total_of }
 
 pub type Change = add(Price) | reprice(Price) | drop
 

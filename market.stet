@@ -1,6 +1,6 @@
 // What a caller describes: the options that could be offered, and the customers who would choose.
 // Money is a whole number of any one unit, such as cents.
-import ./rules { head_count, is_small_enough, is_valid_customer, is_valid_market }
+import ./rules { head_count, is_small_enough, is_valid_market }
 
 // The margin is what one sale at this price earns. It may be zero or negative.
 pub data Price { amount: Int, margin: Int }

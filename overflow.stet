@@ -1,6 +1,6 @@
 // Why no sum of money overflows: nobody brings in more than the market's largest allowed margin.
 import ./market { CustomerType, Market, Price, max_total }
-import ./rules { head_count, is_all_listed, is_listed, is_small_enough, margin_of }
+import ./rules { head_count, is_listed, margin_of }
 
 // The largest margin that these customers could all pay, with a total that still fits.
 pub spec fn margin_cap(customers: [CustomerType]) -> Int {
@@ -9,14 +9,6 @@ pub spec fn margin_cap(customers: [CustomerType]) -> Int {
   claim 0 <= result <= max_total and head_count(customers) * result <= max_total
 
   max_total / max(head_count(customers), 1)
-}
-
-pub proof fn margins_are_capped(market: Market) {
-  claim every option in market.options {
-    every price in option.prices {
-      -margin_cap(market.customers) <= price.margin <= margin_cap(market.customers)
-    }
-  }
 }
 
 // What one type earns or loses, ignoring the sign.

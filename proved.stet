@@ -1,6 +1,6 @@
 // What must never happen to a caller, said with the package's own calls and not its rules' words.
 import ./assortment { Market, Menu, Outcome, best_menu, best_menu_within, evaluate }
-import ./rules { is_settled, margin_of, total_of }
+import ./rules { is_settled, margin_of }
 
 // You can't write a menu that fits and that earns more than you were told is possible.
 pub proof fn no_menu_of_your_own_does_better(

@@ -4,13 +4,13 @@ part proofs/search
 
 import ./bound { Bound, bound_of }
 import ./branch {
-  Branch, Packed, Place, first_ones_are_in_range, upside, upsides, gain_in, is_scope, is_within,
-  tolls_change_no_value,
+  Branch, Packed, Place, first_ones_are_in_range, is_scope, is_within, tolls_change_no_value,
+  upside, upsides,
 }
 import ./catalog { Catalog, some_choice_is_as_good }
 import ./market { Market }
 import ./picks { Menu }
-import ./rules { is_allowed, is_ceiling, is_in_order, margin_of, total_of }
+import ./rules { is_allowed, is_ceiling, is_in_order, total_of }
 import ./tolls { tune_tolls }
 
 // A branch inherits its parent's tolls, so only the root needs patient tuning.

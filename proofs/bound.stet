@@ -1,3 +1,4 @@
+// Why the bound is true, and why its sums fit.
 part of bound
 
 spec fn in_fixed(money: Int) -> Int { money * (1 << fraction_bits) }

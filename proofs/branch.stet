@@ -1,3 +1,4 @@
+// Why including and excluding offers keeps a branch's figures right.
 part of branch
 
 spec fn are_in_catalog(places: [Place], catalog: Catalog) -> Bool {
@@ -92,12 +93,6 @@ proof fn filter_keeps_pick(ranking: [Place], choice: [Size], is_kept: fn(Place) 
   if ranking.size > 0 {
     filter_keeps_pick(ranking[..ranking.size - 1], choice, is_kept)
   }
-}
-
-pub proof fn same_gains(a: [List<Place>], b: [List<Place>], choice: [Size]) {
-  require a.size == b.size
-    and every at, ranking in a { gain_in(ranking, choice) == gain_in(b[at], choice) }
-  claim gains_in(a, choice) == gains_in(b, choice)
 }
 
 pub proof fn tolls_change_no_value(after: Branch, before: Branch, catalog: Catalog) {

@@ -1,3 +1,4 @@
+// Why the catalog's choices stand for all the menus that matter.
 part of catalog
 
 pub proof fn prices_are_chosen(catalog: Catalog, market: Market, choice: [Size]) {

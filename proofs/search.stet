@@ -1,3 +1,4 @@
+// The search's invariants, and why each way of abandoning a branch loses nothing.
 part of search
 
 spec fn Search.worth(self, choice: [Size]) -> Int { @catalog.worth(choice, @market) }
