@@ -11,12 +11,14 @@
 3. An option is on the menu at only one price, which is one that I listed, and the menu never has more options than my limit.
 4. No single addition or removal within the limits would improve the menu that I get.
 5. The effect reported for adding or dropping an option is what would really happen to the total.
-6. When I'm told that a menu is the best, no menu within the limits earns more.
+6. When I'm told that a menu is the best, no menu within the limits earns more. None earns more than a ceiling either.
+7. A valid market or menu is always accepted.
+8. A search never visits more branches than I allow.
 
 ## Other rules
 - When several menus tie for the best total, the same input always gets the same one. It's not always the shortest, though none of its options can be dropped for free.
 - `best_menu` lists its menu in the order of the market's options. A search that was cut short may not.
-- A price with a zero or negative margin is accepted and has its effect reported, but no best menu uses it.
+- A price with a zero or negative margin is accepted and has its effect reported, but no recommended menu uses it.
 - An option may have no prices, and is then never offered. A type may have a count of 0 or an empty ranking, and two types may share a name.
 - A price range that matches none of an option's listed prices is accepted, and never applies.
 - A market is too large if a margin, or the number of customers times the largest margin, is over 2^62 - 1 in size, ignoring signs.

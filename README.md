@@ -69,17 +69,26 @@ These times are from bench/main.stet, on one core. Each option has three prices,
 For every report that's returned:
 - Each customer type is credited to its highest-ranked offered option, or to nothing, and the total is that exact sum.
 - An option appears at only one price, which is one that you listed.
-- Every listed price has an effect, and each effect's gain is exactly what its change would do to the total.
+- Each listed price has just one effect, in the market's order, and each effect's gain is exactly what its change would do to the total.
 
 For every menu from `best_menu` or `best_menu_within`, even an unfinished one:
+- It keeps to your limit, and every price on it has a positive margin.
 - No single addition within the limit, and no change of one price, would raise the total.
 - Dropping any one option would lower it.
 
-The claims are in assortment.stet, and rules.stet defines their basic terms.
+For the search:
+- No menu of listed prices within the limit earns more than one that's called the best, or more than a ceiling.
+- `best_menu` lists its menu in the market's order.
+- `best_menu_within` visits at most `max_branches`, and is unfinished only if it has visited that many.
 
-**Checked on every call:** that the search's own answer keeps to the limit and the listed prices. It would panic otherwise. That the later steps keep to them is proved.
+For any input:
+- `Market` accepts your data unless it has one of the faults in the table above, and `evaluate` does the same for your menu. Neither accepts one of those faults.
+- None of the four calls overflows or panics, short of running out of memory.
+
+The claims are in assortment.stet, market.stet and proved.stet, and rules.stet defines their basic terms. No rule is left to a check at run time. The proofs take the standard library's own claims as given.
 
 **Only tested:**
-- That no menu at all beats one that's called the best, or a ceiling. The search is compared with trying every menu of small random markets, and run on large ones whose answers are known.
-- Which markets and menus are refused, and that no accepted market overflows. An overflow would panic, and never give a wrong total.
-- The order of the effects.
+- That a search ends, and how soon. The proofs are about calls that return, and nothing is proved about how long one branch takes, or how close a ceiling is to the best total. The tests solve markets of up to 3,000 options whose answers are known.
+- Which fault a refusal names, and its message.
+
+The tests also compare the search with trying every menu of small random markets, using a separate, plain version of the rules.
