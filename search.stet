@@ -37,14 +37,17 @@ type Search {
 // ceiling, which is this menu's own total if the search finished.
 pub data Found { menu: Menu, ceiling: Int }
 
+pub spec fn Found.is_finished(self, market: Market) -> Bool {
+  @ceiling == total_of(market.customers, SpecMap.of(@menu))
+}
+
 pub fn search(market: Market, limit: Size, max_branches: Size?) -> Found {
   claim never panics
   claim is_allowed(result.menu, market, limit) and is_ceiling(result.ceiling, market, limit)
   claim is_in_order(result.menu, market.options)
   claim if max_branches is some(most) { Search.visit.calls.size <= most }
-  claim if max_branches is none or Search.visit.calls.size != max_branches {
-    result.ceiling == total_of(market.customers, SpecMap.of(result.menu))
-  }
+  claim if max_branches is none { result.is_finished(market) }
+  claim result.is_finished(market) or Search.visit.calls.size == max_branches
 
   var state = Search(market, limit)
   state.run(max_branches)
@@ -188,9 +191,7 @@ fn Search.found(self) -> Found {
   claim is_allowed(result.menu, @market, @root.room)
     and is_ceiling(result.ceiling, @market, @root.room)
   claim is_in_order(result.menu, @market.options)
-  claim if @waiting.is_empty() {
-    result.ceiling == total_of(@market.customers, SpecMap.of(result.menu))
-  }
+  claim if @waiting.is_empty() { result.is_finished(@market) }
 
   var ceiling = @best_total
   for next in @waiting { ceiling = max(ceiling, next.ceiling) }
