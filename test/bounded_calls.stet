@@ -1,0 +1,59 @@
+// Only branching may take long. Whatever a market's shape, a report costs a few passes over it, and
+// a search with a tiny budget costs a few hundred. Each limit is several times the worst seen.
+import assortment { Market, best_menu_within, evaluate }
+import random
+import /bench/made_up { Shape, made_up_market }
+import ./timing { is_in_time, time_of }
+
+const passes_per_report = 100
+const passes_to_settle = 3000
+const passes_per_branch = 3000
+
+// Each market has about this many pairs of a preference and a price.
+const pairs = 200_000
+
+// Looks at each price of each preference once.
+fn plain_pass(market: Market) -> Int {
+  prices = Map.of(market.options, option => (option.name, option.prices))
+  market.customers.sum(customer => customer.ranking.sum(preference => {
+    prices[preference.option].count(price => preference.accepts(price))
+  }))
+}
+
+fn total_of_nothing(market: Market) -> Int {
+  report = evaluate(market, []) catch e { panic("{e}") }
+  report.total
+}
+
+fn total_within(market: Market, limit: Size, max_branches: Size) -> Int {
+  match best_menu_within(market, limit, max_branches) {
+    :best(report) | :unfinished(report, _) => report.total
+  }
+}
+
+fn drawn_shape(edit rng: random.Rng) -> Shape {
+  options = Size(4 * 10.pow(rng.between(1, 4)))
+  prices = Size(rng.between(1, 4))
+  ranked = Size(min(options, 2 * 10.pow(rng.below(5))))
+  Shape { options, prices, types: Size(pairs / (prices * ranked)), ranked }
+}
+
+fn main() -> u8 {
+  var rng = random.new(1)
+  for _ in 0..20 {
+    shape = drawn_shape(edit rng)
+    limit = Size(shape.options / 10.pow(rng.below(2)))
+    branches = Size(rng.below(2))
+    market = made_up_market(shape)
+    pass = time_of(() => plain_pass(market))
+
+    report = "a report on {shape}"
+    if not is_in_time(report, pass * passes_per_report, () => total_of_nothing(market)) { return 1 }
+
+    search = "a search of {shape}, with a limit of {limit} and {branches} branches,"
+    allowed = pass * (passes_to_settle + branches * passes_per_branch)
+    if not is_in_time(search, allowed, () => total_within(market, limit, branches)) { return 1 }
+  }
+
+  0
+}
