@@ -12,6 +12,7 @@ import ./rules {
 }
 import ./search as searches { search }
 import ./settle { is_sound, settle }
+import ./trial { Trial }
 
 pub type Price = markets.Price
 pub type Option = markets.Option
@@ -22,7 +23,7 @@ pub type InvalidMarket = markets.InvalidMarket
 pub type Menu = picks.Menu
 pub type Offer = picks.Offer
 pub type Pick = picks.Pick
-pub type Change = effects.Change
+pub type Change = trial.Change
 pub type Effect = effects.Effect
 pub type Report = reports.Report
 
@@ -94,7 +95,7 @@ pub fn evaluate(market: Market, offers: [(Str, Int)]) -> Report fails InvalidMen
       and every offer in offers { result.menu.get(offer.0)?.amount == offer.1 }
   }
 
-  report_on(market, menu_of(market, offers))
+  report_on(market, Trial(market, menu_of(market, offers)))
 }
 
 fn menu_of(market: Market, offers: [(Str, Int)]) -> Menu fails InvalidMenu {

@@ -1,8 +1,14 @@
 // Which customer types rank each option. A change to an option can move no others, so its effect
 // is worked out from these alone.
-import ./market { CustomerType, Price }
+import ./market { CustomerType, Preference, Price }
 import ./overflow { stakes_of }
 import ./rules { margin_of, total_of }
+
+// A place in a ranking, with a copy of its price range, which is quicker to reach than the ranking.
+pub data Mention { place: Int, min_price: Int, max_price: Int }
+
+// A customer type's position in the market, and each place at which it ranks one option.
+pub data Ranker { customer: Int, mentions: List<Mention> }
 
 spec fn ranks(customer: CustomerType, option: Text) -> Bool {
   customer.ranking.any(preference => preference.option == option)
@@ -18,34 +24,46 @@ pub spec fn rankers_among(customers: [CustomerType], count: Int, option: Text) -
   if ranks(customers[count - 1], option) { earlier + [count - 1] } else { earlier }
 }
 
-// For each option, the positions of the types that rank it.
-pub fn rankers_by_option(customers: [CustomerType]) -> Map<Text, List<Int>> {
+pub spec fn are_mentions_of(mentions: [Mention], ranking: [Preference], option: Text) -> Bool {
+  (every mention in mentions {
+    ranking.get(mention.place) is some(preference)
+      and preference.option == option
+      and preference.min_price == mention.min_price
+      and preference.max_price == mention.max_price
+  })
+    and every place, preference in ranking {
+      preference.option != option or any mention in mentions { mention.place == place }
+    }
+}
+
+pub spec fn are_rankers_of(rankers: [Ranker], customers: [CustomerType], option: Text) -> Bool {
+  rankers.map(ranker => ranker.customer) == rankers_among(customers, customers.size, option)
+    and every ranker in rankers {
+      customers.get(ranker.customer) is some(customer)
+        and are_mentions_of(ranker.mentions, customer.ranking, option)
+    }
+}
+
+// For each option, the types that rank it.
+pub fn rankers_by_option(customers: [CustomerType]) -> Map<Text, List<Ranker>> {
   claim every option: Text {
-    (result.get(option) else []) == rankers_among(customers, customers.size, option)
+    are_rankers_of(result.get(option) else [], customers, option)
   }
 
-  var rankers = Map<Text, List<Int>>()
+  var by_option = Map<Text, List<Ranker>>()
   for at, customer in customers {
-    invariant every option: Text {
-      (rankers.get(option) else []) == rankers_among(customers, at, option)
-    }
-
     for place, preference in customer.ranking {
-      invariant every option: Text {
-        (rankers.get(option) else [])
-          == if customer.ranking[..place].any(each => each.option == option) {
-            rankers_among(customers, at, option) + [at]
-          } else {
-            rankers_among(customers, at, option)
-          }
+      mention = Mention { place, min_price: preference.min_price, max_price: preference.max_price }
+      edit rankers = by_option.get_or_insert(preference.option, [])
+      if edit rankers.last() is some(last) and last.customer == at {
+        last.mentions.push(mention)
+      } else {
+        rankers.push(Ranker { customer: at, mentions: [mention] })
       }
-
-      edit positions = rankers.get_or_insert(preference.option, [])
-      if positions.last() != at { positions.push(at) }
     }
   }
 
-  rankers
+  by_option
 }
 
 // How much more the types at some positions bring in from one menu than from another.

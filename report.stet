@@ -3,7 +3,8 @@ import ./effects { Effect, covers, effects_of, is_one_per_price, is_true_effect 
 import ./market { Market }
 import ./overflow { stakes_fit }
 import ./picks { Menu, Pick, is_pick_of, picks_of, total_earned }
-import ./rules { is_all_listed, total_of }
+import ./rules { total_of }
+import ./trial { Trial }
 
 // There's a pick for each customer type, and an effect for each listed price of each option, both
 // in the market's order.
@@ -24,13 +25,14 @@ pub spec fn has_its_effects(report: Report, market: Market) -> Bool {
     and is_one_per_price(report.effects, market.options, report.menu)
 }
 
-pub fn report_on(market: Market, menu: Menu) -> Report {
-  proved require is_all_listed(market.options, menu)
+pub fn report_on(market: Market, trial: Trial) -> Report {
+  proved require trial.is_valid(market)
   claim never panics
-  claim identical(result.menu, menu)
+  claim identical(result.menu, trial.menu)
   claim is_credited(result, market) and has_its_effects(result, market)
 
+  menu = trial.menu
   proof stakes_fit(market, SpecMap.of(menu))
   picks = picks_of(market.customers, menu)
-  Report { menu, total: total_earned(picks), picks, effects: effects_of(market, menu) }
+  Report { menu, total: total_earned(picks), picks, effects: effects_of(market, trial) }
 }

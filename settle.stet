@@ -1,11 +1,11 @@
 // Improves a menu by one change at a time. Every menu that the package recommends ends here, so
 // what's promised about it doesn't depend on how it was found.
-import ./effects { Effect, changed, gain_of, is_true_effect }
+import ./effects { Effect, is_true_effect }
 import ./market { Market }
 import ./picks { Menu }
-import ./rankers { rankers_by_option }
 import ./report { Report, has_its_effects, is_credited, report_on }
 import ./rules { is_all_listed, is_allowed, is_in_order, is_settled, same_total, total_of }
+import ./trial { Trial, changed }
 
 // All that's promised about a recommended menu and its report.
 pub spec fn is_sound(report: Report, market: Market, limit: Int) -> Bool {
@@ -26,8 +26,10 @@ pub fn settle(market: Market, limit: Size, start: Menu) -> Report {
   claim result.total >= total_of(market.customers, SpecMap.of(start))
   claim keeps_order_or_gains(result.menu, start, market)
 
-  var report = report_on(market, start)
+  var trial = Trial(market, start)
+  var report = report_on(market, trial)
   loop {
+    invariant trial.is_valid(market) and identical(trial.menu, report.menu)
     invariant is_credited(report, market) and has_its_effects(report, market)
     invariant keeps_order_or_gains(report.menu, start, market)
     decreases (Int.max_value() - report.total, report.menu.size)
@@ -37,7 +39,8 @@ pub fn settle(market: Market, limit: Size, start: Menu) -> Report {
       return report
     }
 
-    report = report_on(market, improved(market, limit, report, best))
+    improve(edit trial, market, limit, report, best)
+    report = report_on(market, trial)
   }
 }
 
@@ -56,42 +59,45 @@ pub spec fn keeps_order_or_gains(menu: Menu, earlier: Menu, market: Market) -> B
 
 // Makes the best change, and then each other one that's still nearly as good. A new report for
 // every change would take minutes on a menu of a thousand options.
-fn improved(market: Market, limit: Size, report: Report, best: Effect) -> Menu {
-  proved require is_allowed(report.menu, market, limit) and has_its_effects(report, market)
+fn improve(edit trial: Trial, market: Market, limit: Size, report: Report, best: Effect) {
+  proved require trial.is_valid(market) and identical(trial.menu, report.menu)
+  proved require report.menu.size <= limit and has_its_effects(report, market)
   proved require report.effects.has(best) and is_worthwhile(best, report.menu.size < limit)
-  claim is_allowed(result, market, limit) and is_better(result, report.menu, market)
-  claim keeps_order_or_gains(result, report.menu, market)
+  claim trial.is_valid(market) and trial.menu.size <= limit
+  claim is_better(trial.menu, report.menu, market)
+  claim keeps_order_or_gains(trial.menu, report.menu, market)
 
   nearly_best = best.gain - best.gain / 8
-  by_option = rankers_by_option(market.customers)
-  var menu = with_effect(market, limit, report.menu, best)
+  make_change(edit trial, market, limit, best)
   for effect in report.effects {
-    invariant is_allowed(menu, market, limit) and is_better(menu, report.menu, market)
-    invariant keeps_order_or_gains(menu, report.menu, market)
+    invariant trial.is_valid(market) and trial.menu.size <= limit
+    invariant is_better(trial.menu, report.menu, market)
+    invariant keeps_order_or_gains(trial.menu, report.menu, market)
 
-    is_untouched = menu.get(effect.option) == report.menu.get(effect.option)
-    if effect.gain < nearly_best or not is_untouched { continue }
+    if effect.gain < nearly_best { continue }
+    if trial.menu.get(effect.option) != report.menu.get(effect.option) { continue }
 
-    rankers = by_option.get(effect.option) else []
-    now = Effect { ..effect, gain: gain_of(market, rankers, menu, effect.option, effect.change) }
-
-    if now.gain >= nearly_best and is_worthwhile(now, menu.size < limit) {
-      menu = with_effect(market, limit, menu, now)
+    now = Effect { ..effect, gain: trial.gain_of(market, effect.option, effect.change) }
+    if now.gain >= nearly_best and is_worthwhile(now, trial.menu.size < limit) {
+      make_change(edit trial, market, limit, now)
     }
   }
-
-  menu
 }
 
-fn with_effect(market: Market, limit: Size, menu: Menu, effect: Effect) -> Menu {
-  proved require is_allowed(menu, market, limit) and is_true_effect(effect, market, menu)
-  proved require is_worthwhile(effect, menu.size < limit)
-  claim is_allowed(result, market, limit) and is_better(result, menu, market)
-  claim keeps_order_or_gains(result, menu, market)
+fn make_change(edit trial: Trial, market: Market, limit: Size, effect: Effect) {
+  spec before = old trial.menu
 
-  next = with_change(menu, effect)
-  proof same_total(market.customers, SpecMap.of(next), changed(menu, effect.option, effect.change))
-  next
+  proved require trial.is_valid(market) and is_true_effect(effect, market, trial.menu)
+  proved require trial.menu.size <= limit and is_worthwhile(effect, trial.menu.size < limit)
+  claim trial.is_valid(market) and trial.menu.size <= limit
+  claim is_better(trial.menu, before, market) and keeps_order_or_gains(trial.menu, before, market)
+
+  trial.apply(market, effect.option, effect.change)
+  proof same_total(
+    market.customers,
+    SpecMap.of(trial.menu),
+    changed(before, effect.option, effect.change),
+  )
 }
 
 fn best_change(effects: [Effect], has_room: Bool) -> Effect? {
@@ -109,22 +115,6 @@ fn is_worthwhile(effect: Effect, has_room: Bool) -> Bool {
     :reprice(_) => effect.gain > 0
     :drop => effect.gain >= 0
   }
-}
-
-fn with_change(menu: Menu, effect: Effect) -> Menu {
-  claim SpecMap.of(result) == changed(menu, effect.option, effect.change)
-  claim result.size == changed(menu, effect.option, effect.change).size()
-  claim if effect.change is :drop {
-    result.entry_list() == menu.entry_list().filter(entry => entry.key != effect.option)
-  }
-
-  var next = copy menu
-  match effect.change {
-    :add(price) | :reprice(price) => next[effect.option] = price
-    :drop => next.retain((option, _) => option != effect.option)
-  }
-
-  next
 }
 
 proof fn is_settled_if_nothing_is_worthwhile(report: Report, market: Market, limit: Int) {

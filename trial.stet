@@ -1,0 +1,162 @@
+// A menu that's being tried on a market. It remembers what each customer type picks and what the
+// type would fall back on, so that a change can be valued without going through any ranking.
+import ./market { CustomerType, Market, Preference, Price, max_total }
+import ./overflow { stake_of, stakes_fit }
+import ./picks { Menu }
+import ./rankers {
+  Mention, Ranker, are_mentions_of, are_rankers_of, gain_among, gain_is_within_stakes,
+  only_rankers_move, rankers_among, rankers_by_option,
+}
+import ./rules { is_all_listed, is_available, is_listed, margin_of, total_of }
+
+pub type Change = add(Price) | reprice(Price) | drop
+
+pub spec fn changed(menu: Menu, option: Text, change: Change) -> SpecMap<Text, Price> {
+  match change {
+    :add(price) | :reprice(price) => SpecMap.of(menu).with_entry(option, price)
+    :drop => SpecMap.of(menu).without(option)
+  }
+}
+
+// A place in a ranking, and the margin there. Buying nothing is the place after the last.
+data Favorite { place: Int, margin: Int }
+
+// The fallback is what the type would pick if its pick were dropped.
+data Standing { pick: Favorite, fallback: Favorite }
+
+pub type Trial {
+  pub readonly menu: Menu,
+  rankers: Map<Text, List<Ranker>>,
+  standings: List<Standing>,
+}
+
+spec fn is_favorite(favorite: Favorite, ranking: [Preference], menu: SpecMap<Text, Price>) -> Bool {
+  0 <= favorite.place <= ranking.size
+    and (every at in 0..favorite.place { not is_available(ranking[at], menu) })
+    and if favorite.place < ranking.size {
+      is_available(ranking[favorite.place], menu)
+        and menu.get(ranking[favorite.place].option)?.margin == favorite.margin
+    } else {
+      favorite.margin == 0
+    }
+}
+
+spec fn is_standing(standing: Standing, ranking: [Preference], menu: SpecMap<Text, Price>) -> Bool {
+  is_favorite(standing.pick, ranking, menu)
+    and if ranking.get(standing.pick.place) is some(picked) {
+      is_favorite(standing.fallback, ranking, menu.without(picked.option))
+    }
+}
+
+// Nothing that it remembers is out of date.
+pub spec fn Trial.is_valid(self, market: Market) -> Bool {
+  is_all_listed(market.options, @menu)
+    and (every option: Text {
+      are_rankers_of(@rankers.get(option) else [], market.customers, option)
+    })
+    and @standings.size == market.customers.size
+    and every at, standing in @standings {
+      is_standing(standing, market.customers[at].ranking, SpecMap.of(@menu))
+    }
+}
+
+pub fn Trial.new(market: Market, take menu: Menu) -> Trial {
+  proved require is_all_listed(market.options, menu)
+  claim never panics
+  claim result.is_valid(market) and identical(result.menu, menu)
+
+  standings = market.customers.map(customer => standing_of(customer.ranking, menu))
+  Trial { menu, rankers: rankers_by_option(market.customers), standings }
+}
+
+// The new total minus the old one, if the change were made.
+pub fn Trial.gain_of(self, market: Market, option: Text, change: Change) -> Int {
+  spec before = SpecMap.of(@menu)
+  spec after = changed(@menu, option, change)
+
+  proved require @is_valid(market)
+  proved require if change is :add(price) | :reprice(price) {
+    is_listed(market.options, option, price)
+  }
+
+  claim never panics
+  claim result == total_of(market.customers, after) - total_of(market.customers, before)
+
+  customers = market.customers
+  spec positions = rankers_among(customers, customers.size, option)
+  proof {
+    stakes_fit(market, before)
+    stakes_fit(market, after)
+    gain_is_within_stakes(customers, customers.size, option, before, after)
+    only_rankers_move(customers, customers.size, option, before, after)
+  }
+
+  rankers = @rankers.get(option) else return 0
+  var gain = 0
+  for done, ranker in rankers {
+    invariant gain == gain_among(customers, positions[..done], before, after)
+
+    prove -2 * max_total
+      <= gain_among(customers, positions[..done + 1], before, after)
+      <= 2 * max_total
+    (customer, standing) = (customers[ranker.customer], @standings[ranker.customer])
+    margin = margin_after(change, standing, ranker.mentions)
+    gain += customer.count * margin - customer.count * standing.pick.margin
+  }
+
+  gain
+}
+
+pub fn Trial.apply(edit self, market: Market, option: Text, change: Change) {
+  proved require @is_valid(market)
+  proved require if change is :add(price) | :reprice(price) {
+    is_listed(market.options, option, price)
+  }
+
+  claim never panics
+  claim @is_valid(market)
+  claim SpecMap.of(@menu) == changed(old @menu, option, change)
+  claim @menu.size == changed(old @menu, option, change).size()
+
+  match change {
+    :add(price) | :reprice(price) => @menu[option] = price
+    :drop => @menu.retain((name, _) => name != option)
+  }
+
+  rankers = @rankers.get(option) else return
+  for ranker in rankers {
+    @standings[ranker.customer] = standing_of(market.customers[ranker.customer].ranking, @menu)
+  }
+}
+
+fn standing_of(ranking: [Preference], menu: Menu) -> Standing {
+  claim never panics
+  claim is_standing(result, ranking, SpecMap.of(menu))
+
+  nothing = Favorite { place: ranking.size, margin: 0 }
+  var pick = nothing
+  for place, preference in ranking {
+    if menu.get(preference.option) is some(price) and preference.accepts(price) {
+      here = Favorite { place, margin: price.margin }
+      if pick == nothing {
+        pick = here
+      } else if preference.option != ranking[pick.place].option {
+        return Standing { pick, fallback: here }
+      }
+    }
+  }
+
+  Standing { pick, fallback: nothing }
+}
+
+// What one customer would bring in after a change to the option that has these mentions.
+fn margin_after(change: Change, standing: Standing, mentions: [Mention]) -> Int {
+  is_picked = mentions.any(mention => mention.place == standing.pick.place)
+  rival = if is_picked { standing.fallback } else { standing.pick }
+  (:add(price) | :reprice(price)) = change else return rival.margin
+  wins = mentions.any(mention => {
+    mention.place < rival.place and mention.min_price <= price.amount <= mention.max_price
+  })
+
+  if wins { price.margin } else { rival.margin }
+}
