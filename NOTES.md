@@ -17,7 +17,6 @@
 
 ## Other rules
 - When several menus tie for the best total, the same input always gets the same one. It's not always the shortest, though none of its options can be dropped for free.
-- `best_menu` lists its menu in the order of the market's options. A search that was cut short may not.
 - A price with a zero or negative margin is accepted and has its effect reported, but no recommended menu uses it.
 - An option may have no prices, and is then never offered. A type may have a count of 0 or an empty ranking, and two types may share a name.
 - A price range that matches none of an option's listed prices is accepted, and never applies.

@@ -72,13 +72,13 @@ For every report that's returned:
 - Each listed price has just one effect, in the market's order, and each effect's gain is exactly what its change would do to the total.
 
 For every menu from `best_menu` or `best_menu_within`, even an unfinished one:
+- It's listed in the market's order.
 - It keeps to your limit, and every price on it has a positive margin.
 - No single addition within the limit, and no change of one price, would raise the total.
 - Dropping any one option would lower it.
 
 For the search:
 - No menu of listed prices within the limit earns more than one that's called the best, or more than a ceiling.
-- `best_menu` lists its menu in the market's order.
 - `best_menu_within` visits at most `max_branches`, and is unfinished only if it has visited that many.
 
 For any input:

@@ -7,9 +7,7 @@ import ./effects
 import ./market as markets
 import ./picks
 import ./report as reports { has_its_effects, is_credited, report_on }
-import ./rules {
-  has_amount, is_all_listed, is_ceiling, is_in_order, is_valid_menu, nothing_passes_a_ceiling,
-}
+import ./rules { has_amount, is_all_listed, is_ceiling, is_valid_menu, nothing_passes_a_ceiling }
 import ./search as searches { search }
 import ./settle { is_sound, settle }
 import ./trial { Trial }
@@ -44,7 +42,6 @@ pub fn best_menu(market: Market, limit: Size) -> Report uses nothing {
   claim never panics
   claim is_sound(result, market, limit)
   claim is_ceiling(result.total, market, limit)
-  claim is_in_order(result.menu, market.options)
 
   found = search(market, limit, none)
   report = settle(market, limit, found.menu)

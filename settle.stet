@@ -11,6 +11,7 @@ import ./trial { Trial, changed }
 pub spec fn is_sound(report: Report, market: Market, limit: Int) -> Bool {
   report.menu.size <= limit
     and is_all_listed(market.options, report.menu)
+    and is_in_order(report.menu, market.options)
     and is_credited(report, market)
     and has_its_effects(report, market)
     and is_settled(market, limit, report.menu)
@@ -19,19 +20,18 @@ pub spec fn is_sound(report: Report, market: Market, limit: Int) -> Bool {
 // Makes single changes until none is worth making. It ends because each one raises the
 // total, or else keeps the total and shortens the menu.
 pub fn settle(market: Market, limit: Size, start: Menu) -> Report {
-  proved require is_allowed(start, market, limit)
+  proved require is_allowed(start, market, limit) and is_in_order(start, market.options)
   claim never panics
   claim terminates
   claim is_sound(result, market, limit)
   claim result.total >= total_of(market.customers, SpecMap.of(start))
-  claim keeps_order_or_gains(result.menu, start, market)
 
   var trial = Trial(market, start)
   var report = report_on(market, trial)
   loop {
     invariant trial.is_valid(market) and identical(trial.menu, report.menu)
     invariant is_credited(report, market) and has_its_effects(report, market)
-    invariant keeps_order_or_gains(report.menu, start, market)
+    invariant is_in_order(report.menu, market.options)
     decreases (Int.max_value() - report.total, report.menu.size)
 
     best = best_change(report.effects, report.menu.size < limit) else {
@@ -50,13 +50,6 @@ spec fn is_better(menu: Menu, other: Menu, market: Market) -> Bool {
   gain > 0 or (gain == 0 and menu.size < other.size)
 }
 
-// Only a change that raises the total can put a menu out of order, so none can if it's the best.
-pub spec fn keeps_order_or_gains(menu: Menu, earlier: Menu, market: Market) -> Bool {
-  total_of(market.customers, SpecMap.of(menu)) > total_of(market.customers, SpecMap.of(earlier))
-    or not is_in_order(earlier, market.options)
-    or is_in_order(menu, market.options)
-}
-
 // Makes the best change, and then each other one that's still nearly as good. A new report for
 // every change would take minutes on a menu of a thousand options.
 fn improve(edit trial: Trial, market: Market, limit: Size, report: Report, best: Effect) {
@@ -65,14 +58,13 @@ fn improve(edit trial: Trial, market: Market, limit: Size, report: Report, best:
   proved require report.effects.has(best) and is_worthwhile(best, report.menu.size < limit)
   claim trial.is_valid(market) and trial.menu.size <= limit
   claim is_better(trial.menu, report.menu, market)
-  claim keeps_order_or_gains(trial.menu, report.menu, market)
+  claim is_in_order(trial.menu, market.options)
 
   nearly_best = best.gain - best.gain / 8
   make_change(edit trial, market, limit, best)
   for effect in report.effects {
     invariant trial.is_valid(market) and trial.menu.size <= limit
     invariant is_better(trial.menu, report.menu, market)
-    invariant keeps_order_or_gains(trial.menu, report.menu, market)
 
     if effect.gain < nearly_best { continue }
     if trial.menu.get(effect.option) != report.menu.get(effect.option) { continue }
@@ -82,6 +74,8 @@ fn improve(edit trial: Trial, market: Market, limit: Size, report: Report, best:
       make_change(edit trial, market, limit, now)
     }
   }
+
+  trial.put_in_order(market)
 }
 
 fn make_change(edit trial: Trial, market: Market, limit: Size, effect: Effect) {
@@ -90,7 +84,7 @@ fn make_change(edit trial: Trial, market: Market, limit: Size, effect: Effect) {
   proved require trial.is_valid(market) and is_true_effect(effect, market, trial.menu)
   proved require trial.menu.size <= limit and is_worthwhile(effect, trial.menu.size < limit)
   claim trial.is_valid(market) and trial.menu.size <= limit
-  claim is_better(trial.menu, before, market) and keeps_order_or_gains(trial.menu, before, market)
+  claim is_better(trial.menu, before, market)
 
   trial.apply(market, effect.option, effect.change)
   proof same_total(

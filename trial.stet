@@ -7,7 +7,7 @@ import ./rankers {
   Mention, Ranker, are_mentions_of, are_rankers_of, gain_among, gain_is_within_stakes,
   only_rankers_move, rankers_among, rankers_by_option,
 }
-import ./rules { is_all_listed, is_available, is_listed, margin_of, total_of }
+import ./rules { is_all_listed, is_available, is_in_order, is_listed, margin_of, total_of }
 
 pub type Change = add(Price) | reprice(Price) | drop
 
@@ -107,6 +107,7 @@ pub fn Trial.gain_of(self, market: Market, option: Text, change: Change) -> Int 
   gain
 }
 
+// This may put the menu out of order, since keeping it in order would take a pass for each change.
 pub fn Trial.apply(edit self, market: Market, option: Text, change: Change) {
   proved require @is_valid(market)
   proved require if change is :add(price) | :reprice(price) {
@@ -120,13 +121,27 @@ pub fn Trial.apply(edit self, market: Market, option: Text, change: Change) {
 
   match change {
     :add(price) | :reprice(price) => @menu[option] = price
-    :drop => @menu.retain((name, _) => name != option)
+    :drop => @menu.swap_remove(option)
   }
 
   rankers = @rankers.get(option) else return
   for ranker in rankers {
     @standings[ranker.customer] = standing_of(market.customers[ranker.customer].ranking, @menu)
   }
+}
+
+pub fn Trial.put_in_order(edit self, market: Market) {
+  proved require @is_valid(market)
+  claim never panics
+  claim @is_valid(market) and is_in_order(@menu, market.options)
+  claim SpecMap.of(@menu) == SpecMap.of(old @menu) and @menu.size == old @menu.size
+
+  var ordered = Menu()
+  for option in market.options {
+    if @menu.get(option.name) is some(price) { ordered[option.name] = price }
+  }
+
+  @menu = ordered
 }
 
 fn standing_of(ranking: [Preference], menu: Menu) -> Standing {

@@ -15,8 +15,11 @@ test "a cheap option is left off when it would steal, though there's room for it
 test "the menu is in the market's order, whichever option earns the most" (seed: u64) {
   var rng = random.new(seed)
   market = crowded_market(edit rng)
-  menu = best_menu(market, Size(rng.between(2, 5))).menu
-  expect menu.keys() == market.options.map(each => each.name).filter(name => menu.has(name))
+  limit = Size(rng.between(2, 5))
+  (:best(cut_short) | :unfinished(cut_short, _)) = best_menu_within(market, limit, 0)
+  for menu in [best_menu(market, limit).menu, cut_short.menu] {
+    expect menu.keys() == market.options.map(each => each.name).filter(name => menu.has(name))
+  }
 }
 
 test "the limit is kept, and may be any size" {
