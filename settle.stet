@@ -27,7 +27,7 @@ pub fn settle(market: Market, limit: Size, start: Menu) -> Report {
   claim result.total >= total_of(market.customers, SpecMap.of(start))
 
   var trial = Trial(market, start)
-  var report = report_on(market, trial)
+  var report = report_on(market, trial), bar = Int.max_value()
   loop {
     invariant trial.is_valid(market) and identical(trial.menu, report.menu)
     invariant is_credited(report, market) and has_its_effects(report, market)
@@ -39,7 +39,10 @@ pub fn settle(market: Market, limit: Size, start: Menu) -> Report {
       return report
     }
 
-    improve(edit trial, market, limit, report, best)
+    // The bar never rises again, or each knock-on gain in a large market would get its own round.
+    bar = min(bar, best.gain)
+    bar -= bar / 8
+    improve(edit trial, market, limit, report, best, bar)
     report = report_on(market, trial)
   }
 }
@@ -50,9 +53,9 @@ spec fn is_better(menu: Menu, other: Menu, market: Market) -> Bool {
   gain > 0 or (gain == 0 and menu.size < other.size)
 }
 
-// Makes the best change, and then each other one that's still nearly as good. A new report for
+// Makes the best change, and then each other one that still gains `bar`. A new report for
 // every change would take minutes on a menu of a thousand options.
-fn improve(edit trial: Trial, market: Market, limit: Size, report: Report, best: Effect) {
+fn improve(edit trial: Trial, market: Market, limit: Size, report: Report, best: Effect, bar: Int) {
   proved require trial.is_valid(market) and identical(trial.menu, report.menu)
   proved require report.menu.size <= limit and has_its_effects(report, market)
   proved require report.effects.has(best) and is_worthwhile(best, report.menu.size < limit)
@@ -60,17 +63,16 @@ fn improve(edit trial: Trial, market: Market, limit: Size, report: Report, best:
   claim is_better(trial.menu, report.menu, market)
   claim is_in_order(trial.menu, market.options)
 
-  nearly_best = best.gain - best.gain / 8
   make_change(edit trial, market, limit, best)
   for effect in report.effects {
     invariant trial.is_valid(market) and trial.menu.size <= limit
     invariant is_better(trial.menu, report.menu, market)
 
-    if effect.gain < nearly_best { continue }
+    if effect.gain < bar { continue }
     if trial.menu.get(effect.option) != report.menu.get(effect.option) { continue }
 
     now = Effect { ..effect, gain: trial.gain_of(market, effect.option, effect.change) }
-    if now.gain >= nearly_best and is_worthwhile(now, trial.menu.size < limit) {
+    if now.gain >= bar and is_worthwhile(now, trial.menu.size < limit) {
       make_change(edit trial, market, limit, now)
     }
   }
