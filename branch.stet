@@ -14,12 +14,14 @@ pub data Place { offer: Size, option: Size, gain: Int, toll: F64 = 0.0, drift: F
 
 // Each ranking has just the open offers that its type prefers to all the included ones, and so
 // could still pick. A type that has none is left out. `total` is for the included offers alone.
+// `tuned_with` is how many offers were open when it was last tuned, or 0 if it never was.
 pub data Branch {
   included: List<Size>,
   is_open: List<Bool>,
   total: Int,
   room: Size,
   rankings: List<List<Place>>,
+  tuned_with: Size = 0,
 }
 
 // The branch that holds every menu.
@@ -146,6 +148,43 @@ pub fn highest_gain(ranking: [Place]) -> Int {
 }
 
 pub fn Branch.is_decided(self) -> Bool { @room == 0 or @rankings.is_empty() }
+
+// The most offers that a menu of this branch could add to the included ones.
+pub fn Branch.slots(self, catalog: Catalog) -> Size {
+  proved require @is_valid(catalog)
+  claim never panics
+  claim every added: List<Size> {
+    if @can_add(added, catalog) { added.size <= result }
+  }
+
+  var options = List<Size>()
+  for offer, is_open in @is_open {
+    if is_open and options.last() != catalog.option_of[offer] {
+      options.push(catalog.option_of[offer])
+    }
+  }
+
+  min(@room, options.size)
+}
+
+// The open offer that would gain the most if it were the only one added, or none if none would
+// gain.
+pub fn Branch.best_addition(self, catalog: Catalog) -> List<Size> {
+  proved require @is_valid(catalog) and @room > 0
+  claim never panics
+  claim @can_add(result, catalog)
+  claim every added: List<Size> {
+    if @can_add(added, catalog) and added.size <= 1 { @value(added) <= @value(result) }
+  }
+
+  var gains = List.filled(@is_open.size, 0)
+  for ranking in @rankings {
+    for place in ranking { gains[place.offer] += place.gain }
+  }
+
+  offer = gains.find_max_by(gain => gain) else return []
+  if gains[offer] > 0 { [Size(offer)] } else { [] }
+}
 
 // The menus of this branch that have an offer, which rules out its option's other prices.
 pub fn Branch.including(self, offer: Size, catalog: Catalog) -> Branch {

@@ -11,7 +11,7 @@ import ./catalog { Catalog, some_choice_is_as_good }
 import ./market { Market }
 import ./picks { Menu }
 import ./rules { is_allowed, is_ceiling, is_in_order, total_of }
-import ./tolls { tune_tolls }
+import ./tolls { is_worth_tuning, tune_tolls }
 
 // A branch inherits its parent's tolls, so only the root needs patient tuning.
 const root_slow_laps = 10
@@ -111,10 +111,19 @@ fn Search.visit(edit self, take next: Waiting, slow_laps: Size) {
     return
   }
 
-  spec untuned = branch
-  proposed = tune_tolls(edit branch, @catalog, @best_total, slow_laps)
-  proof tolls_change_no_value(branch, untuned, @catalog)
-  @consider(branch, proposed)
+  slots = branch.slots(@catalog)
+  if slots <= 1 {
+    @consider(branch, branch.best_addition(@catalog))
+    return
+  }
+
+  if is_worth_tuning(branch, slots) {
+    spec untuned = branch
+    proposed = tune_tolls(edit branch, @catalog, @best_total, slow_laps)
+    proof tolls_change_no_value(branch, untuned, @catalog)
+    @consider(branch, proposed)
+  }
+
   @split(branch, ceiling)
 }
 
@@ -204,6 +213,7 @@ fn Search.consider(edit self, branch: Branch, offers: [Size]) {
   proved require @is_valid() and @is_branch(branch) and branch.can_add(offers, @catalog)
   claim never panics
   claim @is_valid() and @keeps_all_of(old self) and @best_total >= old @best_total
+  claim @best_total >= branch.value(offers)
   claim if offers.is_empty() { @best_total >= branch.total }
 
   total = branch.total_with(offers)

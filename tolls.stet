@@ -17,6 +17,16 @@ const momentum = 0.8
 const rounds_per_lap = 20
 const slow_share = 0.7
 
+// With two slots left, an offer is tried in one pass, and a lap of tuning costs dozens. So tuning
+// waits until a good share of the offers have been ruled out since the last time.
+pub fn is_worth_tuning(branch: Branch, slots: Size) -> Bool {
+  claim never panics
+
+  slots > 2 or branch.tuned_with == 0 or open_count(branch) <= branch.tuned_with * 3 / 4
+}
+
+fn open_count(branch: Branch) -> Size { branch.is_open.count(is_open => is_open) }
+
 // Tunes until the branch seems unable to beat `total_to_beat`, or it has had `slow_laps`. Going on
 // while the gap closes quickly is what lets a branch be abandoned when it only ties with the best.
 // Returns the open offers of the best menu that the seller chose along the way.
@@ -31,6 +41,7 @@ pub fn tune_tolls(
   claim branch.is_same_but_for_tolls(old branch)
   claim branch.can_add(result, catalog)
 
+  branch.tuned_with = open_count(branch)
   weights = weights_of(branch)
   var lowest = choose_start(edit branch, catalog, weights)
   var takings = takings_of(branch, catalog, place => place.toll)
