@@ -159,9 +159,19 @@ pub fn Branch.slots(self, catalog: Catalog) -> Size {
 
   var options = List<Size>()
   for offer, is_open in @is_open {
+    invariant every earlier in 0..offer {
+      not @is_open[earlier] or options.has(catalog.option_of[earlier])
+    }
+
     if is_open and options.last() != catalog.option_of[offer] {
       options.push(catalog.option_of[offer])
     }
+  }
+
+  prove every added: List<Size> {
+    if @can_add(added, catalog) { added.size <= options.size }
+  } by {
+    choice_has_one_offer_per_option(catalog, added, options)
   }
 
   min(@room, options.size)
@@ -178,8 +188,21 @@ pub fn Branch.best_addition(self, catalog: Catalog) -> List<Size> {
   }
 
   var gains = List.filled(@is_open.size, 0)
-  for ranking in @rankings {
-    for place in ranking { gains[place.offer] += place.gain }
+  for done, ranking in @rankings {
+    invariant gains.size == @is_open.size and every offer, gain in gains {
+      gain == gains_in(@rankings[..done], [offer])
+        and (gain == 0 or @is_open[offer])
+        and -downsides(@rankings[..done]) <= gain <= upsides(@rankings[..done])
+    }
+
+    proof first_ones_are_in_range(self, done)
+    spec before = gains
+    for at, place in ranking {
+      invariant gains.size == before.size
+        and every offer, gain in gains { gain == before[offer] + gain_in(ranking[..at], [offer]) }
+
+      gains[place.offer] += place.gain
+    }
   }
 
   offer = gains.find_max_by(gain => gain) else return []

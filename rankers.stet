@@ -10,7 +10,7 @@ pub data Mention { place: Int, min_price: Int, max_price: Int }
 // A customer type's position in the market, and each place at which it ranks one option.
 pub data Ranker { customer: Int, mentions: List<Mention> }
 
-spec fn ranks(customer: CustomerType, option: Text) -> Bool {
+pub spec fn ranks(customer: CustomerType, option: Text) -> Bool {
   customer.ranking.any(preference => preference.option == option)
 }
 
@@ -18,6 +18,7 @@ spec fn ranks(customer: CustomerType, option: Text) -> Bool {
 pub spec fn rankers_among(customers: [CustomerType], count: Int, option: Text) -> [Int] {
   require 0 <= count <= customers.size
   claim every at in result { 0 <= at < count }
+  claim every at in 0..count { result.has(at) or not ranks(customers[at], option) }
 
   if count == 0 { return [] }
   earlier = rankers_among(customers, count - 1, option)
@@ -36,23 +37,46 @@ pub spec fn are_mentions_of(mentions: [Mention], ranking: [Preference], option: 
     }
 }
 
-pub spec fn are_rankers_of(rankers: [Ranker], customers: [CustomerType], option: Text) -> Bool {
-  rankers.map(ranker => ranker.customer) == rankers_among(customers, customers.size, option)
-    and every ranker in rankers {
-      customers.get(ranker.customer) is some(customer)
-        and are_mentions_of(ranker.mentions, customer.ranking, option)
-    }
+// The rankers are just those of the first `count` types that rank the option, with their mentions.
+pub spec fn are_rankers_of(
+  rankers: [Ranker],
+  customers: [CustomerType],
+  count: Int,
+  option: Text,
+) -> Bool {
+  require 0 <= count <= customers.size
+
+  positions = rankers_among(customers, count, option)
+  rankers.size == positions.size and every at, ranker in rankers {
+    ranker.customer == positions[at]
+      and are_mentions_of(ranker.mentions, customers[positions[at]].ranking, option)
+  }
 }
 
 // For each option, the types that rank it.
 pub fn rankers_by_option(customers: [CustomerType]) -> Map<Text, List<Ranker>> {
   claim every option: Text {
-    are_rankers_of(result.get(option) else [], customers, option)
+    are_rankers_of(result.get(option) else [], customers, customers.size, option)
   }
 
   var by_option = Map<Text, List<Ranker>>()
   for at, customer in customers {
+    invariant every option: Text {
+      are_rankers_of(by_option.get(option) else [], customers, at, option)
+    }
+
+    spec earlier = by_option
     for place, preference in customer.ranking {
+      invariant every option: Text {
+        adds_ranker(
+          earlier.get(option) else [],
+          by_option.get(option) else [],
+          at,
+          customer.ranking[..place],
+          option,
+        )
+      }
+
       mention = Mention { place, min_price: preference.min_price, max_price: preference.max_price }
       edit rankers = by_option.get_or_insert(preference.option, [])
       if edit rankers.last() is some(last) and last.customer == at {
@@ -64,6 +88,25 @@ pub fn rankers_by_option(customers: [CustomerType]) -> Map<Text, List<Ranker>> {
   }
 
   by_option
+}
+
+// `after` has one more ranker than `before` if this ranking has the option, and is otherwise the
+// same.
+spec fn adds_ranker(
+  before: [Ranker],
+  after: [Ranker],
+  customer: Int,
+  ranking: [Preference],
+  option: Text,
+) -> Bool {
+  if ranking.any(preference => preference.option == option) {
+    after.size == before.size + 1
+      and (every at, ranker in before { identical(after[at], ranker) })
+      and after[before.size].customer == customer
+      and are_mentions_of(after[before.size].mentions, ranking, option)
+  } else {
+    identical(after, before)
+  }
 }
 
 // How much more the types at some positions bring in from one menu than from another.

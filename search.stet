@@ -113,7 +113,9 @@ fn Search.visit(edit self, take next: Waiting, slow_laps: Size) {
 
   slots = branch.slots(@catalog)
   if slots <= 1 {
-    @consider(branch, branch.best_addition(@catalog))
+    last = branch.best_addition(@catalog)
+    proof best_completion_is_best(self, branch, last)
+    @consider(branch, last)
     return
   }
 

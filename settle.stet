@@ -77,7 +77,9 @@ fn improve(edit trial: Trial, market: Market, limit: Size, report: Report, best:
     }
   }
 
+  spec unordered = trial.menu
   trial.put_in_order(market)
+  proof same_total(market.customers, SpecMap.of(trial.menu), SpecMap.of(unordered))
 }
 
 fn make_change(edit trial: Trial, market: Market, limit: Size, effect: Effect) {

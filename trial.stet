@@ -1,13 +1,17 @@
 // A menu that's being tried on a market. It remembers what each customer type picks and what the
 // type would fall back on, so that a change can be valued without going through any ranking.
+part proofs/trial
+
 import ./market { CustomerType, Market, Preference, Price, max_total }
 import ./overflow { stake_of, stakes_fit }
 import ./picks { Menu }
 import ./rankers {
   Mention, Ranker, are_mentions_of, are_rankers_of, gain_among, gain_is_within_stakes,
-  only_rankers_move, rankers_among, rankers_by_option,
+  only_rankers_move, rankers_among, rankers_by_option, ranks,
 }
-import ./rules { is_all_listed, is_available, is_in_order, is_listed, margin_of, total_of }
+import ./rules {
+  is_all_listed, is_available, is_in_order, is_listed, margin_of, position_of, total_of,
+}
 
 pub type Change = add(Price) | reprice(Price) | drop
 
@@ -52,7 +56,7 @@ spec fn is_standing(standing: Standing, ranking: [Preference], menu: SpecMap<Tex
 pub spec fn Trial.is_valid(self, market: Market) -> Bool {
   is_all_listed(market.options, @menu)
     and (every option: Text {
-      are_rankers_of(@rankers.get(option) else [], market.customers, option)
+      are_rankers_of(@rankers.get(option) else [], market.customers, market.customers.size, option)
     })
     and @standings.size == market.customers.size
     and every at, standing in @standings {
@@ -101,6 +105,8 @@ pub fn Trial.gain_of(self, market: Market, option: Text, change: Change) -> Int 
       <= 2 * max_total
     (customer, standing) = (customers[ranker.customer], @standings[ranker.customer])
     margin = margin_after(change, standing, ranker.mentions)
+    proof margin_after_is_right(@menu, option, change, customer.ranking, standing, ranker.mentions)
+    prove stake_of(customer, before) <= max_total and stake_of(customer, after) <= max_total
     gain += customer.count * margin - customer.count * standing.pick.margin
   }
 
@@ -124,8 +130,19 @@ pub fn Trial.apply(edit self, market: Market, option: Text, change: Change) {
     :drop => @menu.swap_remove(option)
   }
 
+  prove every at, standing in @standings {
+    ranks(market.customers[at], option)
+      or is_standing(standing, market.customers[at].ranking, SpecMap.of(@menu))
+  }
+
   rankers = @rankers.get(option) else return
-  for ranker in rankers {
+  for done, ranker in rankers {
+    invariant @standings.size == market.customers.size
+    invariant every at, standing in @standings {
+      is_standing(standing, market.customers[at].ranking, SpecMap.of(@menu))
+        or any later in done..rankers.size { rankers[later].customer == at }
+    }
+
     @standings[ranker.customer] = standing_of(market.customers[ranker.customer].ranking, @menu)
   }
 }
@@ -137,7 +154,15 @@ pub fn Trial.put_in_order(edit self, market: Market) {
   claim SpecMap.of(@menu) == SpecMap.of(old @menu) and @menu.size == old @menu.size
 
   var ordered = Menu()
-  for option in market.options {
+  for done, option in market.options {
+    invariant every name: Text {
+      ordered.get(name)
+        == if position_of(name, market.options) < done { @menu.get(name) } else { none }
+    }
+
+    invariant is_in_order(ordered, market.options)
+
+    prove position_of(option.name, market.options) == done
     if @menu.get(option.name) is some(price) { ordered[option.name] = price }
   }
 
@@ -151,6 +176,15 @@ fn standing_of(ranking: [Preference], menu: Menu) -> Standing {
   nothing = Favorite { place: ranking.size, margin: 0 }
   var pick = nothing
   for place, preference in ranking {
+    invariant if pick == nothing {
+      every at in 0..place { not is_available(ranking[at], SpecMap.of(menu)) }
+    } else {
+      pick.place < place and is_favorite(pick, ranking, SpecMap.of(menu)) and every at in 0..place {
+        ranking[at].option == ranking[pick.place].option
+          or not is_available(ranking[at], SpecMap.of(menu))
+      }
+    }
+
     if menu.get(preference.option) is some(price) and preference.accepts(price) {
       here = Favorite { place, margin: price.margin }
       if pick == nothing {

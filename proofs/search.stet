@@ -129,6 +129,21 @@ proof fn decided_is_considered(state: Search, branch: Branch) {
   }
 }
 
+proof fn best_completion_is_best(state: Search, branch: Branch, best: [Size]) {
+  require state.is_branch(branch)
+  require every added: List<Size> {
+    if branch.can_add(added, state.catalog) { branch.value(added) <= branch.value(best) }
+  }
+
+  claim every choice: List<Size> {
+    if state.is_allowed(choice) and branch.holds(choice) {
+      state.worth(choice) <= branch.value(best)
+    }
+  } by {
+    held_is_a_completion(state, branch, choice)
+  }
+}
+
 proof fn nothing_gains(state: Search, branch: Branch) {
   require state.is_branch(branch)
   require every ranking in branch.rankings {

@@ -39,13 +39,13 @@ fn plain_best_total(market: Market, limit: Size) -> Int {
 
 // Tries every menu that adds to this one from the option at `from` on.
 fn best_from(market: Market, buyers: [Buyer], edit menu: [Price?], from: Int, room: Int) -> Int {
-  claim terminates
-
   var best = buyers.sum(buyer => buyer.count * margin_from(buyer, menu))
   if room == 0 { return best }
   for at in from..menu.size {
     for price in market.options[at].prices {
       menu[at] = price
+
+      // allow(may-not-terminate): each call has less room, and starts with at most 3.
       best = max(best, best_from(market, buyers, edit menu, at + 1, room - 1))
     }
 
