@@ -20,8 +20,10 @@ fn plain_pass(market: Market) -> Int {
   }))
 }
 
-fn total_of_nothing(market: Market) -> Int {
-  report = evaluate(market, []) catch e { panic("{e}") }
+// Reports on a menu of the last `size` options.
+fn total_of_last(market: Market, size: Size) -> Int {
+  offers = market.options.last_items(size).map(option => (option.name[..], option.prices[0].amount))
+  report = evaluate(market, offers) catch e { panic("{e}") }
   report.total
 }
 
@@ -47,8 +49,12 @@ fn main() -> u8 {
     market = made_up_market(shape)
     pass = time_of(() => plain_pass(market))
 
-    report = "a report on {shape}"
-    if not is_in_time(report, pass * passes_per_report, () => total_of_nothing(market)) { return 1 }
+    for size in [0, limit] {
+      report = "a report on {size} options of {shape}"
+      if not is_in_time(report, pass * passes_per_report, () => total_of_last(market, size)) {
+        return 1
+      }
+    }
 
     search = "a search of {shape}, with a limit of {limit} and {branches} branches,"
     allowed = pass * (passes_to_settle + branches * passes_per_branch)
