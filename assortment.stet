@@ -7,7 +7,7 @@ import ./effects
 import ./market as markets
 import ./picks
 import ./report as reports { has_its_effects, is_credited, report_on }
-import ./rules { has_amount, is_all_listed, is_ceiling, is_valid_menu, nothing_passes_a_ceiling }
+import ./rules { is_all_listed, is_ceiling, is_valid_menu, nothing_passes_a_ceiling }
 import ./search as searches { search }
 import ./settle { is_sound, settle }
 import ./trial { Trial }
@@ -102,6 +102,7 @@ fn menu_of(market: Market, offers: [(Str, Int)]) -> Menu fails InvalidMenu {
     result.size == offers.size and every offer in offers { result.get(offer.0)?.amount == offer.1 }
   }
 
+  positions = positions_by_name(market.options)
   var menu = Menu()
   for at, (name, amount) in offers {
     invariant is_valid_menu(market.options, offers[..at])
@@ -109,16 +110,20 @@ fn menu_of(market: Market, offers: [(Str, Int)]) -> Menu fails InvalidMenu {
       menu.has(other) == offers[..at].any(offer => offer.0 == other)
     }
 
-    price = listed_price(market, name, amount) else fail :not_listed(name, amount)
+    position = positions.get(name) else fail :not_listed(name, amount)
+    listed = market.options[position].prices.first_where(price => price.amount == amount)
+    price = listed else fail :not_listed(name, amount)
     if menu.put(name, price) is not none { fail :offered_twice(name) }
   }
 
   menu
 }
 
-fn listed_price(market: Market, name: Str, amount: Int) -> Price? {
-  claim (result is not none) == has_amount(market.options, name, amount)
+fn positions_by_name(options: [Option]) -> Map<Text, Int> {
+  claim every option in options { result.has(option.name) }
+  claim every name, at in result { 0 <= at < options.size and options[at].name == name }
 
-  option = try market.options.first_where(option => option.name == name)
-  try option.prices.first_where(price => price.amount == amount)
+  var positions = Map<Text, Int>()
+  for at, option in options { positions[option.name] = at }
+  positions
 }
