@@ -7,7 +7,7 @@ import ./effects
 import ./market as markets
 import ./picks
 import ./report as reports { has_its_effects, is_credited, report_on }
-import ./rules { is_all_listed, is_ceiling, is_valid_menu, nothing_passes_a_ceiling }
+import ./rules { is_all_listed, is_ceiling, is_valid_menu }
 import ./search as searches { search }
 import ./settle { is_sound, settle }
 import ./trial { Trial }
@@ -43,13 +43,7 @@ pub fn best_menu(market: Market, limit: Size) -> Report uses nothing {
   claim is_sound(result, market, limit)
   claim is_ceiling(result.total, market, limit)
 
-  found = search(market, limit, none)
-  report = settle(market, limit, found.menu)
-
-  // A finished search has reached its own ceiling, so settling can only drop what earns nothing.
-  proof nothing_passes_a_ceiling(report.menu, found.ceiling, market, limit)
-  prove report.total == found.ceiling
-  report
+  settle(market, limit, search(market, limit, none).menu)
 }
 
 // An unfinished search's menu may not be the best, though no single change improves it. The number
@@ -105,7 +99,6 @@ fn menu_of(market: Market, offers: [(Str, Int)]) -> Menu fails InvalidMenu {
   positions = positions_by_name(market.options)
   var menu = Menu()
   for at, (name, amount) in offers {
-    invariant is_valid_menu(market.options, offers[..at])
     invariant every other: Text {
       menu.has(other) == offers[..at].any(offer => offer.0 == other)
     }

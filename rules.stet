@@ -120,13 +120,3 @@ pub proof fn same_total(
     margin_of(customer.ranking, a) == margin_of(customer.ranking, b)
   }
 }
-
-pub proof fn nothing_passes_a_ceiling(
-  menu: Map<Text, Price>,
-  ceiling: Int,
-  market: Market,
-  limit: Int,
-) {
-  require is_ceiling(ceiling, market, limit) and is_allowed(menu, market, limit)
-  claim total_of(market.customers, SpecMap.of(menu)) <= ceiling
-}

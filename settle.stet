@@ -29,6 +29,7 @@ pub fn settle(market: Market, limit: Size, start: Menu) -> Report {
   var trial = Trial(market, start)
   var report = report_on(market, trial), bar = Int.max_value()
   loop {
+    // Each round starts with a true report on the trial's menu.
     invariant trial.is_valid(market) and identical(trial.menu, report.menu)
     invariant is_credited(report, market) and has_its_effects(report, market)
     invariant is_in_order(report.menu, market.options)
