@@ -4,6 +4,8 @@
 - **How does a price enter a ranking?** The spec doesn't say. Here each place in a ranking names an option and the range of prices at which it holds that place. An option may have several places, so any ranking of (option, price) pairs can be written.
 - **Is the limit a most or an exact number?** Here it's a most. A menu has fewer options when more would earn less, and it may be empty.
 - **What is "the total"?** Here it's margin, not revenue: each type's count times the margin of what it picks. To maximize revenue, give each price as its own margin.
+- **Should `best_menu` give up on a market that's too hard?** Here it never does, however long it takes (README.md says when that can be minutes or more). It could fail after some number of branches instead.
+- **Should a larger `max_branches` never give a worse menu?** Here it can, if the search is unfinished. On one market of 10,000 options, a budget of 1 earned 2.4% less than a budget of 0. Ruling that out would mean improving every menu that's the best so far, which would slow each search.
 
 ## Rules that must always hold
 1. Each customer type is credited to the highest-ranked option that's on offer, or to nothing.

@@ -50,20 +50,28 @@ demo/main.stet is a fuller program, with several prices and customers who mind t
 | `menu` | A Map from each offered option's name to its `Price`. |
 | `total` | What the menu earns. |
 | `picks` | For each customer type, in order: its `offer`, or none, and what's `earned` from it. |
-| `effects` | For each listed price of each option, in order: a `change`, which is `:add(price)`, `:reprice(price)` or `:drop`, and its `gain` to the total. Additions are listed even when the menu is full, so a positive gain there is what one more slot would bring. |
+| `effects` | For each listed price of each option, in order: a `change`, which is `:add(price)`, `:reprice(price)` or `:drop`, and its `gain` to the total. Additions are listed even when the menu is full, so a positive gain there is the least that one more slot would bring. Choosing the whole menu again may bring more. |
 
 ## Speed
-The search branches on including each option at each price, and bounds what every type could still bring in. The problem is NP-hard, so **`best_menu` can take exponential time.** Beyond about 50 competing options, or on data that you don't control, use `best_menu_within`.
+The search branches on including each option at each price, and bounds what every type could still bring in. The problem is NP-hard, so **`best_menu` can take exponential time.** Use `best_menu_within` on data that you don't control, and wherever you can't wait. Any of these can take minutes or far longer:
+- About 50 or more competing options.
+- Three or more options with hundreds of prices each, or ten with dozens.
+- As few as 25 options, if they're so alike that a great many menus tie or nearly tie.
 
-These times are from bench/main.stet, on one core. Each option has three prices, and each type ranks five or six options at random, which is a hard case.
+A branch's time and memory grow with the number of prices that all the types would accept, added together. Ten million of those need about 1 GB.
 
-| Options | Types | Limit | Branches allowed | Time | Result |
-|-:|-:|-:|-:|-:|-|
-| 20 | 300 | 8 | any number | 0.1 s | the best |
-| 30 | 500 | 10 | any number | 0.5 s | the best |
-| 50 | 1,000 | 10 | any number | 14 s | the best |
-| 100 | 1,000 | 20 | 1,000 | 2 s | within 8% of its ceiling |
-| 1,000 | 10,000 | 50 | 100 | 1.3 s | within 3% of its ceiling |
+These times are from bench/main.stet, on one core. Each type ranks its options at random, which is a hard case.
+
+| Options | Prices each | Types | Options ranked | Limit | Branches allowed | Time | Result |
+|-:|-:|-:|-:|-:|-:|-:|-|
+| 20 | 3 | 300 | 5 | 8 | any number | 0.2 s | the best |
+| 30 | 3 | 500 | 5 | 10 | any number | 0.8 s | the best |
+| 50 | 3 | 1,000 | 5 | 10 | any number | 18 s | the best |
+| 2 | 1,000 | 500 | 2 | 2 | any number | 5 s | the best |
+| 4 | 100 | 500 | 4 | 4 | any number | 7 s | the best |
+| 100 | 3 | 1,000 | 5 | 20 | 1,000 | 2 s | within 8% of its ceiling |
+| 300 | 3 | 1,000 | 300 | 20 | 10 | 4 s | within 1% of its ceiling |
+| 1,000 | 3 | 10,000 | 5 | 50 | 100 | 1.5 s | within 3% of its ceiling |
 
 ## What's proved
 For every report that's returned:
@@ -88,7 +96,7 @@ For any input:
 The claims are in assortment.stet, market.stet and proved.stet, and rules.stet defines their basic terms. No rule is left to a check at run time. The proofs take the standard library's own claims as given.
 
 **Only tested:**
-- That a search ends, and how soon. The proofs are about calls that return, and nothing is proved about how long one branch takes, or how close a ceiling is to the best total. The tests solve markets of up to 3,000 options whose answers are known.
+- That a search ends, and how soon. The proofs are about calls that return, and nothing is proved about how long one branch takes, how long it takes to improve the menu afterward, or how close a ceiling is to the best total. The scripts in test/ solve markets of up to 100,000 options whose answers are known, and time the calls on markets of many shapes.
 - Which fault a refusal names, and its message.
 
 The tests also compare the search with trying every menu of small random markets, using a separate, plain version of the rules.
