@@ -1,0 +1,49 @@
+// How `best_menu_within`'s answer may change as its budget grows.
+import assortment { Market, best_menu, best_menu_within }
+import ./model { plain_best_total, plain_total }
+import ./samples { option, ranks }
+
+// Raises the budget from 0 to `most`, expecting no step back, and returns the last total.
+fn total_after_raising_budget(market: Market, limit: Size, most: Size) -> Int {
+  best = plain_best_total(market, limit)
+  var last_total = 0, last_ceiling = Int.max_value(), was_best = false
+  for budget in 0..=most {
+    (report, ceiling, is_best) = match best_menu_within(market, limit, budget) {
+      :best(report) => (report, report.total, true)
+      :unfinished(report, ceiling) => (report, ceiling, false)
+    }
+
+    total = plain_total(market, report.menu)
+    expect last_total <= total <= best <= ceiling <= last_ceiling
+    expect is_best or not was_best
+    (last_total, last_ceiling, was_best) = (total, ceiling, is_best)
+  }
+
+  last_total
+}
+
+// Each option has the one price 10, and each type is a count and its ranking, as in "c b".
+fn market_of(margins: [(Str, Int)], types: [(Int, Str)]) -> Market {
+  options = margins.map(((name, margin)) => option(name, [(10, margin)]))
+  Market(options, types.map(((count, ranking)) => ranks(count, ranking.words().list())))
+}
+
+test "one more branch doesn't lose the best of four options" {
+  market = market_of(
+    [("a", 8), ("b", 1), ("c", 2), ("d", 7)],
+    [(4, "c b"), (2, "d a b"), (4, "d a c"), (1, "b c"), (2, "d b a"), (4, "a d"), (4, "d c a")],
+  )
+
+  expect best_menu(market, 2).menu.keys() == ["a"]
+  expect total_after_raising_budget(market, 2, 10) == 128
+}
+
+test "a few more branches don't lose the best pair of seven options" {
+  market = market_of(
+    [("a", 3), ("b", 9), ("c", 5), ("d", 2), ("e", 4), ("f", 3), ("g", 2)],
+    [(3, "d g a"), (5, "c f b"), (5, "g a c"), (3, "g"), (3, "f"), (1, "b"), (4, "b g"), (3, "f")],
+  )
+
+  expect best_menu(market, 3).menu.keys() == ["a", "b"]
+  expect total_after_raising_budget(market, 3, 20) == 114
+}
