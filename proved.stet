@@ -24,6 +24,18 @@ pub proof fn more_room_never_earns_less(market: Market, limit: Size, higher: Siz
   claim best_menu(market, limit).total <= best_menu(market, higher).total
 }
 
+// Waiting longer never loses money, or any of what a shorter search had established.
+pub proof fn more_branches_never_do_worse(market: Market, limit: Size, fewer: Size, more: Size) {
+  require fewer <= more
+  claim match (best_menu_within(market, limit, fewer), best_menu_within(market, limit, more)) {
+    (:best(before), :best(after)) => before.total == after.total
+    (:best(_), :unfinished(_, _)) => false
+    (:unfinished(before, _), :best(after)) => before.total <= after.total
+    (:unfinished(before, earlier_ceiling), :unfinished(after, ceiling)) =>
+      before.total <= after.total and ceiling <= earlier_ceiling
+  }
+}
+
 // Even a search that's cut short never has you sell for nothing, or at a loss.
 pub proof fn nothing_is_sold_at_a_loss(market: Market, limit: Size, max_branches: Size) {
   claim every _, price in best_menu(market, limit).menu { price.margin > 0 } by {

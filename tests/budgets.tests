@@ -1,11 +1,13 @@
 // How `best_menu_within`'s answer may change as its budget grows.
 import assortment { Market, best_menu, best_menu_within }
-import ./model { plain_best_total, plain_total }
-import ./samples { option, ranks }
+import random
+import ./model { plain_shared_best_total, plain_total }
+import ./samples { crowded_market, option, ranks, side_by_side }
 
 // Raises the budget from 0 to `most`, expecting no step back, and returns the last total.
-fn total_after_raising_budget(market: Market, limit: Size, most: Size) -> Int {
-  best = plain_best_total(market, limit)
+fn total_after_raising_budget(parts: [Market], limit: Size, most: Size) -> Int {
+  market = side_by_side(parts)
+  best = plain_shared_best_total(parts, limit)
   var last_total = 0, last_ceiling = Int.max_value(), was_best = false
   for budget in 0..=most {
     (report, ceiling, is_best) = match best_menu_within(market, limit, budget) {
@@ -22,6 +24,14 @@ fn total_after_raising_budget(market: Market, limit: Size, most: Size) -> Int {
   last_total
 }
 
+// One crowded market is nearly always solved by its first branch, so this takes several.
+test "a larger budget never does worse" (seed: u64) {
+  set_time_limit(120s)
+  var rng = random.new(seed)
+  parts = List.filled_by(4, at => crowded_market(edit rng, "{at}."))
+  _ = total_after_raising_budget(parts, Size(rng.between(2, 16)), 6)
+}
+
 // Each option has the one price 10, and each type is a count and its ranking, as in "c b".
 fn market_of(margins: [(Str, Int)], types: [(Int, Str)]) -> Market {
   options = margins.map(((name, margin)) => option(name, [(10, margin)]))
@@ -35,7 +45,7 @@ test "one more branch doesn't lose the best of four options" {
   )
 
   expect best_menu(market, 2).menu.keys() == ["a"]
-  expect total_after_raising_budget(market, 2, 10) == 128
+  expect total_after_raising_budget([market], 2, 10) == 128
 }
 
 test "a few more branches don't lose the best pair of seven options" {
@@ -45,5 +55,5 @@ test "a few more branches don't lose the best pair of seven options" {
   )
 
   expect best_menu(market, 3).menu.keys() == ["a", "b"]
-  expect total_after_raising_budget(market, 3, 20) == 114
+  expect total_after_raising_budget([market], 3, 20) == 114
 }
