@@ -5,17 +5,17 @@
 - **Is the limit a most or an exact number?** Here it's a most. A menu has fewer options when more would earn less, and it may be empty.
 - **What is "the total"?** Here it's margin, not revenue: each type's count times the margin of what it picks. To maximize revenue, give each price as its own margin.
 - **Should `best_menu` give up on a market that's too hard?** Here it never does, however long it takes (README.md says when that can be minutes or more). It could fail after some number of branches instead.
-- **Should a larger `max_branches` never give a worse menu?** Here it can, if the search is unfinished. On one market of 10,000 options, a budget of 1 earned 2.4% less than a budget of 0. Ruling that out would mean improving every menu that's the best so far, which would slow each search.
 
 ## Rules that must always hold
 1. Each customer type is credited to the highest-ranked option that's on offer, or to nothing.
 2. The total is exactly the sum of what the types bring in. Nothing is rounded, and nothing overflows.
 3. An option is on the menu at only one price, which is one that I listed, and the menu never has more options than my limit.
-4. No single addition or removal within the limits would improve the menu that I get.
+4. Whatever the budget, no single addition or removal within the limits would improve the menu that I get.
 5. The effect reported for adding or dropping an option is what would really happen to the total.
 6. When I'm told that a menu is the best, no menu within the limits earns more. None earns more than a ceiling either.
 7. A valid market or menu is always accepted.
 8. A search never visits more branches than I allow.
+9. Allowing more branches never gets me a menu that earns less, or a higher ceiling. If a budget's menu is called the best, so is every larger budget's.
 
 ## Other rules
 - When several menus tie for the best total, the same input always gets the same one. It's not always the shortest, though none of its options can be dropped for free.
@@ -23,4 +23,4 @@
 - An option may have no prices, and is then never offered. A type may have a count of 0 or an empty ranking, and two types may share a name.
 - A price range that matches none of an option's listed prices is accepted, and never applies.
 - A market is too large if a margin, or the number of customers times the largest margin, is over 2^62 - 1 in size, ignoring signs.
-- `max_branches` limits only the search. Its menu is then improved until no single change helps, even if it's 0.
+- `max_branches` limits only the search. Even if it's 0, each menu that was ever the search's best is then improved until no single change helps, and the best of those is returned.

@@ -9,7 +9,7 @@ import ./picks
 import ./report as reports { has_its_effects, is_credited, report_on }
 import ./rules { is_all_listed, is_ceiling, is_valid_menu }
 import ./search as searches { search }
-import ./settle { is_sound, settle }
+import ./settle { is_sound, settle, settle_best }
 import ./trial { Trial }
 
 pub type Price = markets.Price
@@ -51,6 +51,7 @@ pub fn best_menu(market: Market, limit: Size) -> Report uses nothing {
 pub type Outcome = best(Report) | unfinished(Report, Int)
 
 // Like `best_menu`, but stops after visiting `max_branches`, for a market that would take too long.
+// Allowing more branches never gives a lower total or a higher ceiling.
 pub fn best_menu_within(market: Market, limit: Size, max_branches: Size) -> Outcome uses nothing {
   claim never panics
   claim match result {
@@ -68,7 +69,7 @@ pub fn best_menu_within(market: Market, limit: Size, max_branches: Size) -> Outc
   claim if result is :unfinished(_, _) { searches.Search.visit.calls.size == max_branches }
 
   found = search(market, limit, max_branches)
-  report = settle(market, limit, found.menu)
+  report = settle_best(market, limit, found.menu, found.beaten)
   if report.total < found.ceiling { :unfinished(report, found.ceiling) } else { :best(report) }
 }
 

@@ -23,6 +23,7 @@ type Stored = whole(Branch) | packed(Packed)
 
 // The last branch in `waiting` is next. There may be one for each option on a menu, so only the
 // last `kept_whole` keep their copies of the rankings. The others are seldom reached.
+// `beaten` has each choice that was the best before this one was, oldest first.
 type Search {
   market: ProofOnly<Market>,
   catalog: Catalog,
@@ -31,11 +32,13 @@ type Search {
   kept_whole: Size = 16,
   best: List<Size> = [],
   best_total: Int = 0,
+  beaten: List<List<Size>> = [],
 }
 
 // The best menu that was seen, with its offers in the market's order. No menu has a total above the
-// ceiling, which is this menu's own total if the search finished.
-pub data Found { menu: Menu, ceiling: Int }
+// ceiling, which is this menu's own total if the search finished. If it didn't, `beaten` has each
+// menu that was once the best, since one of those may earn more than this one once it's settled.
+pub data Found { menu: Menu, ceiling: Int, beaten: List<Menu> }
 
 pub spec fn Found.is_finished(self, market: Market) -> Bool {
   @ceiling == total_of(market.customers, SpecMap.of(@menu))
@@ -207,7 +210,12 @@ fn Search.found(self) -> Found {
   var ceiling = @best_total
   for next in @waiting { ceiling = max(ceiling, next.ceiling) }
   proof highest_is_ceiling(self, ceiling)
-  Found { menu: @catalog.menu_of(@best, @market), ceiling }
+  var found = Found { menu: @catalog.menu_of(@best, @market), ceiling, beaten: [] }
+  if ceiling > @best_total {
+    found.beaten = @beaten.map(choice => @catalog.menu_of(choice, @market))
+  }
+
+  found
 }
 
 // Keeps the menu that adds these open offers to a branch's own, if it's the best so far.
@@ -221,7 +229,10 @@ fn Search.consider(edit self, branch: Branch, offers: [Size]) {
   total = branch.total_with(offers)
   proof completion_has_its_value(self, branch, offers)
   proof nothing_added(branch)
-  if total > @best_total { (@best, @best_total) = (branch.included + offers, total) }
+  if total > @best_total {
+    @beaten.push(@best)
+    (@best, @best_total) = (branch.included + offers, total)
+  }
 }
 
 // The open offer that could gain the most, or none if no offer could gain anything.

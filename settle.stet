@@ -48,6 +48,18 @@ pub fn settle(market: Market, limit: Size, start: Menu) -> Report {
   }
 }
 
+// Settles each menu, since the one that earns the most beforehand may not do so afterward. Returns
+// the one that then earns the most, or the earliest of those that tie.
+pub fn settle_best(market: Market, limit: Size, first: Menu, others: [Menu]) -> Report {
+  var best = settle(market, limit, first)
+  for start in others {
+    report = settle(market, limit, start)
+    if report.total > best.total { best = report }
+  }
+
+  best
+}
+
 spec fn is_better(menu: Menu, other: Menu, market: Market) -> Bool {
   gain =
     total_of(market.customers, SpecMap.of(menu)) - total_of(market.customers, SpecMap.of(other))

@@ -30,3 +30,15 @@ test "of several changes that look as good as each other, only those that still 
   expect amounts(settle(market, 4, Menu())) == [("a", 1), ("b", 1), ("c", 1)]
   expect amounts(settle(market, 2, Menu())) == [("a", 1), ("b", 1)]
 }
+
+test "of several menus, the one that settles highest wins, or the earliest in a tie" {
+  options = [option("cheap", [(1, 3)]), option("left", [(1, 4)]), option("twin", [(1, 4)])]
+  market = Market(options, [ranks(1, ["cheap", "left", "twin"])])
+  [cheap, left, twin] = options.map(each => Map.of_pairs([(each.name, each.prices[0])]))
+    else panic("there are three options")
+
+  expect amounts(settle_best(market, 1, twin, [])) == [("twin", 1)]
+  expect amounts(settle_best(market, 1, twin, [left])) == [("twin", 1)]
+  expect amounts(settle_best(market, 1, cheap, [])) == [("cheap", 1)]
+  expect amounts(settle_best(market, 1, cheap, [cheap, Menu(), twin])) == [("left", 1)]
+}
