@@ -83,19 +83,41 @@ fn Search.run(edit self, max_branches: Size?) {
   claim @waiting.is_empty() or Search.visit.calls.size == max_branches
 
   var left = max_branches, slow_laps: Size = root_slow_laps
-  while left != 0 and @waiting.pop() is some(next) {
+  while left != 0 and not @waiting.is_empty() {
     // Every menu is either no better than the best so far, or in a branch that's still waiting.
     invariant @is_valid() and @has_lost_nothing() and @has_same_task(old self)
     invariant match max_branches {
-      some(most) => left == most - Search.visit.calls.size
+      some(most) => left is some(rest)
+        and Search.visit.calls.size <= most - rest
+        and (@waiting.is_empty() or Search.visit.calls.size == most - rest)
       none => left is none
     }
 
-    if next.ceiling <= @best_total { continue }
-    @visit(next, slow_laps)
+    self = @advanced(slow_laps)
     slow_laps = later_slow_laps
     if edit left is some(branches) { branches -= 1 }
   }
+}
+
+// Visits the next branch that could beat the best so far, if there is one. It isn't told the
+// budget, so a longer search starts by doing just what a shorter one does.
+fn Search.advanced(take self, slow_laps: Size) -> Search {
+  proved require @is_valid() and @has_lost_nothing()
+  claim never panics
+  claim result.is_valid() and result.has_lost_nothing() and result.has_same_task(old self)
+  claim Search.visit.calls.size <= 1
+  claim result.waiting.is_empty() or Search.visit.calls.size == 1
+
+  while @waiting.pop() is some(next) {
+    invariant @is_valid() and @has_lost_nothing() and @has_same_task(old self)
+    invariant Search.visit.calls.size == 0
+
+    if next.ceiling <= @best_total { continue }
+    @visit(next, slow_laps)
+    break
+  }
+
+  self
 }
 
 fn Search.visit(edit self, take next: Waiting, slow_laps: Size) {
