@@ -1,6 +1,7 @@
 // What must never happen to a caller, said with the package's own calls and not its rules' words.
 import ./assortment { Market, Menu, Outcome, best_menu, best_menu_within, evaluate }
 import ./rules { is_settled, margin_of }
+import ./search { longer_search_has_it_all }
 
 // You can't write a menu that fits and that earns more than you were told is possible.
 pub proof fn no_menu_of_your_own_does_better(
@@ -34,6 +35,8 @@ pub proof fn more_branches_never_do_worse(market: Market, limit: Size, fewer: Si
     (:unfinished(before, earlier_ceiling), :unfinished(after, ceiling)) =>
       before.total <= after.total and ceiling <= earlier_ceiling
   }
+
+  longer_search_has_it_all(market, limit, fewer, more)
 }
 
 // Even a search that's cut short never has you sell for nothing, or at a loss.

@@ -40,14 +40,21 @@ type Search {
 // menu that was once the best, since one of those may earn more than this one once it's settled.
 pub data Found { menu: Menu, ceiling: Int, beaten: List<Menu> }
 
+pub spec fn Found.menus(self) -> [Menu] { [@menu] + @beaten }
+
+pub spec fn Found.is_allowed(self, market: Market, limit: Int) -> Bool {
+  every menu in @menus() {
+    is_allowed(menu, market, limit) and is_in_order(menu, market.options)
+  }
+}
+
 pub spec fn Found.is_finished(self, market: Market) -> Bool {
   @ceiling == total_of(market.customers, SpecMap.of(@menu))
 }
 
 pub fn search(market: Market, limit: Size, max_branches: Size?) -> Found {
   claim never panics
-  claim is_allowed(result.menu, market, limit) and is_ceiling(result.ceiling, market, limit)
-  claim is_in_order(result.menu, market.options)
+  claim result.is_allowed(market, limit) and is_ceiling(result.ceiling, market, limit)
   claim if max_branches is some(most) { Search.visit.calls.size <= most }
   claim if max_branches is none { result.is_finished(market) }
   claim result.is_finished(market) or Search.visit.calls.size == max_branches
@@ -81,6 +88,7 @@ fn Search.run(edit self, max_branches: Size?) {
   claim @is_valid() and @has_lost_nothing() and @has_same_task(old self)
   claim if max_branches is some(most) { Search.visit.calls.size <= most }
   claim @waiting.is_empty() or Search.visit.calls.size == max_branches
+  claim if max_branches is some(most) { identical(self, (old self).after(most, root_slow_laps)) }
 
   var left = max_branches, slow_laps: Size = root_slow_laps
   while left != 0 and not @waiting.is_empty() {
@@ -90,6 +98,7 @@ fn Search.run(edit self, max_branches: Size?) {
       some(most) => left is some(rest)
         and Search.visit.calls.size <= most - rest
         and (@waiting.is_empty() or Search.visit.calls.size == most - rest)
+        and identical(@after(rest, slow_laps), (old self).after(most, root_slow_laps))
       none => left is none
     }
 
@@ -104,12 +113,12 @@ fn Search.run(edit self, max_branches: Size?) {
 fn Search.advanced(take self, slow_laps: Size) -> Search {
   proved require @is_valid() and @has_lost_nothing()
   claim never panics
-  claim result.is_valid() and result.has_lost_nothing() and result.has_same_task(old self)
+  claim result.is_valid() and result.has_lost_nothing() and result.continues(old self)
   claim Search.visit.calls.size <= 1
   claim result.waiting.is_empty() or Search.visit.calls.size == 1
 
   while @waiting.pop() is some(next) {
-    invariant @is_valid() and @has_lost_nothing() and @has_same_task(old self)
+    invariant @is_valid() and @has_lost_nothing() and @continues(old self)
     invariant Search.visit.calls.size == 0
 
     if next.ceiling <= @best_total { continue }
@@ -123,7 +132,7 @@ fn Search.advanced(take self, slow_laps: Size) -> Search {
 fn Search.visit(edit self, take next: Waiting, slow_laps: Size) {
   proved require @is_valid() and @is_stored(next.stored)
   claim never panics
-  claim @is_valid() and @keeps_all_of(old self)
+  claim @is_valid() and @keeps_all_of(old self) and @adds_none_above(next.ceiling, old self)
   claim every choice: List<Size> {
     if @is_allowed(choice) and next.covers(choice, @worth(choice)) { @accounts_for(choice) }
   }
@@ -173,7 +182,7 @@ fn Search.split(edit self, take branch: Branch, ceiling: Int) {
     and branch.room > 0
     and branch.total <= @best_total
   claim never panics
-  claim @is_valid() and @keeps_all_of(old self)
+  claim @is_valid() and @keeps_all_of(old self) and @adds_none_above(ceiling, old self)
   claim every choice: List<Size> {
     if @is_allowed(choice) and branch.holds(choice) and @worth(choice) <= ceiling {
       @accounts_for(choice)
@@ -202,7 +211,7 @@ fn Search.split(edit self, take branch: Branch, ceiling: Int) {
 fn Search.postpone(edit self, take branch: Branch, ceiling: Int) {
   proved require @is_valid() and @is_branch(branch)
   claim never panics
-  claim @is_valid() and @keeps_all_of(old self)
+  claim @is_valid() and @keeps_all_of(old self) and @adds_none_above(ceiling, old self)
   claim every choice: List<Size> {
     if branch.holds(choice) and @worth(choice) <= ceiling { @accounts_for(choice) }
   }
@@ -224,10 +233,12 @@ fn Search.postpone(edit self, take branch: Branch, ceiling: Int) {
 fn Search.found(self) -> Found {
   proved require @is_valid() and @has_lost_nothing()
   claim never panics
-  claim is_allowed(result.menu, @market, @root.room)
-    and is_ceiling(result.ceiling, @market, @root.room)
-  claim is_in_order(result.menu, @market.options)
-  claim if @waiting.is_empty() { result.is_finished(@market) }
+  claim result.is_allowed(@market, @root.room) and is_ceiling(result.ceiling, @market, @root.room)
+  claim @waits_under(result.ceiling)
+  claim result.is_finished(@market) or any next in @waiting { next.ceiling == result.ceiling }
+  claim identical(result.menu, @catalog.menu_of(@best, @market))
+  claim result.beaten.size == if result.is_finished(@market) { 0 } else { @beaten.size }
+  claim every at, menu in result.beaten { identical(menu, @catalog.menu_of(@beaten[at], @market)) }
 
   var ceiling = @best_total
   for next in @waiting { ceiling = max(ceiling, next.ceiling) }

@@ -51,13 +51,38 @@ pub fn settle(market: Market, limit: Size, start: Menu) -> Report {
 // Settles each menu, since the one that earns the most beforehand may not do so afterward. Returns
 // the one that then earns the most, or the earliest of those that tie.
 pub fn settle_best(market: Market, limit: Size, first: Menu, others: [Menu]) -> Report {
+  spec starts = [first] + others
+
+  proved require every start in starts {
+    is_allowed(start, market, limit) and is_in_order(start, market.options)
+  }
+
+  claim never panics
+  claim terminates
+  claim is_sound(result, market, limit)
+  claim is_highest_settled(result.total, starts, market, limit)
+
   var best = settle(market, limit, first)
-  for start in others {
+  for done, start in others {
+    invariant is_sound(best, market, limit)
+    invariant is_highest_settled(best.total, starts[..done + 1], market, limit)
+
     report = settle(market, limit, start)
     if report.total > best.total { best = report }
   }
 
   best
+}
+
+// One of these menus settles at this total, and none settles higher.
+pub spec fn is_highest_settled(total: Int, starts: [Menu], market: Market, limit: Size) -> Bool {
+  require every start in starts {
+    is_allowed(start, market, limit) and is_in_order(start, market.options)
+  }
+
+  (every start in starts {
+    settle(market, limit, start) returns _ and settle(market, limit, start).total <= total
+  }) and any start in starts { settle(market, limit, start).total == total }
 }
 
 spec fn is_better(menu: Menu, other: Menu, market: Market) -> Bool {

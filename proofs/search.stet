@@ -1,4 +1,5 @@
-// The search's invariants, and why each way of abandoning a branch loses nothing.
+// The search's invariants, why each way of abandoning a branch loses nothing, and why a longer
+// search has all that a shorter one does.
 part of search
 
 spec fn Search.worth(self, choice: [Size]) -> Int { @catalog.worth(choice, @market) }
@@ -26,6 +27,7 @@ spec fn Search.is_valid(self) -> Bool {
     and @is_branch(@root)
     and @is_allowed(@best)
     and @best_total == @worth(@best)
+    and (every choice in @beaten { @is_allowed(choice) })
     and every next in @waiting { @is_stored(next.stored) }
 }
 
@@ -59,9 +61,43 @@ spec fn Search.has_same_task(self, earlier: Search) -> Bool {
 }
 
 spec fn Search.keeps_all_of(self, earlier: Search) -> Bool {
-  @has_same_task(earlier) and every choice: List<Size> {
+  @has_same_task(earlier) and @remembers(earlier) and every choice: List<Size> {
     if earlier.accounts_for(choice) { @accounts_for(choice) }
   }
+}
+
+// Each choice that had been the best by then is still the best, or is among the beaten.
+spec fn Search.remembers(self, earlier: Search) -> Bool {
+  (earlier.beaten + [earlier.best]).is_prefix_of(@beaten + [@best])
+}
+
+spec fn Search.waits_under(self, ceiling: Int) -> Bool {
+  every next in @waiting { next.ceiling <= ceiling }
+}
+
+// The highest ceiling that's waiting has risen to no more than this one, if it has risen at all.
+spec fn Search.adds_none_above(self, ceiling: Int, earlier: Search) -> Bool {
+  every higher: Int {
+    if ceiling <= higher and earlier.waits_under(higher) { @waits_under(higher) }
+  }
+}
+
+// No best choice has been forgotten, and the highest ceiling hasn't risen.
+spec fn Search.continues(self, earlier: Search) -> Bool {
+  @has_same_task(earlier) and @remembers(earlier) and every ceiling: Int {
+    if earlier.waits_under(ceiling) { @waits_under(ceiling) }
+  }
+}
+
+// Where the search is after some more steps, the first of which has `slow_laps`.
+spec fn Search.after(self, steps: Int, slow_laps: Size) -> Search {
+  require @is_valid() and @has_lost_nothing()
+  decreases steps
+  claim result.is_valid() and result.has_lost_nothing() and result.continues(self)
+
+  if steps <= 0 or @waiting.is_empty() { return self }
+  if @advanced(slow_laps) returns next { return next.after(steps - 1, later_slow_laps) }
+  self
 }
 
 // Only open offers have a tally, and none has less than any one of these places gains.
@@ -179,5 +215,40 @@ proof fn highest_is_ceiling(state: Search, ceiling: Int) {
     }
   } by {
     some_choice_is_as_good(state.catalog, state.market, menu)
+  }
+}
+
+proof fn more_steps_continue(state: Search, fewer: Int, more: Int, slow_laps: Size) {
+  require state.is_valid() and state.has_lost_nothing() and fewer <= more
+  decreases more
+  claim state.after(more, slow_laps).continues(state.after(fewer, slow_laps))
+
+  if fewer > 0 and state.advanced(slow_laps) returns next {
+    more_steps_continue(next, fewer - 1, more - 1, later_slow_laps)
+  }
+}
+
+pub proof fn longer_search_has_it_all(market: Market, limit: Size, fewer: Size, more: Size) {
+  spec shorter = search(market, limit, fewer)
+  spec longer = search(market, limit, more)
+
+  require fewer <= more
+
+  claim longer.ceiling <= shorter.ceiling
+  claim longer.is_finished(market) or every menu in shorter.menus() {
+    any other in longer.menus() { identical(menu, other) }
+  }
+
+  start = Search(market, limit)
+  (early, late) = (start.after(fewer, root_slow_laps), start.after(more, root_slow_laps))
+  more_steps_continue(start, fewer, more, root_slow_laps)
+  prove identical(shorter, early.found()) and identical(longer, late.found())
+  prove late.waits_under(shorter.ceiling)
+  prove if not longer.is_finished(market) {
+    every at, menu in shorter.beaten { identical(menu, longer.beaten[at]) }
+  }
+
+  prove if not longer.is_finished(market) {
+    identical(shorter.menu, longer.beaten.get(early.beaten.size) else longer.menu)
   }
 }
