@@ -38,6 +38,24 @@ test "a market is refused just when its totals could pass 2^62 - 1" {
   expect Market([tea(each(Int.min_value(), Int.max_value()))], [students(1)]) fails :too_large
 }
 
+const too_large_words = "a margin, or the number of customers times a margin, is over 4611686018427387903 in size, ignoring signs"
+
+fn refusal_of(options: [Option], customers: [CustomerType]) -> Text? {
+  _ = Market(options, customers) catch e { return "{e}" }
+  none
+}
+
+test "a margin that's too large by itself isn't blamed on the customers" {
+  expect Market([tea(1 << 62)], []) fails :too_large
+  expect refusal_of([tea(1 << 62)], []) == too_large_words
+  expect Market([tea((1 << 62) - 1)], []) succeeds
+}
+
+test "a huge loss isn't refused as if it were a huge gain" {
+  expect Market([tea(-(1 << 61))], [students(2)]) fails :too_large
+  expect refusal_of([tea(-(1 << 61))], [students(2)]) == too_large_words
+}
+
 test "a price range includes both of its ends" {
   preference = Preference { option: "tea", min_price: 2, max_price: 4 }
   accepted = [1, 2, 3, 4, 5].filter(amount => preference.accepts(Price { amount, margin: 0 }))
