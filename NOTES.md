@@ -22,5 +22,5 @@
 - A price with a zero or negative margin is accepted and has its effect reported, but no recommended menu uses it.
 - An option may have no prices, and is then never offered. A type may have a count of 0 or an empty ranking, and two types may share a name.
 - A price range that matches none of an option's listed prices is accepted, and never applies.
-- A market is too large if a margin, or the number of customers times the largest margin, is over 2^62 - 1 in size, ignoring signs.
+- A market is too large if a margin, or the number of customers times a margin, is over 2^62 - 1 in size, ignoring signs.
 - `max_branches` limits only the search. Even if it's 0, each menu that was ever the search's best is then improved until no single change helps, and the best of those is returned.

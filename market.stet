@@ -39,7 +39,7 @@ InvalidMarket is Shown {
       :unknown_option(customer, option) => "{customer} ranks {option}, which isn't an option"
       :empty_price_range(customer, option) =>
         "{customer} ranks {option} with a min_price above its max_price"
-      :too_large => "the number of customers times the largest margin is over {max_total}"
+      :too_large => "a margin, or the number of customers times a margin, is over {max_total} in size, ignoring signs"
     }
   }
 }

@@ -69,6 +69,5 @@ test "each refusal says what to mend" {
   expect "{InvalidMarket.unknown_option("kids", "tee")}" == "kids ranks tee, which isn't an option"
   expect "{InvalidMarket.empty_price_range("kids", "tea")}"
     == "kids ranks tea with a min_price above its max_price"
-  expect "{InvalidMarket.too_large}"
-    == "the number of customers times the largest margin is over 4611686018427387903"
+  expect "{InvalidMarket.too_large}" == too_large_words
 }
