@@ -1,10 +1,7 @@
 # Notes
 
 ## Open questions
-- **How does a price enter a ranking?** The spec doesn't say. Here each place in a ranking names an option and the range of prices at which it holds that place. An option may have several places, so any ranking of (option, price) pairs can be written.
-- **Is the limit a most or an exact number?** Here it's a most. A menu has fewer options when more would earn less, and it may be empty.
-- **What is "the total"?** Here it's margin, not revenue: each type's count times the margin of what it picks. To maximize revenue, give each price as its own margin.
-- **Should `best_menu` give up on a market that's too hard?** Here it never does, however long it takes (README.md says when that can be minutes or more). It could fail after some number of branches instead.
+None.
 
 ## Rules that must always hold
 1. Each customer type is credited to the highest-ranked option that's on offer, or to nothing.
@@ -18,6 +15,10 @@
 9. Allowing more branches never gets me a menu that earns less, or a higher ceiling. If a budget's menu is called the best, so is every larger budget's.
 
 ## Other rules
+- A place in a ranking is an option with a range of prices. An option may have several places, so any ranking of (option, price) pairs can be written.
+- The limit is a most. A menu has fewer options when more would earn less, and it may be empty.
+- The total is margin, not revenue: each type's count times the margin of what it picks. To maximize revenue, give each price as its own margin.
+- `best_menu` never gives up, however long it takes. Whoever can't wait uses `best_menu_within`.
 - When several menus tie for the best total, the same input always gets the same one. It's not always the shortest, though none of its options can be dropped for free.
 - A price with a zero or negative margin is accepted and has its effect reported, but no recommended menu uses it.
 - An option may have no prices, and is then never offered. A type may have a count of 0 or an empty ranking, and two types may share a name.
