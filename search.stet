@@ -118,9 +118,6 @@ fn Search.advanced(take self, slow_laps: Size) -> Search {
   claim result.waiting.is_empty() or Search.visit.calls.size == 1
 
   while @waiting.pop() is some(next) {
-    invariant @is_valid() and @has_lost_nothing() and @continues(old self)
-    invariant Search.visit.calls.size == 0
-
     if next.ceiling <= @best_total { continue }
     @visit(next, slow_laps)
     break

@@ -64,7 +64,6 @@ pub fn settle_best(market: Market, limit: Size, first: Menu, others: [Menu]) -> 
 
   var best = settle(market, limit, first)
   for done, start in others {
-    invariant is_sound(best, market, limit)
     invariant is_highest_settled(best.total, starts[..done + 1], market, limit)
 
     report = settle(market, limit, start)

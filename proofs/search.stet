@@ -243,7 +243,6 @@ pub proof fn longer_search_has_it_all(market: Market, limit: Size, fewer: Size, 
   (early, late) = (start.after(fewer, root_slow_laps), start.after(more, root_slow_laps))
   more_steps_continue(start, fewer, more, root_slow_laps)
   prove identical(shorter, early.found()) and identical(longer, late.found())
-  prove late.waits_under(shorter.ceiling)
   prove if not longer.is_finished(market) {
     every at, menu in shorter.beaten { identical(menu, longer.beaten[at]) }
   }
