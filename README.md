@@ -42,7 +42,7 @@ demo/main.stet is a fuller program, with several prices and customers who mind t
 |-|-|
 | `Market(options, customers)` | Checks your data. It fails with an `InvalidMarket` for a repeated option or price, an unknown option, a backward price range, a negative count, or numbers too large to total. |
 | `best_menu(market, limit)` | Returns a `Report` on the menu with the highest total among those with at most `limit` options. |
-| `best_menu_within(market, limit, max_branches)` | The same, but it cuts the search short. It returns `:best(report)`, or `:unfinished(report, ceiling)` if a better menu may exist. None earns more than the ceiling. |
+| `best_menu_within(market, limit, max_branches)` | The same, but it cuts the search short. It returns `:best(report)`, or `:unfinished(report, ceiling)` if a better menu may exist. None earns more than the ceiling. Raising `max_branches` never lowers the total or raises the ceiling. |
 | `evaluate(market, [("latte", 500)])` | Returns a `Report` on a menu of your own. It fails with an `InvalidMenu` for an unlisted price or a repeated option. |
 
 | A `Report` has | Which is |
@@ -58,7 +58,7 @@ The search branches on including each option at each price, and bounds what ever
 - Three or more options with hundreds of prices each, or ten with dozens.
 - As few as 25 options, if they're so alike that a great many menus tie or nearly tie.
 
-A branch's time and memory grow with the number of prices that all the types would accept, added together. Ten million of those need about 1 GB.
+A branch's time and memory grow with the number of prices that all the types would accept, added together. Ten million of those need about 1 GB. A search that's cut short then improves each menu that was ever its best, and returns the best of them. In the table's unfinished rows, that's at most about a third of the time.
 
 These times are from bench/main.stet, on one core. Each type ranks its options at random, which is a hard case.
 
@@ -71,7 +71,7 @@ These times are from bench/main.stet, on one core. Each type ranks its options a
 | 4 | 100 | 500 | 4 | 4 | any number | 7 s | the best |
 | 100 | 3 | 1,000 | 5 | 20 | 1,000 | 2 s | within 8% of its ceiling |
 | 300 | 3 | 1,000 | 300 | 20 | 10 | 4 s | within 1% of its ceiling |
-| 1,000 | 3 | 10,000 | 5 | 50 | 100 | 1.5 s | within 3% of its ceiling |
+| 1,000 | 3 | 10,000 | 5 | 50 | 100 | 2 s | within 3% of its ceiling |
 
 ## What's proved
 For every report that's returned:
@@ -88,6 +88,7 @@ For every menu from `best_menu` or `best_menu_within`, even an unfinished one:
 For the search:
 - No menu of listed prices within the limit earns more than one that's called the best, or more than a ceiling.
 - `best_menu_within` visits at most `max_branches`, and is unfinished only if it has visited that many.
+- For the same market and limit, a larger `max_branches` never gives a lower total or a higher ceiling. If a smaller one's menu is called the best, so is the larger one's.
 
 For any input:
 - `Market` accepts your data unless it has one of the faults in the table above, and `evaluate` does the same for your menu. Neither accepts one of those faults.
@@ -96,7 +97,7 @@ For any input:
 The claims are in assortment.stet, market.stet and proved.stet, and rules.stet defines their basic terms. No rule is left to a check at run time. The proofs take the standard library's own claims as given.
 
 **Only tested:**
-- That a search ends, and how soon. The proofs are about calls that return, and nothing is proved about how long one branch takes, how long it takes to improve the menu afterward, or how close a ceiling is to the best total. The scripts in test/ solve markets of up to 100,000 options whose answers are known, and time the calls on markets of many shapes.
+- That a search ends, and how soon. The proofs are about calls that return, and nothing is proved about how long one branch takes, how long it takes to improve the menu afterward, or how close a ceiling or an unfinished menu is to the best total. The scripts in test/ solve markets of up to 100,000 options whose answers are known, hold the table's unfinished menus to a least total, and time the calls on markets of many shapes.
 - Which fault a refusal names, and its message.
 
 The tests also compare the search with trying every menu of small random markets, using a separate, plain version of the rules.
