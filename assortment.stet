@@ -4,6 +4,7 @@
 pub module
 
 import ./effects
+import ./house as houses
 import ./market as markets
 import ./picks
 import ./report as reports { has_its_effects, is_credited, report_on }
@@ -18,6 +19,10 @@ pub type Preference = markets.Preference
 pub type CustomerType = markets.CustomerType
 pub type Market = markets.Market
 pub type InvalidMarket = markets.InvalidMarket
+pub type Requirement = houses.Requirement
+pub type Category = houses.Category
+pub type HouseRules = houses.HouseRules
+pub type Mistake = houses.Mistake
 pub type Menu = picks.Menu
 pub type Offer = picks.Offer
 pub type Pick = picks.Pick

@@ -1,5 +1,6 @@
 // The words that the package's claims are written in. None of this is compiled, and none of it
 // calls the code that it judges. Its arithmetic is exact.
+import ./house { Category, HouseRules, Requirement }
 import ./market { CustomerType, Market, Option, Preference, Price }
 
 // No name or price is ambiguous, no ranking has a mistake, and no total could be too large.
@@ -88,6 +89,45 @@ pub spec fn has_amount(options: [Option], name: Str, amount: Int) -> Bool {
   any option in options {
     option.name == name and any price in option.prices { price.amount == amount }
   }
+}
+
+pub spec fn has_option(options: [Option], name: Text) -> Bool {
+  any option in options { option.name == name }
+}
+
+// The rules name only listed options and prices, say nothing twice, and have no backward range.
+pub spec fn has_no_mistake(rules: HouseRules, options: [Option]) -> Bool {
+  are_valid_requirements(rules.required, options)
+    and are_valid_categories(rules.categories, options)
+    and is_valid_today(rules.today, options)
+}
+
+pub spec fn are_valid_requirements(required: [Requirement], options: [Option]) -> Bool {
+  required.all_distinct(each => each.option) and every each in required {
+    has_option(options, each.option)
+      and if each.amount is some(amount) { has_amount(options, each.option, amount) }
+  }
+}
+
+pub spec fn are_valid_categories(categories: [Category], options: [Option]) -> Bool {
+  categories.all_distinct(category => category.name) and every at, category in categories {
+    category.least <= category.most
+      and category.options.all_distinct(name => name)
+      and every name in category.options {
+        has_option(options, name)
+          and every earlier in 0..at { not categories[earlier].options.has(name) }
+      }
+  }
+}
+
+pub spec fn is_valid_today(today: [(Text, Int)], options: [Option]) -> Bool {
+  today.all_distinct(offer => offer.0)
+    and every offer in today { has_amount(options, offer.0, offer.1) }
+}
+
+pub spec fn todays_amount(today: [(Text, Int)], name: Text) -> Int? {
+  at = today.find_where(offer => offer.0 == name) else return none
+  today[at].1
 }
 
 // No option could be added while there's room, or moved to another listed price, for a higher

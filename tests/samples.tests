@@ -1,5 +1,5 @@
 // Markets that several tests share.
-import assortment { CustomerType, Market, Option, Preference, Price }
+import assortment { Category, CustomerType, Market, Option, Preference, Price }
 import random
 
 // Each price is an amount and a margin.
@@ -34,6 +34,18 @@ pub fn cafe() -> Market {
   ]) catch e {
     panic("{e}")
   }
+}
+
+// The cafe, with water that loses money and soda that nobody wants.
+pub fn full_cafe() -> Market {
+  options = cafe().options + [option("water", [(50, -20)]), option("soda", [(150, 90)])]
+  customers = cafe().customers + [CustomerType { ..ranks(5, ["water"]), name: "walkers" }]
+  Market(options, customers) catch e { panic("{e}") }
+}
+
+// A category that's named after its options, which are written as in "water soda".
+pub fn category(options: Str, least: Size, most: Size) -> Category {
+  Category { name: options, options: options.words().map(name => "{name}"), least, most }
 }
 
 // A small, untidy market. It has losses, empty counts, options with no price, and rankings that
