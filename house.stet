@@ -1,7 +1,7 @@
 // What a shop asks of its menu, besides a high total.
-import ./market { Market, Option }
+import ./market { Market, Option, Price }
 import ./rules {
-  are_valid_categories, are_valid_requirements, has_amount, has_no_mistake, has_option,
+  are_valid_categories, are_valid_requirements, fits, keeps, has_amount, has_no_mistake, has_option,
   is_valid_today, todays_amount,
 }
 
@@ -84,6 +84,19 @@ pub fn House.new(market: Market, limit: Size, rules: HouseRules) -> House fails 
     category_of: index_categories(rules.categories, listed),
     today: index_today(rules.today, listed),
   }
+}
+
+pub spec fn House.fits(self, menu: SpecMap<Text, Price>, market: Market) -> Bool {
+  fits(menu, market, @limit, @rules)
+}
+
+pub spec fn House.allows(self, menu: SpecMap<Text, Price>, market: Market) -> Bool {
+  keeps(menu, market, @limit, @rules)
+}
+
+// Whether it's a change from today's menu to offer an option at this price, or at none.
+pub fn House.is_change(self, option: Text, price: Price?) -> Bool {
+  price?.amount != @today.get(option)
 }
 
 // A market's options, by name.

@@ -130,6 +130,71 @@ pub spec fn todays_amount(today: [(Text, Int)], name: Text) -> Int? {
   today[at].1
 }
 
+pub spec fn meets(menu: SpecMap<Text, Price>, requirement: Requirement) -> Bool {
+  menu.get(requirement.option) is some(price)
+    and (requirement.amount is none or requirement.amount == price.amount)
+}
+
+// How many of a category's options are on the menu.
+pub spec fn offered_from(category: Category, menu: SpecMap<Text, Price>, market: Market) -> Int {
+  market.options.count(option => category.options.has(option.name) and menu.has(option.name))
+}
+
+// The option has been added to today's menu, dropped from it or given another price.
+pub spec fn is_changed(name: Text, rules: HouseRules, menu: SpecMap<Text, Price>) -> Bool {
+  menu.get(name)?.amount != todays_amount(rules.today, name)
+}
+
+pub spec fn changes_to(menu: SpecMap<Text, Price>, market: Market, rules: HouseRules) -> Int {
+  market.options.count(option => is_changed(option.name, rules, menu))
+}
+
+pub spec fn has_listed_prices(menu: SpecMap<Text, Price>, market: Market) -> Bool {
+  every name: Text {
+    if menu.get(name) is some(price) { is_listed(market.options, name, price) }
+  }
+}
+
+// The menu would be allowed if any number of changes were.
+pub spec fn fits(
+  menu: SpecMap<Text, Price>,
+  market: Market,
+  limit: Int,
+  rules: HouseRules,
+) -> Bool {
+  menu.size() <= limit
+    and has_listed_prices(menu, market)
+    and (every requirement in rules.required { meets(menu, requirement) })
+    and every category in rules.categories {
+      category.least <= offered_from(category, menu, market) <= category.most
+    }
+}
+
+// The menu is allowed: it keeps the limit and all the house rules.
+pub spec fn keeps(
+  menu: SpecMap<Text, Price>,
+  market: Market,
+  limit: Int,
+  rules: HouseRules,
+) -> Bool {
+  fits(menu, market, limit, rules)
+    and if rules.max_changes is some(most) { changes_to(menu, market, rules) <= most }
+}
+
+// No menu would be allowed, whatever the most changes were.
+pub spec fn is_impossible(market: Market, limit: Int, rules: HouseRules) -> Bool {
+  every menu: Map<Text, Price> { not fits(SpecMap.of(menu), market, limit, rules) }
+}
+
+// No menu with fewer changes than this would be allowed, whatever the most changes were.
+pub spec fn needs_at_least(changes: Int, market: Market, limit: Int, rules: HouseRules) -> Bool {
+  every menu: Map<Text, Price> {
+    if fits(SpecMap.of(menu), market, limit, rules) {
+      changes <= changes_to(SpecMap.of(menu), market, rules)
+    }
+  }
+}
+
 // No option could be added while there's room, or moved to another listed price, for a higher
 // total. Dropping any option would lower the total, so none is there for nothing.
 pub spec fn is_settled(market: Market, limit: Int, menu: Map<Text, Price>) -> Bool {

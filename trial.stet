@@ -15,6 +15,14 @@ import ./rules {
 
 pub type Change = add(Price) | reprice(Price) | drop
 
+// The option's price afterward, or none if it's dropped.
+pub fn Change.price(self) -> Price? {
+  match self {
+    :add(price) | :reprice(price) => price
+    :drop => none
+  }
+}
+
 pub spec fn changed(menu: Menu, option: Text, change: Change) -> SpecMap<Text, Price> {
   match change {
     :add(price) | :reprice(price) => SpecMap.of(menu).with_entry(option, price)

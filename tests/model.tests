@@ -1,5 +1,5 @@
 // A slow and plain version, written from the spec's words. It calls none of the package's code.
-import assortment { CustomerType, Market, Menu }
+import assortment { CustomerType, HouseRules, Market, Menu }
 
 pub fn plain_pick(customer: CustomerType, menu: Menu) -> Text? {
   for wish in customer.ranking {
@@ -48,4 +48,46 @@ pub fn plain_shared_best_total(parts: [Market], limit: Size) -> Int {
   }
 
   by_slots[limit]
+}
+
+// Every menu of listed prices, however long.
+pub fn all_menus(market: Market) -> List<Menu> {
+  var menus: List<Menu> = [Menu()]
+  for option in market.options {
+    menus.append(menus.flat_map(menu => option.prices.map(price => {
+      var larger = copy menu
+      larger[option.name] = price
+      larger
+    })))
+  }
+
+  menus
+}
+
+// The options that were added, and those that were dropped or given another price.
+pub fn plain_changes(menu: Menu, rules: HouseRules) -> Int {
+  added = menu.count((name, _) => not rules.today.any(offer => offer.0 == name))
+  added + rules.today.count(((name, amount)) => not menu.has(name) or menu[name].amount != amount)
+}
+
+pub fn plain_is_allowed(menu: Menu, limit: Size, rules: HouseRules) -> Bool {
+  for required in rules.required {
+    if not menu.has(required.option) { return false }
+    if required.amount is some(amount) and menu[required.option].amount != amount { return false }
+  }
+
+  for category in rules.categories {
+    offered = category.options.count(name => menu.has(name))
+    if offered < category.least or offered > category.most { return false }
+  }
+
+  if rules.max_changes is some(most) and plain_changes(menu, rules) > most { return false }
+  menu.size <= limit
+}
+
+// The fewest changes with which the other rules can be kept, if they can be.
+pub fn plain_fewest_changes(market: Market, limit: Size, rules: HouseRules) -> Int? {
+  others = HouseRules { ..rules, max_changes: none }
+  fitting = all_menus(market).filter(menu => plain_is_allowed(menu, limit, others))
+  fitting.map(menu => plain_changes(menu, rules)).min()
 }

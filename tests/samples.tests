@@ -1,5 +1,7 @@
 // Markets that several tests share.
-import assortment { Category, CustomerType, Market, Option, Preference, Price }
+import assortment {
+  Category, CustomerType, HouseRules, Market, Option, Preference, Price, Requirement,
+}
 import random
 
 // Each price is an amount and a margin.
@@ -99,4 +101,34 @@ pub fn crowded_market(edit rng: random.Rng, prefix: Str = "") -> Market {
 pub fn side_by_side(parts: [Market]) -> Market {
   options = parts.flat_map(part => part.options)
   Market(options, parts.flat_map(part => part.customers)) catch e { panic("{e}") }
+}
+
+// Any mix of house rules without a mistake. They may be empty or impossible, and today's menu often
+// breaks them.
+pub fn random_rules(edit rng: random.Rng, market: Market) -> HouseRules {
+  var rules = HouseRules {}
+  for at in 0..rng.below(4) {
+    least = Size(rng.below(2) * rng.below(3))
+    rules.categories.push(Category { name: "{at}", options: [], least, most: least + rng.below(3) })
+  }
+
+  (required_share, todays_share) = (0.15 * F64(rng.below(3)), 0.4 * F64(rng.below(3)))
+  for option in market.options {
+    if edit rules.categories.get(rng.below(rules.categories.size + 1)) is some(home) {
+      home.options.push(option.name)
+    }
+
+    if rng.chance(required_share) {
+      amount = if rng.chance(0.5) { rng.choice(option.prices)?.amount } else { none }
+      rules.required.push(Requirement { option: option.name, amount })
+    }
+
+    if rng.chance(todays_share) and rng.choice(option.prices) is some(price) {
+      rules.today.push((option.name, price.amount))
+    }
+  }
+
+  rng.shuffle(edit rules.today)
+  if rng.chance(0.6) { rules.max_changes = Size(rng.below(6)) }
+  rules
 }
