@@ -4,7 +4,7 @@
 pub module
 
 import ./effects
-import ./house as houses
+import ./house as houses { House }
 import ./market as markets
 import ./picks
 import ./report as reports { has_its_effects, is_credited, report_on }
@@ -48,7 +48,7 @@ pub fn best_menu(market: Market, limit: Size) -> Report uses nothing {
   claim is_sound(result, market, limit)
   claim is_ceiling(result.total, market, limit)
 
-  settle(market, limit, search(market, limit, none).menu)
+  settle(market, House.of_limit(limit), search(market, limit, none).menu)
 }
 
 // An unfinished search's menu may not be the best, though no single change improves it. The number
@@ -74,7 +74,7 @@ pub fn best_menu_within(market: Market, limit: Size, max_branches: Size) -> Outc
   claim if result is :unfinished(_, _) { searches.Search.visit.calls.size == max_branches }
 
   found = search(market, limit, max_branches)
-  report = settle_best(market, limit, found.menu, found.beaten)
+  report = settle_best(market, House.of_limit(limit), found.menu, found.beaten)
   if report.total < found.ceiling { :unfinished(report, found.ceiling) } else { :best(report) }
 }
 

@@ -8,6 +8,11 @@ import ./rules {
 // An option that has to be on the menu, at this listed price, or else at whichever is best.
 pub data Requirement { option: Text, amount: Int? = none }
 
+// Whether it's met by offering its option at this price, or at none.
+pub fn Requirement.accepts(self, price: Price?) -> Bool {
+  price is some(offered) and (@amount is none or @amount == offered.amount)
+}
+
 // The menu has to have from `least` to `most` of these options, ends included.
 pub data Category { name: Text, options: List<Text>, least: Size, most: Size }
 
@@ -84,6 +89,11 @@ pub fn House.new(market: Market, limit: Size, rules: HouseRules) -> House fails 
     category_of: index_categories(rules.categories, listed),
     today: index_today(rules.today, listed),
   }
+}
+
+// A limit, and no rules.
+pub fn House.of_limit(limit: Size) -> House {
+  House { limit, rules: HouseRules {}, required: Map(), category_of: Map(), today: Map() }
 }
 
 pub spec fn House.fits(self, menu: SpecMap<Text, Price>, market: Market) -> Bool {

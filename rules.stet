@@ -212,6 +212,36 @@ pub spec fn is_settled(market: Market, limit: Int, menu: Map<Text, Price>) -> Bo
     }
 }
 
+// No allowed addition, removal or change of one price would raise the total. One that undid a
+// change from today's menu would lower it, so no change is there for nothing.
+pub spec fn is_settled_under(
+  menu: SpecMap<Text, Price>,
+  market: Market,
+  limit: Int,
+  rules: HouseRules,
+) -> Bool {
+  every option in market.options {
+    is_no_better(menu.without(option.name), menu, option.name, market, limit, rules)
+      and every price in option.prices {
+        is_no_better(menu.with_entry(option.name, price), menu, option.name, market, limit, rules)
+      }
+  }
+}
+
+// The two menus differ at most in the named option.
+pub spec fn is_no_better(
+  next: SpecMap<Text, Price>,
+  menu: SpecMap<Text, Price>,
+  name: Text,
+  market: Market,
+  limit: Int,
+  rules: HouseRules,
+) -> Bool {
+  gain = total_of(market.customers, next) - total_of(market.customers, menu)
+  is_undoing = is_changed(name, rules, menu) and not is_changed(name, rules, next)
+  if keeps(next, market, limit, rules) { gain < 0 or (gain == 0 and not is_undoing) } else { true }
+}
+
 // The order of a menu's entries makes no difference to its total.
 pub proof fn same_total(
   customers: [CustomerType],

@@ -3,7 +3,7 @@
 import ./house { House }
 import ./market { Market, Option, Price }
 import ./picks { Menu }
-import ./rules { changes_to, has_option, is_changed, offered_from }
+import ./rules { changes_to, has_listed_prices, has_option, is_changed, is_listed, offered_from }
 import ./trial { Change, changed }
 
 // How many options a menu has from each category, and how many changes from today's.
@@ -57,6 +57,40 @@ pub fn Tally.record(
   proof one_change_moves_counts(market, house, menu, option, change)
   @changes += extra_changes(house, menu, option, change)
   if house.category_of.get(option) is some(at) { @sizes[at] += growth(menu, option, change) }
+}
+
+// Whether an allowed menu would still be allowed after a change.
+pub fn Tally.permits(
+  self,
+  market: ProofOnly<Market>,
+  house: House,
+  menu: Menu,
+  option: Text,
+  change: Change,
+) -> Bool {
+  proved require @counts(SpecMap.of(menu), market, house) and house.allows(SpecMap.of(menu), market)
+  proved require has_option(market.options, option)
+  proved require if change is :add(price) | :reprice(price) {
+    is_listed(market.options, option, price)
+  }
+
+  claim never panics
+  claim result == house.allows(changed(menu, option, change), market)
+
+  proof one_change_moves_counts(market, house, menu, option, change)
+  more = growth(menu, option, change)
+  if menu.size + more > house.limit { return false }
+  if house.required.get(option) is some(requirement) and not requirement.accepts(change.price()) {
+    return false
+  }
+
+  if house.category_of.get(option) is some(at) {
+    category = house.rules.categories[at]
+    if not (category.least <= @sizes[at] + more <= category.most) { return false }
+  }
+
+  most = house.rules.max_changes else return true
+  @changes + extra_changes(house, menu, option, change) <= most
 }
 
 // How many more options the menu would have.
@@ -121,6 +155,13 @@ pub proof fn same_counts(
   claim changes_to(a, market, house.rules) == changes_to(b, market, house.rules)
   claim every category in house.rules.categories {
     offered_from(category, a, market) == offered_from(category, b, market)
+  }
+
+  claim house.allows(a, market) == house.allows(b, market) by {
+    if has_listed_prices(a, market) {
+      size_is_count(market.options, a)
+      size_is_count(market.options, b)
+    }
   }
 }
 

@@ -91,3 +91,20 @@ pub fn plain_fewest_changes(market: Market, limit: Size, rules: HouseRules) -> I
   fitting = all_menus(market).filter(menu => plain_is_allowed(menu, limit, others))
   fitting.map(menu => plain_changes(menu, rules)).min()
 }
+
+// The menu is allowed, no allowed change to one option earns more, and one that's back to today's
+// earns less.
+pub fn expect_settled(menu: Menu, market: Market, limit: Size, rules: HouseRules) {
+  expect plain_is_allowed(menu, limit, rules)
+  for option in market.options {
+    for at in 0..=option.prices.size {
+      var next = copy menu
+      next.swap_remove(option.name)
+      if option.prices.get(at) is some(price) { next[option.name] = price }
+      if not plain_is_allowed(next, limit, rules) { continue }
+
+      gain = plain_total(market, next) - plain_total(market, menu)
+      expect gain < 0 or (gain == 0 and plain_changes(next, rules) >= plain_changes(menu, rules))
+    }
+  }
+}
