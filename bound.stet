@@ -43,7 +43,7 @@ pub fn bound_of(branch: Branch, catalog: Catalog) -> Bound {
   var takings = List.filled(catalog.offers.size, i128(0))
   allowance = max_tolls / max(branch.rankings.size, 1)
   for done, ranking in branch.rankings {
-    invariant 0
+    invariant in_fixed(branch.total)
       <= total
       <= in_fixed(branch.total + upsides(branch.rankings[..done])) + done * allowance
     invariant turnover(takings) <= done * allowance
@@ -143,7 +143,7 @@ fn most_from(
   proved require every place in ranking { catalog.option_of.get(place.offer) == place.option }
   proved require 0 <= allowance
     and turnover(takings) + allowance <= max_tolls
-    and upside(ranking) <= max_total
+    and upside(ranking) <= 2 * max_total
   claim never panics
   claim 0 <= result <= in_fixed(upside(ranking)) + allowance
   claim turnover(takings) <= turnover(old takings) + allowance

@@ -43,7 +43,7 @@ type Tolls = untouched | tuned | scattered | with_one(F64)
 test "whatever the tolls, no menu of a branch beats its bounds" (seed: u64, tolls: Tolls) {
   var rng = random.new(seed)
   market = random_market(edit rng, 5)
-  catalog = Catalog(market)
+  catalog = Catalog(market, has_losses: rng.chance(0.5))
   (start, open) = random_branch(edit rng, market, catalog)
   var branch = start
   if tolls is not :untouched { _ = tune_tolls(edit branch, catalog, 0, 2) }
@@ -67,10 +67,19 @@ test "whatever the tolls, no menu of a branch beats its bounds" (seed: u64, toll
 test "a branch is the same after it's packed and unpacked" (seed: u64) {
   var rng = random.new(seed)
   market = random_market(edit rng, 6)
-  catalog = Catalog(market)
+  catalog = Catalog(market, has_losses: rng.chance(0.5))
   (branch, _) = random_branch(edit rng, market, catalog)
   root = Branch.root(market, catalog, branch.room + branch.included.size)
   expect branch.pack().unpack(root, catalog) == branch
+}
+
+test "a branch's figures are exact from the lowest total to the highest" {
+  options = [option("gem", [(1, max_total)]), option("gift", [(0, -max_total)])]
+  market = Market(options, [ranks(1, ["gem", "gift"])])
+  catalog = Catalog(market, has_losses: true)
+  with_gift = Branch.root(market, catalog, 2).including(1, catalog)
+  expect with_gift.total == -max_total and with_gift.total_with([0]) == max_total
+  expect bound_of(with_gift, catalog).total == max_total
 }
 
 // The root's bound before its tolls are tuned, and after.

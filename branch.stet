@@ -34,7 +34,8 @@ pub fn Branch.root(market: Market, catalog: Catalog, limit: Size) -> Branch {
   var rankings = List<List<Place>>()
   for at, customer in market.customers {
     invariant every ranking in rankings { is_ranking(ranking, is_open, catalog) }
-    invariant downsides(rankings) == 0
+    invariant downsides(rankings)
+        <= head_count(market.customers[..at]) * margin_cap(market.customers)
       and upsides(rankings) <= head_count(market.customers[..at]) * margin_cap(market.customers)
     invariant every choice: List<Size> {
       if catalog.is_choice(choice) {
@@ -61,7 +62,7 @@ fn places_of(customer: CustomerType, catalog: Catalog, market: ProofOnly<Market>
   claim never panics
   claim are_in_catalog(result, catalog)
   claim every place in result {
-    0 <= place.gain <= customer.count * margin_cap(market.customers)
+    max(place.gain, -place.gain) <= customer.count * margin_cap(market.customers)
   }
 
   claim every choice: List<Size> {
@@ -253,7 +254,7 @@ pub fn Branch.including(self, offer: Size, catalog: Catalog) -> Branch {
 // What a type gains from an offer that's included, and the places that could still displace it.
 fn split_at(ranking: [Place], offer: Size, option: Size) -> (Int, List<Place>) {
   proved require ranking.all_distinct(place => place.offer)
-  proved require upside(ranking) <= max_total and downside(ranking) <= max_total
+  proved require upside(ranking) + downside(ranking) <= 2 * max_total
   claim never panics
   claim result.0 + upside(result.1) <= upside(ranking)
     and result.0 - downside(result.1) >= -downside(ranking)

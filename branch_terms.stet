@@ -95,7 +95,7 @@ pub spec fn Branch.can_add(self, offers: [Size], catalog: Catalog) -> Bool {
 
 // Whatever each type picks, the total stays in the range that the market allows.
 pub spec fn Branch.is_in_range(self) -> Bool {
-  downsides(@rankings) <= @total and @total + upsides(@rankings) <= max_total
+  -max_total <= @total - downsides(@rankings) and @total + upsides(@rankings) <= max_total
 }
 
 // The most that a type could gain.

@@ -9,7 +9,14 @@ import ./rules {
 }
 
 // The offers worth considering, in the market's order, and the position of each one's option.
-pub data Catalog { offers: List<Offer>, option_of: List<Size>, by_name: Map<Text, List<Size>> }
+pub data Catalog {
+  offers: List<Offer>,
+  option_of: List<Size>,
+  by_name: Map<Text, List<Size>>,
+  has_losses: Bool,
+}
+
+pub spec fn is_considered(price: Price, has_losses: Bool) -> Bool { has_losses or price.margin > 0 }
 
 // Each offer has an option, and an option's offers are together.
 pub spec fn Catalog.is_valid(self) -> Bool {
@@ -20,20 +27,22 @@ pub spec fn Catalog.is_valid(self) -> Bool {
     }
 }
 
-// It has each of the market's prices that has a positive margin, and no others.
+// It has each of the market's prices that it considers, and no others.
 pub spec fn Catalog.lists(self, options: [Option]) -> Bool {
   @is_valid()
     and @by_name.size == options.size
-    and (every at, offer in @offers { is_offer_of(offer, options[@option_of[at]]) })
+    and (every at, offer in @offers { is_offer_of(offer, options[@option_of[at]], @has_losses) })
     and every option in options {
       @by_name.get(option.name) is some(positions)
         and are_positions_of(positions, @offers, option.name)
-        and has_offers_for(@offers, option.name, option.prices)
+        and has_offers_for(@offers, option.name, option.prices, @has_losses)
     }
 }
 
-pub spec fn is_offer_of(offer: Offer, option: Option) -> Bool {
-  offer.option == option.name and option.prices.has(offer.price) and offer.price.margin > 0
+pub spec fn is_offer_of(offer: Offer, option: Option, has_losses: Bool) -> Bool {
+  offer.option == option.name
+    and option.prices.has(offer.price)
+    and is_considered(offer.price, has_losses)
 }
 
 pub spec fn are_positions_of(positions: [Size], offers: [Offer], name: Text) -> Bool {
@@ -41,19 +50,22 @@ pub spec fn are_positions_of(positions: [Size], offers: [Offer], name: Text) -> 
     and every at, offer in offers { offer.option != name or positions.has(at) }
 }
 
-spec fn has_offers_for(offers: [Offer], name: Text, prices: [Price]) -> Bool {
+spec fn has_offers_for(offers: [Offer], name: Text, prices: [Price], has_losses: Bool) -> Bool {
   every price in prices {
-    price.margin <= 0 or any offer in offers { offer.option == name and offer.price == price }
+    not is_considered(price, has_losses)
+      or any offer in offers { offer.option == name and offer.price == price }
   }
 }
 
-// Leaves out every price without a positive margin. Taking all of those off a menu moves their
-// buyers to a positive margin or to nothing, and moves nobody else, so it never costs anything.
-pub fn Catalog.new(market: Market) -> Catalog {
+// Unless `has_losses`, this leaves out every price without a positive margin. Taking all of those
+// off a menu moves their buyers to a positive margin or to nothing, and moves nobody else, so it
+// never costs anything. But a house rule can force a loss, and then a smaller one may be worth
+// offering to draw its buyers away.
+pub fn Catalog.new(market: Market, has_losses: Bool = false) -> Catalog {
   claim never panics
-  claim result.lists(market.options)
+  claim result.lists(market.options) and result.has_losses == has_losses
 
-  var catalog = Catalog { offers: [], option_of: [], by_name: Map() }
+  var catalog = Catalog { offers: [], option_of: [], by_name: Map(), has_losses }
   for at, option in market.options {
     invariant catalog.lists(market.options[..at])
     invariant every name, _ in catalog.by_name {
@@ -69,7 +81,7 @@ pub fn Catalog.new(market: Market) -> Catalog {
 fn Catalog.add(edit self, option: Option, earlier: ProofOnly<List<Option>>) {
   proved require @lists(earlier) and not @by_name.has(option.name)
   claim never panics
-  claim @lists(earlier + [option])
+  claim @lists(earlier + [option]) and @has_losses == old @has_losses
   claim every name: Text {
     @by_name.has(name) == (name == option.name or (old @by_name).has(name))
   }
@@ -80,13 +92,13 @@ fn Catalog.add(edit self, option: Option, earlier: ProofOnly<List<Option>>) {
     invariant @offers[..old @offers.size] == old @offers
       and @option_of[..old @offers.size] == old @option_of
     invariant every at in old @offers.size..@offers.size {
-      is_offer_of(@offers[at], option) and @option_of[at] == earlier.size
+      is_offer_of(@offers[at], option, @has_losses) and @option_of[at] == earlier.size
     }
 
     invariant are_positions_of(positions, @offers, option.name)
-    invariant has_offers_for(@offers, option.name, option.prices[..done])
+    invariant has_offers_for(@offers, option.name, option.prices[..done], @has_losses)
 
-    if price.margin <= 0 { continue }
+    if price.margin <= 0 and not @has_losses { continue }
     positions.push(@offers.size)
     @offers.push(Offer { option: option.name, price })
     @option_of.push(@option_count())

@@ -8,6 +8,7 @@ import ./branch {
   tolls_keep_range, upside, upsides,
 }
 import ./catalog { Catalog }
+import ./market { max_total }
 
 // The share of a toll's last move that carries into its next, which damps zigzags.
 const momentum = 0.8
@@ -36,7 +37,9 @@ pub fn tune_tolls(
   total_to_beat: Int,
   slow_laps: Size,
 ) -> List<Size> {
-  proved require catalog.is_valid() and branch.is_valid(catalog) and total_to_beat >= 0
+  proved require catalog.is_valid()
+    and branch.is_valid(catalog)
+    and -max_total <= total_to_beat <= max_total
   claim never panics
   claim branch.is_same_but_for_tolls(old branch)
   claim branch.can_add(result, catalog)

@@ -115,7 +115,7 @@ proof fn gains_are_capped(catalog: Catalog, market: Market, customer: CustomerTy
   require catalog.lists(market.options) and market.customers.has(customer)
 
   claim 0 <= most <= max_total
-    and every offer in catalog.offers { 0 <= customer.count * offer.price.margin <= most }
+    and every offer in catalog.offers { -most <= customer.count * offer.price.margin <= most }
 }
 
 // What a loop needs to know as it adds in the ranking at `at`.
@@ -123,7 +123,7 @@ pub proof fn first_ones_are_in_range(branch: Branch, at: Int) {
   require branch.is_in_range() and 0 <= at < branch.rankings.size
   claim 0 <= upsides(branch.rankings[..at]) and 0 <= downsides(branch.rankings[..at])
   claim branch.total + upsides(branch.rankings[..at]) + upside(branch.rankings[at]) <= max_total
-  claim downsides(branch.rankings[..at]) + downside(branch.rankings[at]) <= branch.total
+  claim downsides(branch.rankings[..at]) + downside(branch.rankings[at]) <= branch.total + max_total
 }
 
 proof fn stakes_shrink(after: [List<Place>], before: [List<Place>]) {
