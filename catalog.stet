@@ -172,6 +172,28 @@ pub fn Catalog.menu_of(self, choice: [Size], market: ProofOnly<Market>) -> Menu 
   menu
 }
 
+// The positions of a menu's offers.
+pub fn Catalog.choice_of(self, menu: Menu, market: ProofOnly<Market>) -> List<Size> {
+  proved require @lists(market.options) and is_all_listed(market.options, menu)
+  proved require @has_losses or menu.is_empty()
+  claim never panics
+  claim @is_choice(result) and @is_menu_of(SpecMap.of(menu), result)
+
+  var choice = List<Size>()
+  for done, entry in menu.entry_list() {
+    invariant choice.size == done and every place, at in choice {
+      at < @offers.size
+        and @offers[at].option == menu.entry_list()[place].key
+        and @offers[at].price == menu.entry_list()[place].value
+    }
+
+    at = @by_name[entry.key].first_where(at => @offers[at].price == entry.value) else never
+    choice.push(at)
+  }
+
+  choice
+}
+
 // So a bound on every choice is a bound on every menu.
 pub proof fn some_choice_is_as_good(catalog: Catalog, market: Market, menu: Menu) {
   require catalog.lists(market.options) and is_all_listed(market.options, menu)
