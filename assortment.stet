@@ -48,7 +48,8 @@ pub fn best_menu(market: Market, limit: Size) -> Report uses nothing {
   claim is_sound(result, market, limit)
   claim is_ceiling(result.total, market, limit)
 
-  settle(market, House.of_limit(limit), search(market, limit, none).menu)
+  house = House.of_limit(limit)
+  settle(market, house, search(market, house, Menu(), none).menu)
 }
 
 // An unfinished search's menu may not be the best, though no single change improves it. The number
@@ -73,8 +74,9 @@ pub fn best_menu_within(market: Market, limit: Size, max_branches: Size) -> Outc
   claim searches.Search.visit.calls.size <= max_branches
   claim if result is :unfinished(_, _) { searches.Search.visit.calls.size == max_branches }
 
-  found = search(market, limit, max_branches)
-  report = settle_best(market, House.of_limit(limit), found.menu, found.beaten)
+  house = House.of_limit(limit)
+  found = search(market, house, Menu(), max_branches)
+  report = settle_best(market, house, found.menu, found.beaten)
   if report.total < found.ceiling { :unfinished(report, found.ceiling) } else { :best(report) }
 }
 

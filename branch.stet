@@ -148,8 +148,6 @@ pub fn highest_gain(ranking: [Place]) -> Int {
   most
 }
 
-pub fn Branch.is_decided(self) -> Bool { @room == 0 or @rankings.is_empty() }
-
 // The most offers that a menu of this branch could add to the included ones.
 pub fn Branch.slots(self, catalog: Catalog) -> Size {
   proved require @is_valid(catalog)

@@ -96,6 +96,8 @@ pub fn House.of_limit(limit: Size) -> House {
   House { limit, rules: HouseRules {}, required: Map(), category_of: Map(), today: Map() }
 }
 
+pub fn House.has_rules(self) -> Bool { @rules != HouseRules {} }
+
 pub spec fn House.fits(self, menu: SpecMap<Text, Price>, market: Market) -> Bool {
   fits(menu, market, @limit, @rules)
 }

@@ -1,5 +1,6 @@
 // What must never happen to a caller, said with the package's own calls and not its rules' words.
 import ./assortment { Market, Menu, Outcome, best_menu, best_menu_within, evaluate }
+import ./house { House }
 import ./rules { is_settled, margin_of }
 import ./search { longer_search_has_it_all }
 
@@ -36,7 +37,7 @@ pub proof fn more_branches_never_do_worse(market: Market, limit: Size, fewer: Si
       before.total <= after.total and ceiling <= earlier_ceiling
   }
 
-  longer_search_has_it_all(market, limit, fewer, more)
+  longer_search_has_it_all(market, House.of_limit(limit), Menu(), fewer, more)
 }
 
 // Even a search that's cut short never has you sell for nothing, or at a loss.

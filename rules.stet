@@ -181,6 +181,15 @@ pub spec fn keeps(
     and if rules.max_changes is some(most) { changes_to(menu, market, rules) <= most }
 }
 
+// No allowed menu at all has a higher total than this.
+pub spec fn is_ceiling_under(total: Int, market: Market, limit: Int, rules: HouseRules) -> Bool {
+  every menu: Map<Text, Price> {
+    if keeps(SpecMap.of(menu), market, limit, rules) {
+      total_of(market.customers, SpecMap.of(menu)) <= total
+    }
+  }
+}
+
 // No menu would be allowed, whatever the most changes were.
 pub spec fn is_impossible(market: Market, limit: Int, rules: HouseRules) -> Bool {
   every menu: Map<Text, Price> { not fits(SpecMap.of(menu), market, limit, rules) }

@@ -1,5 +1,5 @@
-// Finds the best menu by branch and bound. Each branch is split on whether it includes one offer,
-// and is abandoned once its customer types can't bring in more than the best menu so far.
+// Finds the best allowed menu by branch and bound. Each branch is split on whether it includes one
+// offer, and is abandoned once its customer types can't bring in more than the best menu so far.
 part proofs/search
 
 import ./bound { Bound, bound_of }
@@ -8,9 +8,11 @@ import ./branch {
   upside, upsides,
 }
 import ./catalog { Catalog, some_choice_is_as_good }
+import ./house { House }
 import ./market { Market }
 import ./picks { Menu }
-import ./rules { is_allowed, is_ceiling, is_in_order, total_of }
+import ./quotas { Quota, are_in_catalog, are_kept, keeps_quotas, quotas_of, stand_for }
+import ./rules { has_no_mistake, is_ceiling_under, is_in_order, total_of }
 import ./tolls { is_worth_tuning, tune_tolls }
 
 // A branch inherits its parent's tolls, so only the root needs patient tuning.
@@ -26,25 +28,28 @@ type Stored = whole(Branch) | packed(Packed)
 // `beaten` has each choice that was the best before this one was, oldest first.
 type Search {
   market: ProofOnly<Market>,
+  house: ProofOnly<House>,
   catalog: Catalog,
+  quotas: List<Quota>,
   root: Branch,
   waiting: List<Waiting>,
   kept_whole: Size = 16,
-  best: List<Size> = [],
-  best_total: Int = 0,
+  best: List<Size>,
+  best_total: Int,
   beaten: List<List<Size>> = [],
 }
 
-// The best menu that was seen, with its offers in the market's order. No menu has a total above the
-// ceiling, which is this menu's own total if the search finished. If it didn't, `beaten` has each
-// menu that was once the best, since one of those may earn more than this one once it's settled.
+// The best menu that was seen, with its offers in the market's order. No allowed menu has a total
+// above the ceiling, which is this menu's own total if the search finished. If it didn't, `beaten`
+// has each menu that was once the best, since one of those may earn more than this one once it's
+// settled.
 pub data Found { menu: Menu, ceiling: Int, beaten: List<Menu> }
 
 pub spec fn Found.menus(self) -> [Menu] { [@menu] + @beaten }
 
-pub spec fn Found.is_allowed(self, market: Market, limit: Int) -> Bool {
+pub spec fn Found.is_allowed(self, market: Market, house: House) -> Bool {
   every menu in @menus() {
-    is_allowed(menu, market, limit) and is_in_order(menu, market.options)
+    house.allows(SpecMap.of(menu), market) and is_in_order(menu, market.options)
   }
 }
 
@@ -52,28 +57,52 @@ pub spec fn Found.is_finished(self, market: Market) -> Bool {
   @ceiling == total_of(market.customers, SpecMap.of(@menu))
 }
 
-pub fn search(market: Market, limit: Size, max_branches: Size?) -> Found {
+// The search can begin with this menu as its best. With no rules, it begins with the empty one.
+pub spec fn can_begin(start: Menu, market: Market, house: House) -> Bool {
+  has_no_mistake(house.rules, market.options)
+    and house.allows(SpecMap.of(start), market)
+    and (house.has_rules() or start.is_empty())
+}
+
+pub fn search(market: Market, house: House, start: Menu, max_branches: Size?) -> Found {
+  proved require can_begin(start, market, house)
   claim never panics
-  claim result.is_allowed(market, limit) and is_ceiling(result.ceiling, market, limit)
+  claim result.is_allowed(market, house)
+    and is_ceiling_under(result.ceiling, market, house.limit, house.rules)
+  claim total_of(market.customers, SpecMap.of(result.menu))
+    >= total_of(market.customers, SpecMap.of(start))
   claim if max_branches is some(most) { Search.visit.calls.size <= most }
   claim if max_branches is none { result.is_finished(market) }
   claim result.is_finished(market) or Search.visit.calls.size == max_branches
 
-  var state = Search(market, limit)
+  var state = Search(market, house, start)
   state.run(max_branches)
   state.found()
 }
 
-fn Search.new(market: Market, limit: Size) -> Search {
+fn Search.new(market: Market, house: House, start: Menu) -> Search {
+  proved require can_begin(start, market, house)
   claim never panics
   claim result.is_valid() and result.has_lost_nothing()
-  claim identical(result.market, market) and result.root.room == limit
+  claim identical(result.market, market) and identical(result.house, house)
+  claim result.best_total >= total_of(market.customers, SpecMap.of(start))
 
-  catalog = Catalog(market)
-  root = Branch.root(market, catalog, limit)
-  proof empty_choice_is_worth_nothing(catalog, market)
-  var state = Search { market: proof_only(market), catalog, root, waiting: [] }
-  ceiling = if limit == 0 { 0 } else { root.plain_bound() }
+  catalog = Catalog(market, has_losses: house.has_rules())
+  quotas = quotas_of(market, house, catalog)
+  root = Branch.root(market, catalog, house.limit)
+  best = catalog.choice_of(start, proof_only(market))
+  var state = Search {
+    market: proof_only(market),
+    house: proof_only(house),
+    best_total: root.total_with(best),
+    catalog,
+    quotas,
+    root,
+    waiting: [],
+    best,
+  }
+
+  ceiling = if house.limit == 0 { 0 } else { root.plain_bound() }
   prove every choice: List<Size> {
     if state.is_allowed(choice) { root.holds(choice) and state.worth(choice) <= ceiling }
   }
@@ -136,8 +165,8 @@ fn Search.visit(edit self, take next: Waiting, slow_laps: Size) {
 
   ceiling = next.ceiling
   var branch = @restored(next.stored)
-  @consider(branch, [])
-  if branch.is_decided() {
+  is_matched = @consider(branch, [])
+  if branch.room == 0 or (is_matched and branch.rankings.is_empty()) {
     proof decided_is_considered(self, branch)
     return
   }
@@ -146,15 +175,14 @@ fn Search.visit(edit self, take next: Waiting, slow_laps: Size) {
   if slots <= 1 {
     last = branch.best_addition(@catalog)
     proof best_completion_is_best(self, branch, last)
-    @consider(branch, last)
-    return
+    if @consider(branch, last) { return }
   }
 
   if is_worth_tuning(branch, slots) {
     spec untuned = branch
     proposed = tune_tolls(edit branch, @catalog, @best_total, slow_laps)
     proof tolls_change_no_value(branch, untuned, @catalog)
-    @consider(branch, proposed)
+    _ = @consider(branch, proposed)
   }
 
   @split(branch, ceiling)
@@ -177,7 +205,7 @@ fn Search.split(edit self, take branch: Branch, ceiling: Int) {
   proved require @is_valid()
     and @is_branch(branch)
     and branch.room > 0
-    and branch.total <= @best_total
+    and (branch.total <= @best_total or not are_kept(@quotas, branch.included))
   claim never panics
   claim @is_valid() and @keeps_all_of(old self) and @adds_none_above(ceiling, old self)
   claim every choice: List<Size> {
@@ -192,7 +220,7 @@ fn Search.split(edit self, take branch: Branch, ceiling: Int) {
   branch.exclude(proof_only(@catalog), offer => bound.with_offer[offer] <= @best_total)
   prove @is_branch(branch)
 
-  offer = most_promising(branch, @catalog) else {
+  offer = (most_promising(branch, @catalog) else @next_at_a_loss(branch)) else {
     proof nothing_gains(self, branch)
     return
   }
@@ -203,6 +231,12 @@ fn Search.split(edit self, take branch: Branch, ceiling: Int) {
 
   @postpone(branch, Int(min(bound.total, ceiling)))
   @postpone(with_offer, Int(min(bound.with_offer[offer], ceiling)))
+}
+
+// When no offer gains, the branch's own menu is its best. If that beats the best so far, it must be
+// against the rules, so the search has to go on adding offers.
+fn Search.next_at_a_loss(self, branch: Branch) -> Size? {
+  if branch.total > @best_total { branch.is_open.find(true) } else { none }
 }
 
 fn Search.postpone(edit self, take branch: Branch, ceiling: Int) {
@@ -230,7 +264,8 @@ fn Search.postpone(edit self, take branch: Branch, ceiling: Int) {
 fn Search.found(self) -> Found {
   proved require @is_valid() and @has_lost_nothing()
   claim never panics
-  claim result.is_allowed(@market, @root.room) and is_ceiling(result.ceiling, @market, @root.room)
+  claim result.is_allowed(@market, @house)
+    and is_ceiling_under(result.ceiling, @market, @house.limit, @house.rules)
   claim @waits_under(result.ceiling)
   claim result.is_finished(@market) or any next in @waiting { next.ceiling == result.ceiling }
   claim identical(result.menu, @catalog.menu_of(@best, @market))
@@ -248,21 +283,24 @@ fn Search.found(self) -> Found {
   found
 }
 
-// Keeps the menu that adds these open offers to a branch's own, if it's the best so far.
-fn Search.consider(edit self, branch: Branch, offers: [Size]) {
+// Keeps the menu that adds these open offers to a branch's own, if it's allowed and the best so
+// far. Returns whether the best so far then earns at least as much.
+fn Search.consider(edit self, branch: Branch, offers: [Size]) -> Bool {
   proved require @is_valid() and @is_branch(branch) and branch.can_add(offers, @catalog)
   claim never panics
   claim @is_valid() and @keeps_all_of(old self) and @best_total >= old @best_total
-  claim @best_total >= branch.value(offers)
-  claim if offers.is_empty() { @best_total >= branch.total }
+  claim result == (@best_total >= branch.value(offers))
+  claim result or not are_kept(@quotas, branch.included + offers)
 
   total = branch.total_with(offers)
   proof completion_has_its_value(self, branch, offers)
-  proof nothing_added(branch)
-  if total > @best_total {
-    @beaten.push(@best)
-    (@best, @best_total) = (branch.included + offers, total)
-  }
+  if total <= @best_total { return true }
+
+  choice = branch.included + offers
+  if not keeps_quotas(@quotas, choice) { return false }
+  @beaten.push(@best)
+  (@best, @best_total) = (choice, total)
+  true
 }
 
 // The open offer that could gain the most, or none if no offer could gain anything.

@@ -1,10 +1,11 @@
 // These call the search itself, since settling its answer could hide a miss.
 import random
-import ./tests/model { plain_best_total, plain_total }
-import ./tests/samples { crowded_market, option, random_market, ranks }
+import ./nearest { nearest_menu }
+import ./tests/model { plain_best_allowed_total, plain_best_total, plain_is_allowed, plain_total }
+import ./tests/samples { crowded_market, option, random_market, random_rules, ranks }
 
 fn searched_total(market: Market, limit: Size) -> Int {
-  menu = search(market, limit, none).menu
+  menu = search(market, House.of_limit(limit), Menu(), none).menu
   expect menu.size <= limit
   plain_total(market, menu)
 }
@@ -41,7 +42,7 @@ test "wherever it stops, the best total is between its menu's and its ceiling" (
   best = plain_best_total(market, limit)
   var branches: Size = 0
   loop {
-    found = search(market, limit, branches)
+    found = search(market, House.of_limit(limit), Menu(), branches)
     total = plain_total(market, found.menu)
     expect total <= best <= found.ceiling
     if total == found.ceiling { break }
@@ -52,9 +53,9 @@ test "wherever it stops, the best total is between its menu's and its ceiling" (
 test "a search visits just as many branches as it's allowed" (seed: u64) {
   var rng = random.new(seed)
   market = crowded_market(edit rng)
-  var stepped = Search(market, 4)
+  var stepped = Search(market, House.of_limit(4), Menu())
   for allowed in 0..6 {
-    var state = Search(market, 4)
+    var state = Search(market, House.of_limit(4), Menu())
     state.run(allowed)
     expect state.found() == stepped.found() and state.waiting.size == stepped.waiting.size
 
@@ -71,7 +72,11 @@ test "branching alone finds the best total, with no tuning to propose it" (seed:
   var rng = random.new(seed)
   market = random_market(edit rng, 6)
   limit = Size(rng.between(1, 6))
-  var state = Search { ..Search(market, limit), kept_whole: Size(rng.below(4)) }
+  var state = Search {
+    ..Search(market, House.of_limit(limit), Menu()),
+    kept_whole: Size(rng.below(4)),
+  }
+
   best = plain_best_total(market, limit)
   while state.waiting.pop() is some(next) {
     state.visit(next, 0)
@@ -86,7 +91,11 @@ test "no branch is abandoned that could beat the best so far by just one" (seed:
   market = random_market(edit rng, Size(rng.between(1, 5)))
   limit = Size(rng.between(1, 5))
   best = plain_best_total(market, limit)
-  var state = Search { ..Search(market, limit), best_total: max(best - 1, 0) }
+  var state = Search {
+    ..Search(market, House.of_limit(limit), Menu()),
+    best_total: max(best - 1, 0),
+  }
+
   if rng.chance(0.5) {
     state.run(none)
   } else {
@@ -94,4 +103,25 @@ test "no branch is abandoned that could beat the best so far by just one" (seed:
   }
 
   expect state.best_total == best
+}
+
+test "under house rules, it finds the best allowed total, with or without tuning" (seed: u64) {
+  var rng = random.new(seed)
+  market = random_market(edit rng, 6, unit: each(1, 600_000_000_000_000), jitter: 3)
+  (limit, rules) = (Size(rng.between(1, 6)), random_rules(edit rng, market))
+  best = plain_best_allowed_total(market, limit, rules) else return
+  house = House(market, limit, rules)
+  var state = Search {
+    ..Search(market, house, nearest_menu(market, house)),
+    kept_whole: Size(rng.below(4)),
+  }
+
+  slow_laps = Size(rng.below(2))
+  while state.waiting.pop() is some(next) {
+    state.visit(next, slow_laps)
+    found = state.found()
+    expect found.ceiling >= best and plain_is_allowed(found.menu, limit, rules)
+  }
+
+  expect state.best_total == best and plain_total(market, state.found().menu) == best
 }

@@ -5,7 +5,7 @@ part of search
 spec fn Search.worth(self, choice: [Size]) -> Int { @catalog.worth(choice, @market) }
 
 spec fn Search.is_allowed(self, choice: [Size]) -> Bool {
-  @catalog.is_choice(choice) and choice.size <= @root.room
+  @catalog.is_choice(choice) and choice.size <= @root.room and are_kept(@quotas, choice)
 }
 
 spec fn Search.is_branch(self, branch: Branch) -> Bool {
@@ -23,6 +23,10 @@ spec fn Search.is_stored(self, stored: Stored) -> Bool {
 // Every branch is true to the market, and the best so far is a real menu with its real total.
 spec fn Search.is_valid(self) -> Bool {
   @catalog.lists(@market.options)
+    and @catalog.has_losses == @house.has_rules()
+    and are_in_catalog(@quotas, @catalog)
+    and stand_for(@quotas, @catalog, @market, @house)
+    and @root.room == @house.limit
     and @root.is_root()
     and @is_branch(@root)
     and @is_allowed(@best)
@@ -56,7 +60,9 @@ spec fn Search.has_lost_nothing(self) -> Bool {
 
 spec fn Search.has_same_task(self, earlier: Search) -> Bool {
   identical(@market, earlier.market)
+    and identical(@house, earlier.house)
     and identical(@catalog, earlier.catalog)
+    and identical(@quotas, earlier.quotas)
     and identical(@root, earlier.root)
 }
 
@@ -207,10 +213,10 @@ proof fn bound_covers_branch(state: Search, branch: Branch, bound: Bound) {
 proof fn highest_is_ceiling(state: Search, ceiling: Int) {
   require state.catalog.lists(state.market.options) and state.has_lost_nothing()
   require state.best_total <= ceiling and every next in state.waiting { next.ceiling <= ceiling }
-  claim is_ceiling(ceiling, state.market, state.root.room)
+  claim is_ceiling_under(ceiling, state.market, state.house.limit, state.house.rules)
 
   prove every menu: Menu {
-    if is_allowed(menu, state.market, state.root.room) {
+    if state.house.allows(SpecMap.of(menu), state.market) {
       total_of(state.market.customers, SpecMap.of(menu)) <= ceiling
     }
   } by {
@@ -228,18 +234,24 @@ proof fn more_steps_continue(state: Search, fewer: Int, more: Int, slow_laps: Si
   }
 }
 
-pub proof fn longer_search_has_it_all(market: Market, limit: Size, fewer: Size, more: Size) {
-  spec shorter = search(market, limit, fewer)
-  spec longer = search(market, limit, more)
+pub proof fn longer_search_has_it_all(
+  market: Market,
+  house: House,
+  first: Menu,
+  fewer: Size,
+  more: Size,
+) {
+  spec shorter = search(market, house, first, fewer)
+  spec longer = search(market, house, first, more)
 
-  require fewer <= more
+  require fewer <= more and can_begin(first, market, house)
 
   claim longer.ceiling <= shorter.ceiling
   claim longer.is_finished(market) or every menu in shorter.menus() {
     any other in longer.menus() { identical(menu, other) }
   }
 
-  start = Search(market, limit)
+  start = Search(market, house, first)
   (early, late) = (start.after(fewer, root_slow_laps), start.after(more, root_slow_laps))
   more_steps_continue(start, fewer, more, root_slow_laps)
   prove identical(shorter, early.found()) and identical(longer, late.found())

@@ -85,6 +85,12 @@ pub fn plain_is_allowed(menu: Menu, limit: Size, rules: HouseRules) -> Bool {
   menu.size <= limit
 }
 
+// This is none if no menu is allowed.
+pub fn plain_best_allowed_total(market: Market, limit: Size, rules: HouseRules) -> Int? {
+  allowed = all_menus(market).filter(menu => plain_is_allowed(menu, limit, rules))
+  allowed.map(menu => plain_total(market, menu)).max()
+}
+
 // The fewest changes with which the other rules can be kept, if they can be.
 pub fn plain_fewest_changes(market: Market, limit: Size, rules: HouseRules) -> Int? {
   others = HouseRules { ..rules, max_changes: none }
