@@ -6,11 +6,14 @@ pub module
 import ./effects
 import ./house as houses { House }
 import ./market as markets
+import ./nearest { is_true_refusal, nearest_menu }
 import ./picks
 import ./report as reports { has_its_effects, is_credited, report_on }
-import ./rules { is_all_listed, is_ceiling, is_valid_menu }
-import ./search as searches { search }
-import ./settle { is_sound, settle, settle_best }
+import ./rules {
+  has_no_mistake, is_all_listed, is_ceiling, is_ceiling_under, is_valid_menu, matches_today,
+}
+import ./search as searches { can_begin, search }
+import ./settle { is_sound, is_sound_under, settle, settle_best }
 import ./trial { Trial }
 
 pub type Price = markets.Price
@@ -23,6 +26,7 @@ pub type Requirement = houses.Requirement
 pub type Category = houses.Category
 pub type HouseRules = houses.HouseRules
 pub type Mistake = houses.Mistake
+pub type InvalidRules = nearest.InvalidRules
 pub type Menu = picks.Menu
 pub type Offer = picks.Offer
 pub type Pick = picks.Pick
@@ -48,8 +52,7 @@ pub fn best_menu(market: Market, limit: Size) -> Report uses nothing {
   claim is_sound(result, market, limit)
   claim is_ceiling(result.total, market, limit)
 
-  house = House.of_limit(limit)
-  settle(market, house, search(market, house, Menu(), none).menu)
+  solve(market, House.of_limit(limit), Menu())
 }
 
 // An unfinished search's menu may not be the best, though no single change improves it. The number
@@ -74,8 +77,71 @@ pub fn best_menu_within(market: Market, limit: Size, max_branches: Size) -> Outc
   claim searches.Search.visit.calls.size <= max_branches
   claim if result is :unfinished(_, _) { searches.Search.visit.calls.size == max_branches }
 
-  house = House.of_limit(limit)
-  found = search(market, house, Menu(), max_branches)
+  solve_within(market, House.of_limit(limit), Menu(), max_branches)
+}
+
+// Like `best_menu`, but among the menus that keep some house rules as well as the limit. It fails
+// if the rules have a mistake, or if no menu keeps them.
+pub fn best_menu_keeping(market: Market, limit: Size, rules: HouseRules) -> Report
+    fails InvalidRules uses nothing {
+  claim never panics
+  claim if fails refusal { is_true_refusal(refusal, market, limit, rules) }
+  claim if succeeds { has_no_mistake(rules, market.options) }
+  claim if succeeds { is_sound_under(result, market, limit, rules) }
+  claim if succeeds { is_ceiling_under(result.total, market, limit, rules) }
+
+  house = House(market, limit, rules) catch mistake { fail :mistake(mistake) }
+  solve(market, house, nearest_menu(market, house))
+}
+
+// Like `best_menu_within`, but with house rules. Whatever `max_branches` is, it fails just when
+// `best_menu_keeping` would, and its menu earns at least as much as today's if that's allowed.
+pub fn best_menu_keeping_within(
+  market: Market,
+  limit: Size,
+  rules: HouseRules,
+  max_branches: Size,
+) -> Outcome fails InvalidRules uses nothing {
+  claim never panics
+  claim if fails refusal { is_true_refusal(refusal, market, limit, rules) }
+  claim if succeeds { has_no_mistake(rules, market.options) }
+  claim if succeeds { is_true_outcome(result, market, limit, rules) }
+  claim if succeeds { matches_today(report_in(result).total, market, limit, rules) }
+
+  // It keeps to its budget, and doesn't give up while any is left.
+  claim searches.Search.visit.calls.size <= max_branches
+  claim if succeeds and result is :unfinished(_, _) {
+    searches.Search.visit.calls.size == max_branches
+  }
+
+  house = House(market, limit, rules) catch mistake { fail :mistake(mistake) }
+  solve_within(market, house, nearest_menu(market, house), max_branches)
+}
+
+spec fn is_true_outcome(outcome: Outcome, market: Market, limit: Int, rules: HouseRules) -> Bool {
+  is_sound_under(report_in(outcome), market, limit, rules) and match outcome {
+    :best(report) => is_ceiling_under(report.total, market, limit, rules)
+    :unfinished(report, ceiling) =>
+      report.total < ceiling and is_ceiling_under(ceiling, market, limit, rules)
+  }
+}
+
+spec fn report_in(outcome: Outcome) -> Report {
+  match outcome {
+    :best(report) | :unfinished(report, _) => report
+  }
+}
+
+fn solve(market: Market, house: House, start: Menu) -> Report {
+  proved require can_begin(start, market, house)
+
+  settle(market, house, search(market, house, start, none).menu)
+}
+
+fn solve_within(market: Market, house: House, start: Menu, max_branches: Size) -> Outcome {
+  proved require can_begin(start, market, house)
+
+  found = search(market, house, start, max_branches)
   report = settle_best(market, house, found.menu, found.beaten)
   if report.total < found.ceiling { :unfinished(report, found.ceiling) } else { :best(report) }
 }

@@ -4,12 +4,12 @@
 // each category that has too few or too many, and last for the limit.
 part proofs/nearest
 
-import ./house { House, Mistake, Requirement }
+import ./house { House, HouseRules, Mistake, Requirement }
 import ./market { Market, Option, Price }
 import ./picks { Menu }
 import ./rules {
-  changes_to, has_listed_prices, has_no_mistake, has_option, is_changed, is_impossible, is_listed,
-  meets, needs_at_least, offered_from,
+  changes_to, fits, has_listed_prices, has_no_mistake, has_option, is_changed, is_impossible,
+  is_listed, meets, needs_at_least, offered_from,
 }
 import ./tally { Tally, growth, same_counts, size_is_count, one_change_moves_counts }
 import ./trial { Change, changed }
@@ -27,20 +27,37 @@ InvalidRules is Shown {
   }
 }
 
+// Whatever a refusal says is true. Each of them means that no menu is allowed, or else the rules
+// have a mistake.
+pub spec fn is_true_refusal(
+  refusal: InvalidRules,
+  market: Market,
+  limit: Int,
+  rules: HouseRules,
+) -> Bool {
+  match refusal {
+    :mistake(_) => not has_no_mistake(rules, market.options)
+    :impossible => has_no_mistake(rules, market.options) and is_impossible(market, limit, rules)
+    :too_few_changes(fewest) => has_no_mistake(rules, market.options)
+      and rules.max_changes is some(most)
+      and most < fewest
+      and needs_at_least(fewest, market, limit, rules)
+      and any menu: Menu {
+        fits(SpecMap.of(menu), market, limit, rules)
+          and changes_to(SpecMap.of(menu), market, rules) == fewest
+      }
+  }
+}
+
 pub fn nearest_menu(market: Market, house: House) -> Menu fails InvalidRules {
   proved require has_no_mistake(house.rules, market.options)
   claim never panics
   claim terminates
-  claim if succeeds { house.allows(SpecMap.of(result), market) }
-  claim if succeeds { is_nearest(result, market, house) }
-  claim never fails :mistake(_)
-  claim if fails :impossible { is_impossible(market, house.limit, house.rules) }
-  claim if fails :too_few_changes(fewest) {
-    house.rules.max_changes is some(most) and most < fewest and any menu: Menu {
-      is_nearest(menu, market, house)
-        and changes_to(SpecMap.of(menu), market, house.rules) == fewest
-    }
+  claim if succeeds {
+    house.allows(SpecMap.of(result), market) and is_nearest(result, market, house)
   }
+
+  claim if fails refusal { is_true_refusal(refusal, market, house.limit, house.rules) }
 
   menu = with_required(market, house) else fail :impossible
   var draft = Draft { tally: Tally(market, house, menu), menu }

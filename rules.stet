@@ -190,6 +190,16 @@ pub spec fn is_ceiling_under(total: Int, market: Market, limit: Int, rules: Hous
   }
 }
 
+// If today's menu is allowed, it earns no more than this.
+pub spec fn matches_today(total: Int, market: Market, limit: Int, rules: HouseRules) -> Bool {
+  every menu: Map<Text, Price> {
+    if keeps(SpecMap.of(menu), market, limit, rules)
+        and changes_to(SpecMap.of(menu), market, rules) == 0 {
+      total_of(market.customers, SpecMap.of(menu)) <= total
+    }
+  }
+}
+
 // No menu would be allowed, whatever the most changes were.
 pub spec fn is_impossible(market: Market, limit: Int, rules: HouseRules) -> Bool {
   every menu: Map<Text, Price> { not fits(SpecMap.of(menu), market, limit, rules) }

@@ -1,0 +1,222 @@
+// The cases that house rules were asked for with, and a comparison with trying every menu.
+import assortment {
+  HouseRules, InvalidRules, Market, Outcome, Price, Report, Requirement, best_menu,
+  best_menu_keeping, best_menu_keeping_within, best_menu_within, evaluate,
+}
+import random
+import ./model {
+  expect_settled, plain_best_allowed_total, plain_fewest_changes, plain_is_allowed, plain_total,
+}
+import ./samples { category, crowded_market, full_cafe, option, random_market, random_rules, ranks }
+
+// Expects all that's promised of each budget from 0 to `most`, given the best total.
+fn expect_budgets(market: Market, limit: Size, rules: HouseRules, best: Int, most: Size) {
+  today = evaluate(market, rules.today.map(((name, amount)) => (name[..], amount)))
+  var last_total = if plain_is_allowed(today.menu, limit, rules) {
+    today.total
+  } else {
+    Int.min_value()
+  }
+
+  var last_ceiling = Int.max_value()
+  for budget in 0..=most {
+    (report, ceiling) = match best_menu_keeping_within(market, limit, rules, budget) {
+      :best(report) => (report, report.total)
+      :unfinished(report, ceiling) => (report, ceiling)
+    }
+
+    expect_settled(report.menu, market, limit, rules)
+    expect report.total == plain_total(market, report.menu)
+    expect last_total <= report.total <= best <= ceiling <= last_ceiling
+    (last_total, last_ceiling) = (report.total, ceiling)
+  }
+}
+
+// The best menu and its total, as in "latte 500, tea 250: 28200".
+fn best(rules: HouseRules, limit: Size = 3, market: Market = full_cafe()) -> Text {
+  report = best_menu_keeping(market, limit, rules)
+  expect_budgets(market, limit, rules, report.total, 20)
+  "{report.menu.map((name, price) => "{name} {price.amount}").join(", ")}: {report.total}"
+}
+
+fn expect_refusal(
+  refusal: InvalidRules,
+  rules: HouseRules,
+  limit: Size = 3,
+  market: Market = full_cafe(),
+) {
+  expect best_menu_keeping(market, limit, rules) fails told and told == refusal
+  for budget in 0..=20 {
+    expect best_menu_keeping_within(market, limit, rules, budget) fails told and told == refusal
+  }
+}
+
+fn required(option: Str, amount: Int? = none) -> Requirement { Requirement { option, amount } }
+
+test "a required option is offered though it steals, and the report says what that costs" {
+  expect best(HouseRules {}) == "latte 500, tea 250: 28200"
+  expect best(HouseRules { required: [required("drip")] }) == "latte 400, drip 200: 20500"
+
+  rules = HouseRules { required: [required("drip"), required("latte", 500)] }
+  expect best(rules) == "latte 500, drip 200: 12500"
+
+  effects = best_menu_keeping(full_cafe(), 3, rules).effects
+  expect effects.size == 7
+  expect effects[0].change == :reprice(Price { amount: 400, margin: 250 })
+    and effects[0].gain == 8000
+  expect effects[2].option == "drip" and effects[2].change == :drop and effects[2].gain == 12_000
+}
+
+test "a category gets from its least to its most" {
+  expect best(HouseRules { categories: [category("water soda", 1, 2)] })
+    == "latte 500, tea 250, soda 150: 28200"
+  expect best(HouseRules { categories: [category("water soda", 2, 2)] })
+    == "latte 500, water 50, soda 150: 24400"
+  expect best(HouseRules { categories: [category("latte drip tea", 0, 1)] }) == "latte 500: 24500"
+}
+
+fn best_with_changes(max_changes: Size?) -> Text {
+  today: List<(Text, Int)> = [
+    ("latte", 400),
+    ("drip", 200),
+    ("tea", 300),
+    ("water", 50),
+    ("soda", 150),
+  ]
+  best(HouseRules { today, max_changes }, 5)
+}
+
+test "each change that's allowed is put to its best use, and none is made for nothing" {
+  expect best_with_changes(0) == "latte 400, drip 200, tea 300, water 50, soda 150: 20200"
+  expect best_with_changes(1) == "latte 400, drip 200, water 50, soda 150: 20400"
+  expect best_with_changes(2) == "latte 500, tea 300, water 50, soda 150: 23200"
+  expect best_with_changes(3) == "latte 500, tea 250, water 50, soda 150: 28100"
+  expect best_with_changes(4) == "latte 500, tea 250, soda 150: 28200"
+  expect best_with_changes(5) == "latte 500, tea 250, soda 150: 28200"
+  expect best_with_changes(none) == "latte 500, tea 250, soda 150: 28200"
+}
+
+test "if today's menu breaks the rules, I'm told how many changes would do" {
+  rules = HouseRules {
+    required: [required("latte", 500)],
+    categories: [category("water soda", 1, 2)],
+    today: [("latte", 400), ("drip", 200), ("tea", 300)],
+  }
+
+  expect_refusal(:too_few_changes(3), HouseRules { ..rules, max_changes: 2 })
+  expect best(HouseRules { ..rules, max_changes: 3 }) == "latte 500, tea 300, soda 150: 23300"
+  expect best(HouseRules { ..rules, max_changes: 4 }) == "latte 500, tea 250, soda 150: 28200"
+}
+
+test "rules that no number of changes could keep are impossible" {
+  max_changes: Size? = if each(true, false) { 0 } else { none }
+  crowded = HouseRules {
+    required: [required("latte")],
+    categories: [category("water soda", 2, 2)],
+    max_changes,
+  }
+
+  expect_refusal(:impossible, crowded, 2)
+  expect_refusal(:impossible, HouseRules {
+    categories: [category("water soda", 3, 4)],
+    max_changes,
+  })
+
+  banned = HouseRules {
+    required: [required("drip")],
+    categories: [category("drip", 0, 0)],
+    max_changes,
+  }
+
+  expect_refusal(:impossible, banned)
+}
+
+test "a mistake is refused by name, even if the rules are impossible too" {
+  limit = Size(each(0, 3))
+  expect_refusal(
+    :mistake(:unknown_option("mocha")),
+    HouseRules { required: [required("mocha")] },
+    limit,
+  )
+  expect_refusal(
+    :mistake(:not_listed("latte", 450)),
+    HouseRules { required: [required("latte", 450)] },
+    limit,
+  )
+
+  overlapping = [category("tea drip", 1, 2), category("tea soda", 1, 2)]
+  expect_refusal(:mistake(:categorized_twice("tea")), HouseRules { categories: overlapping }, limit)
+  expect_refusal(
+    :mistake(:least_above_most("tea drip")),
+    HouseRules { categories: [category("tea drip", 2, 1)] },
+    limit,
+  )
+  expect_refusal(
+    :mistake(:offered_twice("latte")),
+    HouseRules { today: [("latte", 400), ("latte", 500)] },
+    limit,
+  )
+}
+
+test "a small loss is offered if it draws customers from a larger one that's required" {
+  market = Market([option("a", [(10, -20)]), option("b", [(10, -5)])], [ranks(5, ["b", "a"])])
+  rules = HouseRules { required: [required("a")] }
+  expect best(rules, 1, market) == "a 10: -100"
+  expect best(rules, 2, market) == "a 10, b 10: -25"
+}
+
+test "a total may be as low as a market allows, and rules may have any numbers" {
+  most = (1 << 62) - 1
+  market =
+    Market([option("gift", [(0, -most)]), option("gem", [(1, most)])], [ranks(1, ["gem", "gift"])])
+  rules = HouseRules { categories: [category("gift", 1, 1 << 56)], max_changes: 1 << 56 }
+  expect best(rules, 1, market) == "gift 0: {-most}"
+  expect best(rules, 1 << 56, market) == "gift 0, gem 1: {most}"
+  expect_refusal(
+    :impossible,
+    HouseRules { categories: [category("gift", 1 << 56, 1 << 56)] },
+    1 << 56,
+    market,
+  )
+}
+
+fn expect_same_as_trying_every_menu(market: Market, limit: Size, rules: HouseRules) {
+  best_total = plain_best_allowed_total(market, limit, rules) else {
+    refusal: InvalidRules = match plain_fewest_changes(market, limit, rules) {
+      some(fewest) => :too_few_changes(Size(fewest))
+      none => :impossible
+    }
+
+    expect_refusal(refusal, rules, limit, market)
+    return
+  }
+
+  report = best_menu_keeping(market, limit, rules)
+  expect plain_total(market, report.menu) == best_total
+  expect evaluate(market, report.menu.map((name, price) => (name[..], price.amount))) == report
+  expect_settled(report.menu, market, limit, rules)
+  expect_budgets(market, limit, rules, best_total, 4)
+}
+
+test "no allowed menu of an untidy market beats the best one" (seed: u64) {
+  var rng = random.new(seed)
+  unit = if rng.chance(0.2) { 600_000_000_000_000 } else { 1 }
+  market = random_market(edit rng, Size(rng.between(1, 6)), unit, jitter: 3)
+  expect_same_as_trying_every_menu(market, Size(rng.below(7)), random_rules(edit rng, market))
+}
+
+test "no allowed menu of a crowded market beats the best one" (seed: u64) {
+  set_time_limit(120s)
+  var rng = random.new(seed)
+  market = crowded_market(edit rng)
+  expect_same_as_trying_every_menu(market, Size(rng.between(2, 6)), random_rules(edit rng, market))
+}
+
+test "empty rules give the same answers as none" (seed: u64) {
+  var rng = random.new(seed)
+  market = if rng.chance(0.5) { crowded_market(edit rng) } else { random_market(edit rng, 7) }
+  (limit, budget) = (Size(rng.below(6)), Size(rng.below(4)))
+  expect best_menu_keeping(market, limit, HouseRules {}) == best_menu(market, limit)
+  expect best_menu_keeping_within(market, limit, HouseRules {}, budget)
+    == best_menu_within(market, limit, budget)
+}
