@@ -6,38 +6,45 @@
 // they all have the same menu the tolls cancel out, so the sum of what each could get at best is a
 // bound, whatever the tolls are. This is a Lagrangian relaxation. tolls.stet looks for tolls that
 // make it low, and this file works it out exactly.
+//
+// A quota is relaxed in the same way. The seller pays a fee for each unit of its load, and is paid
+// that fee for each unit that it allows, so no menu that keeps the quota loses by it. A negative
+// fee does the same for a quota's least.
 part proofs/bound
 
 import ./branch { Branch, Place, first_ones_are_in_range, gain_in, gains_in, upside, upsides }
 import ./catalog { Catalog }
 import ./market { max_total }
+import ./quotas { Quota, Term, are_in_catalog, are_kept, has_same_offers, is_kept, load_of }
 
 // Tolls need fractions of a unit of money, so sums here have this many binary places.
 const fraction_bits = 20
 
-// A branch's tolls may come to this much in all, ignoring signs, so that every sum fits in an i128.
-// Even shared among 2^40 places, it leaves each more than any gain could be.
+// A branch's tolls may come to this much in all, ignoring signs, and so may its fees, so that every
+// sum fits in an i128. Even shared among 2^40 places, it leaves each more than any gain could be.
 const max_tolls: i128 = 1 << 123
 
-// No menu of the branch has a total above `total`, and none that has an open offer has one above
-// that offer's `with_offer`.
+// No allowed menu of the branch has a total above `total`, and none that has an open offer has one
+// above that offer's `with_offer`.
 pub data Bound { total: i128, with_offer: List<i128> }
 
-// The bound is right for each way to add open offers to the branch's own.
-pub spec fn Bound.covers(self, branch: Branch, catalog: Catalog) -> Bool {
+// The bound is right for each way to add open offers to the branch's own that keeps the quotas.
+pub spec fn Bound.covers(self, branch: Branch, catalog: Catalog, quotas: [Quota]) -> Bool {
   @with_offer.size == catalog.option_of.size and every added: List<Size> {
-    if catalog.is_choice(added) and added.size <= branch.room {
+    if branch.can_add(added, catalog) and are_kept(quotas, branch.included + added) {
       branch.value(added) <= @total
         and every offer in added { branch.value(added) <= @with_offer[offer] }
     }
   }
 }
 
-pub fn bound_of(branch: Branch, catalog: Catalog) -> Bound {
+// There's a fee for each quota.
+pub fn bound_of(branch: Branch, catalog: Catalog, quotas: [Quota], fees: [F64]) -> Bound {
   require branch.room > 0
   proved require catalog.is_valid() and branch.is_valid(catalog)
+  proved require are_in_catalog(quotas, catalog) and fees.size == quotas.size
   claim never panics
-  claim result.covers(branch, catalog)
+  claim result.covers(branch, catalog, quotas)
 
   var total = fixed(branch.total)
   var takings = List.filled(catalog.offers.size, i128(0))
@@ -59,14 +66,16 @@ pub fn bound_of(branch: Branch, catalog: Catalog) -> Bound {
     total += most_from(ranking, allowance, edit takings, proof_only(catalog))
   }
 
+  total += charge_fees(branch, quotas, fees, edit takings, proof_only(catalog))
+
   // The seller takes each option at its best price, and then the best options that fit.
   by_option = best_takings(takings, catalog)
   (collected, weakest) = best_that_fit(by_option, branch.room)
   total += collected
 
   // An offer that the seller has to take displaces its option's best price, or the weakest option.
-  prove every taking in takings { -max_tolls <= taking <= max_tolls }
-  prove every most in by_option { most <= max_tolls }
+  prove every taking in takings { -2 * max_tolls <= taking <= 2 * max_tolls }
+  prove every most in by_option { most <= 2 * max_tolls }
   var with_offer = List<i128>()
   for offer, taking in takings {
     invariant with_offer.size == offer and every at, most in with_offer {
@@ -79,7 +88,7 @@ pub fn bound_of(branch: Branch, catalog: Catalog) -> Bound {
   }
 
   prove every added: List<Size> {
-    if catalog.is_choice(added) and added.size <= branch.room {
+    if branch.can_add(added, catalog) and are_kept(quotas, branch.included + added) {
       in_fixed(branch.value(added)) <= total and every offer in added {
         in_fixed(branch.value(added))
           <= total - max(by_option[catalog.option_of[offer]], weakest) + takings[offer]
@@ -90,6 +99,33 @@ pub fn bound_of(branch: Branch, catalog: Catalog) -> Bound {
   }
 
   Bound { total: total >> fraction_bits, with_offer }
+}
+
+// Takes the fees out of the open offers' takings, and returns what the seller is paid for the load
+// that the quotas still allow.
+fn charge_fees(
+  branch: Branch,
+  quotas: [Quota],
+  fees: [F64],
+  edit takings: [i128],
+  catalog: ProofOnly<Catalog>,
+) -> i128 {
+  if quotas.is_empty() { return 0 }
+  included = Set.of(branch.included)
+  allowance = max_tolls / quotas.size
+  var paid: i128 = 0
+  for at, quota in quotas {
+    wanted = fixed_toll(fees[at])
+    spare = i128(if wanted > 0 { quota.most } else { quota.least }) - quota.load(included)
+    largest_fee = allowance / (quota.terms.size + spare.abs() + 1)
+    fee = wanted.clamp(-largest_fee, largest_fee)
+    paid += fee * spare
+    for term in quota.terms {
+      if branch.is_open[term.offer] { takings[term.offer] -= fee * term.weight }
+    }
+  }
+
+  paid
 }
 
 // What each option takes at its best price, or 0 if it's better left off.
@@ -113,17 +149,17 @@ fn best_takings(takings: [i128], catalog: Catalog) -> List<i128> {
 // room.
 fn best_that_fit(by_option: [i128], room: Size) -> (i128, i128) {
   proved require room > 0 and every most in by_option { most >= 0 }
-  proved require by_option.sum() <= max_tolls
+  proved require by_option.sum() <= 2 * max_tolls
   claim never panics
-  claim 0 <= result.0 <= max_tolls and result.1 <= max_tolls
+  claim 0 <= result.0 <= 2 * max_tolls and result.1 <= 2 * max_tolls
   claim result.1 >= 0 and result.0 == room * result.1 + surplus(by_option, result.1)
 
   best_first = by_option.sorted().reversed()
   weakest = best_first.get(room - 1) else 0
   prove surplus(best_first, weakest) == surplus(by_option, weakest)
   proof first_ones_have_the_surplus(best_first, min(room, best_first.size), weakest)
-  prove best_first.sum() <= max_tolls
-  prove every done in 0..=best_first.size { 0 <= best_first[..done].sum() <= max_tolls }
+  prove best_first.sum() <= 2 * max_tolls
+  prove every done in 0..=best_first.size { 0 <= best_first[..done].sum() <= 2 * max_tolls }
   (best_first.first_items(room).sum(), weakest)
 }
 

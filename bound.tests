@@ -1,8 +1,10 @@
 import random
+import ./house { House }
 import ./market { Market }
 import ./picks { Menu }
+import ./quotas { keeps_quotas, quotas_of }
 import ./tests/model { plain_total }
-import ./tests/samples { option, random_market, ranks }
+import ./tests/samples { option, random_market, random_rules, ranks }
 import ./tolls { tune_tolls }
 
 // Includes and excludes a few offers at random. Returns the branch and the offers still open in it.
@@ -54,7 +56,7 @@ test "whatever the tolls, no menu of a branch beats its bounds" (seed: u64, toll
     }
   }
 
-  bound = bound_of(branch, catalog)
+  bound = bound_of(branch, catalog, [], [])
   for added in completions(branch, catalog, open) {
     offers = (branch.included + added).map(offer => catalog.offers[offer])
     menu: Menu = Map.of(offers, offer => (offer.option, offer.price))
@@ -62,6 +64,31 @@ test "whatever the tolls, no menu of a branch beats its bounds" (seed: u64, toll
     expect branch.total_with(added) == total
     expect total <= bound.total and added.all(offer => total <= bound.with_offer[offer])
   }
+}
+
+test "whatever the fees, no allowed menu of a branch beats its bounds" (seed: u64, odd_fee: F64) {
+  var rng = random.new(seed)
+  market = random_market(edit rng, 5)
+  catalog = Catalog(market, has_losses: true)
+  quotas = quotas_of(market, House(market, 5, random_rules(edit rng, market)), catalog)
+  (branch, open) = random_branch(edit rng, market, catalog)
+  fees = quotas.map(_ => if rng.chance(0.1) { odd_fee } else { 50.0 * rng.normal() })
+  bound = bound_of(branch, catalog, quotas, fees)
+  for added in completions(branch, catalog, open) {
+    if not keeps_quotas(quotas, branch.included + added) { continue }
+    total = branch.total_with(added)
+    expect total <= bound.total and added.all(offer => total <= bound.with_offer[offer])
+  }
+}
+
+test "a fee makes the bound see a quota" {
+  market = Market([option("gift", [(0, -7)])], [ranks(1, ["gift"])])
+  catalog = Catalog(market, has_losses: true)
+  var root = Branch.root(market, catalog, 1)
+  root.rankings[0][0].toll = -7.0
+  required = Quota { kind: :requirement, terms: [Term { offer: 0, weight: 1 }], least: 1, most: 1 }
+  expect bound_of(root, catalog, [required], [0.0]).total == 0
+  expect bound_of(root, catalog, [required], [-7.0]).total == -7
 }
 
 test "a branch is the same after it's packed and unpacked" (seed: u64) {
@@ -79,16 +106,16 @@ test "a branch's figures are exact from the lowest total to the highest" {
   catalog = Catalog(market, has_losses: true)
   with_gift = Branch.root(market, catalog, 2).including(1, catalog)
   expect with_gift.total == -max_total and with_gift.total_with([0]) == max_total
-  expect bound_of(with_gift, catalog).total == max_total
+  expect bound_of(with_gift, catalog, [], []).total == max_total
 }
 
 // The root's bound before its tolls are tuned, and after.
 fn root_bounds(market: Market, limit: Size) -> (i128, i128) {
   catalog = Catalog(market)
   var root = Branch.root(market, catalog, limit)
-  before = bound_of(root, catalog).total
+  before = bound_of(root, catalog, [], []).total
   _ = tune_tolls(edit root, catalog, 0, 10)
-  (before, bound_of(root, catalog).total)
+  (before, bound_of(root, catalog, [], []).total)
 }
 
 test "tuned tolls make the bound see the limit" {

@@ -214,7 +214,7 @@ fn Search.split(edit self, take branch: Branch, ceiling: Int) {
     }
   }
 
-  bound = bound_of(branch, @catalog)
+  bound = bound_of(branch, @catalog, @quotas, List.filled(@quotas.size, 0.0))
   proof bound_covers_branch(self, branch, bound)
   if bound.total <= @best_total { return }
   branch.exclude(proof_only(@catalog), offer => bound.with_offer[offer] <= @best_total)

@@ -198,7 +198,7 @@ proof fn nothing_gains(state: Search, branch: Branch) {
 }
 
 proof fn bound_covers_branch(state: Search, branch: Branch, bound: Bound) {
-  require state.is_branch(branch) and bound.covers(branch, state.catalog)
+  require state.is_branch(branch) and bound.covers(branch, state.catalog, state.quotas)
   claim every choice: List<Size> {
     if state.is_allowed(choice) and branch.holds(choice) {
       state.worth(choice) <= bound.total and every offer in choice {
