@@ -3,6 +3,7 @@ import ./house { House }
 import ./market { Market }
 import ./picks { Menu }
 import ./quotas { keeps_quotas, quotas_of }
+import ./seller { Seller }
 import ./tests/model { plain_total }
 import ./tests/samples { option, random_market, random_rules, ranks }
 import ./tolls { tune_tolls }
@@ -48,7 +49,10 @@ test "whatever the tolls, no menu of a branch beats its bounds" (seed: u64, toll
   catalog = Catalog(market, has_losses: rng.chance(0.5))
   (start, open) = random_branch(edit rng, market, catalog)
   var branch = start
-  if tolls is not :untouched { _ = tune_tolls(edit branch, catalog, 0, 2) }
+  if tolls is not :untouched {
+    _ = tune_tolls(edit branch, catalog, Seller(branch, catalog, []), 0, 2)
+  }
+
   for edit ranking in branch.rankings {
     for edit place in ranking {
       if tolls is :scattered { place.toll += 20.0 * rng.normal() }
@@ -114,7 +118,7 @@ fn root_bounds(market: Market, limit: Size) -> (i128, i128) {
   catalog = Catalog(market)
   var root = Branch.root(market, catalog, limit)
   before = bound_of(root, catalog, [], []).total
-  _ = tune_tolls(edit root, catalog, 0, 10)
+  _ = tune_tolls(edit root, catalog, Seller(root, catalog, []), 0, 10)
   (before, bound_of(root, catalog, [], []).total)
 }
 

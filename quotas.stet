@@ -13,8 +13,11 @@ pub data Term { offer: Size, weight: Weight }
 
 pub type Kind = requirement | category | changes
 
+// Sizes and counts of offers, and their differences, are all far inside this range.
+pub type Load = Int where -(1 << 58) <= it <= 1 << 58
+
 // A choice keeps a quota if its *load*, the sum of its offers' weights, is in this range.
-pub data Quota { kind: Kind, terms: List<Term>, least: Int, most: Int }
+pub data Quota { kind: Kind, terms: List<Term>, least: Load, most: Load }
 
 pub spec fn load_of(terms: [Term], choice: [Size]) -> Int {
   terms.sum(term => if choice.has(term.offer) { Int(term.weight) } else { 0 })

@@ -7,13 +7,15 @@ import ./branch {
   Branch, Packed, Place, first_ones_are_in_range, is_scope, is_within, tolls_change_no_value,
   upside, upsides,
 }
+import ./by_hand { improve_by_hand }
 import ./catalog { Catalog, some_choice_is_as_good }
 import ./house { House }
 import ./market { Market }
 import ./picks { Menu }
 import ./quotas { Quota, are_in_catalog, are_kept, keeps_quotas, quotas_of, stand_for }
 import ./rules { has_no_mistake, is_ceiling_under, is_in_order, total_of }
-import ./tolls { is_worth_tuning, tune_tolls }
+import ./seller { Seller }
+import ./tolls { fees_of, is_worth_tuning, tune_tolls }
 
 // A branch inherits its parent's tolls, so only the root needs patient tuning.
 const root_slow_laps = 10
@@ -102,6 +104,10 @@ fn Search.new(market: Market, house: House, start: Menu) -> Search {
     best,
   }
 
+  if house.has_rules() {
+    _ = state.consider(root, improve_by_hand(root, state.catalog, state.quotas, state.best))
+  }
+
   ceiling = if house.limit == 0 { 0 } else { root.plain_bound() }
   prove every choice: List<Size> {
     if state.is_allowed(choice) { root.holds(choice) and state.worth(choice) <= ceiling }
@@ -171,6 +177,7 @@ fn Search.visit(edit self, take next: Waiting, slow_laps: Size) {
     return
   }
 
+  if not @narrow(edit branch) { return }
   slots = branch.slots(@catalog)
   if slots <= 1 {
     last = branch.best_addition(@catalog)
@@ -178,14 +185,16 @@ fn Search.visit(edit self, take next: Waiting, slow_laps: Size) {
     if @consider(branch, last) { return }
   }
 
+  seller = Seller(branch, @catalog, @quotas)
   if is_worth_tuning(branch, slots) {
     spec untuned = branch
-    proposed = tune_tolls(edit branch, @catalog, @best_total, slow_laps)
+    proposed = tune_tolls(edit branch, @catalog, seller, @best_total, slow_laps)
     proof tolls_change_no_value(branch, untuned, @catalog)
     _ = @consider(branch, proposed)
   }
 
-  @split(branch, ceiling)
+  fees = if @quotas.is_empty() { [] } else { fees_of(branch, @catalog, seller) }
+  @split(branch, fees, ceiling)
 }
 
 fn Search.restored(self, take stored: Stored) -> Branch {
@@ -200,8 +209,26 @@ fn Search.restored(self, take stored: Stored) -> Branch {
   }
 }
 
+// Excludes the offers that the quotas leave no way to add. Returns false if they leave no menu at
+// all.
+fn Search.narrow(self, edit branch: Branch) -> Bool {
+  if @quotas.is_empty() { return true }
+  bare = Branch {
+    included: branch.included,
+    is_open: branch.is_open,
+    total: 0,
+    room: branch.room,
+    rankings: [],
+  }
+
+  bound = bound_of(bare, @catalog, @quotas, Seller(bare, @catalog, @quotas).strict_fees(@catalog))
+  if bound.total < 0 { return false }
+  branch.exclude(proof_only(@catalog), offer => bound.with_offer[offer] < 0)
+  true
+}
+
 // Postpones the parts of a branch that have and lack one offer, unless neither could be the best.
-fn Search.split(edit self, take branch: Branch, ceiling: Int) {
+fn Search.split(edit self, take branch: Branch, fees: [F64], ceiling: Int) {
   proved require @is_valid()
     and @is_branch(branch)
     and branch.room > 0
@@ -214,7 +241,7 @@ fn Search.split(edit self, take branch: Branch, ceiling: Int) {
     }
   }
 
-  bound = bound_of(branch, @catalog, @quotas, List.filled(@quotas.size, 0.0))
+  bound = bound_of(branch, @catalog, @quotas, fees)
   proof bound_covers_branch(self, branch, bound)
   if bound.total <= @best_total { return }
   branch.exclude(proof_only(@catalog), offer => bound.with_offer[offer] <= @best_total)

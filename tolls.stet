@@ -9,6 +9,7 @@ import ./branch {
 }
 import ./catalog { Catalog }
 import ./market { max_total }
+import ./seller { Choice, Seller }
 
 // The share of a toll's last move that carries into its next, which damps zigzags.
 const momentum = 0.8
@@ -34,6 +35,7 @@ fn open_count(branch: Branch) -> Size { branch.is_open.count(is_open => is_open)
 pub fn tune_tolls(
   edit branch: Branch,
   catalog: Catalog,
+  seller: Seller,
   total_to_beat: Int,
   slow_laps: Size,
 ) -> List<Size> {
@@ -46,9 +48,9 @@ pub fn tune_tolls(
 
   branch.tuned_with = open_count(branch)
   weights = weights_of(branch)
-  var lowest = choose_start(edit branch, catalog, weights)
+  var lowest = choose_start(edit branch, catalog, seller, weights)
   var takings = takings_of(branch, catalog, place => place.toll)
-  var best = List<Size>(), best_gain = 0
+  var best = List<Size>(), best_gain = min(total_to_beat - branch.total, 0)
   var goal = 0.0, pace = 1.0, slow = 0
   while slow < slow_laps {
     invariant branch.is_same_but_for_tolls(old branch) and branch.can_add(best, catalog)
@@ -60,9 +62,9 @@ pub fn tune_tolls(
       invariant takings.size == catalog.offers.size
 
       proof tolls_keep_range(branch, old branch)
-      chosen = sellers_choice(takings, catalog, branch)
+      chosen = seller.choose(takings, catalog, branch)
       round = compare_choices(edit branch, weights, chosen, takings)
-      if round.gain > best_gain { (best, best_gain) = (chosen, round.gain) }
+      if round.gain > best_gain { (best, best_gain) = (chosen.offers, round.gain) }
 
       // Totals are whole numbers, so a bound that's less than 1 above the goal is low enough.
       goal = F64(max(total_to_beat - branch.total, best_gain))
@@ -80,24 +82,28 @@ pub fn tune_tolls(
   best
 }
 
+// The fees for the quotas that give the lowest bound with a branch's tolls.
+pub fn fees_of(branch: Branch, catalog: Catalog, seller: Seller) -> List<F64> {
+  seller.choose(takings_of(branch, catalog, place => place.toll), catalog, branch).fees
+}
+
 // Starts from the inherited tolls, no tolls or full ones, and returns the lowest of their bounds.
 // No tolls are exact if there's room for every type's best offer, and full ones if none compete.
-fn choose_start(edit branch: Branch, catalog: Catalog, weights: [F64]) -> F64 {
+fn choose_start(edit branch: Branch, catalog: Catalog, seller: Seller, weights: [F64]) -> F64 {
   proved require catalog.is_valid() and branch.is_valid(catalog)
   proved require weights.size == branch.rankings.size
   claim never panics
   claim branch.is_same_but_for_tolls(old branch)
 
   takings = takings_of(branch, catalog, place => place.toll)
-  chosen = sellers_choice(takings, catalog, branch)
+  chosen = seller.choose(takings, catalog, branch)
   inherited = compare_choices(edit branch, weights, chosen, takings).bound
 
   var free = 0.0
   for ranking in branch.rankings { free += F64(highest_gain(ranking)) }
 
-  var full = 0.0
   full_takings = takings_of(branch, catalog, full_toll)
-  for offer in sellers_choice(full_takings, catalog, branch) { full += full_takings[offer] }
+  full = seller.choose(full_takings, catalog, branch).taken(full_takings)
 
   if inherited < min(free, full) { return inherited }
   for edit ranking in branch.rankings {
@@ -158,54 +164,19 @@ fn move_tolls(edit branch: Branch, weights: [F64], step: F64, edit takings: [F64
   }
 }
 
-// The open offers that take the most in tolls, with one price for each option. The catalog keeps an
-// option's offers together.
-fn sellers_choice(takings: [F64], catalog: Catalog, branch: Branch) -> List<Size> {
-  proved require catalog.is_valid() and takings.size == branch.is_open.size == catalog.offers.size
-  claim never panics
-  claim branch.can_add(result, catalog)
-
-  var chosen = List<Size>()
-  for offer, taking in takings {
-    invariant every each in chosen { each < offer and branch.is_open[each] }
-    invariant every at in 0..chosen.size {
-      every earlier in 0..at {
-        catalog.option_of[chosen[earlier]] < catalog.option_of[chosen[at]]
-      }
-    }
-
-    if taking <= 0.0 or not branch.is_open[offer] { continue }
-    if edit chosen.last() is some(rival) and catalog.option_of[rival] == catalog.option_of[offer] {
-      if taking > takings[rival] { rival = offer }
-    } else {
-      chosen.push(offer)
-    }
-  }
-
-  if chosen.size > branch.room {
-    chosen.sort_by(offer => -takings[offer])
-    chosen.truncate(branch.room)
-  }
-
-  chosen
-}
-
 // `bound` estimates the most that the branch can still gain, and `gain` is what the seller's choice
 // really does. `disagreement` is the weighted sum of the drifts' squares.
 data Round { bound: F64, gain: Int, disagreement: F64 }
 
-fn compare_choices(edit branch: Branch, weights: [F64], chosen: [Size], takings: [F64]) -> Round {
+fn compare_choices(edit branch: Branch, weights: [F64], chosen: Choice, takings: [F64]) -> Round {
   proved require weights.size == branch.rankings.size and has_offers_below(branch, takings.size)
-  proved require branch.is_in_range() and every offer in chosen { offer < takings.size }
+  proved require branch.is_in_range() and every offer in chosen.offers { offer < takings.size }
   claim never panics
   claim branch.is_same_but_for_tolls(old branch)
 
-  var round = Round { bound: 0.0, gain: 0, disagreement: 0.0 }
+  var round = Round { bound: chosen.taken(takings), gain: 0, disagreement: 0.0 }
   var is_chosen = List.filled(takings.size, false)
-  for offer in chosen {
-    is_chosen[offer] = true
-    round.bound += takings[offer]
-  }
+  for offer in chosen.offers { is_chosen[offer] = true }
 
   for at, edit ranking in branch.rankings {
     invariant -downsides((old branch).rankings[..at])
@@ -214,6 +185,7 @@ fn compare_choices(edit branch: Branch, weights: [F64], chosen: [Size], takings:
 
     proof first_ones_are_in_range(old branch, at)
     round.gain += drift_from_seller(edit ranking, is_chosen)
+    if not chosen.lean.is_empty() { drift_from_lean(edit ranking, chosen.lean) }
     round.bound += drift_from_type(edit ranking)
     var squares = 0.0
     for place in ranking { squares += place.drift * place.drift }
@@ -238,6 +210,14 @@ fn drift_from_seller(edit ranking: [Place], is_chosen: [Bool]) -> Int {
   }
 
   gain
+}
+
+fn drift_from_lean(edit ranking: [Place], lean: [F64]) {
+  proved require every place in ranking { place.offer < lean.size }
+  claim never panics
+  claim has_same_places(ranking, old ranking)
+
+  for edit place in ranking { place.drift -= lean[place.offer] }
 }
 
 // Pushes up the tolls of the offers that the type would like to see, and returns what it would

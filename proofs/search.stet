@@ -115,10 +115,6 @@ spec fn are_tallied(gains: [Int], rankings: [List<Place>], is_open: [Bool]) -> B
     }
 }
 
-proof fn empty_choice_is_worth_nothing(catalog: Catalog, market: Market) {
-  claim catalog.worth([], market) == 0
-}
-
 proof fn nothing_added(branch: Branch) { claim branch.value([]) == branch.total }
 
 // A choice's included offers are in no ranking.

@@ -1,0 +1,181 @@
+// The seller's side of the bound: which open offers take the most in tolls, and which fees for the
+// quotas make the bound see that. Any fees give a true bound, so nothing here can make an answer
+// wrong, and it's free to use floats.
+//
+// The limit, the categories and the requirements nest, so taking the best offers first is right for
+// those. The changes cut across them, so they get a fee, which is raised until there are few
+// enough.
+import ./branch { Branch }
+import ./catalog { Catalog }
+import ./quotas { Quota, are_in_catalog }
+import ./slack { Good, Slack, goods_of }
+
+// The goods are a branch's open offers. It needs none if there are no quotas.
+pub type Seller { goods: List<Good>, slack: Slack }
+
+// The seller's offers. If a mix of two menus would take more and keep the quotas on average, `lean`
+// has how far each offer's share in that mix is above its share here. Otherwise it's empty.
+pub data Choice { offers: List<Size>, lean: List<F64> = [], fees: List<F64> = [] }
+
+// What the mix takes.
+pub fn Choice.taken(self, takings: [F64]) -> F64 {
+  var taken = 0.0
+  for offer in @offers { taken += takings[offer] }
+  for offer, share in @lean { taken += share * takings[offer] }
+  taken
+}
+
+pub fn Seller.new(branch: Branch, catalog: Catalog, quotas: [Quota]) -> Seller {
+  var goods = if quotas.is_empty() { List<Good>() } else { goods_of(catalog, quotas) }
+  goods.retain(good => branch.is_open[good.offer])
+  Seller { goods, slack: Slack(quotas, branch.included, branch.room) }
+}
+
+// The open offers that take the most in tolls, with one price for each option. They keep the quotas
+// if any can.
+pub fn Seller.choose(self, takings: [F64], catalog: Catalog, branch: Branch) -> Choice {
+  if @slack.ranges.size == 1 {
+    return Choice { offers: free_choice(takings, catalog, branch) }
+  }
+
+  var largest = 1.0
+  for good in @goods { largest = max(largest, takings[good.offer].abs()) }
+  var over = @sell(takings, 0.0, 4.0 * largest)
+  if over.changes <= @slack.changes { return Choice { offers: over.offers, fees: over.fees } }
+
+  // Each try is at the fee that makes these two tie, and replaces one unless nothing beats them.
+  var under = @sell(takings, 4.0 * largest, 20.0 * largest)
+  var fees = under.fees
+  while under.changes <= @slack.changes {
+    fee = (over.takings - under.takings) / F64(over.changes - under.changes)
+    sale = @sell(takings, fee, 4.0 * (largest + fee))
+    fees = sale.fees
+    if not (under.changes < sale.changes < over.changes) { break }
+    if sale.changes <= @slack.changes { under = sale } else { over = sale }
+  }
+
+  share = max(F64(@slack.changes - under.changes) / F64(max(over.changes - under.changes, 1)), 0.0)
+  var lean = List.filled(takings.size, 0.0)
+  for offer in over.offers { lean[offer] += share }
+  for offer in under.offers { lean[offer] -= share }
+  Choice { offers: under.offers, lean, fees }
+}
+
+// With these fees and no customers, the bound counts the changes that are to spare. So it's
+// negative if the quotas can't be kept, or for an offer with which they can't.
+pub fn Seller.strict_fees(self, catalog: Catalog) -> List<F64> {
+  change_fee = if @slack.changes < @goods.size { 1.0 } else { 0.0 }
+  @sell(List.filled(catalog.offers.size, 0.0), change_fee, 4.0 * F64(@goods.size + 1)).fees
+}
+
+// The best offers at one fee for a change, with what they take and the changes that they make.
+data Sale { offers: List<Size>, takings: F64, changes: Int, fees: List<F64> }
+
+// `net` is after the fees for changes and requirements, and `worth` adds any bonus for a least.
+data Bid { good: Good, net: F64, worth: F64 = 0.0 }
+
+// The bonus goes to each offer that a requirement or a least needs, and has to outweigh any
+// takings.
+fn Seller.sell(self, takings: [F64], change_fee: F64, bonus: F64) -> Sale {
+  var bids = @best_bids(takings, change_fee, bonus)
+  bids.sort_by(bid => -bid.net)
+  var places = List.filled(@slack.ranges.size, 0)
+  for edit bid in bids {
+    range = @slack.ranges[bid.good.category]
+    places[bid.good.category] += 1
+    place = places[bid.good.category]
+    if place <= range.most {
+      bid.worth = if place <= range.least { bid.net + bonus } else { bid.net }
+    }
+  }
+
+  bids.retain(bid => bid.worth > 0.0)
+  bids.sort_by(bid => -bid.worth)
+  bids.truncate(@slack.room)
+
+  var sale = Sale {
+    offers: bids.map(bid => bid.good.offer),
+    takings: 0.0,
+    changes: 0,
+    fees: @fees_for(bids, change_fee, bonus),
+  }
+
+  for bid in bids {
+    sale.takings += takings[bid.good.offer]
+    sale.changes += bid.good.changes
+  }
+
+  sale
+}
+
+// Each option's best price. The catalog keeps an option's offers together.
+fn Seller.best_bids(self, takings: [F64], change_fee: F64, bonus: F64) -> List<Bid> {
+  var bids = List<Bid>()
+  for good in @goods {
+    net = takings[good.offer]
+      - change_fee * F64(good.changes)
+      + if good.is_required { bonus } else { 0.0 }
+    if edit bids.last() is some(rival) and rival.good.option == good.option {
+      if net > rival.net { rival = Bid { good, net } }
+    } else {
+      bids.push(Bid { good, net })
+    }
+  }
+
+  bids
+}
+
+// The highest fees at which these bids would still win with only the limit to keep.
+fn Seller.fees_for(self, winners: [Bid], change_fee: F64, bonus: F64) -> List<F64> {
+  slot_fee = if winners.size == @slack.room and winners.last() is some(last) {
+    last.worth
+  } else {
+    0.0
+  }
+
+  var sizes = List.filled(@slack.ranges.size, 0)
+  var weakest = List.filled(@slack.ranges.size, 4.0 * bonus)
+  for bid in winners {
+    sizes[bid.good.category] += 1
+    weakest[bid.good.category] = min(weakest[bid.good.category], bid.net)
+  }
+
+  List.filled_by(@slack.ranges.size - 1, at => match @slack.ranges[at].kind {
+    :changes => change_fee
+    :requirement => -bonus
+    :category if sizes[at] < @slack.ranges[at].least => -bonus
+    :category if sizes[at] < @slack.ranges[at].most => min(weakest[at] - slot_fee, 0.0)
+    :category => weakest[at] - slot_fee
+  })
+}
+
+// The seller's choice when there are no quotas.
+fn free_choice(takings: [F64], catalog: Catalog, branch: Branch) -> List<Size> {
+  proved require catalog.is_valid() and takings.size == branch.is_open.size == catalog.offers.size
+  claim never panics
+  claim branch.can_add(result, catalog)
+
+  var chosen = List<Size>()
+  for offer, taking in takings {
+    invariant every each in chosen { each < offer and branch.is_open[each] }
+    invariant every at in 0..chosen.size {
+      every earlier in 0..at {
+        catalog.option_of[chosen[earlier]] < catalog.option_of[chosen[at]]
+      }
+    }
+
+    if taking <= 0.0 or not branch.is_open[offer] { continue }
+    if edit chosen.last() is some(rival) and catalog.option_of[rival] == catalog.option_of[offer] {
+      if taking > takings[rival] { rival = offer }
+    } else {
+      chosen.push(offer)
+    }
+  }
+
+  if chosen.size > branch.room {
+    chosen.sort_by(offer => -takings[offer])
+    chosen.truncate(branch.room)
+  }
+
+  chosen
+}

@@ -1,0 +1,56 @@
+// The quotas, arranged for code that proposes choices: what each offer counts toward, and how much
+// is left of each thing. Whatever that code proposes is checked against the quotas themselves.
+import ./catalog { Catalog }
+import ./quotas { Kind, Quota, Weight, are_in_catalog }
+
+// `category` is a position among the quotas, or one past the last if the offer has no category.
+pub data Good { offer: Size, option: Size, category: Size, is_required: Bool, changes: Weight }
+
+// There's one for each offer, in the catalog's order.
+pub fn goods_of(catalog: Catalog, quotas: [Quota]) -> List<Good> {
+  var goods = List.filled_by(catalog.offers.size, offer => Good {
+    offer,
+    option: catalog.option_of[offer],
+    category: quotas.size,
+    is_required: false,
+    changes: 0,
+  })
+
+  for at, quota in quotas {
+    for term in quota.terms {
+      edit good = goods[term.offer]
+      match quota.kind {
+        :requirement => good.is_required = true
+        :category => good.category = at
+        :changes => good.changes = term.weight
+      }
+    }
+  }
+
+  goods
+}
+
+// How much a quota's load may grow.
+pub data Range { kind: Kind, least: Int, most: Int }
+
+// What a choice leaves of each quota, of the changes and of the limit. The last range is for the
+// offers that have no category. If the changes aren't limited, none is left and no good takes one.
+pub data Slack { ranges: List<Range>, changes: Int, room: Size }
+
+pub fn Slack.new(quotas: [Quota], choice: [Size], room: Size) -> Slack {
+  chosen = Set.of(choice)
+  var slack = Slack { ranges: [], changes: 0, room }
+  for quota in quotas {
+    load = quota.load(chosen)
+    slack.ranges.push(Range {
+      kind: quota.kind,
+      least: quota.least - load,
+      most: quota.most - load,
+    })
+
+    if quota.kind is :changes { slack.changes = quota.most - load }
+  }
+
+  slack.ranges.push(Range { kind: :category, least: Int.min_value(), most: Int.max_value() })
+  slack
+}
