@@ -15,7 +15,7 @@ import ./picks { Menu }
 import ./quotas { Quota, are_in_catalog, are_kept, keeps_quotas, quotas_of, stand_for }
 import ./rules { has_no_mistake, is_ceiling_under, is_in_order, total_of }
 import ./seller { Seller }
-import ./tolls { fees_of, is_worth_tuning, tune_tolls }
+import ./tolls { Advice, advice_on, is_worth_tuning, tune_tolls }
 
 // A branch inherits its parent's tolls, so only the root needs patient tuning.
 const root_slow_laps = 10
@@ -193,8 +193,8 @@ fn Search.visit(edit self, take next: Waiting, slow_laps: Size) {
     _ = @consider(branch, proposed)
   }
 
-  fees = if @quotas.is_empty() { [] } else { fees_of(branch, @catalog, seller) }
-  @split(branch, fees, ceiling)
+  advice = advice_on(branch, @catalog, seller)
+  @split(branch, advice, ceiling)
 }
 
 fn Search.restored(self, take stored: Stored) -> Branch {
@@ -228,7 +228,7 @@ fn Search.narrow(self, edit branch: Branch) -> Bool {
 }
 
 // Postpones the parts of a branch that have and lack one offer, unless neither could be the best.
-fn Search.split(edit self, take branch: Branch, fees: [F64], ceiling: Int) {
+fn Search.split(edit self, take branch: Branch, advice: Advice, ceiling: Int) {
   proved require @is_valid()
     and @is_branch(branch)
     and branch.room > 0
@@ -241,13 +241,13 @@ fn Search.split(edit self, take branch: Branch, fees: [F64], ceiling: Int) {
     }
   }
 
-  bound = bound_of(branch, @catalog, @quotas, fees)
+  bound = bound_of(branch, @catalog, @quotas, advice.fees)
   proof bound_covers_branch(self, branch, bound)
   if bound.total <= @best_total { return }
   branch.exclude(proof_only(@catalog), offer => bound.with_offer[offer] <= @best_total)
   prove @is_branch(branch)
 
-  offer = (most_promising(branch, @catalog) else @next_at_a_loss(branch)) else {
+  offer = @next_offer(branch, advice.pivot) else {
     proof nothing_gains(self, branch)
     return
   }
@@ -260,9 +260,12 @@ fn Search.split(edit self, take branch: Branch, fees: [F64], ceiling: Int) {
   @postpone(with_offer, Int(min(bound.with_offer[offer], ceiling)))
 }
 
-// When no offer gains, the branch's own menu is its best. If that beats the best so far, it must be
-// against the rules, so the search has to go on adding offers.
-fn Search.next_at_a_loss(self, branch: Branch) -> Size? {
+// The open offer to split a branch on, or none if adding offers can't beat the best so far.
+fn Search.next_offer(self, branch: Branch, pivot: Size?) -> Size? {
+  if pivot is some(offer) and branch.is_open.get(offer) == true { return offer }
+  if most_promising(branch, @catalog) is some(offer) { return offer }
+
+  // No offer gains. If the branch's own menu beats the best so far, it must be against the rules.
   if branch.total > @best_total { branch.is_open.find(true) } else { none }
 }
 

@@ -31,10 +31,12 @@ pub fn Seller.new(branch: Branch, catalog: Catalog, quotas: [Quota]) -> Seller {
   Seller { goods, slack: Slack(quotas, branch.included, branch.room) }
 }
 
+pub fn Seller.has_quotas(self) -> Bool { @slack.ranges.size > 1 }
+
 // The open offers that take the most in tolls, with one price for each option. They keep the quotas
 // if any can.
 pub fn Seller.choose(self, takings: [F64], catalog: Catalog, branch: Branch) -> Choice {
-  if @slack.ranges.size == 1 {
+  if not @has_quotas() {
     return Choice { offers: free_choice(takings, catalog, branch) }
   }
 
@@ -59,6 +61,27 @@ pub fn Seller.choose(self, takings: [F64], catalog: Catalog, branch: Branch) -> 
   for offer in over.offers { lean[offer] += share }
   for offer in under.offers { lean[offer] -= share }
   Choice { offers: under.offers, lean, fees }
+}
+
+// Whether each offer is one of today's that's open. It's none if the changes aren't limited.
+pub fn Seller.todays_offers(self, catalog: Catalog) -> List<Bool>? {
+  if not @goods.any(good => good.changes < 0) { return none }
+  var is_todays = List.filled(catalog.offers.size, false)
+  for good in @goods { is_todays[good.offer] = good.changes < 0 }
+  is_todays
+}
+
+// When changes are scarce, the offer to branch on is the change that the seller wants most, or else
+// the one of today's that it wants least. Deciding those uses up changes, and keeping others
+// doesn't.
+pub fn Seller.pivot(self, chosen: Choice, takings: [F64]) -> Size? {
+  if chosen.lean.is_empty() { return none }
+  offered = Set.of(chosen.offers)
+  wanted = @goods.filter(
+    good => good.changes >= 0 and (offered.has(good.offer) or chosen.lean[good.offer] > 0.0)
+  )
+  wanted.max_by(good => takings[good.offer])?.offer
+    else @goods.filter(good => good.changes < 0).min_by(good => takings[good.offer])?.offer
 }
 
 // With these fees and no customers, the bound counts the changes that are to spare. So it's

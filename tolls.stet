@@ -46,6 +46,10 @@ pub fn tune_tolls(
   claim branch.is_same_but_for_tolls(old branch)
   claim branch.can_add(result, catalog)
 
+  if branch.tuned_with == 0 and seller.todays_offers(catalog) is some(is_todays) {
+    for edit ranking in branch.rankings { anchor_tolls(edit ranking, is_todays) }
+  }
+
   branch.tuned_with = open_count(branch)
   weights = weights_of(branch)
   var lowest = choose_start(edit branch, catalog, seller, weights)
@@ -82,9 +86,34 @@ pub fn tune_tolls(
   best
 }
 
-// The fees for the quotas that give the lowest bound with a branch's tolls.
-pub fn fees_of(branch: Branch, catalog: Catalog, seller: Seller) -> List<F64> {
-  seller.choose(takings_of(branch, catalog, place => place.toll), catalog, branch).fees
+// The fees for the quotas that give the lowest bound with a branch's tolls, and perhaps an offer to
+// branch on.
+pub data Advice { fees: List<F64>, pivot: Size? }
+
+pub fn advice_on(branch: Branch, catalog: Catalog, seller: Seller) -> Advice {
+  if not seller.has_quotas() { return Advice { fees: [], pivot: none } }
+  takings = takings_of(branch, catalog, place => place.toll)
+  chosen = seller.choose(takings, catalog, branch)
+  Advice { pivot: seller.pivot(chosen, takings), fees: chosen.fees }
+}
+
+// Sets tolls at which a type can do no better than it does today. They're nearly right when few
+// changes are allowed, and tuning would take thousands of rounds to get there on a large market.
+// Half of what it would lose with its pick goes to that offer, and half to the ones that steal it.
+fn anchor_tolls(edit ranking: [Place], is_todays: [Bool]) {
+  pick = ranking.find_where(place => is_todays[place.offer]) else ranking.size
+  earned = F64(ranking.get(pick)?.gain else 0)
+  var fallback = 0.0
+  for at, place in ranking {
+    if at > pick and is_todays[place.offer] { fallback = max(fallback, F64(place.gain)) }
+  }
+
+  level = min(earned, (earned + fallback) / 2.0)
+  rebate = max(fallback - earned, 0.0)
+  for at, edit place in ranking {
+    toll = F64(place.gain) - level - if at < pick { 0.0 } else { rebate }
+    place.toll = if at == pick { toll } else { max(toll, 0.0) }
+  }
 }
 
 // Starts from the inherited tolls, no tolls or full ones, and returns the lowest of their bounds.

@@ -1,5 +1,5 @@
-// A few changes to today's menu on the benchmark's market of 100 options are found quickly, and an
-// unfinished menu with more is good.
+// The best few changes to today's menu are found quickly on the benchmark's large markets, and an
+// unfinished menu with more changes is good.
 import assortment { best_menu_keeping, best_menu_keeping_within }
 import /bench/made_up { Shape, made_up_market, made_up_rules }
 
@@ -12,24 +12,39 @@ fn earns_in_time(name: Text, least: Int, most: Int, allowed: Duration, work: fn(
   false
 }
 
-fn main() -> u8 {
-  market = made_up_market(Shape { options: 100, prices: 3, types: 1000, ranked: 5 })
-  for changes, best in [17_127_390, 17_551_451, 19_428_536, 19_820_217] {
+// Each case is the most changes, and the best total with that many.
+fn finds_best(shape: Shape, cases: [(Size, Int)]) -> Bool {
+  market = made_up_market(shape)
+  for (changes, best) in cases {
     rules = made_up_rules(market, changes)
-    passed = earns_in_time("the best {changes} changes", best, best, 60s, () => {
-      (best_menu_keeping(market, 20, rules) catch e { panic("{e}") }).total
+    passed = earns_in_time("the best {changes} changes of {shape}", best, best, 60s, () => {
+      (best_menu_keeping(market, shape.options / 5, rules) catch e { panic("{e}") }).total
     })
 
-    if not passed { return 1 }
+    if not passed { return false }
   }
 
-  passed = earns_in_time("10 changes", 25_850_000, Int.max_value(), 30s, () => {
-    match best_menu_keeping_within(market, 20, made_up_rules(market, 10), 1000) catch e {
-      panic("{e}")
-    } {
+  true
+}
+
+fn does_well_with_ten_changes(shape: Shape) -> Bool {
+  market = made_up_market(shape)
+  rules = made_up_rules(market, 10)
+  earns_in_time("10 changes", 25_850_000, Int.max_value(), 30s, () => {
+    match best_menu_keeping_within(market, 20, rules, 1000) catch e { panic("{e}") } {
       :best(report) | :unfinished(report, _) => report.total
     }
   })
+}
 
-  if passed { 0 } else { 1 }
+fn main() -> u8 {
+  medium = Shape { options: 100, prices: 3, types: 1000, ranked: 5 }
+  passed = [
+    finds_best(medium, [(0, 17_127_390), (1, 17_551_451), (2, 19_428_536), (3, 19_820_217)]),
+    does_well_with_ten_changes(medium),
+    finds_best(Shape { options: 1000, prices: 3, types: 10_000, ranked: 5 }, [(2, 198_726_294)]),
+    finds_best(Shape { options: 10_000, prices: 3, types: 30_000, ranked: 5 }, [(1, 554_914_476)]),
+  ]
+
+  if passed.has(false) { 1 } else { 0 }
 }
