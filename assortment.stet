@@ -4,16 +4,17 @@
 pub module
 
 import ./effects
-import ./house as houses { House }
+import ./house as houses
 import ./market as markets
-import ./nearest { is_true_refusal, nearest_menu }
+import ./nearest { is_true_refusal }
 import ./picks
 import ./report as reports { has_its_effects, is_credited, report_on }
 import ./rules {
   has_no_mistake, is_all_listed, is_ceiling, is_ceiling_under, is_valid_menu, matches_today,
 }
-import ./search as searches { can_begin, search }
-import ./settle { is_sound, is_sound_under, settle, settle_best }
+import ./search as searches
+import ./settle { is_sound, is_sound_under, is_sound_without_rules }
+import ./solve { Task, is_true_outcome, report_in }
 import ./trial { Trial }
 
 pub type Price = markets.Price
@@ -33,6 +34,7 @@ pub type Pick = picks.Pick
 pub type Change = trial.Change
 pub type Effect = effects.Effect
 pub type Report = reports.Report
+pub type Outcome = solve.Outcome
 
 pub type InvalidMenu = not_listed(Text, Int) | offered_twice(Text)
 
@@ -52,14 +54,13 @@ pub fn best_menu(market: Market, limit: Size) -> Report uses nothing {
   claim is_sound(result, market, limit)
   claim is_ceiling(result.total, market, limit)
 
-  solve(market, House.of_limit(limit), Menu())
+  report = Task.of_limit(limit).solve(market)
+  proof is_sound_without_rules(report, market, limit)
+  report
 }
 
-// An unfinished search's menu may not be the best, though no single change improves it. The number
-// with it is a ceiling: no menu within the limits has a higher total.
-pub type Outcome = best(Report) | unfinished(Report, Int)
-
 // Like `best_menu`, but stops after visiting `max_branches`, for a market that would take too long.
+// It returns `:best(report)`, or `:unfinished(report, ceiling)` if a better menu may exist.
 // Allowing more branches never gives a lower total or a higher ceiling.
 pub fn best_menu_within(market: Market, limit: Size, max_branches: Size) -> Outcome uses nothing {
   claim never panics
@@ -77,7 +78,9 @@ pub fn best_menu_within(market: Market, limit: Size, max_branches: Size) -> Outc
   claim searches.Search.visit.calls.size <= max_branches
   claim if result is :unfinished(_, _) { searches.Search.visit.calls.size == max_branches }
 
-  solve_within(market, House.of_limit(limit), Menu(), max_branches)
+  outcome = Task.of_limit(limit).solve_within(market, max_branches)
+  proof is_sound_without_rules(report_in(outcome), market, limit)
+  outcome
 }
 
 // Like `best_menu`, but among the menus that keep some house rules as well as the limit. It fails
@@ -90,8 +93,7 @@ pub fn best_menu_keeping(market: Market, limit: Size, rules: HouseRules) -> Repo
   claim if succeeds { is_sound_under(result, market, limit, rules) }
   claim if succeeds { is_ceiling_under(result.total, market, limit, rules) }
 
-  house = House(market, limit, rules) catch mistake { fail :mistake(mistake) }
-  solve(market, house, nearest_menu(market, house))
+  Task(market, limit, rules).solve(market)
 }
 
 // Like `best_menu_within`, but with house rules. Whatever `max_branches` is, it fails just when
@@ -114,36 +116,7 @@ pub fn best_menu_keeping_within(
     searches.Search.visit.calls.size == max_branches
   }
 
-  house = House(market, limit, rules) catch mistake { fail :mistake(mistake) }
-  solve_within(market, house, nearest_menu(market, house), max_branches)
-}
-
-spec fn is_true_outcome(outcome: Outcome, market: Market, limit: Int, rules: HouseRules) -> Bool {
-  is_sound_under(report_in(outcome), market, limit, rules) and match outcome {
-    :best(report) => is_ceiling_under(report.total, market, limit, rules)
-    :unfinished(report, ceiling) =>
-      report.total < ceiling and is_ceiling_under(ceiling, market, limit, rules)
-  }
-}
-
-spec fn report_in(outcome: Outcome) -> Report {
-  match outcome {
-    :best(report) | :unfinished(report, _) => report
-  }
-}
-
-fn solve(market: Market, house: House, start: Menu) -> Report {
-  proved require can_begin(start, market, house)
-
-  settle(market, house, search(market, house, start, none).menu)
-}
-
-fn solve_within(market: Market, house: House, start: Menu, max_branches: Size) -> Outcome {
-  proved require can_begin(start, market, house)
-
-  found = search(market, house, start, max_branches)
-  report = settle_best(market, house, found.menu, found.beaten)
-  if report.total < found.ceiling { :unfinished(report, found.ceiling) } else { :best(report) }
+  Task(market, limit, rules).solve_within(market, max_branches)
 }
 
 // Reports on a menu of your own, such as today's. Each offer is an option's name and its price.

@@ -110,22 +110,101 @@ fn charge_fees(
   edit takings: [i128],
   catalog: ProofOnly<Catalog>,
 ) -> i128 {
+  proved require are_in_catalog(quotas, catalog) and fees.size == quotas.size
+  proved require branch.is_valid(catalog) and takings.size == catalog.option_of.size
+  proved require turnover(takings) <= max_tolls
+  claim never panics
+  claim -max_tolls <= result <= max_tolls and turnover(takings) <= 2 * max_tolls
+  claim every added: List<Size> {
+    if branch.can_add(added, catalog) and are_kept(quotas, branch.included + added) {
+      taken_by(added, old takings) <= result + taken_by(added, takings)
+    }
+  }
+
   if quotas.is_empty() { return 0 }
   included = Set.of(branch.included)
   allowance = max_tolls / quotas.size
   var paid: i128 = 0
-  for at, quota in quotas {
-    wanted = fixed_toll(fees[at])
-    spare = i128(if wanted > 0 { quota.most } else { quota.least }) - quota.load(included)
-    largest_fee = allowance / (quota.terms.size + spare.abs() + 1)
-    fee = wanted.clamp(-largest_fee, largest_fee)
+  for done, quota in quotas {
+    invariant -done * allowance <= paid <= done * allowance
+    invariant turnover(takings) <= max_tolls + done * allowance
+    invariant every added: List<Size> {
+      if branch.can_add(added, catalog) and are_kept(quotas, branch.included + added) {
+        taken_by(added, old takings) <= paid + taken_by(added, takings)
+      }
+    }
+
+    prove (done + 1) * allowance <= quotas.size * allowance <= max_tolls
+    wanted = fixed_toll(fees[done])
+    spare = (if wanted > 0 { quota.most } else { quota.least }) - quota.load(included)
+    fee = capped_fee(wanted, quota.terms.size, spare, allowance)
+    spec before = takings
+    charge_offers(quota.terms, fee, branch.is_open, edit takings)
     paid += fee * spare
-    for term in quota.terms {
-      if branch.is_open[term.offer] { takings[term.offer] -= fee * term.weight }
+    prove every added: List<Size> {
+      if branch.can_add(added, catalog) and are_kept(quotas, branch.included + added) {
+        taken_by(added, before) <= fee * spare + taken_by(added, takings)
+      }
+    } by {
+      loads_add_up(quota.terms, branch.included, added)
+      prove has_same_offers(included, branch.included) and is_kept(quota, branch.included + added)
+      prove fee * load_of(quota.terms, added) <= fee * spare
     }
   }
 
   paid
+}
+
+// Any fee will do, so it's made small enough that what's paid and charged is within the allowance.
+fn capped_fee(wanted: i128, term_count: Size, spare: Int, allowance: i128) -> i128 {
+  proved require 0 <= allowance <= max_tolls
+  claim never panics
+  claim if wanted > 0 { result >= 0 } else { result <= 0 }
+  claim -allowance <= result * spare <= allowance and -allowance <= result <= allowance
+  claim max(result, -result) * term_count <= allowance
+
+  largest = allowance / (i128(spare).abs() + term_count + 1)
+  wanted.clamp(-largest, largest)
+}
+
+fn charge_offers(terms: [Term], fee: i128, is_open: [Bool], edit takings: [i128]) {
+  spec size = max(fee, -fee)
+
+  proved require takings.size == is_open.size and every term in terms { term.offer < takings.size }
+  proved require size <= max_tolls and turnover(takings) + size * terms.size <= 2 * max_tolls
+  claim never panics
+  claim turnover(takings) <= turnover(old takings) + size * terms.size
+  claim every added: List<Size> {
+    if are_open(added, is_open) {
+      taken_by(added, takings) == taken_by(added, old takings) - fee * load_of(terms, added)
+    }
+  }
+
+  for done, term in terms {
+    invariant turnover(takings) <= turnover(old takings) + size * done
+    invariant every added: List<Size> {
+      if are_open(added, is_open) {
+        taken_by(added, takings)
+          == taken_by(added, old takings) - fee * load_of(terms[..done], added)
+      }
+    }
+
+    if not is_open[term.offer] { continue }
+    spec before = takings
+    prove size * (done + 1) <= size * terms.size
+    prove max(takings[term.offer], -takings[term.offer]) <= turnover(takings)
+    charge = fee * term.weight
+    prove -size <= charge <= size
+    takings[term.offer] -= charge
+    prove every added: List<Size> {
+      if are_open(added, is_open) {
+        taken_by(added, takings)
+          == taken_by(added, before) - if added.has(term.offer) { charge } else { 0 }
+      }
+    } by {
+      toll_is_taken(added, before, takings, term.offer, -charge)
+    }
+  }
 }
 
 // What each option takes at its best price, or 0 if it's better left off.

@@ -242,6 +242,8 @@ pub fn Branch.including(self, offer: Size, catalog: Catalog) -> Branch {
       prove has_no_rival(choice, ranking, offer, option)
     }
 
+    prove -downside(ranking) <= taken <= upside(ranking)
+    prove -max_total <= total + taken <= max_total
     total += taken
     if not above.is_empty() { rankings.push(above) }
   }

@@ -3,8 +3,9 @@
 // checks, so nothing here can make an answer wrong, and it's free to use floats.
 import ./branch { Branch }
 import ./catalog { Catalog }
+import ./market { max_total }
 import ./quotas { Quota, are_in_catalog }
-import ./slack { Good, Slack, goods_of }
+import ./slack { Good, Slack, are_all_goods, goods_of, is_good }
 
 // Valuing the moves takes a pass over the market. So once this many have been made, each pass makes
 // one more for each this many, and a large menu needs only a few hundred passes.
@@ -19,18 +20,26 @@ pub fn improve_by_hand(
   quotas: [Quota],
   start: [Size],
 ) -> List<Size> {
+  proved require catalog.is_valid() and are_in_catalog(quotas, catalog)
+  proved require root.is_root() and root.is_valid(catalog) and root.can_add(start, catalog)
+  claim never panics
+  claim root.can_add(result, catalog)
+
   goods = goods_of(catalog, quotas)
   var choice = copy start, total = root.total_with(start)
   var made: Size = 0
   loop {
+    invariant root.can_add(choice, catalog)
+    decreases (Int.max_value() - total, made)
+
     var draft = Draft(choice, root.room, catalog, quotas)
-    moves = draft.moves(Gains(root, draft.held, catalog), goods)
-    count = draft.make_first(moves, 1 + made / moves_per_extra)
+    moves = draft.moves(Gains(root, draft.held, catalog), goods, proof_only(catalog))
+    count = draft.make_first(moves, 1 + made / moves_per_extra, proof_only(catalog))
     next = draft.choice(catalog)
     next_total = root.total_with(next)
     if next_total > total and next.size <= root.room {
       (choice, total) = (next, next_total)
-      made += count
+      made = min(made + count, goods.size)
     } else if count > 1 {
       // The moves got in each other's way.
       made /= 2
@@ -45,7 +54,16 @@ pub fn improve_by_hand(
 // other.
 data Gains { alone: List<F64>, extra: Map<(Size, Size), F64> }
 
+spec fn Gains.is_among(self, offer_count: Int) -> Bool {
+  @alone.size == offer_count
+    and every pair, _ in @extra { pair.0 < offer_count and pair.1 < offer_count }
+}
+
 fn Gains.new(root: Branch, held: [Size?], catalog: Catalog) -> Gains {
+  proved require catalog.is_valid() and root.is_valid(catalog) and held.size == catalog.by_name.size
+  claim never panics
+  claim result.is_among(catalog.offers.size)
+
   var gains = Gains { alone: List.filled(catalog.offers.size, 0.0), extra: Map() }
   for ranking in root.rankings {
     first = ranking.find_where(place => held[place.option] == place.offer) else ranking.size
@@ -72,11 +90,15 @@ fn Gains.new(root: Branch, held: [Size?], catalog: Catalog) -> Gains {
 }
 
 fn Gains.swap(self, off: Good, on: Good) -> Move {
+  proved require off.offer < @alone.size and on.offer < @alone.size
+
   extra = @extra.get((off.offer, on.offer)) else 0.0
   Move { off, on, gain: @alone[off.offer] + @alone[on.offer] + extra }
 }
 
 fn Move.changes(self) -> Int { Int(@on?.changes else 0) - (@off?.changes else 0) }
+
+fn Move.gain_per_change(self) -> F64 { @gain / F64(max(@changes(), 1)) }
 
 fn Move.growth(self) -> Int { Int(@on is not none) - Int(@off is not none) }
 
@@ -84,7 +106,41 @@ fn Move.growth(self) -> Int { Int(@on is not none) - Int(@off is not none) }
 type Draft { held: List<Size?>, slack: Slack, growth: Growth }
 data Growth { size: Int = 0, changes: Int = 0, by_category: List<Int> }
 
+spec fn Draft.is_in(self, catalog: Catalog) -> Bool {
+  catalog.is_valid()
+    and @held.size == catalog.by_name.size
+    and @growth.by_category.size == @slack.ranges.size
+    and every held in @held {
+      if held is some(offer) { offer < catalog.offers.size }
+    }
+}
+
+spec fn Draft.has_grown_at_most(self, moves: Int) -> Bool {
+  -moves <= @growth.size <= moves
+    and -2 * moves <= @growth.changes <= 2 * moves
+    and every grown in @growth.by_category { -moves <= grown <= moves }
+}
+
+spec fn is_move(move: Move, catalog: Catalog, range_count: Int) -> Bool {
+  (if move.off is some(off) { is_good(off, catalog, range_count) } else { true })
+    and if move.on is some(on) { is_good(on, catalog, range_count) }
+}
+
+spec fn are_moves(moves: [Move], catalog: Catalog, range_count: Int) -> Bool {
+  every move in moves { is_move(move, catalog, range_count) }
+}
+
+spec fn are_goods(goods: [Good], catalog: Catalog, range_count: Int) -> Bool {
+  every good in goods { is_good(good, catalog, range_count) }
+}
+
 fn Draft.new(choice: [Size], limit: Size, catalog: Catalog, quotas: [Quota]) -> Draft {
+  proved require catalog.is_valid() and catalog.is_choice(choice) and choice.size <= limit
+  claim never panics
+  claim result.is_in(catalog)
+    and result.has_grown_at_most(0)
+    and result.slack.ranges.size == quotas.size + 1
+
   var held = List<Size?>.filled(catalog.option_count(), none)
   for offer in choice { held[catalog.option_of[offer]] = offer }
   slack = Slack(quotas, choice, limit - choice.size)
@@ -93,63 +149,107 @@ fn Draft.new(choice: [Size], limit: Size, catalog: Catalog, quotas: [Quota]) -> 
 
 // The allowed moves that gain, with the most for each change first. Of the swaps that have no
 // extra, it has just those that pair the best additions with the cheapest drops.
-fn Draft.moves(self, gains: Gains, goods: [Good]) -> List<Move> {
+fn Draft.moves(self, gains: Gains, goods: [Good], catalog: ProofOnly<Catalog>) -> List<Move> {
+  proved require @is_in(catalog) and @has_grown_at_most(0) and gains.is_among(catalog.offers.size)
+  proved require are_all_goods(goods, catalog, @slack.ranges.size)
+  claim never panics
+  claim are_moves(result, catalog, @slack.ranges.size)
+
   var moves = List<Move>()
   var drops = List<Good>(), adds = List<Good>()
   for good in goods {
-    match @held[good.option] {
-      none => adds.push(good)
-      some(offer) if offer != good.offer => moves.push(gains.swap(goods[offer], good))
-      some(_) if not good.is_required => drops.push(good)
-      some(_) => {}
+    invariant are_moves(moves, catalog, @slack.ranges.size)
+    invariant are_goods(drops, catalog, @slack.ranges.size)
+      and are_goods(adds, catalog, @slack.ranges.size)
+
+    gain = gains.alone[good.offer]
+    held = @held[good.option] else {
+      adds.push(good)
+      moves.push(Move { off: none, on: good, gain })
+      continue
+    }
+
+    if held != good.offer {
+      moves.push(gains.swap(goods[held], good))
+    } else if not good.is_required {
+      drops.push(good)
+      moves.push(Move { off: good, on: none, gain })
     }
   }
 
-  for off in drops {
-    moves.push(Move { off, on: none, gain: gains.alone[off.offer] })
-  }
-
-  for on in adds {
-    moves.push(Move { off: none, on, gain: gains.alone[on.offer] })
-  }
-
   for (off, on), extra in gains.extra {
+    invariant are_moves(moves, catalog, @slack.ranges.size)
+
     gain = gains.alone[off] + gains.alone[on] + extra
     if gain > 0.0 { moves.push(Move { off: goods[off], on: goods[on], gain }) }
   }
 
   drops.sort_by(good => -gains.alone[good.offer])
   adds.sort_by(good => -gains.alone[good.offer])
-  pair_up(
-    drops.filter(good => @slack.ranges[good.category].least < 0),
-    adds.filter(good => @slack.ranges[good.category].most > 0),
-    gains,
-    edit moves,
-  )
+  moves.append(@likely_swaps(drops, adds, gains, catalog))
+
+  var worthwhile = List<Move>()
+  for move in moves {
+    if move.gain > 0.0 and @permits(move, catalog) { worthwhile.push(move) }
+  }
+
+  worthwhile.sort_by(move => -move.gain_per_change())
+  worthwhile
+}
+
+// Pairs offers across the categories that can spare or take one, and then within each category.
+fn Draft.likely_swaps(
+  self,
+  drops: [Good],
+  adds: [Good],
+  gains: Gains,
+  catalog: ProofOnly<Catalog>,
+) -> List<Move> {
+  spec range_count = @slack.ranges.size
+
+  proved require catalog.is_valid() and gains.is_among(catalog.offers.size)
+  proved require are_goods(drops, catalog, range_count) and are_goods(adds, catalog, range_count)
+  claim never panics
+  claim are_moves(result, catalog, range_count)
+
+  spare = drops.filter(good => @slack.ranges[good.category].least < 0)
+  welcome = adds.filter(good => @slack.ranges[good.category].most > 0)
+  var swaps = paired(spare, welcome, gains)
   adds_by_category = adds.group_by(good => good.category)
   for category, own in drops.group_by(good => good.category) {
-    if adds_by_category.get(category) is some(others) { pair_up(own, others, gains, edit moves) }
+    if adds_by_category.get(category) is some(others) { swaps.append(paired(own, others, gains)) }
   }
 
-  moves.retain(move => move.gain > 0.0 and @permits(move))
-  moves.sort_by(move => -move.gain / F64(max(move.changes(), 1)))
-  moves
+  swaps
 }
 
-// Offers that use different numbers of changes are paired apart, so the cheap swaps aren't crowded
-// out.
-fn pair_up(drops: [Good], adds: [Good], gains: Gains, edit moves: List<Move>) {
-  adds_by_changes = adds.group_by(good => good.changes)
-  for _, offs in drops.group_by(good => good.changes) {
-    for _, ons in adds_by_changes {
-      for at, off in offs {
-        if ons.get(at) is some(on) { moves.push(gains.swap(off, on)) }
-      }
+// Offers that use different numbers of changes are paired apart, so that the cheap swaps aren't
+// crowded out.
+fn paired(drops: [Good], adds: [Good], gains: Gains) -> List<Move> {
+  proved require every good in drops + adds { good.offer < gains.alone.size }
+  claim never panics
+  claim every swap in result {
+    swap.off is some(off) and drops.has(off) and swap.on is some(on) and adds.has(on)
+  }
+
+  var swaps = List<Move>()
+  for saved in -1..=1 {
+    offs = drops.filter(good => good.changes == saved)
+    for used in -1..=1 {
+      ons = adds.filter(good => good.changes == used)
+      for at, off in offs.first_items(ons.size) { swaps.push(gains.swap(off, ons[at])) }
     }
   }
+
+  swaps
 }
 
-fn Draft.permits(self, move: Move) -> Bool {
+fn Draft.permits(self, move: Move, catalog: ProofOnly<Catalog>) -> Bool {
+  proved require @is_in(catalog)
+    and @has_grown_at_most(1 << 56)
+    and is_move(move, catalog, @slack.ranges.size)
+  claim never panics
+
   if @growth.size + move.growth() > @slack.room { return false }
   if @growth.changes + move.changes() > @slack.changes { return false }
   is_reprice = move.off?.option == move.on?.option
@@ -175,11 +275,19 @@ fn Draft.permits(self, move: Move) -> Bool {
 }
 
 // Makes the first `most` moves that are still allowed in their turn, and returns how many it made.
-fn Draft.make_first(edit self, moves: [Move], most: Size) -> Size {
+fn Draft.make_first(edit self, moves: [Move], most: Size, catalog: ProofOnly<Catalog>) -> Size {
+  proved require @is_in(catalog)
+    and @has_grown_at_most(0)
+    and are_moves(moves, catalog, @slack.ranges.size)
+  claim never panics
+  claim @is_in(catalog) and result <= most
+
   var made: Size = 0
   for move in moves {
+    invariant @is_in(catalog) and @has_grown_at_most(made) and made <= most
+
     if made == most { break }
-    if not @permits(move) { continue }
+    if not @permits(move, catalog) { continue }
 
     made += 1
     @growth.size += move.growth()
@@ -199,8 +307,15 @@ fn Draft.make_first(edit self, moves: [Move], most: Size) -> Size {
 }
 
 fn Draft.choice(self, catalog: Catalog) -> List<Size> {
+  proved require @is_in(catalog)
+  claim never panics
+  claim catalog.is_choice(result)
+
   var choice = List<Size>()
   for offer, option in catalog.option_of {
+    invariant catalog.is_choice(choice)
+    invariant every each in choice { each < offer and @held[catalog.option_of[each]] == each }
+
     if @held[option] == offer { choice.push(offer) }
   }
 

@@ -145,7 +145,7 @@ pub fn Catalog.menu_of(self, choice: [Size], market: ProofOnly<Market>) -> Menu 
   proved require @lists(market.options) and @is_choice(choice)
   claim never panics
   claim result.size == choice.size and is_all_listed(market.options, result)
-  claim is_in_order(result, market.options)
+  claim is_in_order(result, market.options) and @is_menu_of(SpecMap.of(result), choice)
   claim total_of(market.customers, SpecMap.of(result)) == @worth(choice, market)
 
   in_order = choice.sorted()
@@ -201,12 +201,16 @@ pub proof fn some_choice_is_as_good(catalog: Catalog, market: Market, menu: Menu
     catalog.is_choice(choice)
       and choice.size <= menu.size
       and catalog.worth(choice, market) >= total_of(market.customers, SpecMap.of(menu))
+      and (not catalog.has_losses or catalog.is_menu_of(SpecMap.of(menu), choice))
   }
 
   choice = choice_among(catalog, menu.entry_list())
   choice_has_the_gainful(catalog, market, menu.entry_list())
   prices_are_chosen(catalog, market, choice)
-  gainful = catalog.prices_of(choice)
-
-  losses_add_nothing(market.customers, SpecMap.of(menu), gainful)
+  if catalog.has_losses {
+    prove catalog.is_menu_of(SpecMap.of(menu), choice)
+    has_its_worth(catalog, market, SpecMap.of(menu), choice)
+  } else {
+    losses_add_nothing(market.customers, SpecMap.of(menu), catalog.prices_of(choice))
+  }
 }

@@ -80,6 +80,7 @@ pub fn House.new(market: Market, limit: Size, rules: HouseRules) -> House fails 
   claim never panics
   claim succeeds == has_no_mistake(rules, market.options)
   claim if succeeds { result.limit == limit and result.rules == rules }
+  claim if rules == HouseRules {} { succeeds and identical(result, House.of_limit(limit)) }
 
   listed = Listed(market)
   House {

@@ -9,7 +9,7 @@ import ./market { Market, Option, Price }
 import ./picks { Menu }
 import ./rules {
   changes_to, fits, has_listed_prices, has_no_mistake, has_option, is_changed, is_impossible,
-  is_listed, meets, needs_at_least, offered_from,
+  is_listed, matches_today, meets, needs_at_least, offered_from, same_total, total_of,
 }
 import ./tally { Tally, growth, same_counts, size_is_count, one_change_moves_counts }
 import ./trial { Change, changed }
@@ -57,6 +57,11 @@ pub fn nearest_menu(market: Market, house: House) -> Menu fails InvalidRules {
     house.allows(SpecMap.of(result), market) and is_nearest(result, market, house)
   }
 
+  claim if succeeds {
+    matches_today(total_of(market.customers, SpecMap.of(result)), market, house.limit, house.rules)
+  }
+
+  claim if succeeds { house.has_rules() or result.is_empty() }
   claim if fails refusal { is_true_refusal(refusal, market, house.limit, house.rules) }
 
   menu = with_required(market, house) else fail :impossible
@@ -67,6 +72,8 @@ pub fn nearest_menu(market: Market, house: House) -> Menu fails InvalidRules {
     fail :too_few_changes(draft.tally.changes)
   }
 
+  proof nearest_without_rules_is_empty(draft.menu, market, house)
+  proof nearest_matches_today(draft.menu, market, house)
   draft.menu
 }
 

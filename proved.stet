@@ -1,8 +1,10 @@
 // What must never happen to a caller, said with the package's own calls and not its rules' words.
-import ./assortment { Market, Menu, Outcome, best_menu, best_menu_within, evaluate }
-import ./house { House }
-import ./rules { is_settled, margin_of }
-import ./search { longer_search_has_it_all }
+import ./assortment {
+  HouseRules, Market, Menu, Outcome, best_menu, best_menu_keeping, best_menu_keeping_within,
+  best_menu_within, evaluate,
+}
+import ./rules { is_changed, is_settled, margin_of, todays_amount }
+import ./solve { Task, is_no_worse, longer_solve_is_no_worse }
 
 // You can't write a menu that fits and that earns more than you were told is possible.
 pub proof fn no_menu_of_your_own_does_better(
@@ -37,10 +39,89 @@ pub proof fn more_branches_never_do_worse(market: Market, limit: Size, fewer: Si
       before.total <= after.total and ceiling <= earlier_ceiling
   }
 
-  longer_search_has_it_all(market, House.of_limit(limit), Menu(), fewer, more)
+  longer_solve_is_no_worse(Task.of_limit(limit), market, fewer, more)
 }
 
-// Even a search that's cut short never has you sell for nothing, or at a loss.
+pub proof fn more_branches_never_do_worse_under_rules(
+  market: Market,
+  limit: Size,
+  rules: HouseRules,
+  fewer: Size,
+  more: Size,
+) {
+  require fewer <= more
+  claim if best_menu_keeping_within(market, limit, rules, fewer) returns shorter {
+    if best_menu_keeping_within(market, limit, rules, more) returns longer {
+      is_no_worse(longer, shorter)
+    }
+  }
+
+  if Task(market, limit, rules) returns task { longer_solve_is_no_worse(task, market, fewer, more) }
+}
+
+// A budget is never the reason for a refusal, and never gets you past one.
+pub proof fn budget_changes_no_refusal(
+  market: Market,
+  limit: Size,
+  rules: HouseRules,
+  max_branches: Size,
+) {
+  claim if best_menu_keeping(market, limit, rules) fails refusal {
+    best_menu_keeping_within(market, limit, rules, max_branches) fails other and other == refusal
+  }
+
+  claim if best_menu_keeping_within(market, limit, rules, max_branches) fails refusal {
+    best_menu_keeping(market, limit, rules) fails other and other == refusal
+  }
+}
+
+// If you allow as many changes as you were told would do, you aren't refused again.
+pub proof fn the_changes_asked_for_are_enough(
+  market: Market,
+  limit: Size,
+  rules: HouseRules,
+  eased: HouseRules,
+) {
+  require eased == HouseRules { ..rules, max_changes: eased.max_changes }
+  claim if best_menu_keeping(market, limit, rules) fails :too_few_changes(fewest)
+      and eased.max_changes == fewest {
+    not (best_menu_keeping(market, limit, eased) fails _)
+  }
+}
+
+// If you allow no changes, nothing is added, and nothing of today's is dropped or repriced.
+pub proof fn no_changes_means_todays_menu(
+  market: Market,
+  limit: Size,
+  rules: HouseRules,
+  max_branches: Size,
+) {
+  require rules.max_changes == 0
+  claim if best_menu_keeping_within(market, limit, rules, max_branches) returns outcome {
+    (every offer in rules.today { menu_in(outcome).get(offer.0)?.amount == offer.1 })
+      and every name, _ in menu_in(outcome) { rules.today.any(offer => offer.0 == name) }
+  }
+
+  if best_menu_keeping_within(market, limit, rules, max_branches) returns outcome {
+    menu = SpecMap.of(menu_in(outcome))
+    count_range(market.options, option => is_changed(option.name, rules, menu))
+    prove every offer in rules.today { todays_amount(rules.today, offer.0) == offer.1 }
+    prove every name, _ in menu_in(outcome) { not is_changed(name, rules, menu) }
+  }
+}
+
+pub proof fn empty_rules_change_nothing(market: Market, limit: Size, max_branches: Size) {
+  claim not (best_menu_keeping(market, limit, HouseRules {}) fails _)
+  claim if best_menu_keeping(market, limit, HouseRules {}) returns report {
+    identical(report, best_menu(market, limit))
+  }
+
+  claim if best_menu_keeping_within(market, limit, HouseRules {}, max_branches) returns outcome {
+    identical(outcome, best_menu_within(market, limit, max_branches))
+  }
+}
+
+// Without house rules, even a search that's cut short never has you sell for nothing, or at a loss.
 pub proof fn nothing_is_sold_at_a_loss(market: Market, limit: Size, max_branches: Size) {
   claim every _, price in best_menu(market, limit).menu { price.margin > 0 } by {
     settled_has_no_loss(market, limit, best_menu(market, limit).menu)

@@ -7,6 +7,7 @@ import ./market { Market, Price }
 import ./rules {
   changes_to, has_listed_prices, has_no_mistake, has_option, is_changed, meets, offered_from,
 }
+import ./tally { same_counts }
 
 pub type Weight = Int where -1 <= it <= 1
 pub data Term { offer: Size, weight: Weight }
@@ -54,6 +55,7 @@ pub fn quotas_of(market: Market, house: House, catalog: Catalog) -> List<Quota> 
   proved require catalog.lists(market.options) and has_no_mistake(house.rules, market.options)
   claim never panics
   claim are_in_catalog(result, catalog) and stand_for(result, catalog, market, house)
+  claim house.has_rules() or result.is_empty()
 
   required = required_quotas(proof_only(market), house, catalog)
   categories = category_quotas(proof_only(market), house, catalog)

@@ -5,14 +5,17 @@ part proofs/search
 import ./bound { Bound, bound_of }
 import ./branch {
   Branch, Packed, Place, first_ones_are_in_range, is_scope, is_within, tolls_change_no_value,
-  upside, upsides,
+  upside, upsides, value_is_in_range,
 }
 import ./by_hand { improve_by_hand }
-import ./catalog { Catalog, some_choice_is_as_good }
+import ./catalog { Catalog, has_its_worth, some_choice_is_as_good }
 import ./house { House }
 import ./market { Market }
 import ./picks { Menu }
-import ./quotas { Quota, are_in_catalog, are_kept, keeps_quotas, quotas_of, stand_for }
+import ./quotas {
+  Quota, are_in_catalog, are_kept, keeps_quotas, menu_is_allowed_if_choice_is, order_is_ignored,
+  quotas_of, stand_for,
+}
 import ./rules { has_no_mistake, is_ceiling_under, is_in_order, total_of }
 import ./seller { Seller }
 import ./tolls { Advice, advice_on, is_worth_tuning, tune_tolls }
@@ -93,6 +96,12 @@ fn Search.new(market: Market, house: House, start: Menu) -> Search {
   quotas = quotas_of(market, house, catalog)
   root = Branch.root(market, catalog, house.limit)
   best = catalog.choice_of(start, proof_only(market))
+  proof {
+    menu_is_allowed_if_choice_is(quotas, catalog, market, house, SpecMap.of(start), best)
+    has_its_worth(catalog, market, SpecMap.of(start), best)
+    empty_choice_is_worth_nothing(catalog, market)
+  }
+
   var state = Search {
     market: proof_only(market),
     house: proof_only(house),
@@ -104,6 +113,7 @@ fn Search.new(market: Market, house: House, start: Menu) -> Search {
     best,
   }
 
+  prove state.is_valid()
   if house.has_rules() {
     _ = state.consider(root, improve_by_hand(root, state.catalog, state.quotas, state.best))
   }
@@ -121,6 +131,7 @@ fn Search.run(edit self, max_branches: Size?) {
   proved require @is_valid() and @has_lost_nothing()
   claim never panics
   claim @is_valid() and @has_lost_nothing() and @has_same_task(old self)
+  claim @best_total >= old @best_total
   claim if max_branches is some(most) { Search.visit.calls.size <= most }
   claim @waiting.is_empty() or Search.visit.calls.size == max_branches
   claim if max_branches is some(most) { identical(self, (old self).after(most, root_slow_laps)) }
@@ -129,6 +140,7 @@ fn Search.run(edit self, max_branches: Size?) {
   while left != 0 and not @waiting.is_empty() {
     // Every menu is either no better than the best so far, or in a branch that's still waiting.
     invariant @is_valid() and @has_lost_nothing() and @has_same_task(old self)
+    invariant @best_total >= old @best_total
     invariant match max_branches {
       some(most) => left is some(rest)
         and Search.visit.calls.size <= most - rest
@@ -172,6 +184,8 @@ fn Search.visit(edit self, take next: Waiting, slow_laps: Size) {
   ceiling = next.ceiling
   var branch = @restored(next.stored)
   is_matched = @consider(branch, [])
+  proof nothing_added(branch)
+  prove is_matched or not are_kept(@quotas, branch.included)
   if branch.room == 0 or (is_matched and branch.rankings.is_empty()) {
     proof decided_is_considered(self, branch)
     return
@@ -188,6 +202,7 @@ fn Search.visit(edit self, take next: Waiting, slow_laps: Size) {
   seller = Seller(branch, @catalog, @quotas)
   if is_worth_tuning(branch, slots) {
     spec untuned = branch
+    proof value_is_in_range(@root, @best)
     proposed = tune_tolls(edit branch, @catalog, seller, @best_total, slow_laps)
     proof tolls_change_no_value(branch, untuned, @catalog)
     _ = @consider(branch, proposed)
@@ -212,6 +227,14 @@ fn Search.restored(self, take stored: Stored) -> Branch {
 // Excludes the offers that the quotas leave no way to add. Returns false if they leave no menu at
 // all.
 fn Search.narrow(self, edit branch: Branch) -> Bool {
+  proved require @is_valid() and @is_branch(branch) and branch.room > 0
+  claim never panics
+  claim @is_branch(branch) and branch.included == old branch.included
+  claim branch.total == old branch.total and branch.room == old branch.room
+  claim every choice: List<Size> {
+    if @is_allowed(choice) and (old branch).holds(choice) { result and branch.holds(choice) }
+  }
+
   if @quotas.is_empty() { return true }
   bare = Branch {
     included: branch.included,
@@ -222,6 +245,7 @@ fn Search.narrow(self, edit branch: Branch) -> Bool {
   }
 
   bound = bound_of(bare, @catalog, @quotas, Seller(bare, @catalog, @quotas).strict_fees(@catalog))
+  proof bare_bound_covers_branch(self, branch, bare, bound)
   if bound.total < 0 { return false }
   branch.exclude(proof_only(@catalog), offer => bound.with_offer[offer] < 0)
   true
@@ -232,6 +256,7 @@ fn Search.split(edit self, take branch: Branch, advice: Advice, ceiling: Int) {
   proved require @is_valid()
     and @is_branch(branch)
     and branch.room > 0
+    and advice.fees.size == @quotas.size
     and (branch.total <= @best_total or not are_kept(@quotas, branch.included))
   claim never panics
   claim @is_valid() and @keeps_all_of(old self) and @adds_none_above(ceiling, old self)
@@ -247,11 +272,7 @@ fn Search.split(edit self, take branch: Branch, advice: Advice, ceiling: Int) {
   branch.exclude(proof_only(@catalog), offer => bound.with_offer[offer] <= @best_total)
   prove @is_branch(branch)
 
-  offer = @next_offer(branch, advice.pivot) else {
-    proof nothing_gains(self, branch)
-    return
-  }
-
+  offer = @next_offer(branch, advice.pivot) else return
   with_offer = branch.including(offer, @catalog)
   branch.exclude(proof_only(@catalog), other => other == offer)
   prove @is_branch(branch) and @is_branch(with_offer)
@@ -262,10 +283,22 @@ fn Search.split(edit self, take branch: Branch, advice: Advice, ceiling: Int) {
 
 // The open offer to split a branch on, or none if adding offers can't beat the best so far.
 fn Search.next_offer(self, branch: Branch, pivot: Size?) -> Size? {
+  proved require @is_valid() and @is_branch(branch)
+  proved require branch.total <= @best_total or not are_kept(@quotas, branch.included)
+  claim never panics
+  claim match result {
+    some(offer) => branch.is_open.get(offer) == true
+    none => every choice: List<Size> {
+      if @is_allowed(choice) and branch.holds(choice) { @worth(choice) <= @best_total }
+    }
+  }
+
   if pivot is some(offer) and branch.is_open.get(offer) == true { return offer }
   if most_promising(branch, @catalog) is some(offer) { return offer }
 
   // No offer gains. If the branch's own menu beats the best so far, it must be against the rules.
+  proof nothing_gains(self, branch)
+  proof holds_only_its_own(self, branch)
   if branch.total > @best_total { branch.is_open.find(true) } else { none }
 }
 
@@ -299,12 +332,14 @@ fn Search.found(self) -> Found {
   claim @waits_under(result.ceiling)
   claim result.is_finished(@market) or any next in @waiting { next.ceiling == result.ceiling }
   claim identical(result.menu, @catalog.menu_of(@best, @market))
+  claim total_of(@market.customers, SpecMap.of(result.menu)) == @best_total
   claim result.beaten.size == if result.is_finished(@market) { 0 } else { @beaten.size }
   claim every at, menu in result.beaten { identical(menu, @catalog.menu_of(@beaten[at], @market)) }
 
   var ceiling = @best_total
   for next in @waiting { ceiling = max(ceiling, next.ceiling) }
   proof highest_is_ceiling(self, ceiling)
+  proof menus_are_allowed(self)
   var found = Found { menu: @catalog.menu_of(@best, @market), ceiling, beaten: [] }
   if ceiling > @best_total {
     found.beaten = @beaten.map(choice => @catalog.menu_of(choice, @market))

@@ -8,17 +8,42 @@
 import ./branch { Branch }
 import ./catalog { Catalog }
 import ./quotas { Quota, are_in_catalog }
-import ./slack { Good, Slack, goods_of }
+import ./slack { Good, Slack, Spare, goods_of, is_good }
 
 // The goods are a branch's open offers. It needs none if there are no quotas.
 pub type Seller { goods: List<Good>, slack: Slack }
+
+pub spec fn Seller.is_in(self, catalog: Catalog) -> Bool {
+  catalog.is_valid()
+    and @slack.ranges.size >= 1
+    and (every good in @goods { is_good(good, catalog, @slack.ranges.size) })
+    and every at in 0..@goods.size {
+      every earlier in 0..at { @goods[earlier].offer < @goods[at].offer }
+    }
+}
+
+pub spec fn Seller.is_for(self, branch: Branch, catalog: Catalog) -> Bool {
+  @is_in(catalog)
+    and @slack.room == branch.room
+    and branch.is_open.size == catalog.offers.size
+    and every good in @goods { branch.is_open[good.offer] }
+}
+
+pub spec fn Seller.quota_count(self) -> Int { @slack.ranges.size - 1 }
 
 // The seller's offers. If a mix of two menus would take more and keep the quotas on average, `lean`
 // has how far each offer's share in that mix is above its share here. Otherwise it's empty.
 pub data Choice { offers: List<Size>, lean: List<F64> = [], fees: List<F64> = [] }
 
+pub spec fn Choice.is_among(self, offer_count: Int) -> Bool {
+  (@lean.is_empty() or @lean.size == offer_count) and every offer in @offers { offer < offer_count }
+}
+
 // What the mix takes.
 pub fn Choice.taken(self, takings: [F64]) -> F64 {
+  proved require @is_among(takings.size)
+  claim never panics
+
   var taken = 0.0
   for offer in @offers { taken += takings[offer] }
   for offer, share in @lean { taken += share * takings[offer] }
@@ -26,6 +51,11 @@ pub fn Choice.taken(self, takings: [F64]) -> F64 {
 }
 
 pub fn Seller.new(branch: Branch, catalog: Catalog, quotas: [Quota]) -> Seller {
+  proved require catalog.is_valid() and branch.is_open.size == catalog.offers.size
+  proved require are_in_catalog(quotas, catalog)
+  claim never panics
+  claim result.is_for(branch, catalog) and result.quota_count() == quotas.size
+
   var goods = if quotas.is_empty() { List<Good>() } else { goods_of(catalog, quotas) }
   goods.retain(good => branch.is_open[good.offer])
   Seller { goods, slack: Slack(quotas, branch.included, branch.room) }
@@ -36,22 +66,31 @@ pub fn Seller.has_quotas(self) -> Bool { @slack.ranges.size > 1 }
 // The open offers that take the most in tolls, with one price for each option. They keep the quotas
 // if any can.
 pub fn Seller.choose(self, takings: [F64], catalog: Catalog, branch: Branch) -> Choice {
+  proved require @is_for(branch, catalog) and takings.size == catalog.offers.size
+  claim never panics
+  claim branch.can_add(result.offers, catalog) and result.is_among(takings.size)
+  claim result.fees.size == @quota_count()
+
   if not @has_quotas() {
     return Choice { offers: free_choice(takings, catalog, branch) }
   }
 
   var largest = 1.0
   for good in @goods { largest = max(largest, takings[good.offer].abs()) }
-  var over = @sell(takings, 0.0, 4.0 * largest)
+  var over = @sell(takings, 0.0, 4.0 * largest, proof_only(catalog))
   if over.changes <= @slack.changes { return Choice { offers: over.offers, fees: over.fees } }
 
   // Each try is at the fee that makes these two tie, and replaces one unless nothing beats them.
-  var under = @sell(takings, 4.0 * largest, 20.0 * largest)
-  var fees = under.fees
+  var under = @sell(takings, 4.0 * largest, 20.0 * largest, proof_only(catalog))
+  var fees = copy under.fees
   while under.changes <= @slack.changes {
+    invariant @can_sell(under.offers, catalog) and @can_sell(over.offers, catalog)
+    invariant fees.size == @quota_count() and over.changes > @slack.changes
+    decreases over.changes - under.changes
+
     fee = (over.takings - under.takings) / F64(over.changes - under.changes)
-    sale = @sell(takings, fee, 4.0 * (largest + fee))
-    fees = sale.fees
+    sale = @sell(takings, fee, 4.0 * (largest + fee), proof_only(catalog))
+    fees = copy sale.fees
     if not (under.changes < sale.changes < over.changes) { break }
     if sale.changes <= @slack.changes { under = sale } else { over = sale }
   }
@@ -65,6 +104,10 @@ pub fn Seller.choose(self, takings: [F64], catalog: Catalog, branch: Branch) -> 
 
 // Whether each offer is one of today's that's open. It's none if the changes aren't limited.
 pub fn Seller.todays_offers(self, catalog: Catalog) -> List<Bool>? {
+  proved require @is_in(catalog)
+  claim never panics
+  claim if result is some(is_todays) { is_todays.size == catalog.offers.size }
+
   if not @goods.any(good => good.changes < 0) { return none }
   var is_todays = List.filled(catalog.offers.size, false)
   for good in @goods { is_todays[good.offer] = good.changes < 0 }
@@ -74,7 +117,11 @@ pub fn Seller.todays_offers(self, catalog: Catalog) -> List<Bool>? {
 // When changes are scarce, the offer to branch on is the change that the seller wants most, or else
 // the one of today's that it wants least. Deciding those uses up changes, and keeping others
 // doesn't.
-pub fn Seller.pivot(self, chosen: Choice, takings: [F64]) -> Size? {
+pub fn Seller.pivot(self, chosen: Choice, takings: [F64], catalog: ProofOnly<Catalog>) -> Size? {
+  proved require @is_in(catalog) and takings.size == catalog.offers.size
+  proved require chosen.is_among(takings.size)
+  claim never panics
+
   if chosen.lean.is_empty() { return none }
   offered = Set.of(chosen.offers)
   wanted = @goods.filter(
@@ -87,43 +134,59 @@ pub fn Seller.pivot(self, chosen: Choice, takings: [F64]) -> Size? {
 // With these fees and no customers, the bound counts the changes that are to spare. So it's
 // negative if the quotas can't be kept, or for an offer with which they can't.
 pub fn Seller.strict_fees(self, catalog: Catalog) -> List<F64> {
+  proved require @is_in(catalog)
+  claim never panics
+  claim result.size == @quota_count()
+
   change_fee = if @slack.changes < @goods.size { 1.0 } else { 0.0 }
-  @sell(List.filled(catalog.offers.size, 0.0), change_fee, 4.0 * F64(@goods.size + 1)).fees
+  @sell(
+    List.filled(catalog.offers.size, 0.0),
+    change_fee,
+    4.0 * F64(@goods.size + 1),
+    proof_only(catalog),
+  ).fees
 }
 
 // The best offers at one fee for a change, with what they take and the changes that they make.
-data Sale { offers: List<Size>, takings: F64, changes: Int, fees: List<F64> }
+data Sale { offers: List<Size>, takings: F64, changes: Spare, fees: List<F64> }
 
 // `net` is after the fees for changes and requirements, and `worth` adds any bonus for a least.
 data Bid { good: Good, net: F64, worth: F64 = 0.0 }
 
+spec fn Seller.can_sell(self, offers: [Size], catalog: Catalog) -> Bool {
+  catalog.is_choice(offers) and offers.size <= @slack.room and every offer in offers {
+    any good in @goods { good.offer == offer }
+  }
+}
+
+spec fn Seller.are_bids(self, bids: [Bid]) -> Bool {
+  bids.all_distinct(bid => bid.good.option) and every bid in bids { @goods.has(bid.good) }
+}
+
 // The bonus goes to each offer that a requirement or a least needs, and has to outweigh any
 // takings.
-fn Seller.sell(self, takings: [F64], change_fee: F64, bonus: F64) -> Sale {
-  var bids = @best_bids(takings, change_fee, bonus)
-  bids.sort_by(bid => -bid.net)
-  var places = List.filled(@slack.ranges.size, 0)
-  for edit bid in bids {
-    range = @slack.ranges[bid.good.category]
-    places[bid.good.category] += 1
-    place = places[bid.good.category]
-    if place <= range.most {
-      bid.worth = if place <= range.least { bid.net + bonus } else { bid.net }
-    }
-  }
+fn Seller.sell(
+  self,
+  takings: [F64],
+  change_fee: F64,
+  bonus: F64,
+  catalog: ProofOnly<Catalog>,
+) -> Sale {
+  proved require @is_in(catalog) and takings.size == catalog.offers.size
+  claim never panics
+  claim @can_sell(result.offers, catalog) and result.fees.size == @quota_count()
 
-  bids.retain(bid => bid.worth > 0.0)
-  bids.sort_by(bid => -bid.worth)
-  bids.truncate(@slack.room)
-
+  winners = @winners(@best_bids(takings, change_fee, bonus, catalog), bonus, catalog)
   var sale = Sale {
-    offers: bids.map(bid => bid.good.offer),
+    offers: winners.map(bid => bid.good.offer),
     takings: 0.0,
     changes: 0,
-    fees: @fees_for(bids, change_fee, bonus),
+    fees: @fees_for(winners, change_fee, bonus),
   }
 
-  for bid in bids {
+  for done, bid in winners {
+    invariant -done <= sale.changes <= done
+
     sale.takings += takings[bid.good.offer]
     sale.changes += bid.good.changes
   }
@@ -131,10 +194,58 @@ fn Seller.sell(self, takings: [F64], change_fee: F64, bonus: F64) -> Sale {
   sale
 }
 
+// Each category puts forward its best bids, up to its most, and the best of those fill the room.
+fn Seller.winners(
+  self,
+  take bids: List<Bid>,
+  bonus: F64,
+  catalog: ProofOnly<Catalog>,
+) -> List<Bid> {
+  proved require @is_in(catalog) and @are_bids(bids)
+  claim never panics
+  claim @are_bids(result) and result.size <= @slack.room
+
+  bids.sort_by(bid => -bid.net)
+  prove @are_bids(bids)
+  var places = List.filled(@slack.ranges.size, 0), winners = List<Bid>()
+  for done, bid in bids {
+    invariant places.size == @slack.ranges.size and every place in places { 0 <= place <= done }
+    invariant @are_bids(winners) and every winner in winners {
+      every later in done..bids.size { bids[later].good.option != winner.good.option }
+    }
+
+    range = @slack.ranges[bid.good.category]
+    places[bid.good.category] += 1
+    place = places[bid.good.category]
+    worth = if place <= range.least { bid.net + bonus } else { bid.net }
+    if place <= range.most and worth > 0.0 { winners.push(Bid { ..bid, worth }) }
+  }
+
+  winners.sort_by(bid => -bid.worth)
+  prove @are_bids(winners)
+  winners.truncate(@slack.room)
+  winners
+}
+
 // Each option's best price. The catalog keeps an option's offers together.
-fn Seller.best_bids(self, takings: [F64], change_fee: F64, bonus: F64) -> List<Bid> {
+fn Seller.best_bids(
+  self,
+  takings: [F64],
+  change_fee: F64,
+  bonus: F64,
+  catalog: ProofOnly<Catalog>,
+) -> List<Bid> {
+  proved require @is_in(catalog) and takings.size == catalog.offers.size
+  claim never panics
+  claim @are_bids(result)
+
   var bids = List<Bid>()
-  for good in @goods {
+  for done, good in @goods {
+    invariant every bid in bids { @goods[..done].has(bid.good) }
+    invariant every at in 0..bids.size {
+      every earlier in 0..at { bids[earlier].good.option < bids[at].good.option }
+    }
+
     net = takings[good.offer]
       - change_fee * F64(good.changes)
       + if good.is_required { bonus } else { 0.0 }
@@ -150,6 +261,11 @@ fn Seller.best_bids(self, takings: [F64], change_fee: F64, bonus: F64) -> List<B
 
 // The highest fees at which these bids would still win with only the limit to keep.
 fn Seller.fees_for(self, winners: [Bid], change_fee: F64, bonus: F64) -> List<F64> {
+  proved require @slack.ranges.size >= 1
+    and every bid in winners { bid.good.category < @slack.ranges.size }
+  claim never panics
+  claim result.size == @quota_count()
+
   slot_fee = if winners.size == @slack.room and winners.last() is some(last) {
     last.worth
   } else {
@@ -158,7 +274,9 @@ fn Seller.fees_for(self, winners: [Bid], change_fee: F64, bonus: F64) -> List<F6
 
   var sizes = List.filled(@slack.ranges.size, 0)
   var weakest = List.filled(@slack.ranges.size, 4.0 * bonus)
-  for bid in winners {
+  for done, bid in winners {
+    invariant every size in sizes { 0 <= size <= done }
+
     sizes[bid.good.category] += 1
     weakest[bid.good.category] = min(weakest[bid.good.category], bid.net)
   }

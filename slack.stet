@@ -6,8 +6,22 @@ import ./quotas { Kind, Quota, Weight, are_in_catalog }
 // `category` is a position among the quotas, or one past the last if the offer has no category.
 pub data Good { offer: Size, option: Size, category: Size, is_required: Bool, changes: Weight }
 
+// Its positions are all in range.
+pub spec fn is_good(good: Good, catalog: Catalog, range_count: Int) -> Bool {
+  catalog.option_of.get(good.offer) == good.option and good.category < range_count
+}
+
+pub spec fn are_all_goods(goods: [Good], catalog: Catalog, range_count: Int) -> Bool {
+  goods.size == catalog.option_of.size
+    and every at, good in goods { good.offer == at and is_good(good, catalog, range_count) }
+}
+
 // There's one for each offer, in the catalog's order.
 pub fn goods_of(catalog: Catalog, quotas: [Quota]) -> List<Good> {
+  proved require catalog.is_valid() and are_in_catalog(quotas, catalog)
+  claim never panics
+  claim are_all_goods(result, catalog, quotas.size + 1)
+
   var goods = List.filled_by(catalog.offers.size, offer => Good {
     offer,
     option: catalog.option_of[offer],
@@ -33,11 +47,16 @@ pub fn goods_of(catalog: Catalog, quotas: [Quota]) -> List<Good> {
 // How much a quota's load may grow.
 pub data Range { kind: Kind, least: Int, most: Int }
 
+pub type Spare = Int where -(1 << 59) <= it <= 1 << 59
+
 // What a choice leaves of each quota, of the changes and of the limit. The last range is for the
 // offers that have no category. If the changes aren't limited, none is left and no good takes one.
-pub data Slack { ranges: List<Range>, changes: Int, room: Size }
+pub data Slack { ranges: List<Range>, changes: Spare, room: Size }
 
 pub fn Slack.new(quotas: [Quota], choice: [Size], room: Size) -> Slack {
+  claim never panics
+  claim result.ranges.size == quotas.size + 1 and result.room == room
+
   chosen = Set.of(choice)
   var slack = Slack { ranges: [], changes: 0, room }
   for quota in quotas {

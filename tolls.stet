@@ -5,7 +5,7 @@
 // to see. A toll rises where only the type wants the offer, and falls where only the seller does.
 import ./branch {
   Branch, Place, downside, downsides, first_ones_are_in_range, has_same_places, highest_gain,
-  tolls_keep_range, upside, upsides,
+  tolls_change_no_value, tolls_keep_range, upside, upsides,
 }
 import ./catalog { Catalog }
 import ./market { max_total }
@@ -42,14 +42,14 @@ pub fn tune_tolls(
   proved require catalog.is_valid()
     and branch.is_valid(catalog)
     and -max_total <= total_to_beat <= max_total
+    and seller.is_for(branch, catalog)
   claim never panics
   claim branch.is_same_but_for_tolls(old branch)
   claim branch.can_add(result, catalog)
 
-  if branch.tuned_with == 0 and seller.todays_offers(catalog) is some(is_todays) {
-    for edit ranking in branch.rankings { anchor_tolls(edit ranking, is_todays) }
-  }
-
+  prove upsides(branch.rankings) >= 0 and downsides(branch.rankings) >= 0
+  if branch.tuned_with == 0 { anchor_to_today(edit branch, catalog, seller) }
+  proof tolls_change_no_value(branch, old branch, catalog)
   branch.tuned_with = open_count(branch)
   weights = weights_of(branch)
   var lowest = choose_start(edit branch, catalog, seller, weights)
@@ -91,16 +91,33 @@ pub fn tune_tolls(
 pub data Advice { fees: List<F64>, pivot: Size? }
 
 pub fn advice_on(branch: Branch, catalog: Catalog, seller: Seller) -> Advice {
+  proved require branch.is_valid(catalog) and seller.is_for(branch, catalog)
+  claim never panics
+  claim result.fees.size == seller.quota_count()
+
   if not seller.has_quotas() { return Advice { fees: [], pivot: none } }
   takings = takings_of(branch, catalog, place => place.toll)
   chosen = seller.choose(takings, catalog, branch)
-  Advice { pivot: seller.pivot(chosen, takings), fees: chosen.fees }
+  Advice { pivot: seller.pivot(chosen, takings, proof_only(catalog)), fees: chosen.fees }
+}
+
+fn anchor_to_today(edit branch: Branch, catalog: Catalog, seller: Seller) {
+  proved require seller.is_in(catalog) and has_offers_below(branch, catalog.offers.size)
+  claim never panics
+  claim branch.is_same_but_for_tolls(old branch)
+
+  is_todays = seller.todays_offers(catalog) else return
+  for edit ranking in branch.rankings { anchor_tolls(edit ranking, is_todays) }
 }
 
 // Sets tolls at which a type can do no better than it does today. They're nearly right when few
 // changes are allowed, and tuning would take thousands of rounds to get there on a large market.
 // Half of what it would lose with its pick goes to that offer, and half to the ones that steal it.
 fn anchor_tolls(edit ranking: [Place], is_todays: [Bool]) {
+  proved require every place in ranking { place.offer < is_todays.size }
+  claim never panics
+  claim has_same_places(ranking, old ranking)
+
   pick = ranking.find_where(place => is_todays[place.offer]) else ranking.size
   earned = F64(ranking.get(pick)?.gain else 0)
   var fallback = 0.0
@@ -120,7 +137,7 @@ fn anchor_tolls(edit ranking: [Place], is_todays: [Bool]) {
 // No tolls are exact if there's room for every type's best offer, and full ones if none compete.
 fn choose_start(edit branch: Branch, catalog: Catalog, seller: Seller, weights: [F64]) -> F64 {
   proved require catalog.is_valid() and branch.is_valid(catalog)
-  proved require weights.size == branch.rankings.size
+  proved require weights.size == branch.rankings.size and seller.is_for(branch, catalog)
   claim never panics
   claim branch.is_same_but_for_tolls(old branch)
 
@@ -199,7 +216,7 @@ data Round { bound: F64, gain: Int, disagreement: F64 }
 
 fn compare_choices(edit branch: Branch, weights: [F64], chosen: Choice, takings: [F64]) -> Round {
   proved require weights.size == branch.rankings.size and has_offers_below(branch, takings.size)
-  proved require branch.is_in_range() and every offer in chosen.offers { offer < takings.size }
+  proved require branch.is_in_range() and chosen.is_among(takings.size)
   claim never panics
   claim branch.is_same_but_for_tolls(old branch)
 

@@ -11,6 +11,10 @@ spec fn taken_by(added: [Size], takings: [i128]) -> Int {
 // All that the offers take or give back, ignoring signs.
 spec fn turnover(takings: [i128]) -> Int { takings.sum(taking => max(taking, -taking)) }
 
+spec fn are_open(added: [Size], is_open: [Bool]) -> Bool {
+  added.all_distinct(offer => offer) and every offer in added { is_open.get(offer) == true }
+}
+
 // How much the options take beyond a floor.
 spec fn surplus(by_option: [i128], floor: Int) -> Int {
   by_option.sum(most => max(most - floor, 0))
@@ -130,4 +134,11 @@ proof fn seller_takes_no_more(
       floor,
     )
   }
+}
+
+proof fn loads_add_up(terms: [Term], included: [Size], added: [Size]) {
+  require every offer in added { not included.has(offer) }
+  claim load_of(terms, included + added) == load_of(terms, included) + load_of(terms, added)
+
+  if terms.size > 0 { loads_add_up(terms[..terms.size - 1], included, added) }
 }

@@ -10,7 +10,7 @@ pub proof fn prices_are_chosen(catalog: Catalog, market: Market, choice: [Size])
   }
 }
 
-proof fn has_its_worth(
+pub proof fn has_its_worth(
   catalog: Catalog,
   market: Market,
   menu: SpecMap<Text, Price>,
@@ -54,7 +54,7 @@ proof fn choice_has_the_gainful(
   }
 
   claim every entry in entries {
-    entry.value.margin <= 0 or any at in choice {
+    not is_considered(entry.value, catalog.has_losses) or any at in choice {
       catalog.offers[at].option == entry.key and catalog.offers[at].price == entry.value
     }
   }

@@ -263,3 +263,26 @@ proof fn changes_are_right(
     changes_load_is_right(quota.terms, catalog, market, house, choice)
   }
 }
+
+pub proof fn order_is_ignored(quotas: [Quota], a: [Size], b: [Size]) {
+  require every offer: Size { a.has(offer) == b.has(offer) }
+  claim are_kept(quotas, a) == are_kept(quotas, b)
+
+  prove every quota in quotas { load_of(quota.terms, a) == load_of(quota.terms, b) }
+}
+
+pub proof fn menu_is_allowed_if_choice_is(
+  quotas: [Quota],
+  catalog: Catalog,
+  market: Market,
+  house: House,
+  menu: SpecMap<Text, Price>,
+  choice: List<Size>,
+) {
+  require catalog.lists(market.options) and stand_for(quotas, catalog, market, house)
+  require catalog.is_choice(choice) and catalog.is_menu_of(menu, choice)
+  claim house.allows(menu, market) == (choice.size <= house.limit and are_kept(quotas, choice))
+
+  prices_are_chosen(catalog, market, choice)
+  same_counts(market, house, menu, catalog.prices_of(choice))
+}

@@ -23,7 +23,7 @@ spec fn Search.is_stored(self, stored: Stored) -> Bool {
 // Every branch is true to the market, and the best so far is a real menu with its real total.
 spec fn Search.is_valid(self) -> Bool {
   @catalog.lists(@market.options)
-    and @catalog.has_losses == @house.has_rules()
+    and (@catalog.has_losses or @quotas.is_empty())
     and are_in_catalog(@quotas, @catalog)
     and stand_for(@quotas, @catalog, @market, @house)
     and @root.room == @house.limit
@@ -75,6 +75,7 @@ spec fn Search.keeps_all_of(self, earlier: Search) -> Bool {
 // Each choice that had been the best by then is still the best, or is among the beaten.
 spec fn Search.remembers(self, earlier: Search) -> Bool {
   (earlier.beaten + [earlier.best]).is_prefix_of(@beaten + [@best])
+    and earlier.best_total <= @best_total
 }
 
 spec fn Search.waits_under(self, ceiling: Int) -> Bool {
@@ -115,6 +116,10 @@ spec fn are_tallied(gains: [Int], rankings: [List<Place>], is_open: [Bool]) -> B
     }
 }
 
+proof fn empty_choice_is_worth_nothing(catalog: Catalog, market: Market) {
+  claim catalog.worth([], market) == 0
+}
+
 proof fn nothing_added(branch: Branch) { claim branch.value([]) == branch.total }
 
 // A choice's included offers are in no ranking.
@@ -134,7 +139,8 @@ proof fn completion_has_its_value(state: Search, branch: Branch, offers: [Size])
     and state.is_branch(branch)
     and branch.can_add(offers, state.catalog)
 
-  claim state.is_allowed(choice) and state.worth(choice) == branch.value(offers)
+  claim state.catalog.is_choice(choice) and choice.size <= state.root.room
+  claim state.worth(choice) == branch.value(offers)
 
   pigeonhole_in_range(choice, offer => offer, 0, state.catalog.option_of.size)
   only_open_offers_gain(branch, state.catalog, choice, offers)
@@ -151,19 +157,55 @@ proof fn held_is_a_completion(state: Search, branch: Branch, choice: [Size]) {
 
   claim branch.can_add(added, state.catalog) and state.worth(choice) == branch.value(added)
   claim every offer in choice { branch.is_open.get(offer) != true or added.has(offer) }
+  claim are_kept(state.quotas, branch.included + added)
 
   pigeonhole_in_range(choice, offer => offer, 0, state.catalog.option_of.size)
   pigeonhole(branch.included + added, offer => offer, choice)
   only_open_offers_gain(branch, state.catalog, choice, added)
+  order_is_ignored(state.quotas, choice, branch.included + added)
 }
 
 proof fn decided_is_considered(state: Search, branch: Branch) {
   require state.is_branch(branch) and (branch.room == 0 or branch.rankings.is_empty())
   claim every choice: List<Size> {
-    if state.is_allowed(choice) and branch.holds(choice) { state.worth(choice) == branch.total }
+    if state.is_allowed(choice) and branch.holds(choice) {
+      state.worth(choice) == branch.total
+        and (branch.room > 0 or are_kept(state.quotas, branch.included))
+    }
   } by {
     nothing_added(branch)
     held_is_a_completion(state, branch, choice)
+    prove branch.room > 0 or branch.included + added_by(choice, branch) == branch.included
+  }
+}
+
+// A branch with no open offers has no allowed menu, unless its own is one.
+proof fn holds_only_its_own(state: Search, branch: Branch) {
+  claim every choice: List<Size> {
+    if state.is_allowed(choice) and branch.holds(choice) and not branch.is_open.has(true) {
+      are_kept(state.quotas, branch.included)
+    }
+  } by {
+    order_is_ignored(state.quotas, choice, branch.included)
+  }
+}
+
+// With no customers every menu earns 0, so a negative bound can only mean that there's none.
+proof fn bare_bound_covers_branch(state: Search, branch: Branch, bare: Branch, bound: Bound) {
+  require state.is_branch(branch) and bound.covers(bare, state.catalog, state.quotas)
+  require bare.included == branch.included
+    and bare.is_open == branch.is_open
+    and bare.room == branch.room
+  require bare.total == 0 and bare.rankings.is_empty()
+  claim every choice: List<Size> {
+    if state.is_allowed(choice) and branch.holds(choice) {
+      0 <= bound.total
+        and every offer in choice { not branch.is_open[offer] or 0 <= bound.with_offer[offer] }
+    }
+  } by {
+    held_is_a_completion(state, branch, choice)
+    prove bare.can_add(added_by(choice, branch), state.catalog)
+      and bare.value(added_by(choice, branch)) == 0
   }
 }
 
@@ -207,7 +249,7 @@ proof fn bound_covers_branch(state: Search, branch: Branch, bound: Bound) {
 }
 
 proof fn highest_is_ceiling(state: Search, ceiling: Int) {
-  require state.catalog.lists(state.market.options) and state.has_lost_nothing()
+  require state.is_valid() and state.has_lost_nothing()
   require state.best_total <= ceiling and every next in state.waiting { next.ceiling <= ceiling }
   claim is_ceiling_under(ceiling, state.market, state.house.limit, state.house.rules)
 
@@ -217,6 +259,46 @@ proof fn highest_is_ceiling(state: Search, ceiling: Int) {
     }
   } by {
     some_choice_is_as_good(state.catalog, state.market, menu)
+    prove every choice: List<Size> {
+      if state.catalog.is_choice(choice)
+          and choice.size <= menu.size
+          and (not state.catalog.has_losses or state.catalog.is_menu_of(SpecMap.of(menu), choice)) {
+        state.worth(choice) <= ceiling
+      }
+    } by {
+      if state.catalog.has_losses {
+        menu_is_allowed_if_choice_is(
+          state.quotas,
+          state.catalog,
+          state.market,
+          state.house,
+          SpecMap.of(menu),
+          choice,
+        )
+      }
+
+      prove state.is_allowed(choice)
+    }
+  }
+}
+
+proof fn menus_are_allowed(state: Search) {
+  require state.is_valid()
+  claim every choice: List<Size> {
+    every menu: Menu {
+      if state.is_allowed(choice) and state.catalog.is_menu_of(SpecMap.of(menu), choice) {
+        state.house.allows(SpecMap.of(menu), state.market)
+      }
+    }
+  } by {
+    menu_is_allowed_if_choice_is(
+      state.quotas,
+      state.catalog,
+      state.market,
+      state.house,
+      SpecMap.of(menu),
+      choice,
+    )
   }
 }
 
