@@ -3,13 +3,16 @@
 // checks, so nothing here can make an answer wrong, and it's free to use floats.
 import ./branch { Branch }
 import ./catalog { Catalog }
-import ./market { max_total }
 import ./quotas { Quota, are_in_catalog }
 import ./slack { Good, Slack, are_all_goods, goods_of, is_good }
 
 // Valuing the moves takes a pass over the market. So once this many have been made, each pass makes
 // one more for each this many, and a large menu needs only a few hundred passes.
 const moves_per_extra = 32
+
+// That's enough for a million moves, unless they keep getting in each other's way. What's left is
+// then up to the search and to settling, which checks each change as it makes it.
+const max_passes = 400
 
 // Takes one offer off the menu, puts one on, or both.
 data Move { off: Good?, on: Good?, gain: F64 }
@@ -28,9 +31,8 @@ pub fn improve_by_hand(
   goods = goods_of(catalog, quotas)
   var choice = copy start, total = root.total_with(start)
   var made: Size = 0
-  loop {
+  for _ in 0..max_passes {
     invariant root.can_add(choice, catalog)
-    decreases (Int.max_value() - total, made)
 
     var draft = Draft(choice, root.room, catalog, quotas)
     moves = draft.moves(Gains(root, draft.held, catalog), goods, proof_only(catalog))
@@ -44,9 +46,11 @@ pub fn improve_by_hand(
       // The moves got in each other's way.
       made /= 2
     } else {
-      return choice
+      break
     }
   }
+
+  choice
 }
 
 // What it would gain to put on or take off each offer by itself. A swap gains what its two halves

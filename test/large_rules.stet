@@ -1,0 +1,45 @@
+// With no branches to visit, house rules on a market of 90,000 options are kept in a short time,
+// even though the changes that look best get in each other's way.
+import assortment {
+  Category, CustomerType, HouseRules, Market, Option, Preference, Price, Requirement,
+  best_menu_keeping_within,
+}
+
+const stalls = 30_000
+
+fn ranks(count: Int, names: [Text]) -> CustomerType {
+  CustomerType { name: names.join(">"), count, ranking: names.map(option => Preference { option }) }
+}
+
+// Each stall has twins that steal from a dear option. Dropping either twin gains 1, and dropping
+// both loses 3. So a stall earns 7 today, and 8 at best.
+fn main() -> u8 {
+  var options = List<Option>(), customers = List<CustomerType>()
+  var rules = HouseRules { max_changes: 2 * stalls }
+  for stall in 0..stalls {
+    (left, right, dear) = ("left {stall}", "right {stall}", "dear {stall}")
+    for (name, margin) in [(left, 1), (right, 1), (dear, 2)] {
+      options.push(Option { name, prices: [Price { amount: 1, margin }] })
+      rules.today.push((name, 1))
+    }
+
+    customers.append([ranks(1, [left, dear]), ranks(1, [right, dear]), ranks(5, [left, right])])
+    rules.categories.push(Category {
+      name: "twins {stall}",
+      options: [left, right],
+      least: 0,
+      most: 2,
+    })
+
+    rules.required.push(Requirement { option: dear })
+  }
+
+  market = Market(options, customers)
+  start = Clock.monotonic()
+  (:best(report) | :unfinished(report, _)) = best_menu_keeping_within(market, 3 * stalls, rules, 0)
+  taken = Clock.monotonic() - start
+  if report.total == 8 * stalls and taken < 60s { return 0 }
+
+  Log.line("{report.menu.size} options earn {report.total}, in {taken}")
+  1
+}
