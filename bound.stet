@@ -128,13 +128,14 @@ fn charge_fees(
   for done, quota in quotas {
     invariant -done * allowance <= paid <= done * allowance
     invariant turnover(takings) <= max_tolls + done * allowance
+
+    // No menu that keeps the quotas is charged more than the seller is paid.
     invariant every added: List<Size> {
       if branch.can_add(added, catalog) and are_kept(quotas, branch.included + added) {
         taken_by(added, old takings) <= paid + taken_by(added, takings)
       }
     }
 
-    prove (done + 1) * allowance <= quotas.size * allowance <= max_tolls
     wanted = fixed_toll(fees[done])
     spare = (if wanted > 0 { quota.most } else { quota.least }) - quota.load(included)
     fee = capped_fee(wanted, quota.terms.size, spare, allowance)
@@ -194,7 +195,6 @@ fn charge_offers(terms: [Term], fee: i128, is_open: [Bool], edit takings: [i128]
     prove size * (done + 1) <= size * terms.size
     prove max(takings[term.offer], -takings[term.offer]) <= turnover(takings)
     charge = fee * term.weight
-    prove -size <= charge <= size
     takings[term.offer] -= charge
     prove every added: List<Size> {
       if are_open(added, is_open) {

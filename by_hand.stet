@@ -32,8 +32,6 @@ pub fn improve_by_hand(
   var choice = copy start, total = root.total_with(start)
   var made: Size = 0
   for _ in 0..max_passes {
-    invariant root.can_add(choice, catalog)
-
     var draft = Draft(choice, root.room, catalog, quotas)
     moves = draft.moves(Gains(root, draft.held, catalog), goods, proof_only(catalog))
     count = draft.make_first(moves, 1 + made / moves_per_extra, proof_only(catalog))
@@ -162,7 +160,6 @@ fn Draft.moves(self, gains: Gains, goods: [Good], catalog: ProofOnly<Catalog>) -
   var moves = List<Move>()
   var drops = List<Good>(), adds = List<Good>()
   for good in goods {
-    invariant are_moves(moves, catalog, @slack.ranges.size)
     invariant are_goods(drops, catalog, @slack.ranges.size)
       and are_goods(adds, catalog, @slack.ranges.size)
 
@@ -317,9 +314,6 @@ fn Draft.choice(self, catalog: Catalog) -> List<Size> {
 
   var choice = List<Size>()
   for offer, option in catalog.option_of {
-    invariant catalog.is_choice(choice)
-    invariant every each in choice { each < offer and @held[catalog.option_of[each]] == each }
-
     if @held[option] == offer { choice.push(offer) }
   }
 

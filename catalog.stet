@@ -208,7 +208,6 @@ pub proof fn some_choice_is_as_good(catalog: Catalog, market: Market, menu: Menu
   choice_has_the_gainful(catalog, market, menu.entry_list())
   prices_are_chosen(catalog, market, choice)
   if catalog.has_losses {
-    prove catalog.is_menu_of(SpecMap.of(menu), choice)
     has_its_worth(catalog, market, SpecMap.of(menu), choice)
   } else {
     losses_add_nothing(market.customers, SpecMap.of(menu), catalog.prices_of(choice))

@@ -89,11 +89,7 @@ pub fn Quota.load(self, chosen: Set<Size>) -> Int {
   }
 
   var load = 0
-  for done, term in @terms {
-    invariant -done <= load <= done and every choice: List<Size> {
-      if has_same_offers(chosen, choice) { load == load_of(@terms[..done], choice) }
-    }
-
+  for term in @terms {
     if chosen.has(term.offer) { load += term.weight }
   }
 

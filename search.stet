@@ -99,7 +99,6 @@ fn Search.new(market: Market, house: House, start: Menu) -> Search {
   proof {
     menu_is_allowed_if_choice_is(quotas, catalog, market, house, SpecMap.of(start), best)
     has_its_worth(catalog, market, SpecMap.of(start), best)
-    empty_choice_is_worth_nothing(catalog, market)
   }
 
   var state = Search {
@@ -113,7 +112,6 @@ fn Search.new(market: Market, house: House, start: Menu) -> Search {
     best,
   }
 
-  prove state.is_valid()
   if house.has_rules() {
     _ = state.consider(root, improve_by_hand(root, state.catalog, state.quotas, state.best))
   }
@@ -140,7 +138,6 @@ fn Search.run(edit self, max_branches: Size?) {
   while left != 0 and not @waiting.is_empty() {
     // Every menu is either no better than the best so far, or in a branch that's still waiting.
     invariant @is_valid() and @has_lost_nothing() and @has_same_task(old self)
-    invariant @best_total >= old @best_total
     invariant match max_branches {
       some(most) => left is some(rest)
         and Search.visit.calls.size <= most - rest
@@ -185,7 +182,6 @@ fn Search.visit(edit self, take next: Waiting, slow_laps: Size) {
   var branch = @restored(next.stored)
   is_matched = @consider(branch, [])
   proof nothing_added(branch)
-  prove is_matched or not are_kept(@quotas, branch.included)
   if branch.room == 0 or (is_matched and branch.rankings.is_empty()) {
     proof decided_is_considered(self, branch)
     return

@@ -85,7 +85,6 @@ pub fn Seller.choose(self, takings: [F64], catalog: Catalog, branch: Branch) -> 
   var fees = copy under.fees
   while under.changes <= @slack.changes {
     invariant @can_sell(under.offers, catalog) and @can_sell(over.offers, catalog)
-    invariant fees.size == @quota_count() and over.changes > @slack.changes
     decreases over.changes - under.changes
 
     fee = (over.takings - under.takings) / F64(over.changes - under.changes)
@@ -184,9 +183,7 @@ fn Seller.sell(
     fees: @fees_for(winners, change_fee, bonus),
   }
 
-  for done, bid in winners {
-    invariant -done <= sale.changes <= done
-
+  for bid in winners {
     sale.takings += takings[bid.good.offer]
     sale.changes += bid.good.changes
   }
@@ -209,7 +206,6 @@ fn Seller.winners(
   prove @are_bids(bids)
   var places = List.filled(@slack.ranges.size, 0), winners = List<Bid>()
   for done, bid in bids {
-    invariant places.size == @slack.ranges.size and every place in places { 0 <= place <= done }
     invariant @are_bids(winners) and every winner in winners {
       every later in done..bids.size { bids[later].good.option != winner.good.option }
     }
@@ -222,7 +218,6 @@ fn Seller.winners(
   }
 
   winners.sort_by(bid => -bid.worth)
-  prove @are_bids(winners)
   winners.truncate(@slack.room)
   winners
 }
@@ -274,9 +269,7 @@ fn Seller.fees_for(self, winners: [Bid], change_fee: F64, bonus: F64) -> List<F6
 
   var sizes = List.filled(@slack.ranges.size, 0)
   var weakest = List.filled(@slack.ranges.size, 4.0 * bonus)
-  for done, bid in winners {
-    invariant every size in sizes { 0 <= size <= done }
-
+  for bid in winners {
     sizes[bid.good.category] += 1
     weakest[bid.good.category] = min(weakest[bid.good.category], bid.net)
   }

@@ -231,9 +231,6 @@ proof fn is_settled_if_nothing_is_worthwhile(report: Report, market: Market, hou
     )
   } by {
     one_change_moves_counts(market, house, report.menu, option.name, :drop)
-    if not report.menu.has(option.name) {
-      same_total(market.customers, offered.without(option.name), offered)
-    }
   }
 
   prove every option in market.options {

@@ -173,12 +173,8 @@ pub proof fn size_is_count(options: [Option], menu: SpecMap<Text, Price>) {
   if options.last() is some(last) {
     rest = options[..options.size - 1]
     size_is_count(rest, menu.without(last.name))
-    count_same(
-      rest,
-      option => menu.has(option.name),
-      option => menu.without(last.name).has(option.name),
-    )
   } else if menu.entry_list().first() is some(entry) {
+    // With no options, the menu can't have an entry.
     prove menu.has(entry.key)
   }
 }

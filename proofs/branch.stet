@@ -153,10 +153,4 @@ proof fn choice_has_one_offer_per_option(catalog: Catalog, choice: [Size], optio
 pub proof fn value_is_in_range(branch: Branch, choice: [Size]) {
   require branch.is_in_range()
   claim -max_total <= branch.value(choice) <= max_total
-
-  prove every ranking in branch.rankings {
-    -downside(ranking) <= gain_in(ranking, choice) <= upside(ranking)
-  }
-
-  prove -downsides(branch.rankings) <= gains_in(branch.rankings, choice) <= upsides(branch.rankings)
 }

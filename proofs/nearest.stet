@@ -181,12 +181,6 @@ proof fn one_change_moves_a_group(
   count_differs_at(
     options,
     at,
-    option => group_of(option.name, house) == group and before.has(option.name),
-    option => group_of(option.name, house) == group and after.has(option.name),
-  )
-  count_differs_at(
-    options,
-    at,
     option => group_of(option.name, house) == group
       and is_changed(option.name, house.rules, before),
     option => group_of(option.name, house) == group and is_changed(option.name, house.rules, after),
@@ -216,7 +210,6 @@ proof fn stays_on_the_way(
       }
     }
   } by {
-    category_is_a_group(SpecMap.of(goal), market, house, own)
     prove every group in 0..=house.rules.categories.size {
       leads_to(group, SpecMap.of(next), SpecMap.of(goal), market.options, house)
     } by {
@@ -252,16 +245,12 @@ proof fn category_is_stuck(draft: Draft, market: Market, house: House, at: Int) 
           or not SpecMap.of(goal).has(option.name)
           or menu.has(option.name)
       }
-
-      prove offered_from(category, SpecMap.of(goal), market) <= offered_from(category, menu, market)
     } else {
       prove every option in market.options {
         not category.options.has(option.name)
           or SpecMap.of(goal).has(option.name)
           or not menu.has(option.name)
       }
-
-      prove offered_from(category, SpecMap.of(goal), market) >= offered_from(category, menu, market)
     }
   }
 }

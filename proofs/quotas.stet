@@ -153,21 +153,6 @@ proof fn changes_load_is_right(
   )
 }
 
-proof fn requirement_is_right(
-  quota: Quota,
-  requirement: Requirement,
-  catalog: Catalog,
-  menu: SpecMap<Text, Price>,
-  choice: [Size],
-) {
-  require catalog.is_menu_of(menu, choice) and is_for_requirement(quota, requirement, catalog)
-  claim is_kept(quota, choice) == meets(menu, requirement)
-
-  prove load_of(quota.terms, choice) == quota.terms.count(term => choice.has(term.offer))
-
-  count_range(quota.terms, term => choice.has(term.offer))
-}
-
 proof fn together_they_stand_for(
   required: [Quota],
   categories: [Quota],
@@ -191,20 +176,10 @@ proof fn together_they_stand_for(
     menu = catalog.prices_of(choice)
     prices_are_chosen(catalog, market, choice)
     size_is_right(catalog, market, choice)
-    prove has_listed_prices(menu, market)
     required_are_right(required, house.rules.required, catalog, menu, choice)
     categories_are_right(categories, house.rules.categories, catalog, market, choice)
     changes_are_right(changes, catalog, market, house, choice)
-    joined_are_kept(required, categories, choice)
-    joined_are_kept(required + categories, changes, choice)
   }
-}
-
-proof fn joined_are_kept(a: [Quota], b: [Quota], choice: [Size]) {
-  claim are_kept(a + b, choice) == (are_kept(a, choice) and are_kept(b, choice))
-
-  prove every at, quota in a { identical((a + b)[at], quota) }
-  prove every at, quota in b { identical((a + b)[a.size + at], quota) }
 }
 
 proof fn required_are_right(
@@ -216,10 +191,6 @@ proof fn required_are_right(
 ) {
   require catalog.is_menu_of(menu, choice) and are_for_required(quotas, required, catalog)
   claim are_kept(quotas, choice) == every requirement in required { meets(menu, requirement) }
-
-  prove every at in 0..quotas.size { is_kept(quotas[at], choice) == meets(menu, required[at]) } by {
-    requirement_is_right(quotas[at], required[at], catalog, menu, choice)
-  }
 }
 
 proof fn categories_are_right(
@@ -267,8 +238,6 @@ proof fn changes_are_right(
 pub proof fn order_is_ignored(quotas: [Quota], a: [Size], b: [Size]) {
   require every offer: Size { a.has(offer) == b.has(offer) }
   claim are_kept(quotas, a) == are_kept(quotas, b)
-
-  prove every quota in quotas { load_of(quota.terms, a) == load_of(quota.terms, b) }
 }
 
 pub proof fn menu_is_allowed_if_choice_is(

@@ -116,10 +116,6 @@ spec fn are_tallied(gains: [Int], rankings: [List<Place>], is_open: [Bool]) -> B
     }
 }
 
-proof fn empty_choice_is_worth_nothing(catalog: Catalog, market: Market) {
-  claim catalog.worth([], market) == 0
-}
-
 proof fn nothing_added(branch: Branch) { claim branch.value([]) == branch.total }
 
 // A choice's included offers are in no ranking.
@@ -175,7 +171,6 @@ proof fn decided_is_considered(state: Search, branch: Branch) {
   } by {
     nothing_added(branch)
     held_is_a_completion(state, branch, choice)
-    prove branch.room > 0 or branch.included + added_by(choice, branch) == branch.included
   }
 }
 
@@ -185,8 +180,6 @@ proof fn holds_only_its_own(state: Search, branch: Branch) {
     if state.is_allowed(choice) and branch.holds(choice) and not branch.is_open.has(true) {
       are_kept(state.quotas, branch.included)
     }
-  } by {
-    order_is_ignored(state.quotas, choice, branch.included)
   }
 }
 
@@ -204,8 +197,6 @@ proof fn bare_bound_covers_branch(state: Search, branch: Branch, bare: Branch, b
     }
   } by {
     held_is_a_completion(state, branch, choice)
-    prove bare.can_add(added_by(choice, branch), state.catalog)
-      and bare.value(added_by(choice, branch)) == 0
   }
 }
 
