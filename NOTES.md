@@ -1,7 +1,7 @@
 # Notes
 
 ## Open questions
-None.
+- "A few changes on a large market must be quick" is taken to mean the figures that were asked for: under a minute for up to 3 changes among 100 options. Larger markets can take much longer to finish, such as 48 s for 5 changes among 1,000 options, and README.md lists some. Is that quick enough?
 
 ## Rules that must always hold
 1. Each customer type is credited to the highest-ranked option that's on offer, or to nothing.
@@ -35,4 +35,4 @@ None.
 - A mistake in the house rules is reported even if they're also impossible. If there are several mistakes, one of them is named.
 - Naming a price for an option that has none is a mistake. Requiring that option at any price is impossible.
 - A category may have no options, and its most may be above the number that it has. An option that's listed twice in one category is a mistake too.
-- A few changes on a large market are quick, and an unfinished menu earns about as much as taking, each time, the change or swap that gains the most for each change that it uses.
+- Under house rules, an unfinished menu earns about as much as taking, each time, the change or swap that gains the most for each change that it uses. That's so even if `max_branches` is 0.

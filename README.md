@@ -1,6 +1,6 @@
 # assortment
 
-Chooses which options to offer, and at which listed prices, when each customer takes their favorite available option and adding one can steal from another. It returns the menu, who picks what, and the effect of adding, dropping or repricing each option.
+Chooses which options to offer, and at which listed prices, when each customer takes their favorite available option and adding one can steal from another. It returns the menu, who picks what, and the effect of adding, dropping or repricing each option. You can also give it [house rules](#house-rules) to keep.
 
 ## Using it
 Add this folder to your project with `stet add DIR shop/assortment`.
@@ -43,6 +43,8 @@ demo/main.stet is a fuller program, with several prices and customers who mind t
 | `Market(options, customers)` | Checks your data. It fails with an `InvalidMarket` for a repeated option or price, an unknown option, a backward price range, a negative count, or numbers too large to total. |
 | `best_menu(market, limit)` | Returns a `Report` on the menu with the highest total among those with at most `limit` options. |
 | `best_menu_within(market, limit, max_branches)` | The same, but it cuts the search short. It returns `:best(report)`, or `:unfinished(report, ceiling)` if a better menu may exist. None earns more than the ceiling. Raising `max_branches` never lowers the total or raises the ceiling. |
+| `best_menu_keeping(market, limit, rules)` | Like `best_menu`, among the menus that also keep your `HouseRules`. It fails with an `InvalidRules` if they have a mistake or can't be kept. |
+| `best_menu_keeping_within(market, limit, rules, max_branches)` | Like `best_menu_within`, with house rules and the same refusals. |
 | `evaluate(market, [("latte", 500)])` | Returns a `Report` on a menu of your own. It fails with an `InvalidMenu` for an unlisted price or a repeated option. |
 
 | A `Report` has | Which is |
@@ -51,6 +53,66 @@ demo/main.stet is a fuller program, with several prices and customers who mind t
 | `total` | What the menu earns. |
 | `picks` | For each customer type, in order: its `offer`, or none, and what's `earned` from it. |
 | `effects` | For each listed price of each option, in order: a `change`, which is `:add(price)`, `:reprice(price)` or `:drop`, and its `gain` to the total. Additions are listed even when the menu is full, so a positive gain there is the least that one more slot would bring. Choosing the whole menu again may bring more. |
+
+## House rules
+This cafe has to keep drip coffee and offer a cold drink, and can make only a few changes to today's menu.
+
+```stet
+import shop/assortment { Category, CustomerType, HouseRules, Market, Option, Preference, Price, Requirement }
+
+fn main() {
+  options = [
+    Option { name: "latte", prices: [Price { amount: 400, margin: 250 }, Price { amount: 500, margin: 350 }] },
+    Option { name: "drip", prices: [Price { amount: 200, margin: 100 }] },
+    Option { name: "water", prices: [Price { amount: 50, margin: -20 }] },
+    Option { name: "soda", prices: [Price { amount: 150, margin: 90 }] },
+  ]
+
+  cheap_latte = Preference { option: "latte", max_price: 400 }
+  market = Market(options, [
+    CustomerType { name: "commuters", count: 60, ranking: [cheap_latte, Preference { option: "drip" }] },
+    CustomerType { name: "walkers", count: 5, ranking: [Preference { option: "water" }] },
+  ])
+
+  for max_changes in 0..=2 {
+    rules = HouseRules {
+      required: [Requirement { option: "drip" }],
+      categories: [Category { name: "cold", options: ["water", "soda"], least: 1, most: 2 }],
+      today: [("latte", 500), ("drip", 200)],
+      max_changes,
+    }
+
+    report = assortment.best_menu_keeping(market, 3, rules) catch :too_few_changes(fewest) {
+      Console.print("{max_changes}: allow at least {fewest}")
+      continue
+    }
+
+    offers = report.menu.map((name, price) => "{name} at {price.amount}")
+    Console.print("{max_changes}: {offers.join(", ")} earns {report.total}")
+  }
+}
+```
+Today's menu has no cold drink, so the first change goes to that. The second wins the commuters back from drip:
+```text
+0: allow at least 1
+1: latte at 500, drip at 200, soda at 150 earns 6000
+2: latte at 400, drip at 200, soda at 150 earns 15000
+```
+
+| `HouseRules` may have | Which is |
+|-|-|
+| `required` | Options that must be on the menu, even at a loss. A `Requirement` with an `amount` fixes the price, and one without leaves it to the search. |
+| `categories` | For each `Category`, its `options` and the `least` and `most` of them to offer, ends included. An option is in one category at most. |
+| `today` | Today's menu, as names and prices. It may break the other rules. If you leave it out, it's empty. |
+| `max_changes` | The most changes from today's menu. Adding, dropping or repricing an option is one change, so a swap is two. |
+
+A menu is **allowed** if it keeps the limit and all the rules, and "the best" and a ceiling then speak of allowed menus. A total or a ceiling may be negative, and the best menu may have prices that lose money. The report still has an effect for every listed price, even where the rules forbid that change, so it shows what a rule costs.
+
+| An `InvalidRules` is | When |
+|-|-|
+| `:mistake(mistake)` | The rules name an unknown option or an unlisted price, or have an option twice in `required`, in `today` or among the categories. Or two categories have one name, or one has a least above its most. The `Mistake` says which, and names the option or category. |
+| `:too_few_changes(fewest)` | No menu is allowed, but one would be if `max_changes` were `fewest`. |
+| `:impossible` | No menu is allowed, and no number of changes would help. |
 
 ## Speed
 The search branches on including each option at each price, and bounds what every type could still bring in. The problem is NP-hard, so **`best_menu` can take exponential time.** Use `best_menu_within` on data that you don't control, and wherever you can't wait. Any of these can take minutes or far longer:
@@ -73,6 +135,20 @@ These times are from bench/main.stet, on one core. Each type ranks its options a
 | 300 | 3 | 1,000 | 300 | 20 | 10 | 4 s | within 1% of its ceiling |
 | 1,000 | 3 | 10,000 | 5 | 50 | 100 | 2 s | within 3% of its ceiling |
 
+Under house rules, a branch takes up to several times as long. Before any branch, the search improves the allowed menu that's nearest to today's as you would by hand: it takes, each time, the change or swap that gains the most for each change that it uses. That takes up to 400 passes over the market, which was about 30 s for 100,000 options.
+
+In these markets each option has 3 prices, and each ten options are a category, from 1 to 3. Today's menu has two of each ten, which fills the limit. An odd number of changes is often slower than the next even one, and long rankings are much slower.
+
+| Options | Types | Options ranked | Limit | Most changes | Branches allowed | Time | Result |
+|-:|-:|-:|-:|-:|-:|-:|-|
+| 100 | 1,000 | 5 | 20 | 3 | any number | 0.1 s | the best |
+| 100 | 1,000 | 5 | 20 | 10 | 1,000 | 0.4 s | the best |
+| 1,000 | 10,000 | 5 | 200 | 3 | any number | 4 s | the best |
+| 1,000 | 10,000 | 5 | 200 | 5 | any number | 48 s | the best |
+| 10,000 | 30,000 | 5 | 2,000 | 3 | any number | 10 s | the best |
+| 300 | 1,000 | 300 | 60 | 2 | any number | 33 s | the best |
+| 1,000 | 10,000 | 5 | 200 | 100 | 10 | 2 s | within 4% of its ceiling |
+
 ## What's proved
 For every report that's returned:
 - Each customer type is credited to its highest-ranked offered option, or to nothing, and the total is that exact sum.
@@ -90,14 +166,24 @@ For the search:
 - `best_menu_within` visits at most `max_branches`, and is unfinished only if it has visited that many.
 - For the same market and limit, a larger `max_branches` never gives a lower total or a higher ceiling. If a smaller one's menu is called the best, so is the larger one's.
 
-For any input:
-- `Market` accepts your data unless it has one of the faults in the table above, and `evaluate` does the same for your menu. Neither accepts one of those faults.
-- None of the four calls overflows or panics, short of running out of memory.
+Under house rules, whatever the budget:
+- The menu is allowed, and is listed in the market's order.
+- No allowed addition, removal or change of one price would raise the total.
+- Undoing any one change from today's menu, where that's allowed, would lower it.
+- If today's menu is allowed, the answer earns at least as much.
+- No allowed menu earns more than one that's called the best, or more than a ceiling.
+- What's said above of `max_branches` holds too, for the same rules, and a refusal is the same for every budget.
+- Rules are refused as a mistake just when they have one, and are otherwise refused just when no menu is allowed. `:impossible` means that no number of changes would do, and the number in `:too_few_changes` is the fewest that would.
+- Empty rules give exactly the answers of `best_menu` and `best_menu_within`.
 
-The claims are in assortment.stet, market.stet and proved.stet, and rules.stet defines their basic terms. No rule is left to a check at run time. The proofs take the standard library's own claims as given.
+For any input:
+- `Market` accepts your data unless it has one of the faults in the table of calls, and `evaluate` does the same for your menu. Neither accepts one of those faults.
+- None of the six calls overflows or panics, short of running out of memory.
+
+The claims are in assortment.stet, market.stet and proved.stet, and rules.stet defines their basic terms. No call relies on checking its answer and then giving up. The proofs take the standard library's own claims as given.
 
 **Only tested:**
-- That a search ends, and how soon. The proofs are about calls that return, and nothing is proved about how long one branch takes, how long it takes to improve the menu afterward, or how close a ceiling or an unfinished menu is to the best total. The scripts in test/ solve markets of up to 100,000 options whose answers are known, hold the table's unfinished menus to a least total, and time the calls on markets of many shapes.
-- Which fault a refusal names, and its message.
+- That a search ends, and how soon. The proofs are about calls that return, and nothing is proved about how long one branch takes, how long it takes to improve the menu afterward, or how close a ceiling or an unfinished menu is to the best total. The scripts in test/ solve markets of up to 100,000 options whose answers are known, hold the table's unfinished menus to a least total, hold menus under house rules to within 1% of what's got by hand, and time the calls on markets of many shapes.
+- Which fault or mistake a refusal names, and its message.
 
-The tests also compare the search with trying every menu of small random markets, using a separate, plain version of the rules.
+The tests also compare the search with trying every menu of small random markets, with and without random house rules, using a separate, plain version of the rules.
