@@ -252,6 +252,9 @@ pub proof fn menu_is_allowed_if_choice_is(
   require catalog.is_choice(choice) and catalog.is_menu_of(menu, choice)
   claim house.allows(menu, market) == (choice.size <= house.limit and are_kept(quotas, choice))
 
+  // `stand_for` speaks only of lists that could exist. A caller's proofs need this step to see
+  // that.
+  pigeonhole_in_range(choice, offer => offer, 0, catalog.option_of.size)
   prices_are_chosen(catalog, market, choice)
   same_counts(market, house, menu, catalog.prices_of(choice))
 }

@@ -11,6 +11,7 @@ proof fn margin_after_is_right(
 ) {
   require is_standing(standing, ranking, SpecMap.of(menu))
     and are_mentions_of(mentions, ranking, option)
+  require mentions.size <= Size.max_items() and option.size <= Size.max_items()
   claim standing.pick.margin == margin_of(ranking, SpecMap.of(menu))
   claim margin_after(change, standing, mentions)
     == margin_of(ranking, changed(menu, option, change))
