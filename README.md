@@ -58,11 +58,16 @@ demo/main.stet is a fuller program, with several prices and customers who mind t
 This cafe has to keep drip coffee and offer a cold drink, and can make only a few changes to today's menu.
 
 ```stet
-import shop/assortment { Category, CustomerType, HouseRules, Market, Option, Preference, Price, Requirement }
+import shop/assortment {
+  Category, CustomerType, HouseRules, Market, Option, Preference, Price, Requirement,
+}
 
 fn main() {
   options = [
-    Option { name: "latte", prices: [Price { amount: 400, margin: 250 }, Price { amount: 500, margin: 350 }] },
+    Option {
+      name: "latte",
+      prices: [Price { amount: 400, margin: 250 }, Price { amount: 500, margin: 350 }],
+    },
     Option { name: "drip", prices: [Price { amount: 200, margin: 100 }] },
     Option { name: "water", prices: [Price { amount: 50, margin: -20 }] },
     Option { name: "soda", prices: [Price { amount: 150, margin: 90 }] },
@@ -70,7 +75,11 @@ fn main() {
 
   cheap_latte = Preference { option: "latte", max_price: 400 }
   market = Market(options, [
-    CustomerType { name: "commuters", count: 60, ranking: [cheap_latte, Preference { option: "drip" }] },
+    CustomerType {
+      name: "commuters",
+      count: 60,
+      ranking: [cheap_latte, Preference { option: "drip" }],
+    },
     CustomerType { name: "walkers", count: 5, ranking: [Preference { option: "water" }] },
   ])
 
