@@ -1,7 +1,7 @@
 # Notes
 
 ## Open questions
-- "A few changes on a large market must be quick" is taken to mean the figures that were asked for: under a minute for up to 3 changes among 100 options. Larger markets can take much longer to finish, such as 48 s for 5 changes among 1,000 options, and README.md lists some. Is that quick enough?
+- What should happen if the menu that I hand in isn't allowed, because it's over my limit or breaks a house rule? "The answer never earns less than the menu that I handed in" can't hold there along with rules 3 and 10, since such a menu may earn more than any allowed one, and rule 7 doesn't let it be refused. Those rules are kept: the menu is accepted, and the answer is allowed but may earn less, with nothing to say so. Would I rather be refused?
 
 ## Rules that must always hold
 1. Each customer type is credited to the highest-ranked option that's on offer, or to nothing.
@@ -12,12 +12,14 @@
 6. When I'm told that a menu is the best, no allowed menu earns more. None earns more than a ceiling either.
 7. A valid market or menu is always accepted.
 8. A search never visits more branches than I allow.
-9. Allowing more branches never gets me a menu that earns less, or a higher ceiling. If a budget's menu is called the best, so is every larger budget's.
+9. With all else the same, including any menu that I hand in, allowing more branches never gets me a menu that earns less, or a higher ceiling. If a budget's menu is called the best, so is every larger budget's.
 10. Whatever the budget, I'm never given a menu that breaks a house rule.
 11. House rules are refused as a mistake just when they have one, and otherwise as impossible just when no menu is allowed. If allowing more changes is all that it would take, I'm told the fewest that would do.
 12. No change is made for nothing: undoing any one change from today's menu, where that's allowed, would lower the total.
 13. If today's menu is allowed, the menu that I get earns at least as much.
 14. Empty house rules give the same answers as none.
+15. If the menu that I hand in is allowed, the answer earns at least as much in the market that I give now, whatever the budget.
+16. Handing in a menu, allowed or not, never gets me a lower total or a higher ceiling than the same budget gives without it.
 
 ## Other rules
 - A place in a ranking is an option with a range of prices. An option may have several places, so any ranking of (option, price) pairs can be written.
@@ -29,10 +31,14 @@
 - An option may have no prices, and is then never offered. A type may have a count of 0 or an empty ranking, and two types may share a name.
 - A price range that matches none of an option's listed prices is accepted, and never applies.
 - A market is too large if a margin, or the number of customers times a margin, is over 2^62 - 1 in size, ignoring signs.
-- `max_branches` limits only the search. Even if it's 0, each menu that was ever the search's best is then improved until no single change helps, and the best of those is returned.
+- `max_branches` limits only the search. Even if it's 0, each menu that was ever the search's best, and any that I handed in, is then improved until no single change helps, and the best of those is returned.
 - A required option counts toward the limit, its category and the changes. So requiring one that isn't on today's menu, or at another price than today's, uses a change.
 - With no menu for today, each option on the menu is a change, so the most changes is a second limit.
 - A mistake in the house rules is reported even if they're also impossible. If there are several mistakes, one of them is named.
 - Naming a price for an option that has none is a mistake. Requiring that option at any price is impossible.
 - A category may have no options, and its most may be above the number that it has. An option that's listed twice in one category is a mistake too.
 - Under house rules, an unfinished menu earns about as much as taking, each time, the change or swap that gains the most for each change that it uses. That's so even if `max_branches` is 0.
+- A menu that I hand in isn't today's menu, so differing from it is no change. Its order makes no difference to the answer.
+- A menu that I hand in is refused just when a report on it would be, and in the same way. Any refusal of the house rules comes first, even that they're impossible.
+- A menu that I hand in doesn't steer the search or shorten it. If it leads to nothing better, I get just the answer that I'd get without it.
+- If a menu that I hand in isn't allowed, a good allowed menu is made from its offers and those that the rules need, and stands in for it. That may not be the best such menu.
