@@ -3,7 +3,9 @@
 import ./house { House }
 import ./market { Market, Option, Price }
 import ./picks { Menu }
-import ./rules { changes_to, has_listed_prices, has_option, is_changed, is_listed, offered_from }
+import ./rules {
+  changes_to, has_listed_prices, has_option, is_all_listed, is_changed, is_listed, offered_from,
+}
 import ./trial { Change, changed }
 
 // How many options a menu has from each category, and how many changes from today's.
@@ -91,6 +93,24 @@ pub fn Tally.permits(
 
   most = house.rules.max_changes else return true
   @changes + extra_changes(house, menu, option, change) <= most
+}
+
+// Whether a menu of listed prices keeps the limit and all the house rules.
+pub fn is_allowed_by(house: House, market: Market, menu: Menu) -> Bool {
+  proved require is_all_listed(market.options, menu)
+  claim never panics
+  claim result == house.allows(SpecMap.of(menu), market)
+
+  if menu.size > house.limit { return false }
+  if not house.rules.required.all(each => each.accepts(menu.get(each.option))) { return false }
+
+  tally = Tally(market, house, menu)
+  for at, category in house.rules.categories {
+    if not (category.least <= tally.sizes[at] <= category.most) { return false }
+  }
+
+  most = house.rules.max_changes else return true
+  tally.changes <= most
 }
 
 // How many more options the menu would have.
