@@ -119,6 +119,66 @@ pub fn best_menu_keeping_within(
   Task(market, limit, rules).solve_within(market, max_branches)
 }
 
+// Like `best_menu_within`, but with a menu of your own, written as for `evaluate`. If that's within
+// the limit, the answer earns at least as much. Whether or not it is, the total is no lower and the
+// ceiling no higher than without it.
+pub fn best_menu_within_from(
+  market: Market,
+  limit: Size,
+  max_branches: Size,
+  offers: [(Str, Int)],
+) -> Outcome fails InvalidMenu uses nothing {
+  claim never panics
+  claim succeeds == is_valid_menu(market.options, offers)
+  claim if succeeds { is_sound(report_in(result), market, limit) }
+  claim if succeeds {
+    match result {
+      :best(report) => is_ceiling(report.total, market, limit)
+      :unfinished(report, ceiling) => report.total < ceiling and is_ceiling(ceiling, market, limit)
+    }
+  }
+
+  // It keeps to its budget, and doesn't give up while any is left.
+  claim searches.Search.visit.calls.size <= max_branches
+  claim if succeeds and result is :unfinished(_, _) {
+    searches.Search.visit.calls.size == max_branches
+  }
+
+  task = Task.of_limit(limit)
+  rivals = task.rivals_from(market, menu_of(market, offers))
+  outcome = task.solve_within(market, max_branches, rivals)
+  proof is_sound_without_rules(report_in(outcome), market, limit)
+  outcome
+}
+
+// Like `best_menu_within_from`, but with house rules. The answer earns at least as much as your
+// menu if that's allowed. If the rules and your menu are both at fault, it's the rules that are
+// refused.
+pub fn best_menu_keeping_within_from(
+  market: Market,
+  limit: Size,
+  rules: HouseRules,
+  max_branches: Size,
+  offers: [(Str, Int)],
+) -> Outcome fails InvalidRules | InvalidMenu uses nothing {
+  claim never panics
+  claim if succeeds {
+    has_no_mistake(rules, market.options) and is_valid_menu(market.options, offers)
+  }
+
+  claim if succeeds { is_true_outcome(result, market, limit, rules) }
+  claim if succeeds { matches_today(report_in(result).total, market, limit, rules) }
+
+  // It keeps to its budget, and doesn't give up while any is left.
+  claim searches.Search.visit.calls.size <= max_branches
+  claim if succeeds and result is :unfinished(_, _) {
+    searches.Search.visit.calls.size == max_branches
+  }
+
+  task = Task(market, limit, rules)
+  task.solve_within(market, max_branches, task.rivals_from(market, menu_of(market, offers)))
+}
+
 // Reports on a menu of your own, such as today's. Each offer is an option's name and its price.
 pub fn evaluate(market: Market, offers: [(Str, Int)]) -> Report fails InvalidMenu {
   claim never panics

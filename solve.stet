@@ -4,9 +4,13 @@ import ./market { Market }
 import ./nearest { InvalidRules, is_true_refusal, nearest_menu }
 import ./picks { Menu }
 import ./report { Report }
-import ./rules { has_no_mistake, is_ceiling_under, matches_today, total_of }
+import ./rules {
+  has_no_mistake, is_all_listed, is_ceiling_under, matches_today, same_total, total_of,
+}
 import ./search as searches { can_begin, longer_search_has_it_all, search }
-import ./settle { is_sound_under, settle, settle_best }
+import ./settle { is_sound_under, is_start, settle, settle_best }
+import ./tally { is_allowed_by, same_counts }
+import ./trial { Trial }
 
 // An unfinished search's menu may not be the best, though no single allowed change improves it. The
 // number with it is a ceiling: no allowed menu has a higher total.
@@ -62,17 +66,43 @@ pub fn Task.solve(self, market: Market) -> Report {
   settle(market, @house, search(market, @house, @start, none).menu)
 }
 
-pub fn Task.solve_within(self, market: Market, max_branches: Size) -> Outcome {
+// The `rivals` are settled along with the search's own menus. The search isn't told of them, since
+// a better start would send it down other branches, which might end at a worse menu or ceiling.
+pub fn Task.solve_within(self, market: Market, max_branches: Size, rivals: [Menu] = []) -> Outcome {
   proved require can_begin(@start, market, @house)
+  proved require every rival in rivals { is_start(rival, market, @house) }
   claim never panics
   claim is_true_outcome(result, market, @house.limit, @house.rules)
   claim report_in(result).total >= total_of(market.customers, SpecMap.of(@start))
+  claim every rival in rivals {
+    report_in(result).total >= total_of(market.customers, SpecMap.of(rival))
+  }
+
   claim searches.Search.visit.calls.size <= max_branches
   claim if result is :unfinished(_, _) { searches.Search.visit.calls.size == max_branches }
 
   found = search(market, @house, @start, max_branches)
-  report = settle_best(market, @house, found.menu, found.beaten)
+  report = settle_best(market, @house, found.menu, found.beaten + rivals)
   if report.total < found.ceiling { :unfinished(report, found.ceiling) } else { :best(report) }
+}
+
+// What a caller's own menu puts up against the search's: itself, if it's allowed.
+pub fn Task.rivals_from(self, market: Market, own: Menu) -> List<Menu> {
+  proved require is_all_listed(market.options, own)
+  claim never panics
+  claim every rival in result { is_start(rival, market, @house) }
+  claim if @house.allows(SpecMap.of(own), market) {
+    result.first() is some(rival)
+      and total_of(market.customers, SpecMap.of(rival))
+        == total_of(market.customers, SpecMap.of(own))
+  }
+
+  if not is_allowed_by(@house, market, own) { return [] }
+  var trial = Trial(market, own)
+  trial.put_in_order(market)
+  proof same_total(market.customers, SpecMap.of(trial.menu), SpecMap.of(own))
+  proof same_counts(market, @house, SpecMap.of(trial.menu), SpecMap.of(own))
+  [trial.menu]
 }
 
 // The total is no lower, the ceiling is no higher, and a menu that was called the best still is.
