@@ -7,6 +7,7 @@ import ./effects
 import ./house as houses
 import ./market as markets
 import ./nearest { is_true_refusal }
+import ./own_menu { rival_from }
 import ./picks
 import ./report as reports { has_its_effects, is_credited, report_on }
 import ./rules {
@@ -145,8 +146,8 @@ pub fn best_menu_within_from(
   }
 
   task = Task.of_limit(limit)
-  rivals = task.rivals_from(market, menu_of(market, offers))
-  outcome = task.solve_within(market, max_branches, rivals)
+  rival = rival_from(menu_of(market, offers), market, task)
+  outcome = task.solve_within(market, max_branches, [rival])
   proof is_sound_without_rules(report_in(outcome), market, limit)
   outcome
 }
@@ -176,7 +177,8 @@ pub fn best_menu_keeping_within_from(
   }
 
   task = Task(market, limit, rules)
-  task.solve_within(market, max_branches, task.rivals_from(market, menu_of(market, offers)))
+  rival = rival_from(menu_of(market, offers), market, task)
+  task.solve_within(market, max_branches, [rival])
 }
 
 // Reports on a menu of your own, such as today's. Each offer is an option's name and its price.

@@ -4,13 +4,9 @@ import ./market { Market }
 import ./nearest { InvalidRules, is_true_refusal, nearest_menu }
 import ./picks { Menu }
 import ./report { Report }
-import ./rules {
-  has_no_mistake, is_all_listed, is_ceiling_under, matches_today, same_total, total_of,
-}
+import ./rules { has_no_mistake, is_ceiling_under, matches_today, total_of }
 import ./search as searches { can_begin, longer_search_has_it_all, search }
 import ./settle { is_sound_under, is_start, settle, settle_best }
-import ./tally { is_allowed_by, same_counts }
-import ./trial { Trial }
 
 // An unfinished search's menu may not be the best, though no single allowed change improves it. The
 // number with it is a ceiling: no allowed menu has a higher total.
@@ -84,25 +80,6 @@ pub fn Task.solve_within(self, market: Market, max_branches: Size, rivals: [Menu
   found = search(market, @house, @start, max_branches)
   report = settle_best(market, @house, found.menu, found.beaten + rivals)
   if report.total < found.ceiling { :unfinished(report, found.ceiling) } else { :best(report) }
-}
-
-// What a caller's own menu puts up against the search's: itself, if it's allowed.
-pub fn Task.rivals_from(self, market: Market, own: Menu) -> List<Menu> {
-  proved require is_all_listed(market.options, own)
-  claim never panics
-  claim every rival in result { is_start(rival, market, @house) }
-  claim if @house.allows(SpecMap.of(own), market) {
-    result.first() is some(rival)
-      and total_of(market.customers, SpecMap.of(rival))
-        == total_of(market.customers, SpecMap.of(own))
-  }
-
-  if not is_allowed_by(@house, market, own) { return [] }
-  var trial = Trial(market, own)
-  trial.put_in_order(market)
-  proof same_total(market.customers, SpecMap.of(trial.menu), SpecMap.of(own))
-  proof same_counts(market, @house, SpecMap.of(trial.menu), SpecMap.of(own))
-  [trial.menu]
 }
 
 // The total is no lower, the ceiling is no higher, and a menu that was called the best still is.

@@ -154,6 +154,30 @@ test "the limit and the rules are kept, even if the menu earns more by breaking 
   expect answers("b c d", HouseRules { today: [("d", 10)], max_changes: 0 }) == ["d: 8"]
 }
 
+test "a menu that's over the limit for nothing still gets as much as it earns" {
+  expect evaluate(letters(), at_ten("b c d e")).total == 66
+  expect answers("b c d e") == ["b c d: 66"]
+}
+
+test "a menu that breaks a house rule is still put to use" {
+  expect answers(each("b c", "b c d"), requiring("e")) == ["b c e: 58"]
+}
+
+test "an empty menu is accepted where the rules force a loss" {
+  market = Market([option("gift", [(0, -7), (1, -6)])], [ranks(3, ["gift"])])
+  for outcome in checked_outcomes(market, 1, requiring("gift"), [], 2) {
+    expect summary(outcome) == "gift: -18"
+  }
+}
+
+test "a menu may have a price that loses money" {
+  market =
+    Market([option("gift", [(10, -7)]), option("gem", [(10, 2)])], [ranks(3, ["gift", "gem"])])
+  for outcome in checked_outcomes(market, Size(each(1, 2)), HouseRules {}, at_ten("gift gem"), 2) {
+    expect summary(outcome) == "gem: 6"
+  }
+}
+
 // Hands in one of the best allowed menus, any allowed one, and any menu at all.
 fn expect_promises_kept(edit rng: random.Rng, market: Market, limit: Size) {
   rules = if rng.chance(0.4) { HouseRules {} } else { random_rules(edit rng, market) }
