@@ -7,7 +7,7 @@ import ./effects
 import ./house as houses
 import ./market as markets
 import ./nearest { is_true_refusal }
-import ./own_menu { rival_from }
+import ./own_menu { solve_from }
 import ./picks
 import ./report as reports { has_its_effects, is_credited, report_on }
 import ./rules {
@@ -145,9 +145,7 @@ pub fn best_menu_within_from(
     searches.Search.visit.calls.size == max_branches
   }
 
-  task = Task.of_limit(limit)
-  rival = rival_from(menu_of(market, offers), market, task)
-  outcome = task.solve_within(market, max_branches, [rival])
+  outcome = solve_from(menu_of(market, offers), market, Task.of_limit(limit), max_branches)
   proof is_sound_without_rules(report_in(outcome), market, limit)
   outcome
 }
@@ -177,8 +175,7 @@ pub fn best_menu_keeping_within_from(
   }
 
   task = Task(market, limit, rules)
-  rival = rival_from(menu_of(market, offers), market, task)
-  task.solve_within(market, max_branches, [rival])
+  solve_from(menu_of(market, offers), market, task, max_branches)
 }
 
 // Reports on a menu of your own, such as today's. Each offer is an option's name and its price.

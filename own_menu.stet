@@ -1,17 +1,38 @@
-// Turns a caller's own menu into a rival to the search's menus, which has to be allowed too.
+// Sets a caller's own menu against the one that a search with a budget finds.
 import ./house { House }
 import ./market { Market, Option }
 import ./picks { Menu }
 import ./rules { is_all_listed, same_total, total_of }
-import ./search { can_begin }
-import ./settle { is_start }
-import ./solve { Task }
+import ./search as searches { can_begin }
+import ./settle { is_start, settle }
+import ./solve { Outcome, Task, is_no_worse, is_true_outcome, report_in }
 import ./tally { is_allowed_by, same_counts }
 import ./trial { Trial }
 
+// The search isn't told of the menu, since a better start would send it down other branches, which
+// might end at a lower total or a higher ceiling.
+pub fn solve_from(own: Menu, market: Market, task: Task, max_branches: Size) -> Outcome {
+  proved require is_all_listed(market.options, own) and can_begin(task.start, market, task.house)
+  claim never panics
+  claim is_true_outcome(result, market, task.house.limit, task.house.rules)
+  claim is_no_worse(result, task.solve_within(market, max_branches))
+  claim if task.house.allows(SpecMap.of(own), market) {
+    report_in(result).total >= total_of(market.customers, SpecMap.of(own))
+  }
+
+  claim searches.Search.visit.calls.size <= max_branches
+  claim if result is :unfinished(_, _) { searches.Search.visit.calls.size == max_branches }
+
+  outcome = task.solve_within(market, max_branches)
+  :unfinished(found, ceiling) = outcome else return outcome
+  rival = settle(market, task.house, start_from(own, market, task))
+  if rival.total <= found.total { return outcome }
+  if rival.total < ceiling { :unfinished(rival, ceiling) } else { :best(rival) }
+}
+
 // The menu itself, in the market's order, if it's allowed. Otherwise it's what a search with no
 // branches can make of its offers. That doesn't depend on the budget, so more never does worse.
-pub fn rival_from(own: Menu, market: Market, task: Task) -> Menu {
+fn start_from(own: Menu, market: Market, task: Task) -> Menu {
   proved require is_all_listed(market.options, own) and can_begin(task.start, market, task.house)
   claim never panics
   claim is_start(result, market, task.house)
@@ -33,6 +54,10 @@ pub fn rival_from(own: Menu, market: Market, task: Task) -> Menu {
 
 // The market with only the menu's prices, and those that it takes to state the rules and keep them.
 fn narrowed(market: Market, own: Menu, task: Task) -> Market {
+  proved require can_begin(task.start, market, task.house)
+  claim never panics
+  claim is_part_of(result, market) and can_begin(task.start, result, task.house)
+
   options = market.options.map(option => Option {
     name: option.name,
     prices: option.prices.filter(price => {
@@ -43,4 +68,12 @@ fn narrowed(market: Market, own: Menu, task: Task) -> Market {
   })
 
   Market(options, market.customers) catch _ { never }
+}
+
+// It has the same options, each with some of its prices.
+spec fn is_part_of(part: Market, whole: Market) -> Bool {
+  part.options.size == whole.options.size and every at, option in part.options {
+    option.name == whole.options[at].name
+      and every price in option.prices { whole.options[at].prices.has(price) }
+  }
 }

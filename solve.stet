@@ -6,7 +6,7 @@ import ./picks { Menu }
 import ./report { Report }
 import ./rules { has_no_mistake, is_ceiling_under, matches_today, total_of }
 import ./search as searches { can_begin, longer_search_has_it_all, search }
-import ./settle { is_sound_under, is_start, settle, settle_best }
+import ./settle { is_sound_under, settle, settle_best }
 
 // An unfinished search's menu may not be the best, though no single allowed change improves it. The
 // number with it is a ceiling: no allowed menu has a higher total.
@@ -62,23 +62,16 @@ pub fn Task.solve(self, market: Market) -> Report {
   settle(market, @house, search(market, @house, @start, none).menu)
 }
 
-// The `rivals` are settled along with the search's own menus. The search isn't told of them, since
-// a better start would send it down other branches, which might end at a worse menu or ceiling.
-pub fn Task.solve_within(self, market: Market, max_branches: Size, rivals: [Menu] = []) -> Outcome {
+pub fn Task.solve_within(self, market: Market, max_branches: Size) -> Outcome {
   proved require can_begin(@start, market, @house)
-  proved require every rival in rivals { is_start(rival, market, @house) }
   claim never panics
   claim is_true_outcome(result, market, @house.limit, @house.rules)
   claim report_in(result).total >= total_of(market.customers, SpecMap.of(@start))
-  claim every rival in rivals {
-    report_in(result).total >= total_of(market.customers, SpecMap.of(rival))
-  }
-
   claim searches.Search.visit.calls.size <= max_branches
   claim if result is :unfinished(_, _) { searches.Search.visit.calls.size == max_branches }
 
   found = search(market, @house, @start, max_branches)
-  report = settle_best(market, @house, found.menu, found.beaten + rivals)
+  report = settle_best(market, @house, found.menu, found.beaten)
   if report.total < found.ceiling { :unfinished(report, found.ceiling) } else { :best(report) }
 }
 
