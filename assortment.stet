@@ -195,7 +195,7 @@ pub fn evaluate(market: Market, offers: [(Str, Int)]) -> Report fails InvalidMen
   report_on(market, Trial(market, menu_of(market, offers)))
 }
 
-fn menu_of(market: Market, offers: [(Str, Int)]) -> Menu fails InvalidMenu {
+internal fn menu_of(market: Market, offers: [(Str, Int)]) -> Menu fails InvalidMenu {
   claim succeeds == is_valid_menu(market.options, offers)
   claim if succeeds { is_all_listed(market.options, result) }
   claim if succeeds {

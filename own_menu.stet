@@ -1,11 +1,11 @@
 // Sets a caller's own menu against the one that a search with a budget finds.
 import ./house { House }
-import ./market { Market, Option }
+import ./market { Market, Option, Price }
 import ./picks { Menu }
-import ./rules { is_all_listed, same_total, total_of }
+import ./rules { changes_to, is_all_listed, offered_from, position_of, same_total, total_of }
 import ./search as searches { can_begin }
 import ./settle { is_start, settle }
-import ./solve { Outcome, Task, is_no_worse, is_true_outcome, report_in }
+import ./solve { Outcome, Task, is_no_worse, is_true_outcome, longer_solve_is_no_worse, report_in }
 import ./tally { is_allowed_by, same_counts }
 import ./trial { Trial }
 
@@ -41,7 +41,9 @@ fn start_from(own: Menu, market: Market, task: Task) -> Menu {
   }
 
   if not is_allowed_by(task.house, market, own) {
-    (:best(report) | :unfinished(report, _)) = task.solve_within(narrowed(market, own, task), 0)
+    narrow = narrowed(market, own, task)
+    (:best(report) | :unfinished(report, _)) = task.solve_within(narrow, 0)
+    proof start_in_part_is_start(report.menu, narrow, market, task.house)
     return report.menu
   }
 
@@ -76,4 +78,33 @@ spec fn is_part_of(part: Market, whole: Market) -> Bool {
     option.name == whole.options[at].name
       and every price in option.prices { whole.options[at].prices.has(price) }
   }
+}
+
+proof fn start_in_part_is_start(menu: Menu, part: Market, whole: Market, house: House) {
+  require is_part_of(part, whole) and is_start(menu, part, house)
+  claim is_start(menu, whole, house)
+
+  offered = SpecMap.of(menu)
+  prove changes_to(offered, part, house.rules) == changes_to(offered, whole, house.rules)
+  prove every category in house.rules.categories {
+    offered_from(category, offered, part) == offered_from(category, offered, whole)
+  }
+
+  prove every name: Text {
+    position_of(name, part.options) == position_of(name, whole.options)
+  }
+}
+
+pub proof fn longer_solve_from_is_no_worse(
+  own: Menu,
+  market: Market,
+  task: Task,
+  fewer: Size,
+  more: Size,
+) {
+  require is_all_listed(market.options, own) and can_begin(task.start, market, task.house)
+  require fewer <= more
+  claim is_no_worse(solve_from(own, market, task, more), solve_from(own, market, task, fewer))
+
+  longer_solve_is_no_worse(task, market, fewer, more)
 }

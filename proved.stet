@@ -1,10 +1,12 @@
 // What must never happen to a caller, said with the package's own calls and not its rules' words.
 import ./assortment {
-  HouseRules, Market, Menu, Outcome, best_menu, best_menu_keeping, best_menu_keeping_within,
-  best_menu_within, evaluate,
+  HouseRules, InvalidMenu, InvalidRules, Market, Menu, Outcome, best_menu, best_menu_keeping,
+  best_menu_keeping_within, best_menu_keeping_within_from, best_menu_within, best_menu_within_from,
+  evaluate, menu_of,
 }
-import ./rules { is_changed, is_settled, margin_of, todays_amount }
-import ./solve { Task, is_no_worse, longer_solve_is_no_worse }
+import ./own_menu { longer_solve_from_is_no_worse }
+import ./rules { is_changed, is_settled, keeps, margin_of, todays_amount }
+import ./solve { Task, is_no_worse, longer_solve_is_no_worse, report_in }
 
 // You can't write a menu that fits and that earns more than you were told is possible.
 pub proof fn no_menu_of_your_own_does_better(
@@ -121,6 +123,107 @@ pub proof fn empty_rules_change_nothing(market: Market, limit: Size, max_branche
   }
 }
 
+// You never have to compare the answer with the menu that you handed in, if you could offer that.
+pub proof fn your_own_menu_is_matched(
+  market: Market,
+  limit: Size,
+  rules: HouseRules,
+  max_branches: Size,
+  offers: [(Str, Int)],
+) {
+  claim if evaluate(market, offers) returns own and offers.size <= limit {
+    best_menu_within_from(market, limit, max_branches, offers) returns outcome
+      and own.total <= report_in(outcome).total
+  }
+
+  claim if evaluate(market, offers) returns own
+      and keeps(SpecMap.of(own.menu), market, limit, rules) {
+    if best_menu_keeping_within_from(market, limit, rules, max_branches, offers) returns outcome {
+      own.total <= report_in(outcome).total
+    }
+  }
+}
+
+// However poor your menu is, and whatever rules it breaks, you'd have done no better without it.
+pub proof fn handing_in_a_menu_never_does_worse(
+  market: Market,
+  limit: Size,
+  rules: HouseRules,
+  budget: Size,
+  offers: [(Str, Int)],
+) {
+  claim if best_menu_within_from(market, limit, budget, offers) returns outcome {
+    is_no_worse(outcome, best_menu_within(market, limit, budget))
+  }
+
+  claim if best_menu_keeping_within_from(market, limit, rules, budget, offers) returns outcome {
+    if best_menu_keeping_within(market, limit, rules, budget) returns without {
+      is_no_worse(outcome, without)
+    }
+  }
+}
+
+pub proof fn more_branches_never_do_worse_from_a_menu(
+  market: Market,
+  limit: Size,
+  rules: HouseRules,
+  fewer: Size,
+  more: Size,
+  offers: [(Str, Int)],
+) {
+  require fewer <= more
+  claim if best_menu_within_from(market, limit, fewer, offers) returns shorter {
+    if best_menu_within_from(market, limit, more, offers) returns longer {
+      is_no_worse(longer, shorter)
+    }
+  }
+
+  claim if best_menu_keeping_within_from(market, limit, rules, fewer, offers) returns shorter {
+    if best_menu_keeping_within_from(market, limit, rules, more, offers) returns longer {
+      is_no_worse(longer, shorter)
+    }
+  }
+
+  if menu_of(market, offers) returns own {
+    longer_solve_from_is_no_worse(own, market, Task.of_limit(limit), fewer, more)
+    if Task(market, limit, rules) returns task {
+      longer_solve_from_is_no_worse(own, market, task, fewer, more)
+    }
+  }
+}
+
+pub proof fn empty_rules_change_nothing_from_a_menu(
+  market: Market,
+  limit: Size,
+  budget: Size,
+  offers: [(Str, Int)],
+) {
+  claim if best_menu_within_from(market, limit, budget, offers) returns outcome {
+    if best_menu_keeping_within_from(market, limit, HouseRules {}, budget, offers) returns other {
+      identical(other, outcome)
+    }
+  }
+}
+
+// You're told what you'd be told of the rules alone, or else what you'd be told of the menu alone.
+pub proof fn rules_are_refused_before_your_menu(
+  market: Market,
+  limit: Size,
+  rules: HouseRules,
+  budget: Size,
+  offers: [(Str, Int)],
+) {
+  claim if best_menu_keeping(market, limit, rules) fails refusal {
+    best_menu_keeping_within_from(market, limit, rules, budget, offers) fails InvalidRules(other)
+      and other == refusal
+  } else if evaluate(market, offers) fails refusal {
+    best_menu_keeping_within_from(market, limit, rules, budget, offers) fails InvalidMenu(other)
+      and other == refusal
+  } else {
+    not (best_menu_keeping_within_from(market, limit, rules, budget, offers) fails _)
+  }
+}
+
 // Without house rules, even a search that's cut short never has you sell for nothing, or at a loss.
 pub proof fn nothing_is_sold_at_a_loss(market: Market, limit: Size, max_branches: Size) {
   claim every _, price in best_menu(market, limit).menu { price.margin > 0 } by {
@@ -129,6 +232,21 @@ pub proof fn nothing_is_sold_at_a_loss(market: Market, limit: Size, max_branches
 
   claim if best_menu_within(market, limit, max_branches) returns outcome {
     every _, price in menu_in(outcome) { price.margin > 0 }
+  }
+}
+
+pub proof fn your_menus_losses_are_dropped(
+  market: Market,
+  limit: Size,
+  budget: Size,
+  offers: [(Str, Int)],
+) {
+  claim if best_menu_within_from(market, limit, budget, offers) returns outcome {
+    every _, price in menu_in(outcome) { price.margin > 0 }
+  }
+
+  if best_menu_within_from(market, limit, budget, offers) returns outcome {
+    settled_has_no_loss(market, limit, menu_in(outcome))
   }
 }
 
