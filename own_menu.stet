@@ -2,7 +2,7 @@
 import ./house { House }
 import ./market { Market, Option, Price }
 import ./picks { Menu }
-import ./rules { changes_to, is_all_listed, offered_from, position_of, same_total, total_of }
+import ./rules { changes_to, is_all_listed, offered_from, same_total, total_of }
 import ./search as searches { can_begin }
 import ./settle { is_start, settle }
 import ./solve { Outcome, Task, is_no_worse, is_true_outcome, longer_solve_is_no_worse, report_in }
@@ -88,10 +88,6 @@ proof fn start_in_part_is_start(menu: Menu, part: Market, whole: Market, house: 
   prove changes_to(offered, part, house.rules) == changes_to(offered, whole, house.rules)
   prove every category in house.rules.categories {
     offered_from(category, offered, part) == offered_from(category, offered, whole)
-  }
-
-  prove every name: Text {
-    position_of(name, part.options) == position_of(name, whole.options)
   }
 }
 
