@@ -1,6 +1,6 @@
 # assortment
 
-Chooses which options to offer, and at which listed prices, when each customer takes their favorite available option and adding one can steal from another. It returns the menu, who picks what, and the effect of adding, dropping or repricing each option. You can also give it [house rules](#house-rules) to keep.
+Chooses which options to offer, and at which listed prices, when each customer takes their favorite available option and adding one can steal from another. It returns the menu, who picks what, and the effect of adding, dropping or repricing each option. You can also give it [house rules](#house-rules) to keep, and hand a short search [a menu that you already have](#handing-in-a-menu).
 
 ## Using it
 Add this folder to your project with `stet add DIR shop/assortment`.
@@ -45,6 +45,8 @@ demo/main.stet is a fuller program, with several prices and customers who mind t
 | `best_menu_within(market, limit, max_branches)` | The same, but it cuts the search short. It returns `:best(report)`, or `:unfinished(report, ceiling)` if a better menu may exist. None earns more than the ceiling. Raising `max_branches` never lowers the total or raises the ceiling. |
 | `best_menu_keeping(market, limit, rules)` | Like `best_menu`, among the menus that also keep your `HouseRules`. It fails with an `InvalidRules` if they have a mistake or can't be kept. |
 | `best_menu_keeping_within(market, limit, rules, max_branches)` | Like `best_menu_within`, with house rules and the same refusals. |
+| `best_menu_within_from(market, limit, max_branches, offers)` | Like `best_menu_within`, but it's also handed a menu of your own. It fails with an `InvalidMenu` as `evaluate` does. |
+| `best_menu_keeping_within_from(market, limit, rules, max_branches, offers)` | The same, with house rules. It fails with an `InvalidRules`, or else with an `InvalidMenu`. |
 | `evaluate(market, [("latte", 500)])` | Returns a `Report` on a menu of your own. It fails with an `InvalidMenu` for an unlisted price or a repeated option. |
 
 | A `Report` has | Which is |
@@ -123,6 +125,47 @@ A menu is **allowed** if it keeps the limit and all the rules, and "the best" an
 | `:too_few_changes(fewest)` | No menu is allowed, but one would be if `max_changes` were `fewest`. |
 | `:impossible` | No menu is allowed, and no number of changes would help. |
 
+## Handing in a menu
+A short search may recommend a worse menu than one that you already have. Hand yours in, as names and prices in any order, and the answer earns at least as much in the market that you give now, whatever the budget.
+
+```stet
+import shop/assortment { CustomerType, Market, Option, Outcome, Preference, Price }
+
+fn ranks(count: Int, names: [Str]) -> CustomerType {
+  CustomerType { name: names.join(">"), count, ranking: names.map(option => Preference { option }) }
+}
+
+fn show(outcome: Outcome) {
+  (:best(report) | :unfinished(report, _)) = outcome
+  Console.print("{report.menu.keys().join(", ")} earns {report.total}")
+}
+
+fn main() {
+  margins = [("drip", 3), ("latte", 5), ("mocha", 7), ("tea", 8)]
+  options = margins.map(((name, margin)) => Option { name, prices: [Price { amount: 10, margin }] })
+  market = Market(options, [
+    ranks(1, ["tea"]),
+    ranks(2, ["drip"]),
+    ranks(4, ["drip", "mocha"]),
+    ranks(6, ["drip", "latte"]),
+  ])
+
+  show(assortment.best_menu_within(market, 3, 0))
+  show(assortment.best_menu_within_from(market, 3, 0, [("mocha", 10), ("latte", 10)]))
+}
+```
+With no branches, the search falls for drip. Your menu earns 58, and is improved as well:
+```text
+drip, tea earns 44
+latte, mocha, tea earns 66
+```
+To hand in an earlier report's menu, pass `report.menu.map((name, price) => (name[..], price.amount))`.
+
+- Handing in a menu never gives a lower total or a higher ceiling than the same budget gives without it. It may be empty.
+- It isn't today's menu, so differing from it is no change.
+- An unknown option, an unlisted price or an option twice is refused with an `InvalidMenu`, which names the option. Under house rules, tell that from an `InvalidRules` with `catch e { match e { InvalidMenu(menu) => …; InvalidRules(rules) => … } }`. If both are at fault, you get the `InvalidRules`.
+- **If your menu is over the limit or breaks a house rule, the answer may earn less than it does,** since the answer always keeps them. Such a menu isn't refused. A good allowed menu is made from its offers, and stands in for it.
+
 ## Speed
 The search branches on including each option at each price, and bounds what every type could still bring in. The problem is NP-hard, so **`best_menu` can take exponential time.** Use `best_menu_within` on data that you don't control, and wherever you can't wait. Any of these can take minutes or far longer:
 - About 50 or more competing options.
@@ -158,13 +201,15 @@ In these markets each option has 3 prices, and each ten options are a category, 
 | 300 | 1,000 | 300 | 60 | 2 | any number | 33 s | the best |
 | 1,000 | 10,000 | 5 | 200 | 100 | 10 | 2 s | within 4% of its ceiling |
 
+Handing in a menu adds the time that it takes to improve that menu, whatever the budget. That's little for a good one: with the first table's 100 options, a budget of 0 takes about 4 ms with or without the menu from a budget of 1,000. A poor or empty menu can add about as much as a whole search with a budget of 0.
+
 ## What's proved
 For every report that's returned:
 - Each customer type is credited to its highest-ranked offered option, or to nothing, and the total is that exact sum.
 - An option appears at only one price, which is one that you listed.
 - Each listed price has just one effect, in the market's order, and each effect's gain is exactly what its change would do to the total.
 
-For every menu from `best_menu` or `best_menu_within`, even an unfinished one:
+For every menu from `best_menu`, `best_menu_within` or `best_menu_within_from`, even an unfinished one:
 - It's listed in the market's order.
 - It keeps to your limit, and every price on it has a positive margin.
 - No single addition within the limit, and no change of one price, would raise the total.
@@ -185,14 +230,21 @@ Under house rules, whatever the budget:
 - Rules are refused as a mistake just when they have one, and are otherwise refused just when no menu is allowed. `:impossible` means that no number of changes would do, and the number in `:too_few_changes` is the fewest that would.
 - Empty rules give exactly the answers of `best_menu` and `best_menu_within`.
 
+When you hand in a menu, with house rules or without, and whatever the budget:
+- If your menu is allowed, the answer earns at least what `evaluate` says that it does.
+- Allowed or not, the total is no lower and the ceiling no higher than without it, and an answer that would have been called the best still is.
+- What's said above of the menu, the ceiling and `max_branches` holds too, for the same menu handed in. Empty rules give the answers of `best_menu_within_from`.
+- House rules are refused just as they are without it. If they aren't, your menu is refused just when `evaluate` would refuse it.
+
 For any input:
 - `Market` accepts your data unless it has one of the faults in the table of calls, and `evaluate` does the same for your menu. Neither accepts one of those faults.
-- None of the six calls overflows or panics, short of running out of memory.
+- None of the eight calls overflows or panics, short of running out of memory.
 
 The claims are in assortment.stet, market.stet and proved.stet, and rules.stet defines their basic terms. No call relies on checking its answer and then giving up. The proofs take the standard library's own claims as given.
 
 **Only tested:**
 - That a search ends, and how soon. The proofs are about calls that return, and nothing is proved about how long one branch takes, how long it takes to improve the menu afterward, or how close a ceiling or an unfinished menu is to the best total. The scripts in test/ solve markets of up to 100,000 options whose answers are known, hold the table's unfinished menus to a least total, hold menus under house rules to within 1% of what's got by hand, and time the calls on markets of many shapes.
+- How good a menu is made from one that you hand in and that isn't allowed, that the order of your menu makes no difference, and how much time it adds.
 - Which fault or mistake a refusal names, and its message.
 
-The tests also compare the search with trying every menu of small random markets, with and without random house rules, using a separate, plain version of the rules.
+The tests also compare the search with trying every menu of small random markets, with and without random house rules and menus handed in, using a separate, plain version of the rules.
