@@ -201,7 +201,7 @@ In these markets each option has 3 prices, and each ten options are a category, 
 | 300 | 1,000 | 300 | 60 | 2 | any number | 33 s | the best |
 | 1,000 | 10,000 | 5 | 200 | 100 | 10 | 2 s | within 4% of its ceiling |
 
-Handing in a menu adds the time that it takes to improve that menu, whatever the budget. That's little for a good one: with the first table's 100 options, a budget of 0 takes about 4 ms with or without the menu from a budget of 1,000. A poor or empty menu can add about as much as a whole search with a budget of 0.
+Handing in a menu adds the time that it takes to improve that menu, whatever the budget. That's little for a good one: with the first table's 100 options, a budget of 0 takes about 4 ms with or without the menu from a budget of 1,000. A poor or empty menu can make a budget of 0 take twice as long, or four times if every type ranks thousands of options.
 
 ## What's proved
 For every report that's returned:

@@ -60,7 +60,7 @@ fn keeps_it_when_counts_move() -> Bool {
   true
 }
 
-// A budget of 0 shows the extra time the most. The worst that's been seen is about twice as long.
+// A budget of 0 shows the extra time the most. On these markets it's up to about twice as long.
 fn takes_about_as_long(market: Market, limit: Size, rules: HouseRules) -> Bool {
   good = report_of(best_menu_keeping_within(market, limit, rules, 0)).menu
   everything = Map.of(market.options, option => (option.name, option.prices[0]))
