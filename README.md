@@ -126,7 +126,7 @@ A menu is **allowed** if it keeps the limit and all the rules, and "the best" an
 | `:impossible` | No menu is allowed, and no number of changes would help. |
 
 ## Handing in a menu
-A short search may recommend a worse menu than one that you already have. Hand yours in, as names and prices in any order, and the answer earns at least as much in the market that you give now, whatever the budget.
+A short search may recommend a worse menu than one that you already have. Hand yours in, as names and prices in any order. If it keeps your limit and any house rules, the answer earns at least as much in the market that you give now, whatever the budget.
 
 ```stet
 import shop/assortment { CustomerType, Market, Option, Outcome, Preference, Price }
@@ -204,6 +204,8 @@ In these markets each option has 3 prices, and each ten options are a category, 
 Handing in a menu adds the time that it takes to improve that menu, whatever the budget. That's little for a good one: with the first table's 100 options, a budget of 0 takes about 4 ms with or without the menu from a budget of 1,000. A poor or empty menu can make a budget of 0 take twice as long, or four times if every type ranks thousands of options.
 
 ## What's proved
+Here a menu is *allowed* if it keeps your limit and any house rules, and the *budget* is `max_branches`.
+
 For every report that's returned:
 - Each customer type is credited to its highest-ranked offered option, or to nothing, and the total is that exact sum.
 - An option appears at only one price, which is one that you listed.
@@ -226,14 +228,16 @@ Under house rules, whatever the budget:
 - Undoing any one change from today's menu, where that's allowed, would lower it.
 - If today's menu is allowed, the answer earns at least as much.
 - No allowed menu earns more than one that's called the best, or more than a ceiling.
-- What's said above of `max_branches` holds too, for the same rules, and a refusal is the same for every budget.
+- The search keeps to its budget, and is unfinished only if it has used all of it. For the same rules, a larger budget never does worse, in the ways listed above.
+- A refusal is the same for every budget.
 - Rules are refused as a mistake just when they have one, and are otherwise refused just when no menu is allowed. `:impossible` means that no number of changes would do, and the number in `:too_few_changes` is the fewest that would.
-- Empty rules give exactly the answers of `best_menu` and `best_menu_within`.
+- With no menu handed in, empty rules give exactly the answers of `best_menu` and `best_menu_within`.
 
 When you hand in a menu, with house rules or without, and whatever the budget:
-- If your menu is allowed, the answer earns at least what `evaluate` says that it does.
+- If your menu is allowed, the answer earns at least as much. If it isn't, the answer may earn less.
 - Allowed or not, the total is no lower and the ceiling no higher than without it, and an answer that would have been called the best still is.
-- What's said above of the menu, the ceiling and `max_branches` holds too, for the same menu handed in. Empty rules give the answers of `best_menu_within_from`.
+- The answer keeps every promise above that the same search makes with no menu handed in. When you compare two budgets, hand in the same menu to both.
+- Empty rules give the answers of `best_menu_within_from`.
 - House rules are refused just as they are without it. If they aren't, your menu is refused just when `evaluate` would refuse it.
 
 For any input:
@@ -243,8 +247,9 @@ For any input:
 The claims are in assortment.stet, market.stet and proved.stet, and rules.stet defines their basic terms. No call relies on checking its answer and then giving up. The proofs take the standard library's own claims as given.
 
 **Only tested:**
-- That a search ends, and how soon. The proofs are about calls that return, and nothing is proved about how long one branch takes, how long it takes to improve the menu afterward, or how close a ceiling or an unfinished menu is to the best total. The scripts in test/ solve markets of up to 100,000 options whose answers are known, hold the table's unfinished menus to a least total, hold menus under house rules to within 1% of what's got by hand, and time the calls on markets of many shapes.
-- How good a menu is made from one that you hand in and that isn't allowed, that the order of your menu makes no difference, and how much time it adds.
+- That a search ends, and how soon. The proofs are about calls that return, and nothing is proved about how long one branch takes, how long it takes to improve the menu afterward, or how close a ceiling or an unfinished menu is to the best total. The scripts in test/ solve markets of up to 100,000 options whose answers are known, hold the table's unfinished menus to a least total, and time the calls on markets of many shapes.
+- That an unfinished menu under house rules is about as good as one got by hand. It's within 1% on the four markets that are tested.
+- How much time a handed-in menu adds, that its order makes no difference, and how good its stand-in is if it isn't allowed.
 - Which fault or mistake a refusal names, and its message.
 
 The tests also compare the search with trying every menu of small random markets, with and without random house rules and menus handed in, using a separate, plain version of the rules.
