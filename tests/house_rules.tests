@@ -7,7 +7,9 @@ import random
 import ./model {
   expect_settled, plain_best_allowed_total, plain_fewest_changes, plain_is_allowed, plain_total,
 }
-import ./samples { category, crowded_market, full_cafe, option, random_market, random_rules, ranks }
+import ./samples {
+  category, crowded_market, full_cafe, option, random_market, random_rules, ranks, side_by_side,
+}
 
 // Expects all that's promised of each budget from 0 to `most`, given the best total.
 fn expect_budgets(market: Market, limit: Size, rules: HouseRules, best: Int, most: Size) {
@@ -219,4 +221,37 @@ test "empty rules give the same answers as none" (seed: u64) {
   expect best_menu_keeping(market, limit, HouseRules {}) == best_menu(market, limit)
   expect best_menu_keeping_within(market, limit, HouseRules {}, budget)
     == best_menu_within(market, limit, budget)
+}
+
+// Dropping a costs nothing and adding d gains the most, but d spoils what's left once a is gone.
+fn spoiled_swap(prefix: Str) -> Market {
+  (a, b, c, d) = ("{prefix}a", "{prefix}b", "{prefix}c", "{prefix}d")
+  options = [(a, 10), (b, 1), (c, 10), (d, 4)].map(((name, margin)) => option(name, [(10, margin)]))
+  Market(options, [ranks(10, [a, d, c]), ranks(1, [c]), ranks(1, [b]), ranks(14, [d])]) catch e {
+    panic("{e}")
+  }
+}
+
+fn all_but_d(market: Market) -> List<(Text, Int)> {
+  market.options.filter(each => not each.name.ends_with("d")).map(each => (each.name, 10))
+}
+
+fn with_no_branches(market: Market, limit: Size, rules: HouseRules) -> Report {
+  (:best(report) | :unfinished(report, _)) = best_menu_keeping_within(market, limit, rules, 0)
+  report
+}
+
+test "a budget of 0 finds a swap that doesn't use the cheapest drop" {
+  market = spoiled_swap("")
+  rules = HouseRules { today: all_but_d(market), max_changes: 2 }
+  exactly_three = HouseRules { ..rules, categories: [category("a b c d", 3, 3)] }
+  for report in [with_no_branches(market, 3, rules), with_no_branches(market, 4, exactly_three)] {
+    expect report.menu.keys() == ["a", "c", "d"] and report.total == 166
+  }
+}
+
+test "a budget of 0 finds that swap in each of 100 copies" {
+  market = side_by_side(List.filled_by(100, at => spoiled_swap("{at}.")))
+  rules = HouseRules { today: all_but_d(market), max_changes: 200 }
+  expect with_no_branches(market, 300, rules).total == 16_600
 }
