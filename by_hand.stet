@@ -3,7 +3,8 @@
 // checks, so nothing here can make an answer wrong, and it's free to use floats.
 import ./branch { Branch }
 import ./catalog { Catalog }
-import ./quotas { Quota, are_in_catalog }
+import ./house { House }
+import ./quotas { Quota, are_in_catalog, changes_for }
 import ./slack { Good, Slack, are_all_goods, goods_of, is_good }
 
 // Valuing the moves takes a pass over the market. So once this many have been made, each pass makes
@@ -20,6 +21,7 @@ data Move { off: Good?, on: Good?, gain: F64 }
 pub fn improve_by_hand(
   root: Branch,
   catalog: Catalog,
+  house: House,
   quotas: [Quota],
   start: [Size],
 ) -> List<Size> {
@@ -28,7 +30,10 @@ pub fn improve_by_hand(
   claim never panics
   claim root.can_add(result, catalog)
 
-  goods = goods_of(catalog, quotas)
+  // The quotas count changes only if they're limited, but moves are ranked by them in any case.
+  var goods = goods_of(catalog, quotas)
+  for at, edit good in goods { good.changes = changes_for(catalog.offers[at], house) }
+
   var choice = copy start, total = root.total_with(start)
   var made: Size = 0
   for _ in 0..max_passes {
@@ -91,11 +96,12 @@ fn Gains.new(root: Branch, held: [Size?], catalog: Catalog) -> Gains {
   gains
 }
 
+fn Gains.extra_for(self, off: Good, on: Good) -> F64 { @extra.get((off.offer, on.offer)) else 0.0 }
+
 fn Gains.swap(self, off: Good, on: Good) -> Move {
   proved require off.offer < @alone.size and on.offer < @alone.size
 
-  extra = @extra.get((off.offer, on.offer)) else 0.0
-  Move { off, on, gain: @alone[off.offer] + @alone[on.offer] + extra }
+  Move { off, on, gain: @alone[off.offer] + @alone[on.offer] + @extra_for(off, on) }
 }
 
 fn Move.changes(self) -> Int { Int(@on?.changes else 0) - (@off?.changes else 0) }
@@ -224,8 +230,9 @@ fn Draft.likely_swaps(
   swaps
 }
 
-// Offers that use different numbers of changes are paired apart, so that the cheap swaps aren't
-// crowded out.
+// Gives each drop in turn the best addition that's left and has no negative extra with it. So a
+// swap with no extra is left out only if one of these gains as much. Offers that use different
+// numbers of changes are paired apart, so that the cheap swaps aren't crowded out.
 fn paired(drops: [Good], adds: [Good], gains: Gains) -> List<Move> {
   proved require every good in drops + adds { good.offer < gains.alone.size }
   claim never panics
@@ -237,8 +244,11 @@ fn paired(drops: [Good], adds: [Good], gains: Gains) -> List<Move> {
   for saved in -1..=1 {
     offs = drops.filter(good => good.changes == saved)
     for used in -1..=1 {
-      ons = adds.filter(good => good.changes == used)
-      for at, off in offs.first_items(ons.size) { swaps.push(gains.swap(off, ons[at])) }
+      var best_last = adds.filter(good => good.changes == used).reversed()
+      for off in offs {
+        at = best_last.find_last_where(on => gains.extra_for(off, on) >= 0.0) else continue
+        swaps.push(gains.swap(off, best_last.remove(at)))
+      }
     }
   }
 

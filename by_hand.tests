@@ -13,7 +13,7 @@ fn by_hand(market: Market, limit: Size, rules: HouseRules) -> Menu {
   catalog = Catalog(market, has_losses: true)
   start = catalog.choice_of(nearest_menu(market, house), proof_only(market))
   root = Branch.root(market, catalog, limit)
-  choice = improve_by_hand(root, catalog, quotas_of(market, house, catalog), start)
+  choice = improve_by_hand(root, catalog, house, quotas_of(market, house, catalog), start)
   catalog.menu_of(choice, proof_only(market))
 }
 

@@ -4,6 +4,7 @@ part proofs/quotas
 import ./catalog { Catalog, prices_are_chosen }
 import ./house { Category, House, Requirement }
 import ./market { Market, Price }
+import ./picks { Offer }
 import ./rules {
   changes_to, has_listed_prices, has_no_mistake, has_option, is_changed, meets, offered_from,
 }
@@ -146,9 +147,14 @@ fn category_quotas(market: ProofOnly<Market>, house: House, catalog: Catalog) ->
   quotas
 }
 
+// How many more changes a menu has with an offer than without its option: keeping one of today's
+// offers saves a change, repricing it saves none, and adding takes one.
+pub fn changes_for(offer: Offer, house: House) -> Weight {
+  Int(house.is_change(offer.option, offer.price)) - Int(house.today.has(offer.option))
+}
+
 // There's one if the changes are limited. Its load is how many more changes a menu has than the
-// empty one: keeping one of today's offers saves a change, repricing it saves none, and adding
-// takes one.
+// empty one.
 fn changes_quotas(market: Market, house: House, catalog: Catalog) -> List<Quota> {
   proved require catalog.lists(market.options)
   claim are_in_catalog(result, catalog) and are_for_changes(result, catalog, market, house)
@@ -159,8 +165,7 @@ fn changes_quotas(market: Market, house: House, catalog: Catalog) -> List<Quota>
     invariant every term in terms { term.offer < at }
     invariant weighs_changes(terms, catalog, house, at)
 
-    weight = Int(house.is_change(offer.option, offer.price)) - Int(house.today.has(offer.option))
-    terms.push(Term { offer: at, weight })
+    terms.push(Term { offer: at, weight: changes_for(offer, house) })
   }
 
   when_empty = market.options.count(option => house.today.has(option.name))

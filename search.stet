@@ -113,7 +113,7 @@ fn Search.new(market: Market, house: House, start: Menu) -> Search {
   }
 
   if house.has_rules() {
-    _ = state.consider(root, improve_by_hand(root, state.catalog, state.quotas, state.best))
+    _ = state.consider(root, improve_by_hand(root, state.catalog, house, state.quotas, state.best))
   }
 
   ceiling = if house.limit == 0 { 0 } else { root.plain_bound() }

@@ -50,7 +50,7 @@ pub data Range { kind: Kind, least: Int, most: Int }
 pub type Spare = Int where -(1 << 59) <= it <= 1 << 59
 
 // What a choice leaves of each quota, of the changes and of the limit. The last range is for the
-// offers that have no category. If the changes aren't limited, none is left and no good takes one.
+// offers that have no category. If the changes aren't limited, more are left than could be used.
 pub data Slack { ranges: List<Range>, changes: Spare, room: Size }
 
 pub fn Slack.new(quotas: [Quota], choice: [Size], room: Size) -> Slack {
@@ -58,7 +58,7 @@ pub fn Slack.new(quotas: [Quota], choice: [Size], room: Size) -> Slack {
   claim result.ranges.size == quotas.size + 1 and result.room == room
 
   chosen = Set.of(choice)
-  var slack = Slack { ranges: [], changes: 0, room }
+  var slack = Slack { ranges: [], changes: 1 << 59, room }
   for quota in quotas {
     load = quota.load(chosen)
     slack.ranges.push(Range {

@@ -16,9 +16,8 @@ pub fn drawn_option(edit rng: random.Rng, name: Str) -> Option {
 pub fn drawn_market(edit rng: random.Rng, size: Size) -> Market {
   options = List.filled_by(size, at => drawn_option(edit rng, "option {at}"))
   customers = List.filled_by(Size(rng.between(1, 2 * size)), at => {
-    ranking = rng.sample(options, Size(rng.between(1, min(size, 4)))).map(option => {
-      Preference { option: option.name, max_price: rng.below(6) }
-    })
+    ranking = rng.sample(options, Size(rng.between(1, min(size, 4))))
+      .map(option => { Preference { option: option.name, max_price: rng.below(6) } })
 
     CustomerType { name: "type {at}", count: rng.between(1, 20), ranking }
   })
