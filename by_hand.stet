@@ -7,13 +7,17 @@ import ./house { House }
 import ./quotas { Quota, are_in_catalog, changes_for }
 import ./slack { Good, Slack, are_all_goods, goods_of, is_good }
 
-// Valuing the moves takes a pass over the market. So once this many have been made, each pass makes
-// one more for each this many, and a large menu needs only a few hundred passes.
-const moves_per_extra = 32
-
-// That's enough for a million moves, unless they keep getting in each other's way. What's left is
-// then up to the search and to settling, which checks each change as it makes it.
-const max_passes = 400
+// Valuing the moves takes a pass over the market. So each pass makes one more move for each
+// `moves_per_extra` that have been made, and a large menu needs only a few hundred passes. That's
+// enough for a million moves, unless they keep getting in each other's way. What's left after
+// `max_passes` is up to the search and to settling, which checks each change as it makes it.
+//
+// The drop that gains the most now may spoil an addition that would have come later. So there's a
+// second, hurried attempt, which is wary of such drops.
+table Attempt | moves_per_extra: Size | max_passes: Size {
+  plain       | 32                    | 400
+  wary        | 1                     | 40
+}
 
 // Takes one offer off the menu, puts one on, or both.
 data Move { off: Good?, on: Good?, gain: F64 }
@@ -34,12 +38,32 @@ pub fn improve_by_hand(
   var goods = goods_of(catalog, quotas)
   for at, edit good in goods { good.changes = changes_for(catalog.offers[at], house) }
 
+  plain = Attempt.plain.improve(root, catalog, quotas, goods, start)
+  wary = Attempt.wary.improve(root, catalog, quotas, goods, start)
+  if root.total_with(wary) > root.total_with(plain) { wary } else { plain }
+}
+
+fn Attempt.improve(
+  self,
+  root: Branch,
+  catalog: Catalog,
+  quotas: [Quota],
+  goods: [Good],
+  start: [Size],
+) -> List<Size> {
+  proved require catalog.is_valid() and are_all_goods(goods, catalog, quotas.size + 1)
+  proved require root.is_root() and root.is_valid(catalog) and root.can_add(start, catalog)
+  claim never panics
+  claim root.can_add(result, catalog)
+
   var choice = copy start, total = root.total_with(start)
   var made: Size = 0
-  for _ in 0..max_passes {
+  for _ in 0..@max_passes {
     var draft = Draft(choice, root.room, catalog, quotas)
-    moves = draft.moves(Gains(root, draft.held, catalog), goods, proof_only(catalog))
-    count = draft.make_first(moves, 1 + made / moves_per_extra, proof_only(catalog))
+    var gains = Gains(root, draft.held, catalog)
+    if self is :wary { gains.charge_for_spoiling() }
+    moves = draft.moves(gains, goods, proof_only(catalog))
+    count = draft.make_first(moves, 1 + made / @moves_per_extra, proof_only(catalog))
     next = draft.choice(catalog)
     next_total = root.total_with(next)
     if next_total > total and next.size <= root.room {
@@ -94,6 +118,17 @@ fn Gains.new(root: Branch, held: [Size?], catalog: Catalog) -> Gains {
   }
 
   gains
+}
+
+// Makes each drop bear the most that it would take from the gain of any one addition.
+fn Gains.charge_for_spoiling(edit self) {
+  proved require @is_among(@alone.size)
+  claim never panics
+  claim @is_among(old @alone.size)
+
+  var spoiled = List.filled(@alone.size, 0.0)
+  for (off, on), extra in @extra { spoiled[off] = max(spoiled[off], min(-extra, @alone[on])) }
+  for offer, edit gain in @alone { gain -= spoiled[offer] }
 }
 
 fn Gains.extra_for(self, off: Good, on: Good) -> F64 { @extra.get((off.offer, on.offer)) else 0.0 }
