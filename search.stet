@@ -12,6 +12,7 @@ import ./catalog { Catalog, has_its_worth, some_choice_is_as_good }
 import ./house { House }
 import ./market { Market }
 import ./picks { Menu }
+import ./pivot { pivot_of }
 import ./quotas {
   Quota, are_in_catalog, are_kept, keeps_quotas, menu_is_allowed_if_choice_is, order_is_ignored,
   quotas_of, stand_for,
@@ -268,7 +269,7 @@ fn Search.split(edit self, take branch: Branch, advice: Advice, ceiling: Int) {
   branch.exclude(proof_only(@catalog), offer => bound.with_offer[offer] <= @best_total)
   prove @is_branch(branch)
 
-  offer = @next_offer(branch, advice.pivot) else return
+  offer = @next_offer(branch, advice.pivots) else return
   with_offer = branch.including(offer, @catalog)
   branch.exclude(proof_only(@catalog), other => other == offer)
   prove @is_branch(branch) and @is_branch(with_offer)
@@ -278,7 +279,7 @@ fn Search.split(edit self, take branch: Branch, advice: Advice, ceiling: Int) {
 }
 
 // The open offer to split a branch on, or none if adding offers can't beat the best so far.
-fn Search.next_offer(self, branch: Branch, pivot: Size?) -> Size? {
+fn Search.next_offer(self, branch: Branch, advised: [Size]) -> Size? {
   proved require @is_valid() and @is_branch(branch)
   proved require branch.total <= @best_total or not are_kept(@quotas, branch.included)
   claim never panics
@@ -289,13 +290,13 @@ fn Search.next_offer(self, branch: Branch, pivot: Size?) -> Size? {
     }
   }
 
-  if pivot is some(offer) and branch.is_open.get(offer) == true { return offer }
-  if most_promising(branch, @catalog) is some(offer) { return offer }
+  // If the branch's own menu beats the best so far, it must be against the rules.
+  can_gain = branch.rankings.any(ranking => ranking.any(place => place.gain > 0))
+  proof if not can_gain { nothing_gains(self, branch) }
+  if not can_gain and branch.total <= @best_total { return none }
 
-  // No offer gains. If the branch's own menu beats the best so far, it must be against the rules.
-  proof nothing_gains(self, branch)
   proof holds_only_its_own(self, branch)
-  if branch.total > @best_total { branch.is_open.find(true) } else { none }
+  pivot_of(branch, @catalog, @quotas, advised)
 }
 
 fn Search.postpone(edit self, take branch: Branch, ceiling: Int) {
@@ -362,38 +363,4 @@ fn Search.consider(edit self, branch: Branch, offers: [Size]) -> Bool {
   @beaten.push(@best)
   (@best, @best_total) = (choice, total)
   true
-}
-
-// The open offer that could gain the most, or none if no offer could gain anything.
-fn most_promising(branch: Branch, catalog: Catalog) -> Size? {
-  proved require catalog.is_valid() and branch.is_valid(catalog)
-  claim never panics
-  claim match result {
-    some(offer) => branch.is_open.get(offer) == true
-    none => every ranking in branch.rankings {
-      every place in ranking { place.gain <= 0 }
-    }
-  }
-
-  var gains = List.filled(catalog.offers.size, 0)
-  for done, ranking in branch.rankings {
-    proof first_ones_are_in_range(branch, done)
-    for at, place in ranking {
-      invariant are_tallied(gains, branch.rankings[..done], branch.is_open)
-      invariant every offer, gain in gains {
-        gain
-          <= upsides(branch.rankings[..done])
-            + if ranking[..at].any(passed => passed.offer == offer) { upside(ranking) } else { 0 }
-      }
-
-      invariant every passed in ranking[..at] {
-        gains.get(passed.offer) is some(gain) and passed.gain <= gain
-      }
-
-      gains[place.offer] += max(place.gain, 0)
-    }
-  }
-
-  offer = try gains.find_max_by(gain => gain)
-  if gains[offer] > 0 { Size(offer) } else { none }
 }

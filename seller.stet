@@ -61,7 +61,7 @@ pub fn Seller.new(branch: Branch, catalog: Catalog, quotas: [Quota]) -> Seller {
   Seller { goods, slack: Slack(quotas, branch.included, branch.room) }
 }
 
-pub fn Seller.has_quotas(self) -> Bool { @slack.ranges.size > 1 }
+pub fn Seller.has_quotas(self) -> Bool { @slack.has_quotas() }
 
 // The open offers that take the most in tolls, with one price for each option. They keep the quotas
 // if any can.
@@ -113,21 +113,28 @@ pub fn Seller.todays_offers(self, catalog: Catalog) -> List<Bool>? {
   is_todays
 }
 
-// When changes are scarce, the offer to branch on is the change that the seller wants most, or else
-// the one of today's that it wants least. Deciding those uses up changes, and keeping others
+// When changes are scarce, the offers to branch on are the changes that the seller wants, from the
+// most wanted, and then today's, from the least. Deciding those uses up changes, and keeping others
 // doesn't.
-pub fn Seller.pivot(self, chosen: Choice, takings: [F64], catalog: ProofOnly<Catalog>) -> Size? {
+pub fn Seller.pivots(
+  self,
+  chosen: Choice,
+  takings: [F64],
+  catalog: ProofOnly<Catalog>,
+) -> List<Size> {
   proved require @is_in(catalog) and takings.size == catalog.offers.size
   proved require chosen.is_among(takings.size)
   claim never panics
 
-  if chosen.lean.is_empty() { return none }
+  if chosen.lean.is_empty() { return [] }
   offered = Set.of(chosen.offers)
-  wanted = @goods.filter(
+  var wanted = @goods.filter(
     good => good.changes >= 0 and (offered.has(good.offer) or chosen.lean[good.offer] > 0.0)
   )
-  wanted.max_by(good => takings[good.offer])?.offer
-    else @goods.filter(good => good.changes < 0).min_by(good => takings[good.offer])?.offer
+  var todays = @goods.filter(good => good.changes < 0)
+  wanted.sort_by(good => -takings[good.offer])
+  todays.sort_by(good => takings[good.offer])
+  (wanted + todays).map(good => good.offer)
 }
 
 // With these fees and no customers, the bound counts the changes that are to spare. So it's

@@ -73,3 +73,12 @@ pub fn Slack.new(quotas: [Quota], choice: [Size], room: Size) -> Slack {
   slack.ranges.push(Range { kind: :category, least: Int.min_value(), most: Int.max_value() })
   slack
 }
+
+pub fn Slack.has_quotas(self) -> Bool { @ranges.size > 1 }
+
+// Whether an open offer could help to keep a rule.
+pub fn Slack.may_need(self, good: Good) -> Bool {
+  proved require good.category < @ranges.size
+
+  good.is_required or good.changes < 0 or @ranges[good.category].least > 0
+}

@@ -86,19 +86,19 @@ pub fn tune_tolls(
   best
 }
 
-// The fees for the quotas that give the lowest bound with a branch's tolls, and perhaps an offer to
-// branch on.
-pub data Advice { fees: List<F64>, pivot: Size? }
+// The fees for the quotas that give the lowest bound with a branch's tolls, and perhaps some offers
+// to branch on.
+pub data Advice { fees: List<F64>, pivots: List<Size> }
 
 pub fn advice_on(branch: Branch, catalog: Catalog, seller: Seller) -> Advice {
   proved require branch.is_valid(catalog) and seller.is_for(branch, catalog)
   claim never panics
   claim result.fees.size == seller.quota_count()
 
-  if not seller.has_quotas() { return Advice { fees: [], pivot: none } }
+  if not seller.has_quotas() { return Advice { fees: [], pivots: [] } }
   takings = takings_of(branch, catalog, place => place.toll)
   chosen = seller.choose(takings, catalog, branch)
-  Advice { pivot: seller.pivot(chosen, takings, proof_only(catalog)), fees: chosen.fees }
+  Advice { pivots: seller.pivots(chosen, takings, proof_only(catalog)), fees: chosen.fees }
 }
 
 fn anchor_to_today(edit branch: Branch, catalog: Catalog, seller: Seller) {

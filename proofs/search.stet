@@ -107,15 +107,6 @@ spec fn Search.after(self, steps: Int, slow_laps: Size) -> Search {
   self
 }
 
-// Only open offers have a tally, and none has less than any one of these places gains.
-spec fn are_tallied(gains: [Int], rankings: [List<Place>], is_open: [Bool]) -> Bool {
-  gains.size == is_open.size
-    and (every offer, gain in gains { gain == 0 or (gain > 0 and is_open[offer]) })
-    and every ranking in rankings {
-      every place in ranking { gains.get(place.offer) is some(gain) and place.gain <= gain }
-    }
-}
-
 proof fn nothing_added(branch: Branch) { claim branch.value([]) == branch.total }
 
 // A choice's included offers are in no ranking.
