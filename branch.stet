@@ -14,7 +14,7 @@ pub data Place { offer: Size, option: Size, gain: Int, toll: F64 = 0.0, drift: F
 
 // Each ranking has just the open offers that its type prefers to all the included ones, and so
 // could still pick. A type that has none is left out. `total` is for the included offers alone.
-// `tuned_with` is how many offers were open when it was last tuned, or 0 if it never was.
+// `tuned_with` is how many offers were ranked when it was last tuned, or 0 if it never was.
 pub data Branch {
   included: List<Size>,
   is_open: List<Bool>,
@@ -148,29 +148,43 @@ pub fn highest_gain(ranking: [Place]) -> Int {
   most
 }
 
-// The most offers that a menu of this branch could add to the included ones.
-pub fn Branch.slots(self, catalog: Catalog) -> Size {
+// Whether each offer is in some type's ranking. The others can't change any menu's total.
+pub fn Branch.ranked(self, catalog: ProofOnly<Catalog>) -> List<Bool> {
   proved require @is_valid(catalog)
   claim never panics
+  claim @has_no_others(result)
+
+  var is_ranked = List.filled(@is_open.size, false)
+  for ranking in @rankings {
+    for place in ranking { is_ranked[place.offer] = true }
+  }
+
+  is_ranked
+}
+
+// The most ranked offers that a menu of this branch could add to the included ones.
+pub fn Branch.slots(self, is_ranked: [Bool], catalog: Catalog) -> Size {
+  proved require @is_valid(catalog) and @has_no_others(is_ranked)
+  claim never panics
   claim every added: List<Size> {
-    if @can_add(added, catalog) { added.size <= result }
+    if @can_add(added, catalog) { ranked_among(added, is_ranked).size <= result }
   }
 
   var options = List<Size>()
-  for offer, is_open in @is_open {
+  for offer, has_place in is_ranked {
     invariant every earlier in 0..offer {
-      not @is_open[earlier] or options.has(catalog.option_of[earlier])
+      not is_ranked[earlier] or options.has(catalog.option_of[earlier])
     }
 
-    if is_open and options.last() != catalog.option_of[offer] {
+    if has_place and options.last() != catalog.option_of[offer] {
       options.push(catalog.option_of[offer])
     }
   }
 
   prove every added: List<Size> {
-    if @can_add(added, catalog) { added.size <= options.size }
+    if @can_add(added, catalog) { ranked_among(added, is_ranked).size <= options.size }
   } by {
-    choice_has_one_offer_per_option(catalog, added, options)
+    choice_has_one_offer_per_option(catalog, ranked_among(added, is_ranked), options)
   }
 
   min(@room, options.size)

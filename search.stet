@@ -4,8 +4,8 @@ part proofs/search
 
 import ./bound { Bound, bound_of }
 import ./branch {
-  Branch, Packed, Place, first_ones_are_in_range, is_scope, is_within, tolls_change_no_value,
-  upside, upsides, value_is_in_range,
+  Branch, Packed, Place, first_ones_are_in_range, is_scope, is_within, ranked_among,
+  tolls_change_no_value, upside, upsides, value_is_in_range,
 }
 import ./by_hand { improve_by_hand }
 import ./catalog { Catalog, has_its_worth, some_choice_is_as_good }
@@ -189,15 +189,17 @@ fn Search.visit(edit self, take next: Waiting, slow_laps: Size) {
   }
 
   if not @narrow(edit branch) { return }
-  slots = branch.slots(@catalog)
+  is_ranked = branch.ranked(proof_only(@catalog))
+  slots = branch.slots(is_ranked, @catalog)
   if slots <= 1 {
     last = branch.best_addition(@catalog)
-    proof best_completion_is_best(self, branch, last)
+    proof best_completion_is_best(self, branch, is_ranked, last)
     if @consider(branch, last) { return }
   }
 
-  seller = Seller(branch, @catalog, @quotas)
-  if is_worth_tuning(branch, slots) {
+  var seller = Seller(branch, @catalog, @quotas)
+  seller.drop_useless(is_ranked, proof_only(@catalog))
+  if is_worth_tuning(branch, slots, is_ranked) {
     spec untuned = branch
     proof value_is_in_range(@root, @best)
     proposed = tune_tolls(edit branch, @catalog, seller, @best_total, slow_laps)

@@ -61,6 +61,18 @@ pub fn Seller.new(branch: Branch, catalog: Catalog, quotas: [Quota]) -> Seller {
   Seller { goods, slack: Slack(quotas, branch.included, branch.room) }
 }
 
+// Leaves out the offers that nobody ranks and no rule could need. They'd never be chosen.
+pub fn Seller.drop_useless(edit self, is_ranked: [Bool], catalog: ProofOnly<Catalog>) {
+  proved require @is_in(catalog) and is_ranked.size == catalog.offers.size
+  claim never panics
+  claim @is_in(catalog) and @quota_count() == (old self).quota_count()
+  claim every branch: Branch {
+    not (old self).is_for(branch, catalog) or @is_for(branch, catalog)
+  }
+
+  @goods.retain(good => is_ranked[good.offer] or @slack.may_need(good))
+}
+
 pub fn Seller.has_quotas(self) -> Bool { @slack.has_quotas() }
 
 // The open offers that take the most in tolls, with one price for each option. They keep the quotas

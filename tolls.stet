@@ -21,13 +21,13 @@ const slow_share = 0.7
 
 // With two slots left, an offer is tried in one pass, and a lap of tuning costs dozens. So tuning
 // waits until a good share of the offers have been ruled out since the last time.
-pub fn is_worth_tuning(branch: Branch, slots: Size) -> Bool {
+pub fn is_worth_tuning(branch: Branch, slots: Size, is_ranked: [Bool]) -> Bool {
   claim never panics
 
-  slots > 2 or branch.tuned_with == 0 or open_count(branch) <= branch.tuned_with * 3 / 4
+  slots > 2 or branch.tuned_with == 0 or count_of(is_ranked) <= branch.tuned_with * 3 / 4
 }
 
-fn open_count(branch: Branch) -> Size { branch.is_open.count(is_open => is_open) }
+fn count_of(is_ranked: [Bool]) -> Size { is_ranked.count(has_place => has_place) }
 
 // Tunes until the branch seems unable to beat `total_to_beat`, or it has had `slow_laps`. Going on
 // while the gap closes quickly is what lets a branch be abandoned when it only ties with the best.
@@ -50,7 +50,7 @@ pub fn tune_tolls(
   prove upsides(branch.rankings) >= 0 and downsides(branch.rankings) >= 0
   if branch.tuned_with == 0 { anchor_to_today(edit branch, catalog, seller) }
   proof tolls_change_no_value(branch, old branch, catalog)
-  branch.tuned_with = open_count(branch)
+  branch.tuned_with = count_of(branch.ranked(proof_only(catalog)))
   weights = weights_of(branch)
   var lowest = choose_start(edit branch, catalog, seller, weights)
   var takings = takings_of(branch, catalog, place => place.toll)

@@ -191,10 +191,16 @@ proof fn bare_bound_covers_branch(state: Search, branch: Branch, bare: Branch, b
   }
 }
 
-proof fn best_completion_is_best(state: Search, branch: Branch, best: [Size]) {
-  require state.is_branch(branch)
+proof fn best_completion_is_best(state: Search, branch: Branch, is_ranked: [Bool], best: [Size]) {
+  require state.is_branch(branch) and branch.has_no_others(is_ranked)
   require every added: List<Size> {
-    if branch.can_add(added, state.catalog) { branch.value(added) <= branch.value(best) }
+    if branch.can_add(added, state.catalog) { ranked_among(added, is_ranked).size <= 1 }
+  }
+
+  require every added: List<Size> {
+    if branch.can_add(added, state.catalog) and added.size <= 1 {
+      branch.value(added) <= branch.value(best)
+    }
   }
 
   claim every choice: List<Size> {
