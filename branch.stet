@@ -375,6 +375,9 @@ fn drop_closed(
   }
 }
 
+// How many places its rankings have, as a measure of its memory.
+pub fn Branch.place_count(self) -> F64 { @rankings.sum(ranking => F64(ranking.size)) }
+
 // A branch without its rankings, which take nearly all of its memory, and so without its tolls.
 pub data Packed { included: List<Size>, is_open: List<Bool> }
 

@@ -25,12 +25,19 @@ import ./tolls { Advice, advice_on, is_worth_tuning, tune_tolls }
 const root_slow_laps = 10
 const later_slow_laps = 1
 
-// A branch that's still to be visited. None of its menus has a total above the ceiling.
-type Waiting { stored: Stored, ceiling: Int }
+// The waiting branches may keep this many times the root's places between them, or on a small
+// market about 20 MB of them.
+const roots_kept = 3.0
+const least_places_kept = 500_000.0
+
+// A branch that's still to be visited. None of its menus has a total above the ceiling. `places` is
+// how many its rankings had when it was postponed.
+type Waiting { stored: Stored, ceiling: Int, places: F64 }
 type Stored = whole(Branch) | packed(Packed)
 
 // The last branch in `waiting` is next. There may be one for each option on a menu, so only the
-// last `kept_whole` keep their copies of the rankings. The others are seldom reached.
+// last `kept_whole` keep their copies of the rankings, and fewer if they'd have over `places_kept`.
+// The others are seldom reached.
 // `beaten` has each choice that was the best before this one was, oldest first.
 type Search {
   market: ProofOnly<Market>,
@@ -40,6 +47,7 @@ type Search {
   root: Branch,
   waiting: List<Waiting>,
   kept_whole: Size = 16,
+  places_kept: F64,
   best: List<Size>,
   best_total: Int,
   beaten: List<List<Size>> = [],
@@ -106,6 +114,7 @@ fn Search.new(market: Market, house: House, start: Menu) -> Search {
     market: proof_only(market),
     house: proof_only(house),
     best_total: root.total_with(best),
+    places_kept: max(roots_kept * root.place_count(), least_places_kept),
     catalog,
     quotas,
     root,
@@ -309,11 +318,14 @@ fn Search.postpone(edit self, take branch: Branch, ceiling: Int) {
     if branch.holds(choice) and @worth(choice) <= ceiling { @accounts_for(choice) }
   }
 
-  @waiting.push(Waiting { stored: :whole(branch), ceiling })
+  @waiting.push(Waiting { places: branch.place_count(), stored: :whole(branch), ceiling })
   spec pushed = @waiting
-  if edit @waiting.get(@waiting.size - 1 - @kept_whole) is some(older)
-      and older.stored is :whole(whole) {
-    older.stored = :packed(whole.pack())
+  var places = 0.0
+  for at in reverse max(@waiting.size - 1 - @kept_whole, 0)..@waiting.size {
+    edit older = @waiting[at]
+    places += older.places
+    is_kept = at >= @waiting.size - @kept_whole and places <= @places_kept
+    if not is_kept and older.stored is :whole(whole) { older.stored = :packed(whole.pack()) }
   }
 
   prove every at, next in pushed {

@@ -75,6 +75,7 @@ test "branching alone finds the best total, with no tuning to propose it" (seed:
   var state = Search {
     ..Search(market, House.of_limit(limit), Menu()),
     kept_whole: Size(rng.below(4)),
+    places_kept: F64(rng.below(200)),
   }
 
   best = plain_best_total(market, limit)
@@ -114,6 +115,7 @@ test "under house rules, it finds the best allowed total, with or without tuning
   var state = Search {
     ..Search(market, house, nearest_menu(market, house)),
     kept_whole: Size(rng.below(4)),
+    places_kept: F64(rng.below(200)),
   }
 
   slow_laps = Size(rng.below(2))
