@@ -1,6 +1,7 @@
 // A branch of the search: all the menus that have some offers, lack some, and are free in the rest.
 part branch_terms, proofs/branch
 
+import bitset { BitSet }
 import ./catalog { Catalog, are_positions_of, prices_are_chosen }
 import ./market { CustomerType, Market, Preference, Price, max_total }
 import ./overflow { margin_cap }
@@ -379,9 +380,25 @@ fn drop_closed(
 pub fn Branch.place_count(self) -> F64 { @rankings.sum(ranking => F64(ranking.size)) }
 
 // A branch without its rankings, which take nearly all of its memory, and so without its tolls.
-pub data Packed { included: List<Size>, is_open: List<Bool> }
+// A search may hold one for each option on a menu, so it has just a bit for each offer.
+pub type Packed {
+  pub readonly included: List<Size>,
+  pub readonly is_open: ProofOnly<List<Bool>>,
+  open: BitSet,
+}
+  claim every offer, is_open in @is_open { @open.has(offer) == is_open }
 
-pub fn Branch.pack(self) -> Packed { Packed { included: @included, is_open: @is_open } }
+pub fn Branch.pack(self) -> Packed {
+  claim never panics
+  claim result.included == @included and result.is_open == @is_open
+
+  var open = BitSet.new()
+  for offer, is_open in @is_open {
+    if is_open { open.add(offer) }
+  }
+
+  Packed { included: @included, is_open: proof_only(@is_open), open }
+}
 
 pub fn Packed.unpack(self, root: Branch, catalog: Catalog) -> Branch {
   proved require root.is_root() and root.is_valid(catalog)
@@ -393,7 +410,7 @@ pub fn Packed.unpack(self, root: Branch, catalog: Catalog) -> Branch {
 
   var branch = copy root
   included = Set.of(@included)
-  branch.exclude(proof_only(catalog), offer => not (@is_open[offer] or included.has(offer)))
+  branch.exclude(proof_only(catalog), offer => not (@open.has(offer) or included.has(offer)))
   for done, offer in @included {
     invariant branch.narrows(root, catalog) and branch.included == @included[..done]
     invariant every other, is_open in branch.is_open {
