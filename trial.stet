@@ -144,14 +144,11 @@ pub fn Trial.apply(edit self, market: Market, option: Text, change: Change) {
   }
 
   rankers = @rankers.get(option) else return
-  for done, ranker in rankers {
-    invariant @standings.size == market.customers.size
-    invariant every at, standing in @standings {
-      is_standing(standing, market.customers[at].ranking, SpecMap.of(@menu))
-        or any later in done..rankers.size { rankers[later].customer == at }
-    }
-
-    @standings[ranker.customer] = standing_of(market.customers[ranker.customer].ranking, @menu)
+  for ranker in rankers {
+    ranking = market.customers[ranker.customer].ranking
+    edit standing = @standings[ranker.customer]
+    standing = standing.without(option, ranker.mentions, ranking, @menu)
+    if change.price() is some(price) { standing = standing.with_offer(price, ranker.mentions) }
   }
 }
 
@@ -204,6 +201,41 @@ fn standing_of(ranking: [Preference], menu: Menu) -> Standing {
   }
 
   Standing { pick, fallback: nothing }
+}
+
+// The standing once an option is off the menu. Only the places below the fallback are looked at,
+// and only if the option was the pick or the fallback.
+fn Standing.without(
+  self,
+  option: Text,
+  mentions: [Mention],
+  ranking: [Preference],
+  menu: Menu,
+) -> Standing {
+  is_picked = mentions.any(mention => mention.place == @pick.place)
+  if not is_picked and not mentions.any(mention => mention.place == @fallback.place) { return self }
+
+  pick = if is_picked { @fallback } else { @pick }
+  for place in @fallback.place + 1..ranking.size {
+    preference = ranking[place]
+    if menu.get(preference.option) is some(price)
+        and preference.accepts(price)
+        and preference.option != option
+        and preference.option != ranking[pick.place].option {
+      return Standing { pick, fallback: Favorite { place, margin: price.margin } }
+    }
+  }
+
+  Standing { pick, fallback: Favorite { place: ranking.size, margin: 0 } }
+}
+
+// The standing once an option that was off the menu is put on it.
+fn Standing.with_offer(self, price: Price, mentions: [Mention]) -> Standing {
+  first = mentions.first_where(mention => mention.min_price <= price.amount <= mention.max_price)
+    else return self
+  here = Favorite { place: first.place, margin: price.margin }
+  if here.place < @pick.place { return Standing { pick: here, fallback: @pick } }
+  if here.place < @fallback.place { Standing { pick: @pick, fallback: here } } else { self }
 }
 
 // What one customer would bring in after a change to the option that has these mentions.
