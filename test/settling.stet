@@ -1,5 +1,5 @@
 // However a market's rankings line up, a budget of 0 costs no more than a few hundred reports.
-import assortment { CustomerType, Market, Option, best_menu_within_from, evaluate }
+import assortment { CustomerType, Market, Option, Price, best_menu_within_from, evaluate }
 import random
 import ./ladders { ranking, rungs }
 import ./timing { is_in_time, time_of }
@@ -47,10 +47,68 @@ fn copes_with_long_rankings(edit rng: random.Rng, order: Order) -> Bool {
   settles_in_time("{order} rankings", market_of(options, fans + long), options.size, losers)
 }
 
+// In each of these markets, one change is worth making only once the one before it has been made.
+data Chain { options: List<Option>, customers: List<CustomerType>, limit: Size, own: List<Option> }
+
+fn option(name: Text, margin: Int) -> Option {
+  Option { name, prices: [Price { amount: 1, margin }] }
+}
+
+// Dropping the lowest rung moves types up to the next, until they won't go any higher.
+fn ladder(edit rng: random.Rng) -> Chain {
+  options = rungs(1500)
+  var customers = List.filled_by(100, _ => ranking(options[..rng.between(1, 1500)]))
+  customers.append(List.filled(100, ranking(options, 1000)))
+  Chain { options, customers, limit: options.size, own: options }
+}
+
+// Each drop leaves the next link in the way of a dear option.
+fn falling_dominoes() -> Chain {
+  dear = option("dear", 10)
+  links = List.filled_by(5000, at => option("link {at}", min(at + 1, 2)))
+  var customers =
+    List.filled_by(links.size - 1, at => ranking([links[at], links[at + 1], copy dear]))
+  customers.append(links[1..].map(link => ranking([link])) + [ranking([dear])])
+  options = links + [dear]
+  Chain { options, customers, limit: options.size, own: options }
+}
+
+// Each addition takes a type from the dear option, so that the next link can't be blamed for it.
+fn rising_dominoes() -> Chain {
+  dear = option("dear", 10)
+  links = List.filled_by(5000, at => option("link {at}", 2))
+  var customers =
+    List.filled_by(links.size - 1, at => ranking([links[at + 1], links[at], copy dear]))
+  customers.append(links.map(link => ranking([link], 5)))
+  options = links + [dear]
+  Chain { options, customers, limit: options.size, own: [dear] }
+}
+
+// There's one spare slot. Each new option makes an old one useless, which frees a slot for the
+// next.
+fn replacements(edit rng: random.Rng) -> Chain {
+  olds = List.filled_by(5000, at => option("old {at}", 5))
+  news = List.filled_by(5000, at => option("new {at}", rng.between(6, 100)))
+  var customers = List.filled_by(5000, at => ranking([news[at], olds[at]]))
+
+  // These keep the ceiling out of reach, or the menu that's handed in wouldn't be looked at.
+  extras = [option("left", 1), option("right", 1)]
+  customers.append(extras.map(extra => ranking([extra])))
+  Chain { options: olds + news + extras, customers, limit: olds.size + 1, own: olds }
+}
+
 fn main() -> u8 {
   var rng = random.new(1)
   for order in Order.all {
     if not copes_with_long_rankings(edit rng, order) { return 1 }
+
+    chains = [ladder(edit rng), falling_dominoes(), rising_dominoes(), replacements(edit rng)]
+    for at, chain in chains {
+      market = market_of(in_order(edit rng, order, chain.options), chain.customers)
+      if not settles_in_time("chain {at}, in {order} order,", market, chain.limit, chain.own) {
+        return 1
+      }
+    }
   }
 
   0
