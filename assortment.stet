@@ -5,7 +5,7 @@ pub module
 
 import ./effects
 import ./house as houses
-import ./market as markets
+import ./market as markets { positions_by_name }
 import ./nearest { is_true_refusal }
 import ./own_menu { solve_from }
 import ./picks
@@ -216,13 +216,4 @@ internal fn menu_of(market: Market, offers: [(Str, Int)]) -> Menu fails InvalidM
   }
 
   menu
-}
-
-fn positions_by_name(options: [Option]) -> Map<Text, Int> {
-  claim every option in options { result.has(option.name) }
-  claim every name, at in result { 0 <= at < options.size and options[at].name == name }
-
-  var positions = Map<Text, Int>()
-  for at, option in options { positions[option.name] = at }
-  positions
 }

@@ -67,13 +67,22 @@ pub fn effects_of(market: Market, trial: Trial) -> List<Effect> {
       invariant effects.map(effect => subject_of(effect, menu))
         == market.options[..at].flat_map(each => subjects_in(each)) + subjects_in(option)[..done]
 
-      change = change_for(trial.menu, option.name, price)
-      gain = trial.gain_of(market, option.name, change)
-      effects.push(Effect { option: option.name, change, gain })
+      effects.push(effect_of(market, trial, option.name, price))
     }
   }
 
   effects
+}
+
+// The effect of offering an option at a listed price, or of dropping it if that's its price now.
+pub fn effect_of(market: Market, trial: Trial, option: Text, price: Price) -> Effect {
+  proved require trial.is_valid(market) and is_listed(market.options, option, price)
+  claim never panics
+  claim is_true_effect(result, market, trial.menu)
+  claim result.option == option and result.change == change_for(trial.menu, option, price)
+
+  change = change_for(trial.menu, option, price)
+  Effect { option, change, gain: trial.gain_of(market, option, change) }
 }
 
 fn change_for(menu: Menu, option: Text, price: Price) -> Change {

@@ -1,8 +1,8 @@
 // Improves a menu by one change at a time. Every menu that the package recommends ends here, so
 // what's promised about it doesn't depend on how it was found.
-import ./effects { Effect, is_true_effect }
+import ./effects { Effect, effect_of, is_true_effect }
 import ./house { House, HouseRules }
-import ./market { Market, Price }
+import ./market { Market, Price, positions_by_name }
 import ./picks { Menu }
 import ./report { Report, has_its_effects, is_credited, report_on }
 import ./rules {
@@ -11,6 +11,15 @@ import ./rules {
 }
 import ./tally { Tally, extra_changes, one_change_moves_counts, same_counts }
 import ./trial { Trial, changed }
+
+// This many rounds in a row, each set off by the one before, are taken for a chain that's worth a
+// chase.
+const chain_rounds = 8
+
+// A chase looks this many places above a type's pick. It gives up on an option after `max_misses`
+// looks in vain, which keeps the cost of all such looks to that of as many reports.
+const chase_reach = 8
+const max_misses = 16
 
 // All that's promised about a recommended menu and its report, when there are no house rules.
 pub spec fn is_sound(report: Report, market: Market, limit: Int) -> Bool {
@@ -46,7 +55,7 @@ pub fn settle(market: Market, house: House, start: Menu) -> Report {
   claim result.total >= total_of(market.customers, SpecMap.of(start))
 
   var trial = Trial(market, start), tally = Tally(market, house, start)
-  var report = report_on(market, trial), bar = Int.max_value()
+  var report = report_on(market, trial), bar = Int.max_value(), knock_ons = 0
   loop {
     // Each round starts with a true report on the trial's menu.
     invariant is_ready(trial, tally, market, house) and identical(trial.menu, report.menu)
@@ -54,15 +63,28 @@ pub fn settle(market: Market, house: House, start: Menu) -> Report {
     invariant is_in_order(report.menu, market.options)
     decreases (Int.max_value() - report.total, tally.changes)
 
-    best = best_change(report, tally, proof_only(market), house) else {
+    best = best_change(report.effects, report.menu, tally, proof_only(market), house) else {
       proof is_settled_if_nothing_is_worthwhile(report, market, house)
       return report
     }
 
+    // A change that clears the last round's bar was set off by that round.
+    knock_ons = if best.gain >= bar { knock_ons + 1 } else { 0 }
+
     // The bar never rises again, or each knock-on gain in a large market would get its own round.
     bar = min(bar, best.gain)
     bar -= bar / 8
-    improve(edit trial, edit tally, market, house, report, best, bar)
+    if knock_ons >= chain_rounds {
+      knock_ons = 0
+      chase(edit trial, edit tally, market, house, report, best, bar)
+    } else {
+      improve(edit trial, edit tally, market, house, report, best, bar)
+    }
+
+    spec unordered = trial.menu
+    trial.put_in_order(market)
+    proof same_total(market.customers, SpecMap.of(trial.menu), SpecMap.of(unordered))
+    proof same_counts(market, house, SpecMap.of(trial.menu), SpecMap.of(unordered))
     report = report_on(market, trial)
   }
 }
@@ -135,7 +157,6 @@ fn improve(
   proved require report.effects.has(best) and is_improvement(best, report.menu, market, house)
   claim is_ready(trial, tally, market, house)
   claim is_better(SpecMap.of(trial.menu), report.menu, market, house)
-  claim is_in_order(trial.menu, market.options)
 
   make_change(edit trial, edit tally, market, house, best)
   for effect in report.effects {
@@ -150,14 +171,56 @@ fn improve(
       make_change(edit trial, edit tally, market, house, now)
     }
   }
-
-  spec unordered = trial.menu
-  trial.put_in_order(market)
-  proof same_total(market.customers, SpecMap.of(trial.menu), SpecMap.of(unordered))
-  proof same_counts(market, house, SpecMap.of(trial.menu), SpecMap.of(unordered))
 }
 
-fn make_change(edit trial: Trial, edit tally: Tally, market: Market, house: House, effect: Effect) {
+// Like `improve`, but after each change it looks at the options near the picks of the types that
+// moved. So a chain of changes, each set off by the one before, doesn't need a report for each
+// link.
+fn chase(
+  edit trial: Trial,
+  edit tally: Tally,
+  market: Market,
+  house: House,
+  report: Report,
+  best: Effect,
+  bar: Int,
+) {
+  proved require is_ready(trial, tally, market, house) and identical(trial.menu, report.menu)
+  proved require has_its_effects(report, market)
+  proved require report.effects.has(best) and is_improvement(best, report.menu, market, house)
+  claim is_ready(trial, tally, market, house)
+  claim is_better(SpecMap.of(trial.menu), report.menu, market, house)
+
+  positions = positions_by_name(market.options)
+  var misses = List.filled(market.options.size, 0)
+  var leads = report.effects.filter(effect => effect.gain >= bar).map(effect => effect.option)
+  leads.dedup()
+  leads.reverse()
+  first_moved = make_change(edit trial, edit tally, market, house, best)
+  leads.append(trial.near_picks_of(market, first_moved, chase_reach).keys())
+  while leads.pop() is some(name) {
+    at = positions[name]
+    if misses[at] >= max_misses { continue }
+
+    effects = market.options[at].prices.map(price => effect_of(market, trial, name, price))
+    if best_change(effects, trial.menu, tally, proof_only(market), house) is some(next)
+        and next.gain >= bar {
+      moved = make_change(edit trial, edit tally, market, house, next)
+      leads.append(trial.near_picks_of(market, moved, chase_reach).keys())
+    } else {
+      misses[at] += 1
+    }
+  }
+}
+
+// Returns the positions of the types that it moves.
+fn make_change(
+  edit trial: Trial,
+  edit tally: Tally,
+  market: Market,
+  house: House,
+  effect: Effect,
+) -> ignorable List<Int> {
   spec before = old trial.menu
   spec after = changed(before, effect.option, effect.change)
 
@@ -166,29 +229,37 @@ fn make_change(edit trial: Trial, edit tally: Tally, market: Market, house: Hous
   proved require is_improvement(effect, trial.menu, market, house)
   claim is_ready(trial, tally, market, house)
   claim is_better(SpecMap.of(trial.menu), before, market, house)
+  claim every at in result { 0 <= at < market.customers.size }
 
   tally.record(proof_only(market), house, trial.menu, effect.option, effect.change)
-  trial.apply(market, effect.option, effect.change)
+  moved = trial.apply(market, effect.option, effect.change)
   proof same_total(market.customers, SpecMap.of(trial.menu), after)
   proof same_counts(market, house, SpecMap.of(trial.menu), after)
+  moved
 }
 
-fn best_change(report: Report, tally: Tally, market: ProofOnly<Market>, house: House) -> Effect? {
-  proved require house.allows(SpecMap.of(report.menu), market)
-    and tally.counts(SpecMap.of(report.menu), market, house)
-  proved require every effect in report.effects { is_true_effect(effect, market, report.menu) }
+fn best_change(
+  effects: [Effect],
+  menu: Menu,
+  tally: Tally,
+  market: ProofOnly<Market>,
+  house: House,
+) -> Effect? {
+  proved require house.allows(SpecMap.of(menu), market)
+    and tally.counts(SpecMap.of(menu), market, house)
+  proved require every effect in effects { is_true_effect(effect, market, menu) }
   claim if result is some(best) {
-    report.effects.has(best) and is_improvement(best, report.menu, market, house)
+    effects.has(best) and is_improvement(best, menu, market, house)
   }
 
   claim if result is none {
-    every effect in report.effects { not is_improvement(effect, report.menu, market, house) }
+    every effect in effects { not is_improvement(effect, menu, market, house) }
   }
 
   var best: Effect? = none
-  for effect in report.effects {
+  for effect in effects {
     if best is some(leader) and effect.gain <= leader.gain { continue }
-    if is_worthwhile(effect, report.menu, tally, market, house) { best = effect }
+    if is_worthwhile(effect, menu, tally, market, house) { best = effect }
   }
 
   best

@@ -10,7 +10,7 @@ import ./rankers {
   only_rankers_move, rankers_among, rankers_by_option, ranks,
 }
 import ./rules {
-  is_all_listed, is_available, is_in_order, is_listed, margin_of, position_of, total_of,
+  has_option, is_all_listed, is_available, is_in_order, is_listed, margin_of, position_of, total_of,
 }
 
 pub type Change = add(Price) | reprice(Price) | drop
@@ -121,8 +121,9 @@ pub fn Trial.gain_of(self, market: Market, option: Text, change: Change) -> Int 
   gain
 }
 
-// This may put the menu out of order, since keeping it in order would take a pass for each change.
-pub fn Trial.apply(edit self, market: Market, option: Text, change: Change) {
+// Returns the positions of the types whose pick or fallback has changed. It may put the menu out of
+// order, since keeping it in order would take a pass for each change.
+pub fn Trial.apply(edit self, market: Market, option: Text, change: Change) -> ignorable List<Int> {
   proved require @is_valid(market)
   proved require if change is :add(price) | :reprice(price) {
     is_listed(market.options, option, price)
@@ -132,6 +133,7 @@ pub fn Trial.apply(edit self, market: Market, option: Text, change: Change) {
   claim @is_valid(market)
   claim SpecMap.of(@menu) == changed(old @menu, option, change)
   claim @menu.size == changed(old @menu, option, change).size()
+  claim every at in result { 0 <= at < market.customers.size }
 
   match change {
     :add(price) | :reprice(price) => @menu[option] = price
@@ -143,13 +145,36 @@ pub fn Trial.apply(edit self, market: Market, option: Text, change: Change) {
       or is_standing(standing, market.customers[at].ranking, SpecMap.of(@menu))
   }
 
-  rankers = @rankers.get(option) else return
+  rankers = @rankers.get(option) else return []
+  var moved = List<Int>()
   for ranker in rankers {
-    ranking = market.customers[ranker.customer].ranking
-    edit standing = @standings[ranker.customer]
-    standing = standing.without(option, ranker.mentions, ranking, @menu)
+    (ranking, before) = (market.customers[ranker.customer].ranking, @standings[ranker.customer])
+    var standing = before.without(option, ranker.mentions, ranking, @menu)
     if change.price() is some(price) { standing = standing.with_offer(price, ranker.mentions) }
+    if standing != before { moved.push(ranker.customer) }
+    @standings[ranker.customer] = standing
   }
+
+  moved
+}
+
+// The options that these types would fall back on, pick, or rank up to `reach` places above that.
+pub fn Trial.near_picks_of(self, market: Market, types: [Int], reach: Size) -> Set<Text> {
+  proved require @is_valid(market) and every at in types { 0 <= at < market.customers.size }
+  claim never panics
+  claim terminates
+  claim every name in result { has_option(market.options, name) }
+
+  var names = Set<Text>()
+  for at in types {
+    (ranking, standing) = (market.customers[at].ranking, @standings[at])
+    for above in ranking[..standing.pick.place].last_items(reach) { names.add(above.option) }
+    for favorite in [standing.fallback, standing.pick] {
+      if ranking.get(favorite.place) is some(preference) { names.add(preference.option) }
+    }
+  }
+
+  names
 }
 
 pub fn Trial.put_in_order(edit self, market: Market) {
