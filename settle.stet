@@ -72,8 +72,10 @@ pub fn settle(market: Market, house: House, start: Menu) -> Report {
     knock_ons = if best.gain >= bar { knock_ons + 1 } else { 0 }
 
     // The bar never rises again, or each knock-on gain in a large market would get its own round.
+    // It falls slowly so that the larger gains come first, until they're too small for that to
+    // matter.
     bar = min(bar, best.gain)
-    bar -= bar / 8
+    bar -= if bar < report.total / 1_000_000 { bar / 2 } else { bar / 8 }
     if knock_ons >= chain_rounds {
       knock_ons = 0
       chase(edit trial, edit tally, market, house, report, best, bar)

@@ -4,7 +4,7 @@ import random
 import ./ladders { ranking, rungs }
 import ./timing { is_in_time, time_of }
 
-// The most that's been seen is about 80.
+// The most that's been seen is about 40.
 const reports_allowed = 250
 
 fn settles_in_time(name: Text, market: Market, limit: Size, own: [Option]) -> Bool {
