@@ -50,7 +50,7 @@ test "whatever the tolls, no menu of a branch beats its bounds" (seed: u64, toll
   (start, open) = random_branch(edit rng, market, catalog)
   var branch = start
   if tolls is not :untouched {
-    _ = tune_tolls(edit branch, catalog, Seller(branch, catalog, []), 0, 2)
+    _ = tune_tolls(edit branch, catalog, Seller(branch, catalog, [], branch.is_open), 0, 2)
   }
 
   for edit ranking in branch.rankings {
@@ -118,7 +118,7 @@ fn root_bounds(market: Market, limit: Size) -> (i128, i128) {
   catalog = Catalog(market)
   var root = Branch.root(market, catalog, limit)
   before = bound_of(root, catalog, [], []).total
-  _ = tune_tolls(edit root, catalog, Seller(root, catalog, []), 0, 10)
+  _ = tune_tolls(edit root, catalog, Seller(root, catalog, [], root.is_open), 0, 10)
   (before, bound_of(root, catalog, [], []).total)
 }
 

@@ -386,7 +386,8 @@ pub type Packed {
   pub readonly is_open: ProofOnly<List<Bool>>,
   open: BitSet,
 }
-  claim every offer, is_open in @is_open { @open.has(offer) == is_open }
+  claim @is_open.size <= Size.max_items()
+    and every offer, is_open in @is_open { @open.has(offer) == is_open }
 
 pub fn Branch.pack(self) -> Packed {
   claim never panics

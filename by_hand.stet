@@ -265,22 +265,32 @@ fn Draft.likely_swaps(
   swaps
 }
 
+spec fn are_swaps_of(swaps: [Move], drops: [Good], adds: [Good]) -> Bool {
+  every swap in swaps {
+    swap.off is some(off) and drops.has(off) and swap.on is some(on) and adds.has(on)
+  }
+}
+
 // Gives each drop in turn the best addition that's left and has no negative extra with it. So a
 // swap with no extra is left out only if one of these gains as much. Offers that use different
 // numbers of changes are paired apart, so that the cheap swaps aren't crowded out.
 fn paired(drops: [Good], adds: [Good], gains: Gains) -> List<Move> {
   proved require every good in drops + adds { good.offer < gains.alone.size }
   claim never panics
-  claim every swap in result {
-    swap.off is some(off) and drops.has(off) and swap.on is some(on) and adds.has(on)
-  }
+  claim are_swaps_of(result, drops, adds)
 
   var swaps = List<Move>()
-  for saved in -1..=1 {
+  for saved in -1..2 {
+    invariant are_swaps_of(swaps, drops, adds)
+
     offs = drops.filter(good => good.changes == saved)
-    for used in -1..=1 {
+    for used in -1..2 {
+      invariant are_swaps_of(swaps, drops, adds)
+
       var best_last = adds.filter(good => good.changes == used).reversed()
       for off in offs {
+        invariant are_swaps_of(swaps, drops, adds) and every on in best_last { adds.has(on) }
+
         at = best_last.find_last_where(on => gains.extra_for(off, on) >= 0.0) else continue
         swaps.push(gains.swap(off, best_last.remove(at)))
       }

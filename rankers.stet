@@ -7,6 +7,8 @@ import ./rules { margin_of, total_of }
 // A place in a ranking, with a copy of its price range, which is quicker to reach than the ranking.
 pub data Mention { place: Int, min_price: Int, max_price: Int }
 
+pub fn Mention.accepts(self, price: Price) -> Bool { @min_price <= price.amount <= @max_price }
+
 // A customer type's position in the market, and each place at which it ranks one option.
 pub data Ranker { customer: Int, mentions: List<Mention> }
 
@@ -18,6 +20,7 @@ pub spec fn ranks(customer: CustomerType, option: Text) -> Bool {
 pub spec fn rankers_among(customers: [CustomerType], count: Int, option: Text) -> [Int] {
   require 0 <= count <= customers.size
   claim every at in result { 0 <= at < count }
+  claim result.all_distinct(at => at)
   claim every at in 0..count { result.has(at) or not ranks(customers[at], option) }
 
   if count == 0 { return [] }

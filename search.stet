@@ -4,8 +4,8 @@ part proofs/search
 
 import ./bound { Bound, bound_of }
 import ./branch {
-  Branch, Packed, Place, first_ones_are_in_range, is_scope, is_within, ranked_among,
-  tolls_change_no_value, upside, upsides, value_is_in_range,
+  Branch, Packed, Place, gain_in, is_scope, is_within, ranked_among, tolls_change_no_value, upside,
+  upsides, value_is_in_range,
 }
 import ./by_hand { improve_by_hand }
 import ./catalog { Catalog, has_its_worth, some_choice_is_as_good }
@@ -206,8 +206,7 @@ fn Search.visit(edit self, take next: Waiting, slow_laps: Size) {
     if @consider(branch, last) { return }
   }
 
-  var seller = Seller(branch, @catalog, @quotas)
-  seller.drop_useless(is_ranked, proof_only(@catalog))
+  seller = Seller(branch, @catalog, @quotas, is_ranked)
   if is_worth_tuning(branch, slots, is_ranked) {
     spec untuned = branch
     proof value_is_in_range(@root, @best)
@@ -252,7 +251,9 @@ fn Search.narrow(self, edit branch: Branch) -> Bool {
     rankings: [],
   }
 
-  bound = bound_of(bare, @catalog, @quotas, Seller(bare, @catalog, @quotas).strict_fees(@catalog))
+  // Any open offer may be ruled out, so this seller is given them all.
+  fees = Seller(bare, @catalog, @quotas, bare.is_open).strict_fees(@catalog)
+  bound = bound_of(bare, @catalog, @quotas, fees)
   proof bare_bound_covers_branch(self, branch, bare, bound)
   if bound.total < 0 { return false }
   branch.exclude(proof_only(@catalog), offer => bound.with_offer[offer] < 0)

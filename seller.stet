@@ -50,27 +50,26 @@ pub fn Choice.taken(self, takings: [F64]) -> F64 {
   taken
 }
 
-pub fn Seller.new(branch: Branch, catalog: Catalog, quotas: [Quota]) -> Seller {
-  proved require catalog.is_valid() and branch.is_open.size == catalog.offers.size
+// An offer that nobody ranks and no rule could need would never be chosen, so it's left out.
+pub fn Seller.new(branch: Branch, catalog: Catalog, quotas: [Quota], is_ranked: [Bool]) -> Seller {
+  proved require catalog.is_valid() and branch.is_open.size == is_ranked.size == catalog.offers.size
   proved require are_in_catalog(quotas, catalog)
   claim never panics
   claim result.is_for(branch, catalog) and result.quota_count() == quotas.size
 
-  var goods = if quotas.is_empty() { List<Good>() } else { goods_of(catalog, quotas) }
-  goods.retain(good => branch.is_open[good.offer])
-  Seller { goods, slack: Slack(quotas, branch.included, branch.room) }
-}
+  var seller = Seller { goods: [], slack: Slack(quotas, branch.included, branch.room) }
+  if quotas.is_empty() { return seller }
 
-// Leaves out the offers that nobody ranks and no rule could need. They'd never be chosen.
-pub fn Seller.drop_useless(edit self, is_ranked: [Bool], catalog: ProofOnly<Catalog>) {
-  proved require @is_in(catalog) and is_ranked.size == catalog.offers.size
-  claim never panics
-  claim @is_in(catalog) and @quota_count() == (old self).quota_count()
-  claim every branch: Branch {
-    not (old self).is_for(branch, catalog) or @is_for(branch, catalog)
+  for done, good in goods_of(catalog, quotas) {
+    invariant seller.is_for(branch, catalog) and seller.quota_count() == quotas.size
+    invariant every earlier in seller.goods { earlier.offer < done }
+
+    if branch.is_open[good.offer] and (is_ranked[good.offer] or seller.slack.may_need(good)) {
+      seller.goods.push(good)
+    }
   }
 
-  @goods.retain(good => is_ranked[good.offer] or @slack.may_need(good))
+  seller
 }
 
 pub fn Seller.has_quotas(self) -> Bool { @slack.has_quotas() }

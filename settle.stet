@@ -2,7 +2,8 @@
 // what's promised about it doesn't depend on how it was found.
 import ./effects { Effect, effect_of, is_true_effect }
 import ./house { House, HouseRules }
-import ./market { Market, Price, positions_by_name }
+import ./market { Market, Price, max_total, positions_by_name }
+import ./overflow { stakes_fit }
 import ./picks { Menu }
 import ./report { Report, has_its_effects, is_credited, report_on }
 import ./rules {
@@ -190,29 +191,56 @@ fn chase(
   proved require is_ready(trial, tally, market, house) and identical(trial.menu, report.menu)
   proved require has_its_effects(report, market)
   proved require report.effects.has(best) and is_improvement(best, report.menu, market, house)
+  claim never panics
   claim is_ready(trial, tally, market, house)
   claim is_better(SpecMap.of(trial.menu), report.menu, market, house)
 
   positions = positions_by_name(market.options)
   var misses = List.filled(market.options.size, 0)
-  var leads = report.effects.filter(effect => effect.gain >= bar).map(effect => effect.option)
+  promising = report.effects.filter(effect => effect.gain >= bar).map(effect => effect.option)
+  var leads = looked_up(promising, positions, proof_only(market))
   leads.dedup()
   leads.reverse()
-  first_moved = make_change(edit trial, edit tally, market, house, best)
-  leads.append(trial.near_picks_of(market, first_moved, chase_reach).keys())
-  while leads.pop() is some(name) {
-    at = positions[name]
+  var moved = make_change(edit trial, edit tally, market, house, best)
+  loop {
+    invariant is_ready(trial, tally, market, house) and misses.size == market.options.size
+    invariant is_better(SpecMap.of(trial.menu), report.menu, market, house)
+    invariant every lead in leads { 0 <= lead < market.options.size }
+    invariant every each in moved { 0 <= each < market.customers.size }
+    invariant total_of(market.customers, SpecMap.of(trial.menu)) <= max_total
+    decreases (
+      max_total - total_of(market.customers, SpecMap.of(trial.menu)),
+      tally.changes,
+      moved.size,
+      leads.size,
+    )
+
+    if not moved.is_empty() {
+      near = trial.near_picks_of(market, replace(edit moved, []), chase_reach)
+      leads.append(looked_up(near.keys(), positions, proof_only(market)))
+    }
+
+    at = leads.pop() else return
     if misses[at] >= max_misses { continue }
 
-    effects = market.options[at].prices.map(price => effect_of(market, trial, name, price))
+    option = market.options[at]
+    effects = option.prices.map(price => effect_of(market, trial, option.name, price))
     if best_change(effects, trial.menu, tally, proof_only(market), house) is some(next)
         and next.gain >= bar {
       moved = make_change(edit trial, edit tally, market, house, next)
-      leads.append(trial.near_picks_of(market, moved, chase_reach).keys())
     } else {
       misses[at] += 1
     }
   }
+}
+
+fn looked_up(names: [Text], positions: Map<Text, Int>, market: ProofOnly<Market>) -> List<Int> {
+  proved require every name in names { positions.has(name) }
+  proved require every _, at in positions { 0 <= at < market.options.size }
+  claim never panics
+  claim every at in result { 0 <= at < market.options.size }
+
+  names.map(name => positions[name])
 }
 
 // Returns the positions of the types that it moves.
@@ -232,11 +260,13 @@ fn make_change(
   claim is_ready(trial, tally, market, house)
   claim is_better(SpecMap.of(trial.menu), before, market, house)
   claim every at in result { 0 <= at < market.customers.size }
+  claim total_of(market.customers, SpecMap.of(trial.menu)) <= max_total
 
   tally.record(proof_only(market), house, trial.menu, effect.option, effect.change)
   moved = trial.apply(market, effect.option, effect.change)
   proof same_total(market.customers, SpecMap.of(trial.menu), after)
   proof same_counts(market, house, SpecMap.of(trial.menu), after)
+  proof stakes_fit(market, SpecMap.of(trial.menu))
   moved
 }
 

@@ -57,6 +57,8 @@ spec fn is_standing(standing: Standing, ranking: [Preference], menu: SpecMap<Tex
   is_favorite(standing.pick, ranking, menu)
     and if ranking.get(standing.pick.place) is some(picked) {
       is_favorite(standing.fallback, ranking, menu.without(picked.option))
+    } else {
+      standing.fallback == standing.pick
     }
 }
 
@@ -147,10 +149,21 @@ pub fn Trial.apply(edit self, market: Market, option: Text, change: Change) -> i
 
   rankers = @rankers.get(option) else return []
   var moved = List<Int>()
-  for ranker in rankers {
+  for done, ranker in rankers {
+    invariant @standings.size == market.customers.size
+    invariant every at in moved { 0 <= at < market.customers.size }
+    invariant every later in done..rankers.size {
+      @standings[rankers[later].customer] == (old @standings)[rankers[later].customer]
+    }
+
+    invariant every at, standing in @standings {
+      is_standing(standing, market.customers[at].ranking, SpecMap.of(@menu))
+        or any later in done..rankers.size { rankers[later].customer == at }
+    }
+
     (ranking, before) = (market.customers[ranker.customer].ranking, @standings[ranker.customer])
-    var standing = before.without(option, ranker.mentions, ranking, @menu)
-    if change.price() is some(price) { standing = standing.with_offer(price, ranker.mentions) }
+    rest = standing_without(before, ranking, ranker.mentions, @menu, option, proof_only(old @menu))
+    standing = standing_with(rest, ranking, ranker.mentions, @menu, option)
     if standing != before { moved.push(ranker.customer) }
     @standings[ranker.customer] = standing
   }
@@ -228,39 +241,108 @@ fn standing_of(ranking: [Preference], menu: Menu) -> Standing {
   Standing { pick, fallback: nothing }
 }
 
-// The standing once an option is off the menu. Only the places below the fallback are looked at,
-// and only if the option was the pick or the fallback.
-fn Standing.without(
-  self,
-  option: Text,
+// The standing once an option is dropped. `menu` is the earlier one, but for that option.
+fn standing_without(
+  before: Standing,
+  ranking: [Preference],
   mentions: [Mention],
+  menu: Menu,
+  option: Text,
+  earlier: ProofOnly<Menu>,
+) -> Standing {
+  proved require is_standing(before, ranking, SpecMap.of(earlier))
+  proved require are_mentions_of(mentions, ranking, option)
+  proved require every name: Text { name == option or menu.get(name) == earlier.get(name) }
+  claim never panics
+  claim is_standing(result, ranking, SpecMap.of(menu).without(option))
+
+  is_picked = mentions.any(mention => mention.place == before.pick.place)
+  is_fallback = mentions.any(mention => mention.place == before.fallback.place)
+  if not (is_picked or is_fallback) { return before }
+
+  pick = if is_picked { before.fallback } else { before.pick }
+  prove is_favorite(pick, ranking, SpecMap.of(menu).without(option))
+  picked = ranking.get(pick.place) else return Standing { pick, fallback: pick }
+  Standing {
+    pick,
+    fallback: favorite_below(before.fallback.place, ranking, menu, option, picked.option),
+  }
+}
+
+// The standing once an option has its price on the menu, if it has one, given the standing without
+// it.
+fn standing_with(
+  rest: Standing,
+  ranking: [Preference],
+  mentions: [Mention],
+  menu: Menu,
+  option: Text,
+) -> Standing {
+  proved require is_standing(rest, ranking, SpecMap.of(menu).without(option))
+  proved require are_mentions_of(mentions, ranking, option)
+  claim never panics
+  claim is_standing(result, ranking, SpecMap.of(menu))
+
+  price = menu.get(option) else return rest
+  place = first_place_for(price, mentions) else return rest
+  prove is_available(ranking[place], SpecMap.of(menu)) and ranking[place].option == option
+  prove every at in 0..place {
+    ranking[at].option != option or not is_available(ranking[at], SpecMap.of(menu))
+  }
+
+  here = Favorite { place, margin: price.margin }
+  if place < rest.pick.place { return Standing { pick: here, fallback: rest.pick } }
+  prove is_favorite(rest.pick, ranking, SpecMap.of(menu))
+  if place < rest.fallback.place { Standing { ..rest, fallback: here } } else { rest }
+}
+
+fn first_place_for(price: Price, mentions: [Mention]) -> Int? {
+  claim never panics
+  claim if result is some(place) {
+    any mention in mentions { mention.place == place and mention.accepts(price) }
+  }
+
+  claim every mention in mentions {
+    if mention.accepts(price) { result is some(place) and place <= mention.place }
+  }
+
+  var first: Int? = none
+  for mention in mentions {
+    if mention.accepts(price) { first = min(first else mention.place, mention.place) }
+  }
+
+  first
+}
+
+// The first available place below this one, leaving out two options.
+fn favorite_below(
+  above: Int,
   ranking: [Preference],
   menu: Menu,
-) -> Standing {
-  is_picked = mentions.any(mention => mention.place == @pick.place)
-  if not is_picked and not mentions.any(mention => mention.place == @fallback.place) { return self }
+  one: Text,
+  other: Text,
+) -> Favorite {
+  spec others = SpecMap.of(menu).without(one).without(other)
 
-  pick = if is_picked { @fallback } else { @pick }
-  for place in @fallback.place + 1..ranking.size {
+  proved require 0 <= above <= ranking.size
+  proved require every at in 0..min(above + 1, ranking.size) {
+    not is_available(ranking[at], others)
+  }
+
+  claim never panics
+  claim is_favorite(result, ranking, others)
+
+  for place in above + 1..ranking.size {
+    invariant every at in 0..min(place, ranking.size) { not is_available(ranking[at], others) }
+
     preference = ranking[place]
-    if menu.get(preference.option) is some(price)
-        and preference.accepts(price)
-        and preference.option != option
-        and preference.option != ranking[pick.place].option {
-      return Standing { pick, fallback: Favorite { place, margin: price.margin } }
+    if preference.option == one or preference.option == other { continue }
+    if menu.get(preference.option) is some(price) and preference.accepts(price) {
+      return Favorite { place, margin: price.margin }
     }
   }
 
-  Standing { pick, fallback: Favorite { place: ranking.size, margin: 0 } }
-}
-
-// The standing once an option that was off the menu is put on it.
-fn Standing.with_offer(self, price: Price, mentions: [Mention]) -> Standing {
-  first = mentions.first_where(mention => mention.min_price <= price.amount <= mention.max_price)
-    else return self
-  here = Favorite { place: first.place, margin: price.margin }
-  if here.place < @pick.place { return Standing { pick: here, fallback: @pick } }
-  if here.place < @fallback.place { Standing { pick: @pick, fallback: here } } else { self }
+  Favorite { place: ranking.size, margin: 0 }
 }
 
 // What one customer would bring in after a change to the option that has these mentions.
@@ -268,9 +350,6 @@ fn margin_after(change: Change, standing: Standing, mentions: [Mention]) -> Int 
   is_picked = mentions.any(mention => mention.place == standing.pick.place)
   rival = if is_picked { standing.fallback } else { standing.pick }
   (:add(price) | :reprice(price)) = change else return rival.margin
-  wins = mentions.any(mention => {
-    mention.place < rival.place and mention.min_price <= price.amount <= mention.max_price
-  })
-
+  wins = mentions.any(mention => mention.place < rival.place and mention.accepts(price))
   if wins { price.margin } else { rival.margin }
 }

@@ -191,6 +191,25 @@ proof fn bare_bound_covers_branch(state: Search, branch: Branch, bare: Branch, b
   }
 }
 
+proof fn only_ranked_offers_gain(
+  branch: Branch,
+  catalog: Catalog,
+  is_ranked: [Bool],
+  added: [Size],
+) {
+  spec ranked = ranked_among(added, is_ranked)
+
+  require branch.has_no_others(is_ranked) and branch.can_add(added, catalog)
+
+  claim branch.can_add(ranked, catalog) and branch.value(ranked) == branch.value(added)
+
+  prove every offer: Size {
+    ranked.has(offer) == (added.has(offer) and is_ranked.get(offer) == true)
+  }
+
+  prove every ranking in branch.rankings { gain_in(ranking, ranked) == gain_in(ranking, added) }
+}
+
 proof fn best_completion_is_best(state: Search, branch: Branch, is_ranked: [Bool], best: [Size]) {
   require state.is_branch(branch) and branch.has_no_others(is_ranked)
   require every added: List<Size> {
@@ -209,6 +228,7 @@ proof fn best_completion_is_best(state: Search, branch: Branch, is_ranked: [Bool
     }
   } by {
     held_is_a_completion(state, branch, choice)
+    only_ranked_offers_gain(branch, state.catalog, is_ranked, added_by(choice, branch))
   }
 }
 
