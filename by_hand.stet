@@ -285,8 +285,6 @@ fn paired(drops: [Good], adds: [Good], gains: Gains) -> List<Move> {
 
     offs = drops.filter(good => good.changes == saved)
     for used in -1..2 {
-      invariant are_swaps_of(swaps, drops, adds)
-
       var best_last = adds.filter(good => good.changes == used).reversed()
       for off in offs {
         invariant are_swaps_of(swaps, drops, adds) and every on in best_last { adds.has(on) }

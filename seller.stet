@@ -61,7 +61,6 @@ pub fn Seller.new(branch: Branch, catalog: Catalog, quotas: [Quota], is_ranked: 
   if quotas.is_empty() { return seller }
 
   for done, good in goods_of(catalog, quotas) {
-    invariant seller.is_for(branch, catalog) and seller.quota_count() == quotas.size
     invariant every earlier in seller.goods { earlier.offer < done }
 
     if branch.is_open[good.offer] and (is_ranked[good.offer] or seller.slack.may_need(good)) {

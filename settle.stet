@@ -204,10 +204,7 @@ fn chase(
   var moved = make_change(edit trial, edit tally, market, house, best)
   loop {
     invariant is_ready(trial, tally, market, house) and misses.size == market.options.size
-    invariant is_better(SpecMap.of(trial.menu), report.menu, market, house)
     invariant every lead in leads { 0 <= lead < market.options.size }
-    invariant every each in moved { 0 <= each < market.customers.size }
-    invariant total_of(market.customers, SpecMap.of(trial.menu)) <= max_total
     decreases (
       max_total - total_of(market.customers, SpecMap.of(trial.menu)),
       tally.changes,

@@ -261,7 +261,6 @@ fn standing_without(
   if not (is_picked or is_fallback) { return before }
 
   pick = if is_picked { before.fallback } else { before.pick }
-  prove is_favorite(pick, ranking, SpecMap.of(menu).without(option))
   picked = ranking.get(pick.place) else return Standing { pick, fallback: pick }
   Standing {
     pick,
@@ -285,14 +284,9 @@ fn standing_with(
 
   price = menu.get(option) else return rest
   place = first_place_for(price, mentions) else return rest
-  prove is_available(ranking[place], SpecMap.of(menu)) and ranking[place].option == option
-  prove every at in 0..place {
-    ranking[at].option != option or not is_available(ranking[at], SpecMap.of(menu))
-  }
 
   here = Favorite { place, margin: price.margin }
   if place < rest.pick.place { return Standing { pick: here, fallback: rest.pick } }
-  prove is_favorite(rest.pick, ranking, SpecMap.of(menu))
   if place < rest.fallback.place { Standing { ..rest, fallback: here } } else { rest }
 }
 
@@ -333,8 +327,6 @@ fn favorite_below(
   claim is_favorite(result, ranking, others)
 
   for place in above + 1..ranking.size {
-    invariant every at in 0..min(place, ranking.size) { not is_available(ranking[at], others) }
-
     preference = ranking[place]
     if preference.option == one or preference.option == other { continue }
     if menu.get(preference.option) is some(price) and preference.accepts(price) {

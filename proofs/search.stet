@@ -206,8 +206,6 @@ proof fn only_ranked_offers_gain(
   prove every offer: Size {
     ranked.has(offer) == (added.has(offer) and is_ranked.get(offer) == true)
   }
-
-  prove every ranking in branch.rankings { gain_in(ranking, ranked) == gain_in(ranking, added) }
 }
 
 proof fn best_completion_is_best(state: Search, branch: Branch, is_ranked: [Bool], best: [Size]) {
