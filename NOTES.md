@@ -1,7 +1,7 @@
 # Notes
 
 ## Open questions
-- What should happen if the menu that I hand in isn't allowed, because it's over my limit or breaks a house rule? "The answer never earns less than the menu that I handed in" can't hold there along with rules 3 and 10, since such a menu may earn more than any allowed one, and rule 7 doesn't let it be refused. Those rules are kept: the menu is accepted, and the answer is allowed but may earn less, with nothing to say so. Would I rather be refused?
+None.
 
 ## Rules that must always hold
 1. Each customer type is credited to the highest-ranked option that's on offer, or to nothing.
@@ -20,6 +20,9 @@
 14. Empty house rules give the same answers as none.
 15. If the menu that I hand in is allowed, the answer earns at least as much in the market that I give now, whatever the budget.
 16. Handing in a menu, allowed or not, never gets me a lower total or a higher ceiling than the same budget gives without it.
+17. Under house rules, even a budget of 0 earns about as much as taking, each time, the allowed change or swap that gains the most for each change that it uses.
+18. Options that nobody ranks don't turn a quick search into a slow one, wherever I list them.
+19. On a large market, a larger budget doesn't take several times the memory of a budget of 1.
 
 ## Other rules
 - A place in a ranking is an option with a range of prices. An option may have several places, so any ranking of (option, price) pairs can be written.
@@ -37,7 +40,7 @@
 - A mistake in the house rules is reported even if they're also impossible. If there are several mistakes, one of them is named.
 - Naming a price for an option that has none is a mistake. Requiring that option at any price is impossible.
 - A category may have no options, and its most may be above the number that it has. An option that's listed twice in one category is a mistake too.
-- Under house rules, an unfinished menu earns about as much as taking, each time, the change or swap that gains the most for each change that it uses. That's so even if `max_branches` is 0.
+- In rule 17, a swap uses two changes even if I give no most number of them, and a move that uses none counts as using one. If several moves tie, any of them may be taken.
 - A menu that I hand in isn't today's menu, so differing from it is no change. Its order makes no difference to the answer.
 - A menu that I hand in is refused just when a report on it would be, and in the same way. Any refusal of the house rules comes first, even that they're impossible.
 - A menu that I hand in doesn't steer the search or shorten it. If it leads to nothing better, I get just the answer that I'd get without it.

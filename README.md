@@ -171,8 +171,13 @@ The search branches on including each option at each price, and bounds what ever
 - About 50 or more competing options.
 - Three or more options with hundreds of prices each, or ten with dozens.
 - As few as 25 options, if they're so alike that a great many menus tie or nearly tie.
+- **A `max_changes`, even on a market that's quick without it.** On 18 survey-like markets of 40 options and 200 types, with 20 options on today's menu, the full search took 4 s at most. With at most 15 changes, 6 of them took over 15 s.
 
-A branch's time and memory grow with the number of prices that all the types would accept, added together. Ten million of those need about 1 GB. A search that's cut short then improves each menu that was ever its best, and returns the best of them. In the table's unfinished rows, that's at most about a third of the time.
+Options that nobody can pick aren't branched on while there's any other choice to make, wherever they're listed. They only add a little time to each branch. That shows if thousands of them are on today's menu with a `max_changes`: 2,000 took a search from 0.2 s to 3 s.
+
+A branch's time grows with the number of prices that all the types would accept, added together, and so does a call's memory. **For a whole call, with its market, allow 3 GB for ten million of those,** plus 1 KB for each listed price and each type. A market of 1,000 options, 39 prices and 50,000 types that each rank 10 has about ten million. Its peak is 1.5 GB with a budget of 1, and 2.6 GB with 20. A deep search also keeps a bit for each listed price, and up to 8 bytes for each option on the menu, for each option that it has put on. That adds up only if the limit and the budget are both in the thousands.
+
+A search that's cut short then improves each menu that was ever its best, and returns the best of them. In the table's unfinished rows, that's at most about a third of the time.
 
 These times are from bench/main.stet, on one core. Each type ranks its options at random, which is a hard case.
 
@@ -187,7 +192,7 @@ These times are from bench/main.stet, on one core. Each type ranks its options a
 | 300 | 3 | 1,000 | 300 | 20 | 10 | 4 s | within 1% of its ceiling |
 | 1,000 | 3 | 10,000 | 5 | 50 | 100 | 2 s | within 3% of its ceiling |
 
-Under house rules, a branch takes up to several times as long. Before any branch, the search improves the allowed menu that's nearest to today's as you would by hand: it takes, each time, the change or swap that gains the most for each change that it uses. That takes up to 400 passes over the market, which was about 30 s for 100,000 options.
+Under house rules, a branch takes up to several times as long. Before any branch, the search improves the allowed menu that's nearest to today's as you would by hand: it takes, each time, the change or swap that gains the most for each change that it uses. It then makes a hurried second attempt, and keeps the better menu. Together they take up to 440 passes over the market, which was about a minute for 100,000 options and as many types, and up to 10 s for 1,000 types that each rank 2,000.
 
 In these markets each option has 3 prices, and each ten options are a category, from 1 to 3. Today's menu has two of each ten, which fills the limit. An odd number of changes is often slower than the next even one, and long rankings are much slower.
 
@@ -201,7 +206,7 @@ In these markets each option has 3 prices, and each ten options are a category, 
 | 300 | 1,000 | 300 | 60 | 2 | any number | 33 s | the best |
 | 1,000 | 10,000 | 5 | 200 | 100 | 10 | 2 s | within 4% of its ceiling |
 
-Handing in a menu adds the time that it takes to improve that menu, whatever the budget. That's little for a good one: with the first table's 100 options, a budget of 0 takes about 4 ms with or without the menu from a budget of 1,000. A poor or empty menu can make a budget of 0 take twice as long, or four times if every type ranks thousands of options.
+Handing in a menu adds the time that it takes to improve that menu, whatever the budget. That's little for a good one: with the first table's 100 options, a budget of 0 takes about 4 ms with or without the menu from a budget of 1,000. A poor or empty menu usually makes a budget of 0 take about twice as long, or up to five times if every type ranks thousands of options. On the markets that are tested, a budget of 0 takes at most as long as about 40 calls of `evaluate`, even where each change to the menu only becomes worth making after the one before. For example, 2,000 options that have to be dropped one at a time, with 1,000 types that rank them all, take about a second. That isn't a guarantee: a long chain of changes can still take a pass over the market for each, if each one sets off a change far up the same rankings.
 
 ## What's proved
 Here a menu is *allowed* if it keeps your limit and any house rules, and the *budget* is `max_branches`.
@@ -248,7 +253,9 @@ The claims are in assortment.stet, market.stet and proved.stet, and rules.stet d
 
 **Only tested:**
 - That a search ends, and how soon. The proofs are about calls that return, and nothing is proved about how long one branch takes, how long it takes to improve the menu afterward, or how close a ceiling or an unfinished menu is to the best total. The scripts in test/ solve markets of up to 100,000 options whose answers are known, hold the table's unfinished menus to a least total, and time the calls on markets of many shapes.
-- That an unfinished menu under house rules is about as good as one got by hand. It's within 1% on the four markets that are tested.
+- That options which nobody can pick don't stall a search. Thousands of small markets, each with 30 of them, finish within 200 branches.
+- How much memory a call takes. slow/memory.stet, which `stet test` doesn't run, measures the market of ten million prices.
+- That an unfinished menu under house rules is about as good as one got by hand. It's within 1% on four large markets and on small ones drawn by the thousand, for some way of breaking the ties that come up by hand.
 - How much time a handed-in menu adds, that its order makes no difference, and how good its stand-in is if it isn't allowed.
 - Which fault or mistake a refusal names, and its message.
 

@@ -10,7 +10,7 @@ import ./catalog { Catalog }
 import ./quotas { Quota, are_in_catalog }
 import ./slack { Good, Slack, Spare, goods_of, is_good }
 
-// The goods are a branch's open offers. It needs none if there are no quotas.
+// The goods are the open offers that it might choose. It needs none if there are no quotas.
 pub type Seller { goods: List<Good>, slack: Slack }
 
 pub spec fn Seller.is_in(self, catalog: Catalog) -> Bool {
