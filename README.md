@@ -173,7 +173,7 @@ The search branches on including each option at each price, and bounds what ever
 - As few as 25 options, if they're so alike that a great many menus tie or nearly tie.
 - **A `max_changes`, even on a market that's quick without it.** On 18 survey-like markets of 40 options and 200 types, with 20 options on today's menu, the full search took 4 s at most. With at most 15 changes, 6 of them took over 15 s.
 
-Options that nobody can pick aren't branched on while there's any other choice to make, wherever they're listed. They only add a little time to each branch. That shows if thousands of them are on today's menu with a `max_changes`: 2,000 took a search from 0.2 s to 3 s.
+Options that nobody ranks, or that any one house rule keeps every type from reaching, are branched on last, wherever they're listed. They only add a little time to each branch. That shows if thousands of them are on today's menu with a `max_changes`: 2,000 took a search from 0.2 s to 3 s.
 
 A branch's time grows with the number of prices that all the types would accept, added together, and so does a call's memory. **For a whole call, with its market, allow 3 GB for ten million of those,** plus 1 KB for each listed price and each type. A market of 1,000 options, 39 prices and 50,000 types that each rank 10 has about ten million. Its peak is 1.5 GB with a budget of 1, and 2.6 GB with 20. A deep search also keeps a bit for each listed price, and up to 8 bytes for each option on the menu, for each option that it has put on. That adds up only if the limit and the budget are both in the thousands.
 

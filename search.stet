@@ -4,8 +4,7 @@ part proofs/search
 
 import ./bound { Bound, bound_of }
 import ./branch {
-  Branch, Packed, is_scope, is_within, ranked_among, tolls_change_no_value,
-  value_is_in_range,
+  Branch, Packed, is_scope, is_within, ranked_among, tolls_change_no_value, value_is_in_range,
 }
 import ./by_hand { improve_by_hand }
 import ./catalog { Catalog, has_its_worth, some_choice_is_as_good }
