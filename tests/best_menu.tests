@@ -1,4 +1,6 @@
-import assortment { Market, Report, best_menu, best_menu_within, evaluate }
+import assortment {
+  CustomerType, Effect, Market, Preference, Price, Report, best_menu, best_menu_within, evaluate,
+}
 import random
 import ./model { plain_best_total, plain_pick, plain_shared_best_total, plain_total }
 import ./samples { cafe, crowded_market, option, random_market, ranks, side_by_side }
@@ -26,6 +28,40 @@ test "the limit is kept, and may be any size" {
   expect amounts(best_menu(cafe(), 0)) == []
   expect amounts(best_menu(cafe(), 1)) == [("latte", 500)]
   expect amounts(best_menu(cafe(), 1 << 56)) == [("latte", 500), ("tea", 250)]
+}
+
+test "additions are listed though the menu is full" {
+  report = best_menu(cafe(), 1)
+  expect amounts(report) == [("latte", 500)] and report.total == 24_500
+  expect report.effects == [
+    Effect { option: "latte", change: :reprice(Price { amount: 400, margin: 250 }), gain: -7000 },
+    Effect { option: "latte", change: :drop, gain: -24_500 },
+    Effect { option: "drip", change: :add(Price { amount: 200, margin: 100 }), gain: -12_000 },
+    Effect { option: "tea", change: :add(Price { amount: 250, margin: 180 }), gain: 3700 },
+    Effect { option: "tea", change: :add(Price { amount: 300, margin: 230 }), gain: -1200 },
+  ]
+}
+
+test "prices may be listed in any order, types may share a name, and a range may match no price" {
+  any_tea = Preference { option: "tea" }
+  cheap_tea = Preference { ..any_tea, max_price: 250 }
+  unlisted_tea = Preference { ..any_tea, min_price: 260, max_price: 290 }
+  market = Market(
+    [option("tea", [(300, 230), (250, 180)])],
+    [
+      CustomerType { name: "readers", count: 2, ranking: [any_tea] },
+      CustomerType { name: "readers", count: 3, ranking: [cheap_tea] },
+      CustomerType { name: "sticklers", count: 9, ranking: [unlisted_tea] },
+    ],
+  )
+
+  report = best_menu(market, 1)
+  expect amounts(report) == [("tea", 250)] and report.total == 900
+  expect report.picks.map(pick => pick.earned) == [360, 540, 0] and report.picks[2].offer is none
+  expect report.effects == [
+    Effect { option: "tea", change: :reprice(Price { amount: 300, margin: 230 }), gain: -440 },
+    Effect { option: "tea", change: :drop, gain: -900 },
+  ]
 }
 
 // The middle option earns the most alone, and no single change leads from it to the best pair.

@@ -56,6 +56,12 @@ test "each listed price has an effect, which counts what it steals from the othe
   ]
 }
 
+test "the menu keeps the order that it's given in, and the effects are in the market's" {
+  report = evaluate(cafe(), [("tea", 250), ("latte", 500)])
+  expect report.menu.keys() == ["tea", "latte"] and report.total == 28_200
+  expect report.effects.map(effect => effect.gain) == [-6000, -21_000, -17_400, -3700, -4900]
+}
+
 test "an effect is exact from the lowest total to the highest" {
   most = (1 << 62) - 1
   options = [option("gift", [(0, -most)]), option("gem", [(1, most)])]

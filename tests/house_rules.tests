@@ -8,7 +8,8 @@ import ./model {
   expect_settled, plain_best_allowed_total, plain_fewest_changes, plain_is_allowed, plain_total,
 }
 import ./samples {
-  category, crowded_market, full_cafe, option, random_market, random_rules, ranks, side_by_side,
+  cafe, category, crowded_market, full_cafe, option, random_market, random_rules, ranks,
+  side_by_side,
 }
 
 // Expects all that's promised of each budget from 0 to `most`, given the best total.
@@ -110,6 +111,20 @@ test "if today's menu breaks the rules, I'm told how many changes would do" {
   expect best(HouseRules { ..rules, max_changes: 4 }) == "latte 500, tea 250, soda 150: 28200"
 }
 
+test "with no menu for today, the most changes is a second limit" {
+  expect best(HouseRules { max_changes: 0 }, 3, cafe()) == ": 0"
+  expect best(HouseRules { max_changes: 1 }, 3, cafe()) == "latte 500: 24500"
+  expect best(HouseRules { max_changes: 2 }, 3, cafe()) == "latte 500, tea 250: 28200"
+}
+
+test "a required option that isn't on today's menu uses a change" {
+  rules = HouseRules { required: [required("drip")], max_changes: 0 }
+  expect_refusal(:too_few_changes(1), rules, 3, cafe())
+  expect best_menu_keeping(cafe(), 3, rules) fails told
+    and "{told}" == "no menu keeps the limit and the house rules with fewer than 1 change"
+  expect best(HouseRules { ..rules, max_changes: 1 }, 3, cafe()) == "drip 200: 9000"
+}
+
 test "rules that no number of changes could keep are impossible" {
   max_changes: Size? = if each(true, false) { 0 } else { none }
   crowded = HouseRules {
@@ -158,6 +173,17 @@ test "a mistake is refused by name, even if the rules are impossible too" {
     HouseRules { today: [("latte", 400), ("latte", 500)] },
     limit,
   )
+}
+
+test "an option with no prices has none to name, and a category with no options can't have one" {
+  market = Market([option("air", [])], [])
+  for rules in [HouseRules { required: [required("air", 5)] }, HouseRules { today: [("air", 5)] }] {
+    expect_refusal(:mistake(:not_listed("air", 5)), rules, 1, market)
+    expect best_menu_keeping(market, 1, rules) fails told
+      and "{told}" == "air isn't listed at the price 5"
+  }
+
+  expect_refusal(:impossible, HouseRules { categories: [category("", 1, 1)] }, 1, market)
 }
 
 test "a small loss is offered if it draws customers from a larger one that's required" {
