@@ -1,6 +1,6 @@
 // A short search fits in 3 GB, on a market whose types accept ten million prices. It takes minutes.
 import /bench/made_up { Shape, made_up_market }
-import /test/peak_memory { fits_in }
+import /test/helpers/peak_memory { fits_in }
 
 fn main() -> u8 {
   market = made_up_market(Shape { options: 1000, prices: 39, types: 50_000, ranked: 10 })

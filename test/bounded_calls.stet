@@ -3,7 +3,7 @@
 import assortment { Market, best_menu_within, evaluate }
 import random
 import /bench/made_up { Shape, made_up_market }
-import ./timing { is_in_time, time_of }
+import ./helpers/timing { is_in_time, time_of }
 
 const passes_per_report = 100
 const passes_to_settle = 3000

@@ -3,7 +3,7 @@
 import assortment { Change, HouseRules, Market, Menu, Report, best_menu_keeping_within, evaluate }
 import random
 import /bench/made_up { Shape, made_up_market, made_up_rules }
-import ./drawn { drawn_market, drawn_rules }
+import ./helpers/drawn { drawn_market, drawn_rules }
 
 fn report_on(market: Market, menu: Menu) -> Report {
   evaluate(market, menu.map((name, price) => (name[..], price.amount))) catch e { panic("{e}") }

@@ -2,7 +2,7 @@
 // menus come from many options or from many prices.
 import random
 import /bench/made_up { Shape }
-import ./every_menu { keeps_up_with_the_loop }
+import ./helpers/every_menu { keeps_up_with_the_loop }
 
 // A market with about 50,000 menus of `limit` options, which is 2 or 3.
 fn drawn_shape(edit rng: random.Rng, limit: Size) -> Shape {

@@ -1,7 +1,7 @@
 // A budget of 0 takes a few seconds on 200,000 options, though one type ranks them all.
 import assortment { Market, best_menu_within }
-import ./ladders { ranking, rungs }
-import ./timing { is_in_time }
+import ./helpers/ladders { ranking, rungs }
+import ./helpers/timing { is_in_time }
 
 fn main() -> u8 {
   options = rungs(200_000)

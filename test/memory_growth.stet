@@ -1,7 +1,7 @@
 // Whatever a large market's shape, a larger budget takes less than 2.5 times the memory of a budget
 // of 1.
 import /bench/made_up { Shape, made_up_market }
-import ./peak_memory { fits_in, peak_after }
+import ./helpers/peak_memory { fits_in, peak_after }
 
 fn grows_little(shape: Shape, limit: Size, max_branches: Size) -> Bool {
   market = made_up_market(shape)

@@ -5,7 +5,7 @@ import assortment {
 }
 import random
 import /bench/made_up { Shape, made_up_market, made_up_rules }
-import ./timing { is_in_time, time_of }
+import ./helpers/timing { is_in_time, time_of }
 
 fn report_of(outcome: Outcome) -> Report {
   match outcome {

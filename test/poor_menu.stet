@@ -1,8 +1,8 @@
 // A budget of 0 takes a few seconds, though the menu that it's given has to be dropped one rung at
 // a time.
 import assortment { HouseRules, Market, Outcome, best_menu_keeping_within, best_menu_within_from }
-import ./ladders { ranking, rungs }
-import ./timing { is_in_time }
+import ./helpers/ladders { ranking, rungs }
+import ./helpers/timing { is_in_time }
 
 fn total_of_top_rung(outcome: Outcome) -> Int {
   (:best(report) | :unfinished(report, _)) = outcome

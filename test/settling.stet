@@ -1,8 +1,8 @@
 // However a market's rankings line up, a budget of 0 costs no more than a few hundred reports.
 import assortment { CustomerType, Market, Option, Price, best_menu_within_from, evaluate }
 import random
-import ./ladders { ranking, rungs }
-import ./timing { is_in_time, time_of }
+import ./helpers/ladders { ranking, rungs }
+import ./helpers/timing { is_in_time, time_of }
 
 // The most that's been seen is about 40.
 const reports_allowed = 250

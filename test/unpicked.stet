@@ -3,8 +3,8 @@
 import assortment { CustomerType, HouseRules, Market, Option, Preference, best_menu_keeping_within }
 import random
 import /bench/made_up { Shape, made_up_market, made_up_rules }
-import ./drawn { drawn_market, drawn_option, drawn_rules }
-import ./timing { is_in_time, time_of }
+import ./helpers/drawn { drawn_market, drawn_option, drawn_rules }
+import ./helpers/timing { is_in_time, time_of }
 
 // Trying each mix of the spare options would take billions of branches.
 const spare_count = 30
