@@ -4,8 +4,9 @@ import ./market { Market }
 import ./picks { Menu }
 import ./quotas { keeps_quotas, quotas_of }
 import ./seller { Seller }
+import ./test/helpers/markets { option, ranks }
 import ./tests/model { plain_total }
-import ./tests/samples { option, random_market, random_rules, ranks }
+import ./tests/samples { random_market, random_rules }
 import ./tolls { tune_tolls }
 
 // Includes and excludes a few offers at random. Returns the branch and the offers still open in it.

@@ -5,8 +5,9 @@ import ./market { Market }
 import ./nearest { nearest_menu }
 import ./picks { Menu }
 import ./quotas { quotas_of }
+import ./test/helpers/markets { option, ranks }
 import ./tests/model { plain_is_allowed, plain_total }
-import ./tests/samples { category, option, random_market, random_rules, ranks }
+import ./tests/samples { category, random_market, random_rules }
 
 fn by_hand(market: Market, limit: Size, rules: HouseRules) -> Menu {
   house = House(market, limit, rules)

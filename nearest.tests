@@ -1,7 +1,8 @@
 import random
 import ./house { HouseRules }
+import ./test/helpers/markets { option }
 import ./tests/model { plain_changes, plain_fewest_changes, plain_is_allowed }
-import ./tests/samples { category, full_cafe, option, random_market, random_rules }
+import ./tests/samples { category, full_cafe, random_market, random_rules }
 
 fn nearest(market: Market, limit: Size, rules: HouseRules) -> Menu {
   nearest_menu(market, House(market, limit, rules))

@@ -1,8 +1,9 @@
 // These call the search itself, since settling its answer could hide a miss.
 import random
 import ./nearest { nearest_menu }
+import ./test/helpers/markets { option, ranks }
 import ./tests/model { plain_best_allowed_total, plain_best_total, plain_is_allowed, plain_total }
-import ./tests/samples { crowded_market, option, random_market, random_rules, ranks }
+import ./tests/samples { crowded_market, random_market, random_rules }
 
 fn searched_total(market: Market, limit: Size) -> Int {
   menu = search(market, House.of_limit(limit), Menu(), none).menu

@@ -1,7 +1,8 @@
 import random
 import ./nearest { nearest_menu }
+import ./test/helpers/markets { option, ranks }
 import ./tests/model { expect_settled, plain_total }
-import ./tests/samples { cafe, full_cafe, option, random_market, random_rules, ranks }
+import ./tests/samples { cafe, full_cafe, random_market, random_rules }
 
 fn amounts(report: Report) -> List<(Text, Int)> {
   report.menu.map((name, price) => (name, price.amount))

@@ -1,23 +1,23 @@
 // Solves a market of 3,000 options and 3,000 types, whose answer is known. It has a thousand
 // stalls, each with a cheap option that steals from a dear one, and a third option that stands
 // apart.
-import assortment { CustomerType, Market, Option, Preference, Price, best_menu }
+import assortment { CustomerType, Market, Option, best_menu }
+import ./helpers/markets { option, ranks }
 
 const stalls = 1000
 
-fn ranks(count: Int, names: [Text]) -> CustomerType {
-  CustomerType { name: names.join(">"), count, ranking: names.map(option => Preference { option }) }
-}
-
-fn option(name: Text, margin: Int) -> Option {
-  Option { name, prices: [Price { amount: 1, margin: margin / 2 }, Price { amount: 2, margin }] }
-}
+// It also lists a lower price, with half the margin.
+fn with_discount(name: Text, margin: Int) -> Option { option(name, [(1, margin / 2), (2, margin)]) }
 
 fn main() -> u8 {
   var options = List<Option>(), customers = List<CustomerType>()
   for stall in 0..stalls {
     (cheap, dear, side) = ("cheap {stall}", "dear {stall}", "side {stall}")
-    options.append([option(cheap, 100), option(dear, 350), option(side, 1000 + stall)])
+    options.append([
+      with_discount(cheap, 100),
+      with_discount(dear, 350),
+      with_discount(side, 1000 + stall),
+    ])
     customers.append([ranks(60, [cheap, dear]), ranks(30, [cheap]), ranks(1, [side])])
   }
 

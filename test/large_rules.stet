@@ -1,15 +1,11 @@
 // With no branches to visit, house rules on a market of 90,000 options are kept in a short time,
 // even though the changes that look best get in each other's way.
 import assortment {
-  Category, CustomerType, HouseRules, Market, Option, Preference, Price, Requirement,
-  best_menu_keeping_within,
+  Category, CustomerType, HouseRules, Market, Option, Requirement, best_menu_keeping_within,
 }
+import ./helpers/markets { option, ranks }
 
 const stalls = 30_000
-
-fn ranks(count: Int, names: [Text]) -> CustomerType {
-  CustomerType { name: names.join(">"), count, ranking: names.map(option => Preference { option }) }
-}
 
 // Each stall has twins that steal from a dear option. Dropping either twin gains 1, and dropping
 // both loses 3. So a stall earns 7 today, and 8 at best.
@@ -19,7 +15,7 @@ fn main() -> u8 {
   for stall in 0..stalls {
     (left, right, dear) = ("left {stall}", "right {stall}", "dear {stall}")
     for (name, margin) in [(left, 1), (right, 1), (dear, 2)] {
-      options.push(Option { name, prices: [Price { amount: 1, margin }] })
+      options.push(option(name, [(1, margin)]))
       rules.today.push((name, 1))
     }
 

@@ -1,25 +1,15 @@
 // The search offers both of each pair of twins, and then half of its menu has to be dropped.
-import assortment { CustomerType, Market, Option, Preference, Price, best_menu }
+import assortment { CustomerType, Market, Option, best_menu }
+import ./helpers/markets { option, ranks }
 
 const pairs = 50_000
-
-fn ranks(names: [Text]) -> CustomerType {
-  CustomerType {
-    name: names.join(">"),
-    count: 1,
-    ranking: names.map(option => Preference { option }),
-  }
-}
 
 fn main() -> u8 {
   var options = List<Option>(), customers = List<CustomerType>()
   for pair in 0..pairs {
-    twins: List<Text> = ["left {pair}", "right {pair}"]
-    for name in twins {
-      options.push(Option { name, prices: [Price { amount: 1, margin: 1 }] })
-    }
-
-    customers.append([ranks(twins), ranks(twins.reversed())])
+    (left, right) = ("left {pair}", "right {pair}")
+    options.append([option(left, [(1, 1)]), option(right, [(1, 1)])])
+    customers.append([ranks(1, [left, right]), ranks(1, [right, left])])
   }
 
   market = Market(options, customers)

@@ -1,7 +1,7 @@
 // A budget of 0 takes a few seconds, though the menu that it's given has to be dropped one rung at
 // a time.
 import assortment { HouseRules, Market, Outcome, best_menu_keeping_within, best_menu_within_from }
-import ./helpers/ladders { ranking, rungs }
+import ./helpers/markets { names_of, ranks, rungs }
 import ./helpers/timing { is_in_time }
 
 fn total_of_top_rung(outcome: Outcome) -> Int {
@@ -15,7 +15,7 @@ fn total_of_top_rung(outcome: Outcome) -> Int {
 
 fn main() -> u8 {
   options = rungs(2000)
-  market = Market(options, List.filled(1000, ranking(options)) + [ranking(options[..1])])
+  market = Market(options, List.filled(1000, ranks(1, names_of(options))) + [ranks(1, ["o1"])])
   own = options.map(option => (option.name[..], option.prices[0].amount))
   rules = HouseRules { today: options.map(option => (option.name, option.prices[0].amount)) }
   passed = [

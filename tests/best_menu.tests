@@ -2,8 +2,9 @@ import assortment {
   CustomerType, Effect, Market, Preference, Price, Report, best_menu, best_menu_within, evaluate,
 }
 import random
+import /test/helpers/markets { option, ranks }
 import ./model { plain_best_total, plain_pick, plain_shared_best_total, plain_total }
-import ./samples { cafe, crowded_market, option, random_market, ranks, side_by_side }
+import ./samples { cafe, crowded_market, random_market, side_by_side }
 
 fn amounts(report: Report) -> List<(Text, Int)> {
   report.menu.map((name, price) => (name, price.amount))

@@ -1,8 +1,9 @@
 // How `best_menu_within`'s answer may change as its budget grows.
 import assortment { Market, best_menu, best_menu_within }
 import random
+import /test/helpers/markets { option, ranks }
 import ./model { plain_shared_best_total, plain_total }
-import ./samples { crowded_market, option, ranks, side_by_side }
+import ./samples { crowded_market, side_by_side }
 
 // Raises the budget from 0 to `most`, expecting no step back, and returns the last total.
 fn total_after_raising_budget(parts: [Market], limit: Size, most: Size) -> Int {

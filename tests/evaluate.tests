@@ -1,5 +1,6 @@
 import assortment { Effect, InvalidMenu, Market, Offer, Pick, Preference, Price, Report, evaluate }
-import ./samples { cafe, option, ranks }
+import /test/helpers/markets { option, ranks }
+import ./samples { cafe }
 
 fn picked(report: Report) -> List<Text> { report.picks.map(pick => pick.offer?.option else "-") }
 

@@ -4,12 +4,12 @@ import assortment {
   best_menu_keeping, best_menu_keeping_within, best_menu_within, evaluate,
 }
 import random
+import /test/helpers/markets { option, ranks }
 import ./model {
   expect_settled, plain_best_allowed_total, plain_fewest_changes, plain_is_allowed, plain_total,
 }
 import ./samples {
-  cafe, category, crowded_market, full_cafe, option, random_market, random_rules, ranks,
-  side_by_side,
+  cafe, category, crowded_market, full_cafe, random_market, random_rules, side_by_side,
 }
 
 // Expects all that's promised of each budget from 0 to `most`, given the best total.

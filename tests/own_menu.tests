@@ -5,10 +5,11 @@ import assortment {
   evaluate,
 }
 import random
+import /test/helpers/markets { option, ranks }
 import ./model {
   all_menus, expect_settled, plain_best_allowed_total, plain_is_allowed, plain_total,
 }
-import ./samples { crowded_market, option, random_market, random_rules, ranks }
+import ./samples { crowded_market, random_market, random_rules }
 
 // With a limit of 3 and no branches, the search takes a and d. The best menu is b, c and d.
 fn letters() -> Market {

@@ -3,16 +3,7 @@ import assortment {
   Category, CustomerType, HouseRules, Market, Option, Preference, Price, Requirement,
 }
 import random
-
-// Each price is an amount and a margin.
-pub fn option(name: Str, prices: [(Int, Int)]) -> Option {
-  Option { name, prices: prices.map(((amount, margin)) => Price { amount, margin }) }
-}
-
-// A customer type that doesn't mind prices.
-pub fn ranks(count: Int, names: [Str]) -> CustomerType {
-  CustomerType { name: names.join(">"), count, ranking: names.map(option => Preference { option }) }
-}
+import /test/helpers/markets { option, ranks }
 
 // Commuters would rather have drip than a dear latte, and students only buy what's cheap.
 pub fn cafe() -> Market {

@@ -3,7 +3,8 @@ import assortment {
   Category, CustomerType, HouseRules, Market, Option, Preference, Report, best_menu_keeping,
   best_menu_keeping_within,
 }
-import ./samples { category, option, ranks }
+import /test/helpers/markets { option, ranks }
+import ./samples { category }
 
 fn spare_names(count: Size) -> List<Text> { List.filled_by(count, at => "p{at + 1}") }
 
