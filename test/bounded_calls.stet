@@ -3,6 +3,7 @@
 import assortment { Market, best_menu_within, evaluate }
 import random
 import /bench/made_up { Shape, made_up_market }
+import ./helpers/answers { report_of }
 import ./helpers/timing { is_in_time, time_of }
 
 const passes_per_report = 100
@@ -28,9 +29,7 @@ fn total_of_last(market: Market, size: Size) -> Int {
 }
 
 fn total_within(market: Market, limit: Size, max_branches: Size) -> Int {
-  match best_menu_within(market, limit, max_branches) {
-    :best(report) | :unfinished(report, _) => report.total
-  }
+  report_of(best_menu_within(market, limit, max_branches)).total
 }
 
 fn drawn_shape(edit rng: random.Rng) -> Shape {

@@ -3,10 +3,11 @@
 import assortment { Change, HouseRules, Market, Menu, Report, best_menu_keeping_within, evaluate }
 import random
 import /bench/made_up { Shape, made_up_market, made_up_rules }
+import ./helpers/answers { offers_of, report_of }
 import ./helpers/drawn { drawn_market, drawn_rules }
 
 fn report_on(market: Market, menu: Menu) -> Report {
-  evaluate(market, menu.map((name, price) => (name[..], price.amount))) catch e { panic("{e}") }
+  evaluate(market, offers_of(menu)) catch e { panic("{e}") }
 }
 
 fn changes_in(menu: Menu, rules: HouseRules) -> Int {
@@ -74,15 +75,7 @@ fn total_by_hand(market: Market, limit: Size, rules: HouseRules) -> Int? {
 
 fn keeps_up(name: Text, market: Market, limit: Size, rules: HouseRules) -> Bool {
   by_hand = total_by_hand(market, limit, rules) else return true
-  (:best(report) | :unfinished(report, _)) = best_menu_keeping_within(
-    market,
-    limit,
-    rules,
-    0,
-  ) catch e {
-    panic("{e}")
-  }
-
+  report = report_of(best_menu_keeping_within(market, limit, rules, 0) catch e { panic("{e}") })
   if report.total >= by_hand - by_hand.abs() / 100 { return true }
   Log.line("{name} earns {report.total}, and {by_hand} by hand")
   false

@@ -2,6 +2,7 @@
 // unfinished menu with more changes is good.
 import assortment { best_menu_keeping, best_menu_keeping_within }
 import /bench/made_up { Shape, made_up_market, made_up_rules }
+import ./helpers/answers { report_of }
 
 fn earns_in_time(name: Text, least: Int, most: Int, allowed: Duration, work: fn() -> Int) -> Bool {
   start = Clock.monotonic()
@@ -31,9 +32,7 @@ fn does_well_with_ten_changes(shape: Shape) -> Bool {
   market = made_up_market(shape)
   rules = made_up_rules(market, 10)
   earns_in_time("10 changes", 25_850_000, Int.max_value(), 30s, () => {
-    match best_menu_keeping_within(market, 20, rules, 1000) catch e { panic("{e}") } {
-      :best(report) | :unfinished(report, _) => report.total
-    }
+    report_of(best_menu_keeping_within(market, 20, rules, 1000) catch e { panic("{e}") }).total
   })
 }
 

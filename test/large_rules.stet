@@ -3,6 +3,7 @@
 import assortment {
   Category, CustomerType, HouseRules, Market, Option, Requirement, best_menu_keeping_within,
 }
+import ./helpers/answers { report_of }
 import ./helpers/markets { option, ranks }
 
 const stalls = 30_000
@@ -32,7 +33,7 @@ fn main() -> u8 {
 
   market = Market(options, customers)
   start = Clock.monotonic()
-  (:best(report) | :unfinished(report, _)) = best_menu_keeping_within(market, 3 * stalls, rules, 0)
+  report = report_of(best_menu_keeping_within(market, 3 * stalls, rules, 0))
   taken = Clock.monotonic() - start
   if report.total == 8 * stalls and taken < 60s { return 0 }
 

@@ -2,13 +2,11 @@
 // menus are poor. Each floor is 0.5% under what the search earned before it promised that.
 import assortment { best_menu_within }
 import /bench/made_up { Shape, made_up_market }
+import ./helpers/answers { report_of }
 
 fn rises_to(floor: Int, shape: Shape, limit: Size, budgets: [Size]) -> Bool {
   market = made_up_market(shape)
-  totals = budgets.map(budget => match best_menu_within(market, limit, budget) {
-    :best(report) | :unfinished(report, _) => report.total
-  })
-
+  totals = budgets.map(budget => report_of(best_menu_within(market, limit, budget)).total)
   if totals.is_sorted() and totals.any(total => total >= floor) { return true }
   Log.line("with {shape}, budgets of {budgets} earn {totals}, which should rise to {floor}")
   false

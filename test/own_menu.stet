@@ -1,19 +1,12 @@
 // A long search's menu is kept by a short one, and handing in any menu adds little time.
 import assortment {
-  HouseRules, Market, Menu, Outcome, Report, best_menu_keeping_within,
-  best_menu_keeping_within_from, best_menu_within, best_menu_within_from, evaluate,
+  HouseRules, Market, Menu, best_menu_keeping_within, best_menu_keeping_within_from,
+  best_menu_within, best_menu_within_from, evaluate,
 }
 import random
 import /bench/made_up { Shape, made_up_market, made_up_rules }
+import ./helpers/answers { offers_of, report_of }
 import ./helpers/timing { is_in_time, time_of }
-
-fn report_of(outcome: Outcome) -> Report {
-  match outcome {
-    :best(report) | :unfinished(report, _) => report
-  }
-}
-
-fn offers_of(menu: Menu) -> List<(Str, Int)> { menu.map((name, price) => (name[..], price.amount)) }
 
 fn total_from(market: Market, limit: Size, max_branches: Size, own: Menu) -> Int {
   outcome = best_menu_within_from(market, limit, max_branches, offers_of(own)) catch e {

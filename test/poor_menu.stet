@@ -1,11 +1,12 @@
 // A budget of 0 takes a few seconds, though the menu that it's given has to be dropped one rung at
 // a time.
 import assortment { HouseRules, Market, Outcome, best_menu_keeping_within, best_menu_within_from }
+import ./helpers/answers { report_of }
 import ./helpers/markets { names_of, ranks, rungs }
 import ./helpers/timing { is_in_time }
 
 fn total_of_top_rung(outcome: Outcome) -> Int {
-  (:best(report) | :unfinished(report, _)) = outcome
+  report = report_of(outcome)
   if report.menu.keys() != ["o2000"] or report.total != 2_000_000 {
     panic("{report.menu.size} options earn {report.total}")
   }

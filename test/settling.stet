@@ -1,6 +1,7 @@
 // However a market's rankings line up, a budget of 0 costs no more than a few hundred reports.
 import assortment { CustomerType, Market, Option, best_menu_within_from, evaluate }
 import random
+import ./helpers/answers { report_of }
 import ./helpers/markets { names_of, option, ranks, rungs }
 import ./helpers/timing { is_in_time, time_of }
 
@@ -11,9 +12,7 @@ fn settles_in_time(name: Text, market: Market, limit: Size, own: [Option]) -> Bo
   offers = own.map(option => (option.name[..], option.prices[0].amount))
   report = time_of(() => (evaluate(market, offers) catch e { panic("{e}") }).total.abs())
   is_in_time(name, report * reports_allowed, () => {
-    outcome = best_menu_within_from(market, limit, 0, offers) catch e { panic("{e}") }
-    (:best(found) | :unfinished(found, _)) = outcome
-    found.total
+    report_of(best_menu_within_from(market, limit, 0, offers) catch e { panic("{e}") }).total
   })
 }
 

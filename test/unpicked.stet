@@ -3,6 +3,7 @@
 import assortment { CustomerType, HouseRules, Market, Option, Preference, best_menu_keeping_within }
 import random
 import /bench/made_up { Shape, made_up_market, made_up_rules }
+import ./helpers/answers { report_of }
 import ./helpers/drawn { drawn_market, drawn_option, drawn_rules }
 import ./helpers/timing { is_in_time, time_of }
 
@@ -67,8 +68,7 @@ fn finishes_in_few_branches(seed: u64) -> Bool {
 
 fn best_total(market: Market, limit: Size, rules: HouseRules) -> Int {
   outcome = best_menu_keeping_within(market, limit, rules, 1 << 40) catch e { panic("{e}") }
-  (:best(report) | :unfinished(report, _)) = outcome
-  report.total
+  report_of(outcome).total
 }
 
 // A branch mustn't cost much more either.

@@ -2,13 +2,10 @@ import assortment {
   CustomerType, Effect, Market, Preference, Price, Report, best_menu, best_menu_within, evaluate,
 }
 import random
+import /test/helpers/answers { amounts, ceiling_of, offers_of, report_of }
 import /test/helpers/markets { option, ranks }
 import ./model { plain_best_total, plain_pick, plain_shared_best_total, plain_total }
 import ./samples { cafe, crowded_market, random_market, side_by_side }
-
-fn amounts(report: Report) -> List<(Text, Int)> {
-  report.menu.map((name, price) => (name, price.amount))
-}
 
 test "a cheap option is left off when it would steal, though there's room for it" {
   report = best_menu(cafe(), 3)
@@ -19,7 +16,7 @@ test "the menu is in the market's order, whichever option earns the most" (seed:
   var rng = random.new(seed)
   market = crowded_market(edit rng)
   limit = Size(rng.between(2, 5))
-  (:best(cut_short) | :unfinished(cut_short, _)) = best_menu_within(market, limit, 0)
+  cut_short = report_of(best_menu_within(market, limit, 0))
   for menu in [best_menu(market, limit).menu, cut_short.menu] {
     expect menu.keys() == market.options.map(each => each.name).filter(name => menu.has(name))
   }
@@ -101,7 +98,7 @@ fn expect_best(market: Market, limit: Size) {
   expect report.picks.map(pick => pick.offer?.option)
     == market.customers.map(customer => plain_pick(customer, report.menu))
 
-  expect evaluate(market, report.menu.map((name, price) => (name[..], price.amount))) == report
+  expect evaluate(market, offers_of(report.menu)) == report
 }
 
 test "no menu beats the best one" (seed: u64) {
@@ -139,11 +136,8 @@ test "a menu is called the best only if it is, and no single change improves any
   market = crowded_market(edit rng)
   limit = Size(rng.between(0, 4))
   best = plain_best_total(market, limit)
-  (report, ceiling) = match best_menu_within(market, limit, Size(rng.below(4))) {
-    :best(report) => (report, report.total)
-    :unfinished(report, ceiling) => (report, ceiling)
-  }
-
+  outcome = best_menu_within(market, limit, Size(rng.below(4)))
+  (report, ceiling) = (report_of(outcome), ceiling_of(outcome))
   expect report.menu.size <= limit and report.total <= best <= ceiling
   for effect in report.effects {
     var next = copy report.menu

@@ -4,6 +4,7 @@ import assortment {
   best_menu_keeping, best_menu_keeping_within, best_menu_within, evaluate,
 }
 import random
+import /test/helpers/answers { offers_of, report_of }
 import /test/helpers/markets { option, ranks }
 import ./model {
   expect_settled, plain_best_allowed_total, plain_fewest_changes, plain_is_allowed, plain_total,
@@ -221,7 +222,7 @@ fn expect_same_as_trying_every_menu(market: Market, limit: Size, rules: HouseRul
 
   report = best_menu_keeping(market, limit, rules)
   expect plain_total(market, report.menu) == best_total
-  expect evaluate(market, report.menu.map((name, price) => (name[..], price.amount))) == report
+  expect evaluate(market, offers_of(report.menu)) == report
   expect_settled(report.menu, market, limit, rules)
   expect_budgets(market, limit, rules, best_total, 4)
 }
@@ -263,8 +264,7 @@ fn all_but_d(market: Market) -> List<(Text, Int)> {
 }
 
 fn with_no_branches(market: Market, limit: Size, rules: HouseRules) -> Report {
-  (:best(report) | :unfinished(report, _)) = best_menu_keeping_within(market, limit, rules, 0)
-  report
+  report_of(best_menu_keeping_within(market, limit, rules, 0))
 }
 
 test "a budget of 0 finds a swap that doesn't use the cheapest drop" {

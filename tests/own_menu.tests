@@ -5,6 +5,7 @@ import assortment {
   evaluate,
 }
 import random
+import /test/helpers/answers { ceiling_of, offers_of, report_of }
 import /test/helpers/markets { option, ranks }
 import ./model {
   all_menus, expect_settled, plain_best_allowed_total, plain_is_allowed, plain_total,
@@ -24,17 +25,9 @@ fn at_ten(options: Str) -> List<(Str, Int)> { options.words().map(name => (name,
 
 fn requiring(option: Str) -> HouseRules { HouseRules { required: [Requirement { option }] } }
 
-// The ceiling of a menu that's called the best is its own total.
-fn report_and_ceiling(outcome: Outcome) -> (Report, Int) {
-  match outcome {
-    :best(report) => (report, report.total)
-    :unfinished(report, ceiling) => (report, ceiling)
-  }
-}
-
 // The menu and its total, as in "b c d: 66".
 fn summary(outcome: Outcome) -> Text {
-  (report, _) = report_and_ceiling(outcome)
+  report = report_of(outcome)
   "{report.menu.keys().join(" ")}: {report.total}"
 }
 
@@ -53,7 +46,7 @@ fn checked_outcomes(
   var last_ceiling = Int.max_value(), outcomes = List<Outcome>()
   for budget in 0..=most {
     outcome = best_menu_keeping_within_from(market, limit, rules, budget, offers)
-    (report, ceiling) = report_and_ceiling(outcome)
+    (report, ceiling) = (report_of(outcome), ceiling_of(outcome))
     expect_settled(report.menu, market, limit, rules)
     expect report.menu.keys()
       == market.options.map(each => each.name).filter(name => report.menu.has(name))
@@ -62,7 +55,7 @@ fn checked_outcomes(
     expect (outcome is :best(_)) == (report.total == ceiling)
 
     without = best_menu_keeping_within(market, limit, rules, budget)
-    (alone, its_ceiling) = report_and_ceiling(without)
+    (alone, its_ceiling) = (report_of(without), ceiling_of(without))
     expect ceiling <= its_ceiling and (report.total > alone.total or outcome == without)
     expect best_menu_keeping_within_from(market, limit, rules, budget, offers.reversed()) == outcome
     if rules == HouseRules {} {
@@ -84,7 +77,7 @@ fn answers(own: Str, rules: HouseRules = HouseRules {}) -> List<Text> {
 test "with no menu handed in, a budget of 0 misses the best" {
   outcome = best_menu_within(letters(), 3, 0)
   expect summary(outcome) == "a d: 44" and outcome is :unfinished(_, 72)
-  expect report_and_ceiling(best_menu_keeping_within(letters(), 3, requiring("e"), 0)).0.total == 44
+  expect report_of(best_menu_keeping_within(letters(), 3, requiring("e"), 0)).total == 44
 }
 
 test "a good menu is kept, whatever its order" { expect answers("d b c") == ["b c d: 66"] }
@@ -186,7 +179,7 @@ fn expect_promises_kept(edit rng: random.Rng, market: Market, limit: Size) {
   allowed = menus.filter(menu => plain_is_allowed(menu, limit, rules))
   best = allowed.max_by(menu => plain_total(market, menu)) else return
   for own in [best] + rng.sample(allowed, 1) + rng.sample(menus, 1) {
-    var offers = own.map((name, price) => (name[..], price.amount))
+    var offers = offers_of(own)
     rng.shuffle(edit offers)
     _ = checked_outcomes(market, limit, rules, offers, 2)
   }
