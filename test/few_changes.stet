@@ -3,37 +3,30 @@
 import assortment { best_menu_keeping, best_menu_keeping_within }
 import /bench/made_up { Shape, made_up_market, made_up_rules }
 import ./helpers/answers { report_of }
-
-fn earns_in_time(name: Text, least: Int, most: Int, allowed: Duration, work: fn() -> Int) -> Bool {
-  start = Clock.monotonic()
-  total = work()
-  taken = Clock.monotonic() - start
-  if least <= total <= most and taken < allowed { return true }
-  Log.line("{name} earned {total} in {taken}, and should earn {least} in under {allowed}")
-  false
-}
+import ./helpers/timing { is_in_time }
 
 // Each case is the most changes, and the best total with that many.
 fn finds_best(shape: Shape, cases: [(Size, Int)]) -> Bool {
   market = made_up_market(shape)
-  for (changes, best) in cases {
+  cases.all(((changes, best)) => {
     rules = made_up_rules(market, changes)
-    passed = earns_in_time("the best {changes} changes of {shape}", best, best, 60s, () => {
-      (best_menu_keeping(market, shape.options / 5, rules) catch e { panic("{e}") }).total
-    })
-
-    if not passed { return false }
-  }
-
-  true
+    name = "the best {changes} changes of {shape}"
+    is_in_time(name, 60s, () => {
+      report = best_menu_keeping(market, shape.options / 5, rules) catch e { panic("{e}") }
+      if report.total != best { panic("{name} earn {best}, and not {report.total}") }
+      report.total
+    }, tries: 1)
+  })
 }
 
 fn does_well_with_ten_changes(shape: Shape) -> Bool {
   market = made_up_market(shape)
   rules = made_up_rules(market, 10)
-  earns_in_time("10 changes", 25_850_000, Int.max_value(), 30s, () => {
-    report_of(best_menu_keeping_within(market, 20, rules, 1000) catch e { panic("{e}") }).total
-  })
+  is_in_time("10 changes", 30s, () => {
+    report = report_of(best_menu_keeping_within(market, 20, rules, 1000) catch e { panic("{e}") })
+    if report.total < 25_850_000 { panic("10 changes earn only {report.total}") }
+    report.total
+  }, tries: 1)
 }
 
 fn main() -> u8 {

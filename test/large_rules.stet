@@ -5,6 +5,7 @@ import assortment {
 }
 import ./helpers/answers { report_of }
 import ./helpers/markets { option, ranks }
+import ./helpers/timing { is_in_time }
 
 const stalls = 30_000
 
@@ -32,11 +33,12 @@ fn main() -> u8 {
   }
 
   market = Market(options, customers)
-  start = Clock.monotonic()
-  report = report_of(best_menu_keeping_within(market, 3 * stalls, rules, 0))
-  taken = Clock.monotonic() - start
-  if report.total == 8 * stalls and taken < 60s { return 0 }
+  passed = is_in_time("a budget of 0", 60s, () => {
+    outcome = best_menu_keeping_within(market, 3 * stalls, rules, 0) catch e { panic("{e}") }
+    report = report_of(outcome)
+    if report.total != 8 * stalls { panic("{report.menu.size} options earn {report.total}") }
+    report.total
+  }, tries: 1)
 
-  Log.line("{report.menu.size} options earn {report.total}, in {taken}")
-  1
+  if passed { 0 } else { 1 }
 }

@@ -1,6 +1,7 @@
 // The search offers both of each pair of twins, and then half of its menu has to be dropped.
 import assortment { CustomerType, Market, Option, best_menu }
 import ./helpers/markets { option, ranks }
+import ./helpers/timing { is_in_time }
 
 const pairs = 50_000
 
@@ -13,11 +14,14 @@ fn main() -> u8 {
   }
 
   market = Market(options, customers)
-  start = Clock.monotonic()
-  report = best_menu(market, 2 * pairs)
-  taken = Clock.monotonic() - start
-  if report.total == 2 * pairs and report.menu.size == pairs and taken < 8s { return 0 }
+  passed = is_in_time("the best menu", 8s, () => {
+    report = best_menu(market, 2 * pairs)
+    if report.total != 2 * pairs or report.menu.size != pairs {
+      panic("{report.menu.size} options earn {report.total}")
+    }
 
-  Log.line("{report.menu.size} options earn {report.total}, in {taken}")
-  1
+    report.total
+  }, tries: 1)
+
+  if passed { 0 } else { 1 }
 }

@@ -1,7 +1,7 @@
 // Races `best_menu` against a plain loop that tries every menu.
 import assortment { Market, Price, best_menu }
 import /bench/made_up { Shape, made_up_market }
-import ./timing { is_in_time }
+import ./timing { is_in_time, time_once }
 
 // The worst that's usual is 5, for two options with many prices.
 const times_slower = 15
@@ -9,11 +9,13 @@ const times_slower = 15
 // Says so if the search gets another total than the loop does, or takes far longer.
 pub fn keeps_up_with_the_loop(shape: Shape, limit: Size) -> Bool {
   market = made_up_market(shape)
-  start = Clock.monotonic()
-  expected = plain_best_total(market, limit)
-  allowed = (Clock.monotonic() - start) * times_slower
+  var expected = 0
+  loop_time = time_once(() => {
+    expected = plain_best_total(market, limit)
+    expected
+  })
 
-  is_in_time("the best {limit} of {shape}", allowed, () => {
+  is_in_time("the best {limit} of {shape}", loop_time * times_slower, () => {
     total = best_menu(market, limit).total
     if total != expected {
       panic("the best {limit} of {shape} earn {expected}, and not {total}")
