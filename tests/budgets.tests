@@ -1,28 +1,18 @@
 // How `best_menu_within`'s answer may change as its budget grows.
 import assortment { Market, best_menu, best_menu_within }
 import random
+import /test/helpers/answers { report_of }
 import /test/helpers/markets { option, ranks }
-import ./model { plain_shared_best_total, plain_total }
+import ./model { plain_shared_best_total }
+import ./each_budget { Question, expect_budgets }
 import ./samples { crowded_market, side_by_side }
 
 // Raises the budget from 0 to `most`, expecting no step back, and returns the last total.
 fn total_after_raising_budget(parts: [Market], limit: Size, most: Size) -> Int {
   market = side_by_side(parts)
-  best = plain_shared_best_total(parts, limit)
-  var last_total = 0, last_ceiling = Int.max_value(), was_best = false
-  for budget in 0..=most {
-    (report, ceiling, is_best) = match best_menu_within(market, limit, budget) {
-      :best(report) => (report, report.total, true)
-      :unfinished(report, ceiling) => (report, ceiling, false)
-    }
-
-    total = plain_total(market, report.menu)
-    expect last_total <= total <= best <= ceiling <= last_ceiling
-    expect is_best or not was_best
-    (last_total, last_ceiling, was_best) = (total, ceiling, is_best)
-  }
-
-  last_total
+  question = Question { market, limit, best: plain_shared_best_total(parts, limit) }
+  outcomes = expect_budgets(question, most, budget => best_menu_within(market, limit, budget))
+  report_of(outcomes[most]).total
 }
 
 // One crowded market is nearly always solved by its first branch, so this takes several.

@@ -1,45 +1,22 @@
 // The cases that house rules were asked for with, and a comparison with trying every menu.
 import assortment {
-  HouseRules, InvalidRules, Market, Outcome, Price, Report, Requirement, best_menu,
-  best_menu_keeping, best_menu_keeping_within, best_menu_within, evaluate,
+  HouseRules, InvalidRules, Market, Price, Report, Requirement, best_menu, best_menu_keeping,
+  best_menu_keeping_within, best_menu_within, evaluate,
 }
 import random
 import /test/helpers/answers { offers_of, report_of }
 import /test/helpers/markets { option, ranks }
-import ./model {
-  expect_settled, plain_best_allowed_total, plain_fewest_changes, plain_is_allowed, plain_total,
-}
+import ./model { expect_settled, plain_best_allowed_total, plain_fewest_changes, plain_total }
+import ./each_budget { Question, expect_budgets }
 import ./samples {
   cafe, category, crowded_market, full_cafe, random_market, random_rules, side_by_side,
-}
-
-// Expects all that's promised of each budget from 0 to `most`, given the best total.
-fn expect_budgets(market: Market, limit: Size, rules: HouseRules, best: Int, most: Size) {
-  today = evaluate(market, rules.today.map(((name, amount)) => (name[..], amount)))
-  var last_total = if plain_is_allowed(today.menu, limit, rules) {
-    today.total
-  } else {
-    Int.min_value()
-  }
-
-  var last_ceiling = Int.max_value()
-  for budget in 0..=most {
-    (report, ceiling) = match best_menu_keeping_within(market, limit, rules, budget) {
-      :best(report) => (report, report.total)
-      :unfinished(report, ceiling) => (report, ceiling)
-    }
-
-    expect_settled(report.menu, market, limit, rules)
-    expect report.total == plain_total(market, report.menu)
-    expect last_total <= report.total <= best <= ceiling <= last_ceiling
-    (last_total, last_ceiling) = (report.total, ceiling)
-  }
 }
 
 // The best menu and its total, as in "latte 500, tea 250: 28200".
 fn best(rules: HouseRules, limit: Size = 3, market: Market = full_cafe()) -> Text {
   report = best_menu_keeping(market, limit, rules)
-  expect_budgets(market, limit, rules, report.total, 20)
+  question = Question { market, limit, rules, best: report.total }
+  expect_budgets(question, 20, budget => best_menu_keeping_within(market, limit, rules, budget))
   "{report.menu.map((name, price) => "{name} {price.amount}").join(", ")}: {report.total}"
 }
 
@@ -224,7 +201,8 @@ fn expect_same_as_trying_every_menu(market: Market, limit: Size, rules: HouseRul
   expect plain_total(market, report.menu) == best_total
   expect evaluate(market, offers_of(report.menu)) == report
   expect_settled(report.menu, market, limit, rules)
-  expect_budgets(market, limit, rules, best_total, 4)
+  question = Question { market, limit, rules, best: best_total }
+  expect_budgets(question, 4, budget => best_menu_keeping_within(market, limit, rules, budget))
 }
 
 test "no allowed menu of an untidy market beats the best one" (seed: u64) {

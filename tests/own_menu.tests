@@ -7,9 +7,8 @@ import assortment {
 import random
 import /test/helpers/answers { ceiling_of, offers_of, report_of }
 import /test/helpers/markets { option, ranks }
-import ./model {
-  all_menus, expect_settled, plain_best_allowed_total, plain_is_allowed, plain_total,
-}
+import ./model { all_menus, plain_best_allowed_total, plain_is_allowed, plain_total }
+import ./each_budget { Question, expect_budgets }
 import ./samples { crowded_market, random_market, random_rules }
 
 // With a limit of 3 and no branches, the search takes a and d. The best menu is b, c and d.
@@ -31,7 +30,7 @@ fn summary(outcome: Outcome) -> Text {
   "{report.menu.keys().join(" ")}: {report.total}"
 }
 
-// Expects all that's promised of each budget from 0 to `most`, and returns what each one gave.
+// Hands in a menu with each budget from 0 to `most`, and also expects that doing so does no harm.
 fn checked_outcomes(
   market: Market,
   limit: Size,
@@ -40,33 +39,19 @@ fn checked_outcomes(
   most: Size,
 ) -> List<Outcome> {
   best = plain_best_allowed_total(market, limit, rules) else panic("some menu is allowed")
-  own = evaluate(market, offers).menu
-  is_allowed = plain_is_allowed(own, limit, rules)
-  var last_total = if is_allowed { plain_total(market, own) } else { Int.min_value() }
-  var last_ceiling = Int.max_value(), outcomes = List<Outcome>()
-  for budget in 0..=most {
+  question = Question { market, limit, rules, own: evaluate(market, offers).menu, best }
+  expect_budgets(question, most, budget => {
     outcome = best_menu_keeping_within_from(market, limit, rules, budget, offers)
-    (report, ceiling) = (report_of(outcome), ceiling_of(outcome))
-    expect_settled(report.menu, market, limit, rules)
-    expect report.menu.keys()
-      == market.options.map(each => each.name).filter(name => report.menu.has(name))
-    expect report.total == plain_total(market, report.menu)
-    expect last_total <= report.total <= best <= ceiling <= last_ceiling
-    expect (outcome is :best(_)) == (report.total == ceiling)
-
     without = best_menu_keeping_within(market, limit, rules, budget)
-    (alone, its_ceiling) = (report_of(without), ceiling_of(without))
-    expect ceiling <= its_ceiling and (report.total > alone.total or outcome == without)
+    expect ceiling_of(outcome) <= ceiling_of(without)
+    expect report_of(outcome).total > report_of(without).total or outcome == without
     expect best_menu_keeping_within_from(market, limit, rules, budget, offers.reversed()) == outcome
     if rules == HouseRules {} {
       expect best_menu_within_from(market, limit, budget, offers) == outcome
     }
 
-    (last_total, last_ceiling) = (report.total, ceiling)
-    outcomes.push(outcome)
-  }
-
-  outcomes
+    outcome
+  })
 }
 
 // The different answers that budgets from 0 to 20 give.
