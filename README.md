@@ -249,7 +249,7 @@ For any input:
 - `Market` accepts your data unless it has one of the faults in the table of calls, and `evaluate` does the same for your menu. Neither accepts one of those faults.
 - None of the eight calls overflows or panics, short of running out of memory.
 
-The claims are in assortment.stet, market.stet and proved.stet, and rules.stet defines their basic terms. No call relies on checking its answer and then giving up. The proofs take the standard library's own claims as given.
+The claims are in assortment.stet, market.stet and proved.stet. The promises that they name are in promises.stet, and rules.stet defines their basic terms. No call relies on checking its answer and then giving up. The proofs take the standard library's own claims as given.
 
 **Only tested:**
 - That a search ends, and how soon. The proofs are about calls that return, and nothing is proved about how long one branch takes, how long it takes to improve the menu afterward, or how close a ceiling or an unfinished menu is to the best total. The scripts in test/ solve markets of up to 100,000 options whose answers are known, hold the table's unfinished menus to a least total, and time the calls on markets of many shapes.

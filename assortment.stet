@@ -6,16 +6,18 @@ pub module
 import ./effects
 import ./house as houses
 import ./market as markets { positions_by_name }
-import ./nearest { is_true_refusal }
+import ./nearest
 import ./own_menu { solve_from }
 import ./picks
+import ./promises {
+  is_sound, is_sound_under, is_sound_without_rules, is_true_outcome, is_true_refusal, report_in,
+}
 import ./report as reports { has_its_effects, is_credited, report_on }
 import ./rules {
   has_no_mistake, is_all_listed, is_ceiling, is_ceiling_under, is_valid_menu, matches_today,
 }
 import ./search as searches
-import ./settle { is_sound, is_sound_under, is_sound_without_rules }
-import ./solve { Task, is_true_outcome, report_in }
+import ./solve { Task }
 import ./trial { Trial }
 
 pub type Price = markets.Price

@@ -4,14 +4,15 @@
 // each category that has too few or too many, and last for the limit.
 part proofs/nearest
 
-import ./house { House, HouseRules, Mistake, Requirement }
+import ./house { House, Mistake }
 import ./market { Market, Option, Price }
 import ./picks { Menu }
+import ./promises { is_true_refusal }
 import ./rules {
-  changes_to, fits, has_listed_prices, has_no_mistake, has_option, is_changed, is_impossible,
-  is_listed, matches_today, meets, needs_at_least, offered_from, same_total, total_of,
+  changes_to, has_listed_prices, has_no_mistake, has_option, is_changed, is_impossible, is_listed,
+  matches_today, meets, needs_at_least, offered_from, same_total, total_of,
 }
-import ./tally { Tally, growth, same_counts, size_is_count, one_change_moves_counts }
+import ./tally { Tally, growth, one_change_moves_counts, same_counts, size_is_count }
 import ./trial { Change, changed }
 
 // `too_few_changes` has the fewest that would do, and `impossible` means that no number would.
@@ -24,28 +25,6 @@ InvalidRules is Shown {
       :impossible => "no menu keeps the limit and the house rules"
       :too_few_changes(fewest) => "no menu keeps the limit and the house rules with fewer than {fewest.with_noun("change", "changes")}"
     }
-  }
-}
-
-// Whatever a refusal says is true. Each of them means that no menu is allowed, or else the rules
-// have a mistake.
-pub spec fn is_true_refusal(
-  refusal: InvalidRules,
-  market: Market,
-  limit: Int,
-  rules: HouseRules,
-) -> Bool {
-  match refusal {
-    :mistake(_) => not has_no_mistake(rules, market.options)
-    :impossible => has_no_mistake(rules, market.options) and is_impossible(market, limit, rules)
-    :too_few_changes(fewest) => has_no_mistake(rules, market.options)
-      and rules.max_changes is some(most)
-      and most < fewest
-      and needs_at_least(fewest, market, limit, rules)
-      and any menu: Menu {
-        fits(SpecMap.of(menu), market, limit, rules)
-          and changes_to(SpecMap.of(menu), market, rules) == fewest
-      }
   }
 }
 

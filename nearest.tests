@@ -1,5 +1,5 @@
 import random
-import ./house { HouseRules }
+import ./house { HouseRules, Requirement }
 import ./test/helpers/markets { option }
 import ./tests/model { plain_changes, plain_fewest_changes, plain_is_allowed }
 import ./tests/samples { category, full_cafe, random_market, random_rules }

@@ -2,10 +2,11 @@
 import ./house { House }
 import ./market { Market, Option, Price }
 import ./picks { Menu }
+import ./promises { is_no_worse, is_true_outcome, report_in }
 import ./rules { changes_to, is_all_listed, offered_from, same_total, total_of }
 import ./search as searches { can_begin }
 import ./settle { is_start, settle }
-import ./solve { Outcome, Task, is_no_worse, is_true_outcome, longer_solve_is_no_worse, report_in }
+import ./solve { Outcome, Task, longer_solve_is_no_worse }
 import ./tally { is_allowed_by, same_counts }
 import ./trial { Trial }
 

@@ -5,8 +5,9 @@ import ./assortment {
   evaluate, menu_of,
 }
 import ./own_menu { longer_solve_from_is_no_worse }
+import ./promises { is_no_worse, report_in }
 import ./rules { is_changed, is_settled, keeps, margin_of, todays_amount }
-import ./solve { Task, is_no_worse, longer_solve_is_no_worse, report_in }
+import ./solve { Task, longer_solve_is_no_worse }
 
 // You can't write a menu that fits and that earns more than you were told is possible.
 pub proof fn no_menu_of_your_own_does_better(

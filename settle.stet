@@ -1,14 +1,14 @@
 // Improves a menu by one change at a time. Every menu that the package recommends ends here, so
 // what's promised about it doesn't depend on how it was found.
 import ./effects { Effect, effect_of, is_true_effect }
-import ./house { House, HouseRules }
+import ./house { House }
 import ./market { Market, Price, max_total, positions_by_name }
 import ./overflow { stakes_fit }
 import ./picks { Menu }
+import ./promises { is_sound_under }
 import ./report { Report, has_its_effects, is_credited, report_on }
 import ./rules {
-  changes_to, is_all_listed, is_in_order, is_no_better, is_settled, is_settled_under, keeps,
-  same_total, total_of,
+  changes_to, is_all_listed, is_in_order, is_no_better, is_settled_under, same_total, total_of,
 }
 import ./tally { Tally, extra_changes, one_change_moves_counts, same_counts }
 import ./trial { Trial, changed }
@@ -21,25 +21,6 @@ const chain_rounds = 8
 // looks in vain, which keeps the cost of all such looks to that of as many reports.
 const chase_reach = 8
 const max_misses = 16
-
-// All that's promised about a recommended menu and its report, when there are no house rules.
-pub spec fn is_sound(report: Report, market: Market, limit: Int) -> Bool {
-  report.menu.size <= limit
-    and is_all_listed(market.options, report.menu)
-    and is_in_order(report.menu, market.options)
-    and is_credited(report, market)
-    and has_its_effects(report, market)
-    and is_settled(market, limit, report.menu)
-}
-
-// The same, under any house rules.
-pub spec fn is_sound_under(report: Report, market: Market, limit: Int, rules: HouseRules) -> Bool {
-  keeps(SpecMap.of(report.menu), market, limit, rules)
-    and is_in_order(report.menu, market.options)
-    and is_credited(report, market)
-    and has_its_effects(report, market)
-    and is_settled_under(SpecMap.of(report.menu), market, limit, rules)
-}
 
 // A menu that settling can start from.
 pub spec fn is_start(menu: Menu, market: Market, house: House) -> Bool {
@@ -350,10 +331,4 @@ proof fn is_settled_if_nothing_is_worthwhile(report: Report, market: Market, hou
       same_total(market.customers, offered.with_entry(option.name, price), offered)
     }
   }
-}
-
-// With no rules, every option on the menu is a change, and only the limit forbids one.
-pub proof fn is_sound_without_rules(report: Report, market: Market, limit: Int) {
-  require is_sound_under(report, market, limit, HouseRules {})
-  claim is_sound(report, market, limit)
 }

@@ -1,4 +1,5 @@
 import random
+import ./house { HouseRules }
 import ./nearest { nearest_menu }
 import ./test/helpers/answers { amounts }
 import ./test/helpers/markets { option, ranks }

@@ -1,35 +1,17 @@
 // The steps that every search takes, with house rules or without.
 import ./house { House, HouseRules }
 import ./market { Market }
-import ./nearest { InvalidRules, is_true_refusal, nearest_menu }
+import ./nearest { InvalidRules, nearest_menu }
 import ./picks { Menu }
+import ./promises { is_no_worse, is_sound_under, is_true_outcome, is_true_refusal, report_in }
 import ./report { Report }
-import ./rules { has_no_mistake, is_ceiling_under, matches_today, total_of }
+import ./rules { is_ceiling_under, matches_today, total_of }
 import ./search as searches { can_begin, longer_search_has_it_all, search }
-import ./settle { is_sound_under, settle, settle_best }
+import ./settle { settle, settle_best }
 
 // An unfinished search's menu may not be the best, though no single allowed change improves it. The
 // number with it is a ceiling: no allowed menu has a higher total.
 pub type Outcome = best(Report) | unfinished(Report, Int)
-
-pub spec fn report_in(outcome: Outcome) -> Report {
-  match outcome {
-    :best(report) | :unfinished(report, _) => report
-  }
-}
-
-pub spec fn is_true_outcome(
-  outcome: Outcome,
-  market: Market,
-  limit: Int,
-  rules: HouseRules,
-) -> Bool {
-  is_sound_under(report_in(outcome), market, limit, rules) and match outcome {
-    :best(report) => is_ceiling_under(report.total, market, limit, rules)
-    :unfinished(report, ceiling) =>
-      report.total < ceiling and is_ceiling_under(ceiling, market, limit, rules)
-  }
-}
 
 // A limit and rules that can be kept, and a menu that keeps them.
 pub data Task { house: House, start: Menu }
@@ -73,17 +55,6 @@ pub fn Task.solve_within(self, market: Market, max_branches: Size) -> Outcome {
   found = search(market, @house, @start, max_branches)
   report = settle_best(market, @house, found.menu, found.beaten)
   if report.total < found.ceiling { :unfinished(report, found.ceiling) } else { :best(report) }
-}
-
-// The total is no lower, the ceiling is no higher, and a menu that was called the best still is.
-pub spec fn is_no_worse(longer: Outcome, shorter: Outcome) -> Bool {
-  match (shorter, longer) {
-    (:best(before), :best(after)) => before.total == after.total
-    (:best(_), :unfinished(_, _)) => false
-    (:unfinished(before, _), :best(after)) => before.total <= after.total
-    (:unfinished(before, earlier_ceiling), :unfinished(after, ceiling)) =>
-      before.total <= after.total and ceiling <= earlier_ceiling
-  }
 }
 
 pub proof fn longer_solve_is_no_worse(task: Task, market: Market, fewer: Size, more: Size) {
