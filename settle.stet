@@ -4,6 +4,7 @@ import ./effects { Effect, effect_of, is_true_effect }
 import ./house { House }
 import ./market { Market, Price, max_total, positions_by_name }
 import ./overflow { stakes_fit }
+import ./pace { Pace }
 import ./picks { Menu }
 import ./promises { is_sound_under }
 import ./report { Report, has_its_effects, is_credited, report_on }
@@ -12,10 +13,6 @@ import ./rules {
 }
 import ./tally { Tally, extra_changes, one_change_moves_counts, same_counts }
 import ./trial { Trial, changed }
-
-// This many rounds in a row, each set off by the one before, are taken for a chain that's worth a
-// chase.
-const chain_rounds = 8
 
 // A chase looks this many places above a type's pick. It gives up on an option after `max_misses`
 // looks in vain, which keeps the cost of all such looks to that of as many reports.
@@ -37,7 +34,7 @@ pub fn settle(market: Market, house: House, start: Menu) -> Report {
   claim result.total >= total_of(market.customers, SpecMap.of(start))
 
   var trial = Trial(market, start), tally = Tally(market, house, start)
-  var report = report_on(market, trial), bar = Int.max_value(), knock_ons = 0
+  var report = report_on(market, trial), pace = Pace()
   loop {
     // Each round starts with a true report on the trial's menu.
     invariant is_ready(trial, tally, market, house) and identical(trial.menu, report.menu)
@@ -50,19 +47,9 @@ pub fn settle(market: Market, house: House, start: Menu) -> Report {
       return report
     }
 
-    // A change that clears the last round's bar was set off by that round.
-    knock_ons = if best.gain >= bar { knock_ons + 1 } else { 0 }
-
-    // The bar never rises again, or each knock-on gain in a large market would get its own round.
-    // It falls slowly so that the larger gains come first, until they're too small for that to
-    // matter.
-    bar = min(bar, best.gain)
-    bar -= if bar < report.total / 1_000_000 { bar / 2 } else { bar / 8 }
-    if knock_ons >= chain_rounds {
-      knock_ons = 0
-      chase(edit trial, edit tally, market, house, report, best, bar)
-    } else {
-      improve(edit trial, edit tally, market, house, report, best, bar)
+    match pace.start_round(best.gain, report.total) {
+      :sweep => improve(edit trial, edit tally, market, house, report, best, pace.bar)
+      :chase => chase(edit trial, edit tally, market, house, report, best, pace.bar)
     }
 
     spec unordered = trial.menu
