@@ -1,10 +1,12 @@
 import random
 import ./house { HouseRules }
+import ./market { Price }
 import ./nearest { nearest_menu }
 import ./test/helpers/answers { amounts }
 import ./test/helpers/markets { option, ranks }
 import ./tests/model { expect_settled, plain_total }
 import ./tests/samples { cafe, full_cafe, random_market, random_rules }
+import ./trial { Trial }
 
 test "options are added while they gain and there's room" {
   expect amounts(settle(cafe(), House.of_limit(0), Menu())) == []
