@@ -3,6 +3,7 @@ import ./house { House }
 import ./market { Market }
 import ./picks { Menu }
 import ./quotas { keeps_quotas, quotas_of }
+import ./ranked { RankedOffers }
 import ./seller { Seller }
 import ./test/helpers/markets { option, ranks }
 import ./tests/model { plain_total }
@@ -42,6 +43,11 @@ fn completions(branch: Branch, catalog: Catalog, open: [Size]) -> List<List<Size
   sets
 }
 
+fn tune(edit branch: Branch, catalog: Catalog, slow_laps: Size) {
+  (ranked, seller) = (RankedOffers(branch, catalog), Seller.of_open(branch, catalog, []))
+  _ = tune_tolls(edit branch, ranked, catalog, seller, 0, slow_laps)
+}
+
 type Tolls = untouched | tuned | scattered | with_one(F64)
 
 test "whatever the tolls, no menu of a branch beats its bounds" (seed: u64, tolls: Tolls) {
@@ -50,9 +56,7 @@ test "whatever the tolls, no menu of a branch beats its bounds" (seed: u64, toll
   catalog = Catalog(market, has_losses: rng.chance(0.5))
   (start, open) = random_branch(edit rng, market, catalog)
   var branch = start
-  if tolls is not :untouched {
-    _ = tune_tolls(edit branch, catalog, Seller(branch, catalog, [], branch.is_open), 0, 2)
-  }
+  if tolls is not :untouched { tune(edit branch, catalog, 2) }
 
   for edit ranking in branch.rankings {
     for edit place in ranking {
@@ -119,7 +123,7 @@ fn root_bounds(market: Market, limit: Size) -> (i128, i128) {
   catalog = Catalog(market)
   var root = Branch.root(market, catalog, limit)
   before = bound_of(root, catalog, [], []).total
-  _ = tune_tolls(edit root, catalog, Seller(root, catalog, [], root.is_open), 0, 10)
+  tune(edit root, catalog, 10)
   (before, bound_of(root, catalog, [], []).total)
 }
 

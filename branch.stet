@@ -149,48 +149,6 @@ pub fn highest_gain(ranking: [Place]) -> Int {
   most
 }
 
-// Whether each offer is in some type's ranking. The others can't change any menu's total.
-pub fn Branch.ranked(self, catalog: ProofOnly<Catalog>) -> List<Bool> {
-  proved require @is_valid(catalog)
-  claim never panics
-  claim @has_no_others(result)
-
-  var is_ranked = List.filled(@is_open.size, false)
-  for ranking in @rankings {
-    for place in ranking { is_ranked[place.offer] = true }
-  }
-
-  is_ranked
-}
-
-// The most ranked offers that a menu of this branch could add to the included ones.
-pub fn Branch.slots(self, is_ranked: [Bool], catalog: Catalog) -> Size {
-  proved require @is_valid(catalog) and @has_no_others(is_ranked)
-  claim never panics
-  claim every added: List<Size> {
-    if @can_add(added, catalog) { ranked_among(added, is_ranked).size <= result }
-  }
-
-  var options = List<Size>()
-  for offer, has_place in is_ranked {
-    invariant every earlier in 0..offer {
-      not is_ranked[earlier] or options.has(catalog.option_of[earlier])
-    }
-
-    if has_place and options.last() != catalog.option_of[offer] {
-      options.push(catalog.option_of[offer])
-    }
-  }
-
-  prove every added: List<Size> {
-    if @can_add(added, catalog) { ranked_among(added, is_ranked).size <= options.size }
-  } by {
-    choice_has_one_offer_per_option(catalog, ranked_among(added, is_ranked), options)
-  }
-
-  min(@room, options.size)
-}
-
 // The open offer that would gain the most if it were the only one added, or none if none would
 // gain.
 pub fn Branch.best_addition(self, catalog: Catalog) -> List<Size> {

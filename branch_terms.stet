@@ -93,17 +93,6 @@ pub spec fn Branch.can_add(self, offers: [Size], catalog: Catalog) -> Bool {
     and every offer in offers { @is_open.get(offer) == true }
 }
 
-// No type ranks an offer that isn't marked.
-pub spec fn Branch.has_no_others(self, is_ranked: [Bool]) -> Bool {
-  is_ranked.size == @is_open.size and every ranking in @rankings {
-    every place in ranking { is_ranked.get(place.offer) == true }
-  }
-}
-
-pub spec fn ranked_among(offers: [Size], is_ranked: [Bool]) -> [Size] {
-  offers.filter(offer => is_ranked.get(offer) == true)
-}
-
 // Whatever each type picks, the total stays in the range that the market allows.
 pub spec fn Branch.is_in_range(self) -> Bool {
   -max_total <= @total - downsides(@rankings) and @total + upsides(@rankings) <= max_total

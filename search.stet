@@ -3,9 +3,7 @@
 part proofs/search
 
 import ./bound { Bound, bound_of }
-import ./branch {
-  Branch, Packed, is_scope, is_within, ranked_among, tolls_change_no_value, value_is_in_range,
-}
+import ./branch { Branch, Packed, is_scope, is_within, tolls_change_no_value, value_is_in_range }
 import ./by_hand { improve_by_hand }
 import ./catalog { Catalog, has_its_worth, some_choice_is_as_good }
 import ./house { House }
@@ -16,6 +14,7 @@ import ./quotas {
   Quota, are_in_catalog, are_kept, keeps_quotas, menu_is_allowed_if_choice_is, order_is_ignored,
   quotas_of, stand_for,
 }
+import ./ranked { RankedOffers, only_ranked_offers_gain }
 import ./rules { has_no_mistake, is_ceiling_under, is_in_order, total_of }
 import ./seller { Seller }
 import ./tolls { Advice, advice_on, is_worth_tuning, tune_tolls }
@@ -197,19 +196,18 @@ fn Search.visit(edit self, take next: Waiting, slow_laps: Size) {
   }
 
   if not @narrow(edit branch) { return }
-  is_ranked = branch.ranked(proof_only(@catalog))
-  slots = branch.slots(is_ranked, @catalog)
-  if slots <= 1 {
+  ranked = RankedOffers(branch, @catalog)
+  if ranked.slots <= 1 {
     last = branch.best_addition(@catalog)
-    proof best_completion_is_best(self, branch, is_ranked, last)
+    proof best_completion_is_best(self, branch, ranked, last)
     if @consider(branch, last) { return }
   }
 
-  seller = Seller(branch, @catalog, @quotas, is_ranked)
-  if is_worth_tuning(branch, slots, is_ranked) {
+  seller = Seller.of_ranked(branch, ranked, @catalog, @quotas)
+  if is_worth_tuning(branch, ranked) {
     spec untuned = branch
     proof value_is_in_range(@root, @best)
-    proposed = tune_tolls(edit branch, @catalog, seller, @best_total, slow_laps)
+    proposed = tune_tolls(edit branch, ranked, @catalog, seller, @best_total, slow_laps)
     proof tolls_change_no_value(branch, untuned, @catalog)
     _ = @consider(branch, proposed)
   }
@@ -232,6 +230,10 @@ fn Search.restored(self, take stored: Stored) -> Branch {
 
 // Excludes the offers that the quotas leave no way to add. Returns false if they leave no menu at
 // all.
+//
+// It bounds a *bare* copy of the branch, which has no customers. Every menu of that earns 0, so a
+// negative bound can only mean that there's no such menu that keeps the quotas. The seller's strict
+// fees bring that out.
 fn Search.narrow(self, edit branch: Branch) -> Bool {
   proved require @is_valid() and @is_branch(branch) and branch.room > 0
   claim never panics
@@ -250,8 +252,8 @@ fn Search.narrow(self, edit branch: Branch) -> Bool {
     rankings: [],
   }
 
-  // Any open offer may be ruled out, so this seller is given them all.
-  fees = Seller(bare, @catalog, @quotas, bare.is_open).strict_fees(@catalog)
+  // Any open offer may be ruled out, ranked or not, so this seller is given them all.
+  fees = Seller.of_open(bare, @catalog, @quotas).strict_fees(@catalog)
   bound = bound_of(bare, @catalog, @quotas, fees)
   proof bare_bound_covers_branch(self, branch, bare, bound)
   if bound.total < 0 { return false }

@@ -8,6 +8,7 @@
 import ./branch { Branch }
 import ./catalog { Catalog }
 import ./quotas { Quota, are_in_catalog }
+import ./ranked { RankedOffers }
 import ./slack { Good, Slack, Spare, goods_of, is_good }
 
 // The goods are the open offers that it might choose. It needs none if there are no quotas.
@@ -50,11 +51,40 @@ pub fn Choice.taken(self, takings: [F64]) -> F64 {
   taken
 }
 
-// An offer that nobody ranks and no rule could need would never be chosen, so it's left out.
-pub fn Seller.new(branch: Branch, catalog: Catalog, quotas: [Quota], is_ranked: [Bool]) -> Seller {
-  proved require catalog.is_valid() and branch.is_open.size == is_ranked.size == catalog.offers.size
+// A seller that may choose any open offer.
+pub fn Seller.of_open(branch: Branch, catalog: Catalog, quotas: [Quota]) -> Seller {
+  proved require catalog.is_valid() and branch.is_open.size == catalog.offers.size
   proved require are_in_catalog(quotas, catalog)
   claim never panics
+  claim result.is_for(branch, catalog) and result.quota_count() == quotas.size
+
+  Seller(branch, catalog, quotas, _ => true)
+}
+
+// An offer that nobody ranks takes no tolls, so this seller has it only if a rule may need it.
+pub fn Seller.of_ranked(
+  branch: Branch,
+  ranked: RankedOffers,
+  catalog: Catalog,
+  quotas: [Quota],
+) -> Seller {
+  proved require catalog.is_valid() and branch.is_open.size == catalog.offers.size
+  proved require are_in_catalog(quotas, catalog) and ranked.is_for(branch, catalog)
+  claim never panics
+  claim result.is_for(branch, catalog) and result.quota_count() == quotas.size
+
+  Seller(branch, catalog, quotas, offer => ranked.is_ranked[offer])
+}
+
+// Its goods are the open offers that are wanted, or that a rule may need.
+fn Seller.new(
+  branch: Branch,
+  catalog: Catalog,
+  quotas: [Quota],
+  is_wanted: pure fn(Size) -> Bool,
+) -> Seller {
+  proved require catalog.is_valid() and branch.is_open.size == catalog.offers.size
+  proved require are_in_catalog(quotas, catalog)
   claim result.is_for(branch, catalog) and result.quota_count() == quotas.size
 
   var seller = Seller { goods: [], slack: Slack(quotas, branch.included, branch.room) }
@@ -63,7 +93,7 @@ pub fn Seller.new(branch: Branch, catalog: Catalog, quotas: [Quota], is_ranked: 
   for done, good in goods_of(catalog, quotas) {
     invariant every earlier in seller.goods { earlier.offer < done }
 
-    if branch.is_open[good.offer] and (is_ranked[good.offer] or seller.slack.may_need(good)) {
+    if branch.is_open[good.offer] and (is_wanted(good.offer) or seller.slack.may_need(good)) {
       seller.goods.push(good)
     }
   }

@@ -31,7 +31,7 @@ test "the seller's offers keep the quotas, and its mix takes as much as any that
   Puzzle { catalog, branch, quotas, allowed } = random_puzzle(edit rng)
   takings = catalog.offers.map(_ => 10.0 * rng.normal())
   most = allowed.map(offers => Choice { offers }.taken(takings)).max() else return
-  chosen = Seller(branch, catalog, quotas, branch.is_open).choose(takings, catalog, branch)
+  chosen = Seller.of_open(branch, catalog, quotas).choose(takings, catalog, branch)
   expect keeps_quotas(quotas, chosen.offers) and chosen.taken(takings) >= most - 0.001
 }
 
@@ -39,11 +39,7 @@ test "the strict fees show when the quotas can't be kept" (seed: u64) {
   var rng = random.new(seed)
   Puzzle { catalog, branch, quotas, allowed } = random_puzzle(edit rng)
   if quotas.is_empty() { return }
-  bound = bound_of(
-    branch,
-    catalog,
-    quotas,
-    Seller(branch, catalog, quotas, branch.is_open).strict_fees(catalog),
-  )
+  bound =
+    bound_of(branch, catalog, quotas, Seller.of_open(branch, catalog, quotas).strict_fees(catalog))
   expect (bound.total < 0) == allowed.is_empty()
 }

@@ -9,6 +9,7 @@ import ./branch {
 }
 import ./catalog { Catalog }
 import ./market { max_total }
+import ./ranked { RankedOffers }
 import ./seller { Choice, Seller }
 
 // The share of a toll's last move that carries into its next, which damps zigzags.
@@ -21,19 +22,18 @@ const slow_share = 0.7
 
 // With two slots left, an offer is tried in one pass, and a lap of tuning costs dozens. So tuning
 // waits until a good share of the offers have been ruled out since the last time.
-pub fn is_worth_tuning(branch: Branch, slots: Size, is_ranked: [Bool]) -> Bool {
+pub fn is_worth_tuning(branch: Branch, ranked: RankedOffers) -> Bool {
   claim never panics
 
-  slots > 2 or branch.tuned_with == 0 or count_of(is_ranked) <= branch.tuned_with * 3 / 4
+  ranked.slots > 2 or branch.tuned_with == 0 or ranked.count <= branch.tuned_with * 3 / 4
 }
-
-fn count_of(is_ranked: [Bool]) -> Size { is_ranked.count(has_place => has_place) }
 
 // Tunes until the branch seems unable to beat `total_to_beat`, or it has had `slow_laps`. Going on
 // while the gap closes quickly is what lets a branch be abandoned when it only ties with the best.
 // Returns the open offers of the best menu that the seller chose along the way.
 pub fn tune_tolls(
   edit branch: Branch,
+  ranked: RankedOffers,
   catalog: Catalog,
   seller: Seller,
   total_to_beat: Int,
@@ -50,7 +50,7 @@ pub fn tune_tolls(
   prove upsides(branch.rankings) >= 0 and downsides(branch.rankings) >= 0
   if branch.tuned_with == 0 { anchor_to_today(edit branch, catalog, seller) }
   proof tolls_change_no_value(branch, old branch, catalog)
-  branch.tuned_with = count_of(branch.ranked(proof_only(catalog)))
+  branch.tuned_with = ranked.count
   weights = weights_of(branch)
   var lowest = choose_start(edit branch, catalog, seller, weights)
   var takings = takings_of(branch, catalog, place => place.toll)

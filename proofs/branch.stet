@@ -142,14 +142,6 @@ pub proof fn tolls_keep_range(after: Branch, before: Branch) {
   stakes_shrink(after.rankings, before.rankings)
 }
 
-proof fn choice_has_one_offer_per_option(catalog: Catalog, choice: [Size], options: [Size]) {
-  require catalog.is_choice(choice)
-  require every offer in choice { options.has(catalog.option_of[offer]) }
-  claim choice.size <= options.size
-
-  pigeonhole(choice, offer => catalog.option_of.get(offer) else 0, options)
-}
-
 pub proof fn value_is_in_range(branch: Branch, choice: [Size]) {
   require branch.is_in_range()
   claim -max_total <= branch.value(choice) <= max_total

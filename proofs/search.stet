@@ -191,29 +191,13 @@ proof fn bare_bound_covers_branch(state: Search, branch: Branch, bare: Branch, b
   }
 }
 
-proof fn only_ranked_offers_gain(
+proof fn best_completion_is_best(
+  state: Search,
   branch: Branch,
-  catalog: Catalog,
-  is_ranked: [Bool],
-  added: [Size],
+  ranked: RankedOffers,
+  best: [Size],
 ) {
-  spec ranked = ranked_among(added, is_ranked)
-
-  require branch.has_no_others(is_ranked) and branch.can_add(added, catalog)
-
-  claim branch.can_add(ranked, catalog) and branch.value(ranked) == branch.value(added)
-
-  prove every offer: Size {
-    ranked.has(offer) == (added.has(offer) and is_ranked.get(offer) == true)
-  }
-}
-
-proof fn best_completion_is_best(state: Search, branch: Branch, is_ranked: [Bool], best: [Size]) {
-  require state.is_branch(branch) and branch.has_no_others(is_ranked)
-  require every added: List<Size> {
-    if branch.can_add(added, state.catalog) { ranked_among(added, is_ranked).size <= 1 }
-  }
-
+  require state.is_branch(branch) and ranked.is_for(branch, state.catalog) and ranked.slots <= 1
   require every added: List<Size> {
     if branch.can_add(added, state.catalog) and added.size <= 1 {
       branch.value(added) <= branch.value(best)
@@ -226,7 +210,7 @@ proof fn best_completion_is_best(state: Search, branch: Branch, is_ranked: [Bool
     }
   } by {
     held_is_a_completion(state, branch, choice)
-    only_ranked_offers_gain(branch, state.catalog, is_ranked, added_by(choice, branch))
+    only_ranked_offers_gain(ranked, branch, state.catalog, added_by(choice, branch))
   }
 }
 
