@@ -7,12 +7,13 @@ import ./branch { Branch, Place, highest_gain }
 import ./catalog { Catalog }
 import ./quotas { Quota, are_in_catalog }
 import ./slack { Good, Slack, are_all_goods, goods_of }
+import ./tolls { Quote }
 
-// The first of the `advised` offers that's open and could be picked. Failing that, it's the one
-// that could gain the most, or else one that the rules need. It's none if no offer is open.
-pub fn pivot_of(branch: Branch, catalog: Catalog, quotas: [Quota], advised: [Size]) -> Size? {
+// If changes are scarce, it's the offer that matters most to how they're spent. Failing that, it's
+// the one that could gain the most, or else one that the rules need. It's none if no offer is open.
+pub fn pivot_of(branch: Branch, catalog: Catalog, quotas: [Quota], quote: Quote) -> Size? {
   proved require catalog.is_valid() and branch.is_valid(catalog)
-  proved require are_in_catalog(quotas, catalog)
+  proved require are_in_catalog(quotas, catalog) and quote.is_in(catalog)
   claim never panics
   claim match result {
     some(offer) => branch.is_open.get(offer) == true
@@ -22,16 +23,34 @@ pub fn pivot_of(branch: Branch, catalog: Catalog, quotas: [Quota], advised: [Siz
   goods = goods_of(catalog, quotas)
   slack = Slack(quotas, branch.included, branch.room)
   prospects = prospects_of(branch, goods, slack, catalog)
-  for offer in advised {
-    if branch.is_open.get(offer) == true and prospects[offer].is_pickable { return offer }
+  open = goods.filter(good => branch.is_open[good.offer])
+  if not quote.chosen.lean.is_empty() {
+    pickable = open.filter(good => prospects[good.offer].is_pickable)
+    if pivot_for_changes(pickable, quote) is some(offer) { return offer }
   }
 
-  goods
-    .filter(good => branch.is_open[good.offer])
-    .max_by(good => {
-      prospect = prospects[good.offer]
-      (prospect.gain, prospect.is_pickable, slack.may_need(good))
-    })?.offer
+  open.max_by(good => {
+    prospect = prospects[good.offer]
+    (prospect.gain, prospect.is_pickable, slack.may_need(good))
+  })?.offer
+}
+
+// The seller leans toward a second menu only if it would like more changes than it may make. Then
+// the offer to decide is the change that it wants the most, or else the one of today's that it
+// wants the least. Deciding those uses up changes, and keeping others doesn't.
+fn pivot_for_changes(goods: [Good], quote: Quote) -> Size? {
+  proved require quote.chosen.lean.size == quote.takings.size
+  proved require every good in goods { good.offer < quote.takings.size }
+  claim never panics
+  claim if result is some(offer) {
+    any good in goods { good.offer == offer }
+  }
+
+  (offered, lean) = (Set.of(quote.chosen.offers), quote.chosen.lean[..])
+  wanted =
+    goods.filter(good => good.changes >= 0 and (offered.has(good.offer) or lean[good.offer] > 0.0))
+  if wanted.max_by(good => quote.takings[good.offer]) is some(good) { return good.offer }
+  goods.filter(good => good.changes < 0).min_by(good => quote.takings[good.offer])?.offer
 }
 
 // Whether any type could pick an offer, and the most that those types could gain.

@@ -17,7 +17,7 @@ import ./quotas {
 import ./ranked { RankedOffers, only_ranked_offers_gain }
 import ./rules { has_no_mistake, is_ceiling_under, is_in_order, total_of }
 import ./seller { Seller }
-import ./tolls { Advice, advice_on, is_worth_tuning, tune_tolls }
+import ./tolls { Quote, is_worth_tuning, quote_for, tune_tolls }
 
 // A branch inherits its parent's tolls, so only the root needs patient tuning.
 const root_slow_laps = 10
@@ -212,8 +212,8 @@ fn Search.visit(edit self, take next: Waiting, slow_laps: Size) {
     _ = @consider(branch, proposed)
   }
 
-  advice = advice_on(branch, @catalog, seller)
-  @split(branch, advice, ceiling)
+  quote = quote_for(branch, @catalog, seller)
+  @split(branch, quote, ceiling)
 }
 
 fn Search.restored(self, take stored: Stored) -> Branch {
@@ -262,11 +262,12 @@ fn Search.narrow(self, edit branch: Branch) -> Bool {
 }
 
 // Postpones the parts of a branch that have and lack one offer, unless neither could be the best.
-fn Search.split(edit self, take branch: Branch, advice: Advice, ceiling: Int) {
+fn Search.split(edit self, take branch: Branch, quote: Quote, ceiling: Int) {
   proved require @is_valid()
     and @is_branch(branch)
     and branch.room > 0
-    and advice.fees.size == @quotas.size
+    and quote.is_in(@catalog)
+    and quote.chosen.fees.size == @quotas.size
     and (branch.total <= @best_total or not are_kept(@quotas, branch.included))
   claim never panics
   claim @is_valid() and @keeps_all_of(old self) and @adds_none_above(ceiling, old self)
@@ -276,13 +277,15 @@ fn Search.split(edit self, take branch: Branch, advice: Advice, ceiling: Int) {
     }
   }
 
-  bound = bound_of(branch, @catalog, @quotas, advice.fees)
+  bound = bound_of(branch, @catalog, @quotas, quote.chosen.fees)
   proof bound_covers_branch(self, branch, bound)
   if bound.total <= @best_total { return }
   branch.exclude(proof_only(@catalog), offer => bound.with_offer[offer] <= @best_total)
   prove @is_branch(branch)
+  if @is_spent(branch) { return }
 
-  offer = @next_offer(branch, advice.pivots) else return
+  proof holds_only_its_own(self, branch)
+  offer = pivot_of(branch, @catalog, @quotas, quote) else return
   with_offer = branch.including(offer, @catalog)
   branch.exclude(proof_only(@catalog), other => other == offer)
   prove @is_branch(branch) and @is_branch(with_offer)
@@ -291,25 +294,20 @@ fn Search.split(edit self, take branch: Branch, advice: Advice, ceiling: Int) {
   @postpone(with_offer, Int(min(bound.with_offer[offer], ceiling)))
 }
 
-// The open offer to split a branch on, or none if adding offers can't beat the best so far.
-fn Search.next_offer(self, branch: Branch, advised: [Size]) -> Size? {
+// Whether no type can gain from an open offer, and the branch's own menu doesn't beat the best so
+// far. If that menu does beat it, it must be against the rules, and more offers may mend that.
+fn Search.is_spent(self, branch: Branch) -> Bool {
   proved require @is_valid() and @is_branch(branch)
-  proved require branch.total <= @best_total or not are_kept(@quotas, branch.included)
   claim never panics
-  claim match result {
-    some(offer) => branch.is_open.get(offer) == true
-    none => every choice: List<Size> {
+  claim if result {
+    every choice: List<Size> {
       if @is_allowed(choice) and branch.holds(choice) { @worth(choice) <= @best_total }
     }
   }
 
-  // If the branch's own menu beats the best so far, it must be against the rules.
   can_gain = branch.rankings.any(ranking => ranking.any(place => place.gain > 0))
   proof if not can_gain { nothing_gains(self, branch) }
-  if not can_gain and branch.total <= @best_total { return none }
-
-  proof holds_only_its_own(self, branch)
-  pivot_of(branch, @catalog, @quotas, advised)
+  not can_gain and branch.total <= @best_total
 }
 
 fn Search.postpone(edit self, take branch: Branch, ceiling: Int) {

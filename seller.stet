@@ -153,30 +153,6 @@ pub fn Seller.todays_offers(self, catalog: Catalog) -> List<Bool>? {
   is_todays
 }
 
-// When changes are scarce, the offers to branch on are the changes that the seller wants, from the
-// most wanted, and then today's, from the least. Deciding those uses up changes, and keeping others
-// doesn't.
-pub fn Seller.pivots(
-  self,
-  chosen: Choice,
-  takings: [F64],
-  catalog: ProofOnly<Catalog>,
-) -> List<Size> {
-  proved require @is_in(catalog) and takings.size == catalog.offers.size
-  proved require chosen.is_among(takings.size)
-  claim never panics
-
-  if chosen.lean.is_empty() { return [] }
-  offered = Set.of(chosen.offers)
-  var wanted = @goods.filter(
-    good => good.changes >= 0 and (offered.has(good.offer) or chosen.lean[good.offer] > 0.0)
-  )
-  var todays = @goods.filter(good => good.changes < 0)
-  wanted.sort_by(good => -takings[good.offer])
-  todays.sort_by(good => takings[good.offer])
-  (wanted + todays).map(good => good.offer)
-}
-
 // With these fees and no customers, the bound counts the changes that are to spare. So it's
 // negative if the quotas can't be kept, or for an offer with which they can't.
 pub fn Seller.strict_fees(self, catalog: Catalog) -> List<F64> {

@@ -86,19 +86,22 @@ pub fn tune_tolls(
   best
 }
 
-// The fees for the quotas that give the lowest bound with a branch's tolls, and perhaps some offers
-// to branch on.
-pub data Advice { fees: List<F64>, pivots: List<Size> }
+// What each offer takes at a branch's tolls, and what the seller then chooses, with the fees that
+// give the lowest bound. It's empty if there are no quotas, since there are then no fees to set.
+pub data Quote { takings: List<F64>, chosen: Choice }
 
-pub fn advice_on(branch: Branch, catalog: Catalog, seller: Seller) -> Advice {
+pub spec fn Quote.is_in(self, catalog: Catalog) -> Bool {
+  @chosen.lean.is_empty() or @chosen.lean.size == @takings.size == catalog.offers.size
+}
+
+pub fn quote_for(branch: Branch, catalog: Catalog, seller: Seller) -> Quote {
   proved require branch.is_valid(catalog) and seller.is_for(branch, catalog)
   claim never panics
-  claim result.fees.size == seller.quota_count()
+  claim result.is_in(catalog) and result.chosen.fees.size == seller.quota_count()
 
-  if not seller.has_quotas() { return Advice { fees: [], pivots: [] } }
+  if not seller.has_quotas() { return Quote { takings: [], chosen: Choice { offers: [] } } }
   takings = takings_of(branch, catalog, place => place.toll)
-  chosen = seller.choose(takings, catalog, branch)
-  Advice { pivots: seller.pivots(chosen, takings, proof_only(catalog)), fees: chosen.fees }
+  Quote { chosen: seller.choose(takings, catalog, branch), takings }
 }
 
 fn anchor_to_today(edit branch: Branch, catalog: Catalog, seller: Seller) {
