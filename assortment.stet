@@ -14,7 +14,7 @@ import ./promises {
 }
 import ./report as reports { has_its_effects, is_credited, report_on }
 import ./rules {
-  has_no_mistake, is_all_listed, is_ceiling, is_ceiling_under, is_valid_menu, matches_today,
+  has_listed_prices, has_no_mistake, is_ceiling, is_ceiling_under, is_valid_menu, matches_today,
 }
 import ./search as searches
 import ./solve { Task }
@@ -188,7 +188,7 @@ pub fn evaluate(market: Market, offers: [(Str, Int)]) -> Report fails InvalidMen
     is_credited(result, market) and has_its_effects(result, market)
   }
 
-  claim if succeeds { is_all_listed(market.options, result.menu) }
+  claim if succeeds { has_listed_prices(SpecMap.of(result.menu), market) }
   claim if succeeds {
     result.menu.size == offers.size
       and every offer in offers { result.menu.get(offer.0)?.amount == offer.1 }
@@ -199,7 +199,7 @@ pub fn evaluate(market: Market, offers: [(Str, Int)]) -> Report fails InvalidMen
 
 internal fn menu_of(market: Market, offers: [(Str, Int)]) -> Menu fails InvalidMenu {
   claim succeeds == is_valid_menu(market.options, offers)
-  claim if succeeds { is_all_listed(market.options, result) }
+  claim if succeeds { has_listed_prices(SpecMap.of(result), market) }
   claim if succeeds {
     result.size == offers.size and every offer in offers { result.get(offer.0)?.amount == offer.1 }
   }

@@ -5,7 +5,7 @@ part proofs/catalog
 import ./market { CustomerType, Market, Option, Price }
 import ./picks { Menu, Offer }
 import ./rules {
-  is_all_listed, is_in_order, is_listed, margin_of, position_of, same_total, total_of,
+  has_listed_prices, is_in_order, is_listed, margin_of, position_of, same_total, total_of,
 }
 
 // The offers worth considering, in the market's order, and the position of each one's option.
@@ -144,7 +144,7 @@ pub spec fn Catalog.worth(self, choice: [Size], market: Market) -> Int {
 pub fn Catalog.menu_of(self, choice: [Size], market: ProofOnly<Market>) -> Menu {
   proved require @lists(market.options) and @is_choice(choice)
   claim never panics
-  claim result.size == choice.size and is_all_listed(market.options, result)
+  claim result.size == choice.size and has_listed_prices(SpecMap.of(result), market)
   claim is_in_order(result, market.options) and @is_menu_of(SpecMap.of(result), choice)
   claim total_of(market.customers, SpecMap.of(result)) == @worth(choice, market)
 
@@ -174,7 +174,7 @@ pub fn Catalog.menu_of(self, choice: [Size], market: ProofOnly<Market>) -> Menu 
 
 // The positions of a menu's offers.
 pub fn Catalog.choice_of(self, menu: Menu, market: ProofOnly<Market>) -> List<Size> {
-  proved require @lists(market.options) and is_all_listed(market.options, menu)
+  proved require @lists(market.options) and has_listed_prices(SpecMap.of(menu), market)
   proved require @has_losses or menu.is_empty()
   claim never panics
   claim @is_choice(result) and @is_menu_of(SpecMap.of(menu), result)
@@ -196,7 +196,7 @@ pub fn Catalog.choice_of(self, menu: Menu, market: ProofOnly<Market>) -> List<Si
 
 // So a bound on every choice is a bound on every menu.
 pub proof fn some_choice_is_as_good(catalog: Catalog, market: Market, menu: Menu) {
-  require catalog.lists(market.options) and is_all_listed(market.options, menu)
+  require catalog.lists(market.options) and has_listed_prices(SpecMap.of(menu), market)
   claim any choice: List<Size> {
     catalog.is_choice(choice)
       and choice.size <= menu.size

@@ -1,8 +1,8 @@
 // What a shop asks of its menu, besides a high total.
 import ./market { Market, Option, Price }
 import ./rules {
-  are_valid_categories, are_valid_requirements, fits, keeps, has_amount, has_no_mistake, has_option,
-  is_valid_today, todays_amount,
+  are_valid_categories, are_valid_requirements, fits, is_allowed, has_amount, has_no_mistake,
+  has_option, is_valid_menu, todays_amount,
 }
 
 // An option that has to be on the menu, at this listed price, or else at whichever is best.
@@ -104,7 +104,7 @@ pub spec fn House.fits(self, menu: SpecMap<Text, Price>, market: Market) -> Bool
 }
 
 pub spec fn House.allows(self, menu: SpecMap<Text, Price>, market: Market) -> Bool {
-  keeps(menu, market, @limit, @rules)
+  is_allowed(menu, market, @limit, @rules)
 }
 
 // Whether it's a change from today's menu to offer an option at this price, or at none.
@@ -199,14 +199,14 @@ fn add_members(edit index: Map<Text, Size>, members: [Text], category: Size, lis
 }
 
 fn index_today(today: [(Text, Int)], listed: Listed) -> Map<Text, Int> fails Mistake {
-  claim succeeds == is_valid_today(today, listed.options)
+  claim succeeds == is_valid_menu(listed.options, today)
   claim if succeeds {
     every name: Text { result.get(name) == todays_amount(today, name) }
   }
 
   var index = Map<Text, Int>()
   for at, (name, amount) in today {
-    invariant is_valid_today(today[..at], listed.options)
+    invariant is_valid_menu(listed.options, today[..at])
     invariant every other: Text { index.get(other) == todays_amount(today[..at], other) }
 
     listed.check(name, amount)

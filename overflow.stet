@@ -1,6 +1,6 @@
 // Why no sum of money overflows: nobody brings in more than the market's largest allowed margin.
 import ./market { CustomerType, Market, Price, max_total }
-import ./rules { head_count, is_listed, margin_of }
+import ./rules { has_listed_prices, head_count, margin_of }
 
 // The largest margin that these customers could all pay, with a total that still fits.
 pub spec fn margin_cap(customers: [CustomerType]) -> Int {
@@ -25,10 +25,7 @@ pub spec fn stakes_of(customers: [CustomerType], menu: SpecMap<Text, Price>) -> 
 }
 
 pub proof fn stakes_fit(market: Market, menu: SpecMap<Text, Price>) {
-  require every name: Text {
-    if menu.get(name) is some(price) { is_listed(market.options, name, price) }
-  }
-
+  require has_listed_prices(menu, market)
   claim stakes_of(market.customers, menu) <= max_total
 
   stakes_are_capped(market.customers, menu, margin_cap(market.customers))

@@ -1,9 +1,9 @@
 // Sets a caller's own menu against the one that a search with a budget finds.
 import ./house { House }
-import ./market { Market, Option, Price }
+import ./market { Market, Option }
 import ./picks { Menu }
 import ./promises { is_no_worse, is_true_outcome, report_in }
-import ./rules { changes_to, is_all_listed, offered_from, same_total, total_of }
+import ./rules { changes_to, has_listed_prices, offered_from, same_total, total_of }
 import ./search as searches { can_begin }
 import ./settle { is_start, settle }
 import ./solve { Outcome, Task, longer_solve_is_no_worse }
@@ -13,7 +13,8 @@ import ./trial { Trial }
 // The search isn't told of the menu, since a better start would send it down other branches, which
 // might end at a lower total or a higher ceiling.
 pub fn solve_from(own: Menu, market: Market, task: Task, max_branches: Size) -> Outcome {
-  proved require is_all_listed(market.options, own) and can_begin(task.start, market, task.house)
+  proved require has_listed_prices(SpecMap.of(own), market)
+    and can_begin(task.start, market, task.house)
   claim never panics
   claim is_true_outcome(result, market, task.house.limit, task.house.rules)
   claim is_no_worse(result, task.solve_within(market, max_branches))
@@ -34,7 +35,8 @@ pub fn solve_from(own: Menu, market: Market, task: Task, max_branches: Size) -> 
 // The menu itself, in the market's order, if it's allowed. Otherwise it's what a search with no
 // branches can make of its offers. That doesn't depend on the budget, so more never does worse.
 fn start_from(own: Menu, market: Market, task: Task) -> Menu {
-  proved require is_all_listed(market.options, own) and can_begin(task.start, market, task.house)
+  proved require has_listed_prices(SpecMap.of(own), market)
+    and can_begin(task.start, market, task.house)
   claim never panics
   claim is_start(result, market, task.house)
   claim if task.house.allows(SpecMap.of(own), market) {
@@ -99,7 +101,7 @@ pub proof fn longer_solve_from_is_no_worse(
   fewer: Size,
   more: Size,
 ) {
-  require is_all_listed(market.options, own) and can_begin(task.start, market, task.house)
+  require has_listed_prices(SpecMap.of(own), market) and can_begin(task.start, market, task.house)
   require fewer <= more
   claim is_no_worse(solve_from(own, market, task, more), solve_from(own, market, task, fewer))
 

@@ -6,15 +6,15 @@ import ./nearest { InvalidRules }
 import ./picks { Menu }
 import ./report { Report, has_its_effects, is_credited }
 import ./rules {
-  changes_to, fits, has_no_mistake, is_all_listed, is_ceiling_under, is_impossible, is_in_order,
-  is_settled, is_settled_under, keeps, needs_at_least,
+  changes_to, fits, has_listed_prices, has_no_mistake, is_ceiling_under, is_impossible, is_in_order,
+  is_settled, is_settled_under, is_allowed, needs_at_least,
 }
 import ./solve { Outcome }
 
 // All that's promised about a recommended menu and its report, when there are no house rules.
 pub spec fn is_sound(report: Report, market: Market, limit: Int) -> Bool {
   report.menu.size <= limit
-    and is_all_listed(market.options, report.menu)
+    and has_listed_prices(SpecMap.of(report.menu), market)
     and is_in_order(report.menu, market.options)
     and is_credited(report, market)
     and has_its_effects(report, market)
@@ -23,7 +23,7 @@ pub spec fn is_sound(report: Report, market: Market, limit: Int) -> Bool {
 
 // The same, under any house rules.
 pub spec fn is_sound_under(report: Report, market: Market, limit: Int, rules: HouseRules) -> Bool {
-  keeps(SpecMap.of(report.menu), market, limit, rules)
+  is_allowed(SpecMap.of(report.menu), market, limit, rules)
     and is_in_order(report.menu, market.options)
     and is_credited(report, market)
     and has_its_effects(report, market)

@@ -1,12 +1,12 @@
 // What must never happen to a caller, said with the package's own calls and not its rules' words.
 import ./assortment {
-  HouseRules, InvalidMenu, InvalidRules, Market, Menu, Outcome, best_menu, best_menu_keeping,
+  HouseRules, InvalidMenu, InvalidRules, Market, Menu, best_menu, best_menu_keeping,
   best_menu_keeping_within, best_menu_keeping_within_from, best_menu_within, best_menu_within_from,
   evaluate, menu_of,
 }
 import ./own_menu { longer_solve_from_is_no_worse }
 import ./promises { is_no_worse, report_in }
-import ./rules { is_changed, is_settled, keeps, margin_of, todays_amount }
+import ./rules { is_changed, is_settled, is_allowed, margin_of, todays_amount }
 import ./solve { Task, longer_solve_is_no_worse }
 
 // You can't write a menu that fits and that earns more than you were told is possible.
@@ -101,15 +101,15 @@ pub proof fn no_changes_means_todays_menu(
 ) {
   require rules.max_changes == 0
   claim if best_menu_keeping_within(market, limit, rules, max_branches) returns outcome {
-    (every offer in rules.today { menu_in(outcome).get(offer.0)?.amount == offer.1 })
-      and every name, _ in menu_in(outcome) { rules.today.any(offer => offer.0 == name) }
+    (every offer in rules.today { report_in(outcome).menu.get(offer.0)?.amount == offer.1 })
+      and every name, _ in report_in(outcome).menu { rules.today.any(offer => offer.0 == name) }
   }
 
   if best_menu_keeping_within(market, limit, rules, max_branches) returns outcome {
-    menu = SpecMap.of(menu_in(outcome))
+    menu = SpecMap.of(report_in(outcome).menu)
     count_range(market.options, option => is_changed(option.name, rules, menu))
     prove every offer in rules.today { todays_amount(rules.today, offer.0) == offer.1 }
-    prove every name, _ in menu_in(outcome) { not is_changed(name, rules, menu) }
+    prove every name, _ in report_in(outcome).menu { not is_changed(name, rules, menu) }
   }
 }
 
@@ -138,7 +138,7 @@ pub proof fn your_own_menu_is_matched(
   }
 
   claim if evaluate(market, offers) returns own
-      and keeps(SpecMap.of(own.menu), market, limit, rules) {
+      and is_allowed(SpecMap.of(own.menu), market, limit, rules) {
     if best_menu_keeping_within_from(market, limit, rules, max_branches, offers) returns outcome {
       own.total <= report_in(outcome).total
     }
@@ -232,7 +232,7 @@ pub proof fn nothing_is_sold_at_a_loss(market: Market, limit: Size, max_branches
   }
 
   claim if best_menu_within(market, limit, max_branches) returns outcome {
-    every _, price in menu_in(outcome) { price.margin > 0 }
+    every _, price in report_in(outcome).menu { price.margin > 0 }
   }
 }
 
@@ -243,17 +243,11 @@ pub proof fn your_menus_losses_are_dropped(
   offers: [(Str, Int)],
 ) {
   claim if best_menu_within_from(market, limit, budget, offers) returns outcome {
-    every _, price in menu_in(outcome) { price.margin > 0 }
+    every _, price in report_in(outcome).menu { price.margin > 0 }
   }
 
   if best_menu_within_from(market, limit, budget, offers) returns outcome {
-    settled_has_no_loss(market, limit, menu_in(outcome))
-  }
-}
-
-spec fn menu_in(outcome: Outcome) -> Menu {
-  match outcome {
-    :best(report) | :unfinished(report, _) => report.menu
+    settled_has_no_loss(market, limit, report_in(outcome).menu)
   }
 }
 

@@ -48,20 +48,18 @@ pub spec fn is_listed(options: [Option], name: Text, price: Price) -> Bool {
   any option in options { option.name == name and option.prices.has(price) }
 }
 
-pub spec fn is_all_listed(options: [Option], menu: Map<Text, Price>) -> Bool {
+pub spec fn has_listed_prices(menu: SpecMap<Text, Price>, market: Market) -> Bool {
   every name: Text {
-    if menu.get(name) is some(price) { is_listed(options, name, price) }
+    if menu.get(name) is some(price) { is_listed(market.options, name, price) }
   }
-}
-
-pub spec fn is_allowed(menu: Map<Text, Price>, market: Market, limit: Int) -> Bool {
-  menu.size <= limit and is_all_listed(market.options, menu)
 }
 
 // No menu at all, of listed prices and within the limit, has a higher total than this.
 pub spec fn is_ceiling(total: Int, market: Market, limit: Int) -> Bool {
   every menu: Map<Text, Price> {
-    if is_allowed(menu, market, limit) { total_of(market.customers, SpecMap.of(menu)) <= total }
+    if menu.size <= limit and has_listed_prices(SpecMap.of(menu), market) {
+      total_of(market.customers, SpecMap.of(menu)) <= total
+    }
   }
 }
 
@@ -99,7 +97,7 @@ pub spec fn has_option(options: [Option], name: Text) -> Bool {
 pub spec fn has_no_mistake(rules: HouseRules, options: [Option]) -> Bool {
   are_valid_requirements(rules.required, options)
     and are_valid_categories(rules.categories, options)
-    and is_valid_today(rules.today, options)
+    and is_valid_menu(options, rules.today)
 }
 
 pub spec fn are_valid_requirements(required: [Requirement], options: [Option]) -> Bool {
@@ -118,11 +116,6 @@ pub spec fn are_valid_categories(categories: [Category], options: [Option]) -> B
           and every earlier in 0..at { not categories[earlier].options.has(name) }
       }
   }
-}
-
-pub spec fn is_valid_today(today: [(Text, Int)], options: [Option]) -> Bool {
-  today.all_distinct(offer => offer.0)
-    and every offer in today { has_amount(options, offer.0, offer.1) }
 }
 
 pub spec fn todays_amount(today: [(Text, Int)], name: Text) -> Int? {
@@ -149,12 +142,6 @@ pub spec fn changes_to(menu: SpecMap<Text, Price>, market: Market, rules: HouseR
   market.options.count(option => is_changed(option.name, rules, menu))
 }
 
-pub spec fn has_listed_prices(menu: SpecMap<Text, Price>, market: Market) -> Bool {
-  every name: Text {
-    if menu.get(name) is some(price) { is_listed(market.options, name, price) }
-  }
-}
-
 // The menu would be allowed if any number of changes were.
 pub spec fn fits(
   menu: SpecMap<Text, Price>,
@@ -171,7 +158,7 @@ pub spec fn fits(
 }
 
 // The menu is allowed: it keeps the limit and all the house rules.
-pub spec fn keeps(
+pub spec fn is_allowed(
   menu: SpecMap<Text, Price>,
   market: Market,
   limit: Int,
@@ -184,7 +171,7 @@ pub spec fn keeps(
 // No allowed menu at all has a higher total than this.
 pub spec fn is_ceiling_under(total: Int, market: Market, limit: Int, rules: HouseRules) -> Bool {
   every menu: Map<Text, Price> {
-    if keeps(SpecMap.of(menu), market, limit, rules) {
+    if is_allowed(SpecMap.of(menu), market, limit, rules) {
       total_of(market.customers, SpecMap.of(menu)) <= total
     }
   }
@@ -193,7 +180,7 @@ pub spec fn is_ceiling_under(total: Int, market: Market, limit: Int, rules: Hous
 // If today's menu is allowed, it earns no more than this.
 pub spec fn matches_today(total: Int, market: Market, limit: Int, rules: HouseRules) -> Bool {
   every menu: Map<Text, Price> {
-    if keeps(SpecMap.of(menu), market, limit, rules)
+    if is_allowed(SpecMap.of(menu), market, limit, rules)
         and changes_to(SpecMap.of(menu), market, rules) == 0 {
       total_of(market.customers, SpecMap.of(menu)) <= total
     }
@@ -258,7 +245,11 @@ pub spec fn is_no_better(
 ) -> Bool {
   gain = total_of(market.customers, next) - total_of(market.customers, menu)
   is_undoing = is_changed(name, rules, menu) and not is_changed(name, rules, next)
-  if keeps(next, market, limit, rules) { gain < 0 or (gain == 0 and not is_undoing) } else { true }
+  if is_allowed(next, market, limit, rules) {
+    gain < 0 or (gain == 0 and not is_undoing)
+  } else {
+    true
+  }
 }
 
 // The order of a menu's entries makes no difference to its total.

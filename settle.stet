@@ -7,7 +7,9 @@ import ./picks { Menu }
 import ./promises { is_sound_under }
 import ./report { Report, has_its_effects, is_credited, report_on }
 import ./rounds { chase, sweep }
-import ./rules { is_all_listed, is_in_order, is_no_better, is_settled_under, same_total, total_of }
+import ./rules {
+  has_listed_prices, is_in_order, is_no_better, is_settled_under, same_total, total_of,
+}
 import ./tally { one_change_moves_counts }
 import ./working_menu { WorkingMenu, is_improvement }
 
@@ -84,7 +86,7 @@ pub spec fn is_highest_settled(total: Int, starts: [Menu], market: Market, house
 }
 
 proof fn is_settled_if_nothing_is_worthwhile(report: Report, market: Market, house: House) {
-  require is_all_listed(market.options, report.menu) and has_its_effects(report, market)
+  require has_listed_prices(SpecMap.of(report.menu), market) and has_its_effects(report, market)
   require every effect in report.effects { not is_improvement(effect, report.menu, market, house) }
   claim is_settled_under(SpecMap.of(report.menu), market, house.limit, house.rules)
 

@@ -3,9 +3,7 @@
 import ./house { House }
 import ./market { Market, Option, Price }
 import ./picks { Menu }
-import ./rules {
-  changes_to, has_listed_prices, has_option, is_all_listed, is_changed, is_listed, offered_from,
-}
+import ./rules { changes_to, has_listed_prices, has_option, is_changed, is_listed, offered_from }
 import ./trial { Change, changed }
 
 // How many options a menu has from each category, and how many changes from today's.
@@ -97,7 +95,7 @@ pub fn Tally.permits(
 
 // Whether a menu of listed prices keeps the limit and all the house rules.
 pub fn is_allowed_by(house: House, market: Market, menu: Menu) -> Bool {
-  proved require is_all_listed(market.options, menu)
+  proved require has_listed_prices(SpecMap.of(menu), market)
   claim never panics
   claim result == house.allows(SpecMap.of(menu), market)
 

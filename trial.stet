@@ -2,7 +2,7 @@
 // type would fall back on, so that a change can be valued without going through any ranking.
 part proofs/trial
 
-import ./market { CustomerType, Market, Preference, Price, max_total }
+import ./market { Market, Preference, Price, max_total }
 import ./overflow { stake_of, stakes_fit }
 import ./picks { Menu }
 import ./rankers {
@@ -10,7 +10,8 @@ import ./rankers {
   only_rankers_move, rankers_among, rankers_by_option, ranks,
 }
 import ./rules {
-  has_option, is_all_listed, is_available, is_in_order, is_listed, margin_of, position_of, total_of,
+  has_listed_prices, has_option, is_available, is_in_order, is_listed, margin_of, position_of,
+  total_of,
 }
 
 pub type Change = add(Price) | reprice(Price) | drop
@@ -64,7 +65,7 @@ spec fn is_standing(standing: Standing, ranking: [Preference], menu: SpecMap<Tex
 
 // Nothing that it remembers is out of date.
 pub spec fn Trial.is_valid(self, market: Market) -> Bool {
-  is_all_listed(market.options, @menu)
+  has_listed_prices(SpecMap.of(@menu), market)
     and (every option: Text {
       are_rankers_of(@rankers.get(option) else [], market.customers, market.customers.size, option)
     })
@@ -75,7 +76,7 @@ pub spec fn Trial.is_valid(self, market: Market) -> Bool {
 }
 
 pub fn Trial.new(market: Market, take menu: Menu) -> Trial {
-  proved require is_all_listed(market.options, menu)
+  proved require has_listed_prices(SpecMap.of(menu), market)
   claim never panics
   claim result.is_valid(market) and identical(result.menu, menu)
 
