@@ -5,7 +5,8 @@ pub module
 
 import ./effects
 import ./house as houses
-import ./market as markets { positions_by_name }
+import ./listing { Listing }
+import ./market as markets
 import ./nearest
 import ./own_menu { solve_from }
 import ./picks
@@ -204,16 +205,14 @@ internal fn menu_of(market: Market, offers: [(Str, Int)]) -> Menu fails InvalidM
     result.size == offers.size and every offer in offers { result.get(offer.0)?.amount == offer.1 }
   }
 
-  positions = positions_by_name(market.options)
+  listing = Listing(market)
   var menu = Menu()
   for at, (name, amount) in offers {
     invariant every other: Text {
       menu.has(other) == offers[..at].any(offer => offer.0 == other)
     }
 
-    position = positions.get(name) else fail :not_listed(name, amount)
-    listed = market.options[position].prices.first_where(price => price.amount == amount)
-    price = listed else fail :not_listed(name, amount)
+    price = listing.price_of(name, amount) else fail :not_listed(name, amount)
     if menu.put(name, price) is not none { fail :offered_twice(name) }
   }
 

@@ -1,8 +1,9 @@
 // What a shop asks of its menu, besides a high total.
-import ./market { Market, Option, Price }
+import ./listing { Listing }
+import ./market { Market, Price }
 import ./rules {
-  are_valid_categories, are_valid_requirements, fits, is_allowed, has_amount, has_no_mistake,
-  has_option, is_valid_menu, todays_amount,
+  are_valid_categories, are_valid_requirements, fits, has_amount, has_no_mistake, has_option,
+  is_allowed, is_valid_menu, todays_amount,
 }
 
 // An option that has to be on the menu, at this listed price, or else at whichever is best.
@@ -82,13 +83,13 @@ pub fn House.new(market: Market, limit: Size, rules: HouseRules) -> House fails 
   claim if succeeds { result.limit == limit and result.rules == rules }
   claim if rules == HouseRules {} { succeeds and identical(result, House.of_limit(limit)) }
 
-  listed = Listed(market)
+  listing = Listing(market)
   House {
     limit,
     rules,
-    required: index_required(rules.required, listed),
-    category_of: index_categories(rules.categories, listed),
-    today: index_today(rules.today, listed),
+    required: index_required(rules.required, listing),
+    category_of: index_categories(rules.categories, listing),
+    today: index_today(rules.today, listing),
   }
 }
 
@@ -112,55 +113,41 @@ pub fn House.is_change(self, option: Text, price: Price?) -> Bool {
   price?.amount != @today.get(option)
 }
 
-// A market's options, by name.
-type Listed { options: ProofOnly<List<Option>>, by_name: Map<Text, Option> }
-  claim @options.all_distinct(option => option.name)
-  claim every option in @options { @by_name.get(option.name) == option }
-  claim every name, option in @by_name { option.name == name and @options.has(option) }
-
-fn Listed.new(market: Market) -> Listed {
-  claim never panics
-  claim result.options == market.options
-
-  var by_name = Map<Text, Option>()
-  for option in market.options { by_name[option.name] = option }
-  Listed { options: proof_only(market.options), by_name }
-}
-
-fn Listed.check(self, name: Text, amount: Int?) fails Mistake {
+fn check_listed(name: Text, amount: Int?, listing: Listing) fails Mistake {
   claim succeeds
-    == (has_option(@options, name)
-      and if amount is some(named) { has_amount(@options, name, named) })
+    == (has_option(listing.options, name)
+      and if amount is some(named) { has_amount(listing.options, name, named) })
 
-  option = @by_name.get(name) else fail :unknown_option(name)
-  if amount is some(named) and not option.prices.any(price => price.amount == named) {
+  if not listing.has(name) { fail :unknown_option(name) }
+  if amount is some(named) and listing.price_of(name, named) is none {
     fail :not_listed(name, named)
   }
 }
 
-fn index_required(required: [Requirement], listed: Listed) -> Map<Text, Requirement> fails Mistake {
-  claim succeeds == are_valid_requirements(required, listed.options)
+fn index_required(required: [Requirement], listing: Listing) -> Map<Text, Requirement>
+    fails Mistake {
+  claim succeeds == are_valid_requirements(required, listing.options)
   claim if succeeds { indexes_required(result, required) }
 
   var index = Map<Text, Requirement>()
   for at, each in required {
-    invariant are_valid_requirements(required[..at], listed.options)
+    invariant are_valid_requirements(required[..at], listing.options)
     invariant indexes_required(index, required[..at])
 
-    listed.check(each.option, each.amount)
+    check_listed(each.option, each.amount, listing)
     if index.put(each.option, each) is not none { fail :required_twice(each.option) }
   }
 
   index
 }
 
-fn index_categories(categories: [Category], listed: Listed) -> Map<Text, Size> fails Mistake {
-  claim succeeds == are_valid_categories(categories, listed.options)
+fn index_categories(categories: [Category], listing: Listing) -> Map<Text, Size> fails Mistake {
+  claim succeeds == are_valid_categories(categories, listing.options)
   claim if succeeds { indexes_categories(result, categories) }
 
   var index = Map<Text, Size>(), names = Set<Text>()
   for at, category in categories {
-    invariant are_valid_categories(categories[..at], listed.options)
+    invariant are_valid_categories(categories[..at], listing.options)
     invariant indexes_categories(index, categories[..at])
     invariant every name: Text {
       names.has(name) == categories[..at].any(each => each.name == name)
@@ -168,17 +155,17 @@ fn index_categories(categories: [Category], listed: Listed) -> Map<Text, Size> f
 
     if not names.add(category.name) { fail :repeated_category(category.name) }
     if category.least > category.most { fail :least_above_most(category.name) }
-    add_members(edit index, category.options, at, listed)
+    add_members(edit index, category.options, at, listing)
   }
 
   index
 }
 
-fn add_members(edit index: Map<Text, Size>, members: [Text], category: Size, listed: Listed)
+fn add_members(edit index: Map<Text, Size>, members: [Text], category: Size, listing: Listing)
     fails Mistake {
   claim succeeds
     == (members.all_distinct(name => name) and every name in members {
-      has_option(listed.options, name) and not (old index).has(name)
+      has_option(listing.options, name) and not (old index).has(name)
     })
 
   claim if succeeds {
@@ -193,23 +180,23 @@ fn add_members(edit index: Map<Text, Size>, members: [Text], category: Size, lis
         == if members[..at].has(name) { some(category) } else { (old index).get(name) }
     }
 
-    listed.check(member, none)
+    check_listed(member, none, listing)
     if index.put(member, category) is not none { fail :categorized_twice(member) }
   }
 }
 
-fn index_today(today: [(Text, Int)], listed: Listed) -> Map<Text, Int> fails Mistake {
-  claim succeeds == is_valid_menu(listed.options, today)
+fn index_today(today: [(Text, Int)], listing: Listing) -> Map<Text, Int> fails Mistake {
+  claim succeeds == is_valid_menu(listing.options, today)
   claim if succeeds {
     every name: Text { result.get(name) == todays_amount(today, name) }
   }
 
   var index = Map<Text, Int>()
   for at, (name, amount) in today {
-    invariant is_valid_menu(listed.options, today[..at])
+    invariant is_valid_menu(listing.options, today[..at])
     invariant every other: Text { index.get(other) == todays_amount(today[..at], other) }
 
-    listed.check(name, amount)
+    check_listed(name, amount, listing)
     if index.put(name, amount) is not none { fail :offered_twice(name) }
   }
 

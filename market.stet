@@ -139,12 +139,3 @@ fn largest_margin_in(options: [Option]) -> Int fails InvalidMarket {
 
   largest_margin
 }
-
-pub fn positions_by_name(options: [Option]) -> Map<Text, Int> {
-  claim every option in options { result.has(option.name) }
-  claim every name, at in result { 0 <= at < options.size and options[at].name == name }
-
-  var positions = Map<Text, Int>()
-  for at, option in options { positions[option.name] = at }
-  positions
-}

@@ -1,7 +1,8 @@
 // The two ways in which a round of settling finds more changes, once it has made its best one. Each
 // is given the report that the round began with, and the least gain to make a change for.
 import ./effects { Effect, effect_of }
-import ./market { Market, max_total, positions_by_name }
+import ./listing { Listing }
+import ./market { max_total }
 import ./report { Report, has_its_effects }
 import ./working_menu { WorkingMenu }
 
@@ -38,10 +39,10 @@ pub fn chase(edit working: WorkingMenu, report: Report, bar: Int, take first_mov
 
   // A *lead* is an option to look at. It's kept as a position, by which its misses are counted.
   market = working.market
-  positions = positions_by_name(market.options)
+  listing = Listing(market)
   var misses = List.filled(market.options.size, 0), moved = first_moved
   promising = report.effects.filter(effect => effect.gain >= bar).map(effect => effect.option)
-  var leads = looked_up(promising, positions, proof_only(market))
+  var leads = listing.positions_of(promising)
 
   // An option's effects are next to each other, and one look covers all of its prices.
   leads.dedup()
@@ -56,7 +57,7 @@ pub fn chase(edit working: WorkingMenu, report: Report, bar: Int, take first_mov
 
     if not moved.is_empty() {
       near = working.trial.near_picks_of(market, replace(edit moved, []), chase_reach)
-      leads.append(looked_up(near.keys(), positions, proof_only(market)))
+      leads.append(listing.positions_of(near.keys()))
     }
 
     at = leads.pop() else return
@@ -70,13 +71,4 @@ pub fn chase(edit working: WorkingMenu, report: Report, bar: Int, take first_mov
       misses[at] += 1
     }
   }
-}
-
-fn looked_up(names: [Text], positions: Map<Text, Int>, market: ProofOnly<Market>) -> List<Int> {
-  proved require every name in names { positions.has(name) }
-  proved require every _, at in positions { 0 <= at < market.options.size }
-  claim never panics
-  claim every at in result { 0 <= at < market.options.size }
-
-  names.map(name => positions[name])
 }
