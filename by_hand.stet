@@ -5,7 +5,7 @@ import ./branch { Branch }
 import ./catalog { Catalog }
 import ./house { House }
 import ./quotas { Quota, are_in_catalog, changes_for }
-import ./slack { Good, Slack, are_all_goods, goods_of, is_good }
+import ./slack { Good, Slack, goods_of, has_good_for_each_offer, has_valid_positions }
 
 // Valuing the moves takes a pass over the market. So each pass makes one more move for each
 // `moves_per_extra` that have been made, and a large menu needs only a few hundred passes. That's
@@ -51,7 +51,7 @@ fn Attempt.improve(
   goods: [Good],
   start: [Size],
 ) -> List<Size> {
-  proved require catalog.is_valid() and are_all_goods(goods, catalog, quotas.size + 1)
+  proved require catalog.is_valid() and has_good_for_each_offer(goods, catalog, quotas.size + 1)
   proved require root.is_root() and root.is_valid(catalog) and root.can_add(start, catalog)
   claim never panics
   claim root.can_add(result, catalog)
@@ -59,12 +59,12 @@ fn Attempt.improve(
   var choice = copy start, total = root.total_with(start)
   var made: Size = 0
   for _ in 0..@max_passes {
-    var draft = Draft(choice, root.room, catalog, quotas)
-    var gains = Gains(root, draft.held, catalog)
+    var lineup = Lineup(choice, root.room, catalog, quotas)
+    var gains = Gains(root, lineup.held, catalog)
     if self is :wary { gains.charge_for_spoiling() }
-    moves = draft.moves(gains, goods, proof_only(catalog))
-    count = draft.make_first(moves, 1 + made / @moves_per_extra, proof_only(catalog))
-    next = draft.choice(catalog)
+    moves = lineup.moves(gains, goods, proof_only(catalog))
+    count = lineup.make_first(moves, 1 + made / @moves_per_extra, proof_only(catalog))
+    next = lineup.choice(catalog)
     next_total = root.total_with(next)
     if next_total > total and next.size <= root.room {
       (choice, total) = (next, next_total)
@@ -146,10 +146,10 @@ fn Move.gain_per_change(self) -> F64 { @gain / F64(max(@changes(), 1)) }
 fn Move.growth(self) -> Int { Int(@on is not none) - Int(@off is not none) }
 
 // The offer that each option has, and how the choice has grown since its slack was worked out.
-type Draft { held: List<Size?>, slack: Slack, growth: Growth }
+type Lineup { held: List<Size?>, slack: Slack, growth: Growth }
 data Growth { size: Int = 0, changes: Int = 0, by_category: List<Int> }
 
-spec fn Draft.is_in(self, catalog: Catalog) -> Bool {
+spec fn Lineup.is_in(self, catalog: Catalog) -> Bool {
   catalog.is_valid()
     and @held.size == catalog.by_name.size
     and @growth.by_category.size == @slack.ranges.size
@@ -158,26 +158,26 @@ spec fn Draft.is_in(self, catalog: Catalog) -> Bool {
     }
 }
 
-spec fn Draft.has_grown_at_most(self, moves: Int) -> Bool {
+spec fn Lineup.has_grown_at_most(self, moves: Int) -> Bool {
   -moves <= @growth.size <= moves
     and -2 * moves <= @growth.changes <= 2 * moves
     and every grown in @growth.by_category { -moves <= grown <= moves }
 }
 
 spec fn is_move(move: Move, catalog: Catalog, range_count: Int) -> Bool {
-  (if move.off is some(off) { is_good(off, catalog, range_count) } else { true })
-    and if move.on is some(on) { is_good(on, catalog, range_count) }
+  (if move.off is some(off) { has_valid_positions(off, catalog, range_count) } else { true })
+    and if move.on is some(on) { has_valid_positions(on, catalog, range_count) }
 }
 
 spec fn are_moves(moves: [Move], catalog: Catalog, range_count: Int) -> Bool {
   every move in moves { is_move(move, catalog, range_count) }
 }
 
-spec fn are_goods(goods: [Good], catalog: Catalog, range_count: Int) -> Bool {
-  every good in goods { is_good(good, catalog, range_count) }
+spec fn have_valid_positions(goods: [Good], catalog: Catalog, range_count: Int) -> Bool {
+  every good in goods { has_valid_positions(good, catalog, range_count) }
 }
 
-fn Draft.new(choice: [Size], limit: Size, catalog: Catalog, quotas: [Quota]) -> Draft {
+fn Lineup.new(choice: [Size], limit: Size, catalog: Catalog, quotas: [Quota]) -> Lineup {
   proved require catalog.is_valid() and catalog.is_choice(choice) and choice.size <= limit
   claim never panics
   claim result.is_in(catalog)
@@ -187,22 +187,22 @@ fn Draft.new(choice: [Size], limit: Size, catalog: Catalog, quotas: [Quota]) -> 
   var held = List<Size?>.filled(catalog.option_count(), none)
   for offer in choice { held[catalog.option_of[offer]] = offer }
   slack = Slack(quotas, choice, limit - choice.size)
-  Draft { held, growth: Growth { by_category: List.filled(slack.ranges.size, 0) }, slack }
+  Lineup { held, growth: Growth { by_category: List.filled(slack.ranges.size, 0) }, slack }
 }
 
 // The allowed moves that gain, with the most for each change first. Of the swaps that have no
 // extra, it has just those that pair the best additions with the cheapest drops.
-fn Draft.moves(self, gains: Gains, goods: [Good], catalog: ProofOnly<Catalog>) -> List<Move> {
+fn Lineup.moves(self, gains: Gains, goods: [Good], catalog: ProofOnly<Catalog>) -> List<Move> {
   proved require @is_in(catalog) and @has_grown_at_most(0) and gains.is_among(catalog.offers.size)
-  proved require are_all_goods(goods, catalog, @slack.ranges.size)
+  proved require has_good_for_each_offer(goods, catalog, @slack.ranges.size)
   claim never panics
   claim are_moves(result, catalog, @slack.ranges.size)
 
   var moves = List<Move>()
   var drops = List<Good>(), adds = List<Good>()
   for good in goods {
-    invariant are_goods(drops, catalog, @slack.ranges.size)
-      and are_goods(adds, catalog, @slack.ranges.size)
+    invariant have_valid_positions(drops, catalog, @slack.ranges.size)
+      and have_valid_positions(adds, catalog, @slack.ranges.size)
 
     gain = gains.alone[good.offer]
     held = @held[good.option] else {
@@ -240,7 +240,7 @@ fn Draft.moves(self, gains: Gains, goods: [Good], catalog: ProofOnly<Catalog>) -
 }
 
 // Pairs offers across the categories that can spare or take one, and then within each category.
-fn Draft.likely_swaps(
+fn Lineup.likely_swaps(
   self,
   drops: [Good],
   adds: [Good],
@@ -250,7 +250,8 @@ fn Draft.likely_swaps(
   spec range_count = @slack.ranges.size
 
   proved require catalog.is_valid() and gains.is_among(catalog.offers.size)
-  proved require are_goods(drops, catalog, range_count) and are_goods(adds, catalog, range_count)
+  proved require have_valid_positions(drops, catalog, range_count)
+    and have_valid_positions(adds, catalog, range_count)
   claim never panics
   claim are_moves(result, catalog, range_count)
 
@@ -298,7 +299,7 @@ fn paired(drops: [Good], adds: [Good], gains: Gains) -> List<Move> {
   swaps
 }
 
-fn Draft.permits(self, move: Move, catalog: ProofOnly<Catalog>) -> Bool {
+fn Lineup.permits(self, move: Move, catalog: ProofOnly<Catalog>) -> Bool {
   proved require @is_in(catalog)
     and @has_grown_at_most(1 << 56)
     and is_move(move, catalog, @slack.ranges.size)
@@ -329,7 +330,7 @@ fn Draft.permits(self, move: Move, catalog: ProofOnly<Catalog>) -> Bool {
 }
 
 // Makes the first `most` moves that are still allowed in their turn, and returns how many it made.
-fn Draft.make_first(edit self, moves: [Move], most: Size, catalog: ProofOnly<Catalog>) -> Size {
+fn Lineup.make_first(edit self, moves: [Move], most: Size, catalog: ProofOnly<Catalog>) -> Size {
   proved require @is_in(catalog)
     and @has_grown_at_most(0)
     and are_moves(moves, catalog, @slack.ranges.size)
@@ -360,7 +361,7 @@ fn Draft.make_first(edit self, moves: [Move], most: Size, catalog: ProofOnly<Cat
   made
 }
 
-fn Draft.choice(self, catalog: Catalog) -> List<Size> {
+fn Lineup.choice(self, catalog: Catalog) -> List<Size> {
   proved require @is_in(catalog)
   claim never panics
   claim catalog.is_choice(result)

@@ -97,6 +97,7 @@ fn with_required(market: Market, house: House) -> Menu? {
   menu
 }
 
+// Today's menu with the changes that have been made so far, which may not be allowed yet.
 type Draft { menu: Menu, tally: Tally }
 
 // Returns false if a category can't be brought into its range.

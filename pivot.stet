@@ -6,7 +6,7 @@
 import ./branch { Branch, Place, highest_gain }
 import ./catalog { Catalog }
 import ./quotas { Quota, are_in_catalog }
-import ./slack { Good, Slack, are_all_goods, goods_of }
+import ./slack { Good, Slack, goods_of, has_good_for_each_offer }
 import ./tolls { Quote }
 
 // If changes are scarce, it's the offer that matters most to how they're spent. Failing that, it's
@@ -24,7 +24,7 @@ pub fn pivot_of(branch: Branch, catalog: Catalog, quotas: [Quota], quote: Quote)
   slack = Slack(quotas, branch.included, branch.room)
   prospects = prospects_of(branch, goods, slack, catalog)
   open = goods.filter(good => branch.is_open[good.offer])
-  if not quote.chosen.lean.is_empty() {
+  if not quote.selection.lean.is_empty() {
     pickable = open.filter(good => prospects[good.offer].is_pickable)
     if pivot_for_changes(pickable, quote) is some(offer) { return offer }
   }
@@ -39,14 +39,14 @@ pub fn pivot_of(branch: Branch, catalog: Catalog, quotas: [Quota], quote: Quote)
 // the offer to decide is the change that it wants the most, or else the one of today's that it
 // wants the least. Deciding those uses up changes, and keeping others doesn't.
 fn pivot_for_changes(goods: [Good], quote: Quote) -> Size? {
-  proved require quote.chosen.lean.size == quote.takings.size
+  proved require quote.selection.lean.size == quote.takings.size
   proved require every good in goods { good.offer < quote.takings.size }
   claim never panics
   claim if result is some(offer) {
     any good in goods { good.offer == offer }
   }
 
-  (offered, lean) = (Set.of(quote.chosen.offers), quote.chosen.lean[..])
+  (offered, lean) = (Set.of(quote.selection.offers), quote.selection.lean[..])
   wanted =
     goods.filter(good => good.changes >= 0 and (offered.has(good.offer) or lean[good.offer] > 0.0))
   if wanted.max_by(good => quote.takings[good.offer]) is some(good) { return good.offer }
@@ -58,7 +58,7 @@ data Prospect { is_pickable: Bool = false, gain: F64 = 0.0 }
 
 fn prospects_of(branch: Branch, goods: [Good], slack: Slack, catalog: Catalog) -> List<Prospect> {
   proved require catalog.is_valid() and branch.is_valid(catalog)
-  proved require are_all_goods(goods, catalog, slack.ranges.size)
+  proved require has_good_for_each_offer(goods, catalog, slack.ranges.size)
   claim never panics
   claim result.size == goods.size
 

@@ -267,7 +267,7 @@ fn Search.split(edit self, take branch: Branch, quote: Quote, ceiling: Int) {
     and @is_branch(branch)
     and branch.room > 0
     and quote.is_in(@catalog)
-    and quote.chosen.fees.size == @quotas.size
+    and quote.selection.fees.size == @quotas.size
     and (branch.total <= @best_total or not are_kept(@quotas, branch.included))
   claim never panics
   claim @is_valid() and @keeps_all_of(old self) and @adds_none_above(ceiling, old self)
@@ -277,7 +277,7 @@ fn Search.split(edit self, take branch: Branch, quote: Quote, ceiling: Int) {
     }
   }
 
-  bound = bound_of(branch, @catalog, @quotas, quote.chosen.fees)
+  bound = bound_of(branch, @catalog, @quotas, quote.selection.fees)
   proof bound_covers_branch(self, branch, bound)
   if bound.total <= @best_total { return }
   branch.exclude(proof_only(@catalog), offer => bound.with_offer[offer] <= @best_total)

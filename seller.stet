@@ -9,7 +9,7 @@ import ./branch { Branch }
 import ./catalog { Catalog }
 import ./quotas { Quota, are_in_catalog }
 import ./ranked { RankedOffers }
-import ./slack { Good, Slack, Spare, goods_of, is_good }
+import ./slack { Good, Slack, Spare, goods_of, has_valid_positions }
 
 // The goods are the open offers that it might choose. It needs none if there are no quotas.
 pub type Seller { goods: List<Good>, slack: Slack }
@@ -17,7 +17,7 @@ pub type Seller { goods: List<Good>, slack: Slack }
 pub spec fn Seller.is_in(self, catalog: Catalog) -> Bool {
   catalog.is_valid()
     and @slack.ranges.size >= 1
-    and (every good in @goods { is_good(good, catalog, @slack.ranges.size) })
+    and (every good in @goods { has_valid_positions(good, catalog, @slack.ranges.size) })
     and every at in 0..@goods.size {
       every earlier in 0..at { @goods[earlier].offer < @goods[at].offer }
     }
@@ -32,16 +32,17 @@ pub spec fn Seller.is_for(self, branch: Branch, catalog: Catalog) -> Bool {
 
 pub spec fn Seller.quota_count(self) -> Int { @slack.ranges.size - 1 }
 
-// The seller's offers. If a mix of two menus would take more and keep the quotas on average, `lean`
-// has how far each offer's share in that mix is above its share here. Otherwise it's empty.
-pub data Choice { offers: List<Size>, lean: List<F64> = [], fees: List<F64> = [] }
+// What the seller chooses: some offers, and the fee for each quota. If a mix of two menus would
+// take more and keep the quotas on average, `lean` has how far each offer's share in that mix is
+// above its share here. Otherwise it's empty.
+pub data Selection { offers: List<Size>, lean: List<F64> = [], fees: List<F64> = [] }
 
-pub spec fn Choice.is_among(self, offer_count: Int) -> Bool {
+pub spec fn Selection.is_among(self, offer_count: Int) -> Bool {
   (@lean.is_empty() or @lean.size == offer_count) and every offer in @offers { offer < offer_count }
 }
 
 // What the mix takes.
-pub fn Choice.taken(self, takings: [F64]) -> F64 {
+pub fn Selection.taken(self, takings: [F64]) -> F64 {
   proved require @is_among(takings.size)
   claim never panics
 
@@ -105,20 +106,20 @@ pub fn Seller.has_quotas(self) -> Bool { @slack.has_quotas() }
 
 // The open offers that take the most in tolls, with one price for each option. They keep the quotas
 // if any can.
-pub fn Seller.choose(self, takings: [F64], catalog: Catalog, branch: Branch) -> Choice {
+pub fn Seller.select(self, takings: [F64], catalog: Catalog, branch: Branch) -> Selection {
   proved require @is_for(branch, catalog) and takings.size == catalog.offers.size
   claim never panics
   claim branch.can_add(result.offers, catalog) and result.is_among(takings.size)
   claim result.fees.size == @quota_count()
 
   if not @has_quotas() {
-    return Choice { offers: free_choice(takings, catalog, branch) }
+    return Selection { offers: free_choice(takings, catalog, branch) }
   }
 
   var largest = 1.0
   for good in @goods { largest = max(largest, takings[good.offer].abs()) }
   var over = @sell(takings, 0.0, 4.0 * largest, proof_only(catalog))
-  if over.changes <= @slack.changes { return Choice { offers: over.offers, fees: over.fees } }
+  if over.changes <= @slack.changes { return Selection { offers: over.offers, fees: over.fees } }
 
   // Each try is at the fee that makes these two tie, and replaces one unless nothing beats them.
   var under = @sell(takings, 4.0 * largest, 20.0 * largest, proof_only(catalog))
@@ -138,7 +139,7 @@ pub fn Seller.choose(self, takings: [F64], catalog: Catalog, branch: Branch) -> 
   var lean = List.filled(takings.size, 0.0)
   for offer in over.offers { lean[offer] += share }
   for offer in under.offers { lean[offer] -= share }
-  Choice { offers: under.offers, lean, fees }
+  Selection { offers: under.offers, lean, fees }
 }
 
 // Whether each offer is one of today's that's open. It's none if the changes aren't limited.

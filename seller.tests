@@ -30,9 +30,9 @@ test "the seller's offers keep the quotas, and its mix takes as much as any that
   var rng = random.new(seed)
   Puzzle { catalog, branch, quotas, allowed } = random_puzzle(edit rng)
   takings = catalog.offers.map(_ => 10.0 * rng.normal())
-  most = allowed.map(offers => Choice { offers }.taken(takings)).max() else return
-  chosen = Seller.of_open(branch, catalog, quotas).choose(takings, catalog, branch)
-  expect keeps_quotas(quotas, chosen.offers) and chosen.taken(takings) >= most - 0.001
+  most = allowed.map(offers => Selection { offers }.taken(takings)).max() else return
+  selection = Seller.of_open(branch, catalog, quotas).select(takings, catalog, branch)
+  expect keeps_quotas(quotas, selection.offers) and selection.taken(takings) >= most - 0.001
 }
 
 test "the strict fees show when the quotas can't be kept" (seed: u64) {

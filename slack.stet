@@ -6,21 +6,22 @@ import ./quotas { Kind, Quota, Weight, are_in_catalog }
 // `category` is a position among the quotas, or one past the last if the offer has no category.
 pub data Good { offer: Size, option: Size, category: Size, is_required: Bool, changes: Weight }
 
-// Its positions are all in range.
-pub spec fn is_good(good: Good, catalog: Catalog, range_count: Int) -> Bool {
+pub spec fn has_valid_positions(good: Good, catalog: Catalog, range_count: Int) -> Bool {
   catalog.option_of.get(good.offer) == good.option and good.category < range_count
 }
 
-pub spec fn are_all_goods(goods: [Good], catalog: Catalog, range_count: Int) -> Bool {
-  goods.size == catalog.option_of.size
-    and every at, good in goods { good.offer == at and is_good(good, catalog, range_count) }
+// Each offer's good is at that offer's position in the catalog.
+pub spec fn has_good_for_each_offer(goods: [Good], catalog: Catalog, range_count: Int) -> Bool {
+  goods.size == catalog.option_of.size and every at, good in goods {
+    good.offer == at and has_valid_positions(good, catalog, range_count)
+  }
 }
 
 // There's one for each offer, in the catalog's order.
 pub fn goods_of(catalog: Catalog, quotas: [Quota]) -> List<Good> {
   proved require catalog.is_valid() and are_in_catalog(quotas, catalog)
   claim never panics
-  claim are_all_goods(result, catalog, quotas.size + 1)
+  claim has_good_for_each_offer(result, catalog, quotas.size + 1)
 
   var goods = List.filled_by(catalog.offers.size, offer => Good {
     offer,

@@ -10,7 +10,7 @@ import ./branch {
 import ./catalog { Catalog }
 import ./market { max_total }
 import ./ranked { RankedOffers }
-import ./seller { Choice, Seller }
+import ./seller { Selection, Seller }
 
 // The share of a toll's last move that carries into its next, which damps zigzags.
 const momentum = 0.8
@@ -66,9 +66,9 @@ pub fn tune_tolls(
       invariant takings.size == catalog.offers.size
 
       proof tolls_keep_range(branch, old branch)
-      chosen = seller.choose(takings, catalog, branch)
-      round = compare_choices(edit branch, weights, chosen, takings)
-      if round.gain > best_gain { (best, best_gain) = (chosen.offers, round.gain) }
+      selection = seller.select(takings, catalog, branch)
+      round = compare_wishes(edit branch, weights, selection, takings)
+      if round.gain > best_gain { (best, best_gain) = (selection.offers, round.gain) }
 
       // Totals are whole numbers, so a bound that's less than 1 above the goal is low enough.
       goal = F64(max(total_to_beat - branch.total, best_gain))
@@ -88,20 +88,23 @@ pub fn tune_tolls(
 
 // What each offer takes at a branch's tolls, and what the seller then chooses, with the fees that
 // give the lowest bound. It's empty if there are no quotas, since there are then no fees to set.
-pub data Quote { takings: List<F64>, chosen: Choice }
+pub data Quote { takings: List<F64>, selection: Selection }
 
 pub spec fn Quote.is_in(self, catalog: Catalog) -> Bool {
-  @chosen.lean.is_empty() or @chosen.lean.size == @takings.size == catalog.offers.size
+  @selection.lean.is_empty() or @selection.lean.size == @takings.size == catalog.offers.size
 }
 
 pub fn quote_for(branch: Branch, catalog: Catalog, seller: Seller) -> Quote {
   proved require branch.is_valid(catalog) and seller.is_for(branch, catalog)
   claim never panics
-  claim result.is_in(catalog) and result.chosen.fees.size == seller.quota_count()
+  claim result.is_in(catalog) and result.selection.fees.size == seller.quota_count()
 
-  if not seller.has_quotas() { return Quote { takings: [], chosen: Choice { offers: [] } } }
+  if not seller.has_quotas() {
+    return Quote { takings: [], selection: Selection { offers: [] } }
+  }
+
   takings = takings_of(branch, catalog, place => place.toll)
-  Quote { chosen: seller.choose(takings, catalog, branch), takings }
+  Quote { selection: seller.select(takings, catalog, branch), takings }
 }
 
 fn anchor_to_today(edit branch: Branch, catalog: Catalog, seller: Seller) {
@@ -145,14 +148,14 @@ fn choose_start(edit branch: Branch, catalog: Catalog, seller: Seller, weights: 
   claim branch.is_same_but_for_tolls(old branch)
 
   takings = takings_of(branch, catalog, place => place.toll)
-  chosen = seller.choose(takings, catalog, branch)
-  inherited = compare_choices(edit branch, weights, chosen, takings).bound
+  selection = seller.select(takings, catalog, branch)
+  inherited = compare_wishes(edit branch, weights, selection, takings).bound
 
   var free = 0.0
   for ranking in branch.rankings { free += F64(highest_gain(ranking)) }
 
   full_takings = takings_of(branch, catalog, full_toll)
-  full = seller.choose(full_takings, catalog, branch).taken(full_takings)
+  full = seller.select(full_takings, catalog, branch).taken(full_takings)
 
   if inherited < min(free, full) { return inherited }
   for edit ranking in branch.rankings {
@@ -217,15 +220,20 @@ fn move_tolls(edit branch: Branch, weights: [F64], step: F64, edit takings: [F64
 // really does. `disagreement` is the weighted sum of the drifts' squares.
 data Round { bound: F64, gain: Int, disagreement: F64 }
 
-fn compare_choices(edit branch: Branch, weights: [F64], chosen: Choice, takings: [F64]) -> Round {
+fn compare_wishes(
+  edit branch: Branch,
+  weights: [F64],
+  selection: Selection,
+  takings: [F64],
+) -> Round {
   proved require weights.size == branch.rankings.size and has_offers_below(branch, takings.size)
-  proved require branch.is_in_range() and chosen.is_among(takings.size)
+  proved require branch.is_in_range() and selection.is_among(takings.size)
   claim never panics
   claim branch.is_same_but_for_tolls(old branch)
 
-  var round = Round { bound: chosen.taken(takings), gain: 0, disagreement: 0.0 }
+  var round = Round { bound: selection.taken(takings), gain: 0, disagreement: 0.0 }
   var is_chosen = List.filled(takings.size, false)
-  for offer in chosen.offers { is_chosen[offer] = true }
+  for offer in selection.offers { is_chosen[offer] = true }
 
   for at, edit ranking in branch.rankings {
     invariant -downsides((old branch).rankings[..at])
@@ -234,7 +242,7 @@ fn compare_choices(edit branch: Branch, weights: [F64], chosen: Choice, takings:
 
     proof first_ones_are_in_range(old branch, at)
     round.gain += drift_from_seller(edit ranking, is_chosen)
-    if not chosen.lean.is_empty() { drift_from_lean(edit ranking, chosen.lean) }
+    if not selection.lean.is_empty() { drift_from_lean(edit ranking, selection.lean) }
     round.bound += drift_from_type(edit ranking)
     var squares = 0.0
     for place in ranking { squares += place.drift * place.drift }
