@@ -4,7 +4,7 @@
 import ./branch { Branch }
 import ./catalog { Catalog }
 import ./house { House }
-import ./quotas { Quota, are_in_catalog, changes_for }
+import ./quotas { Quota, Weight, are_in_catalog, changes_for }
 import ./slack { Good, Slack, goods_of, has_good_for_each_offer, has_valid_positions }
 
 // Valuing the moves takes a pass over the market. So each pass makes one more move for each
@@ -34,12 +34,12 @@ pub fn improve_by_hand(
   claim never panics
   claim root.can_add(result, catalog)
 
-  // The quotas count changes only if they're limited, but moves are ranked by them in any case.
-  var goods = goods_of(catalog, quotas)
-  for at, edit good in goods { good.changes = changes_for(catalog.offers[at], house) }
+  goods = goods_of(catalog, quotas)
 
-  plain = Attempt.plain.improve(root, catalog, quotas, goods, start)
-  wary = Attempt.wary.improve(root, catalog, quotas, goods, start)
+  // The quotas count changes only if they're limited, but moves are ranked by them in any case.
+  changes = catalog.offers.map(offer => changes_for(offer, house))
+  plain = Attempt.plain.improve(root, catalog, quotas, goods, changes, start)
+  wary = Attempt.wary.improve(root, catalog, quotas, goods, changes, start)
   if root.total_with(wary) > root.total_with(plain) { wary } else { plain }
 }
 
@@ -49,9 +49,11 @@ fn Attempt.improve(
   catalog: Catalog,
   quotas: [Quota],
   goods: [Good],
+  changes: [Weight],
   start: [Size],
 ) -> List<Size> {
   proved require catalog.is_valid() and has_good_for_each_offer(goods, catalog, quotas.size + 1)
+  proved require changes.size == catalog.offers.size
   proved require root.is_root() and root.is_valid(catalog) and root.can_add(start, catalog)
   claim never panics
   claim root.can_add(result, catalog)
@@ -60,7 +62,7 @@ fn Attempt.improve(
   var made: Size = 0
   for _ in 0..@max_passes {
     var lineup = Lineup(choice, root.room, catalog, quotas)
-    var gains = Gains(root, lineup.held, catalog)
+    var gains = Gains(root, lineup.held, changes, catalog)
     if self is :wary { gains.charge_for_spoiling() }
     moves = lineup.moves(gains, goods, proof_only(catalog))
     count = lineup.make_first(moves, 1 + made / @moves_per_extra, proof_only(catalog))
@@ -82,20 +84,23 @@ fn Attempt.improve(
 
 // What it would gain to put on or take off each offer by itself. A swap gains what its two halves
 // do, plus any extra under (off, on), which comes from the types that pick the one and rank the
-// other.
-data Gains { alone: List<F64>, extra: Map<(Size, Size), F64> }
+// other. `changes` has how many changes from today's menu it takes to put each offer on.
+data Gains { alone: List<F64>, extra: Map<(Size, Size), F64>, changes: [Weight] }
 
 spec fn Gains.is_among(self, offer_count: Int) -> Bool {
-  @alone.size == offer_count
+  @alone.size == @changes.size == offer_count
     and every pair, _ in @extra { pair.0 < offer_count and pair.1 < offer_count }
 }
 
-fn Gains.new(root: Branch, held: [Size?], catalog: Catalog) -> Gains {
+fn Gains.new(root: Branch, held: [Size?], changes: [Weight], catalog: Catalog) -> Gains {
+  from changes
+
+  proved require changes.size == catalog.offers.size
   proved require catalog.is_valid() and root.is_valid(catalog) and held.size == catalog.by_name.size
   claim never panics
   claim result.is_among(catalog.offers.size)
 
-  var gains = Gains { alone: List.filled(catalog.offers.size, 0.0), extra: Map() }
+  var gains = Gains { alone: List.filled(catalog.offers.size, 0.0), extra: Map(), changes }
   for ranking in root.rankings {
     first = ranking.find_where(place => held[place.option] == place.offer) else ranking.size
     pick = ranking.get(first) else {
@@ -139,9 +144,17 @@ fn Gains.swap(self, off: Good, on: Good) -> Move {
   Move { off, on, gain: @alone[off.offer] + @alone[on.offer] + @extra_for(off, on) }
 }
 
-fn Move.changes(self) -> Int { Int(@on?.changes else 0) - (@off?.changes else 0) }
+// A move that uses no changes counts as using one.
+fn Gains.per_change(self, move: Move) -> F64 {
+  proved require if move.on is some(on) { on.offer < @changes.size }
+  proved require if move.off is some(off) { off.offer < @changes.size }
 
-fn Move.gain_per_change(self) -> F64 { @gain / F64(max(@changes(), 1)) }
+  used = Int(move.on.map(on => @changes[on.offer]) else 0)
+  saved = move.off.map(off => @changes[off.offer]) else 0
+  move.gain / F64(max(used - saved, 1))
+}
+
+fn Move.change_load(self) -> Int { Int(@on?.change_load else 0) - (@off?.change_load else 0) }
 
 fn Move.growth(self) -> Int { Int(@on is not none) - Int(@off is not none) }
 
@@ -235,7 +248,7 @@ fn Lineup.moves(self, gains: Gains, goods: [Good], catalog: ProofOnly<Catalog>) 
     if move.gain > 0.0 and @permits(move, catalog) { worthwhile.push(move) }
   }
 
-  worthwhile.sort_by(move => -move.gain_per_change())
+  worthwhile.sort_by(move => -gains.per_change(move))
   worthwhile
 }
 
@@ -277,6 +290,7 @@ spec fn are_swaps_of(swaps: [Move], drops: [Good], adds: [Good]) -> Bool {
 // numbers of changes are paired apart, so that the cheap swaps aren't crowded out.
 fn paired(drops: [Good], adds: [Good], gains: Gains) -> List<Move> {
   proved require every good in drops + adds { good.offer < gains.alone.size }
+  proved require gains.changes.size == gains.alone.size
   claim never panics
   claim are_swaps_of(result, drops, adds)
 
@@ -284,9 +298,9 @@ fn paired(drops: [Good], adds: [Good], gains: Gains) -> List<Move> {
   for saved in -1..2 {
     invariant are_swaps_of(swaps, drops, adds)
 
-    offs = drops.filter(good => good.changes == saved)
+    offs = drops.filter(good => gains.changes[good.offer] == saved)
     for used in -1..2 {
-      var best_last = adds.filter(good => good.changes == used).reversed()
+      var best_last = adds.filter(good => gains.changes[good.offer] == used).reversed()
       for off in offs {
         invariant are_swaps_of(swaps, drops, adds) and every on in best_last { adds.has(on) }
 
@@ -306,7 +320,7 @@ fn Lineup.permits(self, move: Move, catalog: ProofOnly<Catalog>) -> Bool {
   claim never panics
 
   if @growth.size + move.growth() > @slack.room { return false }
-  if @growth.changes + move.changes() > @slack.changes { return false }
+  if @growth.changes + move.change_load() > @slack.changes { return false }
   is_reprice = move.off?.option == move.on?.option
   stays_in_category = move.off?.category == move.on?.category
   if move.off is some(off) {
@@ -346,7 +360,7 @@ fn Lineup.make_first(edit self, moves: [Move], most: Size, catalog: ProofOnly<Ca
 
     made += 1
     @growth.size += move.growth()
-    @growth.changes += move.changes()
+    @growth.changes += move.change_load()
     if move.off is some(off) {
       @held[off.option] = none
       @growth.by_category[off.category] -= 1

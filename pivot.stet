@@ -47,10 +47,11 @@ fn pivot_for_changes(goods: [Good], quote: Quote) -> Size? {
   }
 
   (offered, lean) = (Set.of(quote.selection.offers), quote.selection.lean[..])
-  wanted =
-    goods.filter(good => good.changes >= 0 and (offered.has(good.offer) or lean[good.offer] > 0.0))
+  wanted = goods.filter(
+    good => good.change_load >= 0 and (offered.has(good.offer) or lean[good.offer] > 0.0)
+  )
   if wanted.max_by(good => quote.takings[good.offer]) is some(good) { return good.offer }
-  goods.filter(good => good.changes < 0).min_by(good => quote.takings[good.offer])?.offer
+  goods.filter(good => good.change_load < 0).min_by(good => quote.takings[good.offer])?.offer
 }
 
 // Whether any type could pick an offer, and the most that those types could gain.
@@ -106,7 +107,7 @@ fn Leeway.shift(edit self, good: Good, step: F64) {
   before = @prices[good.option]
   @prices[good.option] += step
   if before == 0.0 or before + step == 0.0 { @options[good.category] += step }
-  if good.changes < 0 { @changes += step }
+  if good.change_load < 0 { @changes += step }
 }
 
 // How many of a ranking's places could be picked. To get past a place, a type needs a menu without

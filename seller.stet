@@ -148,9 +148,9 @@ pub fn Seller.todays_offers(self, catalog: Catalog) -> List<Bool>? {
   claim never panics
   claim if result is some(is_todays) { is_todays.size == catalog.offers.size }
 
-  if not @goods.any(good => good.changes < 0) { return none }
+  if not @goods.any(good => good.change_load < 0) { return none }
   var is_todays = List.filled(catalog.offers.size, false)
-  for good in @goods { is_todays[good.offer] = good.changes < 0 }
+  for good in @goods { is_todays[good.offer] = good.change_load < 0 }
   is_todays
 }
 
@@ -209,7 +209,7 @@ fn Seller.sell(
 
   for bid in winners {
     sale.takings += takings[bid.good.offer]
-    sale.changes += bid.good.changes
+    sale.changes += bid.good.change_load
   }
 
   sale
@@ -266,7 +266,7 @@ fn Seller.best_bids(
     }
 
     net = takings[good.offer]
-      - change_fee * F64(good.changes)
+      - change_fee * F64(good.change_load)
       + if good.is_required { bonus } else { 0.0 }
     if edit bids.last() is some(rival) and rival.good.option == good.option {
       if net > rival.net { rival = Bid { good, net } }

@@ -4,7 +4,8 @@ import ./catalog { Catalog }
 import ./quotas { Kind, Quota, Weight, are_in_catalog }
 
 // `category` is a position among the quotas, or one past the last if the offer has no category.
-pub data Good { offer: Size, option: Size, category: Size, is_required: Bool, changes: Weight }
+// `change_load` is the offer's weight in the quota of changes, or 0 if the changes aren't limited.
+pub data Good { offer: Size, option: Size, category: Size, is_required: Bool, change_load: Weight }
 
 pub spec fn has_valid_positions(good: Good, catalog: Catalog, range_count: Int) -> Bool {
   catalog.option_of.get(good.offer) == good.option and good.category < range_count
@@ -28,7 +29,7 @@ pub fn goods_of(catalog: Catalog, quotas: [Quota]) -> List<Good> {
     option: catalog.option_of[offer],
     category: quotas.size,
     is_required: false,
-    changes: 0,
+    change_load: 0,
   })
 
   for at, quota in quotas {
@@ -37,7 +38,7 @@ pub fn goods_of(catalog: Catalog, quotas: [Quota]) -> List<Good> {
       match quota.kind {
         :requirement => good.is_required = true
         :category => good.category = at
-        :changes => good.changes = term.weight
+        :changes => good.change_load = term.weight
       }
     }
   }
@@ -81,5 +82,5 @@ pub fn Slack.has_quotas(self) -> Bool { @ranges.size > 1 }
 pub fn Slack.may_need(self, good: Good) -> Bool {
   proved require good.category < @ranges.size
 
-  good.is_required or good.changes < 0 or @ranges[good.category].least > 0
+  good.is_required or good.change_load < 0 or @ranges[good.category].least > 0
 }
