@@ -84,6 +84,10 @@ fn prospects_of(branch: Branch, goods: [Good], slack: Slack, catalog: Catalog) -
 
 // What's still open: each option's prices, each category's options beyond its least, and the
 // changes that would be to spare if all of today's offers were kept.
+//
+// These are whole counts, kept in floats so that there's no overflow to rule out: offers with no
+// category have the lowest Int as their least. Comparing them with 0.0 is still exact, since floats
+// are exact up to 2^53, and there are too few offers to bring a larger count near 0.
 type Leeway { prices: List<F64>, options: List<F64>, changes: F64 }
 
 spec fn Leeway.has(self, good: Good) -> Bool {

@@ -11,6 +11,10 @@ import ./quotas { Quota, are_in_catalog }
 import ./ranked { RankedOffers }
 import ./slack { Good, Slack, Spare, goods_of, has_valid_positions }
 
+// An amount that outweighs the difference between any two that are up to this size, ignoring signs.
+// Twice the size would only tie with it, so this is twice as much again, which rounding can't undo.
+fn outweighing(size: F64) -> F64 { 4.0 * size }
+
 // The goods are the open offers that it might choose. It needs none if there are no quotas.
 pub type Seller { goods: List<Good>, slack: Slack }
 
@@ -118,18 +122,21 @@ pub fn Seller.select(self, takings: [F64], catalog: Catalog, branch: Branch) -> 
 
   var largest = 1.0
   for good in @goods { largest = max(largest, takings[good.offer].abs()) }
-  var over = @sell(takings, 0.0, 4.0 * largest, proof_only(catalog))
+  var over = @sell(takings, 0.0, outweighing(largest), proof_only(catalog))
   if over.changes <= @slack.changes { return Selection { offers: over.offers, fees: over.fees } }
 
-  // Each try is at the fee that makes these two tie, and replaces one unless nothing beats them.
-  var under = @sell(takings, 4.0 * largest, 20.0 * largest, proof_only(catalog))
+  // At this fee no takings are worth a change, so the sale makes as few as the other quotas allow.
+  top_fee = outweighing(largest)
+  var under = @sell(takings, top_fee, outweighing(largest + top_fee), proof_only(catalog))
   var fees = copy under.fees
+
+  // Each try is at the fee that makes these two tie, and replaces one unless nothing beats them.
   while under.changes <= @slack.changes {
     invariant @can_sell(under.offers, catalog) and @can_sell(over.offers, catalog)
     decreases over.changes - under.changes
 
     fee = (over.takings - under.takings) / F64(over.changes - under.changes)
-    sale = @sell(takings, fee, 4.0 * (largest + fee), proof_only(catalog))
+    sale = @sell(takings, fee, outweighing(largest + fee), proof_only(catalog))
     fees = copy sale.fees
     if not (under.changes < sale.changes < over.changes) { break }
     if sale.changes <= @slack.changes { under = sale } else { over = sale }
@@ -162,12 +169,10 @@ pub fn Seller.strict_fees(self, catalog: Catalog) -> List<F64> {
   claim result.size == @quota_count()
 
   change_fee = if @slack.changes < @goods.size { 1.0 } else { 0.0 }
-  @sell(
-    List.filled(catalog.offers.size, 0.0),
-    change_fee,
-    4.0 * F64(@goods.size + 1),
-    proof_only(catalog),
-  ).fees
+
+  // Breaking another quota has to cost more than the fees for all the changes together.
+  bonus = outweighing(F64(@goods.size + 1))
+  @sell(List.filled(catalog.offers.size, 0.0), change_fee, bonus, proof_only(catalog)).fees
 }
 
 // The best offers at one fee for a change, with what they take and the changes that they make.
@@ -187,7 +192,7 @@ spec fn Seller.are_bids(self, bids: [Bid]) -> Bool {
 }
 
 // The bonus goes to each offer that a requirement or a least needs, and has to outweigh any
-// takings.
+// takings and the fee for a change together.
 fn Seller.sell(
   self,
   takings: [F64],
@@ -291,8 +296,9 @@ fn Seller.fees_for(self, winners: [Bid], change_fee: F64, bonus: F64) -> List<F6
     0.0
   }
 
+  // Until a category has a winner, its weakest is above every bid, even one that has the bonus.
+  var weakest = List.filled(@slack.ranges.size, outweighing(bonus))
   var sizes = List.filled(@slack.ranges.size, 0)
-  var weakest = List.filled(@slack.ranges.size, 4.0 * bonus)
   for bid in winners {
     sizes[bid.good.category] += 1
     weakest[bid.good.category] = min(weakest[bid.good.category], bid.net)
