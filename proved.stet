@@ -1,4 +1,5 @@
-// What must never happen to a caller, said with the package's own calls and not its rules' words.
+// What must never happen to a caller. Each claim makes the package's own calls, and most of them
+// compare one call's answer with another's.
 import ./assortment {
   HouseRules, InvalidMenu, InvalidRules, Market, Menu, best_menu, best_menu_keeping,
   best_menu_keeping_within, best_menu_keeping_within_from, best_menu_within, best_menu_within_from,

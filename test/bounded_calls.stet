@@ -1,5 +1,5 @@
 // Only branching may take long. Whatever a market's shape, a report costs a few passes over it, and
-// a search with a tiny budget costs a few hundred. Each limit is several times the worst seen.
+// a search with a tiny budget costs a few hundred. Each limit is several times what's needed.
 import assortment { Market, best_menu_within, evaluate }
 import random
 import /bench/made_up { Shape, made_up_market }

@@ -1,5 +1,5 @@
-// On the README's unfinished benchmarks, totals never fall as the budget grows, and not because the
-// menus are poor. Each floor is 0.5% under what the search earned before it promised that.
+// On three markets that are too hard to finish, totals never fall as the budget grows. They also
+// have to reach a floor, or a search that always gave a poor menu would pass.
 import assortment { best_menu_within }
 import /bench/made_up { Shape, made_up_market }
 import ./helpers/answers { report_of }

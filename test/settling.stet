@@ -5,7 +5,7 @@ import ./helpers/answers { report_of }
 import ./helpers/markets { names_of, option, ranks, rungs }
 import ./helpers/timing { is_in_time, time_of }
 
-// The most that's been seen is about 40.
+// The slowest of these markets needs about 40.
 const reports_allowed = 250
 
 fn settles_in_time(name: Text, market: Market, limit: Size, own: [Option]) -> Bool {

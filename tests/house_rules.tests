@@ -1,4 +1,4 @@
-// The cases that house rules were asked for with, and a comparison with trying every menu.
+// Worked cases of house rules, and a comparison with trying every menu.
 import assortment {
   HouseRules, InvalidRules, Market, Price, Report, Requirement, best_menu, best_menu_keeping,
   best_menu_keeping_within, best_menu_within, evaluate,

@@ -1,4 +1,4 @@
-// The cases that handing in a menu was asked for with, and a comparison with trying every menu.
+// Worked cases of handing in a menu, and a comparison with trying every menu.
 import assortment {
   HouseRules, InvalidMenu, InvalidRules, Market, Menu, Outcome, Report, Requirement,
   best_menu_keeping_within, best_menu_keeping_within_from, best_menu_within, best_menu_within_from,
