@@ -299,6 +299,7 @@ fn paired(drops: [Good], adds: [Good], gains: Gains) -> List<Move> {
     invariant are_swaps_of(swaps, drops, adds)
 
     offs = drops.filter(good => gains.changes[good.offer] == saved)
+    if offs.is_empty() { continue }
     for used in -1..2 {
       var best_last = adds.filter(good => gains.changes[good.offer] == used).reversed()
       for off in offs {

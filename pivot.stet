@@ -13,7 +13,7 @@ import ./tolls { Quote }
 // the one that could gain the most, or else one that the rules need. It's none if no offer is open.
 pub fn pivot_of(branch: Branch, catalog: Catalog, quotas: [Quota], quote: Quote) -> Size? {
   proved require catalog.is_valid() and branch.is_valid(catalog)
-  proved require are_in_catalog(quotas, catalog) and quote.is_in(catalog)
+  proved require are_in_catalog(quotas, catalog) and quote.is_among(catalog.offers.size)
   claim never panics
   claim match result {
     some(offer) => branch.is_open.get(offer) == true
@@ -23,35 +23,40 @@ pub fn pivot_of(branch: Branch, catalog: Catalog, quotas: [Quota], quote: Quote)
   goods = goods_of(catalog, quotas)
   slack = Slack(quotas, branch.included, branch.room)
   prospects = prospects_of(branch, goods, slack, catalog)
-  open = goods.filter(good => branch.is_open[good.offer])
-  if not quote.selection.lean.is_empty() {
-    pickable = open.filter(good => prospects[good.offer].is_pickable)
-    if pivot_for_changes(pickable, quote) is some(offer) { return offer }
-  }
+  if pivot_for_changes(goods, prospects, quote) is some(offer) { return offer }
 
-  open.max_by(good => {
-    prospect = prospects[good.offer]
-    (prospect.gain, prospect.is_pickable, slack.may_need(good))
-  })?.offer
+  goods
+    .filter(good => branch.is_open[good.offer])
+    .max_by(good => {
+      prospect = prospects[good.offer]
+      (prospect.gain, prospect.is_pickable, slack.may_need(good))
+    })?.offer
 }
 
 // The seller leans toward a second menu only if it would like more changes than it may make. Then
 // the offer to decide is the change that it wants the most, or else the one of today's that it
 // wants the least. Deciding those uses up changes, and keeping others doesn't.
-fn pivot_for_changes(goods: [Good], quote: Quote) -> Size? {
-  proved require quote.selection.lean.size == quote.takings.size
-  proved require every good in goods { good.offer < quote.takings.size }
+fn pivot_for_changes(goods: [Good], prospects: [Prospect], quote: Quote) -> Size? {
+  proved require every good in goods { good.offer < prospects.size }
+  proved require quote.is_among(prospects.size)
   claim never panics
-  claim if result is some(offer) {
-    any good in goods { good.offer == offer }
+  claim if result is some(offer) { offer < prospects.size and prospects[offer].is_pickable }
+
+  Quote { takings, selection } = quote
+  if selection.lean.is_empty() { return none }
+
+  offered = Set.of(selection.offers)
+  var wanted = List<Size>(), todays = List<Size>()
+  for good in goods {
+    if not prospects[good.offer].is_pickable { continue }
+    if good.change_load < 0 {
+      todays.push(good.offer)
+    } else if offered.has(good.offer) or selection.lean[good.offer] > 0.0 {
+      wanted.push(good.offer)
+    }
   }
 
-  (offered, lean) = (Set.of(quote.selection.offers), quote.selection.lean[..])
-  wanted = goods.filter(
-    good => good.change_load >= 0 and (offered.has(good.offer) or lean[good.offer] > 0.0)
-  )
-  if wanted.max_by(good => quote.takings[good.offer]) is some(good) { return good.offer }
-  goods.filter(good => good.change_load < 0).min_by(good => quote.takings[good.offer])?.offer
+  wanted.max_by(offer => takings[offer]) else todays.min_by(offer => takings[offer])
 }
 
 // Whether any type could pick an offer, and the most that those types could gain.
@@ -62,6 +67,7 @@ fn prospects_of(branch: Branch, goods: [Good], slack: Slack, catalog: Catalog) -
   proved require has_good_for_each_offer(goods, catalog, slack.ranges.size)
   claim never panics
   claim result.size == goods.size
+  claim every offer, prospect in result { not prospect.is_pickable or branch.is_open[offer] }
 
   var leeway = Leeway(slack, catalog.option_count())
   for good in goods {

@@ -266,7 +266,7 @@ fn Search.split(edit self, take branch: Branch, quote: Quote, ceiling: Int) {
   proved require @is_valid()
     and @is_branch(branch)
     and branch.room > 0
-    and quote.is_in(@catalog)
+    and quote.is_among(@catalog.offers.size)
     and quote.selection.fees.size == @quotas.size
     and (branch.total <= @best_total or not are_kept(@quotas, branch.included))
   claim never panics

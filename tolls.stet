@@ -90,14 +90,14 @@ pub fn tune_tolls(
 // give the lowest bound. It's empty if there are no quotas, since there are then no fees to set.
 pub data Quote { takings: List<F64>, selection: Selection }
 
-pub spec fn Quote.is_in(self, catalog: Catalog) -> Bool {
-  @selection.lean.is_empty() or @selection.lean.size == @takings.size == catalog.offers.size
+pub spec fn Quote.is_among(self, offer_count: Int) -> Bool {
+  @selection.lean.is_empty() or @selection.lean.size == @takings.size == offer_count
 }
 
 pub fn quote_for(branch: Branch, catalog: Catalog, seller: Seller) -> Quote {
   proved require branch.is_valid(catalog) and seller.is_for(branch, catalog)
   claim never panics
-  claim result.is_in(catalog) and result.selection.fees.size == seller.quota_count()
+  claim result.is_among(catalog.offers.size) and result.selection.fees.size == seller.quota_count()
 
   if not seller.has_quotas() {
     return Quote { takings: [], selection: Selection { offers: [] } }
