@@ -1,9 +1,11 @@
 # assortment
 
-Chooses which options to offer, and at which listed prices, when each customer takes their favorite available option and adding one can steal from another. It returns the menu, who picks what, and the effect of adding, dropping or repricing each option. You can also give it [house rules](#house-rules) to keep, and hand a short search [a menu that you already have](#handing-in-a-menu).
+This package chooses which options to offer, and at which prices, to earn the most. Each customer takes their favorite of what's on offer, so adding a cheap option can lose money by drawing people away from a better one.
 
-## Using it
-Add this folder to your project with `stet add DIR shop/assortment`.
+You give it your options with their possible prices, your types of customer with their rankings, and a limit on how many options to show. It returns the best menu, who picks what, and the effect of adding, dropping or repricing each option.
+
+## Getting the best menu
+Add this folder to your project with `stet add DIR shop/assortment`, and then run this program.
 
 ```stet
 import shop/assortment { CustomerType, Market, Option, Preference, Price }
@@ -34,27 +36,52 @@ drip: -12000
 ```
 demo/main.stet is a fuller program, with several prices and customers who mind them.
 
-**Money** is a whole number of any one unit, such as cents. A margin is what one sale earns, and a total is a sum of margins.
+**Money** is a whole number of any one unit, such as cents. A margin is what one sale earns, and a total is a sum of margins. To maximize revenue instead, give each price as its own margin.
 
 **A ranking** starts with the favorite, and its customers buy nothing that it leaves out. A `Preference` with a `min_price` or a `max_price` counts only while its option's price is in that range, ends included. An option may appear more than once, so "a latte up to 400, or else drip, or else a latte at any price" is three preferences.
 
-| Call | What it does |
-|-|-|
-| `Market(options, customers)` | Checks your data. It fails with an `InvalidMarket` for a repeated option or price, an unknown option, a backward price range, a negative count, or numbers too large to total. |
-| `best_menu(market, limit)` | Returns a `Report` on the menu with the highest total among those with at most `limit` options. |
-| `best_menu_within(market, limit, max_branches)` | The same, but it cuts the search short. It returns `:best(report)`, or `:unfinished(report, ceiling)` if a better menu may exist. None earns more than the ceiling. Raising `max_branches` never lowers the total or raises the ceiling. |
-| `best_menu_keeping(market, limit, rules)` | Like `best_menu`, among the menus that also keep your `HouseRules`. It fails with an `InvalidRules` if they have a mistake or can't be kept. |
-| `best_menu_keeping_within(market, limit, rules, max_branches)` | Like `best_menu_within`, with house rules and the same refusals. |
-| `best_menu_within_from(market, limit, max_branches, offers)` | Like `best_menu_within`, but it's also handed a menu of your own. It fails with an `InvalidMenu` as `evaluate` does. |
-| `best_menu_keeping_within_from(market, limit, rules, max_branches, offers)` | The same, with house rules. It fails with an `InvalidRules`, or else with an `InvalidMenu`. |
-| `evaluate(market, [("latte", 500)])` | Returns a `Report` on a menu of your own. It fails with an `InvalidMenu` for an unlisted price or a repeated option. |
+**`Market`** checks your data. It fails with an `InvalidMarket` for a repeated option or price, an unknown option, a backward price range, a negative count, or numbers too large to total.
 
-| A `Report` has | Which is |
-|-|-|
-| `menu` | A Map from each offered option's name to its `Price`. |
-| `total` | What the menu earns. |
-| `picks` | For each customer type, in order: its `offer`, or none, and what's `earned` from it. |
-| `effects` | For each listed price of each option, in order: a `change`, which is `:add(price)`, `:reprice(price)` or `:drop`, and its `gain` to the total. Additions are listed even when the menu is full, so a positive gain there is the least that one more slot would bring. Choosing the whole menu again may bring more. |
+**The limit** is a most, so the menu may be shorter, or even empty.
+
+**A `Report`** has four fields:
+- `menu` maps each offered option's name to its `Price`.
+- `total` is what the menu earns.
+- `picks` has each customer type's `offer`, if any, and what's `earned` from it.
+- `effects` has an entry for each listed price. Its `change` is `:add(price)`, `:reprice(price)` or `:drop`, and its `gain` is what that would do to the total. Additions are listed even when the menu is full. A positive gain there is the least that one more slot would bring, since choosing the whole menu again may bring more.
+
+## Which call to use
+| You want | Without house rules | With [house rules](#house-rules) |
+|-|-|-|
+| The best menu, however long it takes | `best_menu(market, limit)` | `best_menu_keeping(market, limit, rules)` |
+| A good menu within [a budget](#when-to-give-a-budget) | `best_menu_within(market, limit, max_branches)` | `best_menu_keeping_within(market, limit, rules, max_branches)` |
+| The same, set against [a menu that you have](#handing-in-a-menu) | `best_menu_within_from(market, limit, max_branches, offers)` | `best_menu_keeping_within_from(market, limit, rules, max_branches, offers)` |
+
+The first row returns a `Report`. The others return an `Outcome`, which is `:best(report)`, or `:unfinished(report, ceiling)` if a better menu may exist. No menu earns more than the ceiling.
+
+For a report on a menu of your own, with no search, call `evaluate(market, [("latte", 500)])`. It fails with an `InvalidMenu`, which names the option, if an option is unknown, is repeated or has an unlisted price.
+
+## When to give a budget
+The *budget*, `max_branches`, is how many branches the search may visit. The problem is NP-hard, and **without a budget a search can take exponential time, and never gives up.** So give one for data that you don't control, and wherever you can't wait. Raising it never gets you a worse answer.
+
+With 3 prices each, 30 options take about a second to solve, and 50 take about 20 seconds. With 1,000 options, a budget of 100 comes within 3% of its ceiling in about 2 seconds. [bench/README.md](bench/README.md) has more measurements.
+
+Without a budget, any of these can take minutes or far longer:
+- About 50 or more options compete.
+- Three or more options have hundreds of prices each, or ten have dozens.
+- As few as 25 options are so alike that a great many menus tie or nearly tie.
+- **There's a `max_changes`, even on a market of 40 options that's quick without it.** An odd number is often slower than the next even one, and long rankings are much slower.
+
+A budget limits the number of branches, and not the time:
+- A branch takes longer the more prices the types would accept, and up to several times as long under house rules.
+- Options that nobody ranks, or that any one house rule keeps every type from reaching, add little time, unless thousands of them are on today's menu with a `max_changes`. Then 2,000 can turn 0.2 seconds into 3.
+- Under house rules, the search first improves the allowed menu that's nearest to today's, as you would by hand. That takes up to 440 passes over the market, which is about a minute for 100,000 options and as many types, and up to 10 seconds for 1,000 types that each rank 2,000.
+- Even with a budget of 0, each menu that was ever the search's best is then improved until no single change helps. On the markets that are tested, a budget of 0 costs at most about 40 calls of `evaluate`. But a long chain of changes can take a pass over the market for each, if each one sets off another far up the same rankings.
+
+## How much memory to allow
+Count the prices that each type would accept, and add them up over all the types. **For a whole call, with its market, allow 3 GB for ten million of those,** plus 1 KB for each listed price and each type. For example, 50,000 types that each accept 20 prices of 10 options make ten million.
+
+Allow more if the limit and the budget are both in the thousands. For each option that it has put on a menu, a search keeps a bit for each listed price, and up to 8 bytes for each option on that menu.
 
 ## House rules
 This cafe has to keep drip coffee and offer a cold drink, and can make only a few changes to today's menu.
@@ -110,153 +137,82 @@ Today's menu has no cold drink, so the first change goes to that. The second win
 2: latte at 400, drip at 200, soda at 150 earns 15000
 ```
 
-| `HouseRules` may have | Which is |
-|-|-|
-| `required` | Options that must be on the menu, even at a loss. A `Requirement` with an `amount` fixes the price, and one without leaves it to the search. |
-| `categories` | For each `Category`, its `options` and the `least` and `most` of them to offer, ends included. An option is in one category at most. |
-| `today` | Today's menu, as names and prices. It may break the other rules. If you leave it out, it's empty. |
-| `max_changes` | The most changes from today's menu. Adding, dropping or repricing an option is one change, so a swap is two. |
+Each part of `HouseRules` may be left out:
+- `required` has the options that must be on the menu, even at a loss. A `Requirement` with an `amount` fixes the price, and one without leaves it to the search.
+- `categories` gives the `least` and `most` to offer from each `Category`, ends included. An option is in one category at most.
+- `today` is today's menu, which may break the other rules. If you leave it out, it's empty.
+- `max_changes` is the most changes from today's menu. Adding, dropping or repricing an option is one change, so a swap is two.
 
-A menu is **allowed** if it keeps the limit and all the rules, and "the best" and a ceiling then speak of allowed menus. A total or a ceiling may be negative, and the best menu may have prices that lose money. The report still has an effect for every listed price, even where the rules forbid that change, so it shows what a rule costs.
+A menu is **allowed** if it keeps the limit and all the rules, and "the best" and a ceiling speak only of allowed menus. Under house rules a total or a ceiling may be negative, and the best menu may have prices that lose money. The report has an effect even for a change that the rules forbid, so it shows what a rule costs.
 
-| An `InvalidRules` is | When |
-|-|-|
-| `:mistake(mistake)` | The rules name an unknown option or an unlisted price, or have an option twice in `required`, in `today` or among the categories. Or two categories have one name, or one has a least above its most. The `Mistake` says which, and names the option or category. |
-| `:too_few_changes(fewest)` | No menu is allowed, but one would be if `max_changes` were `fewest`. |
-| `:impossible` | No menu is allowed, and no number of changes would help. |
+Rules are refused with an `InvalidRules`, which has three cases:
+- `:mistake(mistake)` names an option or a category that's at fault. The rules may name an unknown option or an unlisted price, or have an option twice in `required`, in `today` or among the categories. Or two categories have one name, or one has a least above its most.
+- `:too_few_changes(fewest)` means that no menu is allowed, but one would be if `max_changes` were `fewest`.
+- `:impossible` means that no menu is allowed, and no number of changes would help.
 
 ## Handing in a menu
-A short search may recommend a worse menu than one that you already have. Hand yours in, as names and prices in any order. If it keeps your limit and any house rules, the answer earns at least as much in the market that you give now, whatever the budget.
+A short search may recommend a worse menu than one that you already have. So hand yours in, as names and prices in any order, as in `best_menu_within_from(market, 3, 100, [("latte", 500), ("tea", 250)])`. For an earlier report's menu, pass `report.menu.map((name, price) => (name[..], price.amount))`.
 
-```stet
-import shop/assortment { CustomerType, Market, Option, Outcome, Preference, Price }
-
-fn ranks(count: Int, names: [Str]) -> CustomerType {
-  CustomerType { name: names.join(">"), count, ranking: names.map(option => Preference { option }) }
-}
-
-fn show(outcome: Outcome) {
-  (:best(report) | :unfinished(report, _)) = outcome
-  Console.print("{report.menu.keys().join(", ")} earns {report.total}")
-}
-
-fn main() {
-  margins = [("drip", 3), ("latte", 5), ("mocha", 7), ("tea", 8)]
-  options = margins.map(((name, margin)) => Option { name, prices: [Price { amount: 10, margin }] })
-  market = Market(options, [
-    ranks(1, ["tea"]),
-    ranks(2, ["drip"]),
-    ranks(4, ["drip", "mocha"]),
-    ranks(6, ["drip", "latte"]),
-  ])
-
-  show(assortment.best_menu_within(market, 3, 0))
-  show(assortment.best_menu_within_from(market, 3, 0, [("mocha", 10), ("latte", 10)]))
-}
-```
-With no branches, the search falls for drip. Your menu earns 58, and is improved as well:
-```text
-drip, tea earns 44
-latte, mocha, tea earns 66
-```
-To hand in an earlier report's menu, pass `report.menu.map((name, price) => (name[..], price.amount))`.
-
-- Handing in a menu never gives a lower total or a higher ceiling than the same budget gives without it. It may be empty.
-- It isn't today's menu, so differing from it is no change.
-- An unknown option, an unlisted price or an option twice is refused with an `InvalidMenu`, which names the option. Under house rules, tell that from an `InvalidRules` with `catch e { match e { InvalidMenu(menu) => …; InvalidRules(rules) => … } }`. If both are at fault, you get the `InvalidRules`.
-- **If your menu is over the limit or breaks a house rule, the answer may earn less than it does,** since the answer always keeps them. Such a menu isn't refused. A good allowed menu is made from its offers, and stands in for it.
-
-## Speed
-The search branches on including each option at each price, and bounds what every type could still bring in. The problem is NP-hard, so **`best_menu` can take exponential time.** Use `best_menu_within` on data that you don't control, and wherever you can't wait. Any of these can take minutes or far longer:
-- About 50 or more competing options.
-- Three or more options with hundreds of prices each, or ten with dozens.
-- As few as 25 options, if they're so alike that a great many menus tie or nearly tie.
-- **A `max_changes`, even on a market that's quick without it.** On 18 survey-like markets of 40 options and 200 types, with 20 options on today's menu, the full search took 4 s at most. With at most 15 changes, 6 of them took over 15 s.
-
-Options that nobody ranks, or that any one house rule keeps every type from reaching, are branched on last, wherever they're listed. They only add a little time to each branch. That shows if thousands of them are on today's menu with a `max_changes`: 2,000 took a search from 0.2 s to 3 s.
-
-A branch's time grows with the number of prices that all the types would accept, added together, and so does a call's memory. **For a whole call, with its market, allow 3 GB for ten million of those,** plus 1 KB for each listed price and each type. A market of 1,000 options, 39 prices and 50,000 types that each rank 10 has about ten million. Its peak is 1.5 GB with a budget of 1, and 2.6 GB with 20. A deep search also keeps a bit for each listed price, and up to 8 bytes for each option on the menu, for each option that it has put on. That adds up only if the limit and the budget are both in the thousands.
-
-A search that's cut short then improves each menu that was ever its best, and returns the best of them. In the table's unfinished rows, that's at most about a third of the time.
-
-These times are from bench/main.stet, on one core. Each type ranks its options at random, which is a hard case.
-
-| Options | Prices each | Types | Options ranked | Limit | Branches allowed | Time | Result |
-|-:|-:|-:|-:|-:|-:|-:|-|
-| 20 | 3 | 300 | 5 | 8 | any number | 0.2 s | the best |
-| 30 | 3 | 500 | 5 | 10 | any number | 0.8 s | the best |
-| 50 | 3 | 1,000 | 5 | 10 | any number | 18 s | the best |
-| 2 | 1,000 | 500 | 2 | 2 | any number | 5 s | the best |
-| 4 | 100 | 500 | 4 | 4 | any number | 7 s | the best |
-| 100 | 3 | 1,000 | 5 | 20 | 1,000 | 2 s | within 8% of its ceiling |
-| 300 | 3 | 1,000 | 300 | 20 | 10 | 4 s | within 1% of its ceiling |
-| 1,000 | 3 | 10,000 | 5 | 50 | 100 | 2 s | within 3% of its ceiling |
-
-Under house rules, a branch takes up to several times as long. Before any branch, the search improves the allowed menu that's nearest to today's as you would by hand: it takes, each time, the change or swap that gains the most for each change that it uses. It then makes a hurried second attempt, and keeps the better menu. Together they take up to 440 passes over the market, which was about a minute for 100,000 options and as many types, and up to 10 s for 1,000 types that each rank 2,000.
-
-In these markets each option has 3 prices, and each ten options are a category, from 1 to 3. Today's menu has two of each ten, which fills the limit. An odd number of changes is often slower than the next even one, and long rankings are much slower.
-
-| Options | Types | Options ranked | Limit | Most changes | Branches allowed | Time | Result |
-|-:|-:|-:|-:|-:|-:|-:|-|
-| 100 | 1,000 | 5 | 20 | 3 | any number | 0.1 s | the best |
-| 100 | 1,000 | 5 | 20 | 10 | 1,000 | 0.4 s | the best |
-| 1,000 | 10,000 | 5 | 200 | 3 | any number | 4 s | the best |
-| 1,000 | 10,000 | 5 | 200 | 5 | any number | 48 s | the best |
-| 10,000 | 30,000 | 5 | 2,000 | 3 | any number | 10 s | the best |
-| 300 | 1,000 | 300 | 60 | 2 | any number | 33 s | the best |
-| 1,000 | 10,000 | 5 | 200 | 100 | 10 | 2 s | within 4% of its ceiling |
-
-Handing in a menu adds the time that it takes to improve that menu, whatever the budget. That's little for a good one: with the first table's 100 options, a budget of 0 takes about 4 ms with or without the menu from a budget of 1,000. A poor or empty menu usually makes a budget of 0 take about twice as long, or up to five times if every type ranks thousands of options. On the markets that are tested, a budget of 0 takes at most as long as about 40 calls of `evaluate`, even where each change to the menu only becomes worth making after the one before. For example, 2,000 options that have to be dropped one at a time, with 1,000 types that rank them all, take about a second. That isn't a guarantee: a long chain of changes can still take a pass over the market for each, if each one sets off a change far up the same rankings.
+- If your menu is allowed, the answer earns at least as much in the market that you give now, whatever the budget.
+- **If your menu is over the limit or breaks a house rule, the answer may earn less than it does.** Such a menu isn't refused. A good allowed menu is made from its offers, and stands in for it.
+- Your menu isn't today's menu, so differing from it is no change. It may be empty.
+- It's refused with an `InvalidMenu`, just as `evaluate` would refuse it, but any refusal of the house rules comes first. To tell them apart, write `catch e { match e { InvalidMenu(menu) => …; InvalidRules(rules) => … } }`.
+- Improving your menu adds little time if it's good. A poor or empty one makes a budget of 0 take about twice as long, or up to five times if every type ranks thousands of options.
 
 ## What's proved
-Here a menu is *allowed* if it keeps your limit and any house rules, and the *budget* is `max_branches`.
+These hold for every input, in each call that returns. The proofs take the standard library's own claims as given, and no call relies on checking its answer and then giving up.
 
-For every report that's returned:
+**Every report is exact.**
 - Each customer type is credited to its highest-ranked offered option, or to nothing, and the total is that exact sum.
 - An option appears at only one price, which is one that you listed.
-- Each listed price has just one effect, in the market's order, and each effect's gain is exactly what its change would do to the total.
+- Each listed price has just one effect, in the market's order, and its gain is exactly what its change would do to the total.
 
-For every menu from `best_menu`, `best_menu_within` or `best_menu_within_from`, even an unfinished one:
-- It's listed in the market's order.
-- It keeps to your limit, and every price on it has a positive margin.
-- No single addition within the limit, and no change of one price, would raise the total.
-- Dropping any one option would lower it.
+**Every recommended menu is allowed and can't be improved by one change,** whatever the budget.
+- It keeps your limit and any house rules, and is listed in the market's order.
+- No allowed addition, removal or change of one price would raise its total.
+- Undoing any one change from today's menu, where that's allowed, would lower its total.
+- It earns at least as much as today's menu if that's allowed, and as a menu that you hand in if that's allowed.
+- Without house rules, each of its prices has a positive margin, and dropping any option would lower its total.
 
-For the search:
-- No menu of listed prices within the limit earns more than one that's called the best, or more than a ceiling.
-- `best_menu_within` visits at most `max_branches`, and is unfinished only if it has visited that many.
-- For the same market and limit, a larger `max_branches` never gives a lower total or a higher ceiling. If a smaller one's menu is called the best, so is the larger one's.
-
-Under house rules, whatever the budget:
-- The menu is allowed, and is listed in the market's order.
-- No allowed addition, removal or change of one price would raise the total.
-- Undoing any one change from today's menu, where that's allowed, would lower it.
-- If today's menu is allowed, the answer earns at least as much.
+**The search keeps its word.**
 - No allowed menu earns more than one that's called the best, or more than a ceiling.
-- The search keeps to its budget, and is unfinished only if it has used all of it. For the same rules, a larger budget never does worse, in the ways listed above.
-- A refusal is the same for every budget.
-- Rules are refused as a mistake just when they have one, and are otherwise refused just when no menu is allowed. `:impossible` means that no number of changes would do, and the number in `:too_few_changes` is the fewest that would.
-- With no menu handed in, empty rules give exactly the answers of `best_menu` and `best_menu_within`.
+- A search visits no more branches than its budget, and is unfinished only if it has used them all.
+- With all else the same, neither raising the budget nor handing in a menu gives a lower total or a higher ceiling. An answer that was called the best still is.
+- Empty house rules give exactly the same answers as none.
 
-When you hand in a menu, with house rules or without, and whatever the budget:
-- If your menu is allowed, the answer earns at least as much. If it isn't, the answer may earn less.
-- Allowed or not, the total is no lower and the ceiling no higher than without it, and an answer that would have been called the best still is.
-- The answer keeps every promise above that the same search makes with no menu handed in. When you compare two budgets, hand in the same menu to both.
-- Empty rules give the answers of `best_menu_within_from`.
-- House rules are refused just as they are without it. If they aren't, your menu is refused just when `evaluate` would refuse it.
-
-For any input:
-- `Market` accepts your data unless it has one of the faults in the table of calls, and `evaluate` does the same for your menu. Neither accepts one of those faults.
+**Only faulty input is refused.**
+- `Market` and `evaluate` refuse your data just when it has one of the faults that are listed above.
+- House rules are refused as a mistake just when they have one, and otherwise just when no menu is allowed. `:impossible` and `:too_few_changes` mean what's said above, and the number is the fewest that would do. Neither the budget nor a menu that you hand in changes the refusal.
+- If the rules aren't refused, a menu that you hand in is refused just when `evaluate` would refuse it.
 - None of the eight calls overflows or panics, short of running out of memory.
 
-The claims are in assortment.stet, market.stet and proved.stet. The promises that they name are in promises.stet, and rules.stet defines their basic terms. No call relies on checking its answer and then giving up. The proofs take the standard library's own claims as given.
+The claims are in assortment.stet, market.stet and proved.stet. The promises that they name are in promises.stet, and rules.stet defines their basic terms.
 
-**Only tested:**
-- That a search ends, and how soon. The proofs are about calls that return, and nothing is proved about how long one branch takes, how long it takes to improve the menu afterward, or how close a ceiling or an unfinished menu is to the best total. The scripts in test/ solve markets of up to 100,000 options whose answers are known, hold the table's unfinished menus to a least total, and time the calls on markets of many shapes.
-- That options which nobody can pick don't stall a search. Thousands of small markets, each with 30 of them, finish within 200 branches.
-- How much memory a call takes. slow/memory.stet, which `stet test` doesn't run, measures the market of ten million prices.
-- That an unfinished menu under house rules is about as good as one got by hand. It's within 1% on four large markets and on small ones drawn by the thousand, for some way of breaking the ties that come up by hand.
-- How much time a handed-in menu adds, that its order makes no difference, and how good its stand-in is if it isn't allowed.
-- Which fault or mistake a refusal names, and its message.
+## What's only tested
+- Nothing is proved about whether a search ends, how long any part of it takes or how much memory it needs. Scripts time the calls and measure their memory on markets of many shapes, and solve large ones whose answers are known.
+- Nothing is proved about how close a ceiling or an unfinished menu is to the best total. Scripts hold some unfinished menus to a least total. Under house rules, a budget of 0 comes within 1% of a menu got by hand, for some way of breaking its ties, on four large markets and thousands of small ones.
+- Tests show that options which nobody can pick don't stall a search, wherever they're listed.
+- Tests show that the order of a menu that you hand in makes no difference, and that its stand-in is good if it isn't allowed.
+- Tests check which fault or mistake a refusal names, and its message.
 
-The tests also compare the search with trying every menu of small random markets, with and without random house rules and menus handed in, using a separate, plain version of the rules.
+The tests also compare the search with trying every menu of small random markets, using a separate, plain version of the rules.
+
+## A guide to the source
+A call checks its input, searches by branch and bound, *settles* what it found by making single changes until none helps, and reports on the result. Start reading at assortment.stet and solve.stet.
+
+| Files | What they do |
+|-|-|
+| assortment | It has the public calls and types. |
+| solve, own_menu | They run a search and then settle, and set a handed-in menu against the answer. |
+| market, house, listing | They check the market and the house rules, and find options by name. |
+| nearest, tally | They find the allowed menu that's nearest to today's, and count what the rules limit. |
+| catalog, quotas | They restate the offers as numbers, and the rules as ranges, for the search. |
+| search, branch, ranked, bound | They branch on each offer, and bound exactly what a branch could earn. |
+| tolls, seller, pivot, by_hand, slack | They propose tolls and fees for the bound, an offer to branch on, and good menus. A slip here can make a search slow or an unfinished menu poor, but can't break a promise. |
+| settle, pace, rounds, working_menu | They settle a menu, in rounds of changes. |
+| report, picks, effects, trial, rankers | They work out who picks what, and what each change would gain. |
+| promises, rules, proved, branch_terms, overflow, proofs/ | They hold the claims' words and the proofs, and none of them is compiled. |
+
+A module's own tests are beside it, and tests/ has those of the public calls, with the plain model in tests/model.tests. Each file directly in test/ is a script that tries large or many markets, and test/helpers/ has what the tests and scripts share. Keep the plain models and the claims' words apart from the code that they check.
+
+To check a change, run `stet prove --thorough` and then `stet test --thorough --scripts`. Those don't run slow/memory.stet, which measures the market of ten million prices, so build and run that if you've changed what a search keeps.
