@@ -183,12 +183,6 @@ fn charge_offers(terms: [Term], fee: i128, is_open: [Bool], edit takings: [i128]
 
   for done, term in terms {
     invariant turnover(takings) <= turnover(old takings) + size * done
-    invariant every added: List<Size> {
-      if are_open(added, is_open) {
-        taken_by(added, takings)
-          == taken_by(added, old takings) - fee * load_of(terms[..done], added)
-      }
-    }
 
     if not is_open[term.offer] { continue }
     spec before = takings

@@ -130,10 +130,10 @@ pub fn Branch.plain_bound(self) -> Int {
 
   var total = @total
   for done, ranking in @rankings {
+    // No choice gets more from the types that are done.
     invariant every choice: List<Size> { @total + gains_in(@rankings[..done], choice) <= total }
     invariant total == @total + upsides(@rankings[..done])
 
-    prove upsides(@rankings[..done + 1]) <= upsides(@rankings)
     total += highest_gain(ranking)
   }
 

@@ -67,6 +67,7 @@ pub fn Catalog.new(market: Market, has_losses: Bool = false) -> Catalog {
 
   var catalog = Catalog { offers: [], option_of: [], by_name: Map(), has_losses }
   for at, option in market.options {
+    // It lists just the options that are done.
     invariant catalog.lists(market.options[..at])
     invariant every name, _ in catalog.by_name {
       market.options[..at].any(each => each.name == name)

@@ -72,7 +72,6 @@ pub fn total_earned(picks: [Pick]) -> Int {
     -stakes_in(picks[..done]) <= picks[..done].sum(pick => pick.earned) <= stakes_in(picks[..done])
   }
 
-  prove every done in 0..=picks.size { stakes_in(picks[..done]) <= max_total }
   picks.sum(pick => pick.earned)
 }
 

@@ -125,6 +125,8 @@ fn Search.new(market: Market, house: House, start: Menu) -> Search {
   }
 
   ceiling = if house.limit == 0 { 0 } else { root.plain_bound() }
+
+  // Nothing is lost at the start, since every allowed choice waits in the root, under its ceiling.
   prove every choice: List<Size> {
     if state.is_allowed(choice) { root.holds(choice) and state.worth(choice) <= ceiling }
   }
@@ -281,14 +283,12 @@ fn Search.split(edit self, take branch: Branch, quote: Quote, ceiling: Int) {
   proof bound_covers_branch(self, branch, bound)
   if bound.total <= @best_total { return }
   branch.exclude(proof_only(@catalog), offer => bound.with_offer[offer] <= @best_total)
-  prove @is_branch(branch)
   if @is_spent(branch) { return }
 
   proof holds_only_its_own(self, branch)
   offer = pivot_of(branch, @catalog, @quotas, quote) else return
   with_offer = branch.including(offer, @catalog)
   branch.exclude(proof_only(@catalog), other => other == offer)
-  prove @is_branch(branch) and @is_branch(with_offer)
 
   @postpone(branch, Int(min(bound.total, ceiling)))
   @postpone(with_offer, Int(min(bound.with_offer[offer], ceiling)))
@@ -319,19 +319,12 @@ fn Search.postpone(edit self, take branch: Branch, ceiling: Int) {
   }
 
   @waiting.push(Waiting { places: branch.place_count(), stored: :whole(branch), ceiling })
-  spec pushed = @waiting
   var places = 0.0
   for at in reverse max(@waiting.size - 1 - @kept_whole, 0)..@waiting.size {
     edit older = @waiting[at]
     places += older.places
     is_kept = at >= @waiting.size - @kept_whole and places <= @places_kept
     if not is_kept and older.stored is :whole(whole) { older.stored = :packed(whole.pack()) }
-  }
-
-  prove every at, next in pushed {
-    @waiting[at].ceiling == next.ceiling and every choice: List<Size> {
-      @waiting[at].stored.holds(choice) == next.stored.holds(choice)
-    }
   }
 }
 

@@ -232,7 +232,6 @@ fn Seller.winners(
   claim @are_bids(result) and result.size <= @slack.room
 
   bids.sort_by(bid => -bid.net)
-  prove @are_bids(bids)
   var places = List.filled(@slack.ranges.size, 0), winners = List<Bid>()
   for done, bid in bids {
     invariant @are_bids(winners) and every winner in winners {

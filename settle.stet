@@ -32,9 +32,7 @@ pub fn settle(market: Market, house: House, start: Menu) -> Report {
   loop {
     // Each round starts with a true report on the working menu.
     invariant working.is_valid() and identical(working.trial.menu, report.menu)
-    invariant identical(working.market, market) and identical(working.house, house)
     invariant is_credited(report, market) and has_its_effects(report, market)
-    invariant is_in_order(report.menu, market.options)
     decreases (Int.max_value() - report.total, working.tally.changes)
 
     best = working.best_of(report.effects) else {

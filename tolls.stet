@@ -5,7 +5,7 @@
 // to see. A toll rises where only the type wants the offer, and falls where only the seller does.
 import ./branch {
   Branch, Place, downside, downsides, first_ones_are_in_range, has_same_places, highest_gain,
-  tolls_change_no_value, tolls_keep_range, upside, upsides,
+  tolls_keep_range, upside, upsides,
 }
 import ./catalog { Catalog }
 import ./market { max_total }
@@ -49,7 +49,6 @@ pub fn tune_tolls(
 
   prove upsides(branch.rankings) >= 0 and downsides(branch.rankings) >= 0
   if branch.tuned_with == 0 { anchor_to_today(edit branch, catalog, seller) }
-  proof tolls_change_no_value(branch, old branch, catalog)
   branch.tuned_with = ranked.count
   weights = weights_of(branch)
   var lowest = choose_start(edit branch, catalog, seller, weights)
@@ -58,13 +57,9 @@ pub fn tune_tolls(
   var goal = 0.0, pace = 1.0, slow = 0
   while slow < slow_laps {
     invariant branch.is_same_but_for_tolls(old branch) and branch.can_add(best, catalog)
-    invariant takings.size == catalog.offers.size
 
     before = lowest
     for _ in 0..rounds_per_lap {
-      invariant branch.is_same_but_for_tolls(old branch) and branch.can_add(best, catalog)
-      invariant takings.size == catalog.offers.size
-
       proof tolls_keep_range(branch, old branch)
       selection = seller.select(takings, catalog, branch)
       round = compare_wishes(edit branch, weights, selection, takings)

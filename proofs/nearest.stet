@@ -176,15 +176,6 @@ proof fn one_change_moves_a_group(
   claim size_in(group, after, options, house)
     == size_in(group, before, options, house)
       + if is_moved { Int(after.has(name)) - Int(before.has(name)) } else { 0 }
-
-  at = options.find_where(option => option.name == name) else return
-  count_differs_at(
-    options,
-    at,
-    option => group_of(option.name, house) == group
-      and is_changed(option.name, house.rules, before),
-    option => group_of(option.name, house) == group and is_changed(option.name, house.rules, after),
-  )
 }
 
 proof fn stays_on_the_way(
@@ -213,7 +204,6 @@ proof fn stays_on_the_way(
     prove every group in 0..=house.rules.categories.size {
       leads_to(group, SpecMap.of(next), SpecMap.of(goal), market.options, house)
     } by {
-      prove leads_to(group, SpecMap.of(draft.menu), SpecMap.of(goal), market.options, house)
       one_change_moves_a_group(
         group,
         SpecMap.of(draft.menu),
