@@ -15,21 +15,27 @@ Disappointment is Shown {
   fn text(self) -> Text { @what }
 }
 
+// A project proves only the claims that it needs, so each call is also tried alone. Each of these
+// programs rests a claim on its call's promises, and prints the cafe's best total.
+const calls: List<Text> = [
+  "market", "evaluate", "best_menu", "best_menu_within", "best_menu_within_from",
+  "best_menu_keeping", "best_menu_keeping_within", "best_menu_keeping_within_from",
+]
+
 fn main() -> u8 {
   (examples, outputs) = (readme_blocks("stet"), readme_blocks("text"))
-  one_total = "21000\n"
-  passes = [
+  total = "21000\n"
+  false_claim = program("best_menu").replace("<= limit", "< limit")
+  var passes: List<Bool> = [
     passes_as("README.md's first example", examples[0], top => ships(top, outputs[0])),
     passes_as("README.md's house rules", examples[1], top => ships(top, outputs[1])),
-    passes_as("best_menu", program("best_menu"), top => ships(top, one_total)),
-    passes_as("best_menu_within", program("best_menu_within"), top => ships(top, one_total)),
-    passes_as("all_calls", program("all_calls"), top => ships(top, one_total.repeat(7))),
-    passes_as(
-      "a false claim",
-      program("best_menu").replace("<= limit", "< limit"),
-      blames_the_user,
-    ),
+    passes_as("all the calls", program("all_calls"), top => ships(top, total.repeat(7))),
+    passes_as("a false claim", false_claim, blames_the_user),
   ]
+
+  for call in calls {
+    passes.push(passes_as(call, program(call), top => ships(top, total)))
+  }
 
   if passes.has(false) { 1 } else { 0 }
 }
@@ -72,7 +78,8 @@ fn make_project(top: Path, source: Str) {
 fn ships(top: Path, expected: Str) {
   _ = output_of("stet prove", top, time_for_proof)
   _ = output_of("stet release", top)
-  printed = output_of("out/main", top)
+  release: Path = "{top}/project/out/main"
+  printed = output_of("{release}", top)
   if printed != expected { fail Disappointment { what: "it printed\n{printed}" } }
 }
 
