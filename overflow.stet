@@ -1,6 +1,6 @@
 // Why no sum of money overflows: nobody brings in more than the market's largest allowed margin.
 import ./market { CustomerType, Market, Price, max_total }
-import ./rules { has_listed_prices, head_count, margin_of }
+import ./rules { has_listed_prices, head_count, margin_of, total_of }
 
 // The largest margin that these customers could all pay, with a total that still fits.
 pub spec fn margin_cap(customers: [CustomerType]) -> Int {
@@ -41,5 +41,23 @@ proof fn stakes_are_capped(customers: [CustomerType], menu: SpecMap<Text, Price>
 
   if customers.last() is some(last) {
     stakes_are_capped(customers[..customers.size - 1], menu, cap)
+  }
+}
+
+pub proof fn total_fits(market: Market, menu: SpecMap<Text, Price>) {
+  require has_listed_prices(menu, market)
+  claim total_of(market.customers, menu) <= max_total
+
+  stakes_fit(market, menu)
+
+  // No type brings in more than its stake. Without this step, a user's project may miss the proof.
+  total_is_within_stakes(market.customers, menu)
+}
+
+proof fn total_is_within_stakes(customers: [CustomerType], menu: SpecMap<Text, Price>) {
+  claim total_of(customers, menu) <= stakes_of(customers, menu)
+
+  if not customers.is_empty() {
+    total_is_within_stakes(customers[..customers.size - 1], menu)
   }
 }

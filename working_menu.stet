@@ -2,7 +2,7 @@
 import ./effects { Effect, is_true_effect }
 import ./house { House }
 import ./market { Market, Price, max_total }
-import ./overflow { stakes_fit }
+import ./overflow { total_fits }
 import ./picks { Menu }
 import ./rules { changes_to, is_in_order, same_total, total_of }
 import ./tally { Tally, extra_changes, one_change_moves_counts, same_counts }
@@ -103,7 +103,7 @@ pub fn WorkingMenu.make(edit self, effect: Effect) -> ignorable List<Int> {
   moved = @trial.apply(@market, effect.option, effect.change)
   proof same_total(@market.customers, SpecMap.of(@trial.menu), after)
   proof same_counts(@market, @house, SpecMap.of(@trial.menu), after)
-  proof stakes_fit(@market, SpecMap.of(@trial.menu))
+  proof total_fits(@market, SpecMap.of(@trial.menu))
   moved
 }
 
