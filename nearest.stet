@@ -40,7 +40,9 @@ pub fn nearest_menu(market: Market, house: House) -> Menu fails InvalidRules {
     matches_today(total_of(market.customers, SpecMap.of(result)), market, house.limit, house.rules)
   }
 
-  claim if succeeds { house.has_rules() or result.is_empty() }
+  // With no rules, no step touches the empty menu. Each says so, since a proof can't tell that a
+  // Map which is merely empty is identical to a new one.
+  claim if succeeds { house.has_rules() or identical(result, Menu()) }
   claim if fails refusal { is_true_refusal(refusal, market, house.limit, house.rules) }
 
   menu = with_required(market, house) else fail :impossible
@@ -51,7 +53,6 @@ pub fn nearest_menu(market: Market, house: House) -> Menu fails InvalidRules {
     fail :too_few_changes(draft.tally.changes)
   }
 
-  proof nearest_without_rules_is_empty(draft.menu, market, house)
   proof nearest_matches_today(draft.menu, market, house)
   draft.menu
 }
@@ -74,11 +75,13 @@ fn with_required(market: Market, house: House) -> Menu? {
     is_draft(menu, market, house) and is_on_the_way(menu, market, house)
   }
 
+  claim if result is some(menu) { house.has_rules() or identical(menu, Menu()) }
   claim if result is none { is_impossible(market, house.limit, house.rules) }
 
   var menu = Menu()
   for done, option in market.options {
     invariant has_listed_prices(SpecMap.of(menu), market)
+    invariant house.has_rules() or identical(menu, Menu())
     invariant every each in market.options[..done] {
       is_start_for(each.name, SpecMap.of(menu), house)
     }
@@ -106,11 +109,13 @@ fn Draft.fit_categories(edit self, market: Market, house: House) -> Bool {
   proved require every category in house.rules.categories { category.least <= category.most }
   claim @is_valid(market, house) and is_on_the_way(@menu, market, house)
   claim if result { @is_in_range(house) } else { is_impossible(market, house.limit, house.rules) }
+  claim house.has_rules() or identical(@menu, old @menu)
 
   categories = house.rules.categories
   for done, option in market.options {
     invariant @is_valid(market, house) and is_on_the_way(@menu, market, house)
     invariant every each in market.options[..done] { @cannot_help(each, house) }
+    invariant house.has_rules() or identical(@menu, old @menu)
 
     at = house.category_of.get(option.name) else continue
     if @can_drop(house, option.name) and @tally.sizes[at] > categories[at].most {
@@ -144,6 +149,8 @@ fn Draft.fit_limit(edit self, market: Market, house: House) -> Bool {
     is_impossible(market, house.limit, house.rules)
   }
 
+  claim old @menu.size > house.limit or identical(@menu, old @menu)
+
   proof each_extra_option_is_a_change(@menu, market, house)
   for done, option in market.options {
     invariant @is_valid(market, house) and @is_in_range(house)
@@ -155,6 +162,7 @@ fn Draft.fit_limit(edit self, market: Market, house: House) -> Bool {
     )
     invariant @menu.size <= house.limit
       or every each in market.options[..done] { not @can_drop(house, each.name) }
+    invariant old @menu.size > house.limit or identical(@menu, old @menu)
 
     if @menu.size > house.limit and @can_drop(house, option.name) {
       @apply(proof_only(market), house, option.name, :drop)

@@ -342,18 +342,6 @@ proof fn nothing_is_shorter(
   )
 }
 
-proof fn nearest_without_rules_is_empty(menu: Menu, market: Market, house: House) {
-  require is_nearest(menu, market, house)
-  claim house.has_rules() or menu.is_empty()
-
-  if house.has_rules() { return }
-  empty = Menu()
-  prove house.fits(SpecMap.of(empty), market)
-    and changes_to(SpecMap.of(empty), market, house.rules) == 0
-  size_is_count(market.options, SpecMap.of(menu))
-  prove changes_to(SpecMap.of(menu), market, house.rules) == menu.size
-}
-
 // If today's menu is allowed, it's the nearest one.
 proof fn nearest_matches_today(menu: Menu, market: Market, house: House) {
   spec total = total_of(market.customers, SpecMap.of(menu))
