@@ -18,6 +18,8 @@ A menu is *allowed* if it keeps my limit and any house rules that I gave. The *b
 10. Under house rules, even a budget of 0 earns about as much as taking, each time, the allowed change or swap that gains the most for each change that it uses.
 11. Options that nobody ranks don't turn a quick search into a slow one, wherever I list them.
 12. On a large market, a larger budget doesn't take several times the memory of a budget of 1.
+13. A project that adds the package and calls it can be proved at the ordinary effort, and released, unless something in that project is at fault.
+14. A claim of my own can rest on what the package promises.
 
 ## Other rules
 - When several menus tie for the best total, the same input always gets the same one. It's not always the shortest, or the one with the fewest changes.

@@ -188,11 +188,14 @@ These hold for every input, in each call that returns. The proofs take the stand
 
 The claims are in assortment.stet, market.stet and proved.stet. The promises that they name are in promises.stet, and rules.stet defines their basic terms.
 
+A claim of your own can rest on the claims of the calls that you make, as those in slow/programs/ do. Your project proves the package's claims that it needs, so its first proof takes about a minute on four cores.
+
 ## What's only tested
 - Nothing is proved about whether a search ends, how long any part of it takes or how much memory it needs. Scripts time the calls and measure their memory on markets of many shapes, and solve large ones whose answers are known.
 - Nothing is proved about how close a ceiling or an unfinished menu is to the best total. Scripts hold some unfinished menus to a least total. Under house rules, a budget of 0 comes within 1% of a menu got by hand, for some way of breaking its ties, on four large markets and thousands of small ones.
 - Tests show that options which nobody can pick don't stall a search, wherever they're listed.
 - Tests show that the order of a menu that you hand in makes no difference, and that its stand-in is good if it isn't allowed.
+- A script shows that a fresh project can be proved and released, with each of the eight calls and with each example above.
 - Tests check which fault or mistake a refusal names, and its message.
 
 The tests also compare the search with trying every menu of small random markets, using a separate, plain version of the rules.
@@ -215,4 +218,6 @@ A call checks its input, searches by branch and bound, *settles* what it found b
 
 A module's own tests are beside it, and tests/ has those of the public calls, with the plain model in tests/model.tests. Each file directly in test/ is a script that tries large or many markets, and test/helpers/ has what the tests and scripts share. Keep the plain models and the claims' words apart from the code that they check.
 
-To check a change, run `stet prove --thorough` and then `stet test --thorough --scripts`. Those don't run slow/memory.stet, which measures the market of ten million prices, so build and run that if you've changed what a search keeps.
+To check a change, run `stet prove --thorough` and then `stet test --thorough --scripts`. Those don't run the two scripts in slow/:
+- **If you've changed any of the package's code, claims or proof steps, run `stet run slow/fresh_projects.stet`** from this folder, after any pruning. It takes about ten minutes to add the package to a dozen fresh projects, and prove and release them. Users don't get proofs/found, and their search for a proof may differ from yours, so one that only just passes here can fail for them. A file of several KB in proofs/found is a sign of such a proof. Mend it with a step or a lemma, and give the step a comment so that pruning keeps it.
+- If you've changed what a search keeps, build and run slow/memory.stet, which measures the market of ten million prices.
