@@ -183,8 +183,6 @@ pub fn Branch.best_addition(self, catalog: Catalog) -> List<Size> {
   // Adding one offer gains what was summed for it.
   prove every added: List<Size> {
     if added.size == 1 and added[0] < gains.size { @value(added) == @total + gains[added[0]] }
-  } by {
-    if added.size == 1 { prove added == [added[0]] }
   }
 
   offer = gains.find_max_by(gain => gain) else return []
